@@ -1,0 +1,67 @@
+import ./helpers { at, moment }
+
+fn read_in_utc(line: Str, modified: Moment = at("18:00:00")) -> Reading? {
+  var calendar = Calendar.new(zone.Zone.new_utc(), modified)
+  calendar.read(line)
+}
+
+test "a line's own stamp is found" {
+  line = each(
+    "2027-01-07 14:03:22 token expired at 2020-05-05 05:05:05",
+    "\0\0\02027-01-07 14:03:22 back after a crash",
+    " INFO [main] 2027-01-07 14:03:22 started",
+    "update-alternatives 2027-01-07 14:03:22: run",
+    "<34>1 2027-01-07T14:03:22Z web1 su",
+    "Jan  7 14:03:22 web1 kernel: audit(1500000000.000:1)",
+    "[Thu Jan 07 14:03:22.000000 2027] [core:error]",
+    "1234:M 07 Jan 2027 14:03:22.000 * Ready",
+    `10.0.0.1 - ann [07/Jan/2027:15:03:22 +0100] "GET /?time=1500000000 HTTP/1.1" 200`,
+    `10.0.0.1, 10.0.0.2, 10.0.0.3 - - [07/Jan/2027:14:03:22 +0000] "GET /"`,
+    `level=info msg="cache is warm now" ts=2027-01-07T14:03:22Z`,
+    `{"created":"2020-05-05T05:05:05Z", "time": "2027-01-07T14:03:22Z"}`,
+    `{"log":"{\"time\":\"2020-05-05T05:05:05Z\"}\n","time":"2027-01-07T14:03:22Z"}`,
+    `{"level":"info","ts":1799330602.000}`,
+    `{"when":"2027-01-07T14:03:22Z"}`,
+    "[1799330602] SERVICE ALERT",
+    "type=SYSCALL msg=audit(1799330602.000:24): arch=c000003e",
+  )
+
+  expect read_in_utc(line) == Reading.of(at("14:03:22"))
+}
+
+test "a time inside a message isn't the line's own" {
+  line = each(
+    "",
+    "\tat Main.run(Main.java:7) 2020-05-05 05:05:05",
+    "    2020-05-05 05:05:05 was the deadline",
+    "Caused by: Expired: the token ran out at 2020-05-05T05:05:05Z",
+    "order 1799330602 failed",
+    "id=1799330602",
+  )
+
+  expect read_in_utc(line) is none
+}
+
+test "a stamp with no year is the latest such day before the file's last change" {
+  modified = moment("2027-01-02T10:00:00Z")
+  expect read_in_utc("Dec 31 23:59:59 a", modified) == Reading.of(moment("2026-12-31T23:59:59Z"))
+  expect read_in_utc("Jan  1 00:00:00 a", modified) == Reading.of(moment("2027-01-01T00:00:00Z"))
+  expect read_in_utc("Jan  3 00:00:00 a", modified) == Reading.of(moment("2027-01-03T00:00:00Z"))
+  expect read_in_utc("Feb 29 00:00:00 a", modified) == Reading.of(moment("2024-02-29T00:00:00Z"))
+}
+
+test "a stamp with no zone is local, and has two readings in the repeated hour" {
+  berlin = zone.parse_posix("CET-1CEST,M3.5.0,M10.5.0/3") else panic("not a zone")
+  var calendar = Calendar.new(berlin, at("18:00:00"))
+  expect calendar.read("2027-01-07 15:03:22") == Reading.of(at("14:03:22"))
+  expect calendar.read("2027-01-07 15:03:23") == Reading.of(at("14:03:23"))
+  expect calendar.read("2026-10-25 02:30:05")
+    == Reading { earlier: moment("2026-10-25T00:30:05Z"), later: moment("2026-10-25T01:30:05Z") }
+}
+
+test "no line panics" (line: List<u8>, seconds: Int) {
+  modified = Moment.checked_from_seconds(seconds) else at("18:00:00")
+  var calendar = Calendar.new(zone.Zone.new_utc(), modified)
+  _ = calendar.read(line)
+  _ = calendar.read(concat(["Jan  7 14:03:22", line]))
+}
