@@ -20,12 +20,10 @@ const time_fields: List<Text> = [
   "time_iso8601",
 ]
 
-const zeros = ascii_set_where(c => c == 0)
 const quotes_and_spaces = ascii_set("\" ")
 
 // Returns none for a line that continues the entry above it, as those of a stack trace do.
-pub fn find(whole_line: [u8]) -> Stamp? {
-  line = whole_line[whole_line.skip(0, zeros)..]  // A crash can leave zeros before the next line.
+pub fn find(line: [u8]) -> Stamp? {
   if line.starts_with("\t") or line.starts_with("  ") { return none }
   if line.starts_with("\{") {
     return in_field(line, '"', "\":") else among_first_words(line)

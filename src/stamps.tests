@@ -8,7 +8,6 @@ fn read_in_utc(line: Str, modified: Moment = at("18:00:00")) -> Reading? {
 test "a line's own stamp is found" {
   line = each(
     "2027-01-07 14:03:22 token expired at 2020-05-05 05:05:05",
-    "\0\0\02027-01-07 14:03:22 back after a crash",
     " INFO [main] 2027-01-07 14:03:22 started",
     "update-alternatives 2027-01-07 14:03:22: run",
     "<34>1 2027-01-07T14:03:22Z web1 su",

@@ -1,0 +1,64 @@
+import system { FakeDisk }
+
+with Fs, Disk, FileInfo, FileControl = FakeDisk.new()
+
+fn file_of(contents: [u8]) -> io.File {
+  io.save("log", contents)
+  io.open("log")
+}
+
+fn zero_bytes(count: Size) -> List<u8> { List.filled(count, u8(0)) }
+
+table Length    | bytes: Size {
+  empty         | 0
+  short         | 30
+  one_read      | 4095
+  one_head      | 65_536
+  several_reads | 600_000
+}
+
+test "lines of any length are found, and an unfinished one isn't" (
+  a: Length,
+  b: Length,
+  c: Length,
+) {
+  texts = ["a".repeat(a.bytes), "b".repeat(b.bytes), "c".repeat(c.bytes)]
+  file = file_of(texts.join("\n"))
+  var lines = Lines.new(file, file.size()), start = 0
+  for text in texts[..2] {
+    end = start + text.size + 1
+    expect lines.end_of_line(start) == end
+    expect lines.head(start, end - 1) == text.bytes.first_items(max_head_bytes)
+    start = end
+  }
+
+  expect lines.end_of_line(start) is none
+}
+
+test "a head begins after the zeros that a crash left" {
+  count = each(3, 100_000)
+  file = file_of(concat(["a\n", zero_bytes(count), "back\n"]))
+  var lines = Lines.new(file, file.size())
+  expect lines.head(2, file.size() - 1) == "back".bytes
+}
+
+test "a read fails if the file has shrunk" {
+  file = file_of("a\n")
+  var lines = Lines.new(file, 4)
+  expect lines.end_of_line(0) fails io.Error { reason: :changed, .. }
+}
+
+test "the text begins after a hole" {
+  hole = each(0, 1, max_read_bytes, 3_000_001)
+  text = each("", "a\nb\n")
+  file = file_of(concat([zero_bytes(hole), text]))
+  var lines = Lines.new(file, file.size())
+  expect lines.end_of_hole(4096) == hole
+  expect Disk.read_at_yielding.calls.size < 40
+}
+
+test "text between two holes isn't jumped over" {
+  file = file_of(concat([zero_bytes(300_000), "a\n".repeat(9000), zero_bytes(3_000_000), "b\n"]))
+  var lines = Lines.new(file, file.size())
+  expect lines.end_of_hole(6 * 4096) == 300_000
+}
