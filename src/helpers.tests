@@ -4,3 +4,13 @@ pub fn moment(text: Str) -> Moment { time.parse(text) else panic("not RFC 3339")
 
 // A time on the day of the tests' outage, such as "14:03:22".
 pub fn at(time_of_day: Str) -> Moment { moment("2027-01-07T{time_of_day}Z") }
+
+// A line of 26 bytes, written this many seconds after 14:00.
+pub fn line_at(second: Int) -> Text { "{time.Timestamp.of(at("14:00:00") + 1s * second)} tick\n" }
+
+// A line for each `step` seconds, from `first` up to `end`.
+pub fn ticks(first: Int, end: Int, step: Int = 1) -> Text {
+  var text = ""
+  for index in 0..(end - first).ceil_div(step) { text.add(line_at(first + index * step)) }
+  text
+}

@@ -1,0 +1,160 @@
+// Samples one log's timestamps, and searches it for the window's edges and minutes.
+import ./lines { Lines }
+import ./stamps { Calendar, Reading }
+import ./tally { Jitter, Period, Sample, Tally }
+import ./window { Window }
+
+// `start` is the offset of the first byte, and `end` is the offset after the last.
+pub data Range { start: Size, end: Size }
+
+pub data Query { window: Window, jitter: Jitter = 0s, sampling: Sampling = Sampling {} }
+
+type Positive = Int where 1 <= it <= 1 << 30
+
+pub data Sampling {
+  min_samples: Positive = 64,  // spread over the file, to notice disorder far from the window
+  sample_bytes: Positive = 4096,
+  read_whole_up_to: Size = 1 << 20,
+}
+
+pub data Findings {
+  text: Range,           // all of the whole lines
+  first_stamp_at: Size,  // the offset of the first line that has a stamp
+  period: Period,
+  // What to read. It has the entries in the window, or the whole text if that's out of order.
+  range: Range?,
+  period_in_window: Period?,
+  minutes: Set<Int>,  // those with a line in the window
+  // If the file is out of order, the furthest that a stamp is behind an earlier one.
+  step_back: Duration?,
+  // The bytes after the last line feed, if they belong to the window.
+  unfinished_line: Range?,
+}
+
+// Searches the text that begins at `start`. Returns none if no whole line has a stamp.
+pub fn search(take lines: Lines, start: Size, calendar: Calendar, query: Query) -> Findings? {
+  size = lines.size
+  var state = Search { lines, calendar, query, start, at: start, tally: query.new_tally() }
+  if size - start > query.sampling.read_whole_up_to {
+    state.read_samples()
+
+    // Nothing is known of what was skipped in a file that's out of order.
+    if state.tally.is_out_of_order() { (state.at, state.tally) = (start, query.new_tally()) }
+  }
+
+  _ = state.read_until(size)
+  state.findings()
+}
+
+fn Query.new_tally(self) -> Tally { Tally.new(@window, @jitter) }
+
+// Moves through the file from front to back. All that's before `at` has been tallied or skipped.
+type Search {
+  lines: Lines,
+  calendar: Calendar,
+  query: Query,
+  start: Size,
+  at: Size,
+  tally: Tally,
+  first_stamp_at: Size? = none,
+}
+
+// Halves the stretch up to the nearest sample until it can be skipped, or is short enough to read.
+fn Search.read_samples(edit self) {
+  sample_bytes = @query.sampling.sample_bytes
+  longest_skip = (@lines.size - @start) / @query.sampling.min_samples
+  var ahead = List<Sample>()  // The nearest is last.
+  while @at < @lines.size and not @tally.is_out_of_order() {
+    limit = ahead.last()?.at else @lines.size
+    distance = limit - @at
+    if ahead.last() is some(next)
+        and (distance == 0 or (distance <= longest_skip and @tally.can_skip_to(next))) {
+      _ = ahead.pop()
+      @at = limit
+      _ = @read_until(min(limit + sample_bytes, ahead.last()?.at else @lines.size))
+    } else if distance > sample_bytes and @sample(@at + distance / 2, limit) is some(sample) {
+      ahead.push(sample)
+    } else if not @read_until(limit) {
+      return
+    }
+  }
+}
+
+// Tallies the lines that start before `limit`. Returns false if it comes to an unfinished one.
+fn Search.read_until(edit self, limit: Size) -> Bool {
+  while @at < limit {
+    end = @lines.end_of_line(@at) else return false
+    if @read_stamp(@at, end - 1) is some(reading) {
+      @tally.add(@at, reading)
+      if @first_stamp_at is none { @first_stamp_at = @at }
+    }
+
+    @at = end
+  }
+
+  true
+}
+
+// Looks at the first stamped lines that start between the two offsets. It takes several, so that
+// one late line can't make the search jump over the window.
+fn Search.sample(edit self, after: Size, before: Size) -> Sample? {
+  var at = try @lines.end_of_line(after), limit = before, sample: Sample? = none
+  while at < limit {
+    end = @lines.end_of_line(at) else break
+    if @read_stamp(at, end - 1) is some(reading) {
+      so_far = sample else Sample { at, latest: reading.later, is_ambiguous: false }
+      limit = min(before, so_far.at + @query.sampling.sample_bytes)
+      sample = Sample {
+        at: so_far.at,
+        latest: max(so_far.latest, reading.later),
+        is_ambiguous: so_far.is_ambiguous or reading.is_ambiguous(),
+      }
+    }
+
+    at = end
+  }
+
+  sample
+}
+
+fn Search.read_stamp(edit self, start: Size, end: Size) -> Reading? {
+  @calendar.read(@lines.head(start, end))
+}
+
+fn Search.findings(edit self) -> Findings? {
+  text = Range { start: @start, end: @at }
+  first_stamp_at = try @first_stamp_at
+  range = range_to_read(@tally, text, first_stamp_at)
+  unfinished_line = @unfinished_line(range)
+  Findings {
+    text,
+    first_stamp_at,
+    period: try @tally.period,
+    range,
+    period_in_window: @tally.found?.period,
+    minutes: @tally.minutes,
+    step_back: if @tally.is_out_of_order() { @tally.largest_step_back } else { none },
+    unfinished_line,
+  }
+}
+
+// Lines above the first stamp, such as a header, go with the first entry.
+fn range_to_read(tally: Tally, text: Range, first_stamp_at: Size) -> Range? {
+  if tally.is_out_of_order() { return text }
+  found = try tally.found
+  Range {
+    start: if found.start == first_stamp_at { text.start } else { found.start },
+    end: found.end else text.end,
+  }
+}
+
+fn Search.unfinished_line(edit self, range: Range?) -> Range? {
+  line = Range { start: @at, end: @lines.size }
+  if @lines.head(line.start, line.end).is_empty() { return none }
+  belongs = match @read_stamp(line.start, line.end) {
+    some(reading) => @query.window.has(reading.earlier) or @query.window.has(reading.later)
+    none => range?.end == line.start
+  }
+
+  if belongs { line } else { none }
+}

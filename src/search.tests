@@ -1,0 +1,121 @@
+import io
+import system { FakeDisk }
+import zone
+import ./helpers { at, line_at, ticks }
+import ./window { minute_of }
+
+with Fs, Disk, FileInfo, FileControl = FakeDisk.new()
+
+// These make the search skip in files of a few lines.
+const sparse = Sampling { min_samples: 1, sample_bytes: 1, read_whole_up_to: 0 }
+
+fn seconds(from: Int, to: Int) -> Window {
+  Window { from: at("14:00:00") + 1s * from, to: at("14:00:00") + 1s * to }
+}
+
+fn search_text(text: Str, query: Query) -> Findings? {
+  io.save("log", text)
+  file = io.open("log")
+  search(Lines.new(file, text.size), 0, Calendar.new(zone.Zone.new_utc(), at("18:00:00")), query)
+}
+
+type Second = Int where -30 <= it <= 600
+type Lateness = Int where 0 <= it <= 3
+type SampleBytes = Int where 1 <= it <= 100
+
+table Pause | seconds: Int {
+  tie       | 0
+  second    | 1
+  short     | 20
+  minute    | 60
+  long      | 150
+}
+
+// A run of entries, each of which is a stamped line and perhaps a stack trace.
+data Burst { pause: Pause, count: Lateness, lateness: Lateness, has_trace: Bool }
+
+test "the search agrees with reading every line" (
+  bursts: [Burst],
+  edges: (Second, Second),
+  has_jitter: Bool,
+  sample_bytes: SampleBytes,
+  is_unfinished: Bool,
+) {
+  (from, to) = (min(edges.0, edges.1), max(edges.0, edges.1))
+  var text = "", clock = 0, expected: Range? = none, minutes = Set<Int>()
+  for burst in bursts {
+    for _ in 0..=2 * burst.count {
+      clock += burst.pause.seconds
+      second = if has_jitter and clock % 2 == 0 { clock - burst.lateness } else { clock }
+      start = text.size
+      text.add(line_at(second))
+      if burst.has_trace { text.add("\tat main\n\n") }
+      if from <= second < to {
+        expected = Range { start: expected?.start else start, end: text.size }
+        minutes.add(minute_of(at("14:00:00")) + (second + 60) / 60 - 1)
+      }
+    }
+  }
+
+  if is_unfinished { text.add(line_at(clock).trim()) }
+  jitter = if has_jitter { 3s } else { 0s }
+  query = Query { window: seconds(from, to), jitter, sampling: Sampling { ..sparse, sample_bytes } }
+  findings = search_text(text, query)
+  expect (findings is none) == bursts.is_empty()
+  expect findings?.range == expected
+  expect (findings?.minutes else Set()) == minutes
+}
+
+test "in any order, a range is whole lines, and is all of them if disorder was found" (
+  times: [Second],
+  from: Second,
+) {
+  text = times.map(second => line_at(second)).join("") + "cut sho"
+  findings =
+    search_text(text, Query { window: seconds(from, from + 90), sampling: sparse }) else return
+  if findings.range is some(range) {
+    expect range.start < range.end and range.start % 26 == 0 and range.end % 26 == 0
+  }
+
+  if findings.step_back is not none {
+    expect not times.is_sorted()
+    expect findings.range == Range { start: 0, end: 26 * times.size }
+  }
+}
+
+test "a large file is sampled and not read" {
+  text = line_at(-5).repeat(100_000) + ticks(0, 120) + line_at(500).repeat(100_000)
+  findings = try search_text(text, Query { window: seconds(30, 90) })
+  expect findings.range == Range { start: 26 * 100_030, end: 26 * 100_090 }
+  expect 64 <= Disk.read_at_yielding.calls.size <= 500
+}
+
+test "samples notice disorder far from the window, and then every minute is counted" {
+  text = line_at(-900).repeat(30_000)
+    + line_at(70)
+    + line_at(-900).repeat(30_000)
+    + line_at(-1000).repeat(3000)
+    + line_at(200).repeat(30_000)
+  findings = try search_text(text, Query { window: seconds(0, 120) })
+  expect findings.range == Range { start: 0, end: text.size }
+  expect findings.step_back == 1070s
+  expect findings.minutes.keys() == [minute_of(at("14:01:00"))]
+}
+
+test "a header goes with the first entry" {
+  text = "# fields\n" + ticks(0, 2)
+  expect search_text(text, Query { window: seconds(0, 1) })?.range == Range { start: 0, end: 35 }
+  expect search_text(text, Query { window: seconds(1, 2) })?.range == Range { start: 35, end: 61 }
+}
+
+fn unfinished_after_one_line(rest: Str, window: Window) -> Range? {
+  search_text(line_at(0) + rest, Query { window })?.unfinished_line
+}
+
+test "an unfinished line is pointed out if it belongs to the window" {
+  expect unfinished_after_one_line(line_at(5).trim(), seconds(5, 9)) == Range { start: 26, end: 51 }
+  expect unfinished_after_one_line("\tat ma", seconds(0, 9)) == Range { start: 26, end: 32 }
+  expect unfinished_after_one_line(line_at(9).trim(), seconds(0, 9)) is none
+  expect unfinished_after_one_line("\tat ma", seconds(5, 9)) is none
+  expect unfinished_after_one_line(each("", "\0\0"), seconds(0, 9)) is none
+}
