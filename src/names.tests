@@ -1,0 +1,48 @@
+test "rotated and copied names belong to the live log's service" {
+  path = each(
+    "logs/app.log",
+    "logs/app.log.1",
+    "logs/app.log.12.gz",
+    "logs/app.3.log",
+    "logs/app.log.bak",
+    "logs/app.log.1.copy",
+    "logs/app.log-20270107",
+    "logs/app.log-1799330602.zst",
+    "logs/app-2027-01-07T14-03-22.123.log",
+    "logs/app_2027-01.log",
+    "logs/app.2027-01-07.3.log.gz",
+    "logs/old/app.log.4",
+  )
+
+  expect parse(path).service == "logs/app.log"
+  expect parse(path).stem == "app.log"
+}
+
+test "a number that tells services apart is kept" {
+  path = each(
+    "worker-1.log",
+    "worker-8080.log",
+    "php8.2.log",
+    "hosts/10.0.0.1",
+    "hosts/10.0.0.1.log",
+    "postgresql-15-main.log",
+    ".gz",
+  )
+
+  expect parse(path).service == path
+  expect parse(path).generation == :unmarked
+}
+
+expect parse("/local0.2") == Name { service: "/local0", stem: "local0", generation: :numbered(2) }
+expect parse("api/2027-01-07.log").service == "api/*.log"
+expect parse("web-1-2027-01-07.log").service == "web-1.log"
+
+test "dates sort by their keys" {
+  :dated(earlier) = parse("app.2027-01-07.9.log").generation else panic("not dated")
+  :dated(later) = parse("app.2027-01-07.10.log").generation else panic("not dated")
+  expect earlier < later
+}
+
+test "no name panics" (before: Text, after: Text) {
+  _ = parse(before + each("", "2027-01-07", ".1") + after)
+}
