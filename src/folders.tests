@@ -1,0 +1,38 @@
+import file_details
+import system { FakeDisk }
+
+with Fs, Disk, FileInfo, FileControl = FakeDisk.new()
+
+fn names_in(listing: Listing) -> List<Text> {
+  listing.entries.map((_, entry) => entry.names.join(" = "))
+}
+
+test "a file with several names is one entry" {
+  Fs.files["logs/api/app.log"] = []
+  Fs.files["logs/db.log"] = []
+  file_details.make_hard_link("logs/db.log", "logs/kept")
+  file_details.make_symlink("db.log", "logs/current")
+  file_details.make_symlink("gone", "logs/dangling")
+  expect names_in(list(["logs/", "logs/db.log"]))
+    == ["logs/api/app.log", "logs/dangling", "logs/db.log = logs/kept = logs/current"]
+}
+
+test "what can't be listed is reported, and the rest is listed" {
+  Fs.files["logs/app.log"] = []
+  Fs.files["logs/private/auth.log"] = []
+  file_details.chmod("logs/private", 0)
+  listing = list(["logs", "gone"])
+  expect names_in(listing) == ["logs/app.log"]
+  expect listing.unlisted == [
+    Unlisted { name: "logs/private", reason: :denied },
+    Unlisted { name: "gone", reason: :missing },
+  ]
+}
+
+test "an entry doesn't open the file that has taken its name" {
+  Fs.files["logs/app.log"] = []
+  entry = list(["logs"]).entries.values()[0]
+  io.rename("logs/app.log", "logs/app.log.1")
+  io.save("logs/app.log", "new")
+  expect entry.open() fails io.Error { reason: :changed, .. }
+}

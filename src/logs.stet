@@ -1,0 +1,57 @@
+// Opens one file, works out what kind it is, and searches it if it's a plain text log.
+import file_details
+import io
+import system { FsError }
+import zone { Zone }
+import ./folders { Entry }
+import ./lines { Lines }
+import ./search { Findings, Query }
+import ./stamps { Calendar }
+
+pub type Contents = log(Findings) | empty | unsearched(Obstacle)
+
+pub type Obstacle = compressed | binary | no_timestamps | link | special | failed(FsError)
+
+// These begin the files of gzip, zstd, xz, lz4, zip, compress and bzip2.
+const compression_marks: List<List<u8>> = [
+  [0x1f, 0x8b],
+  [0x28, 0xb5, 0x2f, 0xfd],
+  [0xfd, '7', 'z', 'X', 'Z'],
+  [0x04, 0x22, 0x4d, 0x18],
+  ['P', 'K', 3, 4],
+  [0x1f, 0x9d],
+  ['B', 'Z', 'h'],
+]
+
+const opening_bytes = 4096
+
+pub fn examine(entry: Entry, local: Zone, query: Query) -> Contents {
+  if entry.kind is :link { return :unsearched(:link) }
+  if entry.kind is not :file { return :unsearched(:special) }
+  examine_file(entry.open(), local, query) catch e { :unsearched(:failed(e.reason)) }
+}
+
+fn examine_file(file: io.File, local: Zone, query: Query) -> Contents {
+  details = file_details.metadata_of(file)
+  var lines = Lines.new(file, details.size)
+  start = lines.end_of_hole(512 * details.blocks)
+  if start == lines.size { return :empty }
+
+  size = min(opening_bytes, lines.size - start)
+  if obstacle_in(lines.bytes_from(start, size)[..size]) is some(obstacle) {
+    return :unsearched(obstacle)
+  }
+
+  calendar = Calendar.new(local, details.modified.moment())
+  :log(search.search(lines, start, calendar, query) else return :unsearched(:no_timestamps))
+}
+
+// A zero byte alone doesn't make a file binary, since a crash can leave some in a log.
+fn obstacle_in(opening: [u8]) -> Obstacle? {
+  if compression_marks.any(mark => opening.starts_with(mark)) { return :compressed }
+  if opening.has(0) and opening.split('\n').all(line => stamps.find(line) is none) {
+    return :binary
+  }
+
+  none
+}
