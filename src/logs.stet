@@ -8,6 +8,14 @@ import ./lines { Lines }
 import ./search { Findings, Query }
 import ./stamps { Calendar }
 
+pub data Log { entry: Entry, contents: Contents }
+
+pub fn Log.name(self) -> Str { @entry.names[0] }
+
+pub fn Log.findings(self) -> read Findings? {
+  if @contents is :log(findings) { findings } else { none }
+}
+
 pub type Contents = log(Findings) | empty | unsearched(Obstacle)
 
 pub type Obstacle = compressed | binary | no_timestamps | link | special | failed(FsError)
