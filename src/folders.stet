@@ -1,4 +1,5 @@
 // Lists what's in the folders, with one entry for each file however many names it has.
+import file_details
 import io
 import system { FileKind, FsError }
 
@@ -26,9 +27,7 @@ pub data Listing { entries: Map<FileId, Entry> = Map(), unlisted: List<Unlisted>
 pub fn list(roots: [Path]) -> Listing {
   var listing = Listing {}
   for root in roots {
-    listing.add_root(root) catch e {
-      listing.unlisted.push(Unlisted { name: root.display(), reason: e.reason })
-    }
+    _ = listing.add_root(root) catch e { listing.add_failure(root.display(), e) }
   }
 
   listing.merge_links()
@@ -37,20 +36,29 @@ pub fn list(roots: [Path]) -> Listing {
 
 fn Listing.add_root(edit self, root: Path) {
   stat = io.stat(root) else fail io.error(root, :missing)
-  if stat.kind is not :folder { return @add(root, root.display(), stat) }
-
-  folder = root.display().trim_suffix("/") + "/"
-  found = io.walk(
-    root,
-    _ => true,
-    (below, e) => {
-      @unlisted.push(Unlisted { name: "{folder}{below}", reason: e.reason })
-    },
-  )
-
-  for entry in found {
-    if entry.stat.kind is not :folder { @add(entry.path, "{folder}{entry.name}", entry.stat) }
+  if stat.kind is :folder {
+    @add_folder(root, root.display())
+  } else {
+    @add(root, root.display(), stat)
   }
+}
+
+// Each name is looked up by itself, so that one that fails doesn't hide the others.
+fn Listing.add_folder(edit self, folder: Path, folder_name: Str) fails io.Error {
+  for child in io.list_names(folder) {
+    name = "{folder_name.trim_suffix("/")}/{child}"
+    path: Path = "{folder}/{child}"
+    _ = {
+      stat = io.stat_no_follow(path) else continue
+      if stat.kind is :folder { @add_folder(path, name) } else { @add(path, name, stat) }
+    } catch e {
+      @add_failure(name, e)
+    }
+  }
+}
+
+fn Listing.add_failure(edit self, name: Str, failure: io.Error) {
+  @unlisted.push(Unlisted { name, reason: failure.reason })
 }
 
 fn Listing.add(edit self, path: Path, name: Str, stat: io.Stat) {
@@ -58,12 +66,26 @@ fn Listing.add(edit self, path: Path, name: Str, stat: io.Stat) {
   @entries.get_or_insert(id, Entry { id, kind: stat.kind, path, names: [] }).names.push_unique(name)
 }
 
+// Any other link stays an entry of its own, and is reported as one.
 fn Listing.merge_links(edit self) {
-  for link in @entries.values().filter(entry => entry.kind is :link) {
-    // A link that leads nowhere, or out of its folder, stays an entry and is reported as one.
-    target = (io.stat(link.path) catch _ { none }) else continue
-    edit entry = @entries.get(FileId.of(target)) else continue
-    for name in link.names { entry.names.push_unique(name) }
-    @entries.retain((id, _) => id != link.id)
+  var ids = Map<Text, FileId>()
+  for id, entry in @entries {
+    if entry.kind is :file {
+      for name in entry.names { ids[name] = id }
+    }
   }
+
+  for link in @entries.values().filter(entry => entry.kind is :link) {
+    id = ids.get(target_name(link) else continue) else continue
+    edit target = @entries.get(id) else panic("a file is never removed")
+    for name in link.names { target.names.push_unique(name) }
+    _ = @entries.swap_remove(link.id)
+  }
+}
+
+// The target is only compared with the listed names, so that nothing outside the roots is touched.
+fn target_name(link: Entry) -> Text? {
+  target = system.decode_file_name(file_details.link_target(link.path) catch _ { return none })
+  if target.starts_with("/") { return target }
+  "{link.names[0].cut_last('/').0}/{target.trim_prefix("./")}"
 }

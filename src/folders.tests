@@ -1,4 +1,3 @@
-import file_details
 import system { FakeDisk }
 
 with Fs, Disk, FileInfo, FileControl = FakeDisk.new()
@@ -13,7 +12,7 @@ test "a file with several names is one entry" {
   file_details.make_hard_link("logs/db.log", "logs/kept")
   file_details.make_symlink("db.log", "logs/current")
   file_details.make_symlink("gone", "logs/dangling")
-  expect names_in(list(["logs/", "logs/db.log"]))
+  expect names_in(list(["logs/", "logs/db.log"])).sorted()
     == ["logs/api/app.log", "logs/dangling", "logs/db.log = logs/kept = logs/current"]
 }
 

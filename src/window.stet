@@ -16,7 +16,7 @@ fn start_of(minute: Int) -> Moment { Moment.from_seconds(minute * 60) }
 // by `now` may still get its lines, so it's no gap.
 pub fn Window.gaps(self, covered: Set<Int>, now: Moment) -> List<Window> {
   if @from >= @to { return [] }
-  end = if @to <= now { minute_of(@to - 1us) + 1 } else { minute_of(now) }
+  end = min(minute_of(@to - 1us) + 1, minute_of(now))
   missing_runs(covered.keys().sorted(), minute_of(@from), end)
     .map(run => Window { from: max(start_of(run.first), @from), to: min(start_of(run.end), @to) })
 }

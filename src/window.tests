@@ -19,6 +19,7 @@ test "a minute that hasn't ended is no gap" {
   window = between("14:00:00", "15:00:00")
   expect window.gaps(minutes([]), at("14:02:10")) == [between("14:00:00", "14:02:00")]
   expect window.gaps(minutes([]), at("13:00:00")) == []
+  expect between("14:02:00", "14:02:10").gaps(minutes([]), at("14:02:10")) == []
 }
 
 type Small = Int where -600 <= it <= 600
