@@ -73,6 +73,20 @@ fn Lines.skip_zeros(edit self, start: Size, end: Size) -> Size {
   end
 }
 
+// Compares `size` bytes of two files, each from its own offset.
+pub fn are_same(edit a: Lines, a_at: Size, edit b: Lines, b_at: Size, size: Size) -> Bool {
+  var done = 0
+  while done < size {
+    left = a.bytes_from(a_at + done, 1)
+    right = b.bytes_from(b_at + done, 1)
+    count = min(min(left.size, right.size), size - done)
+    if left[..count] != right[..count] { return false }
+    done += count
+  }
+
+  true
+}
+
 // Returns where the text begins. If a log is emptied under a writer that didn't open it to append,
 // the writer keeps its offset, and leaves a hole as large as all that it ever wrote.
 // `stored_bytes` is the space that the file takes on its disk.

@@ -5,7 +5,7 @@ import system { FsError }
 import zone { Zone }
 import ./folders { Entry }
 import ./lines { Lines }
-import ./search { Findings, Query }
+import ./search { Findings, Query, Range }
 import ./stamps { Calendar }
 
 pub data Log { entry: Entry, contents: Contents }
@@ -52,6 +52,13 @@ fn examine_file(file: io.File, local: Zone, query: Query) -> Contents {
 
   calendar = Calendar.new(local, details.modified.moment())
   :log(search.search(lines, start, calendar, query) else return :unsearched(:no_timestamps))
+}
+
+// Searches some of a log's lines again.
+pub fn Log.search_part(self, part: Range, local: Zone, query: Query) -> Findings? {
+  file = @entry.open()
+  calendar = Calendar.new(local, file.stat().modified.moment())
+  search.search(Lines.new(file, part.end), part.start, calendar, query)
 }
 
 // A zero byte alone doesn't make a file binary, since a crash can leave some in a log.

@@ -1,0 +1,78 @@
+// Recognizes a log that was copied from another, by comparing their bytes.
+import zone { Zone }
+import ./lines { Lines }
+import ./logs { Log }
+import ./search { Findings, Query, Range, Sampling }
+import ./window { Window }
+
+// This much is compared at each end of an overlap to recognize it. Before any bytes are left off a
+// reading list, all of them are compared.
+const compared_bytes = 4096
+
+// If the text of one log begins inside the other's, and they agree until either ends, returns what
+// to add to an offset in `a` to get the same byte's offset in `b`.
+pub fn find_shift(a: Log, b: Log, local: Zone, query: Query) -> Int? {
+  shift_into(a, b, local, query) else shift_into(b, a, local, query).map(shift => -shift)
+}
+
+// Returns whether the bytes of `range` in `a` are all in `b`, at this shift.
+pub fn repeats(a: Log, range: Range, b: Log, shift: Int) -> Bool {
+  (a_file, b_file) = (a.entry.open(), b.entry.open())
+  var left = Lines.new(a_file, range.end), right = Lines.new(b_file, range.end + shift)
+  lines.are_same(edit left, range.start, edit right, range.start + shift, range.end - range.start)
+}
+
+fn shift_into(inner: Log, outer: Log, local: Zone, query: Query) -> Int? {
+  (inside, outside) = (try inner.findings(), try outer.findings())
+  opening = Window { from: inside.period.first, to: inside.period.first + query.jitter + 1us }
+  if not periods_meet(inside, outside, query.jitter) { return none }
+
+  (inner_file, outer_file) = (inner.entry.open(), outer.entry.open())
+  var pair = Pair {
+    inner: Lines.new(inner_file, inside.text.end),
+    outer: Lines.new(outer_file, outside.text.end),
+    anchor: inside.first_stamp_at,
+  }
+
+  if pair.agrees_from(outside.first_stamp_at) { return outside.first_stamp_at - pair.anchor }
+
+  // The inner log's first entry can only be looked up by its time if both are in order.
+  if inside.step_back is not none or outside.step_back is not none { return none }
+  if opening.to <= outside.period.first - query.jitter { return none }
+  sampling = Sampling { min_samples: 1, read_whole_up_to: 0 }
+  lookup = Query { ..query, window: opening, sampling }
+  candidates = try outer.search_part(outside.text, local, lookup)?.range
+  var at = candidates.start
+  while at < candidates.end {
+    if pair.agrees_from(at) and pair.is_varied_from(at) { return at - pair.anchor }
+    at = try pair.outer.end_of_line(at)
+  }
+
+  none
+}
+
+fn periods_meet(a: Findings, b: Findings, jitter: Duration) -> Bool {
+  a.period.first <= b.period.last + jitter and b.period.first <= a.period.last + jitter
+}
+
+// `anchor` is the offset of the inner log's first stamped line, which is tried against each offset
+// of the outer log where it might be.
+type Pair { inner: Lines, outer: Lines, anchor: Size }
+
+fn Pair.overlap_from(self, at: Size) -> Size { min(@inner.size - @anchor, @outer.size - at) }
+
+fn Pair.agrees_from(edit self, at: Size) -> Bool {
+  overlap = @overlap_from(at)
+  size = min(overlap, compared_bytes)
+  tail = overlap - size
+  lines.are_same(edit @inner, @anchor, edit @outer, at, size)
+    and lines.are_same(edit @inner, @anchor + tail, edit @outer, at + tail, size)
+}
+
+// A service may write the same line just before and just after a rotation. So an overlap is only
+// evidence of copying if its lines aren't all the same.
+fn Pair.is_varied_from(edit self, at: Size) -> Bool {
+  second = @outer.end_of_line(at) else return false
+  rest = min(@overlap_from(at) - (second - at), compared_bytes)
+  rest > 0 and not lines.are_same(edit @inner, @anchor, edit @outer, second, rest)
+}
