@@ -8,7 +8,10 @@ import ./lines { Lines }
 import ./search { Findings, Query, Range }
 import ./stamps { Calendar }
 
-pub data Log { entry: Entry, contents: Contents }
+pub data Log { entry: Entry, contents: Contents, repeats: List<Repeat> = [] }
+
+// Bytes that were taken off a log's range, because the file named `of` has them too.
+pub data Repeat { bytes: Range, of: Text }
 
 pub fn Log.name(self) -> Str { @entry.names[0] }
 

@@ -1,6 +1,6 @@
 // Puts what was found in each service's files into a reading list.
 import ./folders { Unlisted }
-import ./logs { Log, Obstacle }
+import ./logs { Log, Obstacle, Repeat }
 import ./search { Range }
 import ./services { Service }
 import ./tally { Period }
@@ -26,7 +26,11 @@ pub type GapKind =
 
 pub data Note { file: Text, remark: Remark }
 
-pub type Remark = also_named(Text) | unfinished_line(Range) | not_searched(Obstacle)
+pub type Remark =
+  | also_named(Text)
+  | repeats(Repeat)
+  | unfinished_line(Range)
+  | not_searched(Obstacle)
 
 pub fn build(services: [Service], unlisted: [Unlisted], window: Window, now: Moment) -> Report {
   var report = Report { window, services: [], skipped: [] }
@@ -104,6 +108,7 @@ fn read_of(log: Log) -> Read? {
 
 fn notes_on(log: Log) -> List<Note> {
   var remarks = log.entry.names[1..].map(name => Remark.also_named(name))
+  for repeat in log.repeats { remarks.push(:repeats(repeat)) }
   if log.findings()?.unfinished_line is some(line) { remarks.push(:unfinished_line(line)) }
   if log.contents is :unsearched(obstacle) { remarks.push(:not_searched(obstacle)) }
   remarks.map(remark => Note { file: log.name(), remark })

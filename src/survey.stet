@@ -2,6 +2,7 @@
 import zone { Zone }
 import ./folders
 import ./logs { Log }
+import ./overlaps
 import ./report { Report }
 import ./search { Query }
 import ./services
@@ -12,5 +13,7 @@ pub fn run(roots: [Path], local: Zone, query: Query, now: Moment) -> Report {
     Log { entry, contents: logs.examine(entry, local, query) }
   })
 
-  report.build(services.group(examined), listing.unlisted, query.window, now)
+  var grouped = services.group(examined)
+  for edit service in grouped { overlaps.remove(edit service.logs, local, query) }
+  report.build(grouped, listing.unlisted, query.window, now)
 }

@@ -61,3 +61,56 @@ test "what isn't a log belongs to no service" {
   expect found.skipped
     == [report.Note { file: "logs/README", remark: :not_searched(:no_timestamps) }]
 }
+
+test "an overlap is read once" {
+  found = survey_of([("app.log", ticks(180, 600, 60)), ("app.log.1", ticks(0, 300, 60))])
+  expect outline(found.services[0]) == "app.log.1 0-5, app.log 2-7"
+  expect found.services[0].reading_list[1] is :read(rest) and rest.period?.first == at("14:05:00")
+  repeat = logs.Repeat { bytes: search.Range { start: 0, end: 52 }, of: "logs/app.log.1" }
+  expect found.services[0].notes == [report.Note { file: "logs/app.log", remark: :repeats(repeat) }]
+}
+
+test "a copy that's under way is left out" {
+  expect outlines([("app.log", ticks(0, 600, 60)), ("app.log.1", ticks(0, 300, 60) + "2027")])
+    == ["app.log 0-10"]
+}
+
+test "a copy that was edited is still listed" {
+  original = ticks(0, 600)
+  edited = original.replace("14:05:00Z tick", "14:05:00Z tock")
+  expect outlines([("app.log", original), ("app.log.bak", edited)])
+    == ["app.log 0-600, app.log.bak 0-600"]
+}
+
+test "a file that's out of order isn't cut to remove an overlap" {
+  expect outlines([("app.log", ticks(0, 600, 60) + ticks(0, 1)), ("app.log.1", ticks(0, 300, 60))])
+    == ["app.log 0-11"]
+}
+
+type LineNumber = Int where 0 <= it <= 20
+
+// Each file holds a stretch of one stream of lines, which has two lines to each stamp.
+test "however a stream is split and copied, each line in the window is read once" (
+  stretches: [(LineNumber, LineNumber)],
+) {
+  stream =
+    List.filled_by(41, n => ticks(n / 2 * 45 - 90, n / 2 * 45 - 89).replace("tick", n.zero_pad(4)))
+  io.make_folders("logs")
+  var surviving = Set<Text>()
+  for index, (a, b) in stretches.first_items(6) {
+    // The ends are even, so two stretches never share just one line, which wouldn't count as a
+    // copy.
+    (first, end) = (2 * min(a, b), 2 * max(a, b))
+    io.save("logs/app.log.{index}", stream[first..end].join(""))
+    for n in max(first, 4)..min(end, 32) { surviving.add(stream[n]) }
+  }
+
+  var read_out = ""
+  for item in survey_of([]).services.flat_map(coverage => copy coverage.reading_list) {
+    :read(each) = item else continue
+    contents = io.read_text("logs/{each.file.trim_prefix("logs/")}")
+    read_out.add(contents[each.bytes.start..each.bytes.end])
+  }
+
+  expect read_out == surviving.keys().sorted().join("")
+}

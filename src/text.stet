@@ -76,6 +76,7 @@ fn sentence(note: Note) -> Text {
   file = shown(note.file)
   match note.remark {
     :also_named(name) => "{file} is the same file as {shown(name)}"
+    :repeats(repeat) => "{file} {bytes(repeat.bytes)} are left out, as a copy of {shown(repeat.of)}"
     :unfinished_line(line) => "{file} ends with an unfinished line, at {bytes(line)}"
     :not_searched(obstacle) => "{file} wasn't searched: {explain(obstacle)}"
   }
