@@ -1,4 +1,5 @@
 // Recognizes a log that was copied from another, by comparing their bytes.
+import io
 import zone { Zone }
 import ./lines { Lines }
 import ./logs { Log }
@@ -15,6 +16,23 @@ pub fn find_shift(a: Log, b: Log, local: Zone, query: Query) -> Int? {
   shift_into(a, b, local, query) else shift_into(b, a, local, query).map(shift => -shift)
 }
 
+// Returns the start of the first stamped line, which a copy of the whole file shares.
+pub fn first_line(log: Log) -> List<u8>? {
+  findings = try log.findings()
+  file = log.entry.open()
+  var text = Lines.new(file, findings.text.end)
+  end = try text.end_of_line(findings.first_stamp_at)
+  copy text.head(findings.first_stamp_at, end).first_items(compared_bytes)
+}
+
+// Returns whether two logs agree from their first stamps until either ends.
+pub fn is_copy(a: Log, b: Log) -> Bool {
+  (some(in_a), some(in_b)) = (a.findings(), b.findings()) else return false
+  (a_file, b_file) = (a.entry.open(), b.entry.open())
+  var pair = Pair.new(a_file, in_a, b_file, in_b)
+  pair.agrees_from(in_b.first_stamp_at) and pair.is_varied_from(in_b.first_stamp_at)
+}
+
 // Returns whether the bytes of `range` in `a` are all in `b`, at this shift.
 pub fn repeats(a: Log, range: Range, b: Log, shift: Int) -> Bool {
   (a_file, b_file) = (a.entry.open(), b.entry.open())
@@ -24,20 +42,15 @@ pub fn repeats(a: Log, range: Range, b: Log, shift: Int) -> Bool {
 
 fn shift_into(inner: Log, outer: Log, local: Zone, query: Query) -> Int? {
   (inside, outside) = (try inner.findings(), try outer.findings())
-  opening = Window { from: inside.period.first, to: inside.period.first + query.jitter + 1us }
   if not periods_meet(inside, outside, query.jitter) { return none }
 
   (inner_file, outer_file) = (inner.entry.open(), outer.entry.open())
-  var pair = Pair {
-    inner: Lines.new(inner_file, inside.text.end),
-    outer: Lines.new(outer_file, outside.text.end),
-    anchor: inside.first_stamp_at,
-  }
-
+  var pair = Pair.new(inner_file, inside, outer_file, outside)
   if pair.agrees_from(outside.first_stamp_at) { return outside.first_stamp_at - pair.anchor }
 
   // The inner log's first entry can only be looked up by its time if both are in order.
   if inside.step_back is not none or outside.step_back is not none { return none }
+  opening = Window { from: inside.period.first, to: inside.period.first + query.jitter + 1us }
   if opening.to <= outside.period.first - query.jitter { return none }
   sampling = Sampling { min_samples: 1, read_whole_up_to: 0 }
   lookup = Query { ..query, window: opening, sampling }
@@ -58,6 +71,14 @@ fn periods_meet(a: Findings, b: Findings, jitter: Duration) -> Bool {
 // `anchor` is the offset of the inner log's first stamped line, which is tried against each offset
 // of the outer log where it might be.
 type Pair { inner: Lines, outer: Lines, anchor: Size }
+
+fn Pair.new(inner: io.File, inside: Findings, outer: io.File, outside: Findings) -> Pair {
+  Pair {
+    inner: Lines.new(inner, inside.text.end),
+    outer: Lines.new(outer, outside.text.end),
+    anchor: inside.first_stamp_at,
+  }
+}
 
 fn Pair.overlap_from(self, at: Size) -> Size { min(@inner.size - @anchor, @outer.size - at) }
 

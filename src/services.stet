@@ -1,4 +1,6 @@
-// Sorts the examined files into services.
+// Sorts the examined files into services: by their names, and then by their identity and contents,
+// for files that were linked or copied to some other name.
+import ./copies
 import ./logs { Log }
 import ./names
 
@@ -6,11 +8,72 @@ pub data Service { name: Text, logs: List<Log> }
 
 // The services come in the order of their names.
 pub fn group(logs: [Log]) -> List<Service> {
+  var families = Families {}
+  for log in logs {
+    for name in log.entry.names { families.sizes.increment(names.parse(name).service) }
+  }
+
+  for log in logs {
+    for name in log.entry.names[1..] { families.join(log.name(), name) }
+  }
+
+  families.join_copies(logs)
+
   var services = Map<Text, Service>()
   for log in logs {
-    name = names.parse(log.name()).service
+    name = families.service_of(log.name())
     services.get_or_insert(name, Service { name, logs: [] }).logs.push(log)
   }
 
   services.values().sorted_by(service => service.name[..])
+}
+
+// The services that names suggest, as they're joined into larger ones. `sizes` counts their names.
+type Families { sizes: Map<Text, Int> = Map(), joined_to: Map<Text, Text> = Map() }
+
+fn Families.service_of(self, path: Str) -> Text {
+  var service = names.parse(path).service
+  while @joined_to.get(service) is some(larger) { service = copy larger }
+  service
+}
+
+fn Families.size_of(self, service: Str) -> Int {
+  @sizes.get(service) else panic("every name was counted")
+}
+
+// The joined service takes the name of the larger, or else of the one that looks like a log.
+fn Families.join(edit self, path: Str, other_path: Str) {
+  var kept = @service_of(path), joined = @service_of(other_path)
+  if kept == joined { return }
+  if (@size_of(joined), joined.ends_with(".log")) > (@size_of(kept), kept.ends_with(".log")) {
+    swap(edit kept, edit joined)
+  }
+
+  @sizes[kept] = @size_of(kept) + @size_of(joined)
+  @joined_to[joined] = kept
+}
+
+// A file that can't be compared stays in the service that its name suggests.
+fn Families.join_copies(edit self, logs: [Log]) {
+  var by_first_line = Map<List<u8>, List<Size>>()
+  for index, log in logs {
+    line = (copies.first_line(log) catch _ { none }) else continue
+    edit alike = by_first_line.get_or_insert(line, [])
+    for earlier in alike {
+      other = logs[earlier]
+      if @may_join(other.name(), log.name()) and (copies.is_copy(other, log) catch _ { false }) {
+        @join(other.name(), log.name())
+      }
+    }
+
+    alike.push(index)
+  }
+}
+
+// Two services can get the same lines, as syslog and kern.log do, and joining them would let one
+// hide the other's gaps. So a copy only joins if it's a stray, or kept its name in another folder.
+fn Families.may_join(self, path: Str, other_path: Str) -> Bool {
+  (service, other) = (@service_of(path), @service_of(other_path))
+  is_stray = @size_of(service) == 1 or @size_of(other) == 1
+  service != other and (is_stray or names.parse(path).stem == names.parse(other_path).stem)
 }

@@ -1,3 +1,4 @@
+import file_details
 import io
 import system { FakeDisk }
 import ./helpers { at, ticks }
@@ -8,7 +9,7 @@ with Fs, Disk, FileInfo, FileControl = FakeDisk.new()
 // Surveys these files of the folder "logs", for the ten minutes from 14:00.
 fn survey_of(files: [(Str, Text)]) -> Report {
   io.make_folders("logs")
-  for (name, text) in files { io.save("logs/{name}", text) }
+  for (name, text) in files { Fs.write_file("logs/{name}", text) }
   query = Query { window: Window { from: at("14:00:00"), to: at("14:10:00") } }
   run(["logs"], Zone.new_utc(), query, at("18:00:00"))
 }
@@ -113,4 +114,47 @@ test "however a stream is split and copied, each line in the window is read once
   }
 
   expect read_out == surviving.keys().sorted().join("")
+}
+
+fn service_names(files: [(Str, Text)]) -> List<Text> {
+  survey_of(files).services.map(coverage => coverage.service)
+}
+
+test "a copy under any name belongs to its original's service" {
+  files: List<(Str, Text)> = [
+    ("a-evidence.txt", ticks(-60, 300, 60)),
+    ("app.log", ticks(-60, 120, 60)),
+  ]
+
+  expect service_names(files) == ["logs/app.log"]
+  expect outlines(files) == ["a-evidence.txt 1-6, lost 5-10"]
+}
+
+test "a copied folder fills in what has been deleted since" {
+  expect outlines([
+    ("live/app.log", ticks(420, 600, 60)),
+    ("live/app.log.1", ticks(180, 420, 60)),
+    ("saved/app.log", ticks(180, 300, 60)),
+    ("saved/app.log.1", ticks(0, 180, 60)),
+  ]) == ["saved/app.log.1 0-3, live/app.log.1 0-4, live/app.log 0-3"]
+}
+
+test "a hard link is the same file" {
+  Fs.write_file("logs/app.log.1", ticks(0, 300, 60))
+  file_details.make_hard_link("logs/app.log.1", "logs/kept")
+  found = survey_of([("app.log", ticks(300, 600, 60))])
+  expect found.services.map(outline) == ["app.log.1 0-5, app.log 0-5"]
+  expect found.services[0].notes
+    == [report.Note { file: "logs/app.log.1", remark: :also_named("logs/kept") }]
+}
+
+test "services that only share some lines stay apart" {
+  expect service_names([
+    ("a/app.log", ticks(0, 1)),
+    ("b/app.log", ticks(0, 1) + ticks(5, 6)),
+    ("kern.log", ticks(60, 70)),
+    ("kern.log.1", ""),
+    ("syslog", ticks(60, 600)),
+    ("syslog.1", ""),
+  ]) == ["logs/a/app.log", "logs/b/app.log", "logs/kern.log", "logs/syslog"]
 }
