@@ -12,7 +12,7 @@ fn whole_day() -> Query {
 fn log_of(path: Path, text: Str) -> Log {
   io.save(path, text)
   entry = folders.list([path]).entries.values()[0]
-  Log { entry, contents: logs.examine(entry, Zone.new_utc(), whole_day()) }
+  logs.examine(entry, Zone.new_utc(), whole_day())
 }
 
 fn shift_between(a: Str, b: Str) -> Int? {

@@ -34,6 +34,22 @@ pub fn list(roots: [Path]) -> Listing {
   listing
 }
 
+// Returns the names that don't stand for the same thing in both listings.
+pub fn differences(a: Listing, b: Listing) -> Set<Text> {
+  (in_a, in_b) = (a.named(), b.named())
+  Set.of(in_a.difference(in_b).union(in_b.difference(in_a)).map(pair => pair.0))
+}
+
+fn Listing.named(self) -> Set<(Text, FileId?)> {
+  var pairs = Set<(Text, FileId?)>()
+  for id, entry in @entries {
+    for name in entry.names { pairs.add((name, id)) }
+  }
+
+  for each in @unlisted { pairs.add((each.name, none)) }
+  pairs
+}
+
 fn Listing.add_root(edit self, root: Path) {
   stat = io.stat(root) else fail io.error(root, :missing)
   if stat.kind is :folder {

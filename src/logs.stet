@@ -3,12 +3,19 @@ import file_details
 import io
 import system { FsError }
 import zone { Zone }
+import ./fingerprints { Fingerprint }
 import ./folders { Entry }
 import ./lines { Lines }
 import ./search { Findings, Query, Range }
 import ./stamps { Calendar }
 
-pub data Log { entry: Entry, contents: Contents, repeats: List<Repeat> = [] }
+pub data Log {
+  entry: Entry,
+  contents: Contents,
+  fingerprint: Fingerprint? = none,  // of the bytes that were searched
+  has_shrunk: Bool = false,          // since the survey began
+  repeats: List<Repeat> = [],
+}
 
 // Bytes that were taken off a log's range, because the file named `of` has them too.
 pub data Repeat { bytes: Range, of: Text }
@@ -36,15 +43,23 @@ const compression_marks: List<List<u8>> = [
 
 const opening_bytes = 4096
 
-pub fn examine(entry: Entry, local: Zone, query: Query) -> Contents {
-  if entry.kind is :link { return :unsearched(:link) }
-  if entry.kind is not :file { return :unsearched(:special) }
-  examine_file(entry.open(), local, query) catch e { :unsearched(:failed(e.reason)) }
+pub fn examine(entry: Entry, local: Zone, query: Query) -> Log {
+  if entry.kind is :link { return Log { entry, contents: :unsearched(:link) } }
+  if entry.kind is not :file { return Log { entry, contents: :unsearched(:special) } }
+  examine_file(entry, local, query) catch e {
+    Log { entry, contents: :unsearched(:failed(e.reason)) }
+  }
 }
 
-fn examine_file(file: io.File, local: Zone, query: Query) -> Contents {
+fn examine_file(entry: Entry, local: Zone, query: Query) -> Log {
+  file = entry.open()
+  fingerprint = fingerprints.of(file)
+  Log { entry, contents: contents_of(file, fingerprint.size, local, query), fingerprint }
+}
+
+fn contents_of(file: io.File, file_size: Size, local: Zone, query: Query) -> Contents {
   details = file_details.metadata_of(file)
-  var lines = Lines.new(file, details.size)
+  var lines = Lines.new(file, file_size)
   start = lines.end_of_hole(512 * details.blocks)
   if start == lines.size { return :empty }
 

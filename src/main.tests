@@ -1,4 +1,6 @@
 // These tests run the real main on a simulated machine.
+import io
+import sim
 import server/scenarios { CommandResult, main_host, run_command, start_command, write_file }
 import ./helpers { ticks }
 
@@ -94,5 +96,83 @@ test "a reader that goes away ends the tool with 141" with scenarios {
     process = start_command("{ten_minutes} logs")
     process.close_output()
     expect process.wait_for_exit(1m) == 141
+  })
+}
+
+fn with_copy_under_way(scene: fn()) {
+  scenarios.run(main, autostart: false, settings: ["TZ=UTC"], () => {
+    write_file("logs/app.log", ticks(240, 480, 10))
+    write_file("logs/app.log.1", ticks(-60, 240, 10))
+    write_file("logs/app-2027-01-07.log", ticks(240, 300, 10))
+    scene()
+  })
+}
+
+fn rewrite_in_place(path: Path, at: Size, text: Str) {
+  file = io.open_to_write(path)
+  file.resize(0)
+  file.write_at(at, text)
+}
+
+type Rotation = rename | copy_and_empty | copy_and_regrow | copy_and_leave_hole | delete
+
+fn rotate(rotation: Rotation) {
+  size = ticks(240, 480, 10).size
+  if rotation is not :rename | :delete {
+    io.open_to_write("logs/app-2027-01-07.log").add(ticks(300, 480, 10))
+  }
+
+  match rotation {
+    :rename => {
+      io.rename("logs/app.log.1", "logs/app.log.2")
+      io.rename("logs/app.log", "logs/app.log.1")
+      io.save("logs/app.log", ticks(480, 500, 10))
+    }
+    :copy_and_empty => rewrite_in_place("logs/app.log", 0, "")
+    :copy_and_regrow => rewrite_in_place("logs/app.log", 0, ticks(480, 600))
+    :copy_and_leave_hole => rewrite_in_place("logs/app.log", size, ticks(480, 500, 10))
+    :delete => io.remove("logs/app.log.1")
+  }
+}
+
+const shrank = "  note: logs/app.log shrank during the search, and was examined again\n"
+
+test "whenever the logs rotate, the report is true of them before or after, and is no mixture"
+    with scenarios {
+  set_time_limit(120s)
+  with_copy_under_way(() => {
+    rotation = each(Rotation.all)
+    operation = each(1..=100)
+    before = run_command("{ten_minutes} logs")
+    total = sim.file_operations()
+    (during, rotated) = sim.pause_at_file_operation(
+      operation,
+      1m,
+      () => run_command("{ten_minutes} logs"),
+      _ => rotate(rotation),
+    )
+
+    if operation == 100 { expect rotated is none }  // So no operation was left out.
+    after = run_command("{ten_minutes} logs")
+    plain = CommandResult { ..during, stdout: during.stdout.replace(shrank, "") }
+
+    // The round ends with two fingerprints of each of the three files, at four operations each. A
+    // change to a file that has passed its last check comes after the survey.
+    is_in_last_checks = operation > total - 3 * 2 * 4
+    expect plain == after or (is_in_last_checks and during == before)
+  })
+}
+
+test "a file that shrinks during the search is examined again" with scenarios {
+  with_copy_under_way(() => {
+    (outcome, _) = sim.pause_at_file_operation(
+      45,
+      1m,
+      () => run_command("{ten_minutes} logs"),
+      _ => rotate(:copy_and_regrow),
+    )
+
+    expect outcome.stdout.contains(shrank)
+    expect outcome.stdout.contains("14:08:00 - 14:09:59  read  logs/app.log  bytes 0-3120\n")
   })
 }

@@ -7,7 +7,13 @@ import ./tally { Period }
 import ./window { Window }
 
 // `skipped` has what belongs to no service, such as a binary file or a folder that can't be read.
-pub data Report { window: Window, services: List<Coverage>, skipped: List<Note> }
+// `unsettled` names the files that were still being moved or emptied when the survey gave up.
+pub data Report {
+  window: Window,
+  services: List<Coverage>,
+  skipped: List<Note>,
+  unsettled: List<Text> = [],
+}
 
 pub data Coverage { service: Text, reading_list: List<Item>, notes: List<Note> }
 
@@ -28,6 +34,7 @@ pub data Note { file: Text, remark: Remark }
 
 pub type Remark =
   | also_named(Text)
+  | examined_again
   | repeats(Repeat)
   | unfinished_line(Range)
   | not_searched(Obstacle)
@@ -49,8 +56,9 @@ pub fn build(services: [Service], unlisted: [Unlisted], window: Window, now: Mom
   report
 }
 
-// Returns whether a failure may have hidden some lines.
+// Returns whether a failure or a rotation may have hidden some lines.
 pub fn Report.is_incomplete(self) -> Bool {
+  if not @unsettled.is_empty() { return true }
   (@skipped + @services.flat_map(coverage => copy coverage.notes)).any(
     note => note.remark is :not_searched(:failed(_))
   )
@@ -108,6 +116,7 @@ fn read_of(log: Log) -> Read? {
 
 fn notes_on(log: Log) -> List<Note> {
   var remarks = log.entry.names[1..].map(name => Remark.also_named(name))
+  if log.has_shrunk { remarks.push(:examined_again) }
   for repeat in log.repeats { remarks.push(:repeats(repeat)) }
   if log.findings()?.unfinished_line is some(line) { remarks.push(:unfinished_line(line)) }
   if log.contents is :unsearched(obstacle) { remarks.push(:not_searched(obstacle)) }

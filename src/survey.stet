@@ -1,19 +1,100 @@
-// One whole survey: lists the folders, examines each file and builds the report.
+// One whole survey. A rotation moves lines from one file to another, so no file can be judged by
+// itself. The folders are surveyed in rounds, until one passes in which the files did nothing but
+// grow.
+import tasks
 import zone { Zone }
-import ./folders
+import ./fingerprints { Fingerprint }
+import ./folders { Entry, FileId, Listing }
 import ./logs { Log }
 import ./overlaps
 import ./report { Report }
 import ./search { Query }
-import ./services
+import ./services { Service }
+
+// After this many, a report with a warning is more use than a longer wait.
+const max_rounds = 10
+const pause_between_rounds = 50ms
 
 pub fn run(roots: [Path], local: Zone, query: Query, now: Moment) -> Report {
-  listing = folders.list(roots)
-  examined = listing.entries.map((_, entry) => {
-    Log { entry, contents: logs.examine(entry, local, query) }
-  })
+  var survey = Survey { local, query }, rounds = 0
+  loop {
+    round = survey.round(roots)
+    rounds += 1
+    if round.unsettled.is_empty() or rounds == max_rounds {
+      found = report.build(round.services, round.listing.unlisted, query.window, now)
+      return Report { ..found, unsettled: round.unsettled }
+    }
 
-  var grouped = services.group(examined)
-  for edit service in grouped { overlaps.remove(edit service.logs, local, query) }
-  report.build(grouped, listing.unlisted, query.window, now)
+    _ = tasks.sleep(pause_between_rounds)
+  }
+}
+
+type Survey {
+  local: Zone,
+  query: Query,
+  examined: Map<FileId, Log> = Map(),  // in the latest round
+  shrunk: Set<FileId> = Set(),         // in any round
+}
+
+// `unsettled` names the files that came, went, moved or shrank during the round.
+data Round { listing: Listing, services: List<Service>, unsettled: List<Text> }
+
+fn Survey.round(edit self, roots: [Path]) -> Round {
+  listing = folders.list(roots)
+
+  // All of these are taken before any file is examined. So if a log is emptied after its unfinished
+  // copy was examined, the log's fingerprint from before shows it.
+  var at_start = Map<FileId, Fingerprint>()
+  for id, entry in listing.entries {
+    if fingerprint_of(entry) is some(fingerprint) { at_start[id] = fingerprint }
+  }
+
+  found = listing.entries.map((id, entry) => @examine(entry, at_start.get(id)))
+  var grouped = services.group(found)
+  for edit service in grouped { overlaps.remove(edit service.logs, @local, @query) }
+
+  at_end = folders.list(roots)
+  var unsettled = folders.differences(listing, at_end)
+  for log in found {
+    entry = at_end.entries.get(log.entry.id) else continue
+    change = change_to(log, entry, at_start.get(entry.id))
+    if change is :shrank { @shrunk.add(entry.id) }
+    if change is not :intact { unsettled.add(log.name()) }
+  }
+
+  @examined = Map.of(found, log => (log.entry.id, log))
+  Round { listing, services: grouped, unsettled: unsettled.keys().sorted() }
+}
+
+// Examining a file that can't be read will report why.
+fn fingerprint_of(entry: Entry) -> Fingerprint? {
+  if entry.kind is not :file { return none }
+  fingerprints.of(entry.open()) catch _ { none }
+}
+
+// A file that hasn't changed isn't searched again, even under a new name.
+fn Survey.examine(self, entry: Entry, fingerprint: Fingerprint?) -> Log {
+  has_shrunk = @shrunk.has(entry.id)
+  if @examined.get(entry.id) is some(known)
+      and known.contents is :log(_)
+      and known.fingerprint == fingerprint {
+    return Log { ..known, entry, has_shrunk }
+  }
+
+  Log { ..logs.examine(entry, @local, @query), has_shrunk }
+}
+
+type Change = intact | shrank | moved
+
+// `entry` is the log's at the end of the round.
+fn change_to(log: Log, entry: Entry, at_start: Fingerprint?) -> Change {
+  // A database or a journal is rewritten all the time, and that changes nothing in the report.
+  if log.contents is :unsearched(:binary | :compressed) { return :intact }
+  for each in [at_start, log.fingerprint] {
+    fingerprint = each else continue
+    holds = fingerprint.holds(entry.open()) catch _ { return :moved }
+    if not holds { return :shrank }
+  }
+
+  if log.contents is :unsearched(:failed(:changed | :missing)) { :moved } else { :intact }
 }

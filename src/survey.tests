@@ -158,3 +158,12 @@ test "services that only share some lines stay apart" {
     ("syslog.1", ""),
   ]) == ["logs/a/app.log", "logs/b/app.log", "logs/kern.log", "logs/syslog"]
 }
+
+test "a log that never holds still is warned of" {
+  Fs.write_file("logs/app.log", ticks(0, 600))
+  for _ in 0..max_rounds { Disk.read_at_yielding.answer_next(:ok(0)) }
+  found = survey_of([])
+  expect found.unsettled == ["logs/app.log"] and found.is_incomplete()
+  expect found.services.map(outline) == ["unknown 0-10"]
+  expect Disk.read_at_yielding.calls.size == max_rounds
+}

@@ -28,6 +28,11 @@ pub fn render(report: Report, local: Zone) -> Text {
   if report.services.is_empty() { out.add("\nNo logs were found.\n") }
   if not report.skipped.is_empty() { out.add("\nSkipped\n") }
   for note in report.skipped { out.add("  {sentence(note)}\n") }
+  if not report.unsettled.is_empty() {
+    out.add("\nWARNING: these files kept changing, so ranges and gaps above may be out of date\n")
+  }
+
+  for name in report.unsettled { out.add("  {shown(name)}\n") }
   out
 }
 
@@ -76,6 +81,7 @@ fn sentence(note: Note) -> Text {
   file = shown(note.file)
   match note.remark {
     :also_named(name) => "{file} is the same file as {shown(name)}"
+    :examined_again => "{file} shrank during the search, and was examined again"
     :repeats(repeat) => "{file} {bytes(repeat.bytes)} are left out, as a copy of {shown(repeat.of)}"
     :unfinished_line(line) => "{file} ends with an unfinished line, at {bytes(line)}"
     :not_searched(obstacle) => "{file} wasn't searched: {explain(obstacle)}"
