@@ -14,6 +14,7 @@ pub data Log {
   contents: Contents,
   fingerprint: Fingerprint? = none,  // of the bytes that were searched
   has_shrunk: Bool = false,          // since the survey began
+  is_next_to_go: Bool = false,       // in line for deletion at the next rotation
   repeats: List<Repeat> = [],
 }
 

@@ -23,7 +23,7 @@ test "a report has each service's ranges and gaps in order" with scenarios {
       From 2027-01-07 14:00:00 +00:00 to 2027-01-07 14:10:00 +00:00
 
       logs/app.log
-        14:00:00 - 14:01:30  read     logs/app.log.1  bytes 52-156
+        14:00:00 - 14:01:30  read     logs/app.log.1  bytes 52-156  [NEXT IN LINE FOR DELETION]
         14:02:00 - 14:05:00  GAP      nothing survives for 3 minutes
         14:05:00 - 14:09:30  read     logs/app.log  bytes 0-156
         14:07:00 - 14:09:00  silence  nothing was logged for 2 minutes
@@ -32,6 +32,7 @@ test "a report has each service's ranges and gaps in order" with scenarios {
         14:00:00 - 14:09:00  GAP   nothing for 9 minutes, unless it's in a file that wasn't searched
         14:09:50 - 14:09:59  read  'logs/db log'  bytes 0-78  [whole file: out of order by 10s]
         note: 'logs/db log' ends with an unfinished line, at bytes 78-85
+        note: 'logs/db log.1.bz2' is next in line for deletion
         note: 'logs/db log.1.bz2' wasn't searched: it's compressed
 
       Skipped

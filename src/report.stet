@@ -21,7 +21,14 @@ pub type Item = read(Read) | gap(Gap)
 
 // `period` is that of the range's lines in the window. A file with a `step_back` is out of order
 // and is listed whole, even if it has no such line.
-pub data Read { file: Text, inode: Int, bytes: Range, period: Period?, step_back: Duration? }
+pub data Read {
+  file: Text,
+  inode: Int,
+  bytes: Range,
+  period: Period?,
+  step_back: Duration?,
+  is_next_to_go: Bool,
+}
 
 pub data Gap { window: Window, kind: GapKind }
 
@@ -35,6 +42,7 @@ pub data Note { file: Text, remark: Remark }
 pub type Remark =
   | also_named(Text)
   | examined_again
+  | next_to_go  // for a file that isn't on the reading list
   | repeats(Repeat)
   | unfinished_line(Range)
   | not_searched(Obstacle)
@@ -111,12 +119,14 @@ fn read_of(log: Log) -> Read? {
     bytes: try findings.range,
     period: findings.period_in_window,
     step_back: findings.step_back,
+    is_next_to_go: log.is_next_to_go,
   }
 }
 
 fn notes_on(log: Log) -> List<Note> {
   var remarks = log.entry.names[1..].map(name => Remark.also_named(name))
   if log.has_shrunk { remarks.push(:examined_again) }
+  if log.is_next_to_go and log.findings()?.range is none { remarks.push(:next_to_go) }
   for repeat in log.repeats { remarks.push(:repeats(repeat)) }
   if log.findings()?.unfinished_line is some(line) { remarks.push(:unfinished_line(line)) }
   if log.contents is :unsearched(obstacle) { remarks.push(:not_searched(obstacle)) }

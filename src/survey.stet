@@ -3,6 +3,7 @@
 // grow.
 import tasks
 import zone { Zone }
+import ./deletion
 import ./fingerprints { Fingerprint }
 import ./folders { Entry, FileId, Listing }
 import ./logs { Log }
@@ -51,7 +52,10 @@ fn Survey.round(edit self, roots: [Path]) -> Round {
 
   found = listing.entries.map((id, entry) => @examine(entry, at_start.get(id)))
   var grouped = services.group(found)
-  for edit service in grouped { overlaps.remove(edit service.logs, @local, @query) }
+  for edit service in grouped {
+    overlaps.remove(edit service.logs, @local, @query)
+    deletion.mark(edit service.logs)
+  }
 
   at_end = folders.list(roots)
   var unsettled = folders.differences(listing, at_end)

@@ -167,3 +167,40 @@ test "a log that never holds still is warned of" {
   expect found.services.map(outline) == ["unknown 0-10"]
   expect Disk.read_at_yielding.calls.size == max_rounds
 }
+
+// Each file has one line, written this many seconds after 14:00.
+fn next_to_go(files: [(Str, Int)]) -> List<Text> {
+  found = survey_of(files.map(((name, second)) => (name, ticks(second, second + 1))))
+  var flagged = List<Text>()
+  for coverage in found.services {
+    for item in coverage.reading_list {
+      if item is :read(each) and each.is_next_to_go { flagged.push(each.file) }
+    }
+
+    for note in coverage.notes {
+      if note.remark is :next_to_go { flagged.push(note.file) }
+    }
+  }
+
+  flagged
+}
+
+test "the highest number is next to go, whether or not it's in the window" {
+  oldest = each(0, -900)
+  expect next_to_go([("a.log", 9), ("a.log.9", 5), ("a.log.10", oldest), ("b.log", 0)])
+    == ["logs/a.log.10"]
+}
+
+test "the earliest date is next to go" {
+  expect next_to_go([("a.log", 9), ("a.log-20270107", 5), ("old/a.log-20261231", 0)])
+    == ["logs/old/a.log-20261231"]
+}
+
+test "a dated log with no other beside it is the live one" {
+  expect next_to_go([("a-2027-01-07.log", 9)]) == []
+}
+
+test "if the numbers count upward with time, both ends are flagged" {
+  expect next_to_go([("a.log", 9), ("a.1.log", 1), ("a.2.log", 2), ("a.3.log", 3)])
+    == ["logs/a.1.log", "logs/a.3.log"]
+}

@@ -57,6 +57,7 @@ fn row(item: Item, clock: Clockface) -> List<Text> {
 
 fn describe_read(each: Read) -> Text {
   var text = "{shown(each.file)}  {bytes(each.bytes)}"
+  if each.is_next_to_go { text.add("  [NEXT IN LINE FOR DELETION]") }
   if each.step_back is some(step) {
     text.add("  [whole file: out of order by {time.format_duration(step)}]")
   }
@@ -82,6 +83,7 @@ fn sentence(note: Note) -> Text {
   match note.remark {
     :also_named(name) => "{file} is the same file as {shown(name)}"
     :examined_again => "{file} shrank during the search, and was examined again"
+    :next_to_go => "{file} is next in line for deletion"
     :repeats(repeat) => "{file} {bytes(repeat.bytes)} are left out, as a copy of {shown(repeat.of)}"
     :unfinished_line(line) => "{file} ends with an unfinished line, at {bytes(line)}"
     :not_searched(obstacle) => "{file} wasn't searched: {explain(obstacle)}"

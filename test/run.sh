@@ -14,7 +14,7 @@ cat > expected <<'END'
 From 2026-01-06 14:00:00 +00:00 to 2026-01-06 14:04:00 +00:00
 
 logs/app.log
-  14:00:10 - 14:00:10  read  logs/app.log.1  bytes 25-62
+  14:00:10 - 14:00:10  read  logs/app.log.1  bytes 25-62  [NEXT IN LINE FOR DELETION]
   14:01:00 - 14:03:00  GAP   nothing survives for 2 minutes
   14:03:00 - 14:03:00  read  logs/app.log  bytes 0-25
   note: logs/app.log is the same file as logs/current
