@@ -2,6 +2,7 @@ import cli
 import io
 import system
 import zone { Zone }
+import ./json_report
 import ./search { Query, Sampling }
 import ./survey
 import ./tally { Jitter }
@@ -17,6 +18,7 @@ data Options {
   to: Text = "0s",      // the first moment after the window, written in the same way
   jitter: Jitter = 0s,  // let a timestamp be this far behind an earlier one, and still be in order
   read_all: Bool,       // read every line, to find any disorder that sampling would miss
+  json: Bool,           // print the report as JSON
 }
 
 Options is cli.Cli { roots as "PATH", from as "--from TIME", to as "--to TIME" }
@@ -52,7 +54,8 @@ fn run(options: Options) -> u8 {
   }
 
   report = survey.run(roots, local, query, now)
-  io.with_stdout(add => add(text.render(report, local))) catch e {
+  output = if options.json { json_report.render(report) } else { text.render(report, local) }
+  io.with_stdout(add => add(output)) catch e {
     return io.report(3, "logcover: the output is incomplete: {e}")
   }
 

@@ -43,6 +43,26 @@ test "a report has each service's ranges and gaps in order" with scenarios {
   })
 }
 
+test "the report as JSON" with scenarios {
+  with_logs(() => {
+    write_file("logs/README", "hello\n")
+    inode = io.open("logs/app.log.1").stat().inode
+    expected = [
+      `{"from":"2027-01-07T14:00:00Z","to":"2027-01-07T14:03:00Z","has_errors":false,`,
+      `"services":[{"name":"logs/app.log","reading_list":[`,
+      `{"type":"read","file":"logs/app.log.1","inode":` + "{inode}" + `,"start":52,"end":156,`,
+      `"first":"2027-01-07T14:00:00Z","last":"2027-01-07T14:01:30Z",`,
+      `"is_out_of_order":false,"is_next_for_deletion":true},`,
+      `{"type":"gap","from":"2027-01-07T14:02:00Z","to":"2027-01-07T14:03:00Z","kind":"lost"}],`,
+      `"notes":[]}],"skipped":[{"file":"logs/README","kind":"not_searched",`,
+      `"message":"logs/README wasn't searched: no whole line has a timestamp"}],"unsettled":[]}`,
+    ]
+
+    expect run_command("--json --from 2027-01-07T14:00 --to 2027-01-07T14:03 logs")
+      == CommandResult { stdout: expected.join("") + "\n" }
+  })
+}
+
 test "a window of several days shows dates" with scenarios {
   with_logs(() => {
     output = run_command("--from 2027-01-06 --to 2027-01-08 logs").stdout

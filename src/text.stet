@@ -78,7 +78,7 @@ fn length(span: Window) -> Text {
   if duration < 1m { "under a minute" } else { (duration / 1m).with_noun("minute") }
 }
 
-fn sentence(note: Note) -> Text {
+pub fn sentence(note: Note) -> Text {
   file = shown(note.file)
   match note.remark {
     :also_named(name) => "{file} is the same file as {shown(name)}"
@@ -90,7 +90,7 @@ fn sentence(note: Note) -> Text {
   }
 }
 
-pub fn explain(obstacle: Obstacle) -> Text {
+fn explain(obstacle: Obstacle) -> Text {
   match obstacle {
     :compressed => "it's compressed"
     :binary => "it isn't text"

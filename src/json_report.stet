@@ -1,0 +1,86 @@
+// Writes a report for a program to read. Its types are the published format, and are kept apart
+// from the report's own so that those can change.
+import json { Json }
+import time { Timestamp }
+import ./report { GapKind, Item, Note, Report }
+import ./text
+
+data Document is Json {
+  from: Timestamp,
+  to: Timestamp,
+  has_errors: Bool,
+  services: List<Service>,
+  skipped: List<Remark>,
+  unsettled: List<Text>,
+}
+
+data Service { name: Text, reading_list: List<Step>, notes: List<Remark> }
+
+type Step = read(Read) | gap(Gap)
+
+Step is Json { tag = :member("type") }
+
+data Read {
+  file: Text,
+  inode: Int,
+  start: Int,
+  end: Int,
+  first: Timestamp?,
+  last: Timestamp?,
+  is_out_of_order: Bool,
+  is_next_for_deletion: Bool,
+}
+
+data Gap { from: Timestamp, to: Timestamp, kind: GapKind }
+
+data Remark { file: Text, kind: Text, message: Text }
+
+pub fn render(report: Report) -> Text {
+  document = Document {
+    from: Timestamp.of(report.window.from),
+    to: Timestamp.of(report.window.to),
+    has_errors: report.is_incomplete(),
+    services: report.services.map(coverage => Service {
+      name: coverage.service,
+      reading_list: coverage.reading_list.map(step_of),
+      notes: coverage.notes.map(remark_of),
+    }),
+    skipped: report.skipped.map(remark_of),
+    unsettled: report.unsettled,
+  }
+
+  json.encode(document) + "\n"
+}
+
+fn step_of(item: Item) -> Step {
+  match item {
+    :read(each) => :read(Read {
+      file: each.file,
+      inode: each.inode,
+      start: each.bytes.start,
+      end: each.bytes.end,
+      first: each.period.map(period => Timestamp.of(period.first)),
+      last: each.period.map(period => Timestamp.of(period.last)),
+      is_out_of_order: each.step_back is not none,
+      is_next_for_deletion: each.is_next_to_go,
+    })
+    :gap(gap) => :gap(Gap {
+      from: Timestamp.of(gap.window.from),
+      to: Timestamp.of(gap.window.to),
+      kind: gap.kind,
+    })
+  }
+}
+
+fn remark_of(note: Note) -> Remark {
+  kind = match note.remark {
+    :also_named(_) => "also_named"
+    :examined_again => "examined_again"
+    :next_to_go => "next_for_deletion"
+    :repeats(_) => "copy"
+    :unfinished_line(_) => "unfinished_line"
+    :not_searched(_) => "not_searched"
+  }
+
+  Remark { file: note.file, kind, message: text.sentence(note) }
+}
