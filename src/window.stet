@@ -58,6 +58,12 @@ pub type Edge = start | end
 // Reads an edge of the window as the user wrote it: a date and time, a time today, or how long ago.
 // If the clocks showed that time twice, the window takes in both.
 pub fn parse_edge(text: Str, edge: Edge, local: zone.Zone, now: Moment) -> Moment? {
+  moment = try parse_moment(text, edge, local, now)
+  is_printable = time.min_millis <= moment.ms() <= time.max_millis
+  if is_printable { moment } else { none }
+}
+
+fn parse_moment(text: Str, edge: Edge, local: zone.Zone, now: Moment) -> Moment? {
   if time.parse_duration(text) is some(ago) {
     return if ago >= 0s { now - ago } else { none }
   }

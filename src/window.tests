@@ -43,7 +43,7 @@ fn edge_in_berlin(text: Str, edge: Edge) -> Moment? {
 test "an edge is a date and time, a time today, or how long ago" {
   text = each("2027-01-07T14:03:00Z", "2027-01-07 15:03", "15:03", "14:03:00Z", "3h57m")
   expect edge_in_berlin(text, :start) == at("14:03:00")
-  expect edge_in_berlin(each("", "noon", "25:00", "-5m", "2027-02-30"), :start) is none
+  expect edge_in_berlin(each("", "noon", "25:00", "-5m", "9000y", "2027-02-30"), :start) is none
 }
 
 test "a window takes in both readings of a repeated time" {
