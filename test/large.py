@@ -1,0 +1,77 @@
+#!/usr/bin/env python3
+"""Runs the built program on a large log, on a huge hole and on thousands of files."""
+import json
+import os
+import subprocess
+import time
+
+START = 1767225600
+
+
+def stamp(second):
+    return time.strftime("%Y-%m-%dT%H:%M:%SZ", time.gmtime(START + second))
+
+
+def line(second):
+    return f"{stamp(second)} INFO [worker-12] handled a request in 12ms, with status 200\n".encode()
+
+
+LINE_BYTES = len(line(0))
+
+
+def bytes_read():
+    """This counts the reads of finished children too."""
+    with open("/proc/self/io") as counters:
+        return int(counters.readline().split()[1])
+
+
+def survey(path, first, end):
+    command = [os.environ["PROGRAM"], "--json", "--from", stamp(first), "--to", stamp(end), path]
+    before = bytes_read()
+    report = json.loads(subprocess.run(command, stdout=subprocess.PIPE, check=True).stdout)
+    return report["services"], bytes_read() - before
+
+
+def outline(service):
+    return [
+        (step["start"], step["end"]) if step["type"] == "read" else (step["from"], step["to"])
+        for step in service["reading_list"]
+    ]
+
+
+# A day of 280 MB, with two silent minutes, is searched without reading a twentieth of it.
+second_bytes = 40 * LINE_BYTES
+with open("day.log", "wb") as log:
+    for second in range(86400):
+        if not 51000 <= second < 51120:
+            log.write(line(second) * 40)
+
+[service], read = survey("day.log", 50400, 52200)
+assert outline(service) == [
+    (50400 * second_bytes, (52200 - 120) * second_bytes),
+    (stamp(51000), stamp(51120)),
+], service
+assert read < os.path.getsize("day.log") // 20, read
+os.remove("day.log")
+
+# Emptying a log under a writer that kept its offset leaves a hole, which isn't read through.
+hole = (20 << 30) + 123
+with open("sparse.log", "wb") as log:
+    log.seek(hole)
+    log.write(line(0) + line(60))
+
+[service], read = survey("sparse.log", 0, 120)
+assert outline(service) == [(hole, hole + 2 * LINE_BYTES)], service
+assert read < 4 << 20, read
+os.remove("sparse.log")
+
+# 100 services, each of which has 50 files.
+os.mkdir("many")
+for number in range(100):
+    for age in range(50):
+        with open(f"many/s{number}.log.{age}", "wb") as log:
+            first = (49 - age) * 60
+            log.write((line(first) + line(first + 30)).replace(b"12ms", b"%02dms" % number))
+
+services, _ = survey("many", 0, 3000)
+assert [outline(service) for service in services] == [[(0, 2 * LINE_BYTES)] * 50] * 100
