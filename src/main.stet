@@ -63,6 +63,9 @@ fn run(options: Options) -> u8 {
 }
 
 fn main() -> u8 {
+  // The survey never changes a file.
+  claim never uses files except [files.read]
+
   options = cli.read<Options>("logcover") catch e { return cli.report(e) }
   run(options) catch e {
     message = match e {

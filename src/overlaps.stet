@@ -56,6 +56,13 @@ fn trim(edit log: Log, other: Log, shift: Int, local: Zone, query: Query) -> Boo
 // Returns where `range` should start, given that another file lists `listed`, and has the same
 // bytes `shift` further on. A file that has to be listed whole is dropped or left alone.
 fn first_unlisted(range: Range, is_whole: Bool, listed: Range, shift: Int) -> Int {
+  // Each byte that's cut is one that the other file lists.
+  claim every offset in range.start..result { listed.start <= offset + shift < listed.end }
+
+  // The cut is at an edge of one of the ranges, so it makes no new edge inside a line.
+  claim result == range.start or result == range.end or result + shift == listed.end
+  claim if is_whole { result == range.start or result == range.end }
+
   if not (listed.start <= range.start + shift < listed.end) { return range.start }
   cut = min(range.end, listed.end - shift)
   if is_whole and cut < range.end { range.start } else { cut }

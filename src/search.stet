@@ -140,6 +140,8 @@ fn Search.findings(edit self) -> Findings? {
 
 // Lines above the first stamp, such as a header, go with the first entry.
 fn range_to_read(tally: Tally, text: Range, first_stamp_at: Size) -> Range? {
+  claim if tally.is_out_of_order() { result == text }
+
   if tally.is_out_of_order() { return text }
   found = try tally.found
   Range {

@@ -38,6 +38,29 @@ pub fn Tally.is_out_of_order(self) -> Bool { @largest_step_back > @jitter }
 
 // A line with two readings is matched if either is in the window, since the guess may be wrong.
 pub fn Tally.add(edit self, at: Size, reading: Reading) {
+  // A line in the window opens the match or extends it, and its minute is counted.
+  claim if @window.has(reading.earlier) or @window.has(reading.later) {
+    @found is some(found) and found.end is none and found.start == ((old @found)?.start else at)
+  } else {
+    @found == (old @found).map(found => Match { ..found, end: found.end else at })
+  }
+
+  // No minute is forgotten, and none is counted without a line.
+  claim if not reading.is_ambiguous() {
+    every minute: Int {
+      @minutes.has(minute)
+        == ((old @minutes).has(minute)
+          or (@window.has(reading.earlier) and minute == minute_of(reading.earlier)))
+    }
+  }
+
+  // Disorder is noticed, and is never forgotten.
+  claim if not reading.is_ambiguous() {
+    @is_out_of_order()
+      == ((old self).is_out_of_order()
+        or (old @period is some(period) and period.last - reading.earlier > @jitter))
+  }
+
   moment = @likelier(reading)
   if @period is some(period) {
     @largest_step_back = max(@largest_step_back, period.last - moment)
@@ -74,6 +97,18 @@ fn Tally.include(edit self, at: Size, moment: Moment) {
 // Returns whether the lines between the last one added and the sample can go unread. If the file is
 // in order, they then hold neither an edge of the window nor a minute that would be missed.
 pub fn Tally.can_skip_to(self, sample: Sample) -> Bool {
+  // A skipped line that's in the window lies between two others that are, and shares its minute
+  // with one that's read.
+  claim if result {
+    @period is some(period) and every skipped: Moment {
+      if period.last - @jitter <= skipped <= sample.latest + @jitter and @window.has(skipped) {
+        @found is not none
+          and @window.has(sample.latest)
+          and (@minutes.has(minute_of(skipped)) or minute_of(skipped) == minute_of(sample.latest))
+      }
+    }
+  }
+
   period = @period else return false
   if @is_in_repeated_hour or sample.is_ambiguous { return false }
   earliest = max(period.last - @jitter, @window.from)
@@ -81,7 +116,11 @@ pub fn Tally.can_skip_to(self, sample: Sample) -> Bool {
   if earliest > latest { return true }
   if @found is none or not @window.has(sample.latest) { return false }
 
-  for minute in minute_of(earliest)..=minute_of(latest) {
+  for minute in minute_of(earliest)..minute_of(latest) + 1 {
+    invariant every done in minute_of(earliest)..minute {
+      done == minute_of(sample.latest) or @minutes.has(done)
+    }
+
     if minute != minute_of(sample.latest) and not @minutes.has(minute) { return false }
   }
 

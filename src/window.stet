@@ -15,10 +15,33 @@ fn start_of(minute: Int) -> Moment { Moment.from_seconds(minute * 60) }
 // Returns the stretches of the window whose minutes aren't in `covered`. A minute that hasn't ended
 // by `now` may still get its lines, so it's no gap.
 pub fn Window.gaps(self, covered: Set<Int>, now: Moment) -> List<Window> {
+  // A moment is in a gap exactly if it's in the window, and its minute has ended with no line.
+  claim every moment: Moment {
+    (any gap in result { gap.has(moment) })
+      == (@has(moment)
+        and not covered.has(minute_of(moment))
+        and minute_of(moment) < minute_of(now))
+  }
+
   if @from >= @to { return [] }
   end = min(minute_of(@to - 1us) + 1, minute_of(now))
-  missing_runs(covered.keys().sorted(), minute_of(@from), end)
-    .map(run => Window { from: max(start_of(run.first), @from), to: min(start_of(run.end), @to) })
+  minutes = covered.keys().sorted()
+  runs = missing_runs(minutes, minute_of(@from), end)
+  gaps = runs.map(run => @part_in(run))
+  prove every minute: Int { minutes.has(minute) == covered.has(minute) }
+  prove every moment: Moment {
+    (any gap in gaps { gap.has(moment) }) == (@has(moment) and includes(runs, minute_of(moment)))
+  }
+
+  gaps
+}
+
+fn Window.part_in(self, run: Run) -> Window {
+  claim every moment: Moment {
+    result.has(moment) == (@has(moment) and run.first <= minute_of(moment) < run.end)
+  }
+
+  Window { from: max(start_of(run.first), @from), to: min(start_of(run.end), @to) }
 }
 
 data Run { first: Int, end: Int }
