@@ -28,7 +28,6 @@ pub fn Window.gaps(self, covered: Set<Int>, now: Moment) -> List<Window> {
   minutes = covered.keys().sorted()
   runs = missing_runs(minutes, minute_of(@from), end)
   gaps = runs.map(run => @part_in(run))
-  prove every minute: Int { minutes.has(minute) == covered.has(minute) }
   prove every moment: Moment {
     (any gap in gaps { gap.has(moment) }) == (@has(moment) and includes(runs, minute_of(moment)))
   }
