@@ -30,6 +30,12 @@ pub fn list(roots: [Path]) -> Listing {
     _ = listing.add_root(root) catch e { listing.add_failure(root.display(), e) }
   }
 
+  // A link that's also a root has been followed.
+  followed = Set.of(roots.map(root => "{root.display().trim_suffix("/")}"))
+  listing.entries.retain((_, entry) => {
+    entry.kind is not :link or not entry.names.any(name => followed.has(name))
+  })
+
   listing.merge_links()
   listing
 }

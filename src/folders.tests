@@ -16,6 +16,14 @@ test "a file with several names is one entry" {
     == ["logs/api/app.log", "logs/dangling", "logs/db.log = logs/kept = logs/current"]
 }
 
+test "a link is followed if it's named" {
+  Fs.files["disk/app.log"] = []
+  io.make_folders("logs")
+  file_details.make_symlink("../disk", "logs/api")
+  expect names_in(list(["logs"])) == ["logs/api"]
+  expect names_in(list(["logs", "logs/api"])) == ["logs/api/app.log"]
+}
+
 test "what can't be listed is reported, and the rest is listed" {
   Fs.files["logs/app.log"] = []
   Fs.files["logs/private/auth.log"] = []

@@ -1,6 +1,7 @@
 // Puts what was found in each service's files into a reading list.
 import ./folders { Unlisted }
 import ./logs { Log, Obstacle, Repeat }
+import ./names
 import ./search { Range }
 import ./services { Service }
 import ./tally { Period }
@@ -51,7 +52,7 @@ pub fn build(services: [Service], unlisted: [Unlisted], window: Window, now: Mom
   var report = Report { window, services: [], skipped: [] }
   for service in services {
     if service.logs.any(may_be_log) {
-      report.services.push(coverage_of(service, window, now))
+      report.services.push(coverage_of(service, unlisted, window, now))
     } else {
       report.skipped.append(service.logs.flat_map(notes_on))
     }
@@ -76,13 +77,16 @@ fn may_be_log(log: Log) -> Bool {
   log.contents is not :unsearched(:binary | :no_timestamps | :link | :special)
 }
 
-fn coverage_of(service: Service, window: Window, now: Moment) -> Coverage {
+fn coverage_of(service: Service, unlisted: [Unlisted], window: Window, now: Moment) -> Coverage {
   var minutes = Set<Int>()
   for log in service.logs {
     if log.findings() is some(findings) { minutes.add_all(findings.minutes) }
   }
 
-  gaps = window.gaps(minutes, now).map(gap => Gap { window: gap, kind: kind_of(gap, service.logs) })
+  has_unsearched = service.logs.any(log => log.contents is :unsearched(_))
+    or unlisted.any(each => may_hide(each, service))
+  gaps = window.gaps(minutes, now)
+    .map(gap => Gap { window: gap, kind: kind_of(gap, service.logs, has_unsearched) })
 
   // The sorts are stable, so of two ranges that begin at the same time, the older file's is first.
   oldest_first = service.logs.sorted_by(log => {
@@ -99,7 +103,13 @@ fn coverage_of(service: Service, window: Window, now: Moment) -> Coverage {
   Coverage { service: service.name, reading_list, notes: service.logs.flat_map(notes_on) }
 }
 
-fn kind_of(gap: Window, logs: [Log]) -> GapKind {
+// What couldn't be listed may be one of the service's files, or the folder of its old ones.
+fn may_hide(unlisted: Unlisted, service: Service) -> Bool {
+  inside = "{unlisted.name}/{names.parse(service.name).stem}"
+  [unlisted.name, inside].any(path => names.parse(path).service == service.name)
+}
+
+fn kind_of(gap: Window, logs: [Log], has_unsearched: Bool) -> GapKind {
   is_spanned = logs.any(log => {
     findings = log.findings() else return false
     findings.step_back is none
@@ -108,7 +118,7 @@ fn kind_of(gap: Window, logs: [Log]) -> GapKind {
   })
 
   if is_spanned { return :silence }
-  if logs.any(log => log.contents is :unsearched(_)) { :unknown } else { :lost }
+  if has_unsearched { :unknown } else { :lost }
 }
 
 fn read_of(log: Log) -> Read? {

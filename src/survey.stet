@@ -80,7 +80,7 @@ fn fingerprint_of(entry: Entry) -> Fingerprint? {
 fn Survey.examine(self, entry: Entry, fingerprint: Fingerprint?) -> Log {
   has_shrunk = @shrunk.has(entry.id)
   if @examined.get(entry.id) is some(known)
-      and known.contents is :log(_)
+      and known.fingerprint is not none
       and known.fingerprint == fingerprint {
     return Log { ..known, entry, has_shrunk }
   }

@@ -2,6 +2,7 @@ import file_details
 import io
 import system { FakeDisk }
 import ./helpers { at, ticks }
+import ./text as rendering
 import ./window { Window }
 
 with Fs, Disk, FileInfo, FileControl = FakeDisk.new()
@@ -47,6 +48,16 @@ test "an emptied log is all gap" { expect outlines([("app.log", "")]) == ["lost 
 test "a gap isn't called final beside a file that couldn't be searched" {
   expect outlines([("app.log", ticks(300, 600, 60)), ("app.log.1.bz2", "BZh9")])
     == ["unknown 0-5, app.log 0-5"]
+}
+
+test "nor is it beside a file or an archive that couldn't be listed" {
+  Fs.write_file("logs/old/app.log.2", "")
+  Fs.write_file("logs/app.log.1", "")
+  Fs.denied = ["logs/app.log.1"]
+  expect outlines([("app.log", ""), ("db.log", "")]) == ["unknown 0-10", "lost 0-10"]
+
+  Fs.denied = ["logs/old"]
+  expect outlines([("web/web.log", "")]) == ["unknown 0-10", "unknown 0-10", "lost 0-10"]
 }
 
 test "a file that's out of order is listed whole, and hides no gap" {
@@ -166,6 +177,25 @@ test "a log that never holds still is warned of" {
   expect found.unsettled == ["logs/app.log"] and found.is_incomplete()
   expect found.services.map(outline) == ["unknown 0-10"]
   expect Disk.read_at_yielding.calls.size == max_rounds
+  expect rendering.render(found, Zone.new_utc()).ends_with("may be out of date\n  logs/app.log\n")
+}
+
+test "a later round doesn't read a file that hasn't changed" {
+  Fs.write_file("logs/big", each(ticks(0, 600), "no timestamps\n"))
+  var survey = Survey {
+    local: Zone.new_utc(),
+    query: Query { window: Window { from: at("14:00:00"), to: at("14:10:00") } },
+  }
+
+  _ = survey.round(["logs"])
+  io.rename("logs/big", "logs/big.1")
+  listing = folders.list(["logs"])
+  reads = Disk.read_at_yielding.calls.size
+  for _, entry in listing.entries {
+    expect survey.examine(entry, fingerprint_of(entry)).name() == "logs/big.1"
+  }
+
+  expect Disk.read_at_yielding.calls.size == reads
 }
 
 // Each file has one line, written this many seconds after 14:00.
