@@ -54,6 +54,11 @@ pub fn Tally.add(edit self, at: Size, reading: Reading) {
     }
   }
 
+  // Each line is judged against the latest of all those before it.
+  claim if not reading.is_ambiguous() {
+    @period?.last == max((old @period)?.last else reading.earlier, reading.earlier)
+  }
+
   // Disorder is noticed, and is never forgotten.
   claim if not reading.is_ambiguous() {
     @is_out_of_order()
