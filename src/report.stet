@@ -5,7 +5,7 @@ import ./names
 import ./search { Range }
 import ./services { Service }
 import ./tally { Period }
-import ./window { Window }
+import ./window { Window, minute_of }
 
 // `skipped` has what belongs to no service, such as a binary file or a folder that can't be read.
 // `unsettled` names the files that were still being moved or emptied when the survey gave up.
@@ -78,35 +78,99 @@ fn may_be_log(log: Log) -> Bool {
 }
 
 fn coverage_of(service: Service, unlisted: [Unlisted], window: Window, now: Moment) -> Coverage {
-  var minutes = Set<Int>()
-  for log in service.logs {
-    if log.findings() is some(findings) { minutes.add_all(findings.minutes) }
+  // Each file's range is on the list, and no other range is.
+  claim every log in service.logs {
+    range_of(log) is none
+      or any item in result.reading_list { item is :read(each) and sends_to(each, log) }
   }
 
-  has_unsearched = service.logs.any(log => log.contents is :unsearched(_))
-    or unlisted.any(each => may_hide(each, service))
-  gaps = window.gaps(minutes, now)
-    .map(gap => Gap { window: gap, kind: kind_of(gap, service.logs, has_unsearched) })
+  claim every item in result.reading_list {
+    if item is :read(each) {
+      any log in service.logs { sends_to(each, log) }
+    }
+  }
 
-  // The sorts are stable, so of two ranges that begin at the same time, the older file's is first.
-  oldest_first = service.logs.sorted_by(log => {
+  // A moment of the window is in a gap exactly if its minute has ended, and no file has that
+  // minute.
+  claim every moment: Moment {
+    (any item in result.reading_list { item is :gap(gap) and gap.window.has(moment) })
+      == is_missing(moment, service.logs, window, now)
+  }
+
+  claim every item in result.reading_list {
+    if item is :gap(gap) {
+      has_right_kind(gap, service.logs, unlisted.any(each => may_hide(each, service)))
+    }
+  }
+
+  gaps = gaps_in(service.logs, unlisted.any(each => may_hide(each, service)), window, now)
+
+  reading_list = in_time_order(reads_in(service.logs, now), gaps, window)
+  Coverage { service: service.name, reading_list, notes: service.logs.flat_map(notes_on) }
+}
+
+// Returns the older files' ranges first.
+fn reads_in(logs: [Log], now: Moment) -> List<Read> {
+  claim every log in logs {
+    range_of(log) is none or any each in result { sends_to(each, log) }
+  }
+
+  claim every each in result {
+    any log in logs { sends_to(each, log) }
+  }
+
+  oldest_first = logs.sorted_by(log => {
     log.findings().map(findings => (findings.period.first, findings.period.last)) else (now, now)
   })
 
-  var reading_list =
-    oldest_first.filter_map(read_of).map(each => Item.read(each)) + gaps.map(gap => Item.gap(gap))
-  reading_list.sort_by(item => match item {
+  oldest_first.filter_map(read_of)
+}
+
+// The sort is stable, so of two ranges that begin at the same time, the older file's is first.
+fn in_time_order(reads: [Read], gaps: [Gap], window: Window) -> List<Item> {
+  claim every each in reads { result.has(:read(each)) }
+  claim every gap in gaps { result.has(:gap(gap)) }
+  claim every item in result {
+    match item {
+      :read(each) => reads.has(each)
+      :gap(gap) => gaps.has(gap)
+    }
+  }
+
+  var items = reads.map(each => Item.read(each)) + gaps.map(gap => Item.gap(gap))
+  items.sort_by(item => match item {
     :read(each) => each.period?.first else window.to
     :gap(gap) => gap.window.from
   })
 
-  Coverage { service: service.name, reading_list, notes: service.logs.flat_map(notes_on) }
+  items
 }
 
 // What couldn't be listed may be one of the service's files, or the folder of its old ones.
 fn may_hide(unlisted: Unlisted, service: Service) -> Bool {
   inside = "{unlisted.name}/{names.parse(service.name).stem}"
   [unlisted.name, inside].any(path => names.parse(path).service == service.name)
+}
+
+fn gaps_in(logs: [Log], has_unlisted: Bool, window: Window, now: Moment) -> List<Gap> {
+  claim every moment: Moment {
+    (any gap in result { gap.window.has(moment) }) == is_missing(moment, logs, window, now)
+  }
+
+  claim every gap in result { has_right_kind(gap, logs, has_unlisted) }
+
+  var minutes = Set<Int>()
+  for done, log in logs {
+    invariant every minute: Int {
+      minutes.has(minute) == (any earlier in logs[..done] { has_minute(earlier, minute) })
+    }
+
+    if log.findings() is some(findings) { minutes.add_all(findings.minutes) }
+  }
+
+  has_unsearched = has_unlisted or logs.any(log => log.contents is :unsearched(_))
+  window.gaps(minutes, now)
+    .map(gap => Gap { window: gap, kind: kind_of(gap, logs, has_unsearched) })
 }
 
 fn kind_of(gap: Window, logs: [Log], has_unsearched: Bool) -> GapKind {
@@ -122,6 +186,8 @@ fn kind_of(gap: Window, logs: [Log], has_unsearched: Bool) -> GapKind {
 }
 
 fn read_of(log: Log) -> Read? {
+  claim if result is some(each) { sends_to(each, log) } else { range_of(log) is none }
+
   findings = try log.findings()
   Read {
     file: log.name(),
@@ -141,4 +207,43 @@ fn notes_on(log: Log) -> List<Note> {
   if log.findings()?.unfinished_line is some(line) { remarks.push(:unfinished_line(line)) }
   if log.contents is :unsearched(obstacle) { remarks.push(:not_searched(obstacle)) }
   remarks.map(remark => Note { file: log.name(), remark })
+}
+
+spec fn range_of(log: Log) -> Range? {
+  if log.contents is :log(findings) { findings.range } else { none }
+}
+
+spec fn sends_to(each: Read, log: Log) -> Bool {
+  log.entry.names.first() == each.file
+    and each.inode == log.entry.id.inode
+    and range_of(log) == each.bytes
+}
+
+spec fn has_minute(log: Log, minute: Int) -> Bool {
+  log.contents is :log(findings) and findings.minutes.has(minute)
+}
+
+spec fn is_missing(moment: Moment, logs: [Log], window: Window, now: Moment) -> Bool {
+  window.has(moment)
+    and minute_of(moment) < minute_of(now)
+    and not any log in logs { has_minute(log, minute_of(moment)) }
+}
+
+// The log is in order, and has a line on each side of the gap.
+spec fn reaches_over(log: Log, gap: Window) -> Bool {
+  log.contents is :log(findings)
+    and findings.step_back is none
+    and findings.period.first < gap.from
+    and findings.period.last >= gap.to
+}
+
+// Nothing is called lost that a file reaches over, or that may be in a file that wasn't searched.
+spec fn has_right_kind(gap: Gap, logs: [Log], has_unlisted: Bool) -> Bool {
+  is_spanned = any log in logs { reaches_over(log, gap.window) }
+  is_doubtful = has_unlisted or any log in logs { log.contents is :unsearched(_) }
+  match gap.kind {
+    :silence => is_spanned
+    :unknown => not is_spanned and is_doubtful
+    :lost => not is_spanned and not is_doubtful
+  }
 }

@@ -43,6 +43,11 @@ test "of two files that meet within a second, the older is first" {
     == ["app.log.1 1-2, app.log 0-10"]
 }
 
+test "a gap is a silence even if it ends at the file's last line" {
+  expect outlines([("app.log", ticks(0, 1) + ticks(120, 121))])
+    == ["app.log 0-2, silence 1-2, lost 3-10"]
+}
+
 test "an emptied log is all gap" { expect outlines([("app.log", "")]) == ["lost 0-10"] }
 
 test "a gap isn't called final beside a file that couldn't be searched" {
