@@ -43,10 +43,8 @@ fn trim(edit log: Log, other: Log, shift: Int, local: Zone, query: Query) -> Boo
   }
 
   if edit log.contents is :log(findings) {
-    findings.range = rest
-
     // A rest with no stamp of its own is the end of the last entry.
-    findings.period_in_window = period else findings.period_in_window?.end_only()
+    findings.narrow(rest, period else findings.period_in_window?.end_only())
   }
 
   log.repeats.push(Repeat { bytes: repeated, of: other.name() })

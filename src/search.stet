@@ -17,18 +17,28 @@ pub data Sampling {
   read_whole_up_to: Size = 1 << 20,
 }
 
-pub data Findings {
-  text: Range,           // all of the whole lines
-  first_stamp_at: Size,  // the offset of the first line that has a stamp
-  period: Period,
+pub type Findings {
+  pub readonly text: Range,           // all of the whole lines
+  pub readonly first_stamp_at: Size,  // the offset of the first line that has a stamp
+  pub readonly period: Period,
   // What to read. It has the entries in the window, or the whole text if that's out of order.
-  range: Range?,
-  period_in_window: Period?,
-  minutes: Set<Int>,  // those with a line in the window
+  pub readonly range: Range?,
+  pub readonly period_in_window: Period?,
+  pub readonly minutes: Set<Int>,  // those with a line in the window
   // If the file is out of order, the furthest that a stamp is behind an earlier one.
-  step_back: Duration?,
+  pub readonly step_back: Duration?,
   // The bytes after the last line feed, if they belong to the window.
-  unfinished_line: Range?,
+  pub readonly unfinished_line: Range?,
+}
+  // A file that's out of order is never listed in part.
+  claim @step_back is none or @range is none or @range == @text
+
+// Lists only `rest`, whose lines in the window have this period.
+pub fn Findings.narrow(edit self, rest: Range?, period: Period?) {
+  proved require @step_back is none or rest is none
+
+  @range = rest
+  @period_in_window = period
 }
 
 // Searches the text that begins at `start`. Returns none if no whole line has a stamp.

@@ -104,6 +104,14 @@ test "a file that's out of order isn't cut to remove an overlap" {
     == ["app.log 0-11"]
 }
 
+// The header is two lines long, so that the file that's out of order is the shorter.
+test "nor is it cut when it's the shorter of the two" {
+  header = "#".repeat(51) + "\n"
+  start = ticks(0, 180, 60)
+  expect outlines([("x.log", start + ticks(90, 91)), ("x.log.1", header + start)])
+    == ["x.log 0-4, x.log.1 0-5, lost 3-10"]
+}
+
 type LineNumber = Int where 0 <= it <= 20
 
 // Each file holds a stretch of one stream of lines, which has two lines to each stamp.
