@@ -1,0 +1,262 @@
+// Cuts one drawn stream of lines into files that overlap, and compares the survey with a plain
+// model that's written from SPEC.md and NOTES.md. The model knows each line's time, and reads no
+// file.
+import io
+import system { FakeDisk }
+import ./helpers { at, line_at }
+import ./report { Coverage, GapKind, Read }
+import ./search { Sampling }
+import ./survey
+import ./window { Window }
+
+with Fs, Disk, FileInfo, FileControl = FakeDisk.new()
+
+table Pause | seconds: Int {
+  second    | 1
+  tie       | 0
+  short     | 19
+  minute    | 60
+  long      | 150
+}
+
+table Lateness | seconds: Int {
+  on_time      | 0
+  jittery      | 2
+  disordered   | 70
+}
+
+table Length | bytes: Size {
+  short      | 0
+  medium     | 7
+  long       | 300
+}
+
+type TraceLines = Int where 0 <= it <= 2
+type Position = Int where 0 <= it <= 12
+type Second = Int where -60 <= it <= 700
+
+// A stamped line, and its stack trace. Only one entry in four may be late, so that many files are
+// in order.
+data Entry {
+  pause: Pause,
+  lateness: (Lateness, Bool, Bool),
+  length: Length,
+  trace_lines: TraceLines,
+}
+
+// A header is the same in each file that has one. A torn file begins in the middle of a line.
+type Opening = plain | header | torn | hole
+
+// A file holds the stream between two positions, which are twelfths of its lines.
+data Stretch { ends: (Position, Position), opening: Opening, is_unfinished: Bool }
+
+// `second` counts from 14:00. A line's `number` is its place in the stream, and a header has none.
+data Line { text: Text, second: Int?, number: Int? }
+
+fn stream_of(entries: [Entry], max_lateness: Lateness) -> List<Line> {
+  var lines = List<Line>(), clock = 0
+  for entry in entries {
+    clock += entry.pause.seconds
+    lateness = if entry.lateness is (late, true, true) { late.seconds } else { 0 }
+    second = clock - min(lateness, max_lateness.seconds)
+    text = line_at(second).replace("tick", "entry {lines.size}{"x".repeat(entry.length.bytes)}")
+    lines.push(Line { text, second, number: lines.size })
+    for _ in 0..entry.trace_lines {
+      lines.push(Line { text: "\tat frame {lines.size}\n", second: none, number: lines.size })
+    }
+  }
+
+  lines
+}
+
+data File { name: Text, hole_bytes: Size, lines: List<Line>, unfinished: Text }
+
+fn file_of(name: Str, stretch: Stretch, stream: [Line]) -> File {
+  (a, b) = stretch.ends
+  (first, end) = (min(a, b) * stream.size / 12, max(a, b) * stream.size / 12)
+  var lines = copy stream[first..end]
+  if stretch.opening is :header {
+    lines.insert(0, Line { text: "# time, level and message\n", second: none, number: none })
+  }
+
+  if stretch.opening is :torn and first > 0 {
+    lines.insert(0, Line { text: stream[first - 1].text.last_bytes(4), second: none, number: none })
+  }
+
+  next = stream.get(end)?.text.trim_end() else ""
+  File {
+    name,
+    hole_bytes: if stretch.opening is :hole { 37 } else { 0 },
+    lines,
+    unfinished: if stretch.is_unfinished { next } else { "" },
+  }
+}
+
+fn File.save(self) {
+  text = @lines.map(line => copy line.text).join("")
+  io.save("./logs/{@name}", "\0".repeat(@hole_bytes) + text + @unfinished)
+}
+
+// The offset of each line, and of the end of the last.
+fn File.boundaries(self) -> List<Int> {
+  List.filled_by(@lines.size + 1, n => @hole_bytes + @lines[..n].sum(line => line.text.size))
+}
+
+fn seconds_in(lines: [Line]) -> List<Int> { lines.filter_map(line => line.second) }
+
+// The time of the entry that the line at `index` belongs to.
+fn File.entry_second(self, index: Size) -> Int? {
+  seconds_in(@lines[..=index]).last() else seconds_in(@lines).first()
+}
+
+// The window is from `from` up to `to`.
+data World { files: List<File>, from: Int, to: Int, jitter: Int }
+
+fn World.has(self, second: Int) -> Bool { @from <= second < @to }
+
+fn World.is_out_of_order(self, file: File) -> Bool {
+  seconds = seconds_in(file.lines)
+  any index, second in seconds { seconds[..index].any(earlier => earlier - second > @jitter) }
+}
+
+// The lines that would be listed if this were the only file, by their indexes.
+fn World.wanted(self, file: File) -> List<Int> {
+  all = List.filled_by(file.lines.size, index => index)
+  if @is_out_of_order(file) { return all }
+  inside = all.filter(index => file.entry_second(index) is some(second) and @has(second))
+  (some(first), some(last)) = (inside.first(), inside.last()) else return []
+  copy all[first..=last]
+}
+
+// The kind of gap that a second of the window is in, if any.
+fn World.gap_at(self, second: Int) -> GapKind? {
+  minute = second.floor_div(60)
+  for file in @files {
+    if seconds_in(file.lines).any(line => @has(line) and line.floor_div(60) == minute) {
+      return none
+    }
+  }
+
+  // The gap runs as far as the nearest minutes that have lines, or the window's edges.
+  covered = @files.flat_map(file => seconds_in(file.lines)).filter(line => @has(line))
+  from = covered.filter(line => line < second).max().map(line => 60 * line.floor_div(60) + 60)
+  to = covered.filter(line => line > second).min().map(line => 60 * line.floor_div(60))
+  for file in @files {
+    seconds = seconds_in(file.lines)
+    if not @is_out_of_order(file)
+        and seconds.any(line => line < (from else @from))
+        and seconds.any(line => line >= (to else @to)) {
+      return :silence
+    }
+  }
+
+  has_unsearched = @files.any(file => {
+    seconds_in(file.lines).is_empty() and not (file.lines.is_empty() and file.unfinished.is_empty())
+  })
+
+  if has_unsearched { :unknown } else { :lost }
+}
+
+fn moment_at(second: Int) -> Moment { at("14:00:00") + 1s * second }
+
+fn read_of(file: File, coverage: Coverage) -> Read? {
+  for item in coverage.reading_list {
+    if item is :read(each) and each.file.ends_with("/{file.name}") { return each }
+  }
+
+  none
+}
+
+// The indexes of the lines that the reading list sends me to.
+fn listed_in(file: File, coverage: Coverage) -> List<Int> {
+  each = read_of(file, coverage) else return []
+  boundaries = file.boundaries()
+  first = boundaries.find(each.bytes.start) else panic("a range starts inside a line")
+  end = boundaries.find(each.bytes.end) else panic("a range ends inside a line")
+  List.filled_by(end - first, n => first + n)
+}
+
+fn expect_right_ranges(world: World, coverage: Coverage) {
+  read_out =
+    world.files.flat_map(file => listed_in(file, coverage).map(n => copy file.lines[n].text))
+  for file in world.files {
+    (wanted, listed) = (world.wanted(file), listed_in(file, coverage))
+
+    // A torn line may be listed as the end of a whole one.
+    expect wanted.all(n => read_out.any(text => text.ends_with(file.lines[n].text)))
+    expect listed.all(n => wanted.has(n))
+
+    each = read_of(file, coverage) else continue
+    expect not listed.is_empty()
+    expect (each.step_back is not none) == world.is_out_of_order(file)
+    if world.is_out_of_order(file) { expect listed == wanted }
+  }
+}
+
+fn expect_right_gaps(world: World, coverage: Coverage) {
+  for minute in world.from.floor_div(60)..world.to.ceil_div(60) {
+    for second in [max(60 * minute, world.from), min(60 * minute + 59, world.to - 1)] {
+      kinds = coverage.reading_list.filter_map(item => {
+        if item is :gap(gap) and gap.window.has(moment_at(second)) { gap.kind } else { none }
+      })
+
+      expect kinds.size <= 1 and kinds.first() == world.gap_at(second)
+    }
+  }
+}
+
+// The list is in the order of time. A range's times are those of its own lines in the window.
+fn expect_right_times(world: World, coverage: Coverage) {
+  starts = coverage.reading_list.map(item => match item {
+    :read(each) => each.period?.first else moment_at(world.to)
+    :gap(gap) => gap.window.from
+  })
+
+  expect starts.is_sorted()
+  for file in world.files {
+    lines = listed_in(file, coverage).map(n => copy file.lines[n])
+    seconds = seconds_in(lines).filter(second => world.has(second))
+    (some(first), some(last)) = (seconds.min(), seconds.max()) else continue
+    period = read_of(file, coverage)?.period
+    expect period?.first == moment_at(first) and period?.last == moment_at(last)
+  }
+}
+
+test "however a stream is written, split and copied, the report agrees with a plain model" (
+  entries: [Entry; 10],
+  stretches: [Stretch; 4],
+  edges: (Second, Second),
+  max_lateness: Lateness,
+  has_jitter: Bool,
+  is_sampled: Bool,
+) {
+  set_time_limit(120s)
+  stream = stream_of(entries, max_lateness)
+  world = World {
+    files: List.filled_by(4, n => file_of("app.log.{n}", stretches[n], stream)),
+    from: min(edges.0, edges.1) - 30,
+    to: max(edges.0, edges.1) + 30,
+    jitter: if has_jitter { Lateness.jittery.seconds } else { 0 },
+  }
+
+  io.make_folders("logs")
+  io.save("logs/app.log", "")
+  for file in world.files { file.save() }
+
+  // Samples may miss disorder, as README.md says, so they're only taken if there's none.
+  sampling = if is_sampled and not world.files.any(file => world.is_out_of_order(file)) {
+    Sampling { min_samples: 1, sample_bytes: 1, read_whole_up_to: 0 }
+  } else {
+    Sampling {}
+  }
+
+  window = Window { from: moment_at(world.from), to: moment_at(world.to) }
+  query = Query { window, jitter: 1s * world.jitter, sampling }
+  [coverage] = survey.run(["logs"], Zone.new_utc(), query, at("18:00:00")).services else {
+    panic("not one service")
+  }
+
+  expect_right_ranges(world, coverage)
+  expect_right_gaps(world, coverage)
+  expect_right_times(world, coverage)
+}
