@@ -40,6 +40,10 @@ pub fn repeats(a: Log, range: Range, b: Log, shift: Int) -> Bool {
   lines.are_same(edit left, range.start, edit right, range.start + shift, range.end - range.start)
 }
 
+pub fn follows_line_feed(log: Log, at: Size) -> Bool {
+  at > 0 and log.entry.open().read_exact(at - 1, 1) is some(['\n'])
+}
+
 fn shift_into(inner: Log, outer: Log, local: Zone, query: Query) -> Int? {
   (inside, outside) = (try inner.findings(), try outer.findings())
   if not periods_meet(inside, outside, query.jitter) { return none }

@@ -109,7 +109,21 @@ test "nor is it cut when it's the shorter of the two" {
   header = "#".repeat(51) + "\n"
   start = ticks(0, 180, 60)
   expect outlines([("x.log", start + ticks(90, 91)), ("x.log.1", header + start)])
-    == ["x.log 0-4, x.log.1 0-5, lost 3-10"]
+    == ["x.log 0-4, x.log.1 0-2, lost 3-10"]
+}
+
+test "files with headers of their own share their lines once, and keep their headers" {
+  header = "#".repeat(25) + "\n"
+  found = survey_of([
+    ("app.log", header + ticks(180, 600, 60)),
+    ("app.log.1", header + ticks(0, 300, 60)),
+  ])
+
+  expect outline(found.services[0]) == "app.log.1 0-4, app.log 0-8"
+  expect found.services[0].reading_list[0] is :read(rest) and rest.period?.last == at("14:02:00")
+  repeat = logs.Repeat { bytes: search.Range { start: 104, end: 156 }, of: "logs/app.log" }
+  expect found.services[0].notes
+    == [report.Note { file: "logs/app.log.1", remark: :repeats(repeat) }]
 }
 
 type LineNumber = Int where 0 <= it <= 20

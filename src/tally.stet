@@ -8,6 +8,8 @@ pub type Jitter = Duration where it >= 0s, "can't be negative"
 // The earliest and the latest of some lines' times.
 pub data Period { first: Moment, last: Moment }
 
+pub fn Period.start_only(self) -> Period { Period { first: @first, last: @first } }
+
 pub fn Period.end_only(self) -> Period { Period { first: @last, last: @last } }
 
 fn Period.including(self, moment: Moment) -> Period {
