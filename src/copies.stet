@@ -52,13 +52,19 @@ fn shift_into(inner: Log, outer: Log, local: Zone, query: Query) -> Int? {
   var pair = Pair.new(inner_file, inside, outer_file, outside)
   if pair.agrees_from(outside.first_stamp_at) { return outside.first_stamp_at - pair.anchor }
 
-  // The inner log's first entry can only be looked up by its time if both are in order.
-  if inside.step_back is not none or outside.step_back is not none { return none }
-  opening = Window { from: inside.period.first, to: inside.period.first + query.jitter + 1us }
+  // The inner log's first line is later than its earliest by no more than it steps back.
+  lateness = inside.step_back else query.jitter
+  opening = Window { from: inside.period.first, to: inside.period.first + lateness + 1us }
   if opening.to <= outside.period.first - query.jitter { return none }
+
+  // That line can only be looked up by its time if the outer log is in order.
   sampling = Sampling { min_samples: 1, read_whole_up_to: 0 }
-  lookup = Query { ..query, window: opening, sampling }
-  candidates = try outer.search_part(outside.text, local, lookup)?.range
+  candidates = if outside.step_back is none {
+    try outer.search_part(outside.text, local, Query { ..query, window: opening, sampling })?.range
+  } else {
+    try pair.places_to_try(inside, outside)
+  }
+
   var at = candidates.start
   while at < candidates.end {
     if pair.agrees_from(at) and pair.is_varied_from(at) { return at - pair.anchor }
@@ -81,6 +87,26 @@ fn Pair.new(inner: io.File, inside: Findings, outer: io.File, outside: Findings)
     inner: Lines.new(inner, inside.text.end),
     outer: Lines.new(outer, outside.text.end),
     anchor: inside.first_stamp_at,
+  }
+}
+
+// Returns the lines of an outer log that's out of order at which the inner one may begin. Files
+// that only meet at a rotation are common, so it leaves out all that it can.
+fn Pair.places_to_try(edit self, inside: Findings, outside: Findings) -> Range? {
+  // From any later offset, the inner log would run past the outer one's end.
+  last_fit = @outer.size - (@inner.size - @anchor)
+  may_fit =
+    outside.period.first <= inside.period.first and inside.period.last <= outside.period.last
+  start = if may_fit or last_fit < outside.first_stamp_at {
+    outside.first_stamp_at
+  } else {
+    try @outer.end_of_line(last_fit)
+  }
+
+  // If both are out of order, only one that fits in the other can be left off the list.
+  Range {
+    start,
+    end: if inside.step_back is none { @outer.size } else { max(last_fit + 1, start) },
   }
 }
 

@@ -32,6 +32,22 @@ test "a copy of a log that's out of order is found" {
   expect shift_between(ticks(5, 9) + ticks(0, 3), ticks(5, 9)) == 0
 }
 
+test "so is one that begins in the middle of the other" {
+  disordered = ticks(50, 60) + ticks(0, 10) + ticks(60, 70)
+  expect shift_between(ticks(65, 80), disordered) == 26 * 25
+  expect shift_between(ticks(2, 5), disordered) == 26 * 12
+  expect shift_between(ticks(58, 60) + ticks(0, 2), disordered) == 26 * 8
+  expect shift_between(disordered, ticks(20, 55)) == 26 * 30
+}
+
+test "two logs that are out of order and meet at a rotation aren't read again" {
+  a = log_of("a", ticks(1, 2) + ticks(0, 9000))
+  b = log_of("b", ticks(9000, 9001) + ticks(8999, 12_000))
+  reads = Disk.read_at_yielding.calls.size
+  expect find_shift(a, b, Zone.new_utc(), whole_day()) is none
+  expect Disk.read_at_yielding.calls.size - reads <= 5
+}
+
 test "logs of the same times aren't copies unless their bytes agree" {
   expect shift_between(ticks(0, 9), ticks(9, 20)) is none
   expect shift_between(ticks(0, 9), ticks(3, 20).replace("tick", "tock")) is none
