@@ -7,13 +7,14 @@ SPEC.md is a short brief. These are the readings that were chosen, for the owner
 - **Which file is next in line for deletion?** The last of its rotation, going by the names. No rotator's settings are read, so a file is flagged even if its rotator would keep a few more.
 - **Is a minute a gap if the service ran and just logged nothing?** Yes, but it's marked as a silence when one file has lines on both sides of it.
 - **How far back must a timestamp step to be out of order?** By any amount, unless the user allows some jitter. Such a file is listed whole even if none of its lines is in the window, and then it comes last and says so.
+- **What if "listed whole" and "no line twice" can't both hold?** Listed whole wins. Two files that are out of order and overlap in part are both listed in full.
 - **Are compressed logs searched?** No, since the brief says plain text. They're named, so that a gap beside one isn't taken as final.
 
 ## Rules that must always hold
 1. No line from the incident is left off my reading list, unless the same bytes are listed from another file. (Sampling can miss disorder in a large file. See `--read-all` in README.md.)
 2. Every range starts and ends on a line boundary.
 3. A minute is called a gap exactly when the service has no line for it, going by the timestamps and never by a file's name. If a file couldn't be read, I'm told.
-4. I'm not sent to read the same lines twice because a file was renamed, linked or copied.
+4. I'm not sent to read the same lines twice because a file was renamed, linked or copied. (The few exceptions are under "Files and services".)
 5. A file that shrinks or moves during the search is examined again, so I never get stale offsets without a warning.
 6. A file that's found out of order is listed whole.
 7. The survey never changes my logs.
@@ -26,14 +27,17 @@ Lines and times:
 - A local time in the hour that clocks repeat is listed if either reading is in the window. For gaps, it's the first reading until the file's times step back.
 - A last line with no line feed is in no range and covers no minute. A note gives its bytes if it belongs to the window.
 - Zeros at the start of a file, which emptying it under its writer leaves, are in no range. The first line begins after them.
+- A file that's out of order doesn't make a gap a silence, since it may have been pieced together.
+- In a sampled file, the times beside a range may be short of its earliest or latest line by up to the jitter.
 - Gaps are the clock's minutes, cut to the window. A minute that hasn't ended is never a gap.
 
 Files and services:
 - Folders are searched to any depth. A subfolder named old, archive, archives, archived or rotated holds its parent's services.
 - A link inside a folder is only followed if it's also named on the command line.
 - A file joins another name's service if it's a link to one of its files. So does a copy of a file's beginning, if one of the two is alone under its name, or both have the same service name in different folders. A file that was moved to an unrelated name, and shares nothing, is a service of its own.
-- An overlap counts as a copy if it runs to the end of one of the files. One line, or one line repeated, only counts if it begins both files, since a service may write it on both sides of a rotation.
+- An overlap begins at a timestamp, and counts as a copy if it runs to the end of one of the files. One line, or one line repeated, only counts if it begins both files, since a service may write it on both sides of a rotation.
 - A file that's out of order is left off the list if all of it is listed from another file. Otherwise the lines that it shares are cut from the other file's range.
 - A header stays listed even if all the lines below it are listed from another file.
+- A range is one piece. So lines that lie between a file's header and its own later lines are repeated if the other file that has them is out of order. So are the lines above a file's first timestamp, if either file has a header or is out of order.
 - The highest number and the earliest date are next in line for deletion. The lowest number is flagged too if its lines are older than the highest's. A dated file that's alone in its service isn't flagged.
 - If files come, go, move or shrink during the survey, it starts again, for at most ten rounds. After that the report names them in a warning. Lines that are appended meanwhile may be left out.

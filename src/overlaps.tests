@@ -69,7 +69,7 @@ fn stream_of(entries: [Entry], max_lateness: Lateness) -> List<Line> {
   lines
 }
 
-data File { name: Text, hole_bytes: Size, lines: List<Line>, unfinished: Text }
+data File { name: Text, hole_bytes: Size, has_header: Bool, lines: List<Line>, unfinished: Text }
 
 fn file_of(name: Str, stretch: Stretch, stream: [Line]) -> File {
   (a, b) = stretch.ends
@@ -87,14 +87,16 @@ fn file_of(name: Str, stretch: Stretch, stream: [Line]) -> File {
   File {
     name,
     hole_bytes: if stretch.opening is :hole { 37 } else { 0 },
+    has_header: stretch.opening is :header,
     lines,
     unfinished: if stretch.is_unfinished { next } else { "" },
   }
 }
 
+fn File.text(self) -> Text { @lines.map(line => copy line.text).join("") }
+
 fn File.save(self) {
-  text = @lines.map(line => copy line.text).join("")
-  io.save("./logs/{@name}", "\0".repeat(@hole_bytes) + text + @unfinished)
+  io.save("./logs/{@name}", "\0".repeat(@hole_bytes) + @text() + @unfinished)
 }
 
 // The offset of each line, and of the end of the last.
@@ -193,6 +195,48 @@ fn expect_right_ranges(world: World, coverage: Coverage) {
   }
 }
 
+fn numbers_in(lines: [Line]) -> List<Int> { lines.filter_map(line => line.number) }
+
+fn File.from_first_stamp(self) -> List<Int> {
+  numbers_in(@lines[@lines.find_where(line => line.second is not none) else @lines.size..])
+}
+
+// These are the cases that NOTES.md gives, in which two files may both list a line of the stream.
+fn World.may_repeat(self, a: File, b: File, number: Int) -> Bool {
+  (in_a, in_b) = (a.from_first_stamp(), b.from_first_stamp())
+  (is_a_whole, is_b_whole) = (@is_out_of_order(a), @is_out_of_order(b))
+
+  // One shared line is no evidence of copying, unless it begins both files.
+  if in_a.count(each => in_b.has(each)) < 2 and in_a.first() != in_b.first() { return true }
+
+  // Neither file may be cut, and neither has all of the other.
+  if is_a_whole and is_b_whole {
+    return not a.text().contains(b.text()) and not b.text().contains(a.text())
+  }
+
+  // An end is only cut at a stamp, so what's above the other file's first stamp may stay.
+  if not in_a.has(number) or not in_b.has(number) {
+    return is_a_whole or is_b_whole or a.has_header or b.has_header
+  }
+
+  // A range is one piece, so nothing is cut from between a file's header and its own last lines.
+  (is_a_whole and b.has_header and in_b.last() != in_a.last() and in_b.has(in_a[in_a.size - 1]))
+    or (is_b_whole
+      and a.has_header
+      and in_a.last() != in_b.last()
+      and in_a.has(in_b[in_b.size - 1]))
+}
+
+fn expect_no_repeats(world: World, coverage: Coverage) {
+  listed = world.files.map(file => listed_in(file, coverage).filter_map(n => file.lines[n].number))
+  for b in 0..listed.size {
+    for a in 0..b {
+      repeated = listed[a].filter(number => listed[b].has(number))
+      expect repeated.all(number => world.may_repeat(world.files[a], world.files[b], number))
+    }
+  }
+}
+
 fn expect_right_gaps(world: World, coverage: Coverage) {
   for minute in world.from.floor_div(60)..world.to.ceil_div(60) {
     for second in [max(60 * minute, world.from), min(60 * minute + 59, world.to - 1)] {
@@ -205,8 +249,9 @@ fn expect_right_gaps(world: World, coverage: Coverage) {
   }
 }
 
-// The list is in the order of time. A range's times are those of its own lines in the window.
-fn expect_right_times(world: World, coverage: Coverage) {
+// The list is in the order of time. A range's times are those of its own lines in the window. A
+// line that wasn't sampled may be outside them by `slack` seconds.
+fn expect_right_times(world: World, coverage: Coverage, slack: Int) {
   starts = coverage.reading_list.map(item => match item {
     :read(each) => each.period?.first else moment_at(world.to)
     :gap(gap) => gap.window.from
@@ -217,8 +262,9 @@ fn expect_right_times(world: World, coverage: Coverage) {
     lines = listed_in(file, coverage).map(n => copy file.lines[n])
     seconds = seconds_in(lines).filter(second => world.has(second))
     (some(first), some(last)) = (seconds.min(), seconds.max()) else continue
-    period = read_of(file, coverage)?.period
-    expect period?.first == moment_at(first) and period?.last == moment_at(last)
+    period = read_of(file, coverage)?.period else panic("a range has no times")
+    expect seconds.any(second => period.first == moment_at(second) and second <= first + slack)
+    expect seconds.any(second => period.last == moment_at(second) and second >= last - slack)
   }
 }
 
@@ -244,7 +290,8 @@ test "however a stream is written, split and copied, the report agrees with a pl
   for file in world.files { file.save() }
 
   // Samples may miss disorder, as README.md says, so they're only taken if there's none.
-  sampling = if is_sampled and not world.files.any(file => world.is_out_of_order(file)) {
+  may_skip = is_sampled and not world.files.any(file => world.is_out_of_order(file))
+  sampling = if may_skip {
     Sampling { min_samples: 1, sample_bytes: 1, read_whole_up_to: 0 }
   } else {
     Sampling {}
@@ -257,6 +304,7 @@ test "however a stream is written, split and copied, the report agrees with a pl
   }
 
   expect_right_ranges(world, coverage)
+  expect_no_repeats(world, coverage)
   expect_right_gaps(world, coverage)
-  expect_right_times(world, coverage)
+  expect_right_times(world, coverage, slack: if may_skip { world.jitter } else { 0 })
 }
