@@ -18,8 +18,48 @@ pub type Lines {
   buffer: List<u8> = [],
   buffer_at: Size = 0,
 }
+  claim @buffer_at + @buffer.size <= @size
 
 pub fn Lines.new(file: io.File, size: Size) -> Lines { Lines { file, size } }
+
+// The buffer has what `contents` has there.
+pub spec fn Lines.is_of(self, contents: [u8]) -> Bool { appears_at(contents, @buffer, @buffer_at) }
+
+// A proof can't know that a file holds still. So claims are about any `contents` that agrees with
+// each read of this call, and with what was in the buffer before it.
+pub spec fn has_read(before: Lines, contents: [u8]) -> Bool {
+  before.is_of(contents) and io.holds(before.name(), contents)
+}
+
+pub spec fn Lines.name(self) -> Str { @file.name }
+
+pub spec fn follows_line_feed(contents: [u8], at: Int) -> Bool {
+  0 < at <= contents.size and contents[at - 1] == '\n'
+}
+
+// The offset just past the first line feed between `at` and `size`.
+pub spec fn line_end(contents: [u8], at: Int, size: Int) -> Int? {
+  decreases size - at
+  claim if result is some(end) { at < end <= size and follows_line_feed(contents, end) }
+  claim every inside in at + 1..(result else size + 1) { not follows_line_feed(contents, inside) }
+
+  if at >= size { return none }
+  if follows_line_feed(contents, at + 1) { at + 1 } else { line_end(contents, at + 1, size) }
+}
+
+// The offset of the first byte from `at` on that isn't a zero, or else `end`.
+pub spec fn after_zeros(contents: [u8], at: Int, end: Int) -> Int {
+  decreases end - at
+  claim if at <= end { at <= result <= end } else { result == end }
+  claim every zero in at..result { contents.get(zero) == 0 }
+  claim result == end or contents.get(result) != 0
+
+  if at >= end { return end }
+  if contents.get(at) == 0 { after_zeros(contents, at + 1, end) } else { at }
+}
+
+// The text begins with the file, or after zeros.
+pub spec fn may_begin_text(contents: [u8], at: Int) -> Bool { at == 0 or contents.get(at - 1) == 0 }
 
 // Returns `needed` bytes or more, from offset `at`.
 pub fn Lines.bytes_from(edit self, at: Size, needed: Size) -> edit [u8] fails io.Error {
@@ -30,6 +70,11 @@ pub fn Lines.bytes_from(edit self, at: Size, needed: Size) -> edit [u8] fails io
 }
 
 fn Lines.load(edit self, at: Size, needed: Size) {
+  claim if succeeds { @buffer_at == at and @buffer.size >= min(needed, @size - at) }
+  claim every contents: List<u8> {
+    if succeeds and io.holds(@name(), contents) and not @buffer.is_empty() { @is_of(contents) }
+  }
+
   follows = @buffer_at <= at <= @buffer_at + @buffer.size
   usual = if follows { min(2 * @buffer.size, max_read_bytes) } else { 0 }
   size = min(max(needed, max(usual, min_read_bytes)), @size - at)
@@ -42,13 +87,44 @@ fn Lines.load(edit self, at: Size, needed: Size) {
 // Returns the offset just past the next line feed, or none if the writer hasn't finished the line.
 pub fn Lines.end_of_line(edit self, start: Size) -> Size? {
   claim if succeeds and result is some(end) { start < end }
+  claim every contents: List<u8> {
+    if succeeds and has_read(old self, contents) {
+      @is_of(contents) and result == line_end(contents, start, @size)
+    }
+  }
 
   var at = start
   while at < @size {
+    invariant every contents: List<u8> {
+      if has_read(old self, contents) {
+        @is_of(contents)
+          and every seen in start + 1..at + 1 { not follows_line_feed(contents, seen) }
+      }
+    }
+
     // A refill begins with the line, so that `head` finds it still in the buffer.
     kept = if at - start < max_head_bytes { at - start } else { 0 }
     chunk = @bytes_from(at - kept, kept + 1)[kept..]
-    if chunk.find('\n') is some(index) { return at + index + 1 }
+    prove every contents: List<u8> {
+      if has_read(old self, contents) { @is_of(contents) and appears_at(contents, chunk, at) }
+    }
+
+    prove every contents: List<u8> {
+      if has_read(old self, contents) {
+        every seen in at + 1..at + chunk.size + 1 {
+          follows_line_feed(contents, seen) == (chunk[seen - at - 1] == '\n')
+        }
+      }
+    }
+
+    if chunk.find('\n') is some(index) {
+      prove every contents: List<u8> {
+        if has_read(old self, contents) { follows_line_feed(contents, at + index + 1) }
+      }
+
+      return at + index + 1
+    }
+
     at += chunk.size
   }
 
@@ -63,9 +139,32 @@ pub fn Lines.head(edit self, start: Size, end: Size) -> edit [u8] fails io.Error
 }
 
 fn Lines.skip_zeros(edit self, start: Size, end: Size) -> Size {
+  claim if succeeds { result <= end }
+  claim every contents: List<u8> {
+    if succeeds and has_read(old self, contents) {
+      @is_of(contents) and result == after_zeros(contents, start, end)
+    }
+  }
+
   var at = start
   while at < end {
+    invariant every contents: List<u8> {
+      if has_read(old self, contents) {
+        @is_of(contents) and every zero in start..at { contents.get(zero) == 0 }
+      }
+    }
+
     chunk = @bytes_from(at, 1)
+    prove every contents: List<u8> {
+      if has_read(old self, contents) { @is_of(contents) and appears_at(contents, chunk, at) }
+    }
+
+    prove every contents: List<u8> {
+      if has_read(old self, contents) {
+        every offset in at..at + chunk.size { contents.get(offset) == chunk[offset - at] }
+      }
+    }
+
     if chunk[0] != 0 { return at }
     at += chunk.skip(0, zeros)
   }
@@ -73,12 +172,44 @@ fn Lines.skip_zeros(edit self, start: Size, end: Size) -> Size {
   end
 }
 
+// `b` has the bytes of `a` from `start` to `end`, and has them `shift` further on.
+pub spec fn agree(a: [u8], start: Int, end: Int, b: [u8], shift: Int) -> Bool {
+  every at in start..end { a.get(at) is some(byte) and b.get(at + shift) == byte }
+}
+
 // Compares `size` bytes of two files, each from its own offset.
 pub fn are_same(edit a: Lines, a_at: Size, edit b: Lines, b_at: Size, size: Size) -> Bool {
+  claim every in_a: List<u8> {
+    every in_b: List<u8> {
+      if succeeds and result and has_read(old a, in_a) and has_read(old b, in_b) {
+        agree(in_a, a_at, a_at + size, in_b, b_at - a_at)
+      }
+    }
+  }
+
   var done = 0
   while done < size {
+    invariant every in_a: List<u8> {
+      every in_b: List<u8> {
+        if has_read(old a, in_a) and has_read(old b, in_b) {
+          a.is_of(in_a) and b.is_of(in_b) and agree(in_a, a_at, a_at + done, in_b, b_at - a_at)
+        }
+      }
+    }
+
     left = a.bytes_from(a_at + done, 1)
     right = b.bytes_from(b_at + done, 1)
+    prove every in_a: List<u8> {
+      every in_b: List<u8> {
+        if has_read(old a, in_a) and has_read(old b, in_b) {
+          a.is_of(in_a)
+            and b.is_of(in_b)
+            and appears_at(in_a, left, a_at + done)
+            and appears_at(in_b, right, b_at + done)
+        }
+      }
+    }
+
     count = min(min(left.size, right.size), size - done)
     if left[..count] != right[..count] { return false }
     done += count
@@ -91,9 +222,20 @@ pub fn are_same(edit a: Lines, a_at: Size, edit b: Lines, b_at: Size, size: Size
 // the writer keeps its offset, and leaves a hole as large as all that it ever wrote.
 // `stored_bytes` is the space that the file takes on its disk.
 pub fn Lines.end_of_hole(edit self, stored_bytes: Int) -> Size {
+  claim if succeeds { result <= @size }
+  claim every contents: List<u8> {
+    if succeeds and has_read(old self, contents) {
+      @is_of(contents) and may_begin_text(contents, result)
+    }
+  }
+
   var low = @skip_zeros(0, min(@size, max_read_bytes)), high = @size
   if low < max_read_bytes { return low }
   while low < high {
+    invariant every contents: List<u8> {
+      if has_read(old self, contents) { @is_of(contents) and may_begin_text(contents, low) }
+    }
+
     middle = low + (high - low) / 2
     if @bytes_from(middle, 1)[0] == 0 { low = middle + 1 } else { high = middle }
   }
