@@ -23,7 +23,9 @@ pub type Lines {
 pub fn Lines.new(file: io.File, size: Size) -> Lines { Lines { file, size } }
 
 // The buffer has what `contents` has there.
-pub spec fn Lines.is_of(self, contents: [u8]) -> Bool { appears_at(contents, @buffer, @buffer_at) }
+pub spec fn Lines.is_of(self, contents: [u8]) -> Bool {
+  @buffer.is_empty() or appears_at(contents, @buffer, @buffer_at)
+}
 
 // A proof can't know that a file holds still. So claims are about any `contents` that agrees with
 // each read of this call, and with what was in the buffer before it.
@@ -72,7 +74,7 @@ pub fn Lines.bytes_from(edit self, at: Size, needed: Size) -> edit [u8] fails io
 fn Lines.load(edit self, at: Size, needed: Size) {
   claim if succeeds { @buffer_at == at and @buffer.size >= min(needed, @size - at) }
   claim every contents: List<u8> {
-    if succeeds and io.holds(@name(), contents) and not @buffer.is_empty() { @is_of(contents) }
+    if succeeds and io.holds(@name(), contents) { @is_of(contents) }
   }
 
   follows = @buffer_at <= at <= @buffer_at + @buffer.size

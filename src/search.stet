@@ -1,5 +1,9 @@
 // Samples one log's timestamps, and searches it for the window's edges and minutes.
+part proofs/search
+
+import io
 import ./lines { Lines }
+import ./log_text { LogText }
 import ./stamps { Calendar, Reading }
 import ./tally { Jitter, Period, Sample, Tally }
 import ./window { Window }
@@ -41,15 +45,38 @@ pub fn Findings.narrow(edit self, rest: Range?, period: Period?) {
   @period_in_window = period
 }
 
+pub spec fn Findings.has_whole_lines(self, log: LogText) -> Bool {
+  @text.start == log.start
+    and log.is_boundary(@text.end)
+    and log.end_of_line(@text.end) is none
+    and (@range is not some(range)
+      or (log.is_boundary(range.start) and log.is_boundary(range.end) and range.start < range.end))
+}
+
+// `log` is what a search of these lines has read.
+pub spec fn is_searched(log: LogText, text: Lines, start: Size, calendar: Calendar) -> Bool {
+  lines.has_read(text, log.contents)
+    and log.start == start <= log.size == text.size
+    and identical(log.dating, calendar.dating)
+}
+
 // Searches the text that begins at `start`. Returns none if no whole line has a stamp.
 pub fn search(take lines: Lines, start: Size, calendar: Calendar, query: Query) -> Findings? {
+  // The text and the range start and end on line boundaries, whatever order the lines are in.
+  claim every log: LogText {
+    if succeeds and is_searched(log, old lines, start, calendar) and result is some(findings) {
+      findings.has_whole_lines(log)
+    }
+  }
+
   size = lines.size
   var state = Search { lines, calendar, query, start, at: start, tally: query.new_tally() }
   if size - start > query.sampling.read_whole_up_to {
     state.read_samples()
+    if not state.tally.is_out_of_order() { return state.findings() }
 
     // Nothing is known of what was skipped in a file that's out of order.
-    if state.tally.is_out_of_order() { (state.at, state.tally) = (start, query.new_tally()) }
+    (state.at, state.tally) = (start, query.new_tally())
   }
 
   _ = state.read_until(size)
@@ -71,17 +98,30 @@ type Search {
 
 // Halves the stretch up to the nearest sample until it can be skipped, or is short enough to read.
 fn Search.read_samples(edit self) {
+  claim every log: LogText {
+    if succeeds and is_reading(old self, log) {
+      is_sound(self, log) and (@tally.is_out_of_order() or log.end_of_line(@at) is none)
+    }
+  }
+
   sample_bytes = @query.sampling.sample_bytes
   longest_skip = (@lines.size - @start) / @query.sampling.min_samples
   var ahead = List<Sample>()  // The nearest is last.
   while @at < @lines.size and not @tally.is_out_of_order() {
+    invariant every log: LogText {
+      if is_reading(old self, log) {
+        is_sound(self, log)
+          and are_ahead(ahead, @at)
+          and every sample in ahead { is_true_sample(sample, log) }
+      }
+    }
+
     limit = ahead.last()?.at else @lines.size
     distance = limit - @at
     if ahead.last() is some(next)
         and (distance == 0 or (distance <= longest_skip and @tally.can_skip_to(next))) {
+      @skip_to(next)
       _ = ahead.pop()
-      @at = limit
-      _ = @read_until(min(limit + sample_bytes, ahead.last()?.at else @lines.size))
     } else if distance > sample_bytes and @sample(@at + distance / 2, limit) is some(sample) {
       ahead.push(sample)
     } else if not @read_until(limit) {
@@ -90,32 +130,99 @@ fn Search.read_samples(edit self) {
   }
 }
 
-// Tallies the lines that start before `limit`. Returns false if it comes to an unfinished one.
-fn Search.read_until(edit self, limit: Size) -> Bool {
-  while @at < limit {
-    end = @lines.end_of_line(@at) else return false
-    if @read_stamp(@at, end - 1) is some(reading) {
-      @tally.add(@at, reading)
-      if @first_stamp_at is none { @first_stamp_at = @at }
+fn Search.skip_to(edit self, sample: Sample) {
+  claim every log: LogText {
+    if succeeds
+        and is_reading(old self, log)
+        and is_true_sample(sample, log)
+        and old @at <= sample.at {
+      is_sound(self, log) and @at == sample.end
     }
-
-    @at = end
   }
 
+  @at = sample.at
+  _ = @read_until(sample.end)
+}
+
+// Tallies the lines that start before `limit`. Returns false if it comes to an unfinished one.
+fn Search.read_until(edit self, limit: Size) -> Bool {
+  claim every log: LogText {
+    if succeeds and is_reading(old self, log) {
+      is_sound(self, log)
+        and (if result { @at >= limit } else { log.end_of_line(@at) is none })
+        and if log.is_boundary(limit) and old @at <= limit { result and @at == limit }
+    }
+  }
+
+  while @at < limit {
+    invariant every log: LogText {
+      if is_reading(old self, log) {
+        is_sound(self, log) and if log.is_boundary(limit) and old @at <= limit { @at <= limit }
+      }
+    }
+
+    if not @read_line() { return false }
+  }
+
+  true
+}
+
+fn Search.read_line(edit self) -> Bool {
+  claim every log: LogText {
+    if succeeds and is_reading(old self, log) {
+      is_sound(self, log)
+        and result == (log.end_of_line(old @at) is not none)
+        and @at == (log.end_of_line(old @at) else old @at)
+    }
+  }
+
+  end = @lines.end_of_line(@at) else return false
+  if @read_stamp(@at, end - 1) is some(reading) {
+    @tally.add(@at, reading)
+    if @first_stamp_at is none { @first_stamp_at = @at }
+  }
+
+  @at = end
   true
 }
 
 // Looks at the first stamped lines that start between the two offsets. It takes several, so that
 // one late line can't make the search jump over the window.
 fn Search.sample(edit self, after: Size, before: Size) -> Sample? {
+  claim every log: LogText {
+    if succeeds and is_reading(old self, log) and @start <= after {
+      is_sound(self, log)
+        and if result is some(found) {
+          is_true_sample(found, log)
+            and after < found.at
+            and if log.is_boundary(before) { found.end <= before }
+        }
+    }
+  }
+
   var at = try @lines.end_of_line(after), limit = before, sample: Sample? = none
   while at < limit {
+    invariant after < at and limit <= before
+    invariant every log: LogText {
+      if is_reading(old self, log) and @start <= after {
+        is_sound(self, log)
+          and log.is_boundary(at)
+          and if sample is some(found) {
+            is_true_sample(found, log)
+              and after < found.at
+              and found.end <= at
+              and if log.is_boundary(before) { found.end <= before }
+          }
+      }
+    }
+
     end = @lines.end_of_line(at) else break
     if @read_stamp(at, end - 1) is some(reading) {
-      so_far = sample else Sample { at, latest: reading.later, is_ambiguous: false }
+      so_far = sample else Sample { at, end, latest: reading.later, is_ambiguous: false }
       limit = min(before, so_far.at + @query.sampling.sample_bytes)
       sample = Sample {
         at: so_far.at,
+        end,
         latest: max(so_far.latest, reading.later),
         is_ambiguous: so_far.is_ambiguous or reading.is_ambiguous(),
       }
@@ -128,10 +235,38 @@ fn Search.sample(edit self, after: Size, before: Size) -> Sample? {
 }
 
 fn Search.read_stamp(edit self, start: Size, end: Size) -> Reading? {
-  @calendar.read(@lines.head(start, end))
+  claim every log: LogText {
+    if succeeds and is_reading(old self, log) {
+      @lines.is_of(log.contents)
+        and if log.is_boundary(start) and log.end_of_line(start) == end + 1 {
+          result == log.time_at(start)
+        }
+    }
+  }
+
+  head = @lines.head(start, end)
+  prove every log: LogText {
+    if is_reading(old self, log) {
+      @lines.is_of(log.contents)
+        and if start <= end <= log.contents.size {
+          head == log_text.head_of(log.contents, start, end)
+        }
+    }
+  }
+
+  @calendar.read(head)
 }
 
 fn Search.findings(edit self) -> Findings? {
+  claim every log: LogText {
+    if succeeds
+        and is_sound(old self, log)
+        and log.end_of_line(@at) is none
+        and result is some(findings) {
+      findings.has_whole_lines(log)
+    }
+  }
+
   text = Range { start: @start, end: @at }
   first_stamp_at = try @first_stamp_at
   range = range_to_read(@tally, text, first_stamp_at)

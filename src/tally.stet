@@ -20,13 +20,13 @@ fn Period.including(self, moment: Moment) -> Period {
 // until a later entry has begun.
 pub data Match { start: Size, end: Size?, period: Period }
 
-// The lines that the search has looked at further on, but hasn't added yet.
-pub data Sample { at: Size, latest: Moment, is_ambiguous: Bool }
+// The lines from `at` up to `end`, which the search has looked at but hasn't added yet.
+pub data Sample { at: Size, end: Size, latest: Moment, is_ambiguous: Bool }
 
 // Takes stamped lines in the order of their offsets.
 pub type Tally {
-  window: Window,
-  jitter: Jitter,
+  pub readonly window: Window,
+  pub readonly jitter: Jitter,
   pub readonly period: Period? = none,
   pub readonly found: Match? = none,
   pub readonly minutes: Set<Int> = Set(),  // those with a line in the window

@@ -7,7 +7,9 @@ fn tally_of(times: [Str], jitter: Jitter = 0s) -> Tally {
   tally
 }
 
-fn sample(text: Str) -> Sample { Sample { at: 1000, latest: at(text), is_ambiguous: false } }
+fn sample(text: Str) -> Sample {
+  Sample { at: 1000, end: 1010, latest: at(text), is_ambiguous: false }
+}
 
 test "the match runs from the window's first line to the entry after its last" {
   tally = tally_of(["13:59:59", "14:00:00", "14:09:59", "14:10:00", "14:11:00"])

@@ -1,0 +1,64 @@
+// The words that claims use for a log's lines and their times. None of this is built.
+import ./lines { after_zeros, follows_line_feed, line_end }
+import ./stamps { Dating, Reading }
+import ./window { Window, minute_of }
+
+// The text is the bytes of `contents` from `start` up to `size`.
+pub data LogText { contents: List<u8>, start: Size, size: Size, dating: Dating }
+
+pub spec fn LogText.is_boundary(self, at: Int) -> Bool {
+  at == @start or (@start < at <= @size and follows_line_feed(@contents, at))
+}
+
+// The end of the line at this offset, if its writer has finished it.
+pub spec fn LogText.end_of_line(self, at: Int) -> Int? { line_end(@contents, at, @size) }
+
+// The time of the whole line that starts at this offset, if there is one and it has a stamp.
+pub spec fn LogText.time_at(self, at: Int) -> Reading? {
+  opaque
+
+  claim if result is not none { @is_boundary(at) and @end_of_line(at) is not none }
+
+  if not @is_boundary(at) { return none }
+  end = try @end_of_line(at)
+  @dating.read(head_of(@contents, at, end - 1))
+}
+
+// A line's stamp is in its first 64 KiB after any zeros.
+pub spec fn head_of(contents: [u8], start: Int, end: Int) -> [u8] {
+  from = after_zeros(contents, start, end)
+  to = min(end, from + 64 * 1024)
+  if 0 <= from <= to <= contents.size { contents[from..to] } else { [] }
+}
+
+pub spec fn LogText.has_no_stamp(self, from: Int, to: Int) -> Bool {
+  every at in from..to { @time_at(at) is none }
+}
+
+// The line at this offset may have been written in the window.
+pub spec fn LogText.is_in(self, window: Window, at: Int) -> Bool {
+  @time_at(at) is some(time) and (window.has(time.earlier) or window.has(time.later))
+}
+
+// Some line from `from` up to `to` may have been written at this moment.
+pub spec fn LogText.has_time(self, moment: Moment, from: Int, to: Int) -> Bool {
+  any at in from..to {
+    @time_at(at) is some(time) and (time.earlier == moment or time.later == moment)
+  }
+}
+
+// No line has a local time in the hour that clocks repeat.
+pub spec fn LogText.is_unambiguous(self) -> Bool {
+  every at in @start..@size { @time_at(at) is not some(time) or time.earlier == time.later }
+}
+
+// No line before offset `end` is further behind an earlier line than the jitter allows.
+pub spec fn LogText.is_in_order(self, jitter: Duration, end: Int) -> Bool {
+  every later in @start..end {
+    every earlier in @start..later {
+      if @time_at(earlier) is some(a) and @time_at(later) is some(b) {
+        a.earlier - b.earlier <= jitter
+      }
+    }
+  }
+}
