@@ -47,6 +47,30 @@ pub spec fn LogText.has_time(self, moment: Moment, from: Int, to: Int) -> Bool {
   }
 }
 
+// Some line before offset `end` may have been written in this minute of the window.
+pub spec fn LogText.has_minute(self, window: Window, minute: Int, end: Int) -> Bool {
+  any at in @start..end {
+    @time_at(at) is some(time)
+      and ((window.has(time.earlier) and minute_of(time.earlier) == minute)
+        or (window.has(time.later) and minute_of(time.later) == minute))
+  }
+}
+
+// The minute of the line at this offset, if it has just one time and that's in the window.
+pub spec fn LogText.minute_at(self, window: Window, at: Int) -> Int? {
+  time = try @time_at(at)
+  if time.earlier == time.later and window.has(time.earlier) {
+    minute_of(time.earlier)
+  } else {
+    none
+  }
+}
+
+// The last entry before offset `end` is in the window.
+pub spec fn LogText.is_in_up_to(self, window: Window, end: Int) -> Bool {
+  any last in @start..end { @is_in(window, last) and @has_no_stamp(last + 1, end) }
+}
+
 // No line has a local time in the hour that clocks repeat.
 pub spec fn LogText.is_unambiguous(self) -> Bool {
   every at in @start..@size { @time_at(at) is not some(time) or time.earlier == time.later }
@@ -61,4 +85,9 @@ pub spec fn LogText.is_in_order(self, jitter: Duration, end: Int) -> Bool {
       }
     }
   }
+}
+
+// This is what sampling relies on.
+pub spec fn LogText.is_orderly(self, jitter: Duration) -> Bool {
+  @is_unambiguous() and @is_in_order(jitter, @size)
 }

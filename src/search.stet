@@ -6,7 +6,7 @@ import ./lines { Lines }
 import ./log_text { LogText }
 import ./stamps { Calendar, Reading }
 import ./tally { Jitter, Period, Sample, Tally }
-import ./window { Window }
+import ./window { Window, minute_of }
 
 // `start` is the offset of the first byte, and `end` is the offset after the last.
 pub data Range { start: Size, end: Size }
@@ -53,6 +53,47 @@ pub spec fn Findings.has_whole_lines(self, log: LogText) -> Bool {
       or (log.is_boundary(range.start) and log.is_boundary(range.end) and range.start < range.end))
 }
 
+pub spec fn Findings.has_true_times(self, log: LogText, query: Query) -> Bool {
+  log.has_time(@period.first, log.start, log.size)
+    and log.has_time(@period.last, log.start, log.size)
+    and (every minute in @minutes { log.has_minute(query.window, minute, log.size) })
+    and (@step_back is none or not log.is_orderly(query.jitter))
+}
+
+// It has the minute of each line in the window, and a range that's right for them.
+pub spec fn Findings.has_all_of(self, log: LogText, window: Window) -> Bool {
+  (every at in log.start..log.size {
+    log.minute_at(window, at) is not some(minute) or @minutes.has(minute)
+  })
+    and match @range {
+      some(range) => has_each_entry(range, log, window)
+        and if @step_back is not none { range == @text } else { has_no_more(range, log, window) }
+      none => @step_back is none and every at in log.start..log.size { not log.is_in(window, at) }
+    }
+}
+
+// The range has each line in the window, with the stack trace below it, and the header if it's the
+// first.
+pub spec fn has_each_entry(range: Range, log: LogText, window: Window) -> Bool {
+  (every at in log.start..log.size {
+    if log.is_in(window, at) {
+      range.start <= at < range.end
+        and (range.start == log.start or not log.has_no_stamp(log.start, at))
+    }
+  }) and (log.time_at(range.end) is not none or log.end_of_line(range.end) is none)
+}
+
+// The range's first and last entries are in the window.
+pub spec fn has_no_more(range: Range, log: LogText, window: Window) -> Bool {
+  (any first in range.start..range.end {
+    log.is_in(window, first) and log.has_no_stamp(range.start, first)
+  }) and log.is_in_up_to(window, range.end)
+}
+
+pub spec fn Query.reads_whole(self, log: LogText) -> Bool {
+  log.size - log.start <= @sampling.read_whole_up_to
+}
+
 // `log` is what a search of these lines has read.
 pub spec fn is_searched(log: LogText, text: Lines, start: Size, calendar: Calendar) -> Bool {
   lines.has_read(text, log.contents)
@@ -69,6 +110,44 @@ pub fn search(take lines: Lines, start: Size, calendar: Calendar, query: Query) 
     }
   }
 
+  // A file is only said to have no stamps if it has none.
+  claim every log: LogText {
+    if succeeds and is_searched(log, old lines, start, calendar) and result is none {
+      log.has_no_stamp(log.start, log.size)
+    }
+  }
+
+  // No time or minute is made up, and a file that's in order isn't listed whole.
+  claim every log: LogText {
+    if succeeds and is_searched(log, old lines, start, calendar) and result is some(findings) {
+      findings.has_true_times(log, query)
+    }
+  }
+
+  // No line of the window is missed, unless the samples miss disorder.
+  claim every log: LogText {
+    if succeeds
+        and is_searched(log, old lines, start, calendar)
+        and result is some(findings)
+        and (query.reads_whole(log)
+          or findings.step_back is not none
+          or log.is_orderly(query.jitter)) {
+      findings.has_all_of(log, query.window)
+    }
+  }
+
+  // Reading every line finds any disorder.
+  claim every log: LogText {
+    if succeeds
+        and is_searched(log, old lines, start, calendar)
+        and result is some(findings)
+        and query.reads_whole(log)
+        and log.is_unambiguous()
+        and findings.step_back is none {
+      log.is_orderly(query.jitter)
+    }
+  }
+
   size = lines.size
   var state = Search { lines, calendar, query, start, at: start, tally: query.new_tally() }
   if size - start > query.sampling.read_whole_up_to {
@@ -76,7 +155,7 @@ pub fn search(take lines: Lines, start: Size, calendar: Calendar, query: Query) 
     if not state.tally.is_out_of_order() { return state.findings() }
 
     // Nothing is known of what was skipped in a file that's out of order.
-    (state.at, state.tally) = (start, query.new_tally())
+    (state.at, state.tally, state.first_stamp_at) = (start, query.new_tally(), none)
   }
 
   _ = state.read_until(size)
@@ -100,7 +179,11 @@ type Search {
 fn Search.read_samples(edit self) {
   claim every log: LogText {
     if succeeds and is_reading(old self, log) {
-      is_sound(self, log) and (@tally.is_out_of_order() or log.end_of_line(@at) is none)
+      is_sound(self, log)
+        and (@tally.is_out_of_order() or log.end_of_line(@at) is none)
+        and if log.is_orderly(@query.jitter) and is_complete(old self, log) {
+          is_complete(self, log)
+        }
     }
   }
 
@@ -112,6 +195,9 @@ fn Search.read_samples(edit self) {
       if is_reading(old self, log) {
         is_sound(self, log)
           and are_ahead(ahead, @at)
+          and (if log.is_orderly(@query.jitter) and is_complete(old self, log) {
+            is_complete(self, log)
+          })
           and every sample in ahead { is_true_sample(sample, log) }
       }
     }
@@ -131,12 +217,57 @@ fn Search.read_samples(edit self) {
 }
 
 fn Search.skip_to(edit self, sample: Sample) {
+  proved require @at == sample.at or @tally.can_skip_to(sample)
+
   claim every log: LogText {
     if succeeds
         and is_reading(old self, log)
         and is_true_sample(sample, log)
         and old @at <= sample.at {
       is_sound(self, log) and @at == sample.end
+    }
+  }
+
+  // In an orderly log, nothing is missed by a skip that the tally allows.
+  claim every log: LogText {
+    if succeeds
+        and is_reading(old self, log)
+        and is_true_sample(sample, log)
+        and old @at <= sample.at
+        and log.is_orderly(@query.jitter)
+        and is_complete(old self, log) {
+      is_complete(self, log)
+    }
+  }
+
+  // The lines that are skipped lie between the latest one so far and the sample's, give or take the
+  // jitter. So does the last line that was read.
+  prove every log: LogText {
+    if is_sound(self, log) and is_true_sample(sample, log) and log.is_orderly(@query.jitter) {
+      every at in log.start..sample.at {
+        if log.time_at(at) is some(time) and @tally.period is some(period) {
+          time.earlier == time.later
+            and time.earlier <= sample.latest + @query.jitter
+            and if log.has_no_stamp(at + 1, @at) { period.last - @query.jitter <= time.earlier }
+        }
+      }
+    }
+  }
+
+  // So if one of those is in the window, the sample has a later line that is too.
+  prove every log: LogText {
+    if is_sound(self, log)
+        and is_true_sample(sample, log)
+        and log.is_orderly(@query.jitter)
+        and @at < sample.at {
+      every at in log.start..sample.at {
+        if log.is_in(@tally.window, at) and log.has_no_stamp(at + 1, @at) {
+          @tally.found is not none
+            and @tally.window.has(sample.latest)
+            and log.minute_at(@tally.window, at) is some(minute)
+            and (@tally.minutes.has(minute) or minute == minute_of(sample.latest))
+        }
+      }
     }
   }
 
@@ -154,11 +285,19 @@ fn Search.read_until(edit self, limit: Size) -> Bool {
     }
   }
 
+  claim every log: LogText {
+    if succeeds and is_reading(old self, log) { has_read_on(self, old self, log) }
+  }
+
   while @at < limit {
     invariant every log: LogText {
       if is_reading(old self, log) {
         is_sound(self, log) and if log.is_boundary(limit) and old @at <= limit { @at <= limit }
       }
+    }
+
+    invariant every log: LogText {
+      if is_reading(old self, log) { has_read_on(self, old self, log) }
     }
 
     if not @read_line() { return false }
@@ -176,7 +315,33 @@ fn Search.read_line(edit self) -> Bool {
     }
   }
 
+  claim if succeeds { extends(@tally, old @tally, old @at) }
+  claim every log: LogText {
+    if succeeds and is_reading(old self, log) { accounts_for(@tally, log, old @at, @at) }
+  }
+
+  claim every log: LogText {
+    if succeeds
+        and is_reading(old self, log)
+        and (is_tight(old @tally, log, old @at) or (result and log.is_in(@tally.window, old @at))) {
+      is_tight(@tally, log, @at)
+    }
+  }
+
+  claim every log: LogText {
+    if succeeds
+        and is_reading(old self, log)
+        and log.is_unambiguous()
+        and has_judged_all(old @tally, log, old @at) {
+      has_judged_all(@tally, log, @at)
+    }
+  }
+
   end = @lines.end_of_line(@at) else return false
+  prove every log: LogText {
+    if is_reading(old self, log) { log.has_no_stamp(@at + 1, end) }
+  }
+
   if @read_stamp(@at, end - 1) is some(reading) {
     @tally.add(@at, reading)
     if @first_stamp_at is none { @first_stamp_at = @at }
@@ -259,12 +424,30 @@ fn Search.read_stamp(edit self, start: Size, end: Size) -> Reading? {
 
 fn Search.findings(edit self) -> Findings? {
   claim every log: LogText {
+    if succeeds and is_sound(old self, log) and log.end_of_line(@at) is none {
+      match result {
+        some(findings) => findings.has_whole_lines(log) and findings.has_true_times(log, @query)
+        none => log.has_no_stamp(log.start, log.size)
+      }
+    }
+  }
+
+  claim if succeeds and result is some(findings) {
+    (findings.step_back is not none) == @tally.is_out_of_order()
+  }
+
+  claim every log: LogText {
     if succeeds
         and is_sound(old self, log)
         and log.end_of_line(@at) is none
+        and is_complete(old self, log)
         and result is some(findings) {
-      findings.has_whole_lines(log)
+      findings.has_all_of(log, @query.window)
     }
+  }
+
+  prove every log: LogText {
+    if is_sound(self, log) and log.end_of_line(@at) is none { log.has_no_stamp(@at, log.size) }
   }
 
   text = Range { start: @start, end: @at }

@@ -12,7 +12,8 @@ spec fn is_sound(state: Search, log: LogText) -> Bool {
     and log.is_boundary(state.at)
     and state.at <= log.size
     and has_true_match(state.tally, log, state.at)
-    and (state.tally.period is none or state.at > log.start)
+    and has_true_times(state.tally, log, state.at)
+    and has_true_first_stamp(state, log)
 }
 
 spec fn is_about(state: Search, log: LogText) -> Bool {
@@ -32,8 +33,81 @@ spec fn has_true_match(tally: Tally, log: LogText, at: Int) -> Bool {
     and (found.end is not some(end) or (found.start < end < at and log.time_at(end) is not none))
 }
 
+// Each time, minute and step back comes from the lines before `at`.
+spec fn has_true_times(tally: Tally, log: LogText, at: Int) -> Bool {
+  (tally.period is not some(period)
+      or (log.has_time(period.first, log.start, at) and log.has_time(period.last, log.start, at)))
+    and (every minute in tally.minutes { log.has_minute(tally.window, minute, at) })
+    and not (tally.is_out_of_order() and log.is_orderly(tally.jitter))
+}
+
+spec fn has_true_first_stamp(state: Search, log: LogText) -> Bool {
+  match state.first_stamp_at {
+    some(first) => state.tally.period is not none
+      and log.time_at(first) is not none
+      and log.has_no_stamp(log.start, first)
+    none => state.tally.period is none and log.has_no_stamp(log.start, state.at)
+  }
+}
+
+spec fn covers(tally: Tally, at: Int) -> Bool {
+  tally.found is some(found) and found.start <= at and (found.end is not some(end) or at < end)
+}
+
+// The tally has all that these lines could add to it, whether they were read or skipped.
+spec fn accounts_for(tally: Tally, log: LogText, from: Int, to: Int) -> Bool {
+  every at in from..to {
+    (log.time_at(at) is none or tally.period is not none)
+      and (not log.is_in(tally.window, at) or covers(tally, at))
+      and (log.minute_at(tally.window, at) is not some(minute) or tally.minutes.has(minute))
+  }
+}
+
+// Nothing that the tally had for the lines before `at` has been lost.
+spec fn extends(tally: Tally, before: Tally, at: Int) -> Bool {
+  (before.period is none or tally.period is not none)
+    and (every minute in before.minutes { tally.minutes.has(minute) })
+    and (before.found is not some(was)
+      or (tally.found is some(found)
+        and found.start == was.start
+        and (found.end is not some(end) or end >= (was.end else at))))
+}
+
+// The match ends with an entry in the window.
+spec fn is_tight(tally: Tally, log: LogText, at: Int) -> Bool {
+  tally.found is not some(found) or log.is_in_up_to(tally.window, found.end else at)
+}
+
+spec fn is_complete(state: Search, log: LogText) -> Bool {
+  accounts_for(state.tally, log, log.start, state.at) and is_tight(state.tally, log, state.at)
+}
+
+// Each line before `at` has been compared with those before it.
+spec fn has_judged_all(tally: Tally, log: LogText, at: Int) -> Bool {
+  (tally.is_out_of_order() or log.is_in_order(tally.jitter, at)) and every line in log.start..at {
+    log.time_at(line) is not some(time)
+      or (tally.period is some(period) and time.earlier <= period.last)
+  }
+}
+
+// What reading each line from where it was `before` does to the search.
+spec fn has_read_on(state: Search, before: Search, log: LogText) -> Bool {
+  before.at <= state.at
+    and extends(state.tally, before.tally, before.at)
+    and accounts_for(state.tally, log, before.at, state.at)
+    and (if is_tight(before.tally, log, before.at)
+        or any at in before.at..state.at { log.is_in(state.tally.window, at) } {
+          is_tight(state.tally, log, state.at)
+        })
+    and if log.is_unambiguous() and has_judged_all(before.tally, log, before.at) {
+      has_judged_all(state.tally, log, state.at)
+    }
+}
+
 spec fn is_true_sample(sample: Sample, log: LogText) -> Bool {
-  log.is_boundary(sample.at) and log.is_boundary(sample.end) and sample.at < sample.end
+  log.is_boundary(sample.at)
+    and log.is_boundary(sample.end)
+    and log.has_time(sample.latest, sample.at, sample.end)
 }
 
 // The samples lie between the search and the end, with the nearest last.
