@@ -60,8 +60,11 @@ pub spec fn after_zeros(contents: [u8], at: Int, end: Int) -> Int {
   if contents.get(at) == 0 { after_zeros(contents, at + 1, end) } else { at }
 }
 
-// The text begins with the file, or after zeros.
-pub spec fn may_begin_text(contents: [u8], at: Int) -> Bool { at == 0 or contents.get(at - 1) == 0 }
+// The text begins with the file, or after zeros. Only a hole's first 256 KiB are sure to be read.
+pub spec fn may_begin_text(contents: [u8], at: Int) -> Bool {
+  (at == 0 or contents.get(at - 1) == 0)
+    and every zero in 0..min(at, 256 * 1024) { contents.get(zero) == 0 }
+}
 
 // Returns `needed` bytes or more, from offset `at`.
 pub fn Lines.bytes_from(edit self, at: Size, needed: Size) -> edit [u8] fails io.Error {
@@ -237,6 +240,8 @@ pub fn Lines.end_of_hole(edit self, stored_bytes: Int) -> Size {
     invariant every contents: List<u8> {
       if has_read(old self, contents) { @is_of(contents) and may_begin_text(contents, low) }
     }
+
+    invariant low >= max_read_bytes
 
     middle = low + (high - low) / 2
     if @bytes_from(middle, 1)[0] == 0 { low = middle + 1 } else { high = middle }

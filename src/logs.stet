@@ -5,7 +5,8 @@ import system { FsError }
 import zone { Zone }
 import ./fingerprints { Fingerprint }
 import ./folders { Entry }
-import ./lines { Lines }
+import ./lines { Lines, follows_line_feed, may_begin_text }
+import ./log_text { LogText }
 import ./search { Findings, Query, Range }
 import ./stamps { Calendar }
 
@@ -27,6 +28,20 @@ pub fn Log.findings(self) -> read Findings? {
   if @contents is :log(findings) { findings } else { none }
 }
 
+pub spec fn Log.range(self) -> Range? {
+  if @contents is :log(findings) { findings.range } else { none }
+}
+
+// The range starts with the text or after a line feed, and ends after a line feed.
+pub spec fn Log.is_aligned(self, contents: [u8]) -> Bool {
+  if @contents is :log(findings) and findings.range is some(range) {
+    range.start < range.end
+      and follows_line_feed(contents, range.end)
+      and (follows_line_feed(contents, range.start)
+        or (range.start == findings.text.start and may_begin_text(contents, range.start)))
+  }
+}
+
 pub type Contents = log(Findings) | empty | unsearched(Obstacle)
 
 pub type Obstacle = compressed | binary | no_timestamps | link | special | failed(FsError)
@@ -44,7 +59,27 @@ const compression_marks: List<List<u8>> = [
 
 const opening_bytes = 4096
 
+// The findings are right about the first `size` bytes of `contents`, from the end of any hole.
+spec fn is_right(findings: Findings, contents: [u8], size: Int, local: Zone, query: Query) -> Bool {
+  any log: LogText {
+    log.contents == contents
+      and may_begin_text(contents, log.start)
+      and log.size == size
+      and identical(log.dating.zone, local)
+      and findings.is_right_about(log, query)
+  }
+}
+
 pub fn examine(entry: Entry, local: Zone, query: Query) -> Log {
+  // If the file holds still, what's found is true of its bytes, and its range is whole lines.
+  claim every contents: List<u8> {
+    if io.holds(entry.path.display(), contents) and result.contents is :log(findings) {
+      result.fingerprint is some(searched)
+        and is_right(findings, contents, searched.size, local, query)
+        and result.is_aligned(contents)
+    }
+  }
+
   if entry.kind is :link { return Log { entry, contents: :unsearched(:link) } }
   if entry.kind is not :file { return Log { entry, contents: :unsearched(:special) } }
   examine_file(entry, local, query) catch e {
@@ -59,6 +94,12 @@ fn examine_file(entry: Entry, local: Zone, query: Query) -> Log {
 }
 
 fn contents_of(file: io.File, file_size: Size, local: Zone, query: Query) -> Contents {
+  claim every contents: List<u8> {
+    if succeeds and io.holds(file.name, contents) and result is :log(findings) {
+      is_right(findings, contents, file_size, local, query)
+    }
+  }
+
   details = file_details.metadata_of(file)
   var lines = Lines.new(file, file_size)
   start = lines.end_of_hole(512 * details.blocks)
@@ -70,7 +111,17 @@ fn contents_of(file: io.File, file_size: Size, local: Zone, query: Query) -> Con
   }
 
   calendar = Calendar.new(local, details.modified.moment())
-  :log(search.search(lines, start, calendar, query) else return :unsearched(:no_timestamps))
+  findings = search.search(lines, start, calendar, query) else return :unsearched(:no_timestamps)
+  prove every contents: List<u8> {
+    if io.holds(file.name, contents) {
+      findings.is_right_about(
+        LogText { contents, start, size: file_size, dating: calendar.dating },
+        query,
+      )
+    }
+  }
+
+  :log(findings)
 }
 
 // Searches some of a log's lines again.

@@ -80,7 +80,7 @@ fn may_be_log(log: Log) -> Bool {
 fn coverage_of(service: Service, unlisted: [Unlisted], window: Window, now: Moment) -> Coverage {
   // Each file's range is on the list, and no other range is.
   claim every log in service.logs {
-    range_of(log) is none
+    log.range() is none
       or any item in result.reading_list { item is :read(each) and sends_to(each, log) }
   }
 
@@ -112,7 +112,7 @@ fn coverage_of(service: Service, unlisted: [Unlisted], window: Window, now: Mome
 // Returns the older files' ranges first.
 fn reads_in(logs: [Log], now: Moment) -> List<Read> {
   claim every log in logs {
-    range_of(log) is none or any each in result { sends_to(each, log) }
+    log.range() is none or any each in result { sends_to(each, log) }
   }
 
   claim every each in result {
@@ -186,7 +186,7 @@ fn kind_of(gap: Window, logs: [Log], has_unsearched: Bool) -> GapKind {
 }
 
 fn read_of(log: Log) -> Read? {
-  claim if result is some(each) { sends_to(each, log) } else { range_of(log) is none }
+  claim if result is some(each) { sends_to(each, log) } else { log.range() is none }
 
   findings = try log.findings()
   Read {
@@ -209,14 +209,10 @@ fn notes_on(log: Log) -> List<Note> {
   remarks.map(remark => Note { file: log.name(), remark })
 }
 
-spec fn range_of(log: Log) -> Range? {
-  if log.contents is :log(findings) { findings.range } else { none }
-}
-
 spec fn sends_to(each: Read, log: Log) -> Bool {
   log.entry.names.first() == each.file
     and each.inode == log.entry.id.inode
-    and range_of(log) == each.bytes
+    and log.range() == each.bytes
 }
 
 spec fn has_minute(log: Log, minute: Int) -> Bool {

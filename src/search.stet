@@ -45,6 +45,20 @@ pub fn Findings.narrow(edit self, rest: Range?, period: Period?) {
   @period_in_window = period
 }
 
+pub spec fn Findings.is_right_about(self, log: LogText, query: Query) -> Bool {
+  // These two hold in whatever order the lines are.
+  @has_whole_lines(log)
+    and @has_true_times(log, query)
+    // No line of the window is missed, unless the samples miss disorder.
+    and (if query.reads_whole(log) or @step_back is not none or log.is_orderly(query.jitter) {
+      @has_all_of(log, query.window)
+    })
+    // Reading every line finds any disorder.
+    and if query.reads_whole(log) and log.is_unambiguous() and @step_back is none {
+      log.is_orderly(query.jitter)
+    }
+}
+
 pub spec fn Findings.has_whole_lines(self, log: LogText) -> Bool {
   @text.start == log.start
     and log.is_boundary(@text.end)
@@ -103,10 +117,9 @@ pub spec fn is_searched(log: LogText, text: Lines, start: Size, calendar: Calend
 
 // Searches the text that begins at `start`. Returns none if no whole line has a stamp.
 pub fn search(take lines: Lines, start: Size, calendar: Calendar, query: Query) -> Findings? {
-  // The text and the range start and end on line boundaries, whatever order the lines are in.
   claim every log: LogText {
     if succeeds and is_searched(log, old lines, start, calendar) and result is some(findings) {
-      findings.has_whole_lines(log)
+      findings.is_right_about(log, query)
     }
   }
 
@@ -114,37 +127,6 @@ pub fn search(take lines: Lines, start: Size, calendar: Calendar, query: Query) 
   claim every log: LogText {
     if succeeds and is_searched(log, old lines, start, calendar) and result is none {
       log.has_no_stamp(log.start, log.size)
-    }
-  }
-
-  // No time or minute is made up, and a file that's in order isn't listed whole.
-  claim every log: LogText {
-    if succeeds and is_searched(log, old lines, start, calendar) and result is some(findings) {
-      findings.has_true_times(log, query)
-    }
-  }
-
-  // No line of the window is missed, unless the samples miss disorder.
-  claim every log: LogText {
-    if succeeds
-        and is_searched(log, old lines, start, calendar)
-        and result is some(findings)
-        and (query.reads_whole(log)
-          or findings.step_back is not none
-          or log.is_orderly(query.jitter)) {
-      findings.has_all_of(log, query.window)
-    }
-  }
-
-  // Reading every line finds any disorder.
-  claim every log: LogText {
-    if succeeds
-        and is_searched(log, old lines, start, calendar)
-        and result is some(findings)
-        and query.reads_whole(log)
-        and log.is_unambiguous()
-        and findings.step_back is none {
-      log.is_orderly(query.jitter)
     }
   }
 

@@ -88,7 +88,7 @@ fn Reading.after(self, duration: Duration) -> Reading {
 
 // What it takes to turn one file's stamps into moments.
 pub type Dating {
-  zone: zone.Zone,
+  pub readonly zone: zone.Zone,
   // No line of the file is later than this. It gives the year to stamps that have none.
   horizon: time.Date,
 }
