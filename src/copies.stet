@@ -35,12 +35,24 @@ pub fn is_copy(a: Log, b: Log) -> Bool {
 
 // Returns whether the bytes of `range` in `a` are all in `b`, at this shift.
 pub fn repeats(a: Log, range: Range, b: Log, shift: Int) -> Bool {
+  claim every in_a: List<u8> {
+    every in_b: List<u8> {
+      if succeeds and result and a.holds(in_a) and b.holds(in_b) {
+        lines.agree(in_a, range.start, range.end, in_b, shift)
+      }
+    }
+  }
+
   (a_file, b_file) = (a.entry.open(), b.entry.open())
   var left = Lines.new(a_file, range.end), right = Lines.new(b_file, range.end + shift)
   lines.are_same(edit left, range.start, edit right, range.start + shift, range.end - range.start)
 }
 
 pub fn follows_line_feed(log: Log, at: Size) -> Bool {
+  claim every contents: List<u8> {
+    if succeeds and result and log.holds(contents) { lines.follows_line_feed(contents, at) }
+  }
+
   at > 0 and log.entry.open().read_exact(at - 1, 1) is some(['\n'])
 }
 

@@ -28,6 +28,9 @@ pub fn Log.findings(self) -> read Findings? {
   if @contents is :log(findings) { findings } else { none }
 }
 
+// Each read of the file has agreed with `contents`.
+pub spec fn Log.holds(self, contents: [u8]) -> Bool { io.holds(@entry.path.display(), contents) }
+
 pub spec fn Log.range(self) -> Range? {
   if @contents is :log(findings) { findings.range } else { none }
 }

@@ -1,13 +1,33 @@
 // Takes the bytes that two of a service's files share off the reading list of one of them.
 import zone { Zone }
 import ./copies
+import ./lines { follows_line_feed }
 import ./logs { Log, Repeat }
 import ./search { Findings, Query, Range }
 
 // Bytes are only cut from a range while the other file still lists them.
 pub fn remove(edit logs: List<Log>, local: Zone, query: Query) {
+  claim are_narrowed(logs, old logs)
+
+  // If the files hold still, each range is still whole lines, and each line is still listed.
+  claim every files: List<List<u8>> {
+    if hold(old logs, files) and are_aligned(old logs, files) { keep_all(logs, old logs, files) }
+  }
+
   for later in 0..logs.size {
+    invariant are_narrowed(logs, old logs)
+    invariant every files: List<List<u8>> {
+      if hold(old logs, files) and are_aligned(old logs, files) { keep_all(logs, old logs, files) }
+    }
+
     for earlier in 0..later {
+      invariant are_narrowed(logs, old logs)
+      invariant every files: List<List<u8>> {
+        if hold(old logs, files) and are_aligned(old logs, files) {
+          keep_all(logs, old logs, files)
+        }
+      }
+
       // If the files can't be compared, both stay listed, and nothing is lost.
       _ = logs.edit_two(earlier, later, (a, b) => separate(edit a, edit b, local, query)) catch _ {}
     }
@@ -15,6 +35,22 @@ pub fn remove(edit logs: List<Log>, local: Zone, query: Query) {
 }
 
 fn separate(edit a: Log, edit b: Log, local: Zone, query: Query) {
+  claim is_narrowed(a, old a) and is_narrowed(b, old b)
+  claim every in_a: List<u8> {
+    every in_b: List<u8> {
+      if (old a).holds(in_a)
+          and (old b).holds(in_b)
+          and (old a).is_aligned(in_a)
+          and (old b).is_aligned(in_b) {
+        a.is_aligned(in_a) and b.is_aligned(in_b) and every line: List<u8> {
+          if is_line(line) and (lists(old a, in_a, line) or lists(old b, in_b, line)) {
+            lists(a, in_a, line) or lists(b, in_b, line)
+          }
+        }
+      }
+    }
+  }
+
   (some(a_range), some(b_range)) = (a.findings()?.range, b.findings()?.range) else return
   shift = copies.find_shift(a, b, local, query) else return
 
@@ -23,6 +59,8 @@ fn separate(edit a: Log, edit b: Log, local: Zone, query: Query) {
   // The shorter is tried first, since it may go altogether.
   is_a_shorter = a_range.end - a_range.start < b_range.end - b_range.start
   for side in Side.all {
+    invariant identical(a, old a) and identical(b, old b)
+
     if is_a_shorter and trim(edit a, side, b, shift, local, query) { return }
     if trim(edit b, side, a, -shift, local, query) { return }
     if not is_a_shorter and trim(edit a, side, b, shift, local, query) { return }
@@ -33,12 +71,52 @@ type Side = start | end
 
 // Returns whether it took anything off that side of `log`'s range.
 fn trim(edit log: Log, side: Side, other: Log, shift: Int, local: Zone, query: Query) -> Bool {
-  (some(own), some(others)) = (log.findings(), other.findings()) else return false
-  (repeated, rest) = split(own, side, others, shift) else return false
+  claim is_narrowed(log, old log)
+  claim if fails or not result { identical(log, old log) }
+  claim every own: List<u8> {
+    every others: List<u8> {
+      if log.holds(own)
+          and other.holds(others)
+          and (old log).is_aligned(own)
+          and other.is_aligned(others) {
+        log.is_aligned(own) and every line: List<u8> {
+          if is_line(line) and lists(old log, own, line) {
+            lists(log, own, line) or lists(other, others, line)
+          }
+        }
+      }
+    }
+  }
+
+  (some(in_log), some(in_other)) = (log.findings(), other.findings()) else return false
+  (repeated, rest) = split(in_log, side, in_other, shift) else return false
   if not copies.repeats(log, repeated, other, shift) { return false }
 
   // The byte before the cut wasn't compared, so only the other file is known to have a boundary.
   if side is :end and not copies.follows_line_feed(log, repeated.start) { return false }
+
+  spec cut = if side is :start { repeated.end } else { repeated.start }
+  prove every own: List<u8> {
+    every others: List<u8> {
+      if log.holds(own)
+          and other.holds(others)
+          and log.is_aligned(own)
+          and other.is_aligned(others) {
+        follows_line_feed(own, cut)
+          and lines.agree(own, repeated.start, repeated.end, others, shift)
+          and every line: List<u8> {
+            every at: Int {
+              if is_line(line) and appears_at(own, line, at) {
+                (at + line.size <= cut or cut <= at)
+                  and if repeated.start <= at and at + line.size <= repeated.end {
+                    appears_at(others, line, at + shift)
+                  }
+              }
+            }
+          }
+      }
+    }
+  }
 
   period = if rest is some(part) {
     log.search_part(part, local, query)?.period_in_window
@@ -97,4 +175,50 @@ fn first_unlisted(range: Range, is_whole: Bool, listed: Range, shift: Int) -> In
   if not (listed.start <= range.start + shift < listed.end) { return range.start }
   cut = min(range.end, listed.end - shift)
   if is_whole and cut < range.end { range.start } else { cut }
+}
+
+// It has no line feed but at its end.
+spec fn is_line(line: [u8]) -> Bool {
+  not line.is_empty() and every at in 0..line.size - 1 { line[at] != '\n' }
+}
+
+// The log's range has these bytes.
+spec fn lists(log: Log, contents: [u8], line: [u8]) -> Bool {
+  log.range() is some(range) and any at in range.start..range.end {
+    at + line.size <= range.end and appears_at(contents, line, at)
+  }
+}
+
+// The log is what it was, but for a range that may be smaller. So its gaps are the same.
+spec fn is_narrowed(log: Log, was: Log) -> Bool {
+  identical(log.entry, was.entry) and match (log.contents, was.contents) {
+    (:log(now), :log(before)) => identical(now.minutes, before.minutes)
+      and (now.text, now.period, now.step_back) == (before.text, before.period, before.step_back)
+      and (now.range is not some(range)
+        or (before.range is some(all) and all.start <= range.start and range.end <= all.end))
+    else => identical(log.contents, was.contents)
+  }
+}
+
+spec fn are_narrowed(logs: [Log], were: [Log]) -> Bool {
+  logs.size == were.size and every index in 0..logs.size { is_narrowed(logs[index], were[index]) }
+}
+
+// `files` has the contents of each log.
+spec fn hold(logs: [Log], files: [List<u8>]) -> Bool {
+  files.size == logs.size and every index in 0..logs.size { logs[index].holds(files[index]) }
+}
+
+spec fn are_aligned(logs: [Log], files: [List<u8>]) -> Bool {
+  files.size == logs.size and every index in 0..logs.size { logs[index].is_aligned(files[index]) }
+}
+
+spec fn is_listed(line: [u8], logs: [Log], files: [List<u8>]) -> Bool {
+  any index in 0..min(logs.size, files.size) { lists(logs[index], files[index], line) }
+}
+
+spec fn keep_all(logs: [Log], were: [Log], files: [List<u8>]) -> Bool {
+  are_aligned(logs, files) and every line: List<u8> {
+    if is_line(line) and is_listed(line, were, files) { is_listed(line, logs, files) }
+  }
 }
