@@ -21,3 +21,8 @@ test "a file that was emptied is noticed, even once it has grown back" {
   expect not holds_after(header + ticks(0, 99), header + ticks(100, 300))
   expect not holds_after("\0".repeat(1000) + ticks(0, 1), "\0".repeat(1026) + ticks(1, 2))
 }
+
+test "so is one that ends as it did, in a line that it keeps repeating" {
+  repeated = "\tat main\n".repeat(100)
+  expect not holds_after(ticks(0, 9) + repeated, ticks(10, 19) + repeated)
+}

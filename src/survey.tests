@@ -7,12 +7,15 @@ import ./window { Window }
 
 with Fs, Disk, FileInfo, FileControl = FakeDisk.new()
 
+fn ten_minutes() -> Query {
+  Query { window: Window { from: at("14:00:00"), to: at("14:10:00") } }
+}
+
 // Surveys these files of the folder "logs", for the ten minutes from 14:00.
 fn survey_of(files: [(Str, Text)]) -> Report {
   io.make_folders("logs")
   for (name, text) in files { Fs.write_file("logs/{name}", text) }
-  query = Query { window: Window { from: at("14:00:00"), to: at("14:10:00") } }
-  run(["logs"], Zone.new_utc(), query, at("18:00:00"))
+  run(["logs"], Zone.new_utc(), ten_minutes(), at("18:00:00"))
 }
 
 // Gives each range as its lines' numbers, and each gap as its minutes past 14:00.
@@ -209,11 +212,7 @@ test "a log that never holds still is warned of" {
 
 test "a later round doesn't read a file that hasn't changed" {
   Fs.write_file("logs/big", each(ticks(0, 600), "no timestamps\n"))
-  var survey = Survey {
-    local: Zone.new_utc(),
-    query: Query { window: Window { from: at("14:00:00"), to: at("14:10:00") } },
-  }
-
+  var survey = Survey { local: Zone.new_utc(), query: ten_minutes() }
   _ = survey.round(["logs"])
   io.rename("logs/big", "logs/big.1")
   listing = folders.list(["logs"])
@@ -223,6 +222,57 @@ test "a later round doesn't read a file that hasn't changed" {
   }
 
   expect Disk.read_at_yielding.calls.size == reads
+}
+
+fn only_entry() -> Entry { folders.list(["logs"]).entries.values()[0] }
+
+// The file keeps its inode.
+fn overwrite(offset: Size, text: Str) { io.open_to_write("logs/app.log").write_at(offset, text) }
+
+test "a later round does read a file that was rewritten, though its size and ends are the same" {
+  Fs.write_file("logs/app.log", ticks(0, 600))
+  var survey = Survey { local: Zone.new_utc(), query: ten_minutes() }
+  expect survey.round(["logs"]).services[0].logs[0].findings()?.step_back is none
+
+  _ = tasks.sleep(1s)
+  overwrite(26 * 300, ticks(0, 1))
+  expect survey.round(["logs"]).services[0].logs[0].findings()?.step_back == 299s
+}
+
+test "a later round tries again if a file couldn't be read, and remembers that one shrank" {
+  Fs.write_file("logs/app.log", ticks(0, 9))
+  var survey = Survey { local: Zone.new_utc(), query: ten_minutes() }
+  entry = only_entry()
+  survey.examined[entry.id] = Log { entry, contents: :unsearched(:failed(:changed)) }
+  expect survey.examine(entry, none).contents is :log(_)
+
+  _ = survey.round(["logs"])
+  survey.shrunk.add(entry.id)
+  expect survey.examine(entry, fingerprint_of(entry)).has_shrunk
+}
+
+test "a file has shrunk if it lost what it had when it was examined, however it began the round" {
+  Fs.write_file("logs/app.log", "")
+  entry = only_entry()
+  at_start = fingerprint_of(entry)
+  overwrite(0, each(ticks(0, 9), "no timestamps\n"))
+  log = logs.examine(entry, Zone.new_utc(), ten_minutes())
+  expect change_to(log, entry, at_start) == :intact
+
+  io.open_to_write("logs/app.log").resize(5)
+  expect change_to(log, entry, at_start) == :shrank
+}
+
+test "a file has moved if it was gone when it was examined, or is at its last check" {
+  Fs.write_file("logs/app.log", ticks(0, 9))
+  entry = only_entry()
+  examined = logs.examine(entry, Zone.new_utc(), ten_minutes())
+  io.rename("logs/app.log", "logs/app.log.1")
+  expect change_to(examined, entry, none) == :moved
+
+  missed = logs.examine(entry, Zone.new_utc(), ten_minutes())
+  io.rename("logs/app.log.1", "logs/app.log")
+  expect change_to(missed, entry, none) == :moved
 }
 
 // Each file has one line, written this many seconds after 14:00.
