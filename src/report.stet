@@ -49,8 +49,15 @@ pub type Remark =
   | not_searched(Obstacle)
 
 pub fn build(services: [Service], unlisted: [Unlisted], window: Window, now: Moment) -> Report {
+  claim result.window == window
+  claim every service in services { result.reports_on(service, unlisted, now) }
+  claim unlisted.is_empty() or result.tells_of_failure()
+
   var report = Report { window, services: [], skipped: [] }
-  for service in services {
+  for done, service in services {
+    invariant report.window == window
+    invariant every earlier in services[..done] { report.reports_on(earlier, unlisted, now) }
+
     if service.logs.any(may_be_log) {
       report.services.push(coverage_of(service, unlisted, window, now))
     } else {
@@ -58,7 +65,11 @@ pub fn build(services: [Service], unlisted: [Unlisted], window: Window, now: Mom
     }
   }
 
-  for each in unlisted {
+  for done, each in unlisted {
+    invariant report.window == window
+    invariant every service in services { report.reports_on(service, unlisted, now) }
+    invariant done == 0 or report.tells_of_failure()
+
     report.skipped.push(Note { file: each.name, remark: :not_searched(:failed(each.reason)) })
   }
 
@@ -67,6 +78,8 @@ pub fn build(services: [Service], unlisted: [Unlisted], window: Window, now: Mom
 
 // Returns whether a failure or a rotation may have hidden some lines.
 pub fn Report.is_incomplete(self) -> Bool {
+  claim result == (not @unsettled.is_empty() or @tells_of_failure())
+
   if not @unsettled.is_empty() { return true }
   (@skipped + @services.flat_map(coverage => copy coverage.notes)).any(
     note => note.remark is :not_searched(:failed(_))
@@ -78,32 +91,11 @@ fn may_be_log(log: Log) -> Bool {
 }
 
 fn coverage_of(service: Service, unlisted: [Unlisted], window: Window, now: Moment) -> Coverage {
-  // Each file's range is on the list, and no other range is.
-  claim every log in service.logs {
-    log.range() is none
-      or any item in result.reading_list { item is :read(each) and sends_to(each, log) }
-  }
+  claim lists_ranges(result.reading_list, service.logs)
+  claim lists_gaps(result.reading_list, service, unlisted, window, now)
+  claim every log in service.logs { not has_failed(log) or names_failure(result.notes) }
 
-  claim every item in result.reading_list {
-    if item is :read(each) {
-      any log in service.logs { sends_to(each, log) }
-    }
-  }
-
-  // A moment of the window is in a gap exactly if its minute has ended, and no file has that
-  // minute.
-  claim every moment: Moment {
-    (any item in result.reading_list { item is :gap(gap) and gap.window.has(moment) })
-      == is_missing(moment, service.logs, window, now)
-  }
-
-  claim every item in result.reading_list {
-    if item is :gap(gap) {
-      has_right_kind(gap, service.logs, unlisted.any(each => may_hide(each, service)))
-    }
-  }
-
-  gaps = gaps_in(service.logs, unlisted.any(each => may_hide(each, service)), window, now)
+  gaps = gaps_in(service.logs, hides_any(unlisted, service), window, now)
 
   reading_list = in_time_order(reads_in(service.logs, now), gaps, window)
   Coverage { service: service.name, reading_list, notes: service.logs.flat_map(notes_on) }
@@ -144,6 +136,10 @@ fn in_time_order(reads: [Read], gaps: [Gap], window: Window) -> List<Item> {
   })
 
   items
+}
+
+fn hides_any(unlisted: [Unlisted], service: Service) -> Bool {
+  unlisted.any(each => may_hide(each, service))
 }
 
 // What couldn't be listed may be one of the service's files, or the folder of its old ones.
@@ -200,6 +196,8 @@ fn read_of(log: Log) -> Read? {
 }
 
 fn notes_on(log: Log) -> List<Note> {
+  claim not has_failed(log) or names_failure(result)
+
   var remarks = log.entry.names[1..].map(name => Remark.also_named(name))
   if log.has_shrunk { remarks.push(:examined_again) }
   if log.is_next_to_go and log.findings()?.range is none { remarks.push(:next_to_go) }
@@ -207,6 +205,49 @@ fn notes_on(log: Log) -> List<Note> {
   if log.findings()?.unfinished_line is some(line) { remarks.push(:unfinished_line(line)) }
   if log.contents is :unsearched(obstacle) { remarks.push(:not_searched(obstacle)) }
   remarks.map(remark => Note { file: log.name(), remark })
+}
+
+// A service with a log has a reading list that's right for it, and a failure to read has a note.
+spec fn Report.reports_on(self, service: Service, unlisted: [Unlisted], now: Moment) -> Bool {
+  every log in service.logs {
+    (not has_failed(log) or @tells_of_failure())
+      and (log.contents is not :log(_) or any coverage in @services {
+        coverage.service == service.name
+          and lists_ranges(coverage.reading_list, service.logs)
+          and lists_gaps(coverage.reading_list, service, unlisted, @window, now)
+      })
+  }
+}
+
+// Each file's range is on the list, and no other range is.
+spec fn lists_ranges(items: [Item], logs: [Log]) -> Bool {
+  (every log in logs {
+    log.range() is none or any item in items { item is :read(each) and sends_to(each, log) }
+  })
+    and every item in items {
+      if item is :read(each) {
+        any log in logs { sends_to(each, log) }
+      }
+    }
+}
+
+// A moment of the window is in a gap exactly if its minute has ended, and no file has that minute.
+spec fn lists_gaps(
+  items: [Item],
+  service: Service,
+  unlisted: [Unlisted],
+  window: Window,
+  now: Moment,
+) -> Bool {
+  (every moment: Moment {
+    (any item in items { item is :gap(gap) and gap.window.has(moment) })
+      == is_missing(moment, service.logs, window, now)
+  })
+    and every item in items {
+      if item is :gap(gap) {
+        has_right_kind(gap, service.logs, hides_any(unlisted, service))
+      }
+    }
 }
 
 spec fn sends_to(each: Read, log: Log) -> Bool {
@@ -242,4 +283,14 @@ spec fn has_right_kind(gap: Gap, logs: [Log], has_unlisted: Bool) -> Bool {
     :unknown => not is_spanned and is_doubtful
     :lost => not is_spanned and not is_doubtful
   }
+}
+
+spec fn has_failed(log: Log) -> Bool { log.contents is :unsearched(:failed(_)) }
+
+spec fn names_failure(notes: [Note]) -> Bool {
+  any note in notes { note.remark is :not_searched(:failed(_)) }
+}
+
+pub spec fn Report.tells_of_failure(self) -> Bool {
+  names_failure(@skipped) or any coverage in @services { names_failure(coverage.notes) }
 }
