@@ -1,9 +1,14 @@
 import time
+import zone
 
 pub fn moment(text: Str) -> Moment { time.parse(text) else panic("not RFC 3339") }
 
 // A time on the day of the tests' outage, such as "14:03:22".
 pub fn at(time_of_day: Str) -> Moment { moment("2027-01-07T{time_of_day}Z") }
+
+pub const berlin_rules = "CET-1CEST,M3.5.0,M10.5.0/3"
+
+pub fn berlin() -> zone.Zone { zone.parse_posix(berlin_rules) else panic("not a zone") }
 
 // A line of 26 bytes, written this many seconds after 14:00.
 pub fn line_at(second: Int) -> Text { "{time.Timestamp.of(at("14:00:00") + 1s * second)} tick\n" }

@@ -2,7 +2,7 @@
 import io
 import sim
 import server/scenarios { CommandResult, main_host, run_command, start_command, write_file }
-import ./helpers { ticks }
+import ./helpers { berlin_rules, ticks }
 
 const ten_minutes = "--from 2027-01-07T14:00 --to 2027-01-07T14:10"
 
@@ -67,6 +67,20 @@ test "a window of several days shows dates" with scenarios {
   with_logs(() => {
     output = run_command("--from 2027-01-06 --to 2027-01-08 logs").stdout
     expect output.contains("2027-01-07 13:59:00 +00:00 - 2027-01-07 14:01:30 +00:00  read")
+  })
+}
+
+test "a window over the repeated hour takes in both, and shows each time's zone" with scenarios {
+  scenarios.run(main, autostart: false, settings: ["TZ={berlin_rules}"], () => {
+    write_file("app.log", "2026-10-25 02:30:00 tick\n")
+    expect run_command("--from 2026-10-25T02:30 --to 2026-10-25T02:31 app.log").stdout == """
+      From 2026-10-25 02:30:00 +02:00 to 2026-10-25 02:31:00 +01:00
+
+      app.log
+        2026-10-25 02:30:00 +02:00 - 2026-10-25 02:30:00 +02:00  read  app.log  bytes 0-25
+        2026-10-25 02:31:00 +02:00 - 2026-10-25 02:31:00 +01:00  GAP   nothing survives for 60 minutes
+
+      """
   })
 }
 

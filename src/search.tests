@@ -1,7 +1,7 @@
 import io
 import system { FakeDisk }
 import zone
-import ./helpers { at, line_at, ticks }
+import ./helpers { at, berlin, line_at, moment, ticks }
 import ./window { minute_of }
 
 with Fs, Disk, FileInfo, FileControl = FakeDisk.new()
@@ -13,10 +13,10 @@ fn seconds(from: Int, to: Int) -> Window {
   Window { from: at("14:00:00") + 1s * from, to: at("14:00:00") + 1s * to }
 }
 
-fn search_text(text: Str, query: Query) -> Findings? {
+fn search_text(text: Str, query: Query, local: zone.Zone = zone.Zone.new_utc()) -> Findings? {
   io.save("log", text)
   file = io.open("log")
-  search(Lines.new(file, text.size), 0, Calendar.new(zone.Zone.new_utc(), at("18:00:00")), query)
+  search(Lines.new(file, text.size), 0, Calendar.new(local, at("18:00:00")), query)
 }
 
 type Second = Int where -30 <= it <= 600
@@ -81,6 +81,69 @@ test "in any order, a range is whole lines, and is all of them if disorder was f
     expect not times.is_sorted()
     expect findings.range == Range { start: 0, end: 26 * times.size }
   }
+}
+
+table Step | minutes: Int {
+  tie      | 0
+  short    | 1
+  long     | 20
+}
+
+type Minute = Int where 0 <= it <= 200
+
+// The proofs about minutes and sampling leave this hour out. Berlin's clocks show 02:00 at 00:00
+// UTC, and again at 01:00.
+test "through the repeated hour, a line is listed by either time and counted by its real one" (
+  steps: [Step; 20],
+  edges: (Minute, Minute),
+  sample_bytes: SampleBytes,
+) {
+  start = moment("2026-10-24T23:20:00Z")
+  (from, to) = (min(edges.0, edges.1), max(edges.0, edges.1) + 1)
+  var text = "", clock = 0, expected: Range? = none, minutes = Set<Int>()
+  for step in steps {
+    clock += step.minutes
+    offset = text.size
+    text.add("{berlin().format("%F %T", start + 1m * clock)} tick\n")
+    other = match clock {
+      40..=99 => clock + 60
+      100..=159 => clock - 60
+      else => clock
+    }
+
+    if from <= clock < to { minutes.add(minute_of(start) + clock) }
+    if from <= clock < to or from <= other < to {
+      expected = Range { start: expected?.start else offset, end: text.size }
+    }
+  }
+
+  window = Window { from: start + 1m * from, to: start + 1m * to }
+  sampling = each(Sampling {}, Sampling { ..sparse, sample_bytes })
+  findings = search_text(text, Query { window, sampling }, berlin()) else panic("no stamps")
+  expect findings.step_back is none
+  expect findings.range == expected
+  expect findings.minutes == minutes
+}
+
+test "in the repeated hour, a small step back is still disorder" {
+  text = "2026-10-25 02:30:05 tick\n2026-10-25 02:30:00 tick\n"
+  expect search_text(text, Query { window: seconds(0, 9) }, berlin())?.step_back == 5s
+}
+
+test "in the repeated hour, a line's time is the one that's in the window" {
+  text = "2026-10-25 02:50:00 tick\n2026-10-25 02:10:00 tick\n2026-10-25 02:11:00 unfinished"
+  (first, second) = (moment("2026-10-25T00:10:00Z"), moment("2026-10-25T01:10:00Z"))
+  from = each(first, second)
+  findings = search_text(text, Query { window: Window { from, to: from + 5m } }, berlin())
+  expect findings?.period_in_window == Period { first: from, last: from }
+  expect findings?.unfinished_line == Range { start: 50, end: text.size }
+}
+
+// The middle of the file is at its one late line.
+test "one late line doesn't make the search jump over the window" {
+  text = line_at(-900).repeat(150) + ticks(0, 51) + line_at(-800) + line_at(500).repeat(199)
+  query = Query { window: seconds(0, 60), sampling: Sampling { ..sparse, sample_bytes: 60 } }
+  expect search_text(text, query)?.minutes == Set.of([minute_of(at("14:00:00"))])
 }
 
 test "a large file is sampled and not read" {
