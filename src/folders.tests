@@ -16,6 +16,12 @@ test "a file with several names is one entry" {
     == ["logs/api/app.log", "logs/dangling", "logs/db.log = logs/kept = logs/current"]
 }
 
+test "a link by a full path is a name of its target too" {
+  Fs.files["/var/log/app.log"] = []
+  file_details.make_symlink("/var/log/app.log", "/var/log/current")
+  expect names_in(list(["/var/log"])) == ["/var/log/app.log = /var/log/current"]
+}
+
 test "a link is followed if it's named" {
   Fs.files["disk/app.log"] = []
   io.make_folders("logs")

@@ -1,5 +1,5 @@
 import system { FakeDisk }
-import ./helpers { at, ticks }
+import ./helpers { at, moment, ticks }
 import ./search { Range }
 import ./window { Window }
 
@@ -28,6 +28,14 @@ test "a file's kind comes from its contents" {
 test "a range begins after the hole that truncation left" {
   :log(findings) = examine_bytes("\0".repeat(5000) + ticks(0, 2)) else panic("not a log")
   expect findings.range == Range { start: 5000, end: 5052 }
+}
+
+test "a stamp with no year is dated by the file's last change, and not by today" {
+  io.save("syslog", "Jan  7 14:00:05 host tick\n")
+  changed = system.FileTime.of(moment("2025-06-01T00:00:00Z"))
+  file_details.set_metadata(io.open_to_write("syslog"), modified: changed)
+  :log(findings) = examine_path("syslog") else panic("not a log")
+  expect findings.period.first == moment("2025-01-07T14:00:05Z")
 }
 
 test "a pipe isn't opened, and a failure is kept" {

@@ -63,6 +63,49 @@ test "the report as JSON" with scenarios {
   })
 }
 
+// The live log is out of order, and begins with a copy of the end of the older one.
+fn with_copy_and_disorder(scene: fn()) {
+  with_logs(() => {
+    write_file("logs/app.log", ticks(60, 180, 30) + ticks(0, 1))
+    write_file("logs/app.log.2", ticks(-90, -89) + ticks(-99, -98))
+    scene()
+  })
+}
+
+test "a report says what was left out as a copy, and of which file" with scenarios {
+  with_copy_and_disorder(() => {
+    expected = """
+      From 2027-01-07 14:00:00 +00:00 to 2027-01-07 14:03:30 +00:00
+
+      logs/app.log
+        14:00:00 - 14:00:30  read  logs/app.log.1  bytes 52-104
+        14:00:00 - 14:02:30  read  logs/app.log  bytes 0-130  [whole file: out of order by 2m30s]
+        14:03:00 - 14:03:30  GAP   nothing survives for under a minute
+        not in window        read  logs/app.log.2  bytes 0-52  [NEXT IN LINE FOR DELETION]  [whole file: out of order by 9s]
+        note: logs/app.log.1 bytes 104-156 are left out, as a copy of logs/app.log
+
+      """
+    expect run_command("--from 2027-01-07T14:00 --to 2027-01-07T14:03:30 logs")
+      == CommandResult { stdout: expected }
+  })
+}
+
+test "the JSON has disorder, notes and errors too" with scenarios {
+  with_copy_and_disorder(() => {
+    main_host().edit_disk(disk => disk.denied = ["logs/app.log.2"])
+    outcome = run_command("--json {ten_minutes} logs")
+    expect outcome.exit_code == 1
+    expect outcome.stdout.contains(
+      each(
+        `"has_errors":true`,
+        `"last":"2027-01-07T14:02:30Z","is_out_of_order":true`,
+        `"to":"2027-01-07T14:10:00Z","kind":"unknown"`,
+        `"notes":[{"file":"logs/app.log.1","kind":"copy",`,
+      )
+    )
+  })
+}
+
 test "a window of several days shows dates" with scenarios {
   with_logs(() => {
     output = run_command("--from 2027-01-06 --to 2027-01-08 logs").stdout
@@ -118,6 +161,8 @@ test "a bad request is refused with 2" with scenarios {
   with_logs(() => {
     expect run_command("{ten_minutes} gone") == refusal("gone: no such file or folder")
     expect run_command("--from 1h --to 2h logs")
+      == refusal("--from has to be before --to, or before now")
+    expect run_command("--from 1h --to 1h logs")
       == refusal("--from has to be before --to, or before now")
     expect run_command("--from noon logs")
       == refusal(`"noon" isn't a time such as "2027-01-07 14:00", 14:00 or 45m`)

@@ -2,6 +2,7 @@ import file_details
 import io
 import system { FakeDisk }
 import ./helpers { at, ticks }
+import ./json_report
 import ./text as rendering
 import ./window { Window }
 
@@ -111,8 +112,11 @@ test "a file that's out of order isn't cut to remove an overlap" {
 test "nor is it cut when it's the shorter of the two" {
   header = "#".repeat(51) + "\n"
   start = ticks(0, 180, 60)
-  expect outlines([("x.log", start + ticks(90, 91)), ("x.log.1", header + start)])
-    == ["x.log 0-4, x.log.1 0-2, lost 3-10"]
+  found = survey_of([("x.log", start + ticks(90, 91)), ("x.log.1", header + start)])
+  expect outline(found.services[0]) == "x.log 0-4, x.log.1 0-2, lost 3-10"
+
+  // Only the header is left of the other file, and it has the time of the first entry.
+  expect found.services[0].reading_list[1] is :read(rest) and rest.period?.last == at("14:00:00")
 }
 
 test "files with headers of their own share their lines once, and keep their headers" {
@@ -159,6 +163,12 @@ test "however a stream is split and copied, each line in the window is read once
 
 fn service_names(files: [(Str, Text)]) -> List<Text> {
   survey_of(files).services.map(coverage => coverage.service)
+}
+
+test "a stray copy joins a service of several files, whichever is listed first" {
+  stray = each("a-evidence.txt", "z-evidence.txt")
+  expect service_names([(stray, ticks(0, 9)), ("app.log", ticks(0, 5)), ("app.log.1", "")])
+    == ["logs/app.log"]
 }
 
 test "a copy under any name belongs to its original's service" {
@@ -208,6 +218,7 @@ test "a log that never holds still is warned of" {
   expect found.services.map(outline) == ["unknown 0-10"]
   expect Disk.read_at_yielding.calls.size == max_rounds
   expect rendering.render(found, Zone.new_utc()).ends_with("may be out of date\n  logs/app.log\n")
+  expect json_report.render(found).contains(`"unsettled":["logs/app.log"]`)
 }
 
 test "a later round doesn't read a file that hasn't changed" {
@@ -305,6 +316,14 @@ test "the earliest date is next to go" {
 
 test "a dated log with no other beside it is the live one" {
   expect next_to_go([("a-2027-01-07.log", 9)]) == []
+}
+
+test "the lowest number isn't flagged for beginning in the same second as the highest" {
+  expect next_to_go([("a.log.1", 0), ("a.log.2", 0)]) == ["logs/a.log.2"]
+}
+
+test "a numbered log with no other beside it is next to go" {
+  expect next_to_go([("a.log.1", 9)]) == ["logs/a.log.1"]
 }
 
 test "if the numbers count upward with time, both ends are flagged" {
