@@ -8,6 +8,9 @@ const max_head_bytes = 1 << 16
 const min_read_bytes = 1 << 12
 const max_read_bytes = 1 << 18
 
+// Most file systems give out space in blocks of this size.
+const block_bytes = 4096
+
 const zeros = ascii_set_where(c => c == 0)
 
 // The first `size` bytes of a file. What's appended later is ignored, and a read fails with
@@ -247,7 +250,7 @@ pub fn Lines.end_of_hole(edit self, stored_bytes: Int) -> Size {
     if @bytes_from(middle, 1)[0] == 0 { low = middle + 1 } else { high = middle }
   }
 
-  // If the disk stores more than what follows, the search may have jumped over some text.
-  partial_blocks = 2 * min_read_bytes
-  if stored_bytes <= @size - low + partial_blocks { low } else { @skip_zeros(0, @size) }
+  // If the disk stores more blocks than what follows needs, the search may have jumped over text.
+  blocks = @size.ceil_div(block_bytes) - low / block_bytes
+  if stored_bytes <= blocks * block_bytes { low } else { @skip_zeros(0, @size) }
 }

@@ -62,3 +62,9 @@ test "text between two holes isn't jumped over" {
   var lines = Lines.new(file, file.size())
   expect lines.end_of_hole(6 * 4096) == 300_000
 }
+
+test "nor is one line of it" {
+  file = file_of(concat([zero_bytes(300_000), "a\n", zero_bytes(3_000_000), "b\n"]))
+  var lines = Lines.new(file, file.size())
+  expect lines.end_of_hole(2 * 4096) == 300_000
+}
