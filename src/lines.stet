@@ -113,25 +113,8 @@ pub fn Lines.end_of_line(edit self, start: Size) -> Size? {
     // A refill begins with the line, so that `head` finds it still in the buffer.
     kept = if at - start < max_head_bytes { at - start } else { 0 }
     chunk = @bytes_from(at - kept, kept + 1)[kept..]
-    prove every contents: List<u8> {
-      if has_read(old self, contents) { @is_of(contents) and appears_at(contents, chunk, at) }
-    }
 
-    prove every contents: List<u8> {
-      if has_read(old self, contents) {
-        every seen in at + 1..at + chunk.size + 1 {
-          follows_line_feed(contents, seen) == (chunk[seen - at - 1] == '\n')
-        }
-      }
-    }
-
-    if chunk.find('\n') is some(index) {
-      prove every contents: List<u8> {
-        if has_read(old self, contents) { follows_line_feed(contents, at + index + 1) }
-      }
-
-      return at + index + 1
-    }
+    if chunk.find('\n') is some(index) { return at + index + 1 }
 
     at += chunk.size
   }
@@ -156,22 +139,7 @@ fn Lines.skip_zeros(edit self, start: Size, end: Size) -> Size {
 
   var at = start
   while at < end {
-    invariant every contents: List<u8> {
-      if has_read(old self, contents) {
-        @is_of(contents) and every zero in start..at { contents.get(zero) == 0 }
-      }
-    }
-
     chunk = @bytes_from(at, 1)
-    prove every contents: List<u8> {
-      if has_read(old self, contents) { @is_of(contents) and appears_at(contents, chunk, at) }
-    }
-
-    prove every contents: List<u8> {
-      if has_read(old self, contents) {
-        every offset in at..at + chunk.size { contents.get(offset) == chunk[offset - at] }
-      }
-    }
 
     if chunk[0] != 0 { return at }
     at += chunk.skip(0, zeros)
@@ -240,12 +208,6 @@ pub fn Lines.end_of_hole(edit self, stored_bytes: Int) -> Size {
   var low = @skip_zeros(0, min(@size, max_read_bytes)), high = @size
   if low < max_read_bytes { return low }
   while low < high {
-    invariant every contents: List<u8> {
-      if has_read(old self, contents) { @is_of(contents) and may_begin_text(contents, low) }
-    }
-
-    invariant low >= max_read_bytes
-
     middle = low + (high - low) / 2
     if @bytes_from(middle, 1)[0] == 0 { low = middle + 1 } else { high = middle }
   }

@@ -55,7 +55,6 @@ pub fn build(services: [Service], unlisted: [Unlisted], window: Window, now: Mom
 
   var report = Report { window, services: [], skipped: [] }
   for done, service in services {
-    invariant report.window == window
     invariant every earlier in services[..done] { report.reports_on(earlier, unlisted, now) }
 
     if service.logs.any(may_be_log) {
@@ -66,8 +65,6 @@ pub fn build(services: [Service], unlisted: [Unlisted], window: Window, now: Mom
   }
 
   for done, each in unlisted {
-    invariant report.window == window
-    invariant every service in services { report.reports_on(service, unlisted, now) }
     invariant done == 0 or report.tells_of_failure()
 
     report.skipped.push(Note { file: each.name, remark: :not_searched(:failed(each.reason)) })

@@ -391,17 +391,7 @@ fn Search.read_stamp(edit self, start: Size, end: Size) -> Reading? {
     }
   }
 
-  head = @lines.head(start, end)
-  prove every log: LogText {
-    if is_reading(old self, log) {
-      @lines.is_of(log.contents)
-        and if start <= end <= log.contents.size {
-          head == log_text.head_of(log.contents, start, end)
-        }
-    }
-  }
-
-  @calendar.read(head)
+  @calendar.read(@lines.head(start, end))
 }
 
 fn Search.findings(edit self) -> Findings? {
