@@ -71,6 +71,13 @@ pub spec fn LogText.is_in_up_to(self, window: Window, end: Int) -> Bool {
   any last in @start..end { @is_in(window, last) and @has_no_stamp(last + 1, end) }
 }
 
+// No line before offset `end` is earlier than `first`, or later than `last`.
+pub spec fn LogText.lies_between(self, first: Moment, last: Moment, end: Int) -> Bool {
+  every at in @start..end {
+    @time_at(at) is not some(time) or first <= time.earlier <= last
+  }
+}
+
 // No line has a local time in the hour that clocks repeat.
 pub spec fn LogText.is_unambiguous(self) -> Bool {
   every at in @start..@size { @time_at(at) is not some(time) or time.earlier == time.later }

@@ -83,6 +83,13 @@ pub fn examine(entry: Entry, local: Zone, query: Query) -> Log {
     }
   }
 
+  // An empty file gets no note, so that mustn't be said of one with text.
+  claim every contents: List<u8> {
+    if io.holds(entry.path.display(), contents) and result.contents is :empty {
+      result.fingerprint is some(searched) and may_begin_text(contents, searched.size)
+    }
+  }
+
   if entry.kind is :link { return Log { entry, contents: :unsearched(:link) } }
   if entry.kind is not :file { return Log { entry, contents: :unsearched(:special) } }
   examine_file(entry, local, query) catch e {
@@ -100,6 +107,12 @@ fn contents_of(file: io.File, file_size: Size, local: Zone, query: Query) -> Con
   claim every contents: List<u8> {
     if succeeds and io.holds(file.name, contents) and result is :log(findings) {
       is_right(findings, contents, file_size, local, query)
+    }
+  }
+
+  claim every contents: List<u8> {
+    if succeeds and io.holds(file.name, contents) and result is :empty {
+      may_begin_text(contents, file_size)
     }
   }
 

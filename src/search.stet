@@ -53,9 +53,10 @@ pub spec fn Findings.is_right_about(self, log: LogText, query: Query) -> Bool {
     and (if query.reads_whole(log) or @step_back is not none or log.is_orderly(query.jitter) {
       @has_all_of(log, query.window)
     })
-    // Reading every line finds any disorder.
-    and if query.reads_whole(log) and log.is_unambiguous() and @step_back is none {
-      log.is_orderly(query.jitter)
+    // Reading every line finds any disorder, and the earliest and latest times.
+    and if query.reads_whole(log) and log.is_unambiguous() {
+      (@step_back is not none or log.is_orderly(query.jitter))
+        and log.lies_between(@period.first, @period.last, log.size)
     }
 }
 
@@ -406,6 +407,7 @@ fn Search.findings(edit self) -> Findings? {
 
   claim if succeeds and result is some(findings) {
     (findings.step_back is not none) == @tally.is_out_of_order()
+      and findings.period == @tally.period
   }
 
   claim every log: LogText {

@@ -84,9 +84,9 @@ spec fn is_complete(state: Search, log: LogText) -> Bool {
 
 // Each line before `at` has been compared with those before it.
 spec fn has_judged_all(tally: Tally, log: LogText, at: Int) -> Bool {
-  (tally.is_out_of_order() or log.is_in_order(tally.jitter, at)) and every line in log.start..at {
-    log.time_at(line) is not some(time)
-      or (tally.period is some(period) and time.earlier <= period.last)
+  (tally.is_out_of_order() or log.is_in_order(tally.jitter, at)) and match tally.period {
+    some(period) => log.lies_between(period.first, period.last, at)
+    none => log.has_no_stamp(log.start, at)
   }
 }
 
