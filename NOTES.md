@@ -37,7 +37,7 @@ Files and services:
 - A file joins another name's service if it's a link to one of its files. So does a copy of a file's beginning, if one of the two is alone under its name, or both have the same service name in different folders. A file that was moved to an unrelated name, and shares nothing, is a service of its own.
 - An overlap begins at a timestamp, and counts as a copy if it runs to the end of one of the files. One line, or one line repeated, only counts if it begins both files, since a service may write it on both sides of a rotation.
 - A file that's out of order is left off the list if all of it is listed from another file. Otherwise the lines that it shares are cut from the other file's range.
-- A header stays listed even if all the lines below it are listed from another file.
+- A header stays listed even if all the lines below it are listed from another file, unless that file has it in the same place.
 - A range is one piece. So lines that lie between a file's header and its own later lines are repeated if the other file that has them is out of order. So are the lines above a file's first timestamp, if either file has a header or is out of order.
 - The highest number and the earliest date are next in line for deletion. The lowest number is flagged too if its lines are older than the highest's. A dated file that's alone in its service isn't flagged.
 - If files come, go, move or shrink during the survey, it starts again, for at most ten rounds. After that the report names them in a warning. Lines that are appended meanwhile may be left out.

@@ -91,6 +91,13 @@ test "an overlap is read once" {
   expect found.services[0].notes == [report.Note { file: "logs/app.log", remark: :repeats(repeat) }]
 }
 
+test "a stack trace that the other file lacks is still listed, at the time of its entry" {
+  trace = "\t" + "x".repeat(24) + "\n"
+  found = survey_of([("app.log", ticks(120, 240, 60) + trace), ("app.log.1", ticks(0, 240, 60))])
+  expect outline(found.services[0]) == "app.log.1 0-4, app.log 2-3, lost 4-10"
+  expect found.services[0].reading_list[1] is :read(rest) and rest.period?.first == at("14:03:00")
+}
+
 test "a copy that's under way is left out" {
   expect outlines([("app.log", ticks(0, 600, 60)), ("app.log.1", ticks(0, 300, 60) + "2027")])
     == ["app.log 0-10"]

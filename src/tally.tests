@@ -48,4 +48,5 @@ test "the repeated hour is in order, and is read line by line" {
   expect tally.period == Period { first: at("13:05:00"), last: at("14:05:00") }
   expect tally.found is some(Match { start: 0, end: none, .. })
   expect not tally.can_skip_to(sample("14:05:01"))
+  expect not tally_of(["12:00:00"]).can_skip_to(Sample { ..sample("13:00:00"), is_ambiguous: true })
 }
