@@ -28,6 +28,15 @@ test "a line's own stamp is found" {
   expect read_in_utc(line) == Reading.of(at("14:03:22"))
 }
 
+test "a record's own time field outranks a time in its data" {
+  line = each(
+    `{"event":{"time":"2027-01-07T13:00:00Z"},"level":"error","time":"2027-01-07T14:03:22Z"}`,
+    "level=warn since=2027-01-07T13:00:00Z time=2027-01-07T14:03:22Z",
+  )
+
+  expect read_in_utc(line) == Reading.of(at("14:03:22"))
+}
+
 test "a time inside a message isn't the line's own" {
   line = each(
     "",
