@@ -37,6 +37,29 @@ test "a record's own time field outranks a time in its data" {
   expect read_in_utc(line) == Reading.of(at("14:03:22"))
 }
 
+// What a record may hold besides its time, as JSON and as logfmt. OTHER stands for some other time.
+table Field  | json: Str                            | logfmt: Str {
+  plain      | `"level":"warn"`                     | `level=warn`
+  dated      | `"since":"OTHER"`                    | `since=OTHER`
+  message    | `"msg":"to OTHER, time=OTHER"`       | `msg="to OTHER, time=OTHER"`
+  escapes    | `"msg":"\"time\":\"OTHER\" \\"`      | `msg="a \" time=OTHER \\"`
+  brackets   | `"msg":"}]{"`                        | `msg="}]{"`
+  nested     | `"event":{"time":"OTHER"}`           | `event.time=OTHER`
+  listed     | `"tries":[{"ts":1500000000},"time"]` | `tries=`
+  not_a_time | `"t":12`                             | `t=12`
+}
+
+test "whatever else a record holds, and in whatever order, its time is its own field's" (
+  before: [Field],
+  after: [Field],
+) {
+  (own, other) = ("2027-01-07T14:03:22Z", "2020-05-05T05:05:05Z")
+  json = before.map(field => field.json) + [`"time":"OWN"`] + after.map(field => field.json)
+  logfmt = before.map(field => field.logfmt) + ["time=OWN"] + after.map(field => field.logfmt)
+  line = each("\{{json.join(",")}}", "\{{json.join(", ")}}", logfmt.join(" "))
+  expect read_in_utc(line.replace("OWN", own).replace("OTHER", other)) == Reading.of(at("14:03:22"))
+}
+
 test "a time inside a message isn't the line's own" {
   line = each(
     "",
