@@ -21,15 +21,21 @@ const time_fields: List<Text> = [
 ]
 
 const quotes_and_spaces = ascii_set("\" ")
+const quotes_and_backslashes = ascii_set("\"\\")
+const quotes_and_brackets = ascii_set("\"[]\{}")
+
+const name_characters =
+  ascii_set_where(c => c is 'a'..='z' | 'A'..='Z' | '0'..='9' | '_' | '-' | '.' | '@')
 
 // Returns none for a line that continues the entry above it, as those of a stack trace do.
 pub fn find(line: [u8]) -> Stamp? {
   if line.starts_with("\t") or line.starts_with("  ") { return none }
-  if line.starts_with("\{") {
-    return in_field(line, '"', "\":") else among_first_words(line)
-  }
-
-  among_first_words(line) else leading_epoch(line) else in_field(line, ' ', "=") else labeled(line)
+  if line.starts_with("\{") { return in_json(line) else among_first_words(line) }
+  in_logfmt(line)
+    else among_first_words(line)
+    else leading_epoch(line)
+    else in_later_field(line)
+    else labeled(line)
 }
 
 fn among_first_words(line: [u8]) -> Stamp? {
@@ -49,20 +55,64 @@ fn is_alphanumeric(byte: u8) -> Bool { byte.is_letter() or byte.is_digit() }
 
 fn leading_epoch(line: [u8]) -> Stamp? { formats.read_epoch(line.strip_prefix("[") else line) }
 
-// Finds the first time field, as in `"ts":1799330602` or `time=2027-01-07T14:03:22Z`.
-fn in_field(line: [u8], before_name: u8, after_name: [u8]) -> Stamp? {
-  var at = 0
-  while line[at..].find_bytes(after_name) is some(distance) {
-    name_end = at + distance
-    (before, after) = line[at..name_end].cut_last(before_name)
-    name = after else before
-    at = name_end + after_name.size
-    if time_fields.any(field => field.bytes == name) {
-      value = line[line.skip(at, quotes_and_spaces)..]
-      if (formats.read_calendar(value) else formats.read_epoch(value)) is some(stamp) {
-        return stamp
-      }
+// A nested time field is usually data, and only counts if the record has none of its own.
+fn in_json(line: [u8]) -> Stamp? {
+  var at = 0, depth = 0, nested: Stamp? = none
+  while line[at..].find_in(quotes_and_brackets) is some(distance) {
+    start = at + distance
+    if line[start] != '"' {
+      depth += if line[start] is '{' | '[' { 1 } else { -1 }
+      at = start + 1
+      continue
     }
+
+    at = end_of_string(line, start) else break
+    value = line[at..].strip_prefix(":") else continue
+    stamp = time_in_field(line[start + 1..at - 1], value) else continue
+    if depth == 1 { return stamp }
+    nested = nested else stamp
+  }
+
+  nested
+}
+
+// Reads fields such as `level=info msg="two words"` for as long as the line has nothing else.
+fn in_logfmt(line: [u8]) -> Stamp? {
+  var rest = line
+  loop {
+    name = rest[..rest.skip(0, name_characters)]
+    value = try rest[name.size..].strip_prefix("=")
+    if time_in_field(name, value) is some(stamp) { return stamp }
+    quoted = if value.starts_with("\"") { try end_of_string(value, 0) } else { 0 }
+    rest = (try value[quoted..].cut(' ').1).trim_start()
+  }
+}
+
+// Finds a field such as `time=2027-01-07T14:03:22Z` after other words.
+fn in_later_field(line: [u8]) -> Stamp? {
+  var rest = line
+  while rest.cut('=') is (before, some(value)) {
+    if time_in_field(before.cut_last(' ').1 else before, value) is some(stamp) { return stamp }
+    rest = value
+  }
+
+  none
+}
+
+// `value` runs to the end of the line.
+fn time_in_field(name: [u8], value: [u8]) -> Stamp? {
+  if not time_fields.any(field => field.bytes == name) { return none }
+  text = value[value.skip(0, quotes_and_spaces)..]
+  formats.read_calendar(text) else formats.read_epoch(text)
+}
+
+// Returns the offset after the quote that closes the one at `start`.
+fn end_of_string(text: [u8], start: Size) -> Size? {
+  var at = start + 1
+  while at < text.size {
+    at += try text[at..].find_in(quotes_and_backslashes)
+    if text[at] == '"' { return at + 1 }
+    at += 2
   }
 
   none

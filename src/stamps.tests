@@ -21,6 +21,9 @@ test "a line's own stamp is found" {
     `{"log":"{\"time\":\"2020-05-05T05:05:05Z\"}\n","time":"2027-01-07T14:03:22Z"}`,
     `{"level":"info","ts":1799330602.000}`,
     `{"when":"2027-01-07T14:03:22Z"}`,
+    `{"t":{"$date":"2027-01-07T14:03:22.000+00:00"},"attr":{"time":1500000000}}`,
+    "host=web1 2027-01-07T14:03:22Z will run at time=2020-05-05T05:05:05Z",
+    "INFO the cache is warm now ts=2027-01-07T14:03:22Z",
     "[1799330602] SERVICE ALERT",
     "type=SYSCALL msg=audit(1799330602.000:24): arch=c000003e",
   )
@@ -94,5 +97,5 @@ test "no line panics" (line: List<u8>, seconds: Int) {
   modified = Moment.checked_from_seconds(seconds) else at("18:00:00")
   var calendar = Calendar.new(zone.Zone.new_utc(), modified)
   _ = calendar.read(line)
-  _ = calendar.read(concat(["Jan  7 14:03:22", line]))
+  _ = calendar.read(concat([each("Jan  7 14:03:22", `{"`, `a="`), line]))
 }
