@@ -52,6 +52,11 @@ test "a gap is a silence even if it ends at the file's last line" {
     == ["app.log 0-2, silence 1-2, lost 3-10"]
 }
 
+test "an error that's written in red is listed, and covers its minute" {
+  error = "\u{1b}[31m2027-01-07T14:00:10Z\n"
+  expect outlines([("app.log", ticks(-9, -8) + error + ticks(60, 600, 60))]) == ["app.log 1-11"]
+}
+
 test "an emptied log is all gap" { expect outlines([("app.log", "")]) == ["lost 0-10"] }
 
 test "a gap isn't called final beside a file that couldn't be searched" {
