@@ -5,30 +5,49 @@ fn read_in_utc(line: Str, modified: Moment = at("18:00:00")) -> Reading? {
   calendar.read(line)
 }
 
-test "a line's own stamp is found" {
-  line = each(
-    "2027-01-07 14:03:22 token expired at 2020-05-05 05:05:05",
-    " INFO [main] 2027-01-07 14:03:22 started",
-    "update-alternatives 2027-01-07 14:03:22: run",
-    "<34>1 2027-01-07T14:03:22Z web1 su",
-    "Jan  7 14:03:22 web1 kernel: audit(1500000000.000:1)",
-    "[Thu Jan 07 14:03:22.000000 2027] [core:error]",
-    "1234:M 07 Jan 2027 14:03:22.000 * Ready",
-    `10.0.0.1 - ann [07/Jan/2027:15:03:22 +0100] "GET /?time=1500000000 HTTP/1.1" 200`,
-    `10.0.0.1, 10.0.0.2, 10.0.0.3 - - [07/Jan/2027:14:03:22 +0000] "GET /"`,
-    `level=info msg="cache is warm now" ts=2027-01-07T14:03:22Z`,
-    `{"created":"2020-05-05T05:05:05Z", "time": "2027-01-07T14:03:22Z"}`,
-    `{"log":"{\"time\":\"2020-05-05T05:05:05Z\"}\n","time":"2027-01-07T14:03:22Z"}`,
-    `{"level":"info","ts":1799330602.000}`,
-    `{"when":"2027-01-07T14:03:22Z"}`,
-    `{"t":{"$date":"2027-01-07T14:03:22.000+00:00"},"attr":{"time":1500000000}}`,
-    "host=web1 2027-01-07T14:03:22Z will run at time=2020-05-05T05:05:05Z",
-    "INFO the cache is warm now ts=2027-01-07T14:03:22Z",
-    "[1799330602] SERVICE ALERT",
-    "type=SYSCALL msg=audit(1799330602.000:24): arch=c000003e",
-  )
+// Each was written at 14:03:22.
+const stamped_lines: List<Text> = [
+  "2027-01-07 14:03:22 token expired at 2020-05-05 05:05:05",
+  " INFO [main] 2027-01-07 14:03:22 started",
+  "update-alternatives 2027-01-07 14:03:22: run",
+  "<34>1 2027-01-07T14:03:22Z web1 su",
+  "Jan  7 14:03:22 web1 kernel: audit(1500000000.000:1)",
+  "[Thu Jan 07 14:03:22.000000 2027] [core:error]",
+  "1234:M 07 Jan 2027 14:03:22.000 * Ready",
+  `10.0.0.1 - ann [07/Jan/2027:15:03:22 +0100] "GET /?time=1500000000 HTTP/1.1" 200`,
+  `10.0.0.1, 10.0.0.2, 10.0.0.3 - - [07/Jan/2027:14:03:22 +0000] "GET /"`,
+  `level=info msg="cache is warm now" ts=2027-01-07T14:03:22Z`,
+  `{"created":"2020-05-05T05:05:05Z", "time": "2027-01-07T14:03:22Z"}`,
+  `{"log":"{\"time\":\"2020-05-05T05:05:05Z\"}\n","time":"2027-01-07T14:03:22Z"}`,
+  `{"level":"info","ts":1799330602.000}`,
+  `{"when":"2027-01-07T14:03:22Z"}`,
+  `{"t":{"$date":"2027-01-07T14:03:22.000+00:00"},"attr":{"time":1500000000}}`,
+  "host=web1 2027-01-07T14:03:22Z will run at time=2020-05-05T05:05:05Z",
+  "INFO the cache is warm now ts=2027-01-07T14:03:22Z",
+  "[1799330602] SERVICE ALERT",
+  "type=SYSCALL msg=audit(1799330602.000:24): arch=c000003e",
+]
 
-  expect read_in_utc(line) == Reading.of(at("14:03:22"))
+test "a line's own stamp is found" {
+  expect read_in_utc(each(stamped_lines)) == Reading.of(at("14:03:22"))
+}
+
+table Color | code: Str {
+  red       | "31"
+  dim       | "2"
+  reset     | ""
+  rgb       | "1;38;2;255;128;0"
+}
+
+test "colors don't change a line's time, wherever they are" (colors: [(u8, Color)]) {
+  for plain in stamped_lines + ["\tat 2020-05-05 05:05:05"] {
+    var line = copy plain
+    for (position, color) in reverse colors.sorted_by(pair => min(Int(pair.0), plain.size)) {
+      line.insert(min(Int(position), plain.size), "\u{1b}[{color.code}m")
+    }
+
+    expect read_in_utc(line) == read_in_utc(plain)
+  }
 }
 
 test "a record's own time field outranks a time in its data" {
