@@ -22,7 +22,7 @@ SPEC.md is a short brief. These are the readings that were chosen, for the owner
 ## Other rules
 Lines and times:
 - A line with no timestamp belongs to the entry above it. Lines above a file's first timestamp go with its first entry.
-- A line's timestamp has at most three words before it, or is in a time field, or is a web server's or the audit log's. It has to be in the line's first 64 KiB. A line that begins with a tab or two spaces has none.
+- A line's timestamp has at most three words before it, or is in a time field, or is a web server's or the audit log's. It has to be in the line's first 64 KiB, and color codes are ignored. A line that begins with a tab or two spaces has none.
 - In JSON or logfmt, the record's first time field outranks any other time. A nested one only counts if the record has none of its own.
 - A timestamp with no year takes the latest year that puts it no more than two days after the file's last change.
 - A local time in the hour that clocks repeat is listed if either reading is in the window. For gaps, it's the first reading until the file's times step back.

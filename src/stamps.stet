@@ -29,6 +29,29 @@ const name_characters =
 
 // Returns none for a line that continues the entry above it, as those of a stack trace do.
 pub fn find(line: [u8]) -> Stamp? {
+  if line.has(escape) { find_in_plain(without_colors(line)) } else { find_in_plain(line) }
+}
+
+const escape: u8 = 0x1b
+const color_numbers = ascii_set("0123456789;:")
+
+// A color code is an escape, a bracket, some numbers and a letter.
+fn without_colors(line: [u8]) -> List<u8> {
+  var plain = List<u8>()
+  for index, piece in line.split(escape).list() {
+    code_size = if index > 0 and piece.starts_with("[") {
+      piece.skip(1, color_numbers) + 1
+    } else {
+      0
+    }
+
+    plain.extend(piece[min(code_size, piece.size)..])
+  }
+
+  plain
+}
+
+fn find_in_plain(line: [u8]) -> Stamp? {
   if line.starts_with("\t") or line.starts_with("  ") { return none }
   if line.starts_with("\{") { return in_json(line) else among_first_words(line) }
   in_logfmt(line)
