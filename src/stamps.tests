@@ -95,6 +95,17 @@ test "a time inside a message isn't the line's own" {
   expect read_in_utc(line) is none
 }
 
+test "a stamp's PM, and the year and zone of the date command, aren't dropped" {
+  var calendar = Calendar.new(helpers.berlin(), moment("2029-06-01T00:00:00Z"))
+  line = each(
+    "2027-01-07 03:03:22 PM down",
+    "Thu Jan  7 15:03:22 2027 [pid 1] down",
+    "Thu Jan  7 14:03:22 UTC 2027 down",
+  )
+
+  expect calendar.read(line) == Reading.of(at("14:03:22"))
+}
+
 test "a stamp with no year is the latest such day before the file's last change" {
   modified = moment("2027-01-02T10:00:00Z")
   expect read_in_utc("Dec 31 23:59:59 a", modified) == Reading.of(moment("2026-12-31T23:59:59Z"))
