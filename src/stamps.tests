@@ -106,6 +106,31 @@ test "a stamp's PM, and the year and zone of the date command, aren't dropped" {
   expect calendar.read(line) == Reading.of(at("14:03:22"))
 }
 
+test "a stamp with a year names the moment that was written, whenever its file last changed" (
+  written: u32,
+  modified: u32,
+) {
+  pattern = each(
+    "%F %T",
+    "%F %I:%M:%S %p",
+    "%F %I:%M:%S.000 %p %z",
+    "%d-%b-%Y %I:%M:%S %p",
+    "%a %d %b %Y %I:%M:%S %p UTC",
+    "%a %b %e %T %Y",
+    "%a %b %d %T.000000 %Y",
+    "%a %b %e %T %Z %Y",
+    "%a %b %e %T %z %Y",
+    "%a %b %e %T UTC %Y",
+    "%a %b %e %I:%M:%S %p UTC %Y",
+  )
+
+  kolkata = zone.parse_posix("IST-5:30") else panic("not a zone")
+  writer = if pattern.contains("UTC") { zone.Zone.new_utc() } else { kolkata }
+  line = writer.format(pattern, Moment.from_seconds(written)) + each("", " up", ": 2048 bytes")
+  var calendar = Calendar.new(kolkata, Moment.from_seconds(modified))
+  expect calendar.read(line) == Reading.of(Moment.from_seconds(written))
+}
+
 test "a stamp with no year is the latest such day before the file's last change" {
   modified = moment("2027-01-02T10:00:00Z")
   expect read_in_utc("Dec 31 23:59:59 a", modified) == Reading.of(moment("2026-12-31T23:59:59Z"))
