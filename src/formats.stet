@@ -9,12 +9,14 @@ pub data WallTime { year: Int?, month: Int, day: Int, since_midnight: Duration }
 
 const digits = ascii_set_where(c => c is '0'..='9')
 const spaces = ascii_set(" ")
+const capitals = ascii_set_where(c => c is 'A'..='Z')
+const weekdays: List<Text> = ["Mon ", "Tue ", "Wed ", "Thu ", "Fri ", "Sat ", "Sun "]
 
 // Reads a date and a time of day from the start of `text`.
 pub fn read_calendar(text: [u8]) -> Stamp? {
   first = try text.first()
   if first.is_digit() { return read_year_first(text) else read_day_first(text) }
-  read_month_first(text) else read_glog(text)
+  read_month_first(text) else read_glog(text) else read_ctime(text)
 }
 
 // Reads seconds since 1970, or their thousandths, millionths or billionths. Only the years 2001 to
@@ -40,7 +42,7 @@ fn read_year_first(text: [u8]) -> Stamp? {
   day = try cursor.number(2)
   _ = try cursor.one_of("T _")
   cursor.skip_spaces()
-  since_midnight = try cursor.time_of_day()
+  since_midnight = try cursor.time_on_either_clock()
   stamp(WallTime { year, month, day, since_midnight }, cursor.offset())
 }
 
@@ -53,7 +55,7 @@ fn read_day_first(text: [u8]) -> Stamp? {
   _ = try cursor.one_of("/- ")
   year = try cursor.number(4)
   _ = try cursor.one_of(": ")
-  since_midnight = try cursor.time_of_day()
+  since_midnight = try cursor.time_on_either_clock()
   stamp(WallTime { year, month, day, since_midnight }, cursor.offset())
 }
 
@@ -61,16 +63,28 @@ fn read_day_first(text: [u8]) -> Stamp? {
 // line's end, since a message may begin with a number.
 fn read_month_first(text: [u8]) -> Stamp? {
   var cursor = Cursor { text }
-  month = try cursor.month()
-  cursor.skip_spaces()
-  day = try (cursor.number(2) else cursor.number(1))
-  _ = try cursor.one_of(" ")
+  (month, day) = try cursor.month_and_day()
   since_midnight = try cursor.time_of_day()
 
   cursor.skip_spaces()
   number = cursor.number(4)
   year = if cursor.peek() is none | some(']' | '\r') { number } else { none }
   stamp(WallTime { year, month, day, since_midnight }, none)
+}
+
+// Thu Jan  7 14:03:22 2027, or Thu Jan  7 02:03:22 PM UTC 2027. The weekday has to fit the year,
+// since a stamp may have none, and a message may begin with a number.
+fn read_ctime(text: [u8]) -> Stamp? {
+  weekday = 1 + (try weekdays.find_where(name => text.starts_with(name)))
+  var cursor = Cursor { text: text[4..] }
+  (month, day) = try cursor.month_and_day()
+  since_midnight = try cursor.time_on_either_clock()
+  offset = cursor.offset()
+  cursor.skip_zone_name()
+  year = try cursor.number(4)
+  fits = year is 1970..=2199 and time.Date.of(year, month, day)?.weekday() == weekday
+  if not fits or cursor.number(1) is not none { return none }
+  stamp(WallTime { year, month, day, since_midnight }, offset)
 }
 
 // I0107 14:03:22.123456, where the letter is the severity.
@@ -123,6 +137,30 @@ fn Cursor.month(edit self) -> Int? {
   index + 1
 }
 
+// Reads the space after them too.
+fn Cursor.month_and_day(edit self) -> (Int, Int)? {
+  month = try @month()
+  @skip_spaces()
+  day = try (@number(2) else @number(1))
+  _ = try @one_of(" ")
+  (month, day)
+}
+
+// Reads a time of day, and its AM or PM if it has one.
+fn Cursor.time_on_either_clock(edit self) -> Duration? {
+  written = try @time_of_day()
+  rest = @text[@at..]
+  is_pm = rest.starts_with(" PM")
+  if not is_pm and not rest.starts_with(" AM") { return written }
+  starts_word =
+    rest.get(3) is some(next) and (next.is_letter() or next.is_digit() or next is '-' | '_')
+  if starts_word or not (1h <= written < 13h) { return written }
+
+  @at += 3
+  in_morning = if written >= 12h { written - 12h } else { written }
+  if is_pm { in_morning + 12h } else { in_morning }
+}
+
 // A leap second counts as the last instant of its minute, so that it stays in order.
 fn Cursor.time_of_day(edit self) -> Duration? {
   hour = try @number(2)
@@ -166,6 +204,14 @@ fn Cursor.offset(edit self) -> Duration? {
   }
 
   @signed_offset(needs_minutes: is_apart)
+}
+
+// A name such as CST stands for several zones, so the stamp is taken to be local.
+fn Cursor.skip_zone_name(edit self) {
+  max_letters = 4
+  end = @text.skip(@at, capitals)
+  if end - @at <= max_letters { @at = end }
+  @skip_spaces()
 }
 
 // Only offsets that zones use are taken, since a message may begin with a negative number.

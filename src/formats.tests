@@ -43,6 +43,14 @@ expect read_calendar("2027-01-07 14:03:22,5 INFO") == january_7(2027, 500ms)
 expect read_calendar("2027-01-07 14:03:22.000001999") == january_7(2027, 1us)
 expect read_calendar("2016-12-31T23:59:60.5Z") == exact("2016-12-31T23:59:59.999999Z")
 
+test "a message isn't taken for a stamp's PM or year" {
+  expect read_calendar(each("2027-01-07 14:03:22 AM", "2027-01-07 14:03:22 PM")) == january_7(2027)
+  expect read_calendar(each("2027-01-07 02:03:22 PMU", "2027-01-07 02:03:22 PM-12"))
+    == read_calendar("2027-01-07 02:03:22")
+  expect read_calendar("Thu Jan  7 14:03:22 " + each("2048 bytes", "20270 rows", "ERROR 2027"))
+    is none
+}
+
 test "what isn't a time is refused" {
   text = each(
     "",
@@ -72,7 +80,12 @@ test "what the library writes reads back" (seconds: u32, is_apache: Bool) {
 }
 
 test "a damaged stamp doesn't panic" (position: u8, new_byte: u8?) {
-  text = each("2027-01-07T15:03:22.5+01:00", "Jan  7 14:03:22 2027]", "1799330602.25")
+  text = each(
+    "2027-01-07T15:03:22.5+01:00",
+    "Jan  7 14:03:22 2027]",
+    "Thu Jan  7 02:03:22 PM UTC 2027",
+    "1799330602.25",
+  )
   var damaged = copy text.bytes
   index = Int(position) % damaged.size
   if new_byte is some(byte) { damaged[index] = byte } else { damaged.truncate(index) }
