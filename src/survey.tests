@@ -177,6 +177,19 @@ fn service_names(files: [(Str, Text)]) -> List<Text> {
   survey_of(files).services.map(coverage => coverage.service)
 }
 
+test "a file with two marks of rotation in its name fills its service's gap" {
+  id = "9fa1234567890bc" + "d".repeat(49)
+  (live, older) = each(
+    ("app-2027-01-07.log", "app-2027-01-07.log.1"),
+    ("app.log", "app.log.1-2027010714.backup"),
+    ("app.log", "app.log.2027-01-07T14-05-00Z"),
+    ("{id}-json.log", "{id}-json.log.1"),
+  )
+
+  expect outlines([(live, ticks(300, 600, 60)), (older, ticks(0, 300, 60))])
+    == ["{older} 0-5, {live} 0-5"]
+}
+
 test "a stray copy joins a service of several files, whichever is listed first" {
   stray = each("a-evidence.txt", "z-evidence.txt")
   expect service_names([(stray, ticks(0, 9)), ("app.log", ticks(0, 5)), ("app.log.1", "")])
