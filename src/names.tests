@@ -18,6 +18,34 @@ test "rotated and copied names belong to the live log's service" {
   expect parse(path).stem == "app.log"
 }
 
+table Mark   | text: Str {
+  number     | ".1"
+  day        | "-20270107"
+  instant    | ".2027-01-07T14:03:22Z"
+  offset     | ".2027-01-07T14:03:22+01:00"
+  epoch      | "-1799330602"
+  compressed | ".gz"
+  saved      | ".bak"
+  edited     | "~"
+}
+
+type Marks = List<Mark> where it.size <= 5
+
+test "however often a log is rotated, compressed and copied, it keeps its service" (marks: Marks) {
+  (before, after) = each(
+    ("app", ".log"),
+    ("worker-8080", ".log"),
+    ("syslog", ""),
+    ("9fa1234567890bc{"d".repeat(49)}-json", ".log"),
+  )
+
+  // A rotator replaces its number, since a second one beside it would look like an address.
+  var once = copy marks
+  once.dedup()
+  name = before + each("", "-2027-01-06") + after + once.map(mark => mark.text).join("")
+  expect parse("logs/{name}").service == "logs/{before}{after}"
+}
+
 test "a number that tells services apart is kept" {
   path = each(
     "worker-1.log",
