@@ -14,12 +14,15 @@ const copy_endings: List<Text> = [".old", ".bak", ".backup", ".copy", ".orig", "
 const archive_folders: List<Text> = ["old", "archive", "archives", "archived", "rotated"]
 
 const digits = ascii_set_where(c => c is '0'..='9')
-const separators = ascii_set("-_.:T")
+const hex_digits = ascii_set("0123456789abcdef")
+const separators = ascii_set("-+_.:TZ")
+
+// A run of this many hex digits is an id, such as a container's, and has no date in it.
+const min_id_size = 32
 
 pub fn parse(path: Str) -> Name {
   (folder, file) = split_path(path)
-  plain = without_ending(without_ending(file, compressed_endings), copy_endings)
-  (stem, generation) = cut_date(plain) else cut_number(plain) else (copy plain, Generation.unmarked)
+  (stem, generation) = without_marks(file)
   (parent, subfolder) = split_path(folder.trim_suffix("/"))
   home = if archive_folders.any(name => name == subfolder) { parent } else { folder }
   Name { service: "{home}{stem}", stem, generation }
@@ -31,14 +34,33 @@ fn split_path(path: Str) -> (Str, Str) {
   (path[..at], path[at..])
 }
 
-fn without_ending(name: Str, endings: [Text]) -> Str {
-  from name
+// A name may have been marked more than once, as app-2027-01-07.log.1.gz was. Its place in the
+// rotation comes from its date, if it has one.
+fn without_marks(file: Str) -> (Text, Generation) {
+  var stem = copy file, generation = Generation.unmarked
+  loop {
+    if (cut_ending(stem, compressed_endings) else cut_ending(stem, copy_endings)) is some(rest) {
+      stem = rest
+      continue
+    }
 
+    // Beside another mark, as in app.8080.2027-01-07.log, an inner number is part of the name.
+    is_first = generation is :unmarked
+    (rest, mark) = cut_date(stem)
+      else cut_last_number(stem)
+      else (if is_first { cut_inner_number(stem) } else { none })
+      else return (stem, generation)
+    stem = rest
+    if is_first { generation = mark }
+  }
+}
+
+fn cut_ending(name: Str, endings: [Text]) -> Text? {
   for ending in endings {
     if name.strip_suffix(ending) is some(rest) and not rest.is_empty() { return rest }
   }
 
-  name
+  none
 }
 
 // app.log-20270107, app-2027-01-07T14-00.log or app.2027-01-07.3.log
@@ -47,7 +69,7 @@ fn cut_date(name: Str) -> (Text, Generation)? {
     if not name[start].is_digit() or (start > 0 and name[start - 1].is_digit()) { continue }
     end = end_of_numbers(name, start)
     numbers = name[start..end].split_in(separators).list()
-    if not is_date(numbers) { continue }
+    if not is_date(numbers) or is_in_id(name, start) { continue }
 
     before = if start == 0 { "*" } else { name[..start].trim_suffix("-").trim_suffix("_") }
     key = numbers.map(number => number.pad_start(20, '0')).join("")
@@ -57,14 +79,27 @@ fn cut_date(name: Str) -> (Text, Generation)? {
   none
 }
 
+fn is_in_id(name: Str, at: Size) -> Bool {
+  start =
+    name.bytes[..at].find_last_where(byte => not hex_digits.has(byte)).map(it => it + 1) else 0
+  name.skip(start, hex_digits) - start >= min_id_size
+}
+
 // Passes over numbers that have one separator between each and the next.
 fn end_of_numbers(name: Str, start: Size) -> Size {
-  var end = name.skip(start, digits)
+  var end = end_of_number(name, start)
   while end + 1 < name.size and separators.has(name[end]) and name[end + 1].is_digit() {
-    end = name.skip(end + 1, digits)
+    end = end_of_number(name, end + 1)
   }
 
   end
+}
+
+// A time in UTC may end in Z.
+fn end_of_number(name: Str, start: Size) -> Size {
+  end = name.skip(start, digits)
+  starts_word = name.get(end + 1) is some(next) and next.is_letter()
+  if name.get(end) == 'Z' and not starts_word { end + 1 } else { end }
 }
 
 // A date begins with a year and a month, or is the seconds since 1970.
@@ -76,18 +111,19 @@ fn is_date(numbers: [Str]) -> Bool {
   joined.starts_with("20") and joined[4..6].parse_digits(10) is some(1..=12)
 }
 
-// app.log.1 or app.1.log, but neither the address in 10.0.0.1 nor the version in php8.2.log
-fn cut_number(name: Str) -> (Text, Generation)? {
+// app.log.1, but not the address in 10.0.0.1
+fn cut_last_number(name: Str) -> (Text, Generation)? {
   (rest, some(last)) = name.cut_last('.') else return none
-  (stem, middle) = rest.cut_last('.')
-  if number_in(last) is some(number) {
-    if middle is some(part) and number_in(part) is not none { return none }
-    return (rest, :numbered(number))
-  }
+  if rest.cut_last('.').1 is some(middle) and number_in(middle) is not none { return none }
+  (rest, :numbered(try number_in(last)))
+}
 
-  number = try number_in(try middle)
-  if (try stem.bytes.last()).is_digit() { return none }
-  ("{stem}.{last}", :numbered(number))
+// app.1.log, but not the version in php8.2.log
+fn cut_inner_number(name: Str) -> (Text, Generation)? {
+  (rest, some(last)) = name.cut_last('.') else return none
+  (stem, some(middle)) = rest.cut_last('.') else return none
+  if number_in(last) is not none or (try stem.bytes.last()).is_digit() { return none }
+  ("{stem}.{last}", :numbered(try number_in(middle)))
 }
 
 fn number_in(text: Str) -> Int? { Int.of(try text.parse_digits(10)) }

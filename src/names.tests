@@ -63,6 +63,7 @@ test "a number that tells services apart is kept" {
 
 expect parse("/local0.2") == Name { service: "/local0", stem: "local0", generation: :numbered(2) }
 expect parse("api/2027-01-07.log").service == "api/*.log"
+expect parse("app.8080.2027-01-07.log").service == "app.8080.log"
 expect parse("web-1-2027-01-07.log").service == "web-1.log"
 
 test "dates sort by their keys" {
