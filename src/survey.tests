@@ -334,6 +334,10 @@ test "the highest number is next to go, whether or not it's in the window" {
     == ["logs/a.log.10"]
 }
 
+test "a copy of the last file doesn't take its flag" {
+  expect next_to_go([("a.log", 9), ("a.log.2", 0), ("a.log.2.bak", 0)]) == ["logs/a.log.2"]
+}
+
 test "the earliest date is next to go" {
   expect next_to_go([("a.log", 9), ("a.log-20270107", 5), ("old/a.log-20261231", 0)])
     == ["logs/old/a.log-20261231"]
