@@ -359,3 +359,29 @@ test "if the numbers count upward with time, both ends are flagged" {
   expect next_to_go([("a.log", 9), ("a.1.log", 1), ("a.2.log", 2), ("a.3.log", 3)])
     == ["logs/a.1.log", "logs/a.3.log"]
 }
+
+type Age = Int where 1 <= it <= 4
+
+table Ending | text: Str | is_rotated: Bool {
+  plain      | ""        | true
+  compressed | ".gz"     | true
+  saved      | ".bak"    | false
+  packed     | ".old.gz" | false
+}
+
+test "the files that are flagged are all of the rotator's oldest, and no one's copies" (
+  drawn: [(Age, Ending)],
+  is_dated: Bool,
+) {
+  files = drawn.map(((age, ending)) => {
+    mark = if is_dated { "-2027010{7 - age}" } else { ".{age}" }
+    ("a.log{mark}{ending.text}", age, ending)
+  })
+
+  // If there are only copies, they're the rotation.
+  rotated = files.filter(file => file.2.is_rotated or files.all(other => not other.2.is_rotated))
+  oldest = rotated.map(file => file.1).max()
+  flagged = next_to_go([("a.log", 9)] + files.map(file => (file.0[..], -file.1)))
+  expect Set.of(flagged)
+    == Set.of(rotated.filter(file => file.1 == oldest).map(file => "logs/{file.0}"))
+}
