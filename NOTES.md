@@ -40,5 +40,5 @@ Files and services:
 - A file that's out of order is left off the list if all of it is listed from another file. Otherwise the lines that it shares are cut from the other file's range.
 - A header stays listed even if all the lines below it are listed from another file, unless that file has it in the same place.
 - A range is one piece. So lines that lie between a file's header and its own later lines are repeated if the other file that has them is out of order. So are the lines above a file's first timestamp, if either file has a header or is out of order.
-- The highest number and the earliest date are next in line for deletion. The lowest number is flagged too if its lines are older than the highest's. A dated file that's alone in its service isn't flagged.
+- The highest number and the earliest date are next in line for deletion. The lowest number is flagged too if its lines are older than the highest's. Files that share that place are all flagged. A name with an ending such as .bak only counts if the whole rotation has such endings. A dated file that's alone in its service isn't flagged.
 - If files come, go, move or shrink during the survey, it starts again, for at most ten rounds. After that the report names them in a warning. Lines that are appended meanwhile may be left out.

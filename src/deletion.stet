@@ -7,22 +7,38 @@ import ./names
 type Series { members: List<Member> = [], is_numbered: Bool }
 
 // Members sort from the lowest number, or from the earliest date.
-data Member { rank: (Int, Text), index: Size }
+data Member { rank: (Int, Text), index: Size, is_copy: Bool }
 
-// Marks the last file of each rotation.
+// Marks the last files of each rotation. Two may share that place, as while one is compressed.
 pub fn mark(edit logs: List<Log>) {
   for series in series_in(logs) {
-    members = series.members.sorted_by(member => (member.rank.0, member.rank.1[..]))
-    (lowest, highest) = (members[0].index, members[members.size - 1].index)
     if not series.is_numbered and logs.size == 1 { continue }  // It's today's, and still in use.
+    members = series.rotated().sorted_by(member => (member.rank.0, member.rank.1[..]))
+    lowest = members.filter(member => member.rank == members[0].rank)
+    highest = members.filter(member => member.rank == members[members.size - 1].rank)
 
     // Most rotators push a file to higher numbers as it ages, but some give each new file the next
     // number. If the contents look like that, both ends are marked.
-    if series.is_numbered { logs[highest].is_next_to_go = true }
-    if not series.is_numbered or is_older(logs[lowest], logs[highest]) {
-      logs[lowest].is_next_to_go = true
+    counts_up = lowest.any(low => highest.any(high => {
+      low.rank != high.rank and is_older(logs[low.index], logs[high.index])
+    }))
+
+    last = if not series.is_numbered {
+      lowest
+    } else if counts_up {
+      lowest + highest
+    } else {
+      highest
     }
+
+    for member in last { logs[member.index].is_next_to_go = true }
   }
+}
+
+// A rotator leaves people's copies alone. But if all the files look like copies, it made them.
+fn Series.rotated(self) -> List<Member> {
+  originals = @members.filter(member => not member.is_copy)
+  if originals.is_empty() { copy @members } else { originals }
 }
 
 fn series_in(logs: [Log]) -> List<Series> {
@@ -37,7 +53,7 @@ fn series_in(logs: [Log]) -> List<Series> {
       }
 
       edit series = all.get_or_insert((name.service, is_numbered), Series { is_numbered })
-      series.members.push(Member { rank, index })
+      series.members.push(Member { rank, index, is_copy: name.is_copy })
     }
   }
 

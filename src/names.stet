@@ -5,7 +5,8 @@
 pub type Generation = unmarked | numbered(Int) | dated(key: Text)
 
 // `service` is the path that the live log would have, and `stem` is the last part of that.
-pub data Name { service: Text, stem: Text, generation: Generation }
+// `is_copy` is for an ending such as .bak.
+pub data Name { service: Text, stem: Text, generation: Generation, is_copy: Bool = false }
 
 const compressed_endings: List<Text> = [".gz", ".bz2", ".xz", ".zst", ".lz4", ".zip", ".Z"]
 const copy_endings: List<Text> = [".old", ".bak", ".backup", ".copy", ".orig", ".save", "~"]
@@ -22,10 +23,10 @@ const min_id_size = 32
 
 pub fn parse(path: Str) -> Name {
   (folder, file) = split_path(path)
-  (stem, generation) = without_marks(file)
+  name = parse_file(file)
   (parent, subfolder) = split_path(folder.trim_suffix("/"))
-  home = if archive_folders.any(name => name == subfolder) { parent } else { folder }
-  Name { service: "{home}{stem}", stem, generation }
+  home = if archive_folders.any(each => each == subfolder) { parent } else { folder }
+  Name { ..name, service: "{home}{name.stem}" }
 }
 
 // The folder keeps its slash.
@@ -36,10 +37,12 @@ fn split_path(path: Str) -> (Str, Str) {
 
 // A name may have been marked more than once, as app-2027-01-07.log.1.gz was. Its place in the
 // rotation comes from its date, if it has one.
-fn without_marks(file: Str) -> (Text, Generation) {
-  var stem = copy file, generation = Generation.unmarked
+fn parse_file(file: Str) -> Name {
+  var stem = copy file, generation = Generation.unmarked, is_copy = false
   loop {
-    if (cut_ending(stem, compressed_endings) else cut_ending(stem, copy_endings)) is some(rest) {
+    original = cut_ending(stem, copy_endings)
+    if original is not none { is_copy = true }
+    if (original else cut_ending(stem, compressed_endings)) is some(rest) {
       stem = rest
       continue
     }
@@ -49,7 +52,7 @@ fn without_marks(file: Str) -> (Text, Generation) {
     (rest, mark) = cut_date(stem)
       else cut_last_number(stem)
       else (if is_first { cut_inner_number(stem) } else { none })
-      else return (stem, generation)
+      else return Name { service: stem, stem, generation, is_copy }
     stem = rest
     if is_first { generation = mark }
   }
