@@ -196,6 +196,16 @@ test "a stray copy joins a service of several files, whichever is listed first" 
     == ["logs/app.log"]
 }
 
+test "two people's copies of a log both join its service" {
+  live = ticks(300, 600, 60)
+  expect outlines([
+    ("ann.txt", live),
+    ("bob.txt", live),
+    ("web.log", live),
+    ("web.log.1", ticks(0, 300, 60)),
+  ]) == ["web.log.1 0-5, ann.txt 0-5"]
+}
+
 test "a copy under any name belongs to its original's service" {
   files: List<(Str, Text)> = [
     ("a-evidence.txt", ticks(-60, 300, 60)),
