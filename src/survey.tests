@@ -206,6 +206,35 @@ test "two people's copies of a log both join its service" {
   ]) == ["web.log.1 0-5, ann.txt 0-5"]
 }
 
+type LineCount = Int where 2 <= it <= 5
+
+// A copy of the start of the live log or of the rotated one.
+data Stray { is_listed_first: Bool, is_of_live_log: Bool, lines: LineCount }
+
+test "any number of stray copies join their service, and never join it to another" (
+  strays: [Stray],
+  is_rotated: Bool,
+) {
+  io.make_folders("logs")
+  for index, stray in strays.first_items(6) {
+    start = if stray.is_of_live_log or not is_rotated { 300 } else { 0 }
+    prefix = if stray.is_listed_first { "a" } else { "z" }
+    io.save("logs/{prefix}{index}.txt", ticks(start, start + stray.lines))
+  }
+
+  if not is_rotated {
+    expect service_names([("web.log", ticks(300, 305))]) == ["logs/web.log"]
+    return
+  }
+
+  expect service_names([
+    ("all.log", ticks(300, 400)),
+    ("all.log.1", ""),
+    ("web.log", ticks(300, 305)),
+    ("web.log.1", ticks(0, 5)),
+  ]) == ["logs/all.log", "logs/web.log"]
+}
+
 test "a copy under any name belongs to its original's service" {
   files: List<(Str, Text)> = [
     ("a-evidence.txt", ticks(-60, 300, 60)),
