@@ -28,7 +28,8 @@ pub fn group(logs: [Log]) -> List<Service> {
   services.values().sorted_by(service => service.name[..])
 }
 
-// The services that names suggest, as they're joined into larger ones. `sizes` counts their names.
+// The services that names suggest, as they're joined into larger ones. `sizes` counts their names
+// before any joining, so strays that have joined each other are still strays.
 type Families { sizes: Map<Text, Int> = Map(), joined_to: Map<Text, Text> = Map() }
 
 fn Families.service_of(self, path: Str) -> Text {
@@ -49,7 +50,6 @@ fn Families.join(edit self, path: Str, other_path: Str) {
     swap(edit kept, edit joined)
   }
 
-  @sizes[kept] = @size_of(kept) + @size_of(joined)
   @joined_to[joined] = kept
 }
 
