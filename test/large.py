@@ -75,3 +75,13 @@ for number in range(100):
 
 services, _ = survey("many", 0, 3000)
 assert [outline(service) for service in services] == [[(0, 2 * LINE_BYTES)] * 50] * 100
+
+# 2,000 hosts wrote the same line at midnight. Looking for copies doesn't compare every two of them.
+for number in range(2000):
+    os.makedirs(f"hosts/{number}")
+    with open(f"hosts/{number}/syslog", "wb") as log:
+        log.write(line(0) + line(1).replace(b"12ms", b"%04d" % number))
+
+services, read = survey("hosts", 0, 60)
+assert len(services) == 2000
+assert read < 100 * 2000 * 2 * LINE_BYTES, read
