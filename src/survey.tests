@@ -274,6 +274,22 @@ test "services that only share some lines stay apart" {
   ]) == ["logs/a/app.log", "logs/b/app.log", "logs/kern.log", "logs/syslog"]
 }
 
+type SharedLines = Int where 0 <= it <= 20
+
+test "services that begin alike cost no more reads than ones that don't" (
+  shared: SharedLines,
+  has_own_line: Bool,
+) {
+  hosts = 20
+  for host in 0..hosts {
+    own = if has_own_line { ticks(100 + host, 101 + host) } else { "" }
+    Fs.write_file("logs/{host}/syslog", ticks(0, shared) + own)
+  }
+
+  _ = survey_of([])
+  expect Disk.open.calls.size <= 10 * hosts
+}
+
 test "a log that never holds still is warned of" {
   Fs.write_file("logs/app.log", ticks(0, 600))
   for _ in 0..max_rounds { Disk.read_at_yielding.answer_next(:ok(0)) }
