@@ -16,13 +16,16 @@ pub fn find_shift(a: Log, b: Log, local: Zone, query: Query) -> Int? {
   shift_into(a, b, local, query) else shift_into(b, a, local, query).map(shift => -shift)
 }
 
-// Returns the start of the first stamped line, which a copy of the whole file shares.
-pub fn first_line(log: Log) -> List<u8>? {
+// Returns the first bytes from the log's first stamp on. If `is_copy` holds of two logs, the
+// opening of one begins with the other's. A log of one line has none, since that's no evidence of
+// copying.
+pub fn opening(log: Log) -> List<u8>? {
   findings = try log.findings()
   file = log.entry.open()
   var text = Lines.new(file, findings.text.end)
-  end = try text.end_of_line(findings.first_stamp_at)
-  copy text.head(findings.first_stamp_at, end).first_items(compared_bytes)
+  if text.end_of_line(findings.first_stamp_at) == text.size { return none }
+  size = min(text.size - findings.first_stamp_at, compared_bytes)
+  copy text.bytes_from(findings.first_stamp_at, size)[..size]
 }
 
 // Returns whether two logs agree from their first stamps until either ends.
@@ -66,13 +69,17 @@ fn shift_into(inner: Log, outer: Log, local: Zone, query: Query) -> Int? {
 
   // The inner log's first line is later than its earliest by no more than it steps back.
   lateness = inside.step_back else query.jitter
-  opening = Window { from: inside.period.first, to: inside.period.first + lateness + 1us }
-  if opening.to <= outside.period.first - query.jitter { return none }
+  first_line = Window { from: inside.period.first, to: inside.period.first + lateness + 1us }
+  if first_line.to <= outside.period.first - query.jitter { return none }
 
   // That line can only be looked up by its time if the outer log is in order.
   sampling = Sampling { min_samples: 1, read_whole_up_to: 0 }
   candidates = if outside.step_back is none {
-    try outer.search_part(outside.text, local, Query { ..query, window: opening, sampling })?.range
+    try outer.search_part(outside.text, local, Query {
+      ..query,
+      window: first_line,
+      sampling,
+    })?.range
   } else {
     try pair.places_to_try(inside, outside)
   }

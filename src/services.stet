@@ -55,20 +55,26 @@ fn Families.join(edit self, path: Str, other_path: Str) {
 
 // A file that can't be compared stays in the service that its name suggests.
 fn Families.join_copies(edit self, logs: [Log]) {
-  var by_first_line = Map<List<u8>, List<Size>>()
+  var openings = List<Opening>()
   for index, log in logs {
-    line = (copies.first_line(log) catch _ { none }) else continue
-    edit alike = by_first_line.get_or_insert(line, [])
-    for earlier in alike {
-      other = logs[earlier]
-      if @may_join(other.name(), log.name()) and (copies.is_copy(other, log) catch _ { false }) {
-        @join(other.name(), log.name())
+    bytes = (copies.opening(log) catch _ { none }) else continue
+    openings.push(Opening { bytes, index })
+  }
+
+  // In this order, each opening is followed by all those that begin with it.
+  openings.sort_by(opening => opening.bytes[..])
+  for at, short in openings {
+    for long in openings[at + 1..] {
+      if not long.bytes.starts_with(short.bytes) { break }
+      (a, b) = (logs[min(short.index, long.index)], logs[max(short.index, long.index)])
+      if @may_join(a.name(), b.name()) and (copies.is_copy(a, b) catch _ { false }) {
+        @join(a.name(), b.name())
       }
     }
-
-    alike.push(index)
   }
 }
+
+data Opening { bytes: List<u8>, index: Size }
 
 // Two services can get the same lines, as syslog and kern.log do, and joining them would let one
 // hide the other's gaps. So a copy only joins if it's a stray, or kept its name in another folder.

@@ -276,10 +276,7 @@ test "services that only share some lines stay apart" {
 
 type SharedLines = Int where 0 <= it <= 20
 
-test "services that begin alike cost no more reads than ones that don't" (
-  shared: SharedLines,
-  has_own_line: Bool,
-) {
+test "logs that begin alike aren't compared two by two" (shared: SharedLines, has_own_line: Bool) {
   hosts = 20
   for host in 0..hosts {
     own = if has_own_line { ticks(100 + host, 101 + host) } else { "" }
@@ -287,7 +284,9 @@ test "services that begin alike cost no more reads than ones that don't" (
   }
 
   _ = survey_of([])
-  expect Disk.open.calls.size <= 10 * hosts
+
+  // Each file is opened five times, and a real copy takes three comparisons of two files.
+  expect Disk.open.calls.size <= (5 + 3 * 2) * hosts
 }
 
 test "a log that never holds still is warned of" {
