@@ -289,6 +289,16 @@ test "logs that begin alike aren't compared two by two" (shared: SharedLines, ha
   expect Disk.open.calls.size <= (5 + 3 * 2) * hosts
 }
 
+test "a read that fails while copies are compared is told of, or tried again" {
+  live = ticks(300, 600, 60)
+  healthy = survey_of([("app.log", live), ("app.log.1", ticks(0, 300, 60)), ("kept.txt", live)])
+  call = each(0..=200)
+  Fs.failing_calls = [call]
+  found = run(["logs"], Zone.new_utc(), ten_minutes(), at("18:00:00"))
+  expect found == healthy or found.is_incomplete()
+  if call == 200 { expect not Fs.failing_calls.is_empty() }  // So no call was left out.
+}
+
 test "a log that never holds still is warned of" {
   Fs.write_file("logs/app.log", ticks(0, 600))
   for _ in 0..max_rounds { Disk.read_at_yielding.answer_next(:ok(0)) }
