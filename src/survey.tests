@@ -299,6 +299,25 @@ test "a read that fails while copies are compared is told of, or tried again" {
   if call == 200 { expect not Fs.failing_calls.is_empty() }  // So no call was left out.
 }
 
+test "whatever the files share, no failed call leaves a wrong report that passes for complete" (
+  stretches: [(LineNumber, LineNumber); 3],
+) {
+  set_time_limit(120s)
+  files: List<Str> = ["app.log", "app.log.1", "kept.txt"]
+  healthy = survey_of(List.filled_by(3, n => {
+    (a, b) = stretches[n]
+    (files[n], ticks(30 * min(a, b), 30 * max(a, b), 30))
+  }))
+
+  var call = 0
+  while Fs.failing_calls.is_empty() {
+    Fs.failing_calls = [call]
+    found = run(["logs"], Zone.new_utc(), ten_minutes(), at("18:00:00"))
+    expect found == healthy or found.is_incomplete()
+    call += 1
+  }
+}
+
 test "a log that never holds still is warned of" {
   Fs.write_file("logs/app.log", ticks(0, 600))
   for _ in 0..max_rounds { Disk.read_at_yielding.answer_next(:ok(0)) }
