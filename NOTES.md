@@ -41,4 +41,4 @@ Files and services:
 - A header stays listed even if all the lines below it are listed from another file, unless that file has it in the same place.
 - A range is one piece. So lines that lie between a file's header and its own later lines are repeated if the other file that has them is out of order. So are the lines above a file's first timestamp, if either file has a header or is out of order.
 - The highest number and the earliest date are next in line for deletion. The lowest number is flagged too if its lines are older than the highest's. Files that share that place are all flagged. A name with an ending such as .bak only counts if the whole rotation has such endings. A dated file that's alone in its service isn't flagged.
-- If files come, go, move or shrink during the survey, it starts again, for at most ten rounds. After that the report names them in a warning. Lines that are appended meanwhile may be left out.
+- If files come, go, move or shrink during the survey, or a read fails while two are compared, it starts again, for at most ten rounds. After that the report names them in a warning. Lines that are appended meanwhile may be left out.

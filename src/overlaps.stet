@@ -5,8 +5,9 @@ import ./lines { follows_line_feed }
 import ./logs { Log, Repeat }
 import ./search { Findings, Query, Range }
 
-// Bytes are only cut from a range while the other file still lists them.
-pub fn remove(edit logs: List<Log>, local: Zone, query: Query) {
+// Bytes are only cut from a range while the other file still lists them. Files that can't be
+// compared both stay listed, and are added to `unsettled`.
+pub fn remove(edit logs: List<Log>, local: Zone, query: Query, edit unsettled: Set<Text>) {
   claim are_narrowed(logs, old logs)
 
   // If the files hold still, each range is still whole lines, and each line is still listed.
@@ -28,8 +29,9 @@ pub fn remove(edit logs: List<Log>, local: Zone, query: Query) {
         }
       }
 
-      // If the files can't be compared, both stay listed, and nothing is lost.
-      _ = logs.edit_two(earlier, later, (a, b) => separate(edit a, edit b, local, query)) catch _ {}
+      _ = logs.edit_two(earlier, later, (a, b) => separate(edit a, edit b, local, query)) catch _ {
+        unsettled.extend([logs[earlier].name(), logs[later].name()])
+      }
     }
   }
 }

@@ -8,7 +8,7 @@ import ./tally { Period }
 import ./window { Window, minute_of }
 
 // `skipped` has what belongs to no service, such as a binary file or a folder that can't be read.
-// `unsettled` names the files that were still being moved or emptied when the survey gave up.
+// `unsettled` names the files that were still changing or failing when the survey gave up.
 pub data Report {
   window: Window,
   services: List<Coverage>,

@@ -6,8 +6,9 @@ import ./names
 
 pub data Service { name: Text, logs: List<Log> }
 
-// The services come in the order of their names.
-pub fn group(logs: [Log]) -> List<Service> {
+// The services come in the order of their names. Files that can't be compared are added to
+// `unsettled`.
+pub fn group(logs: [Log], edit unsettled: Set<Text>) -> List<Service> {
   var families = Families {}
   for log in logs {
     for name in log.entry.names { families.sizes.increment(names.parse(name).service) }
@@ -17,7 +18,7 @@ pub fn group(logs: [Log]) -> List<Service> {
     for name in log.entry.names[1..] { families.join(log.name(), name) }
   }
 
-  families.join_copies(logs)
+  families.join_copies(logs, edit unsettled)
 
   var services = Map<Text, Service>()
   for log in logs {
@@ -53,12 +54,15 @@ fn Families.join(edit self, path: Str, other_path: Str) {
   @joined_to[joined] = kept
 }
 
-// A file that can't be compared stays in the service that its name suggests.
-fn Families.join_copies(edit self, logs: [Log]) {
+fn Families.join_copies(edit self, logs: [Log], edit unsettled: Set<Text>) {
   var openings = List<Opening>()
   for index, log in logs {
-    bytes = (copies.opening(log) catch _ { none }) else continue
-    openings.push(Opening { bytes, index })
+    opening = copies.opening(log) catch _ {
+      unsettled.add(log.name())
+      continue
+    }
+
+    if opening is some(bytes) { openings.push(Opening { bytes, index }) }
   }
 
   // In this order, each opening is followed by all those that begin with it.
@@ -67,9 +71,13 @@ fn Families.join_copies(edit self, logs: [Log]) {
     for long in openings[at + 1..] {
       if not long.bytes.starts_with(short.bytes) { break }
       (a, b) = (logs[min(short.index, long.index)], logs[max(short.index, long.index)])
-      if @may_join(a.name(), b.name()) and (copies.is_copy(a, b) catch _ { false }) {
-        @join(a.name(), b.name())
+      if not @may_join(a.name(), b.name()) { continue }
+      is_copy = copies.is_copy(a, b) catch _ {
+        unsettled.extend([a.name(), b.name()])
+        continue
       }
+
+      if is_copy { @join(a.name(), b.name()) }
     }
   }
 }

@@ -37,7 +37,7 @@ type Survey {
   shrunk: Set<FileId> = Set(),         // in any round
 }
 
-// `unsettled` names the files that came, went, moved or shrank during the round.
+// `unsettled` names the files that came, went, moved, shrank or couldn't be compared in the round.
 data Round { listing: Listing, services: List<Service>, unsettled: List<Text> }
 
 fn Survey.round(edit self, roots: [Path]) -> Round {
@@ -51,14 +51,15 @@ fn Survey.round(edit self, roots: [Path]) -> Round {
   }
 
   found = listing.entries.map((id, entry) => @examine(entry, at_start.get(id)))
-  var grouped = services.group(found)
+  var unsettled = Set<Text>()
+  var grouped = services.group(found, edit unsettled)
   for edit service in grouped {
-    overlaps.remove(edit service.logs, @local, @query)
+    overlaps.remove(edit service.logs, @local, @query, edit unsettled)
     deletion.mark(edit service.logs)
   }
 
   at_end = folders.list(roots)
-  var unsettled = folders.differences(listing, at_end)
+  unsettled.add_all(folders.differences(listing, at_end))
   for log in found {
     entry = at_end.entries.get(log.entry.id) else continue
     change = change_to(log, entry, at_start.get(entry.id))

@@ -29,7 +29,7 @@ pub fn render(report: Report, local: Zone) -> Text {
   if not report.skipped.is_empty() { out.add("\nSkipped\n") }
   for note in report.skipped { out.add("  {sentence(note)}\n") }
   if not report.unsettled.is_empty() {
-    out.add("\nWARNING: these files kept changing, so ranges and gaps above may be out of date\n")
+    out.add("\nWARNING: these files kept changing or failing, so the report may be out of date\n")
   }
 
   for name in report.unsettled { out.add("  {shown(name)}\n") }
