@@ -74,6 +74,13 @@ test "nor is it beside a file or an archive that couldn't be listed" {
   expect outlines([("web/web.log", "")]) == ["unknown 0-10", "unknown 0-10", "lost 0-10"]
 }
 
+test "nor beside an archive that's a link, and wasn't followed" {
+  Fs.write_file("disk/app.log.1", ticks(0, 300, 60))
+  io.make_folders("logs")
+  file_details.make_symlink("../disk", "logs/old")
+  expect outlines([("app.log", ticks(300, 600, 60))]) == ["unknown 0-5, app.log 0-5"]
+}
+
 test "a file that's out of order is listed whole, and hides no gap" {
   expect outlines([
     ("app.log", ticks(540, 900, 60) + ticks(-60, 60, 60)),
