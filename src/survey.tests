@@ -81,6 +81,33 @@ test "nor beside an archive that's a link, and wasn't followed" {
   expect outlines([("app.log", ticks(300, 600, 60))]) == ["unknown 0-5, app.log 0-5"]
 }
 
+type Barrier = denied | linked
+
+// The two folders hold one service, since their live logs are copies.
+test "wherever a service's older file is, and whatever hides it, its minutes aren't called lost" {
+  folder = each("live", "saved")
+  (hidden, older) = each(
+    ("app.log.1", "app.log.1"),
+    ("old", "old/app.log.1"),
+    ("archive", "archive/app.log-20270107"),
+  )
+
+  Fs.write_file("logs/{folder}/{older}", ticks(0, 300, 60))
+  path: Path = "logs/{folder}/{hidden}"
+  match each(Barrier.all) {
+    :denied => Fs.denied = [path.display()]
+    :linked => {
+      io.rename(path, "disk")
+      file_details.make_symlink("../../disk", path)
+    }
+  }
+
+  live = ticks(300, 600, 60)
+  [app, other] = outlines([("live/app.log", live), ("saved/app.log", live), ("web/web.log", "")])
+    else panic("not two services")
+  expect app.starts_with("unknown 0-5") and other == "lost 0-10"
+}
+
 test "a file that's out of order is listed whole, and hides no gap" {
   expect outlines([
     ("app.log", ticks(540, 900, 60) + ticks(-60, 60, 60)),
