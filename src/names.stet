@@ -24,9 +24,16 @@ const min_id_size = 32
 pub fn parse(path: Str) -> Name {
   (folder, file) = split_path(path)
   name = parse_file(file)
+  Name { ..name, service: "{home_of(folder)}{name.stem}" }
+}
+
+// The folder of the live log.
+pub fn Name.home(self) -> Str { @service.trim_suffix(@stem) }
+
+// The folder of the live logs whose files are in this one. Both end in a slash, or are empty.
+pub fn home_of(folder: Str) -> Text {
   (parent, subfolder) = split_path(folder.trim_suffix("/"))
-  home = if archive_folders.any(each => each == subfolder) { parent } else { folder }
-  Name { ..name, service: "{home}{name.stem}" }
+  if archive_folders.any(name => name == subfolder) { parent } else { folder }
 }
 
 // The folder keeps its slash.

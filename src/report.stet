@@ -1,7 +1,6 @@
 // Puts what was found in each service's files into a reading list.
 import ./folders { Unlisted }
 import ./logs { Log, Obstacle, Repeat }
-import ./names
 import ./search { Range }
 import ./services { Service }
 import ./tally { Period }
@@ -50,15 +49,15 @@ pub type Remark =
 
 pub fn build(services: [Service], unlisted: [Unlisted], window: Window, now: Moment) -> Report {
   claim result.window == window
-  claim every service in services { result.reports_on(service, unlisted, now) }
+  claim every service in services { result.reports_on(service, now) }
   claim unlisted.is_empty() or result.tells_of_failure()
 
   var report = Report { window, services: [], skipped: [] }
   for done, service in services {
-    invariant every earlier in services[..done] { report.reports_on(earlier, unlisted, now) }
+    invariant every earlier in services[..done] { report.reports_on(earlier, now) }
 
     if service.logs.any(may_be_log) {
-      report.services.push(coverage_of(service, unlisted, window, now))
+      report.services.push(coverage_of(service, window, now))
     } else {
       report.skipped.append(service.logs.flat_map(notes_on))
     }
@@ -87,12 +86,12 @@ fn may_be_log(log: Log) -> Bool {
   log.contents is not :unsearched(:binary | :no_timestamps | :link | :special)
 }
 
-fn coverage_of(service: Service, unlisted: [Unlisted], window: Window, now: Moment) -> Coverage {
+fn coverage_of(service: Service, window: Window, now: Moment) -> Coverage {
   claim lists_ranges(result.reading_list, service.logs)
-  claim lists_gaps(result.reading_list, service, unlisted, window, now)
+  claim lists_gaps(result.reading_list, service, window, now)
   claim every log in service.logs { not has_failed(log) or names_failure(result.notes) }
 
-  gaps = gaps_in(service.logs, hides_any(unlisted, service), window, now)
+  gaps = gaps_in(service.logs, service.may_have_more, window, now)
 
   reading_list = in_time_order(reads_in(service.logs, now), gaps, window)
   Coverage { service: service.name, reading_list, notes: service.logs.flat_map(notes_on) }
@@ -135,22 +134,12 @@ fn in_time_order(reads: [Read], gaps: [Gap], window: Window) -> List<Item> {
   items
 }
 
-fn hides_any(unlisted: [Unlisted], service: Service) -> Bool {
-  unlisted.any(each => may_hide(each, service))
-}
-
-// What couldn't be listed may be one of the service's files, or the folder of its old ones.
-fn may_hide(unlisted: Unlisted, service: Service) -> Bool {
-  inside = "{unlisted.name}/{names.parse(service.name).stem}"
-  [unlisted.name, inside].any(path => names.parse(path).service == service.name)
-}
-
-fn gaps_in(logs: [Log], has_unlisted: Bool, window: Window, now: Moment) -> List<Gap> {
+fn gaps_in(logs: [Log], may_have_more: Bool, window: Window, now: Moment) -> List<Gap> {
   claim every moment: Moment {
     (any gap in result { gap.window.has(moment) }) == is_missing(moment, logs, window, now)
   }
 
-  claim every gap in result { has_right_kind(gap, logs, has_unlisted) }
+  claim every gap in result { has_right_kind(gap, logs, may_have_more) }
 
   var minutes = Set<Int>()
   for done, log in logs {
@@ -161,7 +150,7 @@ fn gaps_in(logs: [Log], has_unlisted: Bool, window: Window, now: Moment) -> List
     if log.findings() is some(findings) { minutes.add_all(findings.minutes) }
   }
 
-  has_unsearched = has_unlisted or logs.any(log => log.contents is :unsearched(_))
+  has_unsearched = may_have_more or logs.any(log => log.contents is :unsearched(_))
   window.gaps(minutes, now)
     .map(gap => Gap { window: gap, kind: kind_of(gap, logs, has_unsearched) })
 }
@@ -205,13 +194,13 @@ fn notes_on(log: Log) -> List<Note> {
 }
 
 // A service with a log has a reading list that's right for it, and a failure to read has a note.
-spec fn Report.reports_on(self, service: Service, unlisted: [Unlisted], now: Moment) -> Bool {
+spec fn Report.reports_on(self, service: Service, now: Moment) -> Bool {
   every log in service.logs {
     (not has_failed(log) or @tells_of_failure())
       and (log.contents is not :log(_) or any coverage in @services {
         coverage.service == service.name
           and lists_ranges(coverage.reading_list, service.logs)
-          and lists_gaps(coverage.reading_list, service, unlisted, @window, now)
+          and lists_gaps(coverage.reading_list, service, @window, now)
       })
   }
 }
@@ -229,21 +218,13 @@ spec fn lists_ranges(items: [Item], logs: [Log]) -> Bool {
 }
 
 // A moment of the window is in a gap exactly if its minute has ended, and no file has that minute.
-spec fn lists_gaps(
-  items: [Item],
-  service: Service,
-  unlisted: [Unlisted],
-  window: Window,
-  now: Moment,
-) -> Bool {
+spec fn lists_gaps(items: [Item], service: Service, window: Window, now: Moment) -> Bool {
   (every moment: Moment {
     (any item in items { item is :gap(gap) and gap.window.has(moment) })
       == is_missing(moment, service.logs, window, now)
   })
     and every item in items {
-      if item is :gap(gap) {
-        has_right_kind(gap, service.logs, hides_any(unlisted, service))
-      }
+      if item is :gap(gap) { has_right_kind(gap, service.logs, service.may_have_more) }
     }
 }
 
@@ -272,9 +253,9 @@ spec fn reaches_over(log: Log, gap: Window) -> Bool {
 }
 
 // Nothing is called lost that a file reaches over, or that may be in a file that wasn't searched.
-spec fn has_right_kind(gap: Gap, logs: [Log], has_unlisted: Bool) -> Bool {
+spec fn has_right_kind(gap: Gap, logs: [Log], may_have_more: Bool) -> Bool {
   is_spanned = any log in logs { reaches_over(log, gap.window) }
-  is_doubtful = has_unlisted or any log in logs { log.contents is :unsearched(_) }
+  is_doubtful = may_have_more or any log in logs { log.contents is :unsearched(_) }
   match gap.kind {
     :silence => is_spanned
     :unknown => not is_spanned and is_doubtful

@@ -1,14 +1,16 @@
 // Sorts the examined files into services: by their names, and then by their identity and contents,
 // for files that were linked or copied to some other name.
 import ./copies
+import ./folders { Unlisted }
 import ./logs { Log }
 import ./names
 
-pub data Service { name: Text, logs: List<Log> }
+// `may_have_more` is for a service that may have files where the survey couldn't look.
+pub data Service { name: Text, logs: List<Log>, may_have_more: Bool = false }
 
 // The services come in the order of their names. Files that can't be compared are added to
 // `unsettled`.
-pub fn group(logs: [Log], edit unsettled: Set<Text>) -> List<Service> {
+pub fn group(logs: [Log], unlisted: [Unlisted], edit unsettled: Set<Text>) -> List<Service> {
   var families = Families {}
   for log in logs {
     for name in log.entry.names { families.sizes.increment(names.parse(name).service) }
@@ -20,13 +22,36 @@ pub fn group(logs: [Log], edit unsettled: Set<Text>) -> List<Service> {
 
   families.join_copies(logs, edit unsettled)
 
+  hidden = Hidden.new(logs, unlisted)
   var services = Map<Text, Service>()
   for log in logs {
     name = families.service_of(log.name())
-    services.get_or_insert(name, Service { name, logs: [] }).logs.push(log)
+    edit service = services.get_or_insert(name, Service { name, logs: [] })
+    service.logs.push(log)
+    if log.entry.names.any(path => hidden.may_have_sibling_of(path)) {
+      service.may_have_more = true
+    }
   }
 
   services.values().sorted_by(service => service.name[..])
+}
+
+// What couldn't be listed, or is a link that wasn't followed, may be one of a service's files or
+// the folder of its old ones.
+type Hidden { services: Set<Text>, homes: Set<Text> }
+
+fn Hidden.new(logs: [Log], unlisted: [Unlisted]) -> Hidden {
+  links = logs.filter(log => log.entry.kind is :link).flat_map(log => copy log.entry.names)
+  paths = unlisted.map(each => copy each.name) + links
+  Hidden {
+    services: Set.of(paths.map(path => names.parse(path).service)),
+    homes: Set.of(paths.map(path => names.home_of("{path.trim_suffix("/")}/"))),
+  }
+}
+
+fn Hidden.may_have_sibling_of(self, path: Str) -> Bool {
+  name = names.parse(path)
+  @services.has(name.service) or @homes.has(name.home())
 }
 
 // The services that names suggest, as they're joined into larger ones. `sizes` counts their names

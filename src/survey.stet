@@ -52,7 +52,7 @@ fn Survey.round(edit self, roots: [Path]) -> Round {
 
   found = listing.entries.map((id, entry) => @examine(entry, at_start.get(id)))
   var unsettled = Set<Text>()
-  var grouped = services.group(found, edit unsettled)
+  var grouped = services.group(found, listing.unlisted, edit unsettled)
   for edit service in grouped {
     overlaps.remove(edit service.logs, @local, @query, edit unsettled)
     deletion.mark(edit service.logs)
