@@ -106,6 +106,14 @@ test "the JSON has disorder, notes and errors too" with scenarios {
   })
 }
 
+test "a folder's files are one service, though the paths spell the folder differently"
+    with scenarios {
+  with_logs(() => {
+    output = run_command("{ten_minutes} logs/app.log ./logs/app.log.1").stdout
+    expect output.count("GAP") == 1 and output.contains("nothing survives for 3 minutes")
+  })
+}
+
 test "a window of several days shows dates" with scenarios {
   with_logs(() => {
     output = run_command("--from 2027-01-06 --to 2027-01-08 logs").stdout
