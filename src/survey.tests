@@ -288,6 +288,38 @@ test "a copied folder fills in what has been deleted since" {
   ]) == ["saved/app.log.1 0-3, live/app.log.1 0-4, live/app.log 0-3"]
 }
 
+// The fake disk's working folder is /here.
+table Spelling | folder: Path {
+  plain        | "logs"
+  dotted       | "./logs"
+  doubled      | "logs//."
+  full         | "/here/logs"
+  back         | "logs/old/.."
+  linked       | "shortcut"
+}
+
+test "however each path is spelled, the reading list is the same" {
+  Fs.write_file("logs/app.log", ticks(300, 600, 60))
+  Fs.write_file("logs/app.log.1", ticks(180, 300, 60))
+  Fs.write_file("logs/old/app.log.2", ticks(0, 120, 60))
+  file_details.make_symlink("logs", "shortcut")
+  (a, b, c) = (each(Spelling.all).folder, each(Spelling.all).folder, each(Spelling.all).folder)
+  found =
+    run(["{a}/app.log", "{b}/app.log.1", "{c}/old"], Zone.new_utc(), ten_minutes(), at("18:00:00"))
+  expect found.services.map(coverage => outline(coverage).replace("logs/", ""))
+    == ["{c}/old/app.log.2 0-2, lost 2-3, {b}/app.log.1 0-2, {a}/app.log 0-5".replace("logs/", "")]
+}
+
+test "an archive that's a link is followed, however it's named" {
+  Fs.write_file("logs/app.log", ticks(300, 600, 60))
+  Fs.write_file("disk/app.log.1", ticks(0, 240, 60))
+  file_details.make_symlink("../disk", "logs/old")
+  roots: List<Path> = [each("logs", "./logs/"), each("logs/old", "./logs//old/")]
+  found = run(roots, Zone.new_utc(), ten_minutes(), at("18:00:00"))
+  expect found.skipped.is_empty()
+  expect found.services.map(outline) is [only] and only.contains("app.log.1 0-4, lost 4-5")
+}
+
 test "a hard link is the same file" {
   Fs.write_file("logs/app.log.1", ticks(0, 300, 60))
   file_details.make_hard_link("logs/app.log.1", "logs/kept")
