@@ -2,14 +2,15 @@
 import file_details
 import io
 import system { FileKind, FsError }
+import ./names { tidy }
 
 // This stays the same when a file is renamed.
 pub data FileId { device: Int, inode: Int }
 
 pub fn FileId.of(stat: io.Stat) -> FileId { FileId { device: stat.device, inode: stat.inode } }
 
-// The first name is that of `path`.
-pub data Entry { id: FileId, kind: FileKind, path: Path, names: List<Text> }
+// The first name is that of `path`. `real_name` is the same from /, with no links on the way.
+pub data Entry { id: FileId, kind: FileKind, path: Path, names: List<Text>, real_name: Text }
 
 // Fails with `changed` if the name has passed to another file since it was listed.
 pub fn Entry.open(self) -> io.File {
@@ -31,9 +32,9 @@ pub fn list(roots: [Path]) -> Listing {
   }
 
   // A link that's also a root has been followed.
-  followed = Set.of(roots.map(root => "{root.display().trim_suffix("/")}"))
+  followed = Set.of(roots.map(root => tidy(root.display())))
   listing.entries.retain((_, entry) => {
-    entry.kind is not :link or not entry.names.any(name => followed.has(name))
+    entry.kind is not :link or not entry.names.any(name => followed.has(tidy(name)))
   })
 
   listing.merge_links()
@@ -58,21 +59,20 @@ fn Listing.named(self) -> Set<(Text, FileId?)> {
 
 fn Listing.add_root(edit self, root: Path) {
   stat = io.stat(root) else fail io.error(root, :missing)
-  if stat.kind is :folder {
-    @add_folder(root, root.display())
-  } else {
-    @add(root, root.display(), stat)
-  }
+
+  // A deleted file that's named through /proc has no real path.
+  real_name = io.real_path(root) catch io.Error { reason: :missing, .. } { copy root.display() }
+  @add(root, root.display(), real_name, stat)
 }
 
 // Each name is looked up by itself, so that one that fails doesn't hide the others.
-fn Listing.add_folder(edit self, folder: Path, folder_name: Str) fails io.Error {
+fn Listing.add_folder(edit self, folder: Path, folder_name: Str, real_name: Str) fails io.Error {
   for child in io.list_names(folder) {
     name = "{folder_name.trim_suffix("/")}/{child}"
     path: Path = "{folder}/{child}"
     _ = {
       stat = io.stat_no_follow(path) else continue
-      if stat.kind is :folder { @add_folder(path, name) } else { @add(path, name, stat) }
+      @add(path, name, "{real_name}/{child}", stat)
     } catch e {
       @add_failure(name, e)
     }
@@ -83,9 +83,11 @@ fn Listing.add_failure(edit self, name: Str, failure: io.Error) {
   @unlisted.push(Unlisted { name, reason: failure.reason })
 }
 
-fn Listing.add(edit self, path: Path, name: Str, stat: io.Stat) {
+fn Listing.add(edit self, path: Path, name: Str, real_name: Str, stat: io.Stat) fails io.Error {
+  if stat.kind is :folder { return @add_folder(path, name, real_name) }
   id = FileId.of(stat)
-  @entries.get_or_insert(id, Entry { id, kind: stat.kind, path, names: [] }).names.push_unique(name)
+  entry = Entry { id, kind: stat.kind, path, names: [], real_name }
+  @entries.get_or_insert(id, entry).names.push_unique(name)
 }
 
 // Any other link stays an entry of its own, and is reported as one.

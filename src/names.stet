@@ -30,10 +30,18 @@ pub fn parse(path: Str) -> Name {
 // The folder of the live log.
 pub fn Name.home(self) -> Str { @service.trim_suffix(@stem) }
 
-// The folder of the live logs whose files are in this one. Both end in a slash, or are empty.
+// The folder of the live logs whose files are in this one. It ends in a slash, or is empty.
 pub fn home_of(folder: Str) -> Text {
-  (parent, subfolder) = split_path(folder.trim_suffix("/"))
-  if archive_folders.any(name => name == subfolder) { parent } else { folder }
+  path = tidy(folder)
+  (parent, subfolder) = split_path(path)
+  is_home = not subfolder.is_empty() and not archive_folders.any(name => name == subfolder)
+  if is_home { "{path}/" } else { parent }
+}
+
+// Drops the dots and slashes that make no difference. A `..` stays, since it may follow a link.
+pub fn tidy(path: Str) -> Text {
+  parts = path.split('/').filter(part => part != "" and part != ".")
+  "{if path.starts_with("/") { "/" } else { "" }}{parts.join("/")}"
 }
 
 // The folder keeps its slash.

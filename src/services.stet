@@ -16,8 +16,11 @@ pub fn group(logs: [Log], unlisted: [Unlisted], edit unsettled: Set<Text>) -> Li
     for name in log.entry.names { families.sizes.increment(names.parse(name).service) }
   }
 
+  // One folder may have been reached by several paths.
+  var by_real_name = Map<Text, Text>()
   for log in logs {
-    for name in log.entry.names[1..] { families.join(log.name(), name) }
+    first = by_real_name.get_or_insert(names.parse(log.entry.real_name).service, log.name())
+    for name in log.entry.names { families.join(first, name) }
   }
 
   families.join_copies(logs, edit unsettled)
@@ -45,7 +48,7 @@ fn Hidden.new(logs: [Log], unlisted: [Unlisted]) -> Hidden {
   paths = unlisted.map(each => copy each.name) + links
   Hidden {
     services: Set.of(paths.map(path => names.parse(path).service)),
-    homes: Set.of(paths.map(path => names.home_of("{path.trim_suffix("/")}/"))),
+    homes: Set.of(paths.map(path => names.home_of(path))),
   }
 }
 

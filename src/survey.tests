@@ -304,10 +304,11 @@ test "however each path is spelled, the reading list is the same" {
   Fs.write_file("logs/old/app.log.2", ticks(0, 120, 60))
   file_details.make_symlink("logs", "shortcut")
   (a, b, c) = (each(Spelling.all).folder, each(Spelling.all).folder, each(Spelling.all).folder)
-  found =
-    run(["{a}/app.log", "{b}/app.log.1", "{c}/old"], Zone.new_utc(), ten_minutes(), at("18:00:00"))
+  roots: List<Path> = ["{a}/app.log", "{b}/app.log.1", "{c}/old"]
+  (live, rotated, old_folder) = (roots[0].display(), roots[1].display(), roots[2].display())
+  found = run(roots, Zone.new_utc(), ten_minutes(), at("18:00:00"))
   expect found.services.map(coverage => outline(coverage).replace("logs/", ""))
-    == ["{c}/old/app.log.2 0-2, lost 2-3, {b}/app.log.1 0-2, {a}/app.log 0-5".replace("logs/", "")]
+    == ["{old_folder}/app.log.2 0-2, lost 2-3, {rotated} 0-2, {live} 0-5".replace("logs/", "")]
 }
 
 test "an archive that's a link is followed, however it's named" {
