@@ -68,3 +68,9 @@ test "nor is one line of it" {
   var lines = Lines.new(file, file.size())
   expect lines.end_of_hole(2 * 4096) == 300_000
 }
+
+test "nor are the last words between a hole and the zeros that a crash left" {
+  file = file_of(concat([zero_bytes(1 << 20), "last words\n", zero_bytes(500)]))
+  var lines = Lines.new(file, file.size())
+  expect lines.end_of_hole(4096) == 1 << 20
+}
