@@ -74,3 +74,29 @@ test "nor are the last words between a hole and the zeros that a crash left" {
   var lines = Lines.new(file, file.size())
   expect lines.end_of_hole(4096) == 1 << 20
 }
+
+table Run | bytes: Size {
+  byte    | 1
+  line    | 70
+  most    | 4000
+  block   | 4096
+}
+
+test "after a hole, the text begins at its first byte, whatever zeros are written below that" (
+  offset: u16,
+  runs: [(Run, Run); 3],
+  ends_in_text: Bool,
+) {
+  hole = max_read_bytes + Int(offset)
+  var contents = zero_bytes(hole)
+  for (text, zeros_after) in runs {
+    contents.extend("a".repeat(text.bytes))
+    contents.extend(zero_bytes(zeros_after.bytes))
+  }
+
+  if ends_in_text { contents.push('\n') }
+  stored = contents.size.round_up(block_bytes) - hole / block_bytes * block_bytes
+  file = file_of(contents)
+  var lines = Lines.new(file, file.size())
+  expect lines.end_of_hole(stored) == hole
+}
