@@ -212,7 +212,10 @@ pub fn Lines.end_of_hole(edit self, stored_bytes: Int) -> Size {
     if @bytes_from(middle, 1)[0] == 0 { low = middle + 1 } else { high = middle }
   }
 
-  // If the disk stores more blocks than what follows needs, the search may have jumped over text.
-  blocks = @size.ceil_div(block_bytes) - low / block_bytes
-  if stored_bytes <= blocks * block_bytes { low } else { @skip_zeros(0, @size) }
+  // The search may have jumped over text. If that's in an earlier block, the disk stores more
+  // blocks than what follows needs.
+  block_start = low / block_bytes * block_bytes
+  start = @skip_zeros(block_start - 1, low)
+  needed_bytes = @size.round_up(block_bytes) - block_start
+  if start >= block_start and stored_bytes <= needed_bytes { start } else { @skip_zeros(0, @size) }
 }
