@@ -28,8 +28,8 @@ def bytes_read():
 def survey(path, first, end):
     command = [os.environ["PROGRAM"], "--json", "--from", stamp(first), "--to", stamp(end), path]
     before = bytes_read()
-    report = json.loads(subprocess.run(command, stdout=subprocess.PIPE, check=True).stdout)
-    return report["services"], bytes_read() - before
+    run = subprocess.run(command, stdout=subprocess.PIPE, check=True, timeout=60)
+    return json.loads(run.stdout)["services"], bytes_read() - before
 
 
 def outline(service):
@@ -64,6 +64,17 @@ with open("sparse.log", "wb") as log:
 assert outline(service) == [(hole, hole + 2 * LINE_BYTES)], service
 assert read < 4 << 20, read
 os.remove("sparse.log")
+
+# /var/log/lastlog has a record for each user, at an offset that comes from the user's number.
+os.mkdir("var")
+with open("var/lastlog", "wb") as table:
+    for user in [1_500_001_104, 1_500_001_300]:
+        table.seek(292 * user)
+        table.write(b"\x10\x20\x30\x67pts/0".ljust(292, b"\0"))
+
+services, read = survey("var", 0, 120)
+assert services == [] and read < 2 << 30, (services, read)
+os.remove("var/lastlog")
 
 # 100 services, each of which has 50 files.
 os.mkdir("many")
