@@ -65,16 +65,18 @@ assert outline(service) == [(hole, hole + 2 * LINE_BYTES)], service
 assert read < 4 << 20, read
 os.remove("sparse.log")
 
-# /var/log/lastlog has a record for each user, at an offset that comes from the user's number.
-os.mkdir("var")
-with open("var/lastlog", "wb") as table:
-    for user in [1_500_001_104, 1_500_001_300]:
-        table.seek(292 * user)
-        table.write(b"\x10\x20\x30\x67pts/0".ljust(292, b"\0"))
+# lastlog and faillog have a record for each user, at an offset that comes from the user's number.
+# Wherever those are, and even if they're blank, the hole isn't read through or taken for a log.
+for record in [b"\x10\x20\x30\x67pts/0".ljust(292, b"\0"), bytes(292), b"\x01".ljust(32, b"\0")]:
+    for users in [[1_500_001_104, 1_500_001_300], [1000, 2_000_000_000], [10**8, 10**9, 4 * 10**9]]:
+        with open("table", "wb") as table:
+            for user in users:
+                table.seek(len(record) * user)
+                table.write(record)
 
-services, read = survey("var", 0, 120)
-assert services == [] and read < 2 << 30, (services, read)
-os.remove("var/lastlog")
+        services, read = survey("table", 0, 120)
+        assert services == [] and read < 2 << 30, (record, users, services, read)
+        os.remove("table")
 
 # 100 services, each of which has 50 files.
 os.mkdir("many")
