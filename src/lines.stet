@@ -11,6 +11,9 @@ const max_read_bytes = 1 << 18
 // Most file systems give out space in blocks of this size.
 const block_bytes = 4096
 
+// There's no call to ask where a hole ends, and reading this much of one takes under a second.
+const quick_hole_bytes = 1 << 30
+
 const zeros = ascii_set_where(c => c == 0)
 
 // The first `size` bytes of a file. What's appended later is ignored, and a read fails with
@@ -196,12 +199,13 @@ pub fn are_same(edit a: Lines, a_at: Size, edit b: Lines, b_at: Size, size: Size
 
 // Returns where the text begins. If a log is emptied under a writer that didn't open it to append,
 // the writer keeps its offset, and leaves a hole as large as all that it ever wrote.
-// `stored_bytes` is the space that the file takes on its disk.
-pub fn Lines.end_of_hole(edit self, stored_bytes: Int) -> Size {
-  claim if succeeds { result <= @size }
+// `stored_bytes` is the space that the file takes on its disk. Returns none for a table such as
+// lastlog, which has a few records far apart, and would take minutes to read through.
+pub fn Lines.end_of_hole(edit self, stored_bytes: Int) -> Size? {
+  claim if succeeds and result is some(start) { start <= @size }
   claim every contents: List<u8> {
     if succeeds and has_read(old self, contents) {
-      @is_of(contents) and may_begin_text(contents, result)
+      @is_of(contents) and if result is some(start) { may_begin_text(contents, start) }
     }
   }
 
@@ -217,5 +221,10 @@ pub fn Lines.end_of_hole(edit self, stored_bytes: Int) -> Size {
   block_start = low / block_bytes * block_bytes
   start = @skip_zeros(block_start - 1, low)
   needed_bytes = @size.round_up(block_bytes) - block_start
-  if start >= block_start and stored_bytes <= needed_bytes { start } else { @skip_zeros(0, @size) }
+  if start >= block_start and stored_bytes <= needed_bytes { return start }
+
+  // A log ends in text, and a table ends in the zeros that pad its last record.
+  limit = if @bytes_from(@size - 1, 1)[0] == 0 { min(@size, quick_hole_bytes) } else { @size }
+  first = @skip_zeros(0, limit)
+  if first == limit and limit < @size { none } else { first }
 }

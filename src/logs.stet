@@ -47,7 +47,7 @@ pub spec fn Log.is_aligned(self, contents: [u8]) -> Bool {
 
 pub type Contents = log(Findings) | empty | unsearched(Obstacle)
 
-pub type Obstacle = compressed | binary | no_timestamps | link | special | failed(FsError)
+pub type Obstacle = compressed | binary | sparse | no_timestamps | link | special | failed(FsError)
 
 // These begin the files of gzip, zstd, xz, lz4, zip, compress and bzip2.
 const compression_marks: List<List<u8>> = [
@@ -118,7 +118,7 @@ fn contents_of(file: io.File, file_size: Size, local: Zone, query: Query) -> Con
 
   details = file_details.metadata_of(file)
   var lines = Lines.new(file, file_size)
-  start = lines.end_of_hole(512 * details.blocks)
+  start = lines.end_of_hole(512 * details.blocks) else return :unsearched(:sparse)
   if start == lines.size { return :empty }
 
   size = min(opening_bytes, lines.size - start)

@@ -83,7 +83,7 @@ pub fn Report.is_incomplete(self) -> Bool {
 }
 
 fn may_be_log(log: Log) -> Bool {
-  log.contents is not :unsearched(:binary | :no_timestamps | :link | :special)
+  log.contents is not :unsearched(:binary | :sparse | :no_timestamps | :link | :special)
 }
 
 fn coverage_of(service: Service, window: Window, now: Moment) -> Coverage {

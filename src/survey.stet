@@ -94,7 +94,7 @@ type Change = intact | shrank | moved
 // `entry` is the log's at the end of the round.
 fn change_to(log: Log, entry: Entry, at_start: Fingerprint?) -> Change {
   // A database or a journal is rewritten all the time, and that changes nothing in the report.
-  if log.contents is :unsearched(:binary | :compressed) { return :intact }
+  if log.contents is :unsearched(:binary | :sparse | :compressed) { return :intact }
   for each in [at_start, log.fingerprint] {
     fingerprint = each else continue
     holds = fingerprint.holds(entry.open()) catch _ { return :moved }

@@ -94,6 +94,7 @@ fn explain(obstacle: Obstacle) -> Text {
   match obstacle {
     :compressed => "it's compressed"
     :binary => "it isn't text"
+    :sparse => "it begins with a huge hole, and doesn't end in text"
     :no_timestamps => "no whole line has a timestamp"
     :link => "it's a link, which is only followed if you name it"
     :special => "it isn't a regular file"
