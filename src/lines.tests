@@ -69,6 +69,20 @@ test "nor is one line of it" {
   expect lines.end_of_hole(2 * 4096) == 300_000
 }
 
+test "nor is it when a third hole makes up for its blocks" {
+  pieces = [
+    zero_bytes(300_000),
+    copy "a\n".bytes,
+    zero_bytes(300_000),
+    copy "b\n".repeat(200_000).bytes,
+    zero_bytes(300_000),
+    copy "c\n".bytes,
+  ]
+  file = file_of(pieces.join([]))
+  var lines = Lines.new(file, file.size())
+  expect lines.end_of_hole(101 * 4096) == 300_000
+}
+
 test "nor are the last words between a hole and the zeros that a crash left" {
   file = file_of(concat([zero_bytes(1 << 20), "last words\n", zero_bytes(500)]))
   var lines = Lines.new(file, file.size())
