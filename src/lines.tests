@@ -114,3 +114,20 @@ test "after a hole, the text begins at its first byte, whatever zeros are writte
   var lines = Lines.new(file, file.size())
   expect lines.end_of_hole(stored) == hole
 }
+
+table Piece | blocks: Size {
+  small     | 1
+  large     | 100
+}
+
+test "however many holes a file has, its text begins after the first" (pieces: [(Piece, Bool); 4]) {
+  var contents = List<u8>()
+  for (piece, is_far) in pieces {
+    contents.extend(zero_bytes(block_bytes * (if is_far { 500 } else { 70 })))
+    contents.extend("a".repeat(block_bytes * piece.blocks))
+  }
+
+  file = file_of(contents)
+  var lines = Lines.new(file, file.size())
+  expect lines.end_of_hole(block_bytes * pieces.sum(pair => pair.0.blocks)) == contents.find('a')
+}
