@@ -27,7 +27,7 @@ Lines and times:
 - A timestamp with no year takes the latest year that puts it no more than two days after the file's last change.
 - A local time in the hour that clocks repeat is listed if either reading is in the window. For gaps, it's the first reading until the file's times step back.
 - A last line with no line feed is in no range and covers no minute. A note gives its bytes if it belongs to the window.
-- Zeros at the start of a file, which emptying it under its writer leaves, are in no range. The first line begins after them. Past 256 KiB, their end is found by halving, and they're only all read if the file takes more space on its disk than the text that was found. If such a file also ends in a zero, as lastlog does, only its first GiB is read, and it's named as not searched if that's all zeros.
+- Zeros at the start of a file, which emptying it under its writer leaves, are in no range. The first line begins after them. Past 256 KiB, their end is found by halving, and they're only all read if the file's space on its disk doesn't match the text that was found. Past 1 GiB, it has to take more space. If such a file also ends in a zero, as lastlog does, only its first GiB is read, and it's named as not searched if that's all zeros.
 - A file that's out of order doesn't make a gap a silence, since it may have been pieced together.
 - In a sampled file, the times beside a range may be short of its earliest or latest line by up to the jitter.
 - Gaps are the clock's minutes, cut to the window. A minute that hasn't ended is never a gap.

@@ -11,7 +11,7 @@ const max_read_bytes = 1 << 18
 // Most file systems give out space in blocks of this size.
 const block_bytes = 4096
 
-// There's no call to ask where a hole ends, and reading this much of one takes under a second.
+// There's no call to ask where a hole ends, and reading this much of one takes about a second.
 const quick_hole_bytes = 1 << 30
 
 const zeros = ascii_set_where(c => c == 0)
@@ -216,12 +216,14 @@ pub fn Lines.end_of_hole(edit self, stored_bytes: Int) -> Size? {
     if @bytes_from(middle, 1)[0] == 0 { low = middle + 1 } else { high = middle }
   }
 
-  // The search may have jumped over text. If that's in an earlier block, the disk stores more
-  // blocks than what follows needs.
+  // The search may have jumped over text. If that's in an earlier block, the disk doesn't store
+  // just what follows. It also stores less if it compresses, so that only counts if it's quick to
+  // check.
   block_start = low / block_bytes * block_bytes
   start = @skip_zeros(block_start - 1, low)
   needed_bytes = @size.round_up(block_bytes) - block_start
-  if start >= block_start and stored_bytes <= needed_bytes { return start }
+  fits = stored_bytes == needed_bytes or (stored_bytes < needed_bytes and start > quick_hole_bytes)
+  if start >= block_start and fits { return start }
 
   // A log ends in text, and a table ends in the zeros that pad its last record.
   limit = if @bytes_from(@size - 1, 1)[0] == 0 { min(@size, quick_hole_bytes) } else { @size }
