@@ -9,6 +9,14 @@ SPEC.md is a short brief. These are the readings that were chosen, for the owner
 - **How far back must a timestamp step to be out of order?** By any amount, unless the user allows some jitter. Such a file is listed whole even if none of its lines is in the window, and then it comes last and says so.
 - **What if "listed whole" and "no line twice" can't both hold?** Listed whole wins. Two files that are out of order and overlap in part are both listed in full.
 - **Are compressed logs searched?** No, since the brief says plain text. They're named, so that a gap beside one isn't taken as final.
+- **Should a large file be sampled by default?** It is, as the brief says, and the report doesn't say which were. Ten late lines in a file of 2.4 MB can be left off with no warning. The other choices are a note on each sampled file, or making `--read-all` the default.
+- **Is the number in worker.1.log a rotation's?** Yes, and so is an id that looks like a date, as in tenant-1000000001.log. So such workers are one service, and one can hide another's gap. After a digit, as in web1.1.log, it isn't, so that file is apart from web1.log and each has gaps. An option that names the services would settle both.
+- **Is a log a copy if it has the same bytes as the start of another?** Yes, from two lines on. So if two hosts log the same lines at the same times, and then one dies, its gap is hidden. Only the note about a copy shows it.
+- **Whose is a stack trace that a rotation split?** The part in the new file goes with that file's first entry, as a header does, so it's left off if that entry is after the window. It could be listed whenever the older file's last entry is, along with real headers.
+- **When was a line written that a crash tore?** At its first timestamp. The first line after the restart is joined to it, so that one is left off a window that begins after the crash, and its minute may be called a silence. Zeros in the middle of a file could instead end a line, and make the gap around them lost.
+- **Which pass of the repeated hour does a file begin in?** The first. If it began in the second, its lines are still listed, but their minutes are also called a silence. The neighboring files' times could decide it.
+- **What about stamps that can be read in two ways?** A zone's name such as CET is ignored, so the time is local. A date in the first four words outranks a leading epoch, which may be an id. JSON after a prefix, as `docker compose logs` prints it, is only dated by a stamp in those words.
+- **Is a call into C worth it, to ask where holes end?** None is made. So a hole that the disk's count of blocks doesn't explain is read, at up to 25 seconds for 20 GB. And in a file with three holes, lines before the second can be missed if that ends past 1 GiB.
 
 ## Rules that must always hold
 1. No line from the incident is left off my reading list, unless the same bytes are listed from another file. (Sampling can miss disorder in a large file. See `--read-all` in README.md.)
@@ -27,7 +35,7 @@ Lines and times:
 - A timestamp with no year takes the latest year that puts it no more than two days after the file's last change.
 - A local time in the hour that clocks repeat is listed if either reading is in the window. For gaps, it's the first reading until the file's times step back.
 - A last line with no line feed is in no range and covers no minute. A note gives its bytes if it belongs to the window.
-- Zeros at the start of a file, which emptying it under its writer leaves, are in no range. The first line begins after them. Past 256 KiB, their end is found by halving, and they're only all read if the file's space on its disk doesn't match the text that was found. Past 1 GiB, it has to take more space. If such a file also ends in a zero, as lastlog does, only its first GiB is read, and it's named as not searched if that's all zeros.
+- Zeros at the start of a file, which emptying it under its writer leaves, are in no range. The first line begins after them. Past 256 KiB, their end is found by halving, and they're only all read if the file's space on its disk doesn't match the text that was found. A hole of over 1 GiB is only read if the file takes more space than that text. If such a file also ends in a zero, as lastlog does, only its first GiB is read, and it's named as not searched if that's all zeros.
 - A file that's out of order doesn't make a gap a silence, since it may have been pieced together.
 - In a sampled file, the times beside a range may be short of its earliest or latest line by up to the jitter.
 - Gaps are the clock's minutes, cut to the window. A minute that hasn't ended is never a gap.
