@@ -264,3 +264,29 @@ test "a file that shrinks during the search is examined again" with scenarios {
     expect outcome.stdout.contains("14:08:00 - 14:09:59  read  logs/app.log  bytes 0-3120\n")
   })
 }
+
+// Each line begins with a time on 2026-01-06, such as "14:00:00 ok\n".
+fn dated(lines: [Str]) -> Text { lines.map(line => "2026-01-06 {line}").join("") }
+
+// Surveys these files between two minutes of that day, and expects these rows below the heading.
+fn expect_report(files: [(Str, Text)], from: Str, to: Str, rows: Str) {
+  scenarios.run(main, autostart: false, settings: ["TZ=UTC"], () => {
+    for (name, text) in files { write_file("logs/{name}", text) }
+    heading = "From 2026-01-06 {from}:00 +00:00 to 2026-01-06 {to}:00 +00:00"
+    expect run_command("--from 2026-01-06T{from} --to 2026-01-06T{to} logs")
+      == CommandResult { stdout: "{heading}\n\n{rows}\n" }
+  })
+}
+
+fn torn_log() -> Text {
+  dated(["14:00:00 ok\n", "14:01:00 wri\0\0\0\0\0\0\0\0", "14:05:00 boot\n", "14:06:00 ok\n"])
+}
+
+test "a range may start or end where a crash's zeros do" with scenarios {
+  (from, to, row) = each(
+    ("14:05", "14:07", "14:05:00 - 14:06:00  read  logs/app.log  bytes 54-102"),
+    ("14:00", "14:02", "14:00:00 - 14:01:00  read  logs/app.log  bytes 0-54"),
+  )
+
+  expect_report([("app.log", torn_log())], from, to, "logs/app.log\n  {row}")
+}
