@@ -31,17 +31,21 @@ table Length | bytes: Size {
   long       | 300
 }
 
+// A crash leaves zeros after an entry's last line feed, or in place of it.
+type Crash = between_lines | in_line
+
 type TraceLines = Int where 0 <= it <= 2
 type Position = Int where 0 <= it <= 12
 type Second = Int where -60 <= it <= 700
 
 // A stamped line, and its stack trace. Only one entry in four may be late, so that many files are
-// in order.
+// in order. As few may end in a crash.
 data Entry {
   pause: Pause,
   lateness: (Lateness, Bool, Bool),
   length: Length,
   trace_lines: TraceLines,
+  crash: (Crash, Bool, Bool),
 }
 
 // A header is the same in each file that has one. A torn file begins in the middle of a line.
@@ -64,6 +68,15 @@ fn stream_of(entries: [Entry], max_lateness: Lateness) -> List<Line> {
     for _ in 0..entry.trace_lines {
       lines.push(Line { text: "\tat frame {lines.size}\n", second: none, number: lines.size })
     }
+
+    if entry.crash is (crash, true, true) {
+      if crash is :between_lines {
+        lines.push(Line { text: "", second: none, number: lines.size })
+      }
+
+      edit last = lines[lines.size - 1]
+      last.text = last.text.trim_suffix("\n") + "\0\0\0"
+    }
   }
 
   lines
@@ -83,14 +96,20 @@ fn file_of(name: Str, stretch: Stretch, stream: [Line]) -> File {
     lines.insert(0, Line { text: stream[first - 1].text.last_bytes(4), second: none, number: none })
   }
 
-  next = stream.get(end)?.text.trim_end() else ""
-  File {
-    name,
-    hole_bytes: if stretch.opening is :hole { 37 } else { 0 },
-    has_header: stretch.opening is :header,
-    lines,
-    unfinished: if stretch.is_unfinished { next } else { "" },
+  // Zeros at a file's start are a hole, and those at its end finish no line.
+  var hole_bytes = if stretch.opening is :hole { 37 } else { 0 }
+  if lines.first()?.text.starts_with("\0") == true { hole_bytes += lines.remove(0).text.size }
+  var unfinished: Text = if stretch.is_unfinished {
+    stream.get(end)?.text.trim_end() else ""
+  } else {
+    ""
   }
+
+  if unfinished.is_empty() and lines.last()?.text.ends_with("\0") == true {
+    unfinished = lines.remove(lines.size - 1).text
+  }
+
+  File { name, hole_bytes, has_header: stretch.opening is :header, lines, unfinished }
 }
 
 fn File.text(self) -> Text { @lines.map(line => copy line.text).join("") }
@@ -153,7 +172,8 @@ fn World.gap_at(self, second: Int) -> GapKind? {
   }
 
   has_unsearched = @files.any(file => {
-    seconds_in(file.lines).is_empty() and not (file.lines.is_empty() and file.unfinished.is_empty())
+    seconds_in(file.lines).is_empty()
+      and (file.text() + file.unfinished).bytes.any(byte => byte != 0)
   })
 
   if has_unsearched { :unknown } else { :lost }
