@@ -30,11 +30,12 @@ SPEC.md is a short brief. These are the readings that were chosen, for the owner
 ## Other rules
 Lines and times:
 - A line with no timestamp belongs to the entry above it. Lines above a file's first timestamp go with its first entry.
+- A run of zeros with text after it ends a line, as a line feed does, however short the run is. The zeros belong to the entry above them, and the text begins a new line. Zeros at a file's very end finish no line.
 - A line's timestamp has at most three words before it, or is in a time field, or is a web server's or the audit log's. It has to be in the line's first 64 KiB, and color codes are ignored. A line that begins with a tab or two spaces has none.
 - In JSON or logfmt, the record's first time field outranks any other time. A nested one only counts if the record has none of its own.
 - A timestamp with no year takes the latest year that puts it no more than two days after the file's last change.
 - A local time in the hour that clocks repeat is listed if either reading is in the window. For gaps, it's the first reading until the file's times step back.
-- A last line with no line feed is in no range and covers no minute. A note gives its bytes if it belongs to the window.
+- A last line that hasn't ended is in no range and covers no minute. A note gives its bytes if it belongs to the window.
 - Zeros at the start of a file, which emptying it under its writer leaves, are in no range. The first line begins after them. Past 256 KiB, their end is found by halving, and they're only all read if the file's space on its disk doesn't match the text that was found. A hole of over 1 GiB is only read if the file takes more space than that text. If such a file also ends in a zero, as lastlog does, only its first GiB is read, and it's named as not searched if that's all zeros.
 - A file that's out of order doesn't make a gap a silence, since it may have been pieced together.
 - In a sampled file, the times beside a range may be short of its earliest or latest line by up to the jitter.

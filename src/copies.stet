@@ -23,7 +23,8 @@ pub fn opening(log: Log) -> List<u8>? {
   findings = try log.findings()
   file = log.entry.open()
   var text = Lines.new(file, findings.text.end)
-  if text.end_of_line(findings.first_stamp_at) == text.size { return none }
+  second_line = text.end_of_line(findings.first_stamp_at) else text.size
+  if second_line == text.size { return none }
   size = min(text.size - findings.first_stamp_at, compared_bytes)
   copy text.bytes_from(findings.first_stamp_at, size)[..size]
 }
@@ -51,12 +52,15 @@ pub fn repeats(a: Log, range: Range, b: Log, shift: Int) -> Bool {
   lines.are_same(edit left, range.start, edit right, range.start + shift, range.end - range.start)
 }
 
-pub fn follows_line_feed(log: Log, at: Size) -> Bool {
+// Returns whether one line ends at this offset, and another begins.
+pub fn ends_line(log: Log, at: Size) -> Bool {
   claim every contents: List<u8> {
-    if succeeds and result and log.holds(contents) { lines.follows_line_feed(contents, at) }
+    if succeeds and result and log.holds(contents) { lines.ends_line(contents, at, contents.size) }
   }
 
-  at > 0 and log.entry.open().read_exact(at - 1, 1) is some(['\n'])
+  if at == 0 { return false }
+  log.entry.open().read_exact(at - 1, 2) is some([before, after])
+    and (before == '\n' or (before == 0 and after != 0))
 }
 
 fn shift_into(inner: Log, outer: Log, local: Zone, query: Query) -> Int? {

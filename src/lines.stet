@@ -14,7 +14,8 @@ const block_bytes = 4096
 // There's no call to ask where a hole ends, and reading this much of one takes about a second.
 const quick_hole_bytes = 1 << 30
 
-const zeros = ascii_set_where(c => c == 0)
+pub const zeros = ascii_set_where(c => c == 0)
+pub const line_endings = ascii_set_where(c => c is 0 | '\n')
 
 // The first `size` bytes of a file. What's appended later is ignored, and a read fails with
 // `changed` if the file has become shorter.
@@ -41,18 +42,22 @@ pub spec fn has_read(before: Lines, contents: [u8]) -> Bool {
 
 pub spec fn Lines.name(self) -> Str { @file.name }
 
-pub spec fn follows_line_feed(contents: [u8], at: Int) -> Bool {
-  0 < at <= contents.size and contents[at - 1] == '\n'
+// A line ends after a line feed, or after zeros that have text after them. Only the first `size`
+// bytes count.
+pub spec fn ends_line(contents: [u8], at: Int, size: Int) -> Bool {
+  0 < at <= min(size, contents.size)
+    and (contents[at - 1] == '\n'
+      or (contents[at - 1] == 0 and at < min(size, contents.size) and contents[at] != 0))
 }
 
-// The offset just past the first line feed between `at` and `size`.
+// The first offset after `at` where a line ends.
 pub spec fn line_end(contents: [u8], at: Int, size: Int) -> Int? {
   decreases size - at
-  claim if result is some(end) { at < end <= size and follows_line_feed(contents, end) }
-  claim every inside in at + 1..(result else size + 1) { not follows_line_feed(contents, inside) }
+  claim if result is some(end) { at < end <= size and ends_line(contents, end, size) }
+  claim every inside in at + 1..(result else size + 1) { not ends_line(contents, inside, size) }
 
   if at >= size { return none }
-  if follows_line_feed(contents, at + 1) { at + 1 } else { line_end(contents, at + 1, size) }
+  if ends_line(contents, at + 1, size) { at + 1 } else { line_end(contents, at + 1, size) }
 }
 
 // The offset of the first byte from `at` on that isn't a zero, or else `end`.
@@ -95,7 +100,7 @@ fn Lines.load(edit self, at: Size, needed: Size) {
   if @file.read_at(at, edit @buffer) < size { fail @file.error(:changed) }
 }
 
-// Returns the offset just past the next line feed, or none if the writer hasn't finished the line.
+// Returns the offset where the next line begins, or none if the writer hasn't finished this one.
 pub fn Lines.end_of_line(edit self, start: Size) -> Size? {
   claim if succeeds and result is some(end) { start < end }
   claim every contents: List<u8> {
@@ -109,7 +114,7 @@ pub fn Lines.end_of_line(edit self, start: Size) -> Size? {
     invariant every contents: List<u8> {
       if has_read(old self, contents) {
         @is_of(contents)
-          and every seen in start + 1..at + 1 { not follows_line_feed(contents, seen) }
+          and every seen in start + 1..at + 1 { not ends_line(contents, seen, @size) }
       }
     }
 
@@ -117,7 +122,11 @@ pub fn Lines.end_of_line(edit self, start: Size) -> Size? {
     kept = if at - start < max_head_bytes { at - start } else { 0 }
     chunk = @bytes_from(at - kept, kept + 1)[kept..]
 
-    if chunk.find('\n') is some(index) { return at + index + 1 }
+    if chunk.find_in(line_endings) is some(index) {
+      if chunk[index] == '\n' { return at + index + 1 }
+      text_start = @skip_zeros(at + index, @size)
+      return if text_start < @size { text_start } else { none }
+    }
 
     at += chunk.size
   }
@@ -125,11 +134,11 @@ pub fn Lines.end_of_line(edit self, start: Size) -> Size? {
   none
 }
 
-// Returns the part of a line that may hold its stamp. A crash can leave zeros before that.
+// Returns the part of a line that may hold its stamp, without the zeros that may end it.
 pub fn Lines.head(edit self, start: Size, end: Size) -> edit [u8] fails io.Error {
-  text_start = @skip_zeros(start, end)
-  size = min(end - text_start, max_head_bytes)
-  @bytes_from(text_start, size)[..size]
+  limit = min(end - start, max_head_bytes)
+  size = @bytes_from(start, limit)[..limit].trim_end_chars(zeros).size
+  @bytes_from(start, size)[..size]
 }
 
 fn Lines.skip_zeros(edit self, start: Size, end: Size) -> Size {

@@ -35,11 +35,15 @@ test "lines of any length are found, and an unfinished one isn't" (
   expect lines.end_of_line(start) is none
 }
 
-test "a head begins after the zeros that a crash left" {
-  count = each(3, 100_000)
-  file = file_of(concat(["a\n", zero_bytes(count), "back\n"]))
+test "zeros end a line if text follows them, and are no part of a head" {
+  (torn, count) = (each("", "wri"), each(1, 3, 100_000, 600_000))
+  file = file_of(concat(["a\n", torn, zero_bytes(count), "back", zero_bytes(count)]))
   var lines = Lines.new(file, file.size())
-  expect lines.head(2, file.size() - 1) == "back".bytes
+  restart = 2 + torn.size + count
+  expect lines.end_of_line(2) == restart
+  expect lines.head(2, restart - 1) == torn.bytes
+  expect lines.end_of_line(restart) is none
+  expect lines.head(restart, file.size()) == "back".bytes
 }
 
 test "a read fails if the file has shrunk" {

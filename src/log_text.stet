@@ -1,5 +1,5 @@
 // The words that claims use for a log's lines and their times. None of this is built.
-import ./lines { after_zeros, follows_line_feed, line_end }
+import ./lines { ends_line, line_end, zeros }
 import ./stamps { Dating, Reading }
 import ./window { Window, minute_of }
 
@@ -7,7 +7,7 @@ import ./window { Window, minute_of }
 pub data LogText { contents: List<u8>, start: Size, size: Size, dating: Dating }
 
 pub spec fn LogText.is_boundary(self, at: Int) -> Bool {
-  at == @start or (@start < at <= @size and follows_line_feed(@contents, at))
+  at == @start or (@start < at and ends_line(@contents, at, @size))
 }
 
 // The end of the line at this offset, if its writer has finished it.
@@ -24,11 +24,10 @@ pub spec fn LogText.time_at(self, at: Int) -> Reading? {
   @dating.read(head_of(@contents, at, end - 1))
 }
 
-// A line's stamp is in its first 64 KiB after any zeros.
+// A line's stamp is in its first 64 KiB.
 pub spec fn head_of(contents: [u8], start: Int, end: Int) -> [u8] {
-  from = after_zeros(contents, start, end)
-  to = min(end, from + 64 * 1024)
-  if 0 <= from <= to <= contents.size { contents[from..to] } else { [] }
+  to = min(end, start + 64 * 1024)
+  if 0 <= start <= to <= contents.size { contents[start..to].trim_end_chars(zeros) } else { [] }
 }
 
 pub spec fn LogText.has_no_stamp(self, from: Int, to: Int) -> Bool {

@@ -5,7 +5,7 @@ import system { FsError }
 import zone { Zone }
 import ./fingerprints { Fingerprint }
 import ./folders { Entry }
-import ./lines { Lines, follows_line_feed, may_begin_text }
+import ./lines { Lines, ends_line, line_endings, may_begin_text }
 import ./log_text { LogText }
 import ./search { Findings, Query, Range }
 import ./stamps { Calendar }
@@ -35,12 +35,12 @@ pub spec fn Log.range(self) -> Range? {
   if @contents is :log(findings) { findings.range } else { none }
 }
 
-// The range starts with the text or after a line feed, and ends after a line feed.
+// The range starts with the text or where a line ends, and ends where one does.
 pub spec fn Log.is_aligned(self, contents: [u8]) -> Bool {
   if @contents is :log(findings) and findings.range is some(range) {
     range.start < range.end
-      and follows_line_feed(contents, range.end)
-      and (follows_line_feed(contents, range.start)
+      and ends_line(contents, range.end, contents.size)
+      and (ends_line(contents, range.start, contents.size)
         or (range.start == findings.text.start and may_begin_text(contents, range.start)))
   }
 }
@@ -143,14 +143,18 @@ fn contents_of(file: io.File, file_size: Size, local: Zone, query: Query) -> Con
 // Searches some of a log's lines again.
 pub fn Log.search_part(self, part: Range, local: Zone, query: Query) -> Findings? {
   file = @entry.open()
-  calendar = Calendar.new(local, file.stat().modified.moment())
-  search.search(Lines.new(file, part.end), part.start, calendar, query)
+  stat = file.stat()
+  calendar = Calendar.new(local, stat.modified.moment())
+
+  // It takes the next byte to tell that zeros end the last line.
+  size = if part.end < stat.size { part.end + 1 } else { part.end }
+  search.search(Lines.new(file, size), part.start, calendar, query)
 }
 
 // A zero byte alone doesn't make a file binary, since a crash can leave some in a log.
 fn obstacle_in(opening: [u8]) -> Obstacle? {
   if compression_marks.any(mark => opening.starts_with(mark)) { return :compressed }
-  if opening.has(0) and opening.split('\n').all(line => stamps.find(line) is none) {
+  if opening.has(0) and opening.split_in(line_endings).all(line => stamps.find(line) is none) {
     return :binary
   }
 

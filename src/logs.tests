@@ -19,6 +19,7 @@ fn examine_bytes(contents: [u8]) -> Contents {
 test "a file's kind comes from its contents" {
   expect examine_bytes(ticks(0, 3)) is :log(_)
   expect examine_bytes(ticks(0, 3) + "\0\0" + ticks(9, 10)) is :log(_)
+  expect examine_bytes("\tat ma\0\0" + ticks(9, 10)) is :log(_)
   expect examine_bytes(each("", "\0\0")) == :empty
   expect examine_bytes([0x1f, 0x8b, 8, 0]) == :unsearched(:compressed)
   expect examine_bytes("LPKSHHRH\0\0\n") == :unsearched(:binary)

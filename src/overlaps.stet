@@ -1,7 +1,7 @@
 // Takes the bytes that two of a service's files share off the reading list of one of them.
 import zone { Zone }
 import ./copies
-import ./lines { follows_line_feed }
+import ./lines { ends_line }
 import ./logs { Log, Repeat }
 import ./search { Findings, Query, Range }
 
@@ -94,28 +94,26 @@ fn trim(edit log: Log, side: Side, other: Log, shift: Int, local: Zone, query: Q
   (repeated, rest) = split(in_log, side, in_other, shift) else return false
   if not copies.repeats(log, repeated, other, shift) { return false }
 
-  // The byte before the cut wasn't compared, so only the other file is known to have a boundary.
-  if side is :end and not copies.follows_line_feed(log, repeated.start) { return false }
+  // Only one side of the cut was compared, so only the other file is known to have a boundary.
+  cut = if side is :start { repeated.end } else { repeated.start }
+  if rest is not none and not copies.ends_line(log, cut) { return false }
 
-  spec cut = if side is :start { repeated.end } else { repeated.start }
   prove every own: List<u8> {
     every others: List<u8> {
       if log.holds(own)
           and other.holds(others)
           and log.is_aligned(own)
           and other.is_aligned(others) {
-        follows_line_feed(own, cut)
-          and lines.agree(own, repeated.start, repeated.end, others, shift)
-          and every line: List<u8> {
-            every at: Int {
-              if is_line(line) and appears_at(own, line, at) {
-                (at + line.size <= cut or cut <= at)
-                  and if repeated.start <= at and at + line.size <= repeated.end {
-                    appears_at(others, line, at + shift)
-                  }
-              }
+        lines.agree(own, repeated.start, repeated.end, others, shift) and every line: List<u8> {
+          every at: Int {
+            if is_line(line) and appears_at(own, line, at) {
+              (rest is none or at + line.size <= cut or cut <= at)
+                and if repeated.start <= at and at + line.size <= repeated.end {
+                  appears_at(others, line, at + shift)
+                }
             }
           }
+        }
       }
     }
   }
@@ -179,9 +177,9 @@ fn first_unlisted(range: Range, is_whole: Bool, listed: Range, shift: Int) -> In
   if is_whole and cut < range.end { range.start } else { cut }
 }
 
-// It has no line feed but at its end.
+// No line ends inside it.
 spec fn is_line(line: [u8]) -> Bool {
-  not line.is_empty() and every at in 0..line.size - 1 { line[at] != '\n' }
+  not line.is_empty() and every at in 1..line.size { not ends_line(line, at, line.size) }
 }
 
 // The log's range has these bytes.

@@ -31,7 +31,7 @@ pub type Findings {
   pub readonly minutes: Set<Int>,  // those with a line in the window
   // If the file is out of order, the furthest that a stamp is behind an earlier one.
   pub readonly step_back: Duration?,
-  // The bytes after the last line feed, if they belong to the window.
+  // The bytes after the last whole line, if they belong to the window.
   pub readonly unfinished_line: Range?,
 }
   // A file that's out of order is never listed in part.
