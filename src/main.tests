@@ -290,3 +290,35 @@ test "a range may start or end where a crash's zeros do" with scenarios {
 
   expect_report([("app.log", torn_log())], from, to, "logs/app.log\n  {row}")
 }
+
+test "the minutes between a torn line and the restart are lost, from either side" with scenarios {
+  before = """
+    logs/app.log
+      14:00:00 - 14:01:00  read  logs/app.log  bytes 0-54
+      14:02:00 - 14:04:00  GAP   nothing survives for 2 minutes
+    """
+  after = """
+    logs/app.log
+      14:04:00 - 14:05:00  GAP   nothing survives for 1 minute
+      14:05:00 - 14:06:00  read  logs/app.log  bytes 54-102
+    """
+  (from, to, rows) = each(("14:00", "14:04", before), ("14:04", "14:07", after))
+  expect_report([("app.log", torn_log())], from, to, rows)
+}
+
+test "a file's other gaps are still silences" with scenarios {
+  log = dated([
+    "14:00:00 ok\n",
+    "14:02:00 ok\n\0\0\0\0\0\0\0\0",
+    "14:05:00 boot\n",
+    "14:07:00 ok\n",
+  ])
+  rows = """
+    logs/app.log
+      14:00:00 - 14:07:00  read     logs/app.log  bytes 0-102
+      14:01:00 - 14:02:00  silence  nothing was logged for 1 minute
+      14:03:00 - 14:05:00  GAP      nothing survives for 2 minutes
+      14:06:00 - 14:07:00  silence  nothing was logged for 1 minute
+    """
+  expect_report([("app.log", log)], "14:00", "14:08", rows)
+}
