@@ -149,6 +149,19 @@ fn World.wanted(self, file: File) -> List<Int> {
   copy all[first..=last]
 }
 
+// The file has entries on both sides of a gap, and no zeros where it passes from one side to the
+// other. With jitter, it may pass over a very short gap more than once.
+fn World.is_silent(self, file: File, from: Int, to: Int) -> Bool {
+  seconds = seconds_in(file.lines)
+  if not (seconds.any(line => line < from) and seconds.any(line => line >= to)) { return false }
+  not @is_out_of_order(file) and not any index, line in file.lines {
+    line.text.has(0)
+      and seconds_in(file.lines[..=index]).last() is some(above)
+      and seconds_in(file.lines[index + 1..]).first() is some(below)
+      and (above < from) != (below < from)
+  }
+}
+
 // The kind of gap that a second of the window is in, if any.
 fn World.gap_at(self, second: Int) -> GapKind? {
   minute = second.floor_div(60)
@@ -162,14 +175,7 @@ fn World.gap_at(self, second: Int) -> GapKind? {
   covered = @files.flat_map(file => seconds_in(file.lines)).filter(line => @has(line))
   from = covered.filter(line => line < second).max().map(line => 60 * line.floor_div(60) + 60)
   to = covered.filter(line => line > second).min().map(line => 60 * line.floor_div(60))
-  for file in @files {
-    seconds = seconds_in(file.lines)
-    if not @is_out_of_order(file)
-        and seconds.any(line => line < (from else @from))
-        and seconds.any(line => line >= (to else @to)) {
-      return :silence
-    }
-  }
+  if @files.any(file => @is_silent(file, from else @from, to else @to)) { return :silence }
 
   has_unsearched = @files.any(file => {
     seconds_in(file.lines).is_empty()

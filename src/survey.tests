@@ -535,3 +535,33 @@ test "the files that are flagged are all of the rotator's oldest, and no one's c
   expect Set.of(flagged)
     == Set.of(rotated.filter(file => file.1 == oldest).map(file => "logs/{file.0}"))
 }
+
+type Minute = Int where -3 <= it <= 12
+
+// Each minute that has lines has enough for the samples to skip most of them.
+test "in a sampled file, a gap is a silence exactly if no zeros lie across it" (
+  drawn: [(Minute, Bool); 5],
+  zeros_mid_minute: Bool,
+) {
+  // For each minute with lines, whether a crash came after them.
+  crashes = Map.of_pairs(drawn)
+  minutes = crashes.keys().sorted()
+  var text = ""
+  for minute in minutes {
+    text.add(ticks(60 * minute, 60 * minute + 30))
+    if zeros_mid_minute { text.add("\0\0") }
+    text.add(ticks(60 * minute + 30, 60 * minute + 60))
+    if crashes.get(minute) == true { text.add("\0".repeat(500)) }
+  }
+
+  Fs.write_file("logs/app.log", text)
+  sampling = search.Sampling { min_samples: 2, sample_bytes: 60, read_whole_up_to: 0 }
+  found = run(["logs"], Zone.new_utc(), Query { ..ten_minutes(), sampling }, at("18:00:00"))
+  for item in found.services[0].reading_list {
+    :gap(gap) = item else continue
+    first = (gap.window.from - at("14:00:00")) / 1m
+    ended_cleanly =
+      minutes.last_where(minute => minute < first) is some(last) and crashes.get(last) == false
+    expect (gap.kind is :silence) == (ended_cleanly and minutes.any(minute => minute > first))
+  }
+}
