@@ -13,7 +13,6 @@ SPEC.md is a short brief. These are the readings that were chosen, for the owner
 - **Is the number in worker.1.log a rotation's?** Yes, and so is an id that looks like a date, as in tenant-1000000001.log. So such workers are one service, and one can hide another's gap. After a digit, as in web1.1.log, it isn't, so that file is apart from web1.log and each has gaps. An option that names the services would settle both.
 - **Is a log a copy if it has the same bytes as the start of another?** Yes, from two lines on. So if two hosts log the same lines at the same times, and then one dies, its gap is hidden. Only the note about a copy shows it.
 - **Whose is a stack trace that a rotation split?** The part in the new file goes with that file's first entry, as a header does, so it's left off if that entry is after the window. It could be listed whenever the older file's last entry is, along with real headers.
-- **When was a line written that a crash tore?** At its first timestamp. The first line after the restart is joined to it, so that one is left off a window that begins after the crash, and its minute may be called a silence. Zeros in the middle of a file could instead end a line, and make the gap around them lost.
 - **Which pass of the repeated hour does a file begin in?** The first. If it began in the second, its lines are still listed, but their minutes are also called a silence. The neighboring files' times could decide it.
 - **What about stamps that can be read in two ways?** A zone's name such as CET is ignored, so the time is local. A date in the first four words outranks a leading epoch, which may be an id. JSON after a prefix, as `docker compose logs` prints it, is only dated by a stamp in those words.
 - **Is a call into C worth it, to ask where holes end?** None is made. So a hole that the disk's count of blocks doesn't explain is read, at up to 25 seconds for 20 GB. And in a file with three holes, lines before the second can be missed if that ends past 1 GiB.
@@ -26,6 +25,7 @@ SPEC.md is a short brief. These are the readings that were chosen, for the owner
 5. A file that shrinks or moves during the search is examined again, so I never get stale offsets without a warning.
 6. A file that's found out of order is listed whole.
 7. The survey never changes my logs.
+8. Minutes that a crash's zeros lie across are never called a silence on that file's word.
 
 ## Other rules
 Lines and times:
@@ -37,6 +37,7 @@ Lines and times:
 - A local time in the hour that clocks repeat is listed if either reading is in the window. For gaps, it's the first reading until the file's times step back.
 - A last line that hasn't ended is in no range and covers no minute. A note gives its bytes if it belongs to the window.
 - Zeros at the start of a file, which emptying it under its writer leaves, are in no range. The first line begins after them. Past 256 KiB, their end is found by halving, and they're only all read if the file's space on its disk doesn't match the text that was found. A hole of over 1 GiB is only read if the file takes more space than that text. If such a file also ends in a zero, as lastlog does, only its first GiB is read, and it's named as not searched if that's all zeros.
+- A file doesn't make a gap a silence if it has zeros between its last entry before the gap and its first after it. If jitter takes it back and forth over a very short gap, zeros at any of those steps count.
 - A file that's out of order doesn't make a gap a silence, since it may have been pieced together.
 - In a sampled file, the times beside a range may be short of its earliest or latest line by up to the jitter.
 - Gaps are the clock's minutes, cut to the window. A minute that hasn't ended is never a gap.

@@ -35,7 +35,7 @@ pub data Gap { window: Window, kind: GapKind }
 pub type GapKind =
   | lost     // No file of the service reaches over it.
   | unknown  // The same, but some of the service's files couldn't be searched.
-  | silence  // One file has lines on both sides of it.
+  | silence  // One file has lines on both sides of it, and no zeros between them.
 
 pub data Note { file: Text, remark: Remark }
 
@@ -159,8 +159,8 @@ fn kind_of(gap: Window, logs: [Log], has_unsearched: Bool) -> GapKind {
   is_spanned = logs.any(log => {
     findings = log.findings() else return false
     findings.step_back is none
-      and findings.period.first < gap.from
-      and gap.to <= findings.period.last
+      and findings.period.spans(gap)
+      and not findings.tears.any(tear => tear.spans(gap))
   })
 
   if is_spanned { return :silence }
@@ -244,12 +244,13 @@ spec fn is_missing(moment: Moment, logs: [Log], window: Window, now: Moment) -> 
     and not any log in logs { has_minute(log, minute_of(moment)) }
 }
 
-// The log is in order, and has a line on each side of the gap.
+// The log is in order, and has a line on each side of the gap, with no zeros between them.
 spec fn reaches_over(log: Log, gap: Window) -> Bool {
   log.contents is :log(findings)
     and findings.step_back is none
     and findings.period.first < gap.from
     and findings.period.last >= gap.to
+    and every tear in findings.tears { tear.first >= gap.from or tear.last < gap.to }
 }
 
 // Nothing is called lost that a file reaches over, or that may be in a file that wasn't searched.

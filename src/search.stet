@@ -29,6 +29,8 @@ pub type Findings {
   pub readonly range: Range?,
   pub readonly period_in_window: Period?,
   pub readonly minutes: Set<Int>,  // those with a line in the window
+  // The times of each two neighboring entries that have zeros between them, and may have a gap.
+  pub readonly tears: List<Period>,
   // If the file is out of order, the furthest that a stamp is behind an earlier one.
   pub readonly step_back: Duration?,
   // The bytes after the last whole line, if they belong to the window.
@@ -330,6 +332,7 @@ fn Search.read_line(edit self) -> Bool {
     if @first_stamp_at is none { @first_stamp_at = @at }
   }
 
+  if @lines.bytes_from(end - 1, 1)[0] == 0 { @tally.add_zeros() }
   @at = end
   true
 }
@@ -435,6 +438,7 @@ fn Search.findings(edit self) -> Findings? {
     range,
     period_in_window: @tally.found?.period,
     minutes: @tally.minutes,
+    tears: @tally.tears,
     step_back: if @tally.is_out_of_order() { @tally.largest_step_back } else { none },
     unfinished_line,
   }

@@ -8,9 +8,14 @@ pub type Jitter = Duration where it >= 0s, "can't be negative"
 // The earliest and the latest of some lines' times.
 pub data Period { first: Moment, last: Moment }
 
+fn Period.of(moment: Moment) -> Period { Period { first: moment, last: moment } }
+
 pub fn Period.start_only(self) -> Period { Period { first: @first, last: @first } }
 
 pub fn Period.end_only(self) -> Period { Period { first: @last, last: @last } }
+
+// The period begins before the window, and lasts until its end.
+pub fn Period.spans(self, window: Window) -> Bool { @first < window.from and window.to <= @last }
 
 fn Period.including(self, moment: Moment) -> Period {
   Period { first: min(@first, moment), last: max(@last, moment) }
@@ -31,6 +36,10 @@ pub type Tally {
   pub readonly found: Match? = none,
   pub readonly minutes: Set<Int> = Set(),  // those with a line in the window
   pub readonly largest_step_back: Duration = 0s,
+  // The times of each two neighboring entries that have zeros between them, and may have a gap.
+  pub readonly tears: List<Period> = [],
+  pub readonly last_entry: Moment? = none,
+  pub readonly has_zeros: Bool = false,  // since the last entry began
   is_in_repeated_hour: Bool = false,
 }
 
@@ -73,7 +82,7 @@ pub fn Tally.add(edit self, at: Size, reading: Reading) {
     @largest_step_back = max(@largest_step_back, period.last - moment)
   }
 
-  @period = @period?.including(moment) else Period { first: moment, last: moment }
+  @period = @period?.including(moment) else Period.of(moment)
   @is_in_repeated_hour = reading.is_ambiguous()
 
   if @window.has(moment) {
@@ -86,6 +95,21 @@ pub fn Tally.add(edit self, at: Size, reading: Reading) {
   } else if @found is some(found) and found.end is none {
     @found = Match { ..found, end: at }
   }
+
+  if @has_zeros and @last_entry is some(above) { @add_tear(Period.of(above).including(moment)) }
+  (@last_entry, @has_zeros) = (moment, false)
+}
+
+// Notes that the last line ended in zeros.
+pub fn Tally.add_zeros(edit self) { @has_zeros = true }
+
+// Some logs have a zero in every line, so a tear is only kept if it could change a gap's kind.
+fn Tally.add_tear(edit self, tear: Period) {
+  (earliest, latest) = (max(tear.first, @window.from), min(tear.last, @window.to - 1us))
+  if earliest > latest or @is_out_of_order() { return }
+  if any minute in minute_of(earliest)..minute_of(latest) + 1 { not @minutes.has(minute) } {
+    @tears.push(tear)
+  }
 }
 
 // The clocks have gone back if the earlier reading would be well behind the lines before it.
@@ -97,7 +121,7 @@ fn Tally.likelier(self, reading: Reading) -> Moment {
 fn Tally.include(edit self, at: Size, moment: Moment) {
   @found = match @found {
     some(found) => Match { start: found.start, end: none, period: found.period.including(moment) }
-    none => Match { start: at, end: none, period: Period { first: moment, last: moment } }
+    none => Match { start: at, end: none, period: Period.of(moment) }
   }
 }
 

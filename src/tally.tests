@@ -50,3 +50,16 @@ test "the repeated hour is in order, and is read line by line" {
   expect not tally.can_skip_to(sample("14:05:01"))
   expect not tally_of(["12:00:00"]).can_skip_to(Sample { ..sample("13:00:00"), is_ambiguous: true })
 }
+
+test "zeros in every line leave one tear for each gap" {
+  var tally = tally_of([])
+  for text in ["13:00:00", "13:58:00", "14:01:00", "14:01:30", "14:02:59", "14:20:00", "15:00:00"] {
+    tally.add(0, Reading.of(at(text)))
+    tally.add_zeros()
+  }
+
+  expect tally.tears == [
+    Period { first: at("13:58:00"), last: at("14:01:00") },
+    Period { first: at("14:02:59"), last: at("14:20:00") },
+  ]
+}
