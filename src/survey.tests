@@ -565,3 +565,8 @@ test "in a sampled file, a gap is a silence exactly if no zeros lie across it" (
     expect (gap.kind is :silence) == (ended_cleanly and minutes.any(minute => minute > first))
   }
 }
+
+test "a log that a crash tore above its first timestamp is searched" {
+  torn = "\tat ma" + "\0".repeat(26 * 400 - 6)
+  expect outlines([("app.log", torn + ticks(0, 600, 60))]) == ["app.log 0-410"]
+}
