@@ -47,3 +47,32 @@ test "a pipe isn't opened, and a failure is kept" {
   file_details.chmod("secret", 0)
   expect examine_path("secret") == :unsearched(:failed(:denied))
 }
+
+table Run | bytes: Size {
+  byte    | 1
+  short   | 100
+  most    | 4080
+  block   | 4096
+  long    | 300_000
+}
+
+// The crash may have cut the text anywhere, even inside a character.
+test "wherever a crash's zeros fall in a log, and however many they are, it's all listed" (
+  trace_lines: u8,
+  cut: u8,
+  zeros: Run,
+  is_trace_after: Bool,
+) {
+  trace = "\tat caf\u{e9}.main(\u{1b}[1mA\u{1b}[0m)\r\n".repeat(1 + Int(trace_lines))
+  above = trace.bytes.first_items(max(trace.size - Int(cut), 1))
+  below = (if is_trace_after { "starting\n" } else { "" }) + ticks(0, 2)
+  contents = concat([above, "\0".repeat(zeros.bytes), below])
+  :log(findings) = examine_bytes(contents) else panic("not a log")
+  expect findings.range == Range { start: 0, end: contents.size }
+}
+
+test "a binary file isn't searched for text past its zeros" {
+  opening = each("\u{10} 0gpts/0", "LPKSHHRH\0\0\u{1}")
+  expect examine_bytes(opening + "\0".repeat(300_000) + ticks(0, 2)) == :unsearched(:binary)
+  expect Disk.read_at_yielding.calls.size <= 5
+}
