@@ -45,6 +45,7 @@ Lines and times:
 Files and services:
 - Folders are searched to any depth. A subfolder named old, archive, archives, archived or rotated holds its parent's services.
 - A folder is one folder by whichever paths it's named. But if those aren't all full paths or all from one place, each gets its own deletion flags.
+- A file isn't text if its first 4 KiB have a zero and no timestamp. But if they have no other odd control character, a timestamp in the 4 KiB after those zeros makes it a log, so long as they end within 1 GiB.
 - A link inside a folder is only followed if it's also named on the command line. If it isn't, and it may be a service's file or its folder of old ones, that service's gaps aren't called lost.
 - A file joins another name's service if it's a link to one of its files. So does a copy of a file's beginning, if one of the two is alone under its name, or both have the same service name in different folders. A file that was moved to an unrelated name, and shares nothing, is a service of its own.
 - An overlap begins at a timestamp, and counts as a copy if it runs to the end of one of the files. One line, or one line repeated, only counts if it begins both files, since a service may write it on both sides of a rotation.

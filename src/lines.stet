@@ -160,6 +160,12 @@ fn Lines.skip_zeros(edit self, start: Size, end: Size) -> Size {
   end
 }
 
+// Returns where the zeros at `start` end. It gives up on a run that would be slow to read, since
+// that may be the hole in a table such as lastlog.
+pub fn Lines.end_of_crash(edit self, start: Size) -> Size {
+  @skip_zeros(start, min(@size, start + quick_hole_bytes))
+}
+
 // `b` has the bytes of `a` from `start` to `end`, and has them `shift` further on.
 pub spec fn agree(a: [u8], start: Int, end: Int, b: [u8], shift: Int) -> Bool {
   every at in start..end { a.get(at) is some(byte) and b.get(at + shift) == byte }

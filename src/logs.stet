@@ -62,6 +62,9 @@ const compression_marks: List<List<u8>> = [
 
 const opening_bytes = 4096
 
+// The control characters, apart from a crash's zeros, spacing and the escape of a color code.
+const binary_bytes = ascii_set_where(c => c < ' ' and c is not 0 | '\t'..='\r' | 0x1b)
+
 // The findings are right about the first `size` bytes of `contents`, from the end of any hole.
 spec fn is_right(findings: Findings, contents: [u8], size: Int, local: Zone, query: Query) -> Bool {
   any log: LogText {
@@ -121,10 +124,7 @@ fn contents_of(file: io.File, file_size: Size, local: Zone, query: Query) -> Con
   start = lines.end_of_hole(512 * details.blocks) else return :unsearched(:sparse)
   if start == lines.size { return :empty }
 
-  size = min(opening_bytes, lines.size - start)
-  if obstacle_in(lines.bytes_from(start, size)[..size]) is some(obstacle) {
-    return :unsearched(obstacle)
-  }
+  if obstacle_at(edit lines, start) is some(obstacle) { return :unsearched(obstacle) }
 
   calendar = Calendar.new(local, details.modified.moment())
   findings = search.search(lines, start, calendar, query) else return :unsearched(:no_timestamps)
@@ -152,11 +152,23 @@ pub fn Log.search_part(self, part: Range, local: Zone, query: Query) -> Findings
 }
 
 // A zero byte alone doesn't make a file binary, since a crash can leave some in a log.
-fn obstacle_in(opening: [u8]) -> Obstacle? {
+fn obstacle_at(edit lines: Lines, start: Size) -> Obstacle? {
+  opening = opening_at(edit lines, start)
   if compression_marks.any(mark => opening.starts_with(mark)) { return :compressed }
-  if opening.has(0) and opening.split_in(line_endings).all(line => stamps.find(line) is none) {
-    return :binary
-  }
+  zero = try opening.find(0)
+  if has_stamp(opening) { return none }
+  if opening.find_in(binary_bytes) is not none { return :binary }
 
-  none
+  // If a crash came before the first stamp, that may be any number of blocks further on.
+  restart = lines.end_of_crash(start + zero)
+  if has_stamp(opening_at(edit lines, restart)) { none } else { :binary }
+}
+
+fn opening_at(edit lines: Lines, at: Size) -> List<u8> {
+  size = min(opening_bytes, lines.size - at)
+  copy lines.bytes_from(at, size)[..size]
+}
+
+fn has_stamp(text: [u8]) -> Bool {
+  text.split_in(line_endings).any(line => stamps.find(line) is not none)
 }
