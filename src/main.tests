@@ -322,3 +322,33 @@ test "a file's other gaps are still silences" with scenarios {
     """
   expect_report([("app.log", log)], "14:00", "14:08", rows)
 }
+
+fn split_trace() -> List<(Str, Text)> {
+  [
+    ("app.log.1", dated(["14:08:00 ok\n", "14:09:00 ERROR boom\n\tat a.B\n"])),
+    ("app.log", "\tat c.D\nCaused by: disk full\n" + dated(["14:11:00 ok\n"])),
+  ]
+}
+
+test "the rest of a stack trace is listed from the next file" with scenarios {
+  rows = """
+    logs/app.log
+      14:09:00 - 14:09:00  read  logs/app.log.1  bytes 23-62  [NEXT IN LINE FOR DELETION]
+      14:10:00 - 14:11:00  GAP   nothing survives for 1 minute
+      continued            read  logs/app.log  bytes 0-29
+    """
+  expect_report(split_trace(), "14:09", "14:11", rows)
+}
+
+test "but not if its error is after the window" with scenarios {
+  row = "14:08:00 - 14:08:00  read  logs/app.log.1  bytes 0-23  [NEXT IN LINE FOR DELETION]"
+  expect_report(split_trace(), "14:08", "14:09", "logs/app.log\n  {row}")
+}
+
+test "in JSON, a continued row has no times" with scenarios {
+  with_logs(() => {
+    write_file("logs/app.log", "\tat c.D\n" + ticks(300, 301))
+    expect run_command("--json --from 2027-01-07T14:00 --to 2027-01-07T14:02 logs").stdout
+      .contains(`"start":0,"end":8,"first":null,"last":null,"is_out_of_order":false,`)
+  })
+}
