@@ -140,10 +140,24 @@ fn World.is_out_of_order(self, file: File) -> Bool {
   any index, second in seconds { seconds[..index].any(earlier => earlier - second > @jitter) }
 }
 
-// The lines that would be listed if this were the only file, by their indexes.
+// The lines above the file's first stamp may be the rest of the window's last entry.
+fn World.goes_on_in(self, file: File) -> Bool {
+  all = @files.map(each => seconds_in(each.lines))
+  next = all.filter_map(seconds => seconds.first()).filter(first => first >= @to).min()
+  all.any(seconds => seconds.any(line => @has(line)))
+    and not all.any(seconds => seconds.any(line => line < @to) and seconds.any(line => line >= @to))
+    and next is not none
+    and seconds_in(file.lines).first() == next
+}
+
+// The lines that would be listed if no other file had them, by their indexes.
 fn World.wanted(self, file: File) -> List<Int> {
   all = List.filled_by(file.lines.size, index => index)
   if @is_out_of_order(file) { return all }
+  if @goes_on_in(file) {
+    return all.filter(index => seconds_in(file.lines[..=index]).is_empty())
+  }
+
   inside = all.filter(index => file.entry_second(index) is some(second) and @has(second))
   (some(first), some(last)) = (inside.first(), inside.last()) else return []
   copy all[first..=last]
@@ -284,7 +298,16 @@ fn expect_right_times(world: World, coverage: Coverage, slack: Int) {
   })
 
   expect starts.is_sorted()
+  is_continued = coverage.reading_list.map(item => {
+    item is :read(each) and each.period is none and each.step_back is none
+  })
+
+  expect is_continued.is_sorted()
   for file in world.files {
+    if read_of(file, coverage) is some(each) and not world.is_out_of_order(file) {
+      expect (each.period is none) == world.goes_on_in(file)
+    }
+
     lines = listed_in(file, coverage).map(n => copy file.lines[n])
     seconds = seconds_in(lines).filter(second => world.has(second))
     (some(first), some(last)) = (seconds.min(), seconds.max()) else continue

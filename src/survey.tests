@@ -570,3 +570,39 @@ test "a log that a crash tore above its first timestamp is searched" {
   torn = "\tat ma" + "\0".repeat(26 * 400 - 6)
   expect outlines([("app.log", torn + ticks(0, 600, 60))]) == ["app.log 0-410"]
 }
+
+// This asks for the incident's lines, and doesn't know the rule that finds them.
+test "wherever rotations cut a stream, each entry in the window is listed once with all its trace" (
+  cuts: [LineNumber; 3],
+  last_minute: Minute,
+  is_live_log_copied: Bool,
+) {
+  // Each entry has a stamp and two more lines, and each file gets a stamp or nothing.
+  stream = List.filled_by(63, n => {
+    if n % 3 == 0 { ticks(60 * (n / 3 - 5), 60 * (n / 3 - 5) + 1) } else { "\tat frame {n}\n" }
+  })
+
+  entries_cut = Set.of(cuts.filter(cut => cut < 20)).keys().sorted()
+  edges = [0] + entries_cut.map(entry => 3 * entry + 1 + entry % 3) + [stream.size]
+  io.make_folders("logs")
+  for index in 1..edges.size {
+    text = stream[edges[index - 1]..edges[index]].join("")
+    io.save("logs/app.log.{edges.size - index}", text)
+    if is_live_log_copied and index == edges.size - 1 { io.save("logs/app.log.bak", text) }
+  }
+
+  window = Window { from: at("13:57:00"), to: at("14:01:00") + 1m * last_minute }
+  var read_out = ""
+  for item in run(
+    ["logs"],
+    Zone.new_utc(),
+    Query { window },
+    at("18:00:00"),
+  ).services[0].reading_list {
+    :read(each) = item else continue
+    contents = io.read_text("logs/{each.file.trim_prefix("logs/")}")
+    read_out.add(contents[each.bytes.start..each.bytes.end])
+  }
+
+  expect read_out.ends_with(stream[6..3 * (last_minute + 6)].join(""))
+}
