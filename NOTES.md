@@ -12,7 +12,6 @@ SPEC.md is a short brief. These are the readings that were chosen, for the owner
 - **Should a large file be sampled by default?** It is, as the brief says, and the report doesn't say which were. Ten late lines in a file of 2.4 MB can be left off with no warning. The other choices are a note on each sampled file, or making `--read-all` the default.
 - **Is the number in worker.1.log a rotation's?** Yes, and so is an id that looks like a date, as in tenant-1000000001.log. So such workers are one service, and one can hide another's gap. After a digit, as in web1.1.log, it isn't, so that file is apart from web1.log and each has gaps. An option that names the services would settle both.
 - **Is a log a copy if it has the same bytes as the start of another?** Yes, from two lines on. So if two hosts log the same lines at the same times, and then one dies, its gap is hidden. Only the note about a copy shows it.
-- **Whose is a stack trace that a rotation split?** The part in the new file goes with that file's first entry, as a header does, so it's left off if that entry is after the window. It could be listed whenever the older file's last entry is, along with real headers.
 - **Which pass of the repeated hour does a file begin in?** The first. If it began in the second, its lines are still listed, but their minutes are also called a silence. The neighboring files' times could decide it.
 - **What about stamps that can be read in two ways?** A zone's name such as CET is ignored, so the time is local. A date in the first four words outranks a leading epoch, which may be an id. JSON after a prefix, as `docker compose logs` prints it, is only dated by a stamp in those words.
 - **Is a call into C worth it, to ask where holes end?** None is made. So a hole that the disk's count of blocks doesn't explain is read, at up to 25 seconds for 20 GB. And in a file with three holes, lines before the second can be missed if that ends past 1 GiB.
@@ -26,10 +25,13 @@ SPEC.md is a short brief. These are the readings that were chosen, for the owner
 6. A file that's found out of order is listed whole.
 7. The survey never changes my logs.
 8. Minutes that a crash's zeros lie across are never called a silence on that file's word.
+9. No line of the incident is left off because a crash's zeros or a rotation came just before it. (The limits for a rotation are under "Lines and times".)
 
 ## Other rules
 Lines and times:
 - A line with no timestamp belongs to the entry above it. Lines above a file's first timestamp go with its first entry.
+- If a service has an entry in the window, and none of its files has entries on both sides of the window's end, the lines above the next first timestamp are listed too, even if they're a header. Their row comes last, says `continued`, and covers no minute. If several files begin at that time, each one's lines are listed, but copies only once. A file that's out of order begins at the timestamp nearest its top, and keeps its usual row for the whole file.
+- So the rest of a split trace is still left off if its file has no timestamp, which a note says, or if jitter or disorder puts any file on both sides of the window's end.
 - A run of zeros with text after it ends a line, as a line feed does, however short the run is. The zeros belong to the entry above them, and the text begins a new line. Zeros at a file's very end finish no line.
 - A line's timestamp has at most three words before it, or is in a time field, or is a web server's or the audit log's. It has to be in the line's first 64 KiB, and color codes are ignored. A line that begins with a tab or two spaces has none.
 - In JSON or logfmt, the record's first time field outranks any other time. A nested one only counts if the record has none of its own.

@@ -11,8 +11,14 @@ import ./window { Window }
 const compared_bytes = 4096
 
 // If the text of one log begins inside the other's, and they agree until either ends, returns what
-// to add to an offset in `a` to get the same byte's offset in `b`.
+// to add to an offset in `a` to get the same byte's offset in `b`. Two continuations lead up to
+// the same time, and may be copies whatever comes after that.
 pub fn find_shift(a: Log, b: Log, local: Zone, query: Query) -> Int? {
+  (in_a, in_b) = (try a.findings(), try b.findings())
+  if in_a.is_continuation() and in_b.is_continuation() {
+    return in_b.first_stamp_at - in_a.first_stamp_at
+  }
+
   shift_into(a, b, local, query) else shift_into(b, a, local, query).map(shift => -shift)
 }
 

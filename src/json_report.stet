@@ -20,13 +20,14 @@ type Step = read(Read) | gap(Gap)
 
 Step is Json { tag = :member("type") }
 
+// The times are null for a continuation, and are left out for a whole file that has none.
 data Read {
   file: Text,
   inode: Int,
   start: Int,
   end: Int,
-  first: Timestamp?,
-  last: Timestamp?,
+  first: Timestamp??,
+  last: Timestamp??,
   is_out_of_order: Bool,
   is_next_for_deletion: Bool,
 }
@@ -59,8 +60,8 @@ fn step_of(item: Item) -> Step {
       inode: each.inode,
       start: each.bytes.start,
       end: each.bytes.end,
-      first: each.period.map(period => Timestamp.of(period.first)),
-      last: each.period.map(period => Timestamp.of(period.last)),
+      first: time_of(each, each.period?.first),
+      last: time_of(each, each.period?.last),
       is_out_of_order: each.step_back is not none,
       is_next_for_deletion: each.is_next_to_go,
     })
@@ -70,6 +71,11 @@ fn step_of(item: Item) -> Step {
       kind: gap.kind,
     })
   }
+}
+
+fn time_of(each: report.Read, moment: Moment?) -> Timestamp?? {
+  if each.is_continuation { return some(none) }
+  some(some(Timestamp.of(try moment)))
 }
 
 fn remark_of(note: Note) -> Remark {

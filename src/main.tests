@@ -345,7 +345,14 @@ test "but not if its error is after the window" with scenarios {
   expect_report(split_trace(), "14:08", "14:09", "logs/app.log\n  {row}")
 }
 
-test "in JSON, a continued row has no times" with scenarios {
+test "in JSON, a whole file with no line in the window leaves out its times" with scenarios {
+  with_copy_and_disorder(() => {
+    output = run_command("--json {ten_minutes} logs").stdout
+    expect output.contains(`"start":0,"end":52,"is_out_of_order":true,`)
+  })
+}
+
+test "in JSON, a continued row has null for its times" with scenarios {
   with_logs(() => {
     write_file("logs/app.log", "\tat c.D\n" + ticks(300, 301))
     expect run_command("--json --from 2027-01-07T14:00 --to 2027-01-07T14:02 logs").stdout

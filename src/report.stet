@@ -20,13 +20,15 @@ pub data Coverage { service: Text, reading_list: List<Item>, notes: List<Note> }
 pub type Item = read(Read) | gap(Gap)
 
 // `period` is that of the range's lines in the window. A file with a `step_back` is out of order
-// and is listed whole, even if it has no such line.
+// and is listed whole, even if it has no such line. A range that `is_continuation` has no stamp,
+// and may be the rest of the window's last entry.
 pub data Read {
   file: Text,
   inode: Int,
   bytes: Range,
   period: Period?,
   step_back: Duration?,
+  is_continuation: Bool,
   is_next_to_go: Bool,
 }
 
@@ -127,8 +129,8 @@ fn in_time_order(reads: [Read], gaps: [Gap], window: Window) -> List<Item> {
 
   var items = reads.map(each => Item.read(each)) + gaps.map(gap => Item.gap(gap))
   items.sort_by(item => match item {
-    :read(each) => each.period?.first else window.to
-    :gap(gap) => gap.window.from
+    :read(each) => (each.is_continuation, each.period?.first else window.to)
+    :gap(gap) => (false, gap.window.from)
   })
 
   items
@@ -177,6 +179,7 @@ fn read_of(log: Log) -> Read? {
     bytes: try findings.range,
     period: findings.period_in_window,
     step_back: findings.step_back,
+    is_continuation: findings.is_continuation(),
     is_next_to_go: log.is_next_to_go,
   }
 }

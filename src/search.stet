@@ -24,8 +24,10 @@ pub data Sampling {
 pub type Findings {
   pub readonly text: Range,           // all of the whole lines
   pub readonly first_stamp_at: Size,  // the offset of the first line that has a stamp
+  pub readonly first_stamp: Moment,   // the time of that line
   pub readonly period: Period,
   // What to read. It has the entries in the window, or the whole text if that's out of order.
+  // `list_top` may add the lines above the first stamp.
   pub readonly range: Range?,
   pub readonly period_in_window: Period?,
   pub readonly minutes: Set<Int>,  // those with a line in the window
@@ -45,6 +47,18 @@ pub fn Findings.narrow(edit self, rest: Range?, period: Period?) {
 
   @range = rest
   @period_in_window = period
+}
+
+// Lists the lines above the first stamp, if there are any. A file that's out of order has already.
+pub fn Findings.list_top(edit self) {
+  if @step_back is none and @text.start < @first_stamp_at {
+    @range = Range { start: @text.start, end: @range?.end else @first_stamp_at }
+  }
+}
+
+// Returns whether all that's listed is the lines above the first stamp, for another file's entry.
+pub fn Findings.is_continuation(self) -> Bool {
+  @range is not none and @period_in_window is none and @step_back is none
 }
 
 pub spec fn Findings.is_right_about(self, log: LogText, query: Query) -> Bool {
@@ -140,7 +154,7 @@ pub fn search(take lines: Lines, start: Size, calendar: Calendar, query: Query) 
     if not state.tally.is_out_of_order() { return state.findings() }
 
     // Nothing is known of what was skipped in a file that's out of order.
-    (state.at, state.tally, state.first_stamp_at) = (start, query.new_tally(), none)
+    (state.at, state.tally, state.first_stamp) = (start, query.new_tally(), none)
   }
 
   _ = state.read_until(size)
@@ -157,7 +171,7 @@ type Search {
   start: Size,
   at: Size,
   tally: Tally,
-  first_stamp_at: Size? = none,
+  first_stamp: (Size, Moment)? = none,  // with the offset of its line
 }
 
 // Halves the stretch up to the nearest sample until it can be skipped, or is short enough to read.
@@ -329,7 +343,7 @@ fn Search.read_line(edit self) -> Bool {
 
   if @read_stamp(@at, end - 1) is some(reading) {
     @tally.add(@at, reading)
-    if @first_stamp_at is none { @first_stamp_at = @at }
+    if @first_stamp is none { @first_stamp = (@at, reading.earlier) }
   }
 
   if @lines.bytes_from(end - 1, 1)[0] == 0 { @tally.add_zeros() }
@@ -428,12 +442,13 @@ fn Search.findings(edit self) -> Findings? {
   }
 
   text = Range { start: @start, end: @at }
-  first_stamp_at = try @first_stamp_at
+  (first_stamp_at, first_stamp) = try @first_stamp
   range = range_to_read(@tally, text, first_stamp_at)
   unfinished_line = @unfinished_line(range)
   Findings {
     text,
     first_stamp_at,
+    first_stamp,
     period: try @tally.period,
     range,
     period_in_window: @tally.found?.period,

@@ -3,6 +3,7 @@
 // grow.
 import tasks
 import zone { Zone }
+import ./continuations
 import ./deletion
 import ./fingerprints { Fingerprint }
 import ./folders { Entry, FileId, Listing }
@@ -54,6 +55,7 @@ fn Survey.round(edit self, roots: [Path]) -> Round {
   var unsettled = Set<Text>()
   var grouped = services.group(found, listing.unlisted, edit unsettled)
   for edit service in grouped {
+    continuations.list(edit service.logs, @query.window)
     overlaps.remove(edit service.logs, @local, @query, edit unsettled)
     deletion.mark(edit service.logs)
   }

@@ -606,3 +606,38 @@ test "wherever rotations cut a stream, each entry in the window is listed once w
 
   expect read_out.ends_with(stream[6..3 * (last_minute + 6)].join(""))
 }
+
+// A line of 26 bytes with no stamp.
+fn frame(letter: Str) -> Text { "\t{letter.repeat(24)}\n" }
+
+test "only the file whose first stamp comes next is continued, and only after an entry" {
+  later: List<(Str, Text)> = [
+    ("a.log.1", frame("a") + ticks(900, 901)),
+    ("a.log.2", frame("b") + ticks(600, 601)),
+  ]
+  expect outlines(later + [("a.log", ticks(-1, 0))]) == ["lost 0-10"]
+  expect outlines([("a.log", ticks(0, 600, 60))]) == ["a.log 0-10, a.log.2 0-1"]
+  expect outlines([("a.log.2", ticks(600, 601))]) == ["a.log 0-10"]
+}
+
+test "a continuation is listed once, even if its copies differ below it" {
+  rest = frame("b") + ticks(600, 602)
+  found = survey_of([
+    ("a.log", frame("a") + rest),
+    ("a.log.1", ticks(0, 600, 60)),
+    ("a.log.bak", each(rest, frame("a") + rest, frame("a") + rest.replace("tick", "tock"))),
+  ])
+
+  expect found.services.map(outline) == ["a.log.1 0-10, a.log 0-2"]
+  expect found.services[0].notes is [note] and note.remark is :repeats(_)
+}
+
+test "a file that's out of order is whole, and its first stamp is the one at its top" {
+  expect outlines([
+    ("a.log", frame("a") + ticks(900, 901) + ticks(600, 601)),
+    ("a.log.1", ticks(0, 600, 60)),
+  ]) == ["a.log.1 0-10, a.log 0-3"]
+
+  expect outlines([("a.log.2", frame("b") + ticks(700, 701))])
+    == ["a.log.1 0-10, a.log 0-3, a.log.2 0-1"]
+}

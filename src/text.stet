@@ -45,7 +45,8 @@ fn Clockface.span(self, from: Moment, to: Moment) -> Text {
 fn row(item: Item, clock: Clockface) -> List<Text> {
   match item {
     :read(each) => {
-      times = each.period.map(period => clock.span(period.first, period.last)) else "not in window"
+      untimed = if each.is_continuation { "continued" } else { "not in window" }
+      times = each.period.map(period => clock.span(period.first, period.last)) else untimed
       [times, "read", describe_read(each)]
     }
     :gap(gap) => {
