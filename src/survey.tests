@@ -641,3 +641,63 @@ test "a file that's out of order is whole, and its first stamp is the one at its
   expect outlines([("a.log.2", frame("b") + ticks(700, 701))])
     == ["a.log.1 0-10, a.log 0-3, a.log.2 0-1"]
 }
+
+table Place | folder: Str | is_home: Bool {
+  beside    | ""          | true
+  old       | "old/"      | true
+  archive   | "archive/"  | true
+  elsewhere | "other/"    | false
+}
+
+table Suffix | text: Str {
+  plain      | ""
+  rotated    | ".1"
+  compressed | ".gz"
+  saved      | ".bak"
+}
+
+test "numbered files are one service exactly if their name is also found without a number" (
+  files: [(Place, Suffix); 3],
+  unnumbered: Place?,
+) {
+  stem = each("worker", "web1", "php8.2")
+  if unnumbered is some(place) { Fs.write_file("logs/{place.folder}{stem}.log", "") }
+  var expected = Set<Text>()
+  for index, (place, suffix) in files {
+    numbered = "{stem}.{index + 1}.log"
+    Fs.write_file("logs/{place.folder}{numbered}{suffix.text}", ticks(index, index + 1))
+    is_rotation = unnumbered?.is_home == place.is_home
+    home = if place.is_home { "" } else { place.folder }
+    expected.add("logs/{home}{if is_rotation { "{stem}.log" } else { copy numbered }}")
+  }
+
+  with_lines = survey_of([]).services.filter(coverage => outline(coverage) != "lost 0-10")
+  expect Set.of(with_lines.map(coverage => coverage.service)) == expected
+}
+
+test "the name without the number is found however its folder is spelled" {
+  Fs.write_file("logs/web1.log", ticks(300, 600, 60))
+  Fs.write_file("logs/old/web1.1.log", ticks(0, 300, 60))
+  file_details.make_symlink("logs", "shortcut")
+  roots: List<Path> = ["{each(Spelling.all).folder}/old", "{each(Spelling.all).folder}/web1.log"]
+  [coverage] = run(roots, Zone.new_utc(), ten_minutes(), at("18:00:00")).services else {
+    panic("not one service")
+  }
+
+  expect coverage.service.ends_with("/web1.log")
+  expect coverage.reading_list is [:read(older), :read(_)] and older.is_next_to_go
+}
+
+test "a name counts as found though it's a link, or can't be looked up" {
+  io.make_folders("logs")
+  match each(Barrier.all) {
+    :denied => {
+      Fs.write_file("logs/web1.log", "")
+      Fs.denied = ["logs/web1.log"]
+    }
+    :linked => file_details.make_symlink("../disk/web1.log", "logs/web1.log")
+  }
+
+  expect outlines([("web1.1.log", ticks(120, 300, 60)), ("web1.2.log", ticks(0, 120, 60))])
+    == ["web1.2.log 0-2, web1.1.log 0-3, unknown 5-10"]
+}
