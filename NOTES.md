@@ -10,7 +10,6 @@ SPEC.md is a short brief. These are the readings that were chosen, for the owner
 - **What if "listed whole" and "no line twice" can't both hold?** Listed whole wins. Two files that are out of order and overlap in part are both listed in full.
 - **Are compressed logs searched?** No, since the brief says plain text. They're named, so that a gap beside one isn't taken as final.
 - **Should a large file be sampled by default?** It is, as the brief says, and the report doesn't say which were. Ten late lines in a file of 2.4 MB can be left off with no warning. The other choices are a note on each sampled file, or making `--read-all` the default.
-- **Is the number in worker.1.log a rotation's?** Yes, and so is an id that looks like a date, as in tenant-1000000001.log. So such workers are one service, and one can hide another's gap. After a digit, as in web1.1.log, it isn't, so that file is apart from web1.log and each has gaps. An option that names the services would settle both.
 - **Is a log a copy if it has the same bytes as the start of another?** Yes, from two lines on. So if two hosts log the same lines at the same times, and then one dies, its gap is hidden. Only the note about a copy shows it.
 - **Which pass of the repeated hour does a file begin in?** The first. If it began in the second, its lines are still listed, but their minutes are also called a silence. The neighboring files' times could decide it.
 - **What about stamps that can be read in two ways?** A zone's name such as CET is ignored, so the time is local. A date in the first four words outranks a leading epoch, which may be an id. JSON after a prefix, as `docker compose logs` prints it, is only dated by a stamp in those words.
@@ -46,6 +45,8 @@ Lines and times:
 
 Files and services:
 - Folders are searched to any depth. A subfolder named old, archive, archives, archived or rotated holds its parent's services.
+- A number between a dot and a name's ending is a rotation's exactly if the survey also finds that name without the number, in a folder that holds the same services. Any kind of file or link counts as found. For app.1.log.gz that name is app.log or app.log.gz. Otherwise the number is part of the service's name.
+- worker.2.log.1 always goes with worker.2.log. In a name with a date, as in app.8080.2027-01-07.log, another inner number is always part of the service's name. An id that looks like a date, as in tenant-1000000001.log, is taken for one.
 - A folder is one folder by whichever paths it's named. But if those aren't all full paths or all from one place, each gets its own deletion flags.
 - A file isn't text if its first 4 KiB have a zero and no timestamp. But if they have no other odd control character, a timestamp in the 4 KiB after those zeros makes it a log, so long as they end within 1 GiB.
 - A link inside a folder is only followed if it's also named on the command line. If it isn't, and it may be a service's file or its folder of old ones, that service's gaps aren't called lost.

@@ -1,7 +1,7 @@
 // Works out which of a service's files its rotator will delete next. A rotator goes by the names,
 // so this is the one place where a name outranks the contents.
 import ./logs { Log }
-import ./names
+import ./names { Catalog }
 
 // The rotated files that are named in one way, in one folder.
 type Series { members: List<Member> = [], is_numbered: Bool }
@@ -10,8 +10,8 @@ type Series { members: List<Member> = [], is_numbered: Bool }
 data Member { rank: (Int, Text), index: Size, is_copy: Bool }
 
 // Marks the last files of each rotation. Two may share that place, as while one is compressed.
-pub fn mark(edit logs: List<Log>) {
-  for series in series_in(logs) {
+pub fn mark(edit logs: List<Log>, catalog: Catalog) {
+  for series in series_in(logs, catalog) {
     if not series.is_numbered and logs.size == 1 { continue }  // It's today's, and still in use.
     members = series.rotated().sorted_by(member => (member.rank.0, member.rank.1[..]))
     lowest = members.filter(member => member.rank == members[0].rank)
@@ -41,11 +41,11 @@ fn Series.rotated(self) -> List<Member> {
   if originals.is_empty() { copy @members } else { originals }
 }
 
-fn series_in(logs: [Log]) -> List<Series> {
+fn series_in(logs: [Log], catalog: Catalog) -> List<Series> {
   var all = Map<(Text, Bool), Series>()
   for index, log in logs {
     for path in log.entry.names {
-      name = names.parse(path)
+      name = catalog.parse(path)
       (rank, is_numbered) = match name.generation {
         :unmarked => continue
         :numbered(number) => ((number, Text()), true)

@@ -2,7 +2,7 @@
 import file_details
 import io
 import system { FileKind, FsError }
-import ./names { tidy }
+import ./names { Catalog, tidy }
 
 // This stays the same when a file is renamed.
 pub data FileId { device: Int, inode: Int }
@@ -39,6 +39,17 @@ pub fn list(roots: [Path]) -> Listing {
 
   listing.merge_links()
   listing
+}
+
+pub fn Listing.catalog(self) -> Catalog {
+  var catalog = Catalog.new()
+  for _, entry in @entries {
+    for name in entry.names { catalog.add(name) }
+    catalog.add_real_path(entry.names[0], entry.real_name)
+  }
+
+  for each in @unlisted { catalog.add(each.name) }
+  catalog
 }
 
 // Returns the names that don't stand for the same thing in both listings.

@@ -21,10 +21,35 @@ const separators = ascii_set("-+_.:TZ")
 // A run of this many hex digits is an id, such as a container's, and has no date in it.
 const min_id_size = 32
 
-pub fn parse(path: Str) -> Name {
+// The names that a survey found. They decide whether the number in app.1.log is a rotation's.
+pub type Catalog {
+  files: Set<(Text, Text)> = Set(),     // each by its live log's folder, and its own name
+  real_paths: Map<Text, Text> = Map(),  // for a folder that was reached by several paths
+}
+
+pub fn Catalog.new() -> Catalog { Catalog {} }
+
+pub fn Catalog.add(edit self, path: Str) {
   (folder, file) = split_path(path)
-  name = parse_file(file)
+  @files.add((home_of(folder), copy file))
+}
+
+pub fn Catalog.add_real_path(edit self, path: Str, real_path: Str) {
+  @add(real_path)
+  @real_paths[path] = real_path
+}
+
+pub fn Catalog.parse(self, path: Str) -> Name {
+  (folder, file) = split_path(path)
+  name = parse_file(file, other => {
+    @has_beside(path, other) or (@real_paths.get(path) is some(real) and @has_beside(real, other))
+  })
+
   Name { ..name, service: "{home_of(folder)}{name.stem}" }
+}
+
+fn Catalog.has_beside(self, path: Str, file: Str) -> Bool {
+  @files.has((home_of(split_path(path).0), copy file))
 }
 
 // The folder of the live log.
@@ -52,7 +77,7 @@ fn split_path(path: Str) -> (Str, Str) {
 
 // A name may have been marked more than once, as app-2027-01-07.log.1.gz was. Its place in the
 // rotation comes from its date, if it has one.
-fn parse_file(file: Str) -> Name {
+fn parse_file(file: Str, is_found: fn(Str) -> Bool) -> Name {
   var stem = copy file, generation = Generation.unmarked, is_copy = false
   loop {
     original = cut_ending(stem, copy_endings)
@@ -62,14 +87,17 @@ fn parse_file(file: Str) -> Name {
       continue
     }
 
-    // Beside another mark, as in app.8080.2027-01-07.log, an inner number is part of the name.
-    is_first = generation is :unmarked
+    // app.1.log.gz is a rotation if there's an app.log or an app.log.gz. Beside a date, as in
+    // app.8080.2027-01-07.log, an inner number is part of the name.
+    endings = if generation is :unmarked { file[stem.size..] } else { "" }
+    inner = if generation is :dated(_) { none } else { cut_inner_number(stem) }
+    is_rotated = inner is some((live, _)) and (is_found(live) or is_found("{live}{endings}"))
     (rest, mark) = cut_date(stem)
       else cut_last_number(stem)
-      else (if is_first { cut_inner_number(stem) } else { none })
+      else (if is_rotated { inner } else { none })
       else return Name { service: stem, stem, generation, is_copy }
     stem = rest
-    if is_first { generation = mark }
+    if generation is :unmarked { generation = mark }
   }
 }
 
@@ -136,11 +164,11 @@ fn cut_last_number(name: Str) -> (Text, Generation)? {
   (rest, :numbered(try number_in(last)))
 }
 
-// app.1.log, but not the version in php8.2.log
+// app.1.log
 fn cut_inner_number(name: Str) -> (Text, Generation)? {
   (rest, some(last)) = name.cut_last('.') else return none
   (stem, some(middle)) = rest.cut_last('.') else return none
-  if number_in(last) is not none or (try stem.bytes.last()).is_digit() { return none }
+  if number_in(last) is not none { return none }
   ("{stem}.{last}", :numbered(try number_in(middle)))
 }
 

@@ -1,3 +1,14 @@
+fn parse_among(path: Str, others: [Str]) -> Name {
+  var catalog = Catalog.new()
+  for each in [path] + others { catalog.add(each) }
+  catalog.parse(path)
+}
+
+// Each of these live logs is found too.
+fn parse(path: Str) -> Name {
+  parse_among(path, ["logs/app.log", "app.log", "worker.log", "php.log", "hosts/10.log"])
+}
+
 test "rotated and copied names belong to the live log's service" {
   path = each(
     "logs/app.log",
@@ -51,6 +62,7 @@ test "a number that tells services apart is kept" {
     "worker-1.log",
     "worker-8080.log",
     "php8.2.log",
+    "db.1.log",
     "hosts/10.0.0.1",
     "hosts/10.0.0.1.log",
     "postgresql-15-main.log",
@@ -59,6 +71,15 @@ test "a number that tells services apart is kept" {
 
   expect parse(path).service == path
   expect parse(path).generation == :unmarked
+}
+
+test "an inner number needs the very name that it would be a rotation of" {
+  expect parse_among("a.1.log.gz", [each("a.log", "a.log.gz")]).service == "a.log"
+  expect parse_among("a.1.log", [each("a.log.gz", "a.log.1", "a.txt", "b/a.log")]).service
+    == "a.1.log"
+  expect parse_among("a.2.log.1", ["a.log.1"]).service == "a.2.log"
+  expect parse_among("a.2.1.log", ["a.2.log"]).service == "a.2.log"
+  expect parse_among("a.2.1.log", ["a.log"]).service == "a.2.1.log"
 }
 
 expect parse("/local0.2") == Name { service: "/local0", stem: "local0", generation: :numbered(2) }

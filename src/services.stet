@@ -3,35 +3,40 @@
 import ./copies
 import ./folders { Unlisted }
 import ./logs { Log }
-import ./names
+import ./names { Catalog }
 
 // `may_have_more` is for a service that may have files where the survey couldn't look.
 pub data Service { name: Text, logs: List<Log>, may_have_more: Bool = false }
 
 // The services come in the order of their names. Files that can't be compared are added to
 // `unsettled`.
-pub fn group(logs: [Log], unlisted: [Unlisted], edit unsettled: Set<Text>) -> List<Service> {
-  var families = Families {}
+pub fn group(
+  logs: [Log],
+  unlisted: [Unlisted],
+  catalog: Catalog,
+  edit unsettled: Set<Text>,
+) -> List<Service> {
+  var families = Families { catalog }
   for log in logs {
-    for name in log.entry.names { families.sizes.increment(names.parse(name).service) }
+    for name in log.entry.names { families.sizes.increment(catalog.parse(name).service) }
   }
 
   // One folder may have been reached by several paths.
   var by_real_name = Map<Text, Text>()
   for log in logs {
-    first = by_real_name.get_or_insert(names.parse(log.entry.real_name).service, log.name())
+    first = by_real_name.get_or_insert(catalog.parse(log.entry.real_name).service, log.name())
     for name in log.entry.names { families.join(first, name) }
   }
 
   families.join_copies(logs, edit unsettled)
 
-  hidden = Hidden.new(logs, unlisted)
+  hidden = Hidden.new(logs, unlisted, catalog)
   var services = Map<Text, Service>()
   for log in logs {
     name = families.service_of(log.name())
     edit service = services.get_or_insert(name, Service { name, logs: [] })
     service.logs.push(log)
-    if log.entry.names.any(path => hidden.may_have_sibling_of(path)) {
+    if log.entry.names.any(path => hidden.may_have_sibling_of(catalog.parse(path))) {
       service.may_have_more = true
     }
   }
@@ -43,26 +48,29 @@ pub fn group(logs: [Log], unlisted: [Unlisted], edit unsettled: Set<Text>) -> Li
 // the folder of its old ones.
 type Hidden { services: Set<Text>, homes: Set<Text> }
 
-fn Hidden.new(logs: [Log], unlisted: [Unlisted]) -> Hidden {
+fn Hidden.new(logs: [Log], unlisted: [Unlisted], catalog: Catalog) -> Hidden {
   links = logs.filter(log => log.entry.kind is :link).flat_map(log => copy log.entry.names)
   paths = unlisted.map(each => copy each.name) + links
   Hidden {
-    services: Set.of(paths.map(path => names.parse(path).service)),
+    services: Set.of(paths.map(path => catalog.parse(path).service)),
     homes: Set.of(paths.map(path => names.home_of(path))),
   }
 }
 
-fn Hidden.may_have_sibling_of(self, path: Str) -> Bool {
-  name = names.parse(path)
+fn Hidden.may_have_sibling_of(self, name: names.Name) -> Bool {
   @services.has(name.service) or @homes.has(name.home())
 }
 
 // The services that names suggest, as they're joined into larger ones. `sizes` counts their names
 // before any joining, so strays that have joined each other are still strays.
-type Families { sizes: Map<Text, Int> = Map(), joined_to: Map<Text, Text> = Map() }
+type Families {
+  catalog: read Catalog,
+  sizes: Map<Text, Int> = Map(),
+  joined_to: Map<Text, Text> = Map(),
+}
 
 fn Families.service_of(self, path: Str) -> Text {
-  var service = names.parse(path).service
+  var service = @catalog.parse(path).service
   while @joined_to.get(service) is some(larger) { service = copy larger }
   service
 }
@@ -117,5 +125,5 @@ data Opening { bytes: List<u8>, index: Size }
 fn Families.may_join(self, path: Str, other_path: Str) -> Bool {
   (service, other) = (@service_of(path), @service_of(other_path))
   is_stray = @size_of(service) == 1 or @size_of(other) == 1
-  service != other and (is_stray or names.parse(path).stem == names.parse(other_path).stem)
+  service != other and (is_stray or @catalog.parse(path).stem == @catalog.parse(other_path).stem)
 }

@@ -53,11 +53,12 @@ fn Survey.round(edit self, roots: [Path]) -> Round {
 
   found = listing.entries.map((id, entry) => @examine(entry, at_start.get(id)))
   var unsettled = Set<Text>()
-  var grouped = services.group(found, listing.unlisted, edit unsettled)
+  catalog = listing.catalog()
+  var grouped = services.group(found, listing.unlisted, catalog, edit unsettled)
   for edit service in grouped {
     continuations.list(edit service.logs, @query.window)
     overlaps.remove(edit service.logs, @local, @query, edit unsettled)
-    deletion.mark(edit service.logs)
+    deletion.mark(edit service.logs, catalog)
   }
 
   at_end = folders.list(roots)
