@@ -397,3 +397,28 @@ test "a name that ends in a digit may be rotated by an inner number too" with sc
     """
   expect_report(files, "14:00", "14:03", rows)
 }
+
+const sampled = "big.log was sampled, so a stray line may be missed without --read-all"
+
+test "a sampled file says so last, even if it has no range" with scenarios {
+  with_logs(() => {
+    early = ticks(-60, -59)
+    write_file(
+      "big.log",
+      early.repeat(30_400) + ticks(5, 6) + early.repeat(29_600) + ticks(9, 10).trim(),
+    )
+    expected = """
+      From 2027-01-07 14:00:00 +00:00 to 2027-01-07 14:10:00 +00:00
+
+      big.log
+        14:00:00 - 14:10:00  GAP  nothing survives for 10 minutes
+        note: big.log ends with an unfinished line, at bytes 1560026-1560051
+        note: {sampled}
+
+      """
+    expect run_command("{ten_minutes} big.log") == CommandResult { stdout: expected }
+    expect run_command("--json {ten_minutes} big.log").stdout
+      .contains(`{"file":"big.log","kind":"sampled","message":"` + sampled + `"}]`)
+    expect not run_command("--read-all {ten_minutes} big.log").stdout.contains("sampled")
+  })
+}
