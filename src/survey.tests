@@ -701,3 +701,31 @@ test "a name counts as found though it's a link, or can't be looked up" {
   expect outlines([("web1.1.log", ticks(120, 300, 60)), ("web1.2.log", ticks(0, 120, 60))])
     == ["web1.2.log 0-2, web1.1.log 0-3, unknown 5-10"]
 }
+
+test "in whatever order a file is, I get all its lines in the window or am told that it was sampled" (
+  minutes: [Minute],
+  is_sorted_first: Bool,
+  late: (Minute, LineNumber),
+  is_large: Bool,
+) {
+  var times = if is_sorted_first { minutes.sorted() } else { copy minutes }
+  times.insert(min(late.1, times.size), late.0)
+  text = times.map(minute => ticks(60 * minute, 60 * minute + 1)).join("")
+  Fs.write_file("logs/app.log", text)
+  read_whole_up_to = if is_large { text.size - 1 } else { text.size }
+  sampling = search.Sampling { min_samples: 1, sample_bytes: 1, read_whole_up_to }
+  found = run(["logs"], Zone.new_utc(), Query { ..ten_minutes(), sampling }, at("18:00:00"))
+  reads = found.services[0].reading_list.filter_map(item => {
+    if item is :read(each) { each } else { none }
+  })
+
+  is_told = rendering.render(found, Zone.new_utc()).contains("note: logs/app.log was sampled")
+  for index, minute in times {
+    is_listed = reads.any(each => each.bytes.start <= 26 * index < each.bytes.end)
+    if 0 <= minute < 10 { expect is_listed or is_told }
+  }
+
+  // A file that's found out of order is then read in full.
+  expect is_told == (is_large and reads.all(each => each.step_back is none))
+  expect not found.is_incomplete()
+}
