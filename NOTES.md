@@ -9,7 +9,6 @@ SPEC.md is a short brief. These are the readings that were chosen, for the owner
 - **How far back must a timestamp step to be out of order?** By any amount, unless the user allows some jitter. Such a file is listed whole even if none of its lines is in the window, and then it comes last and says so.
 - **What if "listed whole" and "no line twice" can't both hold?** Listed whole wins. Two files that are out of order and overlap in part are both listed in full.
 - **Are compressed logs searched?** No, since the brief says plain text. They're named, so that a gap beside one isn't taken as final.
-- **Should a large file be sampled by default?** It is, as the brief says, and the report doesn't say which were. Ten late lines in a file of 2.4 MB can be left off with no warning. The other choices are a note on each sampled file, or making `--read-all` the default.
 - **Is a log a copy if it has the same bytes as the start of another?** Yes, from two lines on. So if two hosts log the same lines at the same times, and then one dies, its gap is hidden. Only the note about a copy shows it.
 - **Which pass of the repeated hour does a file begin in?** The first. If it began in the second, its lines are still listed, but their minutes are also called a silence. The neighboring files' times could decide it.
 - **What about stamps that can be read in two ways?** A zone's name such as CET is ignored, so the time is local. A date in the first four words outranks a leading epoch, which may be an id. JSON after a prefix, as `docker compose logs` prints it, is only dated by a stamp in those words.
@@ -25,6 +24,7 @@ SPEC.md is a short brief. These are the readings that were chosen, for the owner
 7. The survey never changes my logs.
 8. Minutes that a crash's zeros lie across are never called a silence on that file's word.
 9. No line of the incident is left off because a crash's zeros or a rotation came just before it. (The limits for a rotation are under "Lines and times".)
+10. I'm always told when a file's answer rests on samples.
 
 ## Other rules
 Lines and times:
@@ -40,6 +40,7 @@ Lines and times:
 - Zeros at the start of a file, which emptying it under its writer leaves, are in no range. The first line begins after them. Past 256 KiB, their end is found by halving, and they're only all read if the file's space on its disk doesn't match the text that was found. A hole of over 1 GiB is only read if the file takes more space than that text. If such a file also ends in a zero, as lastlog does, only its first GiB is read, and it's named as not searched if that's all zeros.
 - A file doesn't make a gap a silence if it has zeros between its last entry before the gap and its first after it. If jitter takes it back and forth over a very short gap, zeros at any of those steps count.
 - A file that's out of order doesn't make a gap a silence, since it may have been pieced together.
+- A file with over 1 MiB of text gets the note that it was sampled unless it's found out of order or `--read-all` is given, even if the samples happened to take in every line. That's its last note, and doesn't change the exit code.
 - In a sampled file, the times beside a range may be short of its earliest or latest line by up to the jitter.
 - Gaps are the clock's minutes, cut to the window. A minute that hasn't ended is never a gap.
 

@@ -86,6 +86,7 @@ fn remark_of(note: Note) -> Remark {
     :repeats(_) => "copy"
     :unfinished_line(_) => "unfinished_line"
     :not_searched(_) => "not_searched"
+    :sampled => "sampled"
   }
 
   Remark { file: note.file, kind, message: text.sentence(note) }

@@ -48,6 +48,7 @@ pub type Remark =
   | repeats(Repeat)
   | unfinished_line(Range)
   | not_searched(Obstacle)
+  | sampled
 
 pub fn build(services: [Service], unlisted: [Unlisted], window: Window, now: Moment) -> Report {
   claim result.window == window
@@ -193,6 +194,7 @@ fn notes_on(log: Log) -> List<Note> {
   for repeat in log.repeats { remarks.push(:repeats(repeat)) }
   if log.findings()?.unfinished_line is some(line) { remarks.push(:unfinished_line(line)) }
   if log.contents is :unsearched(obstacle) { remarks.push(:not_searched(obstacle)) }
+  if log.findings()?.is_sampled == true { remarks.push(:sampled) }
   remarks.map(remark => Note { file: log.name(), remark })
 }
 

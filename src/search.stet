@@ -37,6 +37,7 @@ pub type Findings {
   pub readonly step_back: Duration?,
   // The bytes after the last whole line, if they belong to the window.
   pub readonly unfinished_line: Range?,
+  pub readonly is_sampled: Bool,  // and not then read in full
 }
   // A file that's out of order is never listed in part.
   claim @step_back is none or @range is none or @range == @text
@@ -65,10 +66,9 @@ pub spec fn Findings.is_right_about(self, log: LogText, query: Query) -> Bool {
   // These two hold in whatever order the lines are.
   @has_whole_lines(log)
     and @has_true_times(log, query)
-    // No line of the window is missed, unless the samples miss disorder.
-    and (if query.reads_whole(log) or @step_back is not none or log.is_orderly(query.jitter) {
-      @has_all_of(log, query.window)
-    })
+    // No line of the window is missed, unless it says that it took samples, and they miss disorder.
+    and (if not @is_sampled or log.is_orderly(query.jitter) { @has_all_of(log, query.window) })
+    and (if query.reads_whole(log) or @step_back is not none { not @is_sampled })
     // Reading every line finds any disorder, and the earliest and latest times.
     and if query.reads_whole(log) and log.is_unambiguous() {
       (@step_back is not none or log.is_orderly(query.jitter))
@@ -151,14 +151,14 @@ pub fn search(take lines: Lines, start: Size, calendar: Calendar, query: Query) 
   var state = Search { lines, calendar, query, start, at: start, tally: query.new_tally() }
   if size - start > query.sampling.read_whole_up_to {
     state.read_samples()
-    if not state.tally.is_out_of_order() { return state.findings() }
+    if not state.tally.is_out_of_order() { return state.findings(is_sampled: true) }
 
     // Nothing is known of what was skipped in a file that's out of order.
     (state.at, state.tally, state.first_stamp) = (start, query.new_tally(), none)
   }
 
   _ = state.read_until(size)
-  state.findings()
+  state.findings(is_sampled: false)
 }
 
 fn Query.new_tally(self) -> Tally { Tally.new(@window, @jitter) }
@@ -412,7 +412,7 @@ fn Search.read_stamp(edit self, start: Size, end: Size) -> Reading? {
   @calendar.read(@lines.head(start, end))
 }
 
-fn Search.findings(edit self) -> Findings? {
+fn Search.findings(edit self, is_sampled: Bool) -> Findings? {
   claim every log: LogText {
     if succeeds and is_sound(old self, log) and log.end_of_line(@at) is none {
       match result {
@@ -425,6 +425,7 @@ fn Search.findings(edit self) -> Findings? {
   claim if succeeds and result is some(findings) {
     (findings.step_back is not none) == @tally.is_out_of_order()
       and findings.period == @tally.period
+      and findings.is_sampled == is_sampled
   }
 
   claim every log: LogText {
@@ -456,6 +457,7 @@ fn Search.findings(edit self) -> Findings? {
     tears: @tally.tears,
     step_back: if @tally.is_out_of_order() { @tally.largest_step_back } else { none },
     unfinished_line,
+    is_sampled,
   }
 }
 

@@ -88,6 +88,7 @@ pub fn sentence(note: Note) -> Text {
     :repeats(repeat) => "{file} {bytes(repeat.bytes)} are left out, as a copy of {shown(repeat.of)}"
     :unfinished_line(line) => "{file} ends with an unfinished line, at {bytes(line)}"
     :not_searched(obstacle) => "{file} wasn't searched: {explain(obstacle)}"
+    :sampled => "{file} was sampled, so a stray line may be missed without --read-all"
   }
 }
 
