@@ -124,7 +124,7 @@ pub fn Lines.end_of_line(edit self, start: Size) -> Size? {
 
     if chunk.find_in(line_endings) is some(index) {
       if chunk[index] == '\n' { return at + index + 1 }
-      text_start = @skip_zeros(at + index, @size)
+      text_start = @skip_zeros(at + index + 1, @size)
       return if text_start < @size { text_start } else { none }
     }
 
@@ -142,7 +142,7 @@ pub fn Lines.head(edit self, start: Size, end: Size) -> edit [u8] fails io.Error
 }
 
 fn Lines.skip_zeros(edit self, start: Size, end: Size) -> Size {
-  claim if succeeds { result <= end }
+  claim if succeeds { min(start, end) <= result <= end }
   claim every contents: List<u8> {
     if succeeds and has_read(old self, contents) {
       @is_of(contents) and result == after_zeros(contents, start, end)
