@@ -93,6 +93,7 @@ fn coverage_of(service: Service, window: Window, now: Moment) -> Coverage {
   claim lists_ranges(result.reading_list, service.logs)
   claim lists_gaps(result.reading_list, service, window, now)
   claim every log in service.logs { not has_failed(log) or names_failure(result.notes) }
+  claim every log in service.logs { tells_of_samples(result.notes, log) }
 
   gaps = gaps_in(service.logs, service.may_have_more, window, now)
 
@@ -187,6 +188,7 @@ fn read_of(log: Log) -> Read? {
 
 fn notes_on(log: Log) -> List<Note> {
   claim not has_failed(log) or names_failure(result)
+  claim tells_of_samples(result, log)
 
   var remarks = log.entry.names[1..].map(name => Remark.also_named(name))
   if log.has_shrunk { remarks.push(:examined_again) }
@@ -199,6 +201,7 @@ fn notes_on(log: Log) -> List<Note> {
 }
 
 // A service with a log has a reading list that's right for it, and a failure to read has a note.
+// So does a sampled file.
 spec fn Report.reports_on(self, service: Service, now: Moment) -> Bool {
   every log in service.logs {
     (not has_failed(log) or @tells_of_failure())
@@ -206,6 +209,7 @@ spec fn Report.reports_on(self, service: Service, now: Moment) -> Bool {
         coverage.service == service.name
           and lists_ranges(coverage.reading_list, service.logs)
           and lists_gaps(coverage.reading_list, service, @window, now)
+          and tells_of_samples(coverage.notes, log)
       })
   }
 }
@@ -273,6 +277,14 @@ spec fn has_failed(log: Log) -> Bool { log.contents is :unsearched(:failed(_)) }
 
 spec fn names_failure(notes: [Note]) -> Bool {
   any note in notes { note.remark is :not_searched(:failed(_)) }
+}
+
+spec fn tells_of_samples(notes: [Note], log: Log) -> Bool {
+  if log.contents is :log(findings) and findings.is_sampled {
+    any note in notes {
+      note.remark is :sampled and log.entry.names.first() == note.file
+    }
+  }
 }
 
 pub spec fn Report.tells_of_failure(self) -> Bool {
