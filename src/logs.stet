@@ -45,6 +45,16 @@ pub spec fn Log.is_aligned(self, contents: [u8]) -> Bool {
   }
 }
 
+// The same holds of the lines above the first stamp, if there are any.
+pub spec fn Log.is_top_aligned(self, contents: [u8]) -> Bool {
+  if @contents is :log(findings) {
+    may_begin_text(contents, findings.text.start)
+      and (findings.range is not some(range) or findings.text.start <= range.start)
+      and (findings.first_stamp_at == findings.text.start
+        or ends_line(contents, findings.first_stamp_at, contents.size))
+  }
+}
+
 pub type Contents = log(Findings) | empty | unsearched(Obstacle)
 
 pub type Obstacle = compressed | binary | sparse | no_timestamps | link | special | failed(FsError)
@@ -83,6 +93,7 @@ pub fn examine(entry: Entry, local: Zone, query: Query) -> Log {
       result.fingerprint is some(searched)
         and is_right(findings, contents, searched.size, local, query)
         and result.is_aligned(contents)
+        and result.is_top_aligned(contents)
     }
   }
 

@@ -62,6 +62,10 @@ pub fn Findings.is_continuation(self) -> Bool {
   @range is not none and @period_in_window is none and @step_back is none
 }
 
+pub spec fn Findings.differs_only_in_range(self, other: Findings) -> Bool {
+  identical(self, Findings { ..other, range: @range })
+}
+
 pub spec fn Findings.is_right_about(self, log: LogText, query: Query) -> Bool {
   // These two hold in whatever order the lines are.
   @has_whole_lines(log)
@@ -80,12 +84,15 @@ pub spec fn Findings.has_whole_lines(self, log: LogText) -> Bool {
   @text.start == log.start
     and log.is_boundary(@text.end)
     and log.end_of_line(@text.end) is none
+    and log.is_boundary(@first_stamp_at)
     and (@range is not some(range)
       or (log.is_boundary(range.start) and log.is_boundary(range.end) and range.start < range.end))
 }
 
 pub spec fn Findings.has_true_times(self, log: LogText, query: Query) -> Bool {
-  log.has_time(@period.first, log.start, log.size)
+  log.time_at(@first_stamp_at)?.earlier == @first_stamp
+    and log.has_no_stamp(log.start, @first_stamp_at)
+    and log.has_time(@period.first, log.start, log.size)
     and log.has_time(@period.last, log.start, log.size)
     and (every minute in @minutes { log.has_minute(query.window, minute, log.size) })
     and (@step_back is none or not log.is_orderly(query.jitter))

@@ -43,8 +43,8 @@ spec fn has_true_times(tally: Tally, log: LogText, at: Int) -> Bool {
 
 spec fn has_true_first_stamp(state: Search, log: LogText) -> Bool {
   match state.first_stamp {
-    some((first, _)) => state.tally.period is not none
-      and log.time_at(first) is not none
+    some((first, moment)) => state.tally.period is not none
+      and log.time_at(first)?.earlier == moment
       and log.has_no_stamp(log.start, first)
     none => state.tally.period is none and log.has_no_stamp(log.start, state.at)
   }
