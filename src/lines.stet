@@ -50,11 +50,16 @@ pub spec fn ends_line(contents: [u8], at: Int, size: Int) -> Bool {
       or (contents[at - 1] == 0 and at < min(size, contents.size) and contents[at] != 0))
 }
 
+pub spec fn has_no_zero(contents: [u8], from: Int, to: Int) -> Bool {
+  every at in from..to { contents.get(at) != 0 }
+}
+
 // The first offset after `at` where a line ends.
 pub spec fn line_end(contents: [u8], at: Int, size: Int) -> Int? {
   decreases size - at
   claim if result is some(end) { at < end <= size and ends_line(contents, end, size) }
   claim every inside in at + 1..(result else size + 1) { not ends_line(contents, inside, size) }
+  claim if result is some(end) and contents.get(end - 1) != 0 { has_no_zero(contents, at, end) }
 
   if at >= size { return none }
   if ends_line(contents, at + 1, size) { at + 1 } else { line_end(contents, at + 1, size) }

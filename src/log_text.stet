@@ -1,6 +1,7 @@
 // The words that claims use for a log's lines and their times. None of this is built.
-import ./lines { ends_line, line_end, zeros }
+import ./lines { ends_line, has_no_zero, line_end, zeros }
 import ./stamps { Dating, Reading }
+import ./tally { Period }
 import ./window { Window, minute_of }
 
 // The text is the bytes of `contents` from `start` up to `size`.
@@ -32,6 +33,18 @@ pub spec fn head_of(contents: [u8], start: Int, end: Int) -> [u8] {
 
 pub spec fn LogText.has_no_stamp(self, from: Int, to: Int) -> Bool {
   every at in from..to { @time_at(at) is none }
+}
+
+// If two entries are neighbors with zeros between them, their times.
+pub spec fn LogText.tear_between(self, above: Int, below: Int) -> Period? {
+  (a, b) = (try @time_at(above), try @time_at(below))
+  if above < below
+      and @has_no_stamp(above + 1, below)
+      and not has_no_zero(@contents, above, below) {
+    Period { first: min(a.earlier, b.earlier), last: max(a.earlier, b.earlier) }
+  } else {
+    none
+  }
 }
 
 // The line at this offset may have been written in the window.

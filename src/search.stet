@@ -73,6 +73,8 @@ pub spec fn Findings.is_right_about(self, log: LogText, query: Query) -> Bool {
     // No line of the window is missed, unless it says that it took samples, and they miss disorder.
     and (if not @is_sampled or log.is_orderly(query.jitter) { @has_all_of(log, query.window) })
     and (if query.reads_whole(log) or @step_back is not none { not @is_sampled })
+    // No zeros that lie across a gap are missed, even between samples.
+    and (if log.is_orderly(query.jitter) { @has_each_tear(log, query.window) })
     // Reading every line finds any disorder, and the earliest and latest times.
     and if query.reads_whole(log) and log.is_unambiguous() {
       (@step_back is not none or log.is_orderly(query.jitter))
@@ -108,6 +110,16 @@ pub spec fn Findings.has_all_of(self, log: LogText, window: Window) -> Bool {
         and if @step_back is not none { range == @text } else { has_no_more(range, log, window) }
       none => @step_back is none and every at in log.start..log.size { not log.is_in(window, at) }
     }
+}
+
+pub spec fn Findings.has_each_tear(self, log: LogText, window: Window) -> Bool {
+  every below in log.start..log.size {
+    every above in log.start..below {
+      if log.tear_between(above, below) is some(tear) {
+        @tears.has(tear) or tear.has_no_gap(window, @minutes)
+      }
+    }
+  }
 }
 
 // The range has each line in the window, with the stack trace below it, and the header if it's the
@@ -193,6 +205,15 @@ fn Search.read_samples(edit self) {
     }
   }
 
+  claim every log: LogText {
+    if succeeds
+        and is_reading(old self, log)
+        and log.is_orderly(@query.jitter)
+        and tracks_all(old self, log) {
+      tracks_all(self, log)
+    }
+  }
+
   sample_bytes = @query.sampling.sample_bytes
   longest_skip = (@lines.size - @start) / @query.sampling.min_samples
   var ahead = List<Sample>()  // The nearest is last.
@@ -205,6 +226,12 @@ fn Search.read_samples(edit self) {
             is_complete(self, log)
           })
           and every sample in ahead { is_true_sample(sample, log) }
+      }
+    }
+
+    invariant every log: LogText {
+      if is_reading(old self, log) and log.is_orderly(@query.jitter) and tracks_all(old self, log) {
+        tracks_all(self, log)
       }
     }
 
@@ -243,6 +270,18 @@ fn Search.skip_to(edit self, sample: Sample) {
         and log.is_orderly(@query.jitter)
         and is_complete(old self, log) {
       is_complete(self, log)
+    }
+  }
+
+  // Nor do any zeros that are skipped lie across a gap.
+  claim every log: LogText {
+    if succeeds
+        and is_reading(old self, log)
+        and is_true_sample(sample, log)
+        and old @at <= sample.at
+        and log.is_orderly(@query.jitter)
+        and tracks_all(old self, log) {
+      tracks_all(self, log)
     }
   }
 
@@ -295,6 +334,10 @@ fn Search.read_until(edit self, limit: Size) -> Bool {
     if succeeds and is_reading(old self, log) { has_read_on(self, old self, log) }
   }
 
+  claim every log: LogText {
+    if succeeds and is_reading(old self, log) { has_tracked(self, old self, log) }
+  }
+
   while @at < limit {
     invariant every log: LogText {
       if is_reading(old self, log) {
@@ -304,6 +347,10 @@ fn Search.read_until(edit self, limit: Size) -> Bool {
 
     invariant every log: LogText {
       if is_reading(old self, log) { has_read_on(self, old self, log) }
+    }
+
+    invariant every log: LogText {
+      if is_reading(old self, log) { has_tracked(self, old self, log) }
     }
 
     if not @read_line() { return false }
@@ -341,6 +388,10 @@ fn Search.read_line(edit self) -> Bool {
         and has_judged_all(old @tally, log, old @at) {
       has_judged_all(@tally, log, @at)
     }
+  }
+
+  claim every log: LogText {
+    if succeeds and is_reading(old self, log) { has_tracked(self, old self, log) }
   }
 
   end = @lines.end_of_line(@at) else return false
@@ -442,6 +493,17 @@ fn Search.findings(edit self, is_sampled: Bool) -> Findings? {
         and is_complete(old self, log)
         and result is some(findings) {
       findings.has_all_of(log, @query.window)
+    }
+  }
+
+  claim every log: LogText {
+    if succeeds
+        and is_sound(old self, log)
+        and log.end_of_line(@at) is none
+        and log.is_orderly(@query.jitter)
+        and tracks_all(old self, log)
+        and result is some(findings) {
+      findings.has_each_tear(log, @query.window)
     }
   }
 

@@ -21,6 +21,13 @@ fn Period.including(self, moment: Moment) -> Period {
   Period { first: min(@first, moment), last: max(@last, moment) }
 }
 
+// Each moment of the window that's in this period has its minute counted.
+pub spec fn Period.has_no_gap(self, window: Window, minutes: Set<Int>) -> Bool {
+  every moment: Moment {
+    if @first <= moment <= @last and window.has(moment) { minutes.has(minute_of(moment)) }
+  }
+}
+
 // The bytes from the first line in the window to the end of the last one's entry. `end` is none
 // until a later entry has begun.
 pub data Match { start: Size, end: Size?, period: Period }
@@ -77,6 +84,18 @@ pub fn Tally.add(edit self, at: Size, reading: Reading) {
         or (old @period is some(period) and period.last - reading.earlier > @jitter))
   }
 
+  // Zeros above this line make a tear, which is kept if it matters.
+  claim every tear in old @tears { @tears.has(tear) }
+  claim if not reading.is_ambiguous() {
+    @last_entry == reading.earlier
+      and if old @has_zeros and old @last_entry is some(above) {
+        @accounts_for(Period {
+          first: min(above, reading.earlier),
+          last: max(above, reading.earlier),
+        })
+      }
+  }
+
   moment = @likelier(reading)
   if @period is some(period) {
     @largest_step_back = max(@largest_step_back, period.last - moment)
@@ -105,11 +124,17 @@ pub fn Tally.add_zeros(edit self) { @has_zeros = true }
 
 // Some logs have a zero in every line, so a tear is only kept if it could change a gap's kind.
 fn Tally.add_tear(edit self, tear: Period) {
+  claim @accounts_for(tear)
+
   (earliest, latest) = (max(tear.first, @window.from), min(tear.last, @window.to - 1us))
   if earliest > latest or @is_out_of_order() { return }
   if any minute in minute_of(earliest)..minute_of(latest) + 1 { not @minutes.has(minute) } {
     @tears.push(tear)
   }
+}
+
+pub spec fn Tally.accounts_for(self, tear: Period) -> Bool {
+  @is_out_of_order() or @tears.has(tear) or tear.has_no_gap(@window, @minutes)
 }
 
 // The clocks have gone back if the earlier reading would be well behind the lines before it.

@@ -67,6 +67,7 @@ spec fn accounts_for(tally: Tally, log: LogText, from: Int, to: Int) -> Bool {
 spec fn extends(tally: Tally, before: Tally, at: Int) -> Bool {
   (before.period is none or tally.period is not none)
     and (every minute in before.minutes { tally.minutes.has(minute) })
+    and (every tear in before.tears { tally.tears.has(tear) })
     and (before.found is not some(was)
       or (tally.found is some(found)
         and found.start == was.start
@@ -104,8 +105,33 @@ spec fn has_read_on(state: Search, before: Search, log: LogText) -> Bool {
     }
 }
 
+// The tally has any tear below the entry at `above`, or is waiting for the next entry.
+spec fn tracks(state: Search, log: LogText, above: Int) -> Bool {
+  time = log.time_at(above) else return true
+  (if log.has_no_stamp(above + 1, state.at) {
+    state.tally.last_entry == time.earlier
+      and (state.tally.has_zeros or lines.has_no_zero(log.contents, above, state.at))
+  })
+    and every below in above + 1..state.at {
+      if log.tear_between(above, below) is some(tear) { state.tally.accounts_for(tear) }
+    }
+}
+
+spec fn tracks_all(state: Search, log: LogText) -> Bool {
+  every above in log.start..state.at { tracks(state, log, above) }
+}
+
+// Reading on tracks each new entry, and loses track of none.
+spec fn has_tracked(state: Search, before: Search, log: LogText) -> Bool {
+  if log.is_orderly(state.query.jitter) {
+    every above in log.start..state.at {
+      if above >= before.at or tracks(before, log, above) { tracks(state, log, above) }
+    }
+  }
+}
+
 spec fn is_true_sample(sample: Sample, log: LogText) -> Bool {
-  log.is_boundary(sample.at)
+  log.time_at(sample.at) is not none
     and log.is_boundary(sample.end)
     and log.has_time(sample.latest, sample.at, sample.end)
 }
