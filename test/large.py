@@ -52,6 +52,22 @@ assert outline(service) == [
     (stamp(51000), stamp(51120)),
 ], service
 assert read < os.path.getsize("day.log") // 20, read
+assert service["reading_list"][1]["kind"] == "silence", service
+assert [note["kind"] for note in service["notes"]] == ["sampled"], service
+
+# If a crash tore the last line before those minutes, they're lost, and the next line is still found.
+restart = 51000 * second_bytes
+with open("day.log", "r+b") as log:
+    log.seek(restart - 30)
+    log.write(bytes(30))
+
+[service], read = survey("day.log", 51060, 52200)
+assert outline(service) == [
+    (stamp(51060), stamp(51120)),
+    (restart, (52200 - 120) * second_bytes),
+], service
+assert service["reading_list"][0]["kind"] == "lost", service
+assert read < os.path.getsize("day.log") // 20, read
 os.remove("day.log")
 
 # Emptying a log under a writer that kept its offset leaves a hole, which isn't read through.
