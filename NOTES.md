@@ -1,18 +1,7 @@
 # Notes
 
 ## Open questions
-SPEC.md is a short brief. These are the readings that were chosen, for the owner to overrule.
-
-- **What is a service?** The files of one folder whose names differ only by a rotation's number, date or ending.
-- **Which file is next in line for deletion?** The last of its rotation, going by the names. No rotator's settings are read, so a file is flagged even if its rotator would keep a few more.
-- **Is a minute a gap if the service ran and just logged nothing?** Yes, but it's marked as a silence when one file has lines on both sides of it.
-- **How far back must a timestamp step to be out of order?** By any amount, unless the user allows some jitter. Such a file is listed whole even if none of its lines is in the window, and then it comes last and says so.
-- **What if "listed whole" and "no line twice" can't both hold?** Listed whole wins. Two files that are out of order and overlap in part are both listed in full.
-- **Are compressed logs searched?** No, since the brief says plain text. They're named, so that a gap beside one isn't taken as final.
-- **Is a log a copy if it has the same bytes as the start of another?** Yes, from two lines on. So if two hosts log the same lines at the same times, and then one dies, its gap is hidden. Only the note about a copy shows it.
-- **Which pass of the repeated hour does a file begin in?** The first. If it began in the second, its lines are still listed, but their minutes are also called a silence. The neighboring files' times could decide it.
-- **What about stamps that can be read in two ways?** A zone's name such as CET is ignored, so the time is local. A date in the first four words outranks a leading epoch, which may be an id. JSON after a prefix, as `docker compose logs` prints it, is only dated by a stamp in those words.
-- **Is a call into C worth it, to ask where holes end?** None is made. So a hole that the disk's count of blocks doesn't explain is read, at up to 25 seconds for 20 GB. And in a file with three holes, lines before the second can be missed if that ends past 1 GiB.
+None.
 
 ## Rules that must always hold
 1. No line from the incident is left off my reading list, unless the same bytes are listed from another file. (Sampling can miss disorder in a large file. See `--read-all` in README.md.)
@@ -30,21 +19,26 @@ SPEC.md is a short brief. These are the readings that were chosen, for the owner
 Lines and times:
 - A line with no timestamp belongs to the entry above it. Lines above a file's first timestamp go with its first entry.
 - If a service has an entry in the window, and none of its files has entries on both sides of the window's end, the lines above the next first timestamp are listed too, even if they're a header. Their row comes last, says `continued`, and covers no minute. If several files begin at that time, each one's lines are listed, but copies only once. A file that's out of order begins at the timestamp nearest its top, and keeps its usual row for the whole file.
-- So the rest of a split trace is still left off if its file has no timestamp, which a note says, or if jitter or disorder puts any file on both sides of the window's end.
+- So the rest of a split trace is still left off if its file has no timestamp, which a note says, or if jitter, disorder or a wrong clock puts any file on both sides of the window's end.
 - A run of zeros with text after it ends a line, as a line feed does, however short the run is. The zeros belong to the entry above them, and the text begins a new line. Zeros at a file's very end finish no line.
 - A line's timestamp has at most three words before it, or is in a time field, or is a web server's or the audit log's. It has to be in the line's first 64 KiB, and color codes are ignored. A line that begins with a tab or two spaces has none.
 - In JSON or logfmt, the record's first time field outranks any other time. A nested one only counts if the record has none of its own.
+- A zone's name such as CET is ignored, so the time is local. A date in the first four words outranks a leading epoch, which may be an id. JSON after a prefix, as `docker compose logs` prints it, is only dated by a stamp in those words.
 - A timestamp with no year takes the latest year that puts it no more than two days after the file's last change.
-- A local time in the hour that clocks repeat is listed if either reading is in the window. For gaps, it's the first reading until the file's times step back.
+- A local time in the hour that clocks repeat is listed if either reading is in the window. For gaps, it's the first reading until the file's times step back. So if a file begins in the second pass, its lines are still listed, but their minutes are also called a silence.
 - A last line that hasn't ended is in no range and covers no minute. A note gives its bytes if it belongs to the window.
 - Zeros at the start of a file, which emptying it under its writer leaves, are in no range. The first line begins after them. Past 256 KiB, their end is found by halving, and they're only all read if the file's space on its disk doesn't match the text that was found. A hole of over 1 GiB is only read if the file takes more space than that text. If such a file also ends in a zero, as lastlog does, only its first GiB is read, and it's named as not searched if that's all zeros.
-- A file doesn't make a gap a silence if it has zeros between its last entry before the gap and its first after it. If jitter takes it back and forth over a very short gap, zeros at any of those steps count.
+- No call into C is made, to ask where holes end. So a hole that the disk's count of blocks doesn't explain is read, at up to 25 seconds for 20 GB. And in a file with three holes, lines before the second can be missed if that ends past 1 GiB.
+- A timestamp that steps back by any amount puts its file out of order, unless the user allows some jitter. Such a file is listed whole even if none of its lines is in the window, and then it says so, and comes after all but a `continued` row.
+- A minute is a gap even if the service ran and just logged nothing. It's marked as a silence when one file has lines on both sides of it, and no zeros between its last entry before the gap and its first after it. If jitter takes it back and forth over a very short gap, zeros at any of those steps count.
 - A file that's out of order doesn't make a gap a silence, since it may have been pieced together.
 - A file with over 1 MiB of text gets the note that it was sampled unless it's found out of order or `--read-all` is given, even if the samples happened to take in every line. That's its last note, and doesn't change the exit code.
 - In a sampled file, the times beside a range may be short of its earliest or latest line by up to the jitter.
 - Gaps are the clock's minutes, cut to the window. A minute that hasn't ended is never a gap.
 
 Files and services:
+- A service is the files of one folder whose names differ only by a rotation's number, date or ending.
+- Compressed logs aren't searched. They're named, so that a gap beside one isn't taken as final.
 - Folders are searched to any depth. A subfolder named old, archive, archives, archived or rotated holds its parent's services.
 - A number between a dot and a name's ending is a rotation's exactly if the survey also finds that name without the number, in a folder that holds the same services. Any kind of file or link counts as found. For app.1.log.gz that name is app.log or app.log.gz. Otherwise the number is part of the service's name.
 - worker.2.log.1 always goes with worker.2.log. In a name with a date, as in app.8080.2027-01-07.log, another inner number is always part of the service's name. An id that looks like a date, as in tenant-1000000001.log, is taken for one.
@@ -52,9 +46,11 @@ Files and services:
 - A file isn't text if its first 4 KiB have a zero and no timestamp. But if they have no other odd control character, a timestamp in the 4 KiB after those zeros makes it a log, so long as they end within 1 GiB.
 - A link inside a folder is only followed if it's also named on the command line. If it isn't, and it may be a service's file or its folder of old ones, that service's gaps aren't called lost.
 - A file joins another name's service if it's a link to one of its files. So does a copy of a file's beginning, if one of the two is alone under its name, or both have the same service name in different folders. A file that was moved to an unrelated name, and shares nothing, is a service of its own.
-- An overlap begins at a timestamp, and counts as a copy if it runs to the end of one of the files. One line, or one line repeated, only counts if it begins both files, since a service may write it on both sides of a rotation.
-- A file that's out of order is left off the list if all of it is listed from another file. Otherwise the lines that it shares are cut from the other file's range.
+- A log is a copy if it has the same bytes as the start of another, from two lines on. So if two hosts log the same lines at the same times, and then one dies, its gap is hidden. Only the note about a copy shows it.
+- An overlap begins at a timestamp, and counts as a copy if it runs to the end of one of the files. One line, or one line repeated, only counts if it begins both files, since a service may write it on both sides of a rotation. Nor is it an overlap if one file just begins with the trace lines that another ends with.
+- A file that's out of order is left off the list if all of it is listed from another file. Otherwise the lines that it shares are cut from the other file's range. Two files that are out of order and overlap in part are both listed in full, since "listed whole" outranks "no line twice".
 - A header stays listed even if all the lines below it are listed from another file, unless that file has it in the same place.
 - A range is one piece. So lines that lie between a file's header and its own later lines are repeated if the other file that has them is out of order. So are the lines above a file's first timestamp, if either file has a header or is out of order.
+- The file that's next in line for deletion is the last of its rotation, going by the names. No rotator's settings are read, so it's flagged even if its rotator would keep a few more.
 - The highest number and the earliest date are next in line for deletion. The lowest number is flagged too if its lines are older than the highest's. Files that share that place are all flagged. A name with an ending such as .bak only counts if the whole rotation has such endings. A dated file that's alone in its service isn't flagged.
 - If files come, go, move or shrink during the survey, or a read fails while two are compared, it starts again, for at most ten rounds. After that the report names them in a warning. Lines that are appended meanwhile may be left out.
