@@ -1,7 +1,9 @@
 # Notes
 
 ## Open questions
-None.
+1. May a save remove what a killed save of the same DIR left? That was "already there", but it's a partial copy of secrets on a disk that may be full. I took it that it may. Nothing else is removed, even from a folder with the temporary one's name.
+2. Is it a bad request if something takes DIR's name after the survey has begun? I took it for a failure to write, with the report and exit code 3. So is a second save of the same DIR while the first is running.
+3. Can a range "be copied intact" after the tenth round if its file has been renamed? I took it that it can, if the file is still in the surveyed folders. It's saved, its row has the old name, and the warning names it.
 
 ## Rules that must always hold
 1. No line from the incident is left off my reading list, unless the same bytes are listed from another file. (Sampling can miss disorder in a large file. See `--read-all` in README.md.)
@@ -14,6 +16,9 @@ None.
 8. Minutes that a crash's zeros lie across are never called a silence on that file's word.
 9. No line of the incident is left off because a crash's zeros or a rotation came just before it. (The limits for a rotation are under "Lines and times".)
 10. I'm always told when a file's answer rests on samples.
+11. The saved bytes are exactly those that the saved report lists, as the survey found them, however the logs rotate meanwhile.
+12. Saving never changes or replaces anything that was already there, and without `--save` nothing is written.
+13. The saved folder appears whole or not at all, and only I can read it and its files.
 
 ## Other rules
 Lines and times:
@@ -54,3 +59,14 @@ Files and services:
 - The file that's next in line for deletion is the last of its rotation, going by the names. No rotator's settings are read, so it's flagged even if its rotator would keep a few more.
 - The highest number and the earliest date are next in line for deletion. The lowest number is flagged too if its lines are older than the highest's. Files that share that place are all flagged. A name with an ending such as .bak only counts if the whole rotation has such endings. A dated file that's alone in its service isn't flagged.
 - If files come, go, move or shrink during the survey, or a read fails while two are compared, it starts again, for at most ten rounds. After that the report names them in a warning. Lines that are appended meanwhile may be left out.
+
+Saving:
+- Copying begins when a round has settled, or after the tenth. A change to a file whose range has been copied, or that has no range, doesn't start the survey again.
+- A file counts as emptied if its first or last 512 bytes or its first timestamp are no longer those that were searched, or if its range differs between two readings. It then gets the note that it shrank.
+- After the tenth round, if a range fails partway through its copy, the folder is begun again without it. The warning also names a file that changed though its range was saved.
+- The limit is compared with all the ranges of the round that would be saved, and the two reports don't count. K, M and G are capitals. A number too large to count is no limit.
+- A file's number has more than three digits from 1000 on. A byte of a name that isn't UTF-8 counts as one character. A size is always followed by "bytes", even if it's 1.
+- DIR is inside a surveyed folder if its parent is that folder or is below it, once links are followed, or is one of those folders mounted in another place. It may be beside a file that's named by itself.
+- A parent that's a file counts as missing. If DIR can't be checked for any other reason, such as a parent that I may not enter, that's a failure to write.
+- Exit code 3 outranks 1. The reason for it is printed before the report.
+- The temporary folder is named `.partial-tree-of-` and DIR's last part. One that another user's killed save left has to be removed by hand, or another DIR chosen.
