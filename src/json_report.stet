@@ -14,7 +14,8 @@ data Document is Json {
   unsettled: List<Text>,
 }
 
-data Service { name: Text, reading_list: List<Step>, notes: List<Remark> }
+// `saved_as` and `saved_at` are null for what wasn't saved, and are left out if there was no save.
+data Service { name: Text, reading_list: List<Step>, notes: List<Remark>, saved_as: Text?? }
 
 type Step = read(Read) | gap(Gap)
 
@@ -30,6 +31,7 @@ data Read {
   last: Timestamp??,
   is_out_of_order: Bool,
   is_next_for_deletion: Bool,
+  saved_at: Int??,
 }
 
 data Gap { from: Timestamp, to: Timestamp, kind: GapKind }
@@ -37,14 +39,16 @@ data Gap { from: Timestamp, to: Timestamp, kind: GapKind }
 data Remark { file: Text, kind: Text, message: Text }
 
 pub fn render(report: Report) -> Text {
+  is_saving = report.saved_in is not none
   document = Document {
     from: Timestamp.of(report.window.from),
     to: Timestamp.of(report.window.to),
     has_errors: report.is_incomplete(),
     services: report.services.map(coverage => Service {
       name: coverage.service,
-      reading_list: coverage.reading_list.map(step_of),
+      reading_list: coverage.reading_list.map(item => step_of(item, is_saving)),
       notes: coverage.notes.map(remark_of),
+      saved_as: if is_saving { some(coverage.saved_as?.name) } else { none },
     }),
     skipped: report.skipped.map(remark_of),
     unsettled: report.unsettled,
@@ -53,17 +57,18 @@ pub fn render(report: Report) -> Text {
   json.encode(document) + "\n"
 }
 
-fn step_of(item: Item) -> Step {
+fn step_of(item: Item, is_saving: Bool) -> Step {
   match item {
     :read(each) => :read(Read {
       file: each.file,
-      inode: each.inode,
+      inode: each.id.inode,
       start: each.bytes.start,
       end: each.bytes.end,
       first: time_of(each, each.period?.first),
       last: time_of(each, each.period?.last),
       is_out_of_order: each.step_back is not none,
       is_next_for_deletion: each.is_next_to_go,
+      saved_at: if is_saving { some(each.saved_at) } else { none },
     })
     :gap(gap) => :gap(Gap {
       from: Timestamp.of(gap.window.from),

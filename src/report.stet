@@ -1,5 +1,5 @@
 // Puts what was found in each service's files into a reading list.
-import ./folders { Unlisted }
+import ./folders { FileId, Unlisted }
 import ./logs { Log, Obstacle, Repeat }
 import ./search { Range }
 import ./services { Service }
@@ -8,28 +8,44 @@ import ./window { Window, minute_of }
 
 // `skipped` has what belongs to no service, such as a binary file or a folder that can't be read.
 // `unsettled` names the files that were still changing or failing when the survey gave up.
+// `saved_in` is the folder that has a copy of the ranges, as the user wrote it.
 pub data Report {
   window: Window,
   services: List<Coverage>,
   skipped: List<Note>,
   unsettled: List<Text> = [],
+  saved_in: Text? = none,
 }
 
-pub data Coverage { service: Text, reading_list: List<Item>, notes: List<Note> }
+// `saved_as` is the file in that folder that has the service's ranges.
+pub data Coverage {
+  service: Text,
+  reading_list: List<Item>,
+  notes: List<Note>,
+  saved_as: SavedFile? = none,
+}
+
+pub data SavedFile { name: Text, size: Int }
+
+pub fn Coverage.reads(self) -> List<Read> {
+  @reading_list.filter_map(item => if item is :read(each) { each } else { none })
+}
 
 pub type Item = read(Read) | gap(Gap)
 
 // `period` is that of the range's lines in the window. A file with a `step_back` is out of order
 // and is listed whole, even if it has no such line. A range that `is_continuation` has no stamp,
-// and may be the rest of the window's last entry.
+// and may be the rest of the window's last entry. `saved_at` is its offset in the service's saved
+// file.
 pub data Read {
   file: Text,
-  inode: Int,
+  id: FileId,
   bytes: Range,
   period: Period?,
   step_back: Duration?,
   is_continuation: Bool,
   is_next_to_go: Bool,
+  saved_at: Int? = none,
 }
 
 pub data Gap { window: Window, kind: GapKind }
@@ -177,7 +193,7 @@ fn read_of(log: Log) -> Read? {
   findings = try log.findings()
   Read {
     file: log.name(),
-    inode: log.entry.id.inode,
+    id: log.entry.id,
     bytes: try findings.range,
     period: findings.period_in_window,
     step_back: findings.step_back,
@@ -238,9 +254,7 @@ spec fn lists_gaps(items: [Item], service: Service, window: Window, now: Moment)
 }
 
 spec fn sends_to(each: Read, log: Log) -> Bool {
-  log.entry.names.first() == each.file
-    and each.inode == log.entry.id.inode
-    and log.range() == each.bytes
+  log.entry.names.first() == each.file and each.id == log.entry.id and log.range() == each.bytes
 }
 
 spec fn has_minute(log: Log, minute: Int) -> Bool {

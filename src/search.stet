@@ -11,6 +11,8 @@ import ./window { Window, minute_of }
 // `start` is the offset of the first byte, and `end` is the offset after the last.
 pub data Range { start: Size, end: Size }
 
+pub fn Range.size(self) -> Int { @end - @start }
+
 pub data Query { window: Window, jitter: Jitter = 0s, sampling: Sampling = Sampling {} }
 
 type Positive = Int where 1 <= it <= 1 << 30

@@ -20,9 +20,10 @@ pub fn render(report: Report, local: Zone) -> Text {
   clock = Clockface { local, pattern: if is_one_day { "%T" } else { full_pattern } }
   for coverage in report.services {
     out.add("\n{shown(coverage.service)}\n")
-    rows = coverage.reading_list.map(item => row(item, clock))
+    rows = coverage.reading_list.map(item => row(item, clock, report.saved_in is not none))
     for line in unicode.format_table(rows, []).lines() { out.add("  {line}\n") }
     for note in coverage.notes { out.add("  note: {sentence(note)}\n") }
+    if coverage.saved_as is some(file) { out.add("  saved: {file.name}  {file.size} bytes\n") }
   }
 
   if report.services.is_empty() { out.add("\nNo logs were found.\n") }
@@ -33,6 +34,11 @@ pub fn render(report: Report, local: Zone) -> Text {
   }
 
   for name in report.unsettled { out.add("  {shown(name)}\n") }
+  if report.saved_in is some(folder) {
+    total = report.services.sum(coverage => coverage.saved_as?.size else 0)
+    out.add("\nSaved {total} bytes in {shown(folder)}\n")
+  }
+
   out
 }
 
@@ -42,12 +48,12 @@ fn Clockface.span(self, from: Moment, to: Moment) -> Text {
   "{@local.format(@pattern, from)} - {@local.format(@pattern, to)}"
 }
 
-fn row(item: Item, clock: Clockface) -> List<Text> {
+fn row(item: Item, clock: Clockface, is_saving: Bool) -> List<Text> {
   match item {
     :read(each) => {
       untimed = if each.is_continuation { "continued" } else { "not in window" }
       times = each.period.map(period => clock.span(period.first, period.last)) else untimed
-      [times, "read", describe_read(each)]
+      [times, "read", describe_read(each, is_saving)]
     }
     :gap(gap) => {
       label = if gap.kind is :silence { "silence" } else { "GAP" }
@@ -56,13 +62,14 @@ fn row(item: Item, clock: Clockface) -> List<Text> {
   }
 }
 
-fn describe_read(each: Read) -> Text {
+fn describe_read(each: Read, is_saving: Bool) -> Text {
   var text = "{shown(each.file)}  {bytes(each.bytes)}"
   if each.is_next_to_go { text.add("  [NEXT IN LINE FOR DELETION]") }
   if each.step_back is some(step) {
     text.add("  [whole file: out of order by {time.format_duration(step)}]")
   }
 
+  if is_saving and each.saved_at is none { text.add("  [NOT SAVED]") }
   text
 }
 
