@@ -19,3 +19,6 @@ pub fn ticks(first: Int, end: Int, step: Int = 1) -> Text {
   for index in 0..(end - first).ceil_div(step) { text.add(line_at(first + index * step)) }
   text
 }
+
+// Each line begins with a time on 2026-01-06, such as "14:00:00 ok\n".
+pub fn dated(lines: [Str]) -> Text { lines.map(line => "2026-01-06 {line}").join("") }

@@ -1,8 +1,12 @@
 import cli
+import file_trees { TreeWriter }
 import io
 import system
 import zone { Zone }
+import ./destination { Destination }
 import ./json_report
+import ./report { Report }
+import ./saving
 import ./search { Query, Sampling }
 import ./survey
 import ./tally { Jitter }
@@ -19,9 +23,12 @@ data Options {
   jitter: Jitter = 0s,  // let a timestamp be this far behind an earlier one, and still be in order
   read_all: Bool,       // read every line, to find any disorder that sampling would miss
   json: Bool,           // print the report as JSON
+  save: cli.File?,      // copy the ranges and the report into this new folder
 }
 
-Options is cli.Cli { roots as "PATH", from as "--from TIME", to as "--to TIME" }
+Options is cli.Cli {
+  roots as "PATH", from as "--from TIME", to as "--to TIME", save as "--save DIR"
+}
 
 // Nothing has been surveyed when this is reported.
 data BadRequest { message: Text }
@@ -53,18 +60,29 @@ fn run(options: Options) -> u8 {
     if not io.exists(root) { fail io.error(root, :missing) }
   }
 
-  report = survey.run(roots, local, query, now)
-  output = if options.json { json_report.render(report) } else { text.render(report, local) }
+  save = options.save.map(folder => Destination { path: folder.path(), name: folder.text() })
+  found = survey.run(roots, local, query, now, save) catch saving.Failed(failed) {
+    // The reason comes first, since a reader that goes away ends the program.
+    code = io.report(3, "logcover: nothing was saved: {system.unquoted_line(failed.reason)}")
+    return max(code, print(failed.report, options.json, local))
+  }
+
+  print(found, options.json, local)
+}
+
+// Returns the exit code.
+fn print(found: Report, as_json: Bool, local: Zone) -> u8 {
+  output = if as_json { json_report.render(found) } else { text.render(found, local) }
   io.with_stdout(add => add(output)) catch e {
     return io.report(3, "logcover: the output is incomplete: {e}")
   }
 
-  if report.is_incomplete() { 1 } else { 0 }
+  if found.is_incomplete() { 1 } else { 0 }
 }
 
 fn main() -> u8 {
-  // The survey never changes a file.
-  claim never uses files except [files.read]
+  // Nothing changes a file but the making of the new folder.
+  claim never uses files except [files.read, Destination.create, TreeWriter.add_file]
 
   options = cli.read<Options>("logcover") catch e { return cli.report(e) }
   run(options) catch e {

@@ -2,7 +2,7 @@
 import io
 import sim
 import server/scenarios { CommandResult, main_host, run_command, start_command, write_file }
-import ./helpers { berlin_rules, ticks }
+import ./helpers { berlin_rules, dated, ticks }
 
 const ten_minutes = "--from 2027-01-07T14:00 --to 2027-01-07T14:10"
 
@@ -265,10 +265,7 @@ test "a file that shrinks during the search is examined again" with scenarios {
   })
 }
 
-// Each line begins with a time on 2026-01-06, such as "14:00:00 ok\n".
-fn dated(lines: [Str]) -> Text { lines.map(line => "2026-01-06 {line}").join("") }
-
-// Surveys these files between two minutes of that day, and expects these rows below the heading.
+// Surveys these files between two minutes of 2026-01-06, and expects these rows below the heading.
 fn expect_report(files: [(Str, Text)], from: Str, to: Str, rows: Str) {
   scenarios.run(main, autostart: false, settings: ["TZ=UTC"], () => {
     for (name, text) in files { write_file("logs/{name}", text) }

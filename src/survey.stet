@@ -5,11 +5,13 @@ import tasks
 import zone { Zone }
 import ./continuations
 import ./deletion
+import ./destination { Destination }
 import ./fingerprints { Fingerprint }
 import ./folders { Entry, FileId, Listing }
 import ./logs { Log }
 import ./overlaps
 import ./report { Report }
+import ./saving
 import ./search { Query }
 import ./services { Service }
 
@@ -17,14 +19,21 @@ import ./services { Service }
 const max_rounds = 10
 const pause_between_rounds = 50ms
 
-pub fn run(roots: [Path], local: Zone, query: Query, now: Moment) -> Report {
+pub fn run(
+  roots: [Path],
+  local: Zone,
+  query: Query,
+  now: Moment,
+  save: Destination? = none,
+) -> Report {
   var survey = Survey { local, query }, rounds = 0
   loop {
     round = survey.round(roots)
     rounds += 1
     if round.unsettled.is_empty() or rounds == max_rounds {
-      found = report.build(round.services, round.listing.unlisted, query.window, now)
-      return Report { ..found, unsettled: round.unsettled }
+      built = report.build(round.services, round.listing.unlisted, query.window, now)
+      found = Report { ..built, unsettled: round.unsettled }
+      return saving.save(found, survey.examined, save else return found, local)
     }
 
     _ = tasks.sleep(pause_between_rounds)

@@ -1,0 +1,153 @@
+// These tests run the real main with --save, on a simulated machine.
+import file_details
+import server/scenarios {
+  CommandResult, main_host, read_file, run_command, start_command, write_file,
+}
+import ./helpers { dated }
+import ./main
+
+const four_minutes = "--from 2026-01-06T14:00 --to 2026-01-06T14:04"
+
+// The live log of the first service begins with a copy of the older one's end.
+fn with_logs(scene: fn()) {
+  scenarios.run(main.main, autostart: false, settings: ["TZ=UTC"], () => {
+    shared = dated(["14:01:00 c\n", "14:02:00 d\n"])
+    write_file("logs/api.log.1", dated(["13:59:00 a\n", "14:00:00 b\n"]) + shared)
+    write_file("logs/api.log", shared + dated(["14:03:00 ERROR boom\n\tat a.B\n", "14:04:00 e\n"]))
+    write_file("logs/cron.log", dated(["13:00:00 x\n"]))
+    write_file("logs/db/db.log", dated(["14:00:30 p\n", "14:01:30 q\n"]))
+    scene()
+  })
+}
+
+fn everything_on_disk() -> (Map<Text, List<u8>>, List<Text>) {
+  (
+    main_host().edit_disk(disk => copy disk.files),
+    io.walk(".", _ => true).map(entry => copy entry.name),
+  )
+}
+
+test "each service's ranges are saved in one file, beside both reports" with scenarios {
+  with_logs(() => {
+    expected = """
+      From 2026-01-06 14:00:00 +00:00 to 2026-01-06 14:04:00 +00:00
+
+      logs/api.log
+        14:00:00 - 14:02:00  read  logs/api.log.1  bytes 22-88  [NEXT IN LINE FOR DELETION]
+        14:03:00 - 14:03:00  read  logs/api.log  bytes 44-83
+        note: logs/api.log bytes 0-44 are left out, as a copy of logs/api.log.1
+        saved: 001-api.log  105 bytes
+
+      logs/cron.log
+        14:00:00 - 14:04:00  GAP  nothing survives for 4 minutes
+
+      logs/db/db.log
+        14:00:30 - 14:01:30  read  logs/db/db.log  bytes 0-44
+        14:02:00 - 14:04:00  GAP   nothing survives for 2 minutes
+        saved: 002-db.log  44 bytes
+
+      Saved 149 bytes in incident
+
+      """
+    expect run_command("{four_minutes} --save incident logs") == CommandResult { stdout: expected }
+    expect io.list_names("incident") == ["001-api.log", "002-db.log", "report.json", "report.txt"]
+    expect read_file("incident/001-api.log")
+      == dated(["14:00:00 b\n", "14:01:00 c\n", "14:02:00 d\n", "14:03:00 ERROR boom\n\tat a.B\n"])
+    expect read_file("incident/002-db.log") == read_file("logs/db/db.log")
+    expect read_file("incident/report.txt") == expected
+    expect read_file("incident/report.json")
+      == run_command("{four_minutes} --json --save again logs").stdout
+    expect read_file("again/report.txt") == expected.replace("in incident", "in again")
+  })
+}
+
+test "a saved file can be surveyed in its turn" with scenarios {
+  with_logs(() => {
+    _ = run_command("{four_minutes} --save incident logs")
+    expected = """
+      From 2026-01-06 13:59:00 +00:00 to 2026-01-06 14:05:00 +00:00
+
+      incident/001-api.log
+        13:59:00 - 14:00:00  GAP   nothing survives for 1 minute
+        14:00:00 - 14:03:00  read  incident/001-api.log  bytes 0-105
+        14:04:00 - 14:05:00  GAP   nothing survives for 1 minute
+
+      """
+    expect run_command("--from 2026-01-06T13:59 --to 2026-01-06T14:05 incident/001-api.log")
+      == CommandResult { stdout: expected }
+  })
+}
+
+test "the reports are saved even if there's no range" with scenarios {
+  with_logs(() => {
+    write_file("quiet/app.log", dated(["13:59:00 a\n", "14:02:00 b\n"]))
+    write_file("quiet/readme.txt", "hello\n")
+    expected = """
+      From 2026-01-06 14:00:00 +00:00 to 2026-01-06 14:02:00 +00:00
+
+      quiet/app.log
+        14:00:00 - 14:02:00  silence  nothing was logged for 2 minutes
+
+      Skipped
+        quiet/readme.txt wasn't searched: no whole line has a timestamp
+
+      Saved 0 bytes in quiet-kept
+
+      """
+    expect run_command("--from 2026-01-06T14:00 --to 2026-01-06T14:02 --save quiet-kept quiet")
+      == CommandResult { stdout: expected }
+    expect io.list_names("quiet-kept") == ["report.json", "report.txt"]
+  })
+}
+
+test "only I can read the folder and its files" with scenarios {
+  with_logs(() => {
+    main_host().edit_disk(disk => disk.default_umask = 0)
+    expect run_command("{four_minutes} --save ./incident/ logs").stdout
+      .ends_with("in ./incident/\n")
+    expect file_details.metadata("incident", follow: false)?.mode == 0o700
+    for name in io.list_names("incident") {
+      expect file_details.metadata("incident/{name}", follow: false)?.mode == 0o600
+    }
+  })
+}
+
+test "a file that couldn't be searched is reported, and the rest is saved" with scenarios {
+  with_logs(() => {
+    main_host().edit_disk(disk => disk.denied = ["logs/api.log.1"])
+    outcome = run_command("{four_minutes} --save incident logs")
+    expect outcome.exit_code == 1
+    expect outcome.stdout.contains("logs/api.log.1 wasn't searched: access is denied")
+    expect outcome.stdout.ends_with("\nSaved 127 bytes in incident\n")
+  })
+}
+
+test "without --save, nothing is written" with scenarios {
+  with_logs(() => {
+    changes = main_host().edit_disk(disk => disk.changes_tried)
+    expect run_command("{four_minutes} logs").exit_code == 0
+    expect main_host().edit_disk(disk => disk.changes_tried) == changes
+  })
+}
+
+test "if the disk fills up, I get the plain report, and nothing is left" with scenarios {
+  with_logs(() => {
+    (before, plain) = (everything_on_disk(), run_command("{four_minutes} logs"))
+    room = each(0, 50, 120, 200, 1000)
+    main_host().edit_disk(disk => disk.free_bytes = room)
+    outcome = run_command("{four_minutes} --save incident logs")
+    expect outcome.exit_code == 3 and outcome.stdout == plain.stdout
+    expect outcome.stderr.starts_with("logcover: nothing was saved: ")
+    expect outcome.stderr.ends_with("the disk is full\n")
+    expect everything_on_disk() == before
+  })
+}
+
+test "a failure to print the report doesn't undo the save" with scenarios {
+  with_logs(() => {
+    process = start_command("{four_minutes} --save incident logs")
+    process.close_output()
+    expect process.wait_for_exit(1m) == 141
+    expect read_file("incident/report.txt")?.ends_with("Saved 149 bytes in incident\n") == true
+  })
+}
