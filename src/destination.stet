@@ -1,10 +1,39 @@
 // The folder that --save names. This is the only module that changes anything on a disk.
 import error
+import file_details
 import file_trees { TreeWriter }
+import io
 import system
+import unix { FileInfo }
+import ./folders { FileId }
 
 // `name` is the path as the user wrote it.
 pub data Destination { path: Path, name: Text }
+
+pub table Refusal | message: Str {
+  exists          | "already exists"
+  no_parent       | "can't be made, since its parent folder is missing"
+  inside          | "would be inside a folder that's being surveyed"
+}
+
+pub fn Destination.refusal(self, roots: [Path]) -> Refusal? {
+  // Any other way to look at the parent would need it to be in the program's limits.
+  parent = match FileInfo.open_parent(@path, :read) {
+    :ok(handle) => handle
+    :failed(:missing | :not_folder) => return :no_parent
+    :failed(reason) => fail io.error(@path, reason)
+  }
+
+  if io.stat_no_follow(@path) is not none { return :exists }
+  real_name = match FileInfo.real_path_of(parent) {
+    :ok(name) => name
+    :failed(reason) => fail io.error(@path, reason)
+  }
+
+  details = file_details.metadata_of(parent)
+  id = FileId { device: details.device, inode: details.inode }
+  if folders.list(roots).takes_in(id, real_name) { :inside } else { none }
+}
 
 // Makes the folder, which appears whole or not at all, and which only the user can read.
 pub fn Destination.create<E>(self, fill: fn(edit TreeWriter) fails E | error.Error) {

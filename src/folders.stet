@@ -21,7 +21,12 @@ pub fn Entry.open(self) -> io.File {
 
 pub data Unlisted { name: Text, reason: FsError }
 
-pub data Listing { entries: Map<FileId, Entry> = Map(), unlisted: List<Unlisted> = [] }
+// `folders` has the real name of each folder that was found.
+pub data Listing {
+  entries: Map<FileId, Entry> = Map(),
+  unlisted: List<Unlisted> = [],
+  folders: Map<FileId, Text> = Map(),
+}
 
 // Each root is a file or a folder. A link inside a folder isn't followed, but it counts as a name
 // of its target if that's listed anyway.
@@ -50,6 +55,12 @@ pub fn Listing.catalog(self) -> Catalog {
 
   for each in @unlisted { catalog.add(each.name) }
   catalog
+}
+
+// Returns whether a folder is one of those that were found, or is below one. Its id shows that if
+// it's mounted in two places, and its name does if a folder on the way to it couldn't be listed.
+pub fn Listing.takes_in(self, id: FileId, real_name: Str) -> Bool {
+  @folders.has(id) or @folders.any((_, above) => real_name.starts_with("{above.trim_suffix("/")}/"))
 }
 
 // Returns the names that don't stand for the same thing in both listings.
@@ -95,8 +106,12 @@ fn Listing.add_failure(edit self, name: Str, failure: io.Error) {
 }
 
 fn Listing.add(edit self, path: Path, name: Str, real_name: Str, stat: io.Stat) fails io.Error {
-  if stat.kind is :folder { return @add_folder(path, name, real_name) }
   id = FileId.of(stat)
+  if stat.kind is :folder {
+    @folders[id] = real_name
+    return @add_folder(path, name, real_name)
+  }
+
   entry = Entry { id, kind: stat.kind, path, names: [], real_name }
   @entries.get_or_insert(id, entry).names.push_unique(name)
 }

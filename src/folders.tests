@@ -49,3 +49,10 @@ test "an entry doesn't open the file that has taken its name" {
   io.save("logs/app.log", "new")
   expect entry.open() fails io.Error { reason: :changed, .. }
 }
+
+test "a folder that was found is known under a name that it's mounted at" {
+  io.make_folders("logs/db")
+  listing = list(["logs"])
+  expect listing.takes_in(FileId.of(io.stat("logs/db") else panic("it was made")), "/mnt")
+  expect not listing.takes_in(FileId.of(io.stat(".") else panic("it's there")), "/mnt")
+}

@@ -61,13 +61,34 @@ fn run(options: Options) -> u8 {
   }
 
   save = options.save.map(folder => Destination { path: folder.path(), name: folder.text() })
-  found = survey.run(roots, local, query, now, save) catch saving.Failed(failed) {
+  found = survey_and_save(roots, local, query, now, save) catch saving.Failed(failed) {
     // The reason comes first, since a reader that goes away ends the program.
     code = io.report(3, "logcover: nothing was saved: {system.unquoted_line(failed.reason)}")
     return max(code, print(failed.report, options.json, local))
   }
 
   print(found, options.json, local)
+}
+
+fn survey_and_save(
+  roots: [Path],
+  local: Zone,
+  query: Query,
+  now: Moment,
+  save: Destination?,
+) -> Report {
+  if save is some(folder) {
+    refusal = folder.refusal(roots) catch e {
+      fail saving.Failed {
+        report: survey.run(roots, local, query, now),
+        reason: "{folder.name}: {e.reason}",
+      }
+    }
+
+    if refusal is some(why) { fail BadRequest { message: "{folder.name} {why.message}" } }
+  }
+
+  survey.run(roots, local, query, now, save)
 }
 
 // Returns the exit code.

@@ -20,7 +20,7 @@ pub fn save(found: Report, logs: Map<FileId, Log>, to: Destination, local: Zone)
   saved = layout.place(found, Set.of(logs.keys()), to.name)
   write(saved, logs, to, local) catch e {
     reason = match e {
-      error.Error(failure) => failure.operator_message()
+      error.Error(failure) => "{to.name}: {failure}"
       io.Error(failure) => failure.unquoted()
     }
 

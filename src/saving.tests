@@ -151,3 +151,69 @@ test "a failure to print the report doesn't undo the save" with scenarios {
     expect read_file("incident/report.txt")?.ends_with("Saved 149 bytes in incident\n") == true
   })
 }
+
+// `arguments` come after the window.
+fn expect_refusal(arguments: Str, words: Str) {
+  changes = main_host().edit_disk(disk => disk.changes_tried)
+  outcome = run_command("{four_minutes} {arguments}")
+  expect outcome.exit_code == 2 and outcome.stdout == "" and outcome.stderr.contains(words)
+  expect main_host().edit_disk(disk => disk.changes_tried) == changes
+}
+
+test "a name that's taken is refused, whatever has it" with scenarios {
+  with_logs(() => {
+    _ = run_command("{four_minutes} --save incident logs")
+    io.make_folders("empty")
+    write_file("file", "")
+    file_details.make_symlink("nowhere", "broken")
+    name = each("incident", "empty", "file", "broken", "logs", "logs/db", ".")
+    expect_refusal("--save {name}{each("", "/")} logs", "exists")
+  })
+}
+
+test "a folder with no parent is refused" with scenarios {
+  with_logs(() => {
+    write_file("file", "")
+    file_details.make_symlink("nowhere", "broken")
+    expect_refusal("--save {each("gone", "gone/..", "file", "broken")}/kept logs", "is missing")
+  })
+}
+
+test "a folder inside the survey is refused, by whatever path or link" with scenarios {
+  with_logs(() => {
+    file_details.make_symlink("logs", "to-logs")
+    file_details.make_symlink("logs/db", "to-db")
+    parent = each("logs", "logs/db", "logs/db/..", "/here/logs", "to-logs", "to-db", "to-db/..")
+    roots = each("logs", "./logs/", "to-logs", "logs/cron.log to-db/..", ".")
+    expect_refusal("--save {parent}/kept {roots}", "inside")
+  })
+}
+
+test "so is one below a folder that can't be listed" with scenarios {
+  with_logs(() => {
+    io.make_folders("logs/drop/box")
+    file_details.chmod("logs/drop", 0o300)
+    expect_refusal("--save logs/drop/box/kept logs", "inside")
+  })
+}
+
+test "a folder may be beside what's surveyed, or behind a link that isn't followed" with scenarios {
+  with_logs(() => {
+    io.make_folders("logs-kept")
+    file_details.make_symlink("../logs-kept", "logs/out")
+    arguments = each("logs/kept logs/db logs/api.log", "logs-kept/kept logs", "logs/out/kept logs")
+    expect run_command("{four_minutes} --save {arguments}").exit_code == 0
+  })
+}
+
+test "if the folder can't be checked or made, I get the plain report" with scenarios {
+  with_logs(() => {
+    io.make_folders("locked")
+    file_details.chmod("locked", each(0o000, 0o500))
+    expect run_command("{four_minutes} --save locked/kept logs") == CommandResult {
+      exit_code: 3,
+      stdout: run_command("{four_minutes} logs").stdout,
+      stderr: "logcover: nothing was saved: locked/kept: access is denied\n",
+    }
+  })
+}
