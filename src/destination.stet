@@ -7,8 +7,20 @@ import system
 import unix { FileInfo }
 import ./folders { FileId }
 
-// `name` is the path as the user wrote it.
-pub data Destination { path: Path, name: Text }
+// `name` is the path as the user wrote it, and `limit` is the most that the ranges may add up to.
+pub data Destination { path: Path, name: Text, limit: Int }
+
+const decimal = ascii_set_where(c => c is '0'..='9')
+const units: List<(Text, Int)> = [("", 1), ("K", 1 << 10), ("M", 1 << 20), ("G", 1 << 30)]
+
+// Reads a size such as 4096 or 200M. One that's too large to count is as good as no limit.
+pub fn parse_limit(written: Str) -> Int? {
+  end = written.skip(0, decimal)
+  (digits, letter) = (written[..end], written[end..])
+  (_, unit) = try units.first_where(each => each.0 == letter)
+  if digits.is_empty() { return none }
+  digits.to_int()?.checked_mul(unit) else Int.max_value()
+}
 
 pub table Refusal | message: Str {
   exists          | "already exists"

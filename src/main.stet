@@ -24,10 +24,15 @@ data Options {
   read_all: Bool,       // read every line, to find any disorder that sampling would miss
   json: Bool,           // print the report as JSON
   save: cli.File?,      // copy the ranges and the report into this new folder
+  save_limit: Text?,    // the most that the saved ranges may add up to (default: 1G)
 }
 
 Options is cli.Cli {
-  roots as "PATH", from as "--from TIME", to as "--to TIME", save as "--save DIR"
+  roots as "PATH"
+  from as "--from TIME"
+  to as "--to TIME"
+  save as "--save DIR"
+  save_limit as "--save-limit SIZE"
 }
 
 // Nothing has been surveyed when this is reported.
@@ -50,17 +55,31 @@ fn query_of(options: Options, local: Zone, now: Moment) -> Query {
   Query { window: Window { from, to }, jitter: options.jitter, sampling }
 }
 
+fn destination_of(options: Options) -> Destination? {
+  if options.save is none and options.save_limit is not none {
+    fail BadRequest { message: "--save-limit needs --save" }
+  }
+
+  folder = try options.save
+  written = options.save_limit else "1G"
+  limit = destination.parse_limit(written) else fail BadRequest {
+    message: "--save-limit \"{written}\" isn't a size such as 4096, 64K, 200M or 1G",
+  }
+
+  Destination { path: folder.path(), name: folder.text(), limit }
+}
+
 // Returns the exit code.
 fn run(options: Options) -> u8 {
   now = Clock.now()
   local = zone.local(system.time_zone())
   query = query_of(options, local, now)
+  save = destination_of(options)
   roots = options.roots.map(root => root.path())
   for root in roots {
     if not io.exists(root) { fail io.error(root, :missing) }
   }
 
-  save = options.save.map(folder => Destination { path: folder.path(), name: folder.text() })
   found = survey_and_save(roots, local, query, now, save) catch saving.Failed(failed) {
     // The reason comes first, since a reader that goes away ends the program.
     code = io.report(3, "logcover: nothing was saved: {system.unquoted_line(failed.reason)}")

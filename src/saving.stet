@@ -17,6 +17,12 @@ pub data Failed { report: Report, reason: Text }
 
 // `logs` are those that `found` was built from. Returns the report that was saved.
 pub fn save(found: Report, logs: Map<FileId, Log>, to: Destination, local: Zone) -> Report {
+  total = found.services.sum(coverage => coverage.reads().sum(each => each.bytes.size()))
+  if total > to.limit {
+    reason = "the ranges add up to {total} bytes, and --save-limit is {to.limit}"
+    fail Failed { report: found, reason }
+  }
+
   saved = layout.place(found, Set.of(logs.keys()), to.name)
   write(saved, logs, to, local) catch e {
     reason = match e {

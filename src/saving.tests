@@ -94,8 +94,9 @@ test "the reports are saved even if there's no range" with scenarios {
       Saved 0 bytes in quiet-kept
 
       """
-    expect run_command("--from 2026-01-06T14:00 --to 2026-01-06T14:02 --save quiet-kept quiet")
-      == CommandResult { stdout: expected }
+    expect run_command(
+      "--from 2026-01-06T14:00 --to 2026-01-06T14:02 --save quiet-kept --save-limit 1K quiet"
+    ) == CommandResult { stdout: expected }
     expect io.list_names("quiet-kept") == ["report.json", "report.txt"]
   })
 }
@@ -215,5 +216,63 @@ test "if the folder can't be checked or made, I get the plain report" with scena
       stdout: run_command("{four_minutes} logs").stdout,
       stderr: "logcover: nothing was saved: locked/kept: access is denied\n",
     }
+  })
+}
+
+test "a limit that's malformed, or has no --save, is refused" with scenarios {
+  with_logs(() => {
+    expect_refusal("--save kept --save-limit={each("", "1.5M", "-1", "1KB")} logs", "--save-limit")
+    expect_refusal("--save-limit 1G logs", "--save-limit")
+  })
+}
+
+test "zeros, continued rows and whole files are saved, if all of them fit the limit"
+    with scenarios {
+  scenarios.run(main.main, autostart: false, settings: ["TZ=UTC"], () => {
+    torn =
+      dated(["14:08:00 a\n", "14:08:30 wri{"\0".repeat(8)}", "14:09:00 ERROR boom\n\tat a.B\n"])
+    rest = "\tat c.D\nCaused by: disk full\n"
+    disordered = dated(["13:00:00 w\n", "14:09:05 x\n", "14:09:00 y\n", "14:08:00 z\n"])
+    finished = dated(["14:08:10 m\n", "14:09:10 n\n"])
+    write_file("logs/app.log.1", torn)
+    write_file("logs/app.log", rest + dated(["14:11:00 b\n"]))
+    write_file("logs/my web.log", disordered)
+    write_file("logs/x/app.log", finished + "half")
+    window = "--from 2026-01-06T14:08 --to 2026-01-06T14:10"
+    before = everything_on_disk()
+    expect run_command("{window} --save 'my copy' --save-limit 252 logs") == CommandResult {
+      exit_code: 3,
+      stdout: run_command("{window} logs").stdout,
+      stderr: "logcover: nothing was saved: the ranges add up to 253 bytes, and --save-limit is 252\n",
+    }
+
+    expect everything_on_disk() == before
+    expected = """
+      From 2026-01-06 14:08:00 +00:00 to 2026-01-06 14:10:00 +00:00
+
+      logs/app.log
+        14:08:00 - 14:09:00  read  logs/app.log.1  bytes 0-92  [NEXT IN LINE FOR DELETION]
+        continued            read  logs/app.log  bytes 0-29
+        saved: 001-app.log  121 bytes
+
+      'logs/my web.log'
+        14:08:00 - 14:09:05  read  'logs/my web.log'  bytes 0-88  [whole file: out of order by 1m5s]
+        saved: 002-my_web.log  88 bytes
+
+      logs/x/app.log
+        14:08:10 - 14:09:10  read  logs/x/app.log  bytes 0-44
+        note: logs/x/app.log ends with an unfinished line, at bytes 44-48
+        saved: 003-app.log  44 bytes
+
+      Saved 253 bytes in 'my copy'
+
+      """
+    expect run_command("{window} --save 'my copy' --save-limit 253 logs")
+      == CommandResult { stdout: expected }
+    expect read_file("my copy/001-app.log") == torn + rest
+    expect read_file("my copy/002-my_web.log") == disordered
+    expect read_file("my copy/003-app.log") == finished
+    expect run_command("{window} 'my copy/001-app.log'").stdout
+      .ends_with("\n  14:08:00 - 14:09:00  read  'my copy/001-app.log'  bytes 0-121\n")
   })
 }
