@@ -162,6 +162,20 @@ pub fn Log.search_part(self, part: Range, local: Zone, query: Query) -> Findings
   search.search(Lines.new(file, size), part.start, calendar, query)
 }
 
+// What has become of a file since it was examined. One that's gone or can't be read has `moved`.
+pub type Change = intact | shrank | moved
+
+// Returns whether the file still has the text that was searched. A service that starts again may
+// empty its log and write the same banner and the same trace, so the first stamp is compared too.
+pub fn Log.is_still_in(self, file: io.File, local: Zone) -> Bool {
+  (some(fingerprint), some(findings)) = (@fingerprint, @findings()) else return false
+  if not fingerprint.holds(file) { return false }
+  var lines = Lines.new(file, fingerprint.size)
+  var calendar = Calendar.new(local, fingerprint.modified.moment())
+  end = lines.end_of_line(findings.first_stamp_at) else return false
+  calendar.read(lines.head(findings.first_stamp_at, end - 1))?.earlier == findings.first_stamp
+}
+
 // A zero byte alone doesn't make a file binary, since a crash can leave some in a log.
 fn obstacle_at(edit lines: Lines, start: Size) -> Obstacle? {
   opening = opening_at(edit lines, start)

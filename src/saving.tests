@@ -1,5 +1,6 @@
 // These tests run the real main with --save, on a simulated machine.
 import file_details
+import io
 import server/scenarios {
   CommandResult, main_host, read_file, run_command, start_command, write_file,
 }

@@ -1,6 +1,6 @@
 // One whole survey. A rotation moves lines from one file to another, so no file can be judged by
 // itself. The folders are surveyed in rounds, until one passes in which the files did nothing but
-// grow.
+// grow. A save is part of the round that it follows.
 import tasks
 import zone { Zone }
 import ./continuations
@@ -8,12 +8,13 @@ import ./deletion
 import ./destination { Destination }
 import ./fingerprints { Fingerprint }
 import ./folders { Entry, FileId, Listing }
-import ./logs { Log }
+import ./logs { Change, Log }
 import ./overlaps
 import ./report { Report }
 import ./saving
 import ./search { Query }
 import ./services { Service }
+import ./sources { Interrupted }
 
 // After this many, a report with a warning is more use than a longer wait.
 const max_rounds = 10
@@ -33,7 +34,16 @@ pub fn run(
     if round.unsettled.is_empty() or rounds == max_rounds {
       built = report.build(round.services, round.listing.unlisted, query.window, now)
       found = Report { ..built, unsettled: round.unsettled }
-      return saving.save(found, survey.examined, save else return found, local)
+      folder = save else return found
+      _ = {
+        return saving.save(found, survey.examined, folder, local)
+      } catch Interrupted(by) {
+        if rounds == max_rounds {
+          fail saving.Failed { report: found, reason: "the logs kept changing" }
+        }
+
+        if by.change is :shrank { survey.forget_shrunk(by.id) }
+      }
     }
 
     _ = tasks.sleep(pause_between_rounds)
@@ -83,6 +93,12 @@ fn Survey.round(edit self, roots: [Path]) -> Round {
   Round { listing, services: grouped, unsettled: unsettled.keys().sorted() }
 }
 
+// The file is searched again even if its fingerprint is what it was.
+fn Survey.forget_shrunk(edit self, id: FileId) {
+  @shrunk.add(id)
+  _ = @examined.swap_remove(id)
+}
+
 // Examining a file that can't be read will report why.
 fn fingerprint_of(entry: Entry) -> Fingerprint? {
   if entry.kind is not :file { return none }
@@ -100,8 +116,6 @@ fn Survey.examine(self, entry: Entry, fingerprint: Fingerprint?) -> Log {
 
   Log { ..logs.examine(entry, @local, @query), has_shrunk }
 }
-
-type Change = intact | shrank | moved
 
 // `entry` is the log's at the end of the round.
 fn change_to(log: Log, entry: Entry, at_start: Fingerprint?) -> Change {
