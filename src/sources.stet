@@ -3,7 +3,7 @@
 import io
 import xxh { Xxh64 }
 import zone { Zone }
-import ./folders { FileId }
+import ./folders { Entry, FileId, Listing }
 import ./lines { Lines }
 import ./logs { Change, Log }
 import ./report { Read }
@@ -12,13 +12,25 @@ import ./search { Range }
 // The survey has to start again, because of what happened to this file.
 pub data Interrupted { id: FileId, change: Change }
 
+// A change to a log interrupts any round but the last, which saves what it can.
 pub type Sources {
   logs: read Map<FileId, Log>,
+  roots: [Path],
   local: Zone,
-  checksums: Map<FileId, u64> = Map(),  // of the ranges that are still as the survey found them
+  is_last_round: Bool,
+  checksums: Map<FileId, u64> = Map(),      // of the ranges that are still as the survey found them
+  pub readonly changed: Set<Text> = Set(),  // the names of the files that didn't hold still
+  relisted: Listing? = none,                // once a file has moved
 }
 
-pub fn Sources.new(logs: Map<FileId, Log>, local: Zone) -> Sources { Sources { logs, local } }
+pub fn Sources.new(
+  logs: Map<FileId, Log>,
+  roots: [Path],
+  local: Zone,
+  is_last_round: Bool,
+) -> Sources {
+  Sources { logs, roots, local, is_last_round }
+}
 
 pub fn Sources.intact(self) -> Set<FileId> { Set.of(@checksums.keys()) }
 
@@ -37,13 +49,15 @@ pub fn Sources.copy_range<E>(edit self, each: Read, add: fn([u8]) fails E) {
 }
 
 fn Sources.note(edit self, each: Read, change: Change) {
-  if change is not :intact { fail Interrupted { id: each.id, change } }
+  if change is :intact { return }
+  if not @is_last_round { fail Interrupted { id: each.id, change } }
+  @changed.add(each.file)
 }
 
 // Returns the range's checksum if all of it could be read, and what had become of its file by then.
-fn Sources.read<E>(self, each: Read, add: fn([u8]) fails E) -> (u64?, Change) {
+fn Sources.read<E>(edit self, each: Read, add: fn([u8]) fails E) -> (u64?, Change) {
   log = @logs.get(each.id) else panic("each range is a log's")
-  file = log.entry.open() catch _ { return (none, :moved) }
+  file = @open(log.entry) else return (none, :moved)
   {
     checksum = read_range(file, each.bytes, add)
     if not log.is_still_in(file, @local) { return (checksum, :shrank) }
@@ -52,6 +66,21 @@ fn Sources.read<E>(self, each: Read, add: fn([u8]) fails E) -> (u64?, Change) {
   } catch io.Error(failure) {
     (none, if failure.reason is :changed { :shrank } else { :moved })
   }
+}
+
+// In the last round, a file that was renamed is looked for under its new name.
+fn Sources.open(edit self, entry: Entry) -> io.File? {
+  for is_listed_again in [false, true] {
+    if is_listed_again { @relisted = folders.list(@roots) }
+    latest = if @relisted is some(listing) { try listing.entries.get(entry.id) } else { entry }
+    _ = {
+      return latest.open()
+    } catch failure {
+      if not @is_last_round or failure.reason is not :missing | :changed { return none }
+    }
+  }
+
+  none
 }
 
 // Passes the range to `add` a piece at a time, and returns its checksum.

@@ -1,6 +1,9 @@
 // Changes the logs under the real main, at each of the file operations of a save.
 import sim
-import server/scenarios { CommandResult, read_file, run_command, write_file }
+import tasks
+import server/scenarios {
+  CommandResult, main_host, read_file, run_command, start_command, write_file,
+}
 import ./helpers { ticks }
 import ./main
 
@@ -21,7 +24,7 @@ fn with_logs(scene: fn()) {
 
 // The file keeps its inode.
 fn rewrite(path: Path, at: Size, text: Str) {
-  file = io.open_to_write(path)
+  file = io.open_to_write(path, create: false)
   file.resize(0)
   file.write_at(at, text)
 }
@@ -30,15 +33,16 @@ const unfinished = "2027-01-07T15:00:00Z cut sho"
 
 type Event = rename | delete | shrink | refill | leave_hole | restart | grow
 
+// Nothing is synced, since the save would go on meanwhile.
 fn cause(event: Event) {
   size = live_log(240).size
   match event {
     :rename => {
-      io.rename("logs/app.log.1", "logs/app.log.2")
-      io.rename("logs/app.log", "logs/app.log.1")
-      io.save("logs/app.log", ticks(480, 600))
+      io.rename("logs/app.log.1", "logs/app.log.2", durable: false)
+      io.rename("logs/app.log", "logs/app.log.1", durable: false)
+      io.save("logs/app.log", ticks(480, 600), durable: false)
     }
-    :delete => io.remove("logs/app.log")
+    :delete => io.remove("logs/app.log", durable: false)
     :shrink => io.open_to_write("logs/app.log").resize(size - 9)
     :refill => rewrite("logs/app.log", 0, ticks(480, 600))
     :leave_hole => rewrite("logs/app.log", size, ticks(480, 500, 10))
@@ -135,5 +139,99 @@ test "a range that's rewritten is searched again, though its file's ends are the
     (outcome, _) = save_despite(first_operation_of_copy(), () => rewrite("logs/app.log", 0, edited))
     expect outcome.stdout.contains(shrank) and outcome.stdout.contains("14:04:00 - 14:07:30  read")
     expect saved_by(outcome, "kept").1 == ticks(0, 240, 30) + edited
+  })
+}
+
+// Calls `meddle` with the count so far, each time that a temporary folder appears.
+fn save_while(meddle: fn(Int)) -> CommandResult {
+  process = start_command("{ten_minutes} --save kept logs")
+  var count = 0, was_there = false
+  while process.exit_code() is none {
+    is_there = io.exists(".partial-tree-of-kept")
+    if is_there and not was_there {
+      count += 1
+      meddle(count)
+    }
+
+    was_there = is_there
+    _ = tasks.sleep(100us)
+  }
+
+  exit_code = process.exit_code() else panic("it has ended")
+  CommandResult { exit_code, stdout: process.stdout(), stderr: process.stderr() }
+}
+
+fn refill(count: Int) { rewrite("logs/app.log", 0, live_log(240 + count)) }
+
+test "after the tenth round, a range that can't be copied is left out, and the rest is saved"
+    with scenarios {
+  with_logs(() => {
+    write_file("logs/db.log", ticks(0, 600, 60))
+    event = each(Event.delete, :shrink, :refill, :leave_hole, :restart)
+    outcome = save_while(count => {
+      if count < 10 { refill(count) } else if count == 10 { cause(event) }
+    })
+
+    expected = """
+      From 2027-01-07 14:00:00 +00:00 to 2027-01-07 14:10:00 +00:00
+
+      logs/app.log
+        14:00:00 - 14:03:30  read  logs/app.log.1  bytes 52-260  [NEXT IN LINE FOR DELETION]
+        14:04:09 - 14:05:39  read  logs/app.log  bytes 0-1184  [NOT SAVED]
+        14:06:00 - 14:10:00  GAP   nothing survives for 4 minutes
+      {shrank}  saved: 001-app.log  208 bytes
+
+      logs/db.log
+        14:00:00 - 14:09:00  read  logs/db.log  bytes 0-260
+        saved: 002-db.log  260 bytes
+
+      WARNING: these files kept changing or failing, so the report may be out of date
+        logs/app.log
+
+      Saved 468 bytes in kept
+
+      """
+    expect outcome == CommandResult { exit_code: 1, stdout: expected }
+    expect read_file("kept/report.txt") == expected
+    expect read_file("kept/001-app.log") == ticks(0, 240, 30)
+    expect read_file("kept/002-db.log") == ticks(0, 600, 60)
+  })
+}
+
+test "a service whose only range can't be read then has no file" with scenarios {
+  with_logs(() => {
+    write_file("logs/db.log", ticks(0, 600, 60))
+    outcome = save_while(count => {
+      if count < 10 {
+        refill(count)
+      } else {
+        main_host().edit_disk(disk => disk.denied = ["logs/db.log"])
+      }
+    })
+
+    expect outcome.exit_code == 1 and outcome.stdout.contains("db.log  bytes 0-260  [NOT SAVED]\n")
+    expect outcome.stdout.ends_with("out of date\n  logs/db.log\n\nSaved 1392 bytes in kept\n")
+    expect io.list_names("kept") == ["001-app.log", "report.json", "report.txt"]
+  })
+}
+
+test "a file that was renamed then is still saved, and is warned of" with scenarios {
+  with_logs(() => {
+    outcome = save_while(count => if count < 10 { refill(count) } else { cause(:rename) })
+    expect outcome.exit_code == 1 and not outcome.stdout.contains("NOT SAVED")
+    expect outcome.stdout.contains("out of date\n  logs/app.log\n  logs/app.log.1\n")
+    expect read_file("kept/001-app.log") == ticks(0, 240, 30) + live_log(249)
+  })
+}
+
+test "if writing then fails, the report says nothing of the copying" with scenarios {
+  with_logs(() => {
+    outcome = save_while(count => {
+      refill(count)
+      if count == 10 { main_host().edit_disk(disk => disk.failing_syncs = 1) }
+    })
+
+    expect outcome.exit_code == 3 and outcome.stdout.ends_with(shrank)
+    expect not outcome.stdout.contains("SAVED") and not io.exists("kept")
   })
 }

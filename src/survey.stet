@@ -14,7 +14,7 @@ import ./report { Report }
 import ./saving
 import ./search { Query }
 import ./services { Service }
-import ./sources { Interrupted }
+import ./sources { Interrupted, Sources }
 
 // After this many, a report with a warning is more use than a longer wait.
 const max_rounds = 10
@@ -35,13 +35,10 @@ pub fn run(
       built = report.build(round.services, round.listing.unlisted, query.window, now)
       found = Report { ..built, unsettled: round.unsettled }
       folder = save else return found
+      from = Sources.new(survey.examined, roots, local, is_last_round: rounds == max_rounds)
       _ = {
-        return saving.save(found, survey.examined, folder, local)
+        return saving.save(found, from, folder, local)
       } catch Interrupted(by) {
-        if rounds == max_rounds {
-          fail saving.Failed { report: found, reason: "the logs kept changing" }
-        }
-
         if by.change is :shrank { survey.forget_shrunk(by.id) }
       }
     }
