@@ -47,13 +47,32 @@ pub fn Destination.refusal(self, roots: [Path]) -> Refusal? {
   if folders.list(roots).takes_in(id, real_name) { :inside } else { none }
 }
 
+const private_tree = system.TreeOptions {
+  max_total_bytes: system.no_limit,
+  max_entries: system.no_limit,
+  mode: 0o600,
+}
+
 // Makes the folder, which appears whole or not at all, and which only the user can read.
 pub fn Destination.create<E>(self, fill: fn(edit TreeWriter) fails E | error.Error) {
-  options = system.TreeOptions {
-    max_total_bytes: system.no_limit,
-    max_entries: system.no_limit,
-    mode: 0o600,
+  file_trees.save_tree_with(@path, private_tree, fill)
+}
+
+// Removes what a `create` that failed may have left. If it got as far as writing `report`, and only
+// the sync of the new name failed, that's the whole folder.
+pub fn Destination.clear_up(self, report: Str?) {
+  if report is some(written) and @has_report(written) { io.remove_tree(@path) }
+
+  // A save removes the temporary folder of an earlier one, and its own if it's given up.
+  @create(_ => fail GivenUp {}) catch _ {}
+}
+
+data GivenUp {}
+
+fn Destination.has_report(self, report: Str) -> Bool {
+  saved = io.read("{@path}/report.txt") catch io.Error { reason: :missing | :not_folder, .. } {
+    return false
   }
 
-  file_trees.save_tree_with(@path, options, fill)
+  saved == report.bytes
 }

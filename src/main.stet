@@ -121,8 +121,13 @@ fn print(found: Report, as_json: Bool, local: Zone) -> u8 {
 }
 
 fn main() -> u8 {
-  // Nothing changes a file but the making of the new folder.
-  claim never uses files except [files.read, Destination.create, TreeWriter.add_file]
+  // Nothing changes a file but the making of the new folder, and clearing up if that fails.
+  claim never uses files except [
+    files.read,
+    Destination.create,
+    TreeWriter.add_file,
+    Destination.clear_up,
+  ]
 
   options = cli.read<Options>("logcover") catch e { return cli.report(e) }
   run(options) catch e {

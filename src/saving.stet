@@ -1,11 +1,12 @@
 // Copies the ranges of a reading list into a new folder, along with the report.
 import error
+import system
 import zone { Zone }
 import ./destination { Destination }
 import ./json_report
 import ./layout
 import ./report { Report }
-import ./sources { Interrupted, Sources }
+import ./sources { Sources }
 import ./text
 
 // Nothing was saved, and the report says nothing of saving.
@@ -25,13 +26,7 @@ pub fn save(found: Report, take from: Sources, to: Destination, local: Zone) -> 
 
   // Part of a range can't be taken back, so the folder is begun again without the spoiled ones.
   loop {
-    return write(found, edit from, to, local) catch e {
-      match e {
-        Spoiled(_) => continue
-        Interrupted(by) => fail by
-        error.Error(failure) => fail Failed { report: found, reason: "{to.name}: {failure}" }
-      }
-    }
+    return write(found, edit from, to, local) catch Spoiled(_) { continue }
   }
 }
 
@@ -40,7 +35,7 @@ data Spoiled {}
 
 fn write(found: Report, edit from: Sources, to: Destination, local: Zone) -> Report {
   planned = from.intact()
-  var saved = layout.place(found, planned, to.name)
+  var saved = layout.place(found, planned, to.name), written: Text? = none
   to.create(tree => {
     for coverage in saved.services {
       file = coverage.saved_as else continue
@@ -53,9 +48,18 @@ fn write(found: Report, edit from: Sources, to: Destination, local: Zone) -> Rep
 
     if from.intact() != planned { fail Spoiled {} }
     saved.unsettled = Set.of(found.unsettled).union(from.changed).keys().sorted()
-    tree.add_file("report.txt", add => add(text.render(saved, local)))
+    as_text = text.render(saved, local)
+    tree.add_file("report.txt", add => add(as_text))
     tree.add_file("report.json", add => add(json_report.render(saved)))
-  })
+    written = as_text
+  }) catch error.Error(failure) {
+    var reason = "{to.name}: {system.fs_error_of(failure).map(cause => "{cause}") else "{failure}"}"
+    if failure.code != "exists" {
+      _ = to.clear_up(written) catch e { reason.add(", and it couldn't be cleared up: {e.reason}") }
+    }
+
+    fail Failed { report: found, reason }
+  }
 
   saved
 }

@@ -1,6 +1,7 @@
 // These tests run the real main with --save, on a simulated machine.
 import file_details
 import io
+import sim
 import server/scenarios {
   CommandResult, main_host, read_file, run_command, start_command, write_file,
 }
@@ -275,5 +276,89 @@ test "zeros, continued rows and whole files are saved, if all of them fit the li
     expect read_file("my copy/003-app.log") == finished
     expect run_command("{window} 'my copy/001-app.log'").stdout
       .ends_with("\n  14:08:00 - 14:09:00  read  'my copy/001-app.log'  bytes 0-121\n")
+  })
+}
+
+test "whichever call fails, the folder is whole, or I'm told and nothing is left" with scenarios {
+  set_time_limit(120s)
+  with_logs(() => {
+    call = each(0..=300)
+    before = everything_on_disk()
+    main_host().edit_disk(disk => disk.failing_calls = [call])
+    outcome = run_command("{four_minutes} --save incident logs")
+    unused = main_host().edit_disk(disk => replace(edit disk.failing_calls, []))
+    if call == 300 { expect not unused.is_empty() }  // So no call was left out.
+    if outcome.exit_code is 2 | 3 {
+      expect everything_on_disk() == before and not outcome.stdout.contains("aved")
+      expect outcome.stderr.starts_with("logcover: ") and not outcome.stderr.contains("may not")
+      return
+    }
+
+    expect read_file("incident/report.txt") == outcome.stdout
+    if outcome.exit_code == 0 {
+      expect read_file("incident/001-api.log")?.size == 105
+      expect read_file("incident/002-db.log") == read_file("logs/db/db.log")
+    } else {
+      expect outcome.exit_code == 1 and outcome.stdout.contains("wasn't searched")
+    }
+  })
+}
+
+test "a kill or a power cut leaves the folder whole or missing, and doesn't hinder the next run"
+    with scenarios {
+  set_time_limit(120s)
+  with_logs(() => {
+    // A log that can't be read is rightly left out of the folder, so the test above has the errors.
+    scenarios.check_all_or_nothing(
+      "{four_minutes} --save incident logs",
+      reads: ["{four_minutes} incident"],
+      except: [:error],
+    )
+  })
+}
+
+test "whenever something else takes the name, that's left as it is" with scenarios {
+  with_logs(() => {
+    operation = each(1..=300)
+    (outcome, was_free) = sim.pause_at_file_operation(
+      operation,
+      1m,
+      () => run_command("{four_minutes} --save incident logs"),
+      _ => {
+        is_free = not io.exists("incident")
+        io.make_folders("incident")
+        is_free
+      },
+    )
+
+    if operation == 300 { expect was_free is none }  // So no operation was left out.
+    if was_free == true {
+      expect outcome.exit_code is 2 | 3 and outcome.stderr.contains("exists")
+      expect io.list_names("incident").is_empty()
+    } else {
+      expect outcome.exit_code == 0
+    }
+
+    expect not io.exists(".partial-tree-of-incident")
+  })
+}
+
+test "of two saves to one folder at the same time, just one succeeds" with scenarios {
+  with_logs(() => {
+    simulate(except: sim.FaultKind.all, () => {
+      runs = ["logs/db", "logs"].map(root => start_command("{four_minutes} --save incident {root}"))
+      winners = runs.filter(run => run.wait_for_exit(1h) == 0)
+      expect winners is [only] and read_file("incident/report.txt") == only.stdout()
+    })
+  })
+}
+
+test "my own files are kept, even in a folder that's named like the temporary one" with scenarios {
+  with_logs(() => {
+    io.make_private_folders(".partial-tree-of-incident")
+    write_file(".partial-tree-of-incident/mine", "notes")
+    (files, _) = everything_on_disk()
+    expect run_command("{four_minutes} --save incident logs").exit_code == 0
+    expect files.all((name, bytes) => everything_on_disk().0.get(name) == bytes)
   })
 }
