@@ -69,4 +69,5 @@ Saving:
 - DIR is inside a surveyed folder if its parent is that folder or is below it, once links are followed, or is one of those folders mounted in another place. It may be beside a file that's named by itself.
 - A parent that's a file counts as missing. If DIR can't be checked for any other reason, such as a parent that I may not enter, that's a failure to write.
 - Exit code 3 outranks 1. The reason for it is printed before the report.
-- The temporary folder is named `.partial-tree-of-` and DIR's last part. One that another user's killed save left has to be removed by hand, or another DIR chosen.
+- The temporary folder is named `.partial-tree-of-` and DIR's last part. One that another user's killed save left has to be removed by hand, or another DIR chosen. A disk that fails just as it's being removed leaves it too.
+- It's a bad request to survey that temporary folder while saving to the same DIR, since the save would clear it away.

@@ -26,6 +26,7 @@ pub table Refusal | message: Str {
   exists          | "already exists"
   no_parent       | "can't be made, since its parent folder is missing"
   inside          | "would be inside a folder that's being surveyed"
+  leftover        | "would clear away a killed save of that name, and you're surveying what's inside"
 }
 
 pub fn Destination.refusal(self, roots: [Path]) -> Refusal? {
@@ -44,7 +45,16 @@ pub fn Destination.refusal(self, roots: [Path]) -> Refusal? {
 
   details = file_details.metadata_of(parent)
   id = FileId { device: details.device, inode: details.inode }
-  if folders.list(roots).takes_in(id, real_name) { :inside } else { none }
+  listing = folders.list(roots)
+  if listing.takes_in(id, real_name) { return :inside }
+
+  last_part = system.decode_file_name((try @path.name()).bytes)
+  temporary = "{real_name.trim_suffix("/")}/.partial-tree-of-{last_part}/"
+  if listing.entries.any((_, entry) => entry.real_name.starts_with(temporary)) {
+    :leftover
+  } else {
+    none
+  }
 }
 
 const private_tree = system.TreeOptions {

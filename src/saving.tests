@@ -362,3 +362,12 @@ test "my own files are kept, even in a folder that's named like the temporary on
     expect files.all((name, bytes) => everything_on_disk().0.get(name) == bytes)
   })
 }
+
+test "what a killed save left can be rescued, but not by a save that would clear it away"
+    with scenarios {
+  with_logs(() => {
+    write_file(".partial-tree-of-incident/tree/001-db.log", dated(["14:00:30 p\n"]))
+    expect_refusal("--save incident{each("", "/")} .partial-tree-of-incident", "killed save")
+    expect run_command("{four_minutes} --save rescued .partial-tree-of-incident").exit_code == 0
+  })
+}
