@@ -3,13 +3,15 @@
 // file.
 import io
 import system { FakeDisk }
+import unix { FakeProcess }
+import ./destination { Destination }
 import ./helpers { at, line_at }
 import ./report { Coverage, GapKind, Read }
 import ./search { Sampling }
 import ./survey
 import ./window { Window }
 
-with Fs, Disk, FileInfo, FileControl = FakeDisk.new()
+with Fs, Disk, FileInfo, FileControl = FakeDisk.new(), Process = FakeProcess.new()
 
 table Pause | seconds: Int {
   second    | 1
@@ -317,6 +319,24 @@ fn expect_right_times(world: World, coverage: Coverage, slack: Int) {
   }
 }
 
+// The saved file has each row's lines in turn, and the row says where they begin.
+fn expect_right_copy(world: World, coverage: Coverage) {
+  var expected = ""
+  for item in coverage.reading_list {
+    :read(each) = item else continue
+    file = world.files.first_where(it => each.file == "logs/{it.name}") else panic("no such file")
+    expect each.saved_at == expected.size
+    for n in listed_in(file, coverage) { expected.add(file.lines[n].text) }
+  }
+
+  if expected.is_empty() {
+    expect coverage.saved_as is none and not io.exists("kept/001-app.log")
+  } else {
+    expect coverage.saved_as == report.SavedFile { name: "001-app.log", size: expected.size }
+    expect io.read_text("kept/001-app.log") == expected
+  }
+}
+
 test "however a stream is written, split and copied, the report agrees with a plain model" (
   entries: [Entry; 10],
   stretches: [Stretch; 4],
@@ -356,4 +376,9 @@ test "however a stream is written, split and copied, the report agrees with a pl
   expect_no_repeats(world, coverage)
   expect_right_gaps(world, coverage)
   expect_right_times(world, coverage, slack: if may_skip { world.jitter } else { 0 })
+
+  folder = Destination { path: "kept", name: "kept", limit: 1 << 30 }
+  saved = survey.run(["logs"], Zone.new_utc(), query, at("18:00:00"), folder).services[0]
+  expect_right_ranges(world, saved)
+  expect_right_copy(world, saved)
 }

@@ -2,9 +2,11 @@
 """Surveys a folder over and over, while a thread writes, renames, copies and empties its logs.
 
 No line is ever lost, so a survey must find no gap, and must list each line's bytes exactly once.
+Every other survey saves its lines, and must save just those.
 """
 import json
 import os
+import shutil
 import subprocess
 import threading
 import time
@@ -59,6 +61,26 @@ def write_and_rotate():
             os.truncate("logs/app.log", 0)
 
 
+def take_saved(report):
+    """Even if the logs never settled, each saved range has just the lines that its row gives."""
+    saved = b""
+    for service in report["services"]:
+        if service["saved_as"]:
+            with open(f"kept/{service['saved_as']}", "rb") as file:
+                saved = file.read()
+
+        for step in service["reading_list"]:
+            if step.get("saved_at") is not None:
+                part = saved[step["saved_at"] :][: step["end"] - step["start"]]
+                first, last = int(part.split()[2]), int(part.split()[-1])
+                assert (stamp(first), stamp(last)) == (step["first"], step["last"]), report
+                assert part == b"".join(line(n) for n in range(first, last + 1)), report
+
+    shutil.rmtree("kept")
+    assert os.listdir() == ["logs"]
+    return saved
+
+
 os.mkdir("logs")
 rotator = threading.Thread(target=write_and_rotate)
 rotator.start()
@@ -71,8 +93,13 @@ while not is_last:
         continue
 
     window = ["--from", stamp(0), "--to", stamp(count)]
-    run = subprocess.run([os.environ["PROGRAM"], "--json", *window, "logs"], capture_output=True)
+    is_saving = is_last or (settled + unsettled) % 2 == 0
+    options = ["--json", *window] + (["--save", "kept"] if is_saving else [])
+    run = subprocess.run([os.environ["PROGRAM"], *options, "logs"], capture_output=True)
     report = json.loads(run.stdout)
+    if is_saving:
+        saved = take_saved(report)
+
     if report["unsettled"]:
         assert run.returncode == 1 and not is_last, report
         unsettled += 1
@@ -84,6 +111,7 @@ while not is_last:
     assert all(step["type"] == "read" for step in steps), report
     assert sum(step["end"] - step["start"] for step in steps) == count * len(line(0)), report
     assert all(a["last"] < b["first"] for a, b in zip(steps, steps[1:])), report
+    assert not is_saving or saved == b"".join(line(n) for n in range(count)), report
     settled += 1
 
 assert written == ROTATIONS * LINES_PER_ROTATION
