@@ -71,6 +71,11 @@ pub fn Destination.create<E>(self, fill: fn(edit TreeWriter) fails E | error.Err
 // Removes what a `create` that failed may have left. If it got as far as writing `report`, and only
 // the sync of the new name failed, that's the whole folder.
 pub fn Destination.clear_up(self, report: Str?) {
+  claim never uses files except [files.read, io.remove_tree, Destination.create]
+  claim before io.remove_tree(removed, _) {
+    removed.display() == @path.display() and Destination.has_report returned true
+  }
+
   if report is some(written) and @has_report(written) { io.remove_tree(@path) }
 
   // A save removes the temporary folder of an earlier one, and its own if it's given up.

@@ -71,6 +71,14 @@ fn destination_of(options: Options) -> Destination? {
 
 // Returns the exit code.
 fn run(options: Options) -> u8 {
+  // Without --save, nothing is written.
+  claim if options.save is none {
+    Destination.create never called and Destination.clear_up never called
+  }
+
+  // Nor is it unless the folder has been checked, and wasn't refused.
+  claim before Destination.create(_, _) { Destination.refusal returned none }
+
   now = Clock.now()
   local = zone.local(system.time_zone())
   query = query_of(options, local, now)

@@ -14,7 +14,13 @@ pub data Failed { report: Report, reason: Text }
 
 // Returns the report that was saved.
 pub fn save(found: Report, take from: Sources, to: Destination, local: Zone) -> Report {
-  total = found.services.sum(coverage => coverage.reads().sum(each => each.bytes.size()))
+  // Over the limit, nothing is written.
+  claim if listed_size(found) > to.limit { fails Failed and Destination.create never called }
+
+  total = found.services.sum(coverage => {
+    coverage.reading_list.sum(item => if item is :read(each) { each.bytes.size() } else { 0 })
+  })
+
   if total > to.limit {
     reason = "the ranges add up to {total} bytes, and --save-limit is {to.limit}"
     fail Failed { report: found, reason }
@@ -62,4 +68,10 @@ fn write(found: Report, edit from: Sources, to: Destination, local: Zone) -> Rep
   }
 
   saved
+}
+
+spec fn listed_size(found: Report) -> Int {
+  found.services.sum(coverage => coverage.reading_list.sum(item => {
+    if item is :read(each) { each.bytes.end - each.bytes.start } else { 0 }
+  }))
 }
