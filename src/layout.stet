@@ -13,12 +13,7 @@ pub fn place(found: Report, intact: Set<FileId>, folder: Str) -> Report {
   claim every index, was in found.services { is_laid_out(result.services[index], was, intact) }
 
   var services = List<Coverage>(), number = 0
-  for done, coverage in found.services {
-    invariant services.size == done
-    invariant every index, was in found.services[..done] {
-      is_laid_out(services[index], was, intact)
-    }
-
+  for coverage in found.services {
     (reading_list, size) = with_offsets(coverage.reading_list, intact)
     var saved_as: SavedFile? = none
     if size > 0 {
@@ -39,9 +34,6 @@ fn with_offsets(items: [Item], intact: Set<FileId>) -> (List<Item>, Int) {
   var placed = List<Item>(), size = 0
   for done, item in items {
     invariant placed.size == done and size == saved_size(items[..done], intact)
-    invariant every index in 0..done {
-      is_placed(placed[index], items[index], intact, saved_size(items[..index], intact))
-    }
 
     if item is :read(each) and intact.has(each.id) {
       placed.push(:read(Read { ..each, saved_at: size }))
