@@ -63,7 +63,7 @@ Files and services:
 Saving:
 - Copying begins when a round has settled, or after the tenth. A change to a file whose range has been copied, or that has no range, doesn't start the survey again.
 - A file counts as emptied if its first or last 512 bytes or its first timestamp are no longer those that were searched, or if its range differs between two readings. It then gets the note that it shrank.
-- After the tenth round, if a range fails partway through its copy, the folder is begun again without it. The warning also names a file that changed though its range was saved.
+- After the tenth round, if a range fails partway through its copy, the folder is begun again without it, and the other ranges have to be copied again. The warning also names a file that changed though its range was saved.
 - The limit is compared with all the ranges of the round that would be saved, and the two reports don't count. K, M and G are capitals. A number too large to count is no limit.
 - A file's number has more than three digits from 1000 on. A byte of a name that isn't UTF-8 counts as one character. A size is always followed by "bytes", even if it's 1.
 - DIR is inside a surveyed folder if its parent is that folder or is below it, once links are followed, or is one of those folders mounted in another place. It may be beside a file that's named by itself.
