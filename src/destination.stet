@@ -65,6 +65,13 @@ const private_tree = system.TreeOptions {
 
 // Makes the folder, which appears whole or not at all, and which only the user can read.
 pub fn Destination.create<E>(self, fill: fn(edit TreeWriter) fails E | error.Error) {
+  claim never uses files except [files.read, file_trees.save_tree_with, TreeWriter.add_file]
+  claim before file_trees.save_tree_with(made, options, _) {
+    made.display() == @path.display()
+      and options.mode == 0o600
+      and not (options.replace_target or options.allow_empty_target)
+  }
+
   file_trees.save_tree_with(@path, private_tree, fill)
 }
 
