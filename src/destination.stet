@@ -72,24 +72,28 @@ pub fn Destination.create<E>(self, fill: fn(edit TreeWriter) fails E | error.Err
       and not (options.replace_target or options.allow_empty_target)
   }
 
-  file_trees.save_tree_with(@path, private_tree, fill)
+  var has_begun = false
+  file_trees.save_tree_with(@path, private_tree, tree => {
+    has_begun = true
+    fill(edit tree)
+  }) catch error.Error(failure) {
+    if has_begun { fail failure }
+
+    // A failure this early can leave the temporary folder, which only another try removes. That has
+    // to be a real one, since it may take the folder from a rival.
+    file_trees.save_tree_with(@path, private_tree, fill)
+  }
 }
 
-// Removes what a `create` that failed may have left. If it got as far as writing `report`, and only
-// the sync of the new name failed, that's the whole folder.
-pub fn Destination.clear_up(self, report: Str?) {
-  claim never uses files except [files.read, io.remove_tree, Destination.create]
+// If a `create` wrote `report`, and then only the sync of the new name failed, the folder is there.
+pub fn Destination.clear_up(self, report: Str) {
+  claim never uses files except [files.read, io.remove_tree]
   claim before io.remove_tree(removed, _) {
     removed.display() == @path.display() and Destination.has_report returned true
   }
 
-  if report is some(written) and @has_report(written) { io.remove_tree(@path) }
-
-  // A save removes the temporary folder of an earlier one, and its own if it's given up.
-  @create(_ => fail GivenUp {}) catch _ {}
+  if @has_report(report) { io.remove_tree(@path) }
 }
-
-data GivenUp {}
 
 fn Destination.has_report(self, report: Str) -> Bool {
   saved = io.read("{@path}/report.txt") catch io.Error { reason: :missing | :not_folder, .. } {

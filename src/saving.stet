@@ -60,8 +60,8 @@ fn write(found: Report, edit from: Sources, to: Destination, local: Zone) -> Rep
     written = as_text
   }) catch error.Error(failure) {
     var reason = "{to.name}: {system.fs_error_of(failure).map(cause => "{cause}") else "{failure}"}"
-    if failure.code != "exists" {
-      _ = to.clear_up(written) catch e { reason.add(", and it couldn't be cleared up: {e.reason}") }
+    if written is some(as_text) and failure.code != "exists" {
+      _ = to.clear_up(as_text) catch e { reason.add(", and it couldn't be cleared up: {e.reason}") }
     }
 
     fail Failed { report: found, reason }
