@@ -1,14 +1,13 @@
 # Notes
 
 ## Open questions
-1. May a save remove what a killed save of the same DIR left? That was "already there", but it's a partial copy of secrets on a disk that may be full. I took it that it may. Nothing else is removed, even from a folder with the temporary one's name.
-2. Is it a bad request if something takes DIR's name after the survey has begun? I took it for a failure to write, with the report and exit code 3. So is a second save of the same DIR while the first is running.
-3. Can a range "be copied intact" after the tenth round if its file has been renamed? I took it that it can, if the file is still in the surveyed folders. It's saved, its row has the old name, and the warning names it.
+1. Is a symbolic link to an excluded file followed, if I don't name it on the command line? The ticket says that it's "surveyed as usual", and a link inside a folder usually isn't followed. So I took it that it's listed under "Skipped", and that `current -> access.log` doesn't bring the excluded log back. A hard link, or a link that I name, is searched.
+2. What does the report say of a service that has only some of its files excluded? I took it that they're still its files, like compressed ones. So its gaps aren't called lost, and an excluded file that's next in line for deletion keeps that note, in place of passing the flag to a newer file. It has no other note.
 
 ## Rules that must always hold
-1. No line from the incident is left off my reading list, unless the same bytes are listed from another file. (Sampling can miss disorder in a large file. See `--read-all` in README.md.)
+1. No line from the incident is left off my reading list, unless the same bytes are listed from another file, or I excluded its file. (Sampling can miss disorder in a large file. See `--read-all` in README.md.)
 2. Every range starts and ends on a line boundary.
-3. A minute is called a gap exactly when the service has no line for it, going by the timestamps and never by a file's name. If a file couldn't be read, I'm told.
+3. A minute is called a gap exactly when the service has no line for it, going by the timestamps and never by a file's name. If a file couldn't be read, I'm told, unless I excluded it. Minutes that an excluded file of the service may have are never called lost.
 4. I'm not sent to read the same lines twice because a file was renamed, linked or copied. (The few exceptions are under "Files and services".)
 5. A file that shrinks or moves during the search is examined again, so I never get stale offsets without a warning.
 6. A file that's found out of order is listed whole.
@@ -17,8 +16,10 @@
 9. No line of the incident is left off because a crash's zeros or a rotation came just before it. (The limits for a rotation are under "Lines and times".)
 10. I'm always told when a file's answer rests on samples.
 11. The saved bytes are exactly those that the saved report lists, as the survey found them, however the logs rotate meanwhile.
-12. Saving never changes or replaces anything that was already there, and without `--save` nothing is written.
+12. Saving never changes or replaces anything that was already there, apart from removing what a killed save of the same DIR left. Without `--save`, nothing is written.
 13. The saved folder appears whole or not at all, and only I can read it and its files.
+14. An excluded file is never searched, put on a reading list or saved.
+15. Without `--exclude`, neither form of the report says anything of excluding.
 
 ## Other rules
 Lines and times:
@@ -60,14 +61,23 @@ Files and services:
 - The highest number and the earliest date are next in line for deletion. The lowest number is flagged too if its lines are older than the highest's. Files that share that place are all flagged. A name with an ending such as .bak only counts if the whole rotation has such endings. A dated file that's alone in its service isn't flagged.
 - If files come, go, move or shrink during the survey, or a read fails while two are compared, it starts again, for at most ten rounds. After that the report names them in a warning. Lines that are appended meanwhile may be left out.
 
+Excluding:
+- An excluded name still counts as found, and as one of its service's names. So excluding worker.log doesn't make worker.1.log a service of its own. But an excluded file isn't compared with others, so a copy of it is listed in full, and doesn't join its service for being a copy.
+- A link that isn't followed counts as a file, whatever it leads to. One that I name is matched by its own name, and isn't excluded if it leads to a folder.
+- A name that can't be looked up is only excluded if its folder's listing shows that it isn't a folder. A path that I name has to be found, even if it matches.
+- A name is counted once, however its path is spelled, so long as those are all full paths or all from one place. A byte of a name that isn't UTF-8 counts as one character. The count has no commas.
+- Excluded files may come, go and change without starting the survey again, unless a service that has other files gains its first excluded one, or loses its last.
+
 Saving:
 - Copying begins when a round has settled, or after the tenth. A change to a file whose range has been copied, or that has no range, doesn't start the survey again.
 - A file counts as emptied if its first or last 512 bytes or its first timestamp are no longer those that were searched, or if its range differs between two readings. It then gets the note that it shrank.
+- After the tenth round, a file that has been renamed is saved if it's still in the surveyed folders, under a name that isn't excluded. Its row has the old name, and the warning names it.
 - After the tenth round, if a range fails partway through its copy, the folder is begun again without it, and the other ranges have to be copied again. The warning also names a file that changed though its range was saved.
 - The limit is compared with all the ranges of the round that would be saved, and the two reports don't count. K, M and G are capitals. A number too large to count is no limit.
 - A file's number has more than three digits from 1000 on. A byte of a name that isn't UTF-8 counts as one character. A size is always followed by "bytes", even if it's 1.
 - DIR is inside a surveyed folder if its parent is that folder or is below it, once links are followed, or is one of those folders mounted in another place. It may be beside a file that's named by itself.
 - A parent that's a file counts as missing. If DIR can't be checked for any other reason, such as a parent that I may not enter, that's a failure to write.
+- If something takes DIR's name after the survey has begun, or another save of the same DIR is running, that's a failure to write, with the report and exit code 3.
 - Exit code 3 outranks 1. The reason for it is printed before the report.
-- The temporary folder is named `.partial-tree-of-` and DIR's last part. One that another user's killed save left has to be removed by hand, or another DIR chosen. A disk that fails just as it's being removed leaves it too.
+- The temporary folder is named `.partial-tree-of-` and DIR's last part. A save removes what a killed save left there, and nothing else, even from a folder with that name. One that another user's killed save left has to be removed by hand, or another DIR chosen. A disk that fails just as it's being removed leaves it too.
 - It's a bad request to survey that temporary folder while saving to the same DIR, since the save would clear it away.
