@@ -2,6 +2,7 @@
 import file_details
 import io
 import system { FileKind, FsError }
+import ./exclusions { Pattern }
 import ./names { Catalog, tidy }
 
 // This stays the same when a file is renamed.
@@ -10,10 +11,21 @@ pub data FileId { device: Int, inode: Int }
 pub fn FileId.of(stat: io.Stat) -> FileId { FileId { device: stat.device, inode: stat.inode } }
 
 // The first name is that of `path`. `real_name` is the same from /, with no links on the way.
-pub data Entry { id: FileId, kind: FileKind, path: Path, names: List<Text>, real_name: Text }
+// `excluded` has the names that match a pattern.
+pub data Entry {
+  id: FileId,
+  kind: FileKind,
+  path: Path,
+  names: List<Text>,
+  real_name: Text,
+  excluded: List<Text> = [],
+}
+
+pub fn Entry.is_excluded(self) -> Bool { @excluded.has(@names[0]) }
 
 // Fails with `changed` if the name has passed to another file since it was listed.
 pub fn Entry.open(self) -> io.File {
+  if @is_excluded() { fail io.error(@path, :denied) }
   file = io.open(@path)
   if FileId.of(file.stat()) != @id { fail file.error(:changed) }
   file
@@ -23,6 +35,7 @@ pub data Unlisted { name: Text, reason: FsError }
 
 // `folders` has the real name of each folder that was found.
 pub data Listing {
+  patterns: List<Pattern>,
   entries: Map<FileId, Entry> = Map(),
   unlisted: List<Unlisted> = [],
   folders: Map<FileId, Text> = Map(),
@@ -30,8 +43,8 @@ pub data Listing {
 
 // Each root is a file or a folder. A link inside a folder isn't followed, but it counts as a name
 // of its target if that's listed anyway.
-pub fn list(roots: [Path]) -> Listing {
-  var listing = Listing {}
+pub fn list(roots: [Path], patterns: [Pattern] = []) -> Listing {
+  var listing = Listing { patterns }
   for root in roots {
     _ = listing.add_root(root) catch e { listing.add_failure(root.display(), e) }
   }
@@ -55,6 +68,12 @@ pub fn Listing.catalog(self) -> Catalog {
 
   for each in @unlisted { catalog.add(each.name) }
   catalog
+}
+
+// Returns the names that match a pattern, in order, or none if there are no patterns.
+pub fn Listing.excluded(self) -> List<Text>? {
+  if @patterns.is_empty() { return none }
+  @entries.values().flat_map(entry => copy entry.excluded).sorted()
 }
 
 // Returns whether a folder is one of those that were found, or is below one. Its id shows that if
@@ -112,8 +131,10 @@ fn Listing.add(edit self, path: Path, name: Str, real_name: Str, stat: io.Stat) 
     return @add_folder(path, name, real_name)
   }
 
-  entry = Entry { id, kind: stat.kind, path, names: [], real_name }
-  @entries.get_or_insert(id, entry).names.push_unique(name)
+  new = Entry { id, kind: stat.kind, path, names: [], real_name }
+  edit entry = @entries.get_or_insert(id, new)
+  entry.names.push_unique(name)
+  if exclusions.matches(@patterns, name) { entry.excluded.push_unique(name) }
 }
 
 // Any other link stays an entry of its own, and is reported as one.
@@ -129,6 +150,7 @@ fn Listing.merge_links(edit self) {
     id = ids.get(target_name(link) else continue) else continue
     edit target = @entries.get(id) else panic("a file is never removed")
     for name in link.names { target.names.push_unique(name) }
+    target.excluded.extend(link.excluded)
     _ = @entries.swap_remove(link.id)
   }
 }

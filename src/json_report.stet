@@ -12,6 +12,7 @@ data Document is Json {
   services: List<Service>,
   skipped: List<Remark>,
   unsettled: List<Text>,
+  excluded: List<Text>?,  // left out without --exclude
 }
 
 // `saved_as` and `saved_at` are null for what wasn't saved, and are left out if there was no save.
@@ -52,6 +53,7 @@ pub fn render(report: Report) -> Text {
     }),
     skipped: report.skipped.map(remark_of),
     unsettled: report.unsettled,
+    excluded: report.excluded,
   }
 
   json.encode(document) + "\n"

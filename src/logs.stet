@@ -57,7 +57,15 @@ pub spec fn Log.is_top_aligned(self, contents: [u8]) -> Bool {
 
 pub type Contents = log(Findings) | empty | unsearched(Obstacle)
 
-pub type Obstacle = compressed | binary | sparse | no_timestamps | link | special | failed(FsError)
+pub type Obstacle =
+  | excluded
+  | compressed
+  | binary
+  | sparse
+  | no_timestamps
+  | link
+  | special
+  | failed(FsError)
 
 // These begin the files of gzip, zstd, xz, lz4, zip, compress and bzip2.
 const compression_marks: List<List<u8>> = [
@@ -104,6 +112,7 @@ pub fn examine(entry: Entry, local: Zone, query: Query) -> Log {
     }
   }
 
+  if entry.is_excluded() { return Log { entry, contents: :unsearched(:excluded) } }
   if entry.kind is :link { return Log { entry, contents: :unsearched(:link) } }
   if entry.kind is not :file { return Log { entry, contents: :unsearched(:special) } }
   examine_file(entry, local, query) catch e {

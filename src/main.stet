@@ -4,6 +4,7 @@ import io
 import system
 import zone { Zone }
 import ./destination { Destination }
+import ./exclusions { Pattern }
 import ./json_report
 import ./report { Report }
 import ./saving
@@ -22,15 +23,18 @@ data Options {
   to: Text = "0s",      // the first moment after the window, written in the same way
   jitter: Jitter = 0s,  // let a timestamp be this far behind an earlier one, and still be in order
   read_all: Bool,       // read every line, to find any disorder that sampling would miss
-  json: Bool,           // print the report as JSON
-  save: cli.File?,      // copy the ranges and the report into this new folder
-  save_limit: Text?,    // the most that the saved ranges may add up to (default: 1G)
+  // leave out files with such a name, where * is any characters and ? is one
+  exclude: List<Pattern>,
+  json: Bool,         // print the report as JSON
+  save: cli.File?,    // copy the ranges and the report into this new folder
+  save_limit: Text?,  // the most that the saved ranges may add up to (default: 1G)
 }
 
 Options is cli.Cli {
   roots as "PATH"
   from as "--from TIME"
   to as "--to TIME"
+  exclude as "--exclude PATTERN"
   save as "--save DIR"
   save_limit as "--save-limit SIZE"
 }
@@ -88,7 +92,9 @@ fn run(options: Options) -> u8 {
     if not io.exists(root) { fail io.error(root, :missing) }
   }
 
-  found = survey_and_save(roots, local, query, now, save) catch saving.Failed(failed) {
+  found = survey_and_save(
+    roots, options.exclude, local, query, now, save,
+  ) catch saving.Failed(failed) {
     // The reason comes first, since a reader that goes away ends the program.
     code = io.report(3, "logcover: nothing was saved: {system.unquoted_line(failed.reason)}")
     return max(code, print(failed.report, options.json, local))
@@ -99,6 +105,7 @@ fn run(options: Options) -> u8 {
 
 fn survey_and_save(
   roots: [Path],
+  exclude: [Pattern],
   local: Zone,
   query: Query,
   now: Moment,
@@ -107,7 +114,7 @@ fn survey_and_save(
   if save is some(folder) {
     refusal = folder.refusal(roots) catch e {
       fail saving.Failed {
-        report: survey.run(roots, local, query, now),
+        report: survey.run(roots, local, query, now, exclude: exclude),
         reason: "{folder.name}: {e.reason}",
       }
     }
@@ -115,7 +122,7 @@ fn survey_and_save(
     if refusal is some(why) { fail BadRequest { message: "{folder.name} {why.message}" } }
   }
 
-  survey.run(roots, local, query, now, save)
+  survey.run(roots, local, query, now, save, exclude)
 }
 
 // Returns the exit code.

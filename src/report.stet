@@ -8,12 +8,14 @@ import ./window { Window, minute_of }
 
 // `skipped` has what belongs to no service, such as a binary file or a folder that can't be read.
 // `unsettled` names the files that were still changing or failing when the survey gave up.
+// `excluded` has the names that matched a pattern, and is none if no pattern was given.
 // `saved_in` is the folder that has a copy of the ranges, as the user wrote it.
 pub data Report {
   window: Window,
   services: List<Coverage>,
   skipped: List<Note>,
   unsettled: List<Text> = [],
+  excluded: List<Text>? = none,
   saved_in: Text? = none,
 }
 
@@ -78,7 +80,8 @@ pub fn build(services: [Service], unlisted: [Unlisted], window: Window, now: Mom
     if service.logs.any(may_be_log) {
       report.services.push(coverage_of(service, window, now))
     } else {
-      report.skipped.append(service.logs.flat_map(notes_on))
+      included = service.logs.filter(log => log.contents is not :unsearched(:excluded))
+      report.skipped.append(included.flat_map(notes_on))
     }
   }
 
@@ -102,7 +105,7 @@ pub fn Report.is_incomplete(self) -> Bool {
 }
 
 fn may_be_log(log: Log) -> Bool {
-  log.contents is not :unsearched(:binary | :sparse | :no_timestamps | :link | :special)
+  log.contents is not :unsearched(:excluded | :binary | :sparse | :no_timestamps | :link | :special)
 }
 
 fn coverage_of(service: Service, window: Window, now: Moment) -> Coverage {
@@ -211,7 +214,10 @@ fn notes_on(log: Log) -> List<Note> {
   if log.is_next_to_go and log.findings()?.range is none { remarks.push(:next_to_go) }
   for repeat in log.repeats { remarks.push(:repeats(repeat)) }
   if log.findings()?.unfinished_line is some(line) { remarks.push(:unfinished_line(line)) }
-  if log.contents is :unsearched(obstacle) { remarks.push(:not_searched(obstacle)) }
+  if log.contents is :unsearched(obstacle) and obstacle is not :excluded {
+    remarks.push(:not_searched(obstacle))
+  }
+
   if log.findings()?.is_sampled == true { remarks.push(:sampled) }
   remarks.map(remark => Note { file: log.name(), remark })
 }

@@ -3,6 +3,7 @@
 import io
 import xxh { Xxh64 }
 import zone { Zone }
+import ./exclusions { Pattern }
 import ./folders { Entry, FileId, Listing }
 import ./lines { Lines }
 import ./logs { Change, Log }
@@ -16,6 +17,7 @@ pub data Interrupted { id: FileId, change: Change }
 pub type Sources {
   logs: read Map<FileId, Log>,
   roots: [Path],
+  exclude: [Pattern],
   local: Zone,
   is_last_round: Bool,
   checksums: Map<FileId, u64> = Map(),      // of the ranges that are still as the survey found them
@@ -26,10 +28,11 @@ pub type Sources {
 pub fn Sources.new(
   logs: Map<FileId, Log>,
   roots: [Path],
+  exclude: [Pattern],
   local: Zone,
   is_last_round: Bool,
 ) -> Sources {
-  Sources { logs, roots, local, is_last_round }
+  Sources { logs, roots, exclude, local, is_last_round }
 }
 
 pub fn Sources.intact(self) -> Set<FileId> { Set.of(@checksums.keys()) }
@@ -71,7 +74,7 @@ fn Sources.read<E>(edit self, each: Read, add: fn([u8]) fails E) -> (u64?, Chang
 // In the last round, a file that was renamed is looked for under its new name.
 fn Sources.open(edit self, entry: Entry) -> io.File? {
   for is_listed_again in [false, true] {
-    if is_listed_again { @relisted = folders.list(@roots) }
+    if is_listed_again { @relisted = folders.list(@roots, @exclude) }
     latest = if @relisted is some(listing) { try listing.entries.get(entry.id) } else { entry }
     _ = {
       return latest.open()

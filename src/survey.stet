@@ -6,6 +6,7 @@ import zone { Zone }
 import ./continuations
 import ./deletion
 import ./destination { Destination }
+import ./exclusions { Pattern }
 import ./fingerprints { Fingerprint }
 import ./folders { Entry, FileId, Listing }
 import ./logs { Change, Log }
@@ -26,16 +27,18 @@ pub fn run(
   query: Query,
   now: Moment,
   save: Destination? = none,
+  exclude: [Pattern] = [],
 ) -> Report {
   var survey = Survey { local, query }, rounds = 0
   loop {
-    round = survey.round(roots)
+    round = survey.round(roots, exclude)
     rounds += 1
     if round.unsettled.is_empty() or rounds == max_rounds {
       built = report.build(round.services, round.listing.unlisted, query.window, now)
-      found = Report { ..built, unsettled: round.unsettled }
+      found = Report { ..built, unsettled: round.unsettled, excluded: round.listing.excluded() }
       folder = save else return found
-      from = Sources.new(survey.examined, roots, local, is_last_round: rounds == max_rounds)
+      is_last_round = rounds == max_rounds
+      from = Sources.new(survey.examined, roots, exclude, local, is_last_round)
       _ = {
         return saving.save(found, from, folder, local)
       } catch Interrupted(by) {
@@ -57,8 +60,8 @@ type Survey {
 // `unsettled` names the files that came, went, moved, shrank or couldn't be compared in the round.
 data Round { listing: Listing, services: List<Service>, unsettled: List<Text> }
 
-fn Survey.round(edit self, roots: [Path]) -> Round {
-  listing = folders.list(roots)
+fn Survey.round(edit self, roots: [Path], exclude: [Pattern] = []) -> Round {
+  listing = folders.list(roots, exclude)
 
   // All of these are taken before any file is examined. So if a log is emptied after its unfinished
   // copy was examined, the log's fingerprint from before shows it.
@@ -77,7 +80,7 @@ fn Survey.round(edit self, roots: [Path]) -> Round {
     deletion.mark(edit service.logs, catalog)
   }
 
-  at_end = folders.list(roots)
+  at_end = folders.list(roots, exclude)
   unsettled.add_all(folders.differences(listing, at_end))
   for log in found {
     entry = at_end.entries.get(log.entry.id) else continue

@@ -34,6 +34,10 @@ pub fn render(report: Report, local: Zone) -> Text {
   }
 
   for name in report.unsettled { out.add("  {shown(name)}\n") }
+  if report.excluded is some(names) {
+    out.add("\nExcluded {names.size} {if names.size == 1 { "file" } else { "files" }}\n")
+  }
+
   if report.saved_in is some(folder) {
     total = report.services.sum(coverage => coverage.saved_as?.size else 0)
     out.add("\nSaved {total} bytes in {shown(folder)}\n")
@@ -101,6 +105,7 @@ pub fn sentence(note: Note) -> Text {
 
 fn explain(obstacle: Obstacle) -> Text {
   match obstacle {
+    :excluded => "it's excluded"
     :compressed => "it's compressed"
     :binary => "it isn't text"
     :sparse => "it begins with a huge hole, and doesn't end in text"

@@ -1,0 +1,146 @@
+// These tests run the real main with --exclude, on a simulated machine.
+import file_details
+import io
+import server/scenarios { CommandResult, main_host, read_file, run_command, write_file }
+import ./helpers { dated }
+import ./main
+
+const two_minutes = "--from '2026-01-06 14:00' --to '2026-01-06 14:02'"
+const heading = "From 2026-01-06 14:00:00 +00:00 to 2026-01-06 14:02:00 +00:00"
+const api = "logs/api.log\n  14:00:00 - 14:01:00  read  logs/api.log  bytes 0-44"
+
+// A log of 44 bytes that covers the two minutes.
+fn both_minutes(word: Str) -> Text { dated(["14:00:00 {word}\n", "14:01:00 {word}\n"]) }
+
+fn with_files(files: [(Str, Text)], scene: fn()) {
+  scenarios.run(main.main, autostart: false, settings: ["TZ=UTC"], () => {
+    for (name, text) in files { write_file(name, text) }
+    scene()
+  })
+}
+
+fn with_nginx(scene: fn()) {
+  files: List<(Str, Text)> = [
+    ("logs/api.log", both_minutes("a")),
+    ("logs/nginx/access.log", both_minutes("b")),
+    ("logs/nginx/access.log.1", dated(["13:00:00 e\n", "13:01:00 f\n"])),
+  ]
+
+  with_files(files, scene)
+}
+
+// Expects a report of the two minutes, with these paragraphs below its heading.
+fn expect_report(arguments: Str, paragraphs: [Text]) {
+  expect run_command("{two_minutes} {arguments}")
+    == CommandResult { stdout: "{heading}\n\n{paragraphs.join("\n\n")}\n" }
+}
+
+// The paragraph of a service whose one file covers the two minutes.
+fn covered(name: Str) -> Text { api.replace("logs/api.log", name) }
+
+test "a service whose files are all excluded is left out" with scenarios {
+  with_nginx(() => {
+    expect_report("--exclude 'access.log*' logs", [api, "Excluded 2 files"])
+    expect_report("--exclude '*' logs", ["No logs were found.", "Excluded 3 files"])
+  })
+}
+
+test "excluded files aren't saved, and don't count toward the limit" with scenarios {
+  with_nginx(() => {
+    expect_report("--exclude 'access.log*' --save incident --save-limit 44 logs", [
+      "{api}\n  saved: 001-api.log  44 bytes",
+      "Excluded 2 files",
+      "Saved 44 bytes in incident",
+    ])
+
+    expect io.list_names("incident") == ["001-api.log", "report.json", "report.txt"]
+    expect read_file("incident/001-api.log") == both_minutes("a")
+    expect read_file("incident/report.txt")?.contains("\n\nExcluded 2 files\n\nSaved 44") == true
+    expect read_file("incident/report.json")
+        ?.contains(`"excluded":["logs/nginx/access.log","logs/nginx/access.log.1"]`)
+      == true
+  })
+}
+
+test "the report of a failed save leaves them out too" with scenarios {
+  with_nginx(() => {
+    io.make_folders("locked")
+    file_details.chmod("locked", 0)
+    save = each("--save locked/kept", "--save kept --save-limit 43")
+    outcome = run_command("{two_minutes} --exclude 'access.log*' {save} logs")
+    expect outcome.exit_code == 3 and outcome.stdout == "{heading}\n\n{api}\n\nExcluded 2 files\n"
+  })
+}
+
+test "a name that matches twice counts once, and isn't listed as skipped" with scenarios {
+  files: List<(Str, Text)> = [
+    ("logs/web.log", both_minutes("a")),
+    ("logs/web1.log", both_minutes("b")),
+    ("logs/web12.log", both_minutes("c")),
+    ("logs/Web2.log", both_minutes("d")),
+    ("logs/wtmp", "\u{1}\0\u{2}\0\u{3}\n"),
+  ]
+
+  with_files(
+    files,
+    () => expect_report("--exclude 'web?.log' --exclude '*b1.log' --exclude wtmp logs", [
+      covered("logs/Web2.log"),
+      covered("logs/web.log"),
+      covered("logs/web12.log"),
+      "Excluded 2 files",
+    ]),
+  )
+}
+
+test "a pattern doesn't match a folder or part of a name, and has no sets" with scenarios {
+  with_files([("logs/api.log", both_minutes("a")), ("logs/db/main.log", both_minutes("b"))], () => {
+    expect_report(
+      "--exclude db --exclude api --exclude '[a]pi.log' {each("", "--exclude logs")} logs",
+      [api, covered("logs/db/main.log"), "Excluded 0 files"],
+    )
+  })
+}
+
+test "a file is excluded even if I name it" with scenarios {
+  with_files([("api.log", both_minutes("a")), ("debug.log", both_minutes("b"))], () => {
+    expect_report("--exclude '*debug*' api.log debug.log", [covered("api.log"), "Excluded 1 file"])
+  })
+}
+
+test "an excluded file that can't be read doesn't change the exit code" with scenarios {
+  with_nginx(() => {
+    file_details.chmod("logs/nginx/access.log", 0)
+    expect run_command("{two_minutes} logs").exit_code == 1
+    roots = each("logs", "logs logs/nginx/access.log")
+    expect_report("--exclude 'access.log*' {roots}", [api, "Excluded 2 files"])
+  })
+}
+
+test "a folder that can't be read is still told of, though its name matches" with scenarios {
+  with_nginx(() => {
+    file_details.chmod("logs/nginx", 0)
+    skipped = "Skipped\n  logs/nginx wasn't searched: access is denied"
+    expect run_command("{two_minutes} --exclude nginx logs") == CommandResult {
+      exit_code: 1,
+      stdout: "{heading}\n\n{api}\n\n{skipped}\n\nExcluded 0 files\n",
+    }
+  })
+}
+
+test "the JSON has the excluded paths in order" with scenarios {
+  with_nginx(() => {
+    (pattern, paths) = each(("*.log", `"logs/api.log","logs/nginx/access.log"`), ("nothing", ""))
+
+    expect run_command("{two_minutes} --json --exclude '{pattern}' logs/nginx logs/api.log").stdout
+      .ends_with(`"skipped":[],"unsettled":[],"excluded":[` + paths + "]}\n")
+  })
+}
+
+test "a pattern that's empty or has a slash is refused" with scenarios {
+  with_nginx(() => {
+    pattern = each("", "nginx/access.log", "/", "nginx/")
+    outcome = run_command("{two_minutes} --exclude '*.gz' --exclude '{pattern}' --save kept logs")
+    expect outcome.exit_code == 2 and outcome.stdout == "" and not io.exists("kept")
+    expect outcome.stderr.lines()[0].contains("--exclude")
+  })
+}
