@@ -144,3 +144,46 @@ test "a pattern that's empty or has a slash is refused" with scenarios {
     expect outcome.stderr.lines()[0].contains("--exclude")
   })
 }
+
+test "a name counts once, by whichever paths it's reached" with scenarios {
+  with_nginx(() => {
+    again = each("logs/nginx", "./logs/nginx/", "logs//nginx/access.log")
+    expect_report("--exclude 'access.log*' logs {again}", [api, "Excluded 2 files"])
+  })
+}
+
+test "a hard link under another name is surveyed, whichever is listed first" with scenarios {
+  with_files([("logs/big.log", both_minutes("a"))], () => {
+    link = each("a.log", "z.log")
+    file_details.make_hard_link("logs/big.log", "logs/{link}")
+    expect_report("--exclude big.log logs", [covered("logs/{link}"), "Excluded 1 file"])
+    expect_report("--exclude '*.log' logs", ["No logs were found.", "Excluded 2 files"])
+  })
+}
+
+test "a symbolic link to an excluded file is only followed if I name it" with scenarios {
+  with_files([("logs/big.log", both_minutes("a"))], () => {
+    file_details.make_symlink("big.log", "logs/now.log")
+    skipped = "  logs/now.log wasn't searched: it's a link, which is only followed if you name it"
+    expect_report("--exclude big.log logs", [
+      "No logs were found.\n\nSkipped\n{skipped}",
+      "Excluded 1 file",
+    ])
+
+    expect_report("--exclude big.log logs/now.log", [covered("logs/now.log"), "Excluded 0 files"])
+    expect_report("--exclude big.log {each("logs logs/now.log", "logs/now.log logs")}", [
+      covered("logs/now.log"),
+      "Excluded 1 file",
+    ])
+  })
+}
+
+test "excluding a link doesn't exclude the file or the folder that it leads to" with scenarios {
+  with_files([("logs/api.log", both_minutes("a")), ("disk/db.log", both_minutes("b"))], () => {
+    file_details.make_symlink("api.log", "logs/current")
+    file_details.make_symlink("../disk", "logs/db")
+    patterns = "--exclude current --exclude db"
+    expect_report("{patterns} logs {each("", "logs/current")}", [api, "Excluded 2 files"])
+    expect_report("{patterns} logs logs/db", [api, covered("logs/db/db.log"), "Excluded 1 file"])
+  })
+}

@@ -11,7 +11,7 @@ pub data FileId { device: Int, inode: Int }
 pub fn FileId.of(stat: io.Stat) -> FileId { FileId { device: stat.device, inode: stat.inode } }
 
 // The first name is that of `path`. `real_name` is the same from /, with no links on the way.
-// `excluded` has the names that match a pattern.
+// `excluded` has the names that match a pattern. One only comes first if no other can be opened.
 pub data Entry {
   id: FileId,
   kind: FileKind,
@@ -42,7 +42,7 @@ pub data Listing {
 }
 
 // Each root is a file or a folder. A link inside a folder isn't followed, but it counts as a name
-// of its target if that's listed anyway.
+// of its target if that's listed anyway, and isn't excluded.
 pub fn list(roots: [Path], patterns: [Pattern] = []) -> Listing {
   var listing = Listing { patterns }
   for root in roots {
@@ -70,10 +70,12 @@ pub fn Listing.catalog(self) -> Catalog {
   catalog
 }
 
-// Returns the names that match a pattern, in order, or none if there are no patterns.
+// Returns the names that match a pattern, in order, or none if there are no patterns. A name that
+// was reached by several paths comes once.
 pub fn Listing.excluded(self) -> List<Text>? {
   if @patterns.is_empty() { return none }
-  @entries.values().flat_map(entry => copy entry.excluded).sorted()
+  names = @entries.values().flat_map(entry => copy entry.excluded)
+  Map.of(names, name => (tidy(name), copy name)).values().sorted()
 }
 
 // Returns whether a folder is one of those that were found, or is below one. Its id shows that if
@@ -133,15 +135,20 @@ fn Listing.add(edit self, path: Path, name: Str, real_name: Str, stat: io.Stat) 
 
   new = Entry { id, kind: stat.kind, path, names: [], real_name }
   edit entry = @entries.get_or_insert(id, new)
+  if exclusions.matches(@patterns, name) {
+    entry.excluded.push_unique(name)
+  } else if not entry.names.is_empty() and entry.is_excluded() {
+    entry = Entry { ..new, names: [copy name] + entry.names, excluded: entry.excluded }
+  }
+
   entry.names.push_unique(name)
-  if exclusions.matches(@patterns, name) { entry.excluded.push_unique(name) }
 }
 
 // Any other link stays an entry of its own, and is reported as one.
 fn Listing.merge_links(edit self) {
   var ids = Map<Text, FileId>()
   for id, entry in @entries {
-    if entry.kind is :file {
+    if entry.kind is :file and not entry.is_excluded() {
       for name in entry.names { ids[name] = id }
     }
   }

@@ -209,7 +209,8 @@ fn notes_on(log: Log) -> List<Note> {
   claim not has_failed(log) or names_failure(result)
   claim tells_of_samples(result, log)
 
-  var remarks = log.entry.names[1..].map(name => Remark.also_named(name))
+  other_names = log.entry.names[1..].filter(name => not log.entry.excluded.has(name))
+  var remarks = other_names.map(name => Remark.also_named(name))
   if log.has_shrunk { remarks.push(:examined_again) }
   if log.is_next_to_go and log.findings()?.range is none { remarks.push(:next_to_go) }
   for repeat in log.repeats { remarks.push(:repeats(repeat)) }
