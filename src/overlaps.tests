@@ -5,6 +5,7 @@ import io
 import system { FakeDisk }
 import unix { FakeProcess }
 import ./destination { Destination }
+import ./exclusions { Pattern }
 import ./helpers { at, line_at }
 import ./report { Coverage, GapKind, Read }
 import ./search { Sampling }
@@ -132,8 +133,8 @@ fn File.entry_second(self, index: Size) -> Int? {
   seconds_in(@lines[..=index]).last() else seconds_in(@lines).first()
 }
 
-// The window is from `from` up to `to`.
-data World { files: List<File>, from: Int, to: Int, jitter: Int }
+// The window is from `from` up to `to`. Excluded files aren't among the `files`.
+data World { files: List<File>, from: Int, to: Int, jitter: Int, has_excluded: Bool = false }
 
 fn World.has(self, second: Int) -> Bool { @from <= second < @to }
 
@@ -198,7 +199,7 @@ fn World.gap_at(self, second: Int) -> GapKind? {
       and (file.text() + file.unfinished).bytes.any(byte => byte != 0)
   })
 
-  if has_unsearched { :unknown } else { :lost }
+  if has_unsearched or @has_excluded { :unknown } else { :lost }
 }
 
 fn moment_at(second: Int) -> Moment { at("14:00:00") + 1s * second }
@@ -344,6 +345,7 @@ test "however a stream is written, split and copied, the report agrees with a pl
   max_lateness: Lateness,
   has_jitter: Bool,
   is_sampled: Bool,
+  are_excluded: [Bool; 4],
 ) {
   set_time_limit(120s)
   stream = stream_of(entries, max_lateness)
@@ -381,4 +383,22 @@ test "however a stream is written, split and copied, the report agrees with a pl
   saved = survey.run(["logs"], Zone.new_utc(), query, at("18:00:00"), folder).services[0]
   expect_right_ranges(world, saved)
   expect_right_copy(world, saved)
+
+  // With some files excluded, the report is right about the others, and nothing else is saved.
+  io.remove_tree("kept")
+  excluded =
+    world.files.filter(file => any n in 0..4 { are_excluded[n] and file == world.files[n] })
+  rest = World {
+    ..world,
+    files: world.files.filter(file => not excluded.has(file)),
+    has_excluded: not excluded.is_empty(),
+  }
+
+  patterns: List<Pattern> = excluded.map(file => copy file.name)
+  narrowed = survey.run(["logs"], Zone.new_utc(), query, at("18:00:00"), folder, patterns)
+  expect (narrowed.excluded else []) == excluded.map(file => "logs/{file.name}")
+  expect_right_ranges(rest, narrowed.services[0])
+  expect_no_repeats(rest, narrowed.services[0])
+  expect_right_gaps(rest, narrowed.services[0])
+  expect_right_copy(rest, narrowed.services[0])
 }
