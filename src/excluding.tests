@@ -1,6 +1,7 @@
 // These tests run the real main with --exclude, on a simulated machine.
 import file_details
 import io
+import sim
 import server/scenarios { CommandResult, main_host, read_file, run_command, write_file }
 import ./helpers { dated }
 import ./main
@@ -185,5 +186,62 @@ test "excluding a link doesn't exclude the file or the folder that it leads to" 
     patterns = "--exclude current --exclude db"
     expect_report("{patterns} logs {each("", "logs/current")}", [api, "Excluded 2 files"])
     expect_report("{patterns} logs logs/db", [api, covered("logs/db/db.log"), "Excluded 1 file"])
+  })
+}
+
+// Calls `meanwhile` at one of the survey's file operations. Also returns how many there were.
+fn survey_despite(
+  operation: Int,
+  arguments: Str,
+  meanwhile: concurrent fn(),
+) -> (CommandResult, Int) {
+  start = sim.file_operations()
+  (outcome, happened) = sim.pause_at_file_operation(
+    operation,
+    1m,
+    () => run_command("{two_minutes} {arguments}"),
+    _ => meanwhile(),
+  )
+
+  if operation == last_operation { expect happened is none }  // So no operation was left out.
+  (outcome, sim.file_operations() - start)
+}
+
+const last_operation = 50
+
+test "excluded files that come, go or rotate don't start the survey again" with scenarios {
+  with_nginx(() => {
+    write_file("logs/api.log.2", "")
+    arguments = "--exclude 'access*' --exclude 'api.log.*' logs"
+    (_, usual) = survey_despite(last_operation, arguments, () => {})
+    (outcome, operations) = survey_despite(each(1..=last_operation), arguments, () => {
+      io.rename("logs/nginx/access.log", "logs/nginx/access.log.1", durable: false)
+      write_file("logs/api.log.1", "")
+    })
+
+    expect outcome.exit_code == 0 and outcome.stdout.contains(api)
+    expect operations <= usual + 2  // The new name is looked up in each listing.
+  })
+}
+
+test "whenever a log's lines move to an excluded name, they aren't called lost" with scenarios {
+  with_files([("logs/api.log", both_minutes("a"))], () => {
+    is_renamed = each(true, false)
+    arguments = "--exclude '*.1' logs"
+    before = run_command("{two_minutes} {arguments}")
+    (during, _) = survey_despite(each(1..=last_operation), arguments, () => {
+      if is_renamed {
+        io.rename("logs/api.log", "logs/api.log.1", durable: false)
+      } else {
+        write_file("logs/api.log.1", both_minutes("a"))
+      }
+
+      io.open_to_write("logs/api.log", durable: false).resize(0)
+    })
+
+    shrank = "  note: logs/api.log shrank during the search, and was examined again\n"
+    plain = CommandResult { ..during, stdout: during.stdout.replace(shrank, "") }
+    expect during == before or plain == run_command("{two_minutes} {arguments}")
+    expect not during.stdout.contains("nothing survives")
   })
 }

@@ -84,7 +84,8 @@ pub fn Listing.takes_in(self, id: FileId, real_name: Str) -> Bool {
   @folders.has(id) or @folders.any((_, above) => real_name.starts_with("{above.trim_suffix("/")}/"))
 }
 
-// Returns the names that don't stand for the same thing in both listings.
+// Returns the names that don't stand for the same thing in both listings. Excluded files may come
+// and go, so long as each service that has other files has some in both listings, or in neither.
 pub fn differences(a: Listing, b: Listing) -> Set<Text> {
   (in_a, in_b) = (a.named(), b.named())
   Set.of(in_a.difference(in_b).union(in_b.difference(in_a)).map(pair => pair.0))
@@ -93,11 +94,26 @@ pub fn differences(a: Listing, b: Listing) -> Set<Text> {
 fn Listing.named(self) -> Set<(Text, FileId?)> {
   var pairs = Set<(Text, FileId?)>()
   for id, entry in @entries {
+    if entry.is_excluded() { continue }
     for name in entry.names { pairs.add((name, id)) }
   }
 
   for each in @unlisted { pairs.add((each.name, none)) }
+  for service in @partly_excluded() { pairs.add((service, none)) }
   pairs
+}
+
+// Returns the services that have both excluded files and others.
+fn Listing.partly_excluded(self) -> Set<Text> {
+  if @patterns.is_empty() { return Set() }
+  catalog = @catalog()
+  var with_excluded = Set<Text>(), with_others = Set<Text>()
+  for _, entry in @entries {
+    edit services = if entry.is_excluded() { with_excluded } else { with_others }
+    for name in entry.names { services.add(catalog.parse(name).service) }
+  }
+
+  with_excluded.intersection(with_others)
 }
 
 fn Listing.add_root(edit self, root: Path) {

@@ -143,8 +143,8 @@ test "a range that's rewritten is searched again, though its file's ends are the
 }
 
 // Calls `meddle` with the count so far, each time that a temporary folder appears.
-fn save_while(meddle: fn(Int)) -> CommandResult {
-  process = start_command("{ten_minutes} --save kept logs")
+fn save_while(options: Str = "", meddle: fn(Int)) -> CommandResult {
+  process = start_command("{ten_minutes} {options} --save kept logs")
   var count = 0, was_there = false
   while process.exit_code() is none {
     is_there = io.exists(".partial-tree-of-kept")
@@ -221,6 +221,22 @@ test "a file that was renamed then is still saved, and is warned of" with scenar
     expect outcome.exit_code == 1 and not outcome.stdout.contains("NOT SAVED")
     expect outcome.stdout.contains("out of date\n  logs/app.log\n  logs/app.log.1\n")
     expect read_file("kept/001-app.log") == ticks(0, 240, 30) + live_log(249)
+  })
+}
+
+// The older log may be open by the time that the folder appears, so it's the live one that moves.
+test "but not if it has an excluded name before its copy begins" with scenarios {
+  with_logs(() => {
+    outcome = save_while("--exclude '*.bak'", count => {
+      if count < 10 { return refill(count) }
+      io.rename("logs/app.log", "logs/app.log.bak", durable: false)
+    })
+
+    expect outcome.exit_code == 1 and outcome.stdout.contains("log  bytes 0-1184  [NOT SAVED]\n")
+    expect outcome.stdout.ends_with(
+      "  logs/app.log\n\nExcluded 0 files\n\nSaved 208 bytes in kept\n"
+    )
+    expect read_file("kept/001-app.log") == ticks(0, 240, 30)
   })
 }
 
