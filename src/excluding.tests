@@ -128,6 +128,21 @@ test "a folder that can't be read is still told of, though its name matches" wit
   })
 }
 
+test "in a folder that I may list but not enter, only files are excluded" with scenarios {
+  with_nginx(() => {
+    file_details.chmod("logs/nginx", 0o400)
+    expect run_command("{two_minutes} logs").exit_code == 1
+    expect_report("--exclude 'access*' logs", [api, "Excluded 2 files"])
+
+    write_file("logs/nginx/access-logs/web.log", both_minutes("c"))
+    skipped = "Skipped\n  logs/nginx/access-logs wasn't searched: access is denied"
+    expect run_command("{two_minutes} --exclude 'access*' logs") == CommandResult {
+      exit_code: 1,
+      stdout: "{heading}\n\n{api}\n\n{skipped}\n\nExcluded 2 files\n",
+    }
+  })
+}
+
 test "the JSON has the excluded paths in order" with scenarios {
   with_nginx(() => {
     (pattern, paths) = each(("*.log", `"logs/api.log","logs/nginx/access.log"`), ("nothing", ""))

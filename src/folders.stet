@@ -1,7 +1,8 @@
 // Lists what's in the folders, with one entry for each file however many names it has.
 import file_details
 import io
-import system { FileKind, FsError }
+import system { Disk, FileKind, FsError }
+import unix { FileInfo }
 import ./exclusions { Pattern }
 import ./names { Catalog, tidy }
 
@@ -31,7 +32,7 @@ pub fn Entry.open(self) -> io.File {
   file
 }
 
-pub data Unlisted { name: Text, reason: FsError }
+pub data Unlisted { name: Text, reason: FsError, is_excluded: Bool = false }
 
 // `folders` has the real name of each folder that was found.
 pub data Listing {
@@ -75,7 +76,10 @@ pub fn Listing.catalog(self) -> Catalog {
 pub fn Listing.excluded(self) -> List<Text>? {
   if @patterns.is_empty() { return none }
   names = @entries.values().flat_map(entry => copy entry.excluded)
-  Map.of(names, name => (tidy(name), copy name)).values().sorted()
+    + @unlisted.filter(each => each.is_excluded).map(each => copy each.name)
+  var firsts = Map<Text, Text>()
+  for name in names { _ = firsts.get_or_insert(tidy(name), name) }
+  firsts.values().sorted()
 }
 
 // Returns whether a folder is one of those that were found, or is below one. Its id shows that if
@@ -98,7 +102,10 @@ fn Listing.named(self) -> Set<(Text, FileId?)> {
     for name in entry.names { pairs.add((name, id)) }
   }
 
-  for each in @unlisted { pairs.add((each.name, none)) }
+  for each in @unlisted {
+    if not each.is_excluded { pairs.add((each.name, none)) }
+  }
+
   for service in @partly_excluded() { pairs.add((service, none)) }
   pairs
 }
@@ -111,6 +118,10 @@ fn Listing.partly_excluded(self) -> Set<Text> {
   for _, entry in @entries {
     edit services = if entry.is_excluded() { with_excluded } else { with_others }
     for name in entry.names { services.add(catalog.parse(name).service) }
+  }
+
+  for each in @unlisted {
+    if each.is_excluded { with_excluded.add(catalog.parse(each.name).service) }
   }
 
   with_excluded.intersection(with_others)
@@ -126,6 +137,7 @@ fn Listing.add_root(edit self, root: Path) {
 
 // Each name is looked up by itself, so that one that fails doesn't hide the others.
 fn Listing.add_folder(edit self, folder: Path, folder_name: Str, real_name: Str) fails io.Error {
+  var files: Set<Text>? = none  // only read if a name that matches can't be looked up
   for child in io.list_names(folder) {
     name = "{folder_name.trim_suffix("/")}/{child}"
     path: Path = "{folder}/{child}"
@@ -133,13 +145,29 @@ fn Listing.add_folder(edit self, folder: Path, folder_name: Str, real_name: Str)
       stat = io.stat_no_follow(path) else continue
       @add(path, name, "{real_name}/{child}", stat)
     } catch e {
-      @add_failure(name, e)
+      is_match = exclusions.matches(@patterns, child)
+      if is_match and files is none { files = known_files_in(folder) }
+      @add_failure(name, e, is_excluded: is_match and files?.has(child) == true)
     }
   }
 }
 
-fn Listing.add_failure(edit self, name: Str, failure: io.Error) {
-  @unlisted.push(Unlisted { name, reason: failure.reason })
+// Returns the names that the folder itself says aren't folders. If I may not enter it, they can't
+// be looked up, and these are the only calls that still give their kinds.
+fn known_files_in(folder: Path) -> Set<Text> {
+  var files = Set<Text>()
+  :ok(handle) = Disk.open(:path(folder), :read, :private) else return files
+  while FileInfo.read_names(handle, false) is :ok(batch) and not batch.is_empty() {
+    for entry in batch {
+      if entry.kind is not :folder | :unknown { files.add(system.decode_file_name(entry.name)) }
+    }
+  }
+
+  files
+}
+
+fn Listing.add_failure(edit self, name: Str, failure: io.Error, is_excluded: Bool = false) {
+  @unlisted.push(Unlisted { name, reason: failure.reason, is_excluded })
 }
 
 fn Listing.add(edit self, path: Path, name: Str, real_name: Str, stat: io.Stat) fails io.Error {

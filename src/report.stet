@@ -71,7 +71,7 @@ pub type Remark =
 pub fn build(services: [Service], unlisted: [Unlisted], window: Window, now: Moment) -> Report {
   claim result.window == window
   claim every service in services { result.reports_on(service, now) }
-  claim unlisted.is_empty() or result.tells_of_failure()
+  claim every each in unlisted { each.is_excluded or result.tells_of_failure() }
 
   var report = Report { window, services: [], skipped: [] }
   for done, service in services {
@@ -86,8 +86,9 @@ pub fn build(services: [Service], unlisted: [Unlisted], window: Window, now: Mom
   }
 
   for done, each in unlisted {
-    invariant done == 0 or report.tells_of_failure()
+    invariant every earlier in unlisted[..done] { earlier.is_excluded or report.tells_of_failure() }
 
+    if each.is_excluded { continue }
     report.skipped.push(Note { file: each.name, remark: :not_searched(:failed(each.reason)) })
   }
 

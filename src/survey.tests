@@ -734,8 +734,10 @@ test "in whatever order a file is, I get all its lines in the window or am told 
 
 test "minutes that an excluded file may have aren't called lost" {
   older = each("app.log.1", "old/app.log.1")
+  Fs.write_file("logs/{older}", ticks(0, 300, 60))
+  if each(false, true) { Fs.denied = ["logs/{older}"] }
   live = ticks(300, 420, 60) + ticks(480, 600, 60)
-  found = survey_of([("app.log", live), (older, ticks(0, 300, 60)), ("db.log", "")], ["*.1"])
+  found = survey_of([("app.log", live), ("db.log", "")], ["*.1"])
   expect found.services.map(outline) == ["unknown 0-5, app.log 0-4, silence 7-8", "lost 0-10"]
   expect not found.is_incomplete()
 }
