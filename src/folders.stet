@@ -24,8 +24,11 @@ pub data Entry {
 
 pub fn Entry.is_excluded(self) -> Bool { @excluded.has(@names[0]) }
 
-// Fails with `changed` if the name has passed to another file since it was listed.
+// Every read of a log begins here. Fails with `changed` if the name has passed to another file
+// since it was listed.
 pub fn Entry.open(self) -> io.File {
+  claim if @is_excluded() { fails and io.open never called }
+
   if @is_excluded() { fail io.error(@path, :denied) }
   file = io.open(@path)
   if FileId.of(file.stat()) != @id { fail file.error(:changed) }

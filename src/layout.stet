@@ -7,8 +7,8 @@ const max_name_chars = 100
 // Returns the report as it will be once the ranges of the `intact` files are saved in `folder`.
 pub fn place(found: Report, intact: Set<FileId>, folder: Str) -> Report {
   claim result.saved_in == folder
-  claim (result.window, result.skipped, result.unsettled)
-    == (found.window, found.skipped, found.unsettled)
+  claim (result.window, result.skipped, result.unsettled, result.excluded)
+    == (found.window, found.skipped, found.unsettled, found.excluded)
   claim result.services.size == found.services.size
   claim every index, was in found.services { is_laid_out(result.services[index], was, intact) }
 

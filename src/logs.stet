@@ -112,6 +112,10 @@ pub fn examine(entry: Entry, local: Zone, query: Query) -> Log {
     }
   }
 
+  // An excluded file isn't searched, and no other is taken for one.
+  claim (result.contents is :unsearched(:excluded)) == entry.is_excluded()
+  claim if entry.is_excluded() { search.search never called and io.open never called }
+
   if entry.is_excluded() { return Log { entry, contents: :unsearched(:excluded) } }
   if entry.kind is :link { return Log { entry, contents: :unsearched(:link) } }
   if entry.kind is not :file { return Log { entry, contents: :unsearched(:special) } }

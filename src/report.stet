@@ -73,6 +73,17 @@ pub fn build(services: [Service], unlisted: [Unlisted], window: Window, now: Mom
   claim every service in services { result.reports_on(service, now) }
   claim every each in unlisted { each.is_excluded or result.tells_of_failure() }
 
+  // Each service that's reported has a file that isn't excluded, and each range is such a file's.
+  claim every coverage in result.services {
+    any service in services { is_of_included_files(coverage, service) }
+  }
+
+  // Nothing is listed as skipped but what isn't excluded.
+  claim every note in result.skipped {
+    (any service in services { has_included_file(service, note.file) })
+      or any each in unlisted { each.name == note.file and not each.is_excluded }
+  }
+
   var report = Report { window, services: [], skipped: [] }
   for done, service in services {
     invariant every earlier in services[..done] { report.reports_on(earlier, now) }
@@ -209,6 +220,7 @@ fn read_of(log: Log) -> Read? {
 fn notes_on(log: Log) -> List<Note> {
   claim not has_failed(log) or names_failure(result)
   claim tells_of_samples(result, log)
+  claim every note in result { log.entry.names.first() == note.file }
 
   other_names = log.entry.names[1..].filter(name => not log.entry.excluded.has(name))
   var remarks = other_names.map(name => Remark.also_named(name))
@@ -236,6 +248,20 @@ spec fn Report.reports_on(self, service: Service, now: Moment) -> Bool {
           and tells_of_samples(coverage.notes, log)
       })
   }
+}
+
+spec fn has_included_file(service: Service, name: Text) -> Bool {
+  any log in service.logs {
+    log.contents is not :unsearched(:excluded) and log.entry.names.first() == name
+  }
+}
+
+spec fn is_of_included_files(coverage: Coverage, service: Service) -> Bool {
+  coverage.service == service.name
+    and (any log in service.logs { log.contents is not :unsearched(:excluded) })
+    and every item in coverage.reading_list {
+      if item is :read(each) { has_included_file(service, each.file) }
+    }
 }
 
 // Each file's range is on the list, and no other range is.
