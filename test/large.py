@@ -25,11 +25,15 @@ def bytes_read():
         return int(counters.readline().split()[1])
 
 
-def survey(path, first, end):
-    command = [os.environ["PROGRAM"], "--json", "--from", stamp(first), "--to", stamp(end), path]
+def run(path, first, end, *options):
+    command = [os.environ["PROGRAM"], "--from", stamp(first), "--to", stamp(end), *options, path]
+    return subprocess.run(command, stdout=subprocess.PIPE, check=True, timeout=60).stdout
+
+
+def survey(path, first, end, *options):
     before = bytes_read()
-    run = subprocess.run(command, stdout=subprocess.PIPE, check=True, timeout=60)
-    return json.loads(run.stdout)["services"], bytes_read() - before
+    output = run(path, first, end, "--json", *options)
+    return json.loads(output)["services"], bytes_read() - before
 
 
 def outline(service):
@@ -68,6 +72,10 @@ assert outline(service) == [
 ], service
 assert service["reading_list"][0]["kind"] == "lost", service
 assert read < os.path.getsize("day.log") // 20, read
+
+# If it's excluded, it isn't read, even with --read-all.
+services, read = survey("day.log", 51060, 52200, "--read-all", "--exclude", "day.*")
+assert services == [] and read < 100_000, (services, read)
 os.remove("day.log")
 
 # Emptying a log under a writer that kept its offset leaves a hole, which isn't read through.
@@ -104,6 +112,14 @@ for number in range(100):
 
 services, _ = survey("many", 0, 3000)
 assert [outline(service) for service in services] == [[(0, 2 * LINE_BYTES)] * 50] * 100
+
+# Each one's 40 oldest are excluded, by as many patterns. Their minutes aren't called lost.
+patterns = [f"--exclude=s*.log.{age}" for age in range(10, 50)]
+services, _ = survey("many", 0, 3000, *patterns)
+expected = [(stamp(0), stamp(2400))] + [(0, 2 * LINE_BYTES)] * 10
+assert [outline(service) for service in services] == [expected] * 100
+assert {service["reading_list"][0]["kind"] for service in services} == {"unknown"}
+assert run("many", 0, 3000, *patterns).endswith(b"\n\nExcluded 4000 files\n")
 
 # 2,000 hosts wrote the same line at midnight. Looking for copies doesn't compare every two of them.
 for number in range(2000):
