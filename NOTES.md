@@ -63,6 +63,7 @@ Files and services:
 
 Excluding:
 - An excluded name still counts as found, and as one of its service's names. So excluding worker.log doesn't make worker.1.log a service of its own. But an excluded file isn't compared with others, so a copy of it is listed in full, and doesn't join its service for being a copy.
+- An excluded file's times aren't known. So if it has its rotation's lowest or highest number, only the highest is flagged for deletion.
 - A link that isn't followed counts as a file, whatever it leads to. One that I name is matched by its own name, and isn't excluded if it leads to a folder.
 - A name that can't be looked up is only excluded if its folder's listing shows that it isn't a folder. A path that I name has to be found, even if it matches.
 - A name is counted once, however its path is spelled, so long as those are all full paths or all from one place. A byte of a name that isn't UTF-8 counts as one character. The count has no commas.
@@ -71,7 +72,7 @@ Excluding:
 Saving:
 - Copying begins when a round has settled, or after the tenth. A change to a file whose range has been copied, or that has no range, doesn't start the survey again.
 - A file counts as emptied if its first or last 512 bytes or its first timestamp are no longer those that were searched, or if its range differs between two readings. It then gets the note that it shrank.
-- After the tenth round, a file that has been renamed is saved if it's still in the surveyed folders, under a name that isn't excluded. Its row has the old name, and the warning names it.
+- After the tenth round, a file that has been renamed is saved if it's still in the surveyed folders, unless it has an excluded name when its copy begins. Its row has the old name, and the warning names it.
 - After the tenth round, if a range fails partway through its copy, the folder is begun again without it, and the other ranges have to be copied again. The warning also names a file that changed though its range was saved.
 - The limit is compared with all the ranges of the round that would be saved, and the two reports don't count. K, M and G are capitals. A number too large to count is no limit.
 - A file's number has more than three digits from 1000 on. A byte of a name that isn't UTF-8 counts as one character. A size is always followed by "bytes", even if it's 1.
