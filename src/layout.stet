@@ -33,6 +33,7 @@ fn with_offsets(items: [Item], intact: Set<FileId>) -> (List<Item>, Int) {
 
   var placed = List<Item>(), size = 0
   for done, item in items {
+    // The next range goes where the intact ones so far end.
     invariant placed.size == done and size == saved_size(items[..done], intact)
 
     if item is :read(each) and intact.has(each.id) {
