@@ -43,3 +43,56 @@ README.md or NOTES.md allows each of these. I saw each one, and each could hurt 
 - **Sampling can call a stray line's minute a silence.** The note about sampling is there, and `--read-all` finds the line.
 - **A file with three holes can lose lines, even with `--read-all`.** With text at 1 MiB, 2 GiB and 4 GiB, the first text was missed. The report said `nothing survives`, with no note.
 - **A file that begins in the second pass of a repeated hour** has the same minutes both listed and called a silence.
+
+## 2027-01-07, a second review, at 6629de2
+The code is as it was for the review above, so I looked elsewhere, and didn't try its bugs again. I ran the built program on files that are named one by one while they rotate, a deletion during a save, storms of one entry, holes, the repeated hour, and more names and timestamps.
+
+I found nothing wrong with files and folders that can't be read or entered, with and without `--exclude`. For those, the program ran without root's right to ignore modes. Nor did I with a save into a read-only or a write-only folder, low limits on open files and on file size, a save of 4.5 GB, or odd values of `--from`, `--jitter` and `TZ`.
+
+The zone, the window and the lines are as above. Each bug came with exit code 0 and no warning.
+
+### Bugs, worst first
+1. **A named file that's renamed during the run is dropped, and its minutes are called lost.** `app.log.1` has 14:00 and 14:01, `app.log` has 14:02 to 14:04, and `access.log` has 400 MB in the window. Name all three, as the shell does for `logs/*`, with `--save`. While `access.log` is being copied, rename `app.log.1` to `app.log.2` and `app.log` to `app.log.1`, and begin a new `app.log`. The program had already found the first two minutes, and they're still in that folder. So it should save them, or at least warn that it lost track of a file. SPEC.md says that it "recognizes one file under a new name", and rule 1 of NOTES.md says that no line is left off. It said `nothing survives for 2 minutes`, and saved 81 of the service's 135 bytes. A rotation during the search does the same without `--save`. If the folder is named, all 135 are saved.
+
+2. **A log with a hole at its start and a crash's zeros at its end is taken for empty.** Emptying a log under its writer leaves the first, and a power cut can leave the second. In a new `app.log`, seek to byte 1,000,000, write a line for each of the five minutes, and then run `truncate -s +10000` on it. The lines should be listed, by rule 1, as they are with `+3000`. README.md says that this job is only tested, but the limit in NOTES.md needs three holes and 1 GiB, and this file has two and 1 MB. The program said `nothing survives for 5 minutes`, with no note, even with `--read-all`.
+
+3. **A date in a path or a URL replaces the time of an audit record, or of a line with tabs between its columns.** Take this `audit.log`:
+
+       type=SYSCALL msg=audit(1767708060.123:45): arch=c000003e syscall=2
+       type=PATH msg=audit(1767708060.123:45): item=0 name="/backup/db-2026-01-06T15:01:00.sql" inode=1
+
+   Both lines are from 14:01, and should be listed, since NOTES.md says that the audit log's stamp is read. The program left off the second, which names the file. With an earlier date in the name, it called a log of 7 MB out of order, and listed all of it. Or take this line, laid out like Zeek's, with a tab for each space:
+
+       1767708060.123 Cx1 10.0.0.1 5000 10.0.0.2 80 GET /q?since=2026-01-01T00:00:00Z
+
+   It should be listed, since only a date in the first four words outranks a leading epoch. The program said `nothing survives for 5 minutes`.
+
+4. **Four more things beside a timestamp make the program miss its line.** Each of these lines is from 14:01, and should be listed, by rule 1. None was.
+   - **The color reset that `tput sgr0` prints for xterm.** Put `\e[31mERROR \e(B\e[m2026-01-06 14:01:00 x` between lines from 13:00 and 15:00, where `\e` is an escape. NOTES.md says that color codes are ignored, and `\e[0m` is. The program said `nothing was logged for 5 minutes`.
+   - **PM, unless it's spelled in one way.** `2026-01-06 02:01:00 PM x` is listed. For `2026-01-06 02:01:00 pm x`, `2026-01-06 02:01:00PM x` and `Jan  6 02:01:00 PM x`, the program said `nothing survives for 5 minutes`.
+   - **A colon before the milliseconds, with a zone after them.** It said the same of `2026-01-06 15:01:00:123 +0100 x`.
+   - **A UTF-8 byte order mark before JSON.** Begin a file with the mark and `{"level":"error","msg":"could not reach the database","time":"2026-01-06T14:01:00Z"}`, and add a record from 14:10. It said the same again. Without the mark, the line is listed.
+
+5. **A rotated file whose date comes first is split from its live log.** `20260106-1402-01-access.log`, as Node's rotating-file-stream names it, has 14:00 and 14:01. `access.log` has 14:02 to 14:04. The names differ only by a date, so this should be one service with no gap, as it is with `access-20260106-1402-01.log`. The program said `nothing survives for 2 minutes` of `access.log`, and `nothing survives for 3 minutes` of `*-access.log`. It flagged nothing for deletion. It also split `app-2026-01-06 14-00-00.log` from `app-2026-01-06 14-02-00.log`.
+
+6. **A compressed file with an unusual ending doesn't stop its minutes from being called lost.** Put a gzipped `app.log.1.tar.gz` or `app.log.1.gzip` beside an `app.log` that begins at 14:02. The gap should be `unknown`, since NOTES.md says that one beside a compressed log isn't final. The program saw that the file was compressed, but made it a service of its own, and said `nothing survives for 2 minutes` of the live log.
+
+7. **A rotation to `.old` gets no deletion flag.** Samba renames `log.smbd` to `log.smbd.old`, over the one that was there. With 14:00 and 14:01 in `log.smbd.old`, and the rest in `log.smbd`, the first should be flagged. NOTES.md says that such an ending counts "if the whole rotation has such endings". The program listed both as one service, and flagged neither. It does flag `log.smbd.1.old`.
+
+8. **An overlap that begins in a storm of one line is listed twice.** `app.log.1` has a line from 14:00, then `2026-01-06 14:01:00 ERROR retry` 200 times, and then lines from 14:02 and 14:03. `app.log` has all but the first of those, and a line from 14:04. The overlap runs to a file's end, and isn't only one line repeated, so rule 4 says to list it once, as the program does for 100 repeats. It listed both files in full, with no note. It also took a copy of `app.log` up to 14:03, named `keep.txt`, for a service of its own.
+
+### Known gaps, for the owner to decide
+README.md or NOTES.md allows each of these, or doesn't rule it out. I saw each one, and each could hurt a user.
+
+- **Starting a save again throws away the only copy of a deleted file.** All of `app.log.1` and `app.log` had been copied, and a large `web.log` was being copied, when both services were rotated and the old `app.log.1` was deleted. The save began again because `web.log` had moved. It ended without those lines, with `nothing survives for 2 minutes`, exit code 0 and no warning.
+- **An error with a stack trace that's written on both sides of a rotation is cut as a copy.** With the same two-line entry 50 times at the end of `app.log.1` and 50 times at the start of `app.log`, all in one second, only 50 were saved. A note calls the rest a copy. It also happens with one entry on each side.
+- **A date in a trace's last line is taken for its timestamp.** `app.log.1` ended at 14:01 in a Python trace, with `ValueError: bad expiry 2026-02-01 00:00:00`. That line wasn't saved, and the lost minutes before `app.log` began were called a silence.
+- **A thread's name can push the timestamp past the fourth word.** Cassandra's `ERROR [RMI TCP Connection(2)-127.0.0.1] 2026-01-06 14:01:00,123 x` was left off, between lines from `[main]`, and the window was called a silence.
+- **One date in a message hides that a log's format isn't read.** A JSON log with Log4j's `timeMillis` had one message that said `token expires 2026-02-01T00:00:00Z`. It got `nothing survives`, and no note that it has no timestamps.
+- **A number after a dash can be taken for a zone.** With a process's id, `2026-01-06 14:01:00,123-12-ERROR-x` was missed, and the same line with `-15` was listed.
+- **A day with one digit isn't read before a month's name.** `Tue, 6 Jan 2026 14:01:00 +0000` was called a silence, between such lines from 31 December and 10 January.
+- **A last number is always a rotation's, even with no live log.** `app.log.8080` hid the gap in `app.log.8081`, which was flagged for deletion.
+- **Other ways of writing a date in a name aren't recognized.** Log4j's `app-01-06-2026-1.log` is split from `app.log`, and IIS's `u_ex26010613.log` from `u_ex26010614.log`. Each is said to have lost the other's minutes.
+- **A rotation that goes round, as the JVM's does, has the wrong file flagged.** With `gc.log.1` the oldest and `gc.log.0` the newest of four, only `gc.log.3` was flagged.
+- **Two logs that are linked to `/dev/null` join their services,** if the links are named, as by `logs/*`. Then `a.log.1` hid the gap in `b.log.1`.
+- **A file that begins in the second pass of a repeated hour** does more harm than the review above says. It was listed and saved ahead of the file before it. In another run, the rest of a split trace at its top was left off, with no note.
