@@ -1,8 +1,7 @@
 # Notes
 
 ## Open questions
-1. Is a symbolic link to an excluded file followed, if I don't name it on the command line? The ticket says that it's "surveyed as usual", and a link inside a folder usually isn't followed. So I took it that it's listed under "Skipped", and that `current -> access.log` doesn't bring the excluded log back. A hard link, or a link that I name, is searched.
-2. What does the report say of a service that has only some of its files excluded? I took it that they're still its files, like compressed ones. So its gaps aren't called lost, and an excluded file that's next in line for deletion keeps that note, in place of passing the flag to a newer file. It has no other note.
+None.
 
 ## Rules that must always hold
 1. No line from the incident is left off my reading list, unless the same bytes are listed from another file, or I excluded its file. (Sampling can miss disorder in a large file. See `--read-all` in README.md.)
@@ -62,6 +61,8 @@ Files and services:
 - If files come, go, move or shrink during the survey, or a read fails while two are compared, it starts again, for at most ten rounds. After that the report names them in a warning. Lines that are appended meanwhile may be left out.
 
 Excluding:
+- A symbolic link to an excluded file is only followed if I name it. Otherwise it's listed under "Skipped", so `current -> access.log` doesn't bring the excluded log back.
+- If a service has other files, its excluded ones are still its files, like compressed ones. One that's next in line for deletion keeps that note, in place of passing the flag to a newer file. It has no other note.
 - An excluded name still counts as found, and as one of its service's names. So excluding worker.log doesn't make worker.1.log a service of its own. But an excluded file isn't compared with others, so a copy of it is listed in full, and doesn't join its service for being a copy.
 - An excluded file's times aren't known. So if it has its rotation's lowest or highest number, only the highest is flagged for deletion.
 - A link that isn't followed counts as a file, whatever it leads to. One that I name is matched by its own name, and isn't excluded if it leads to a folder.
