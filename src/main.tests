@@ -419,3 +419,49 @@ test "a sampled file says so last, even if it has no range" with scenarios {
     expect not run_command("--read-all {ten_minutes} big.log").stdout.contains("sampled")
   })
 }
+
+test "MariaDB's error from before 10:00 is listed and saved" with scenarios {
+  scenarios.run(main, autostart: false, settings: ["TZ=UTC"], () => {
+    error = "2026-01-06  9:05:10 0 [ERROR] Out of disk space\n"
+    write_file(
+      "logs/db.log",
+      "2026-01-05 23:50:00 0 [Note] ready\n{error}2026-01-06 10:15:00 0 [Note] ready\n",
+    )
+
+    expected = """
+      From 2026-01-06 09:00:00 +00:00 to 2026-01-06 09:30:00 +00:00
+
+      logs/db.log
+        09:00:00 - 09:05:00  silence  nothing was logged for 5 minutes
+        09:05:10 - 09:05:10  read     logs/db.log  bytes 35-83
+        09:06:00 - 09:30:00  silence  nothing was logged for 24 minutes
+        saved: 001-db.log  48 bytes
+
+      Saved 48 bytes in incident
+
+      """
+    expect run_command("--from '2026-01-06 09:00' --to '2026-01-06 09:30' --save incident logs")
+      == CommandResult { stdout: expected }
+    expect scenarios.read_file("incident/001-db.log") == error
+  })
+}
+
+test "an hour may have one digit, with or without a zone" with scenarios {
+  files: List<(Str, Text)> = [
+    ("a.log", dated(["9:58:59 a\n", "9:59:00 b\n", "10:00:00 c\n"])),
+    ("b.log", "2026/01/06 9:59:30 d\n2026/01/06 10:00:30 e\n"),
+    ("c.log", dated(["4:59:10 -0500 f\n", "5:00:10 -0500 g\n"])),
+  ]
+
+  rows = """
+    logs/a.log
+      09:59:00 - 10:00:00  read  logs/a.log  bytes 21-64
+
+    logs/b.log
+      09:59:30 - 10:00:30  read  logs/b.log  bytes 0-43
+
+    logs/c.log
+      09:59:10 - 10:00:10  read  logs/c.log  bytes 0-54
+    """
+  expect_report(files, "09:59", "10:01", rows)
+}
