@@ -59,6 +59,10 @@ test "what isn't a time is refused" {
     "2027-02-29 14:03:22",
     "2027-13-07 14:03:22",
     "2027-01-07 24:00:00",
+    "2027-01-07T4:03:22",
+    "2027-01-07_4:03:22",
+    "07/Jan/2027:4:03:22",
+    "2027-01-07 4:3:22",
     "Jan 32 14:03:22",
     "Janus 7 14:03:22",
   )

@@ -131,6 +131,25 @@ test "a stamp with a year names the moment that was written, whenever its file l
   expect calendar.read(line) == Reading.of(Moment.from_seconds(written))
 }
 
+test "after any date and spaces, an hour means the same without its zero" (written: u32) {
+  (date, rest) = each(
+    ("%F", "%T"),
+    ("%Y/%m/%d", "%T.250 -0500"),
+    ("%F", "%I:%M:%S %p"),
+    ("%d-%b-%Y", "%T"),
+    ("%d %b %Y", "%T"),
+    ("%b %e", "%T"),
+    ("%a %b %e", "%T %Y"),
+    ("E%m%d", "%T.000000"),
+  )
+
+  (utc, when) = (zone.Zone.new_utc(), Moment.from_seconds(written))
+  (day, clock) = (utc.format(date, when), utc.format(rest, when))
+  padded = read_in_utc("{day} {clock} up", when) else panic("not a stamp")
+  spaces = if clock.starts_with("0") { each(" ", "  ", "   ") } else { " " }
+  expect read_in_utc("{day}{spaces}{clock.trim_prefix("0")} up", when) == padded
+}
+
 test "a stamp with no year is the latest such day before the file's last change" {
   modified = moment("2027-01-02T10:00:00Z")
   expect read_in_utc("Dec 31 23:59:59 a", modified) == Reading.of(moment("2026-12-31T23:59:59Z"))
