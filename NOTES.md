@@ -29,6 +29,7 @@ Lines and times:
 - A line's timestamp has at most three words before it, or is in a time field, or is a web server's or the audit log's. It has to be in the line's first 64 KiB, and color codes are ignored. A line that begins with a tab or two spaces has none.
 - In JSON or logfmt, the record's first time field outranks any other time. A nested one only counts if the record has none of its own.
 - A zone's name such as CET is ignored, so the time is local. A date in the first four words outranks a leading epoch, which may be an id. JSON after a prefix, as `docker compose logs` prints it, is only dated by a stamp in those words.
+- After a date and spaces, an hour may have one digit.
 - A timestamp with no year takes the latest year that puts it no more than two days after the file's last change.
 - A local time in the hour that clocks repeat is listed if either reading is in the window. For gaps, it's the first reading until the file's times step back. So if a file begins in the second pass, its lines are still listed, but their minutes are also called a silence.
 - A last line that hasn't ended is in no range and covers no minute. A note gives its bytes if it belongs to the window.

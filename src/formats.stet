@@ -163,13 +163,21 @@ fn Cursor.time_on_either_clock(edit self) -> Duration? {
 
 // A leap second counts as the last instant of its minute, so that it stays in order.
 fn Cursor.time_of_day(edit self) -> Duration? {
-  hour = try @number(2)
+  hour = try @hour()
   _ = try @one_of(":")
   minute = try @number(2)
   _ = try @one_of(":")
   second = try @number(2)
   if hour > 23 or minute > 59 or second > 60 { return none }
   1h * hour + 1m * minute + min(1s * second + @optional_fraction(), 1m - 1us)
+}
+
+// After spaces, an hour may have one digit.
+fn Cursor.hour(edit self) -> Int? {
+  if @number(2) is some(hour) { return hour }
+  if not @text[..@at].ends_with(" ") { return none }
+  @skip_spaces()
+  @number(1)
 }
 
 // Digits between two commas are a column of a CSV line, and not a fraction.
