@@ -465,3 +465,45 @@ test "an hour may have one digit, with or without a zone" with scenarios {
     """
   expect_report(files, "09:59", "10:01", rows)
 }
+
+// A line for each of the three minutes from 14:00, with its number in place of MINUTE.
+fn three_minutes(line: Str) -> Text {
+  List.filled_by(3, minute => line.replace("MINUTE", "0{minute}") + "\n").join("")
+}
+
+test "a visitor's text doesn't date a request, and a request doesn't date a record that quotes it"
+    with scenarios {
+  request = `shop:443 203.0.113.9 - - [06/Jan/2026:14:MINUTE:00 +0000] "GET / HTTP/1.1" 200 5 "-" `
+  record = `level=info msg="203.0.113.9 - - [06/Jan/2026:13:00:00 +0000] GET /" `
+  agents = three_minutes(request + `"AGENT"`)
+    .replace_first("AGENT", "curl")
+    .replace_first("AGENT", "wget")
+    .replace_first("AGENT", "probe ts=1900000000")
+  files: List<(Str, Text)> = [
+    ("agent.log", agents),
+    ("cookie.log", three_minutes(request + `"sid=7; ts=1700000000"`)),
+    ("proxy.log", three_minutes(record + "time=2026-01-06T14:MINUTE:00Z")),
+  ]
+
+  rows = """
+    logs/agent.log
+      14:00:00 - 14:02:00  read  logs/agent.log  bytes 0-279
+
+    logs/cookie.log
+      14:00:00 - 14:02:00  read  logs/cookie.log  bytes 0-312
+
+    logs/proxy.log
+      14:00:00 - 14:02:00  read  logs/proxy.log  bytes 0-282
+    """
+  expect_report(files, "14:00", "14:03", rows)
+}
+
+test "a date in a file's name doesn't date an audit record" with scenarios {
+  log = """
+    type=SYSCALL msg=audit(1767708060.123:45): arch=c000003e syscall=2
+    type=PATH msg=audit(1767708060.123:45): item=0 name="/backup/db-2026-01-06T15:01:00.sql" inode=1
+
+    """
+  row = "14:01:00 - 14:01:00  read  logs/audit.log  bytes 0-164"
+  expect_report([("audit.log", log)], "14:01", "14:02", "logs/audit.log\n  {row}")
+}
