@@ -82,6 +82,72 @@ test "whatever else a record holds, and in whatever order, its time is its own f
   expect read_in_utc(line.replace("OWN", own).replace("OTHER", other)) == Reading.of(at("14:03:22"))
 }
 
+// What a visitor may send, or a file may be named. Servers escape a quote.
+table Forgery | text: Str {
+  word        | "probe"
+  space       | " "
+  tab         | "\t"
+  dash        | " - "
+  quote       | `a=\"`
+  bracket     | "["
+  field       | " ts=1900000000 "
+  epoch       | "1900000000"
+  date        | "2020-05-05T05:05:05Z"
+  syslog      | "May  5 5:05:05"
+  request     | "10.0.0.9 - - [05/May/2020:05:05:05 +0000] "
+  audit       | "audit(1900000000.000:1): "
+}
+
+// Each was written at 14:03:22, and TEXT is someone else's.
+const lines_with_text: List<Text> = [
+  `10.0.0.1 - - [07/Jan/2027:14:03:22 +0000] "GET /TEXT" 200 5 "TEXT"`,
+  `shop:443 10.0.0.1 - - [07/Jan/2027:14:03:22 +0000] "GET /" 200 5 "-" "TEXT"`,
+  `shop:443 10.0.0.1 - TEXT [07/Jan/2027:14:03:22 +0000] "GET /"`,
+  `::1 - TEXT [07/Jan/2027:14:03:22 +0000] "GET /"`,
+  `pc.example - TEXT [07/Jan/2027:14:03:22 +0000] "GET /"`,
+  `[shop] 10.0.0.1 - "" [07/Jan/2027:14:03:22 +0000] "GET /" "TEXT"`,
+  `10.0.0.1, 10.0.0.2 - - [07/Jan/2027:14:03:22 +0000] 200 "TEXT"`,
+  `shop 443 tls 10.0.0.1 [07/Jan/2027:14:03:22 +0000] TEXT`,
+  `type=PATH msg=audit(1799330602.000:24): name="TEXT" inode=1`,
+  `node=web1 type=USER_CMD msg=audit(1799330602.000:24): pid=1 msg='cwd=TEXT'`,
+  `[ 12.345678] audit: type=1400 audit(1799330602.000:24): name="TEXT"`,
+]
+
+test "nothing that a visitor sends or a file is named changes its line's time" (pieces: [Forgery]) {
+  text = pieces.map(piece => piece.text).join("")
+  expect read_in_utc(each(lines_with_text).replace("TEXT", text)) == Reading.of(at("14:03:22"))
+}
+
+test "nor does it change the time of a line that quotes that one" (pieces: [Forgery]) {
+  inner = each(lines_with_text).replace("TEXT", pieces.map(piece => piece.text).join(""))
+  quoted = "\"{inner.replace(`\`, `\\`).replace(`"`, `\"`)}\""
+  line = each(
+    "Jan  7 15:00:00 web1 relay[7]: {inner}",
+    "2027-01-07 15:00:00.000 - INFO - {inner}",
+    "ERROR - 2027-01-07 15:00:00 --> {inner}",
+    "1799334000 web1 relay said {inner}",
+    "time=2027-01-07T15:00:00Z {inner}",
+    "level=info msg={quoted} time=2027-01-07T15:00:00Z",
+    "web-1 | level=info msg={quoted} time=2027-01-07T15:00:00Z",
+    `{"msg":` + quoted + `,"time":"2027-01-07T15:00:00Z"}`,
+  )
+
+  expect read_in_utc(line) == Reading.of(at("15:00:00"))
+}
+
+test "nor does a forged proxy, or a request that's written ahead of its time" {
+  line = each(
+    `TEXT - - [07/Jan/2027:14:03:22 +0000] "GET /"`,
+    `TEXT, 10.0.0.1, 10.0.0.2 - ann [07/Jan/2027:14:03:22 +0000] "GET /"`,
+    `10.0.0.1 "GET TEXT" [07/Jan/2027:14:03:22 +0000]`,
+    `{"uri":"/TEXT","time":"[07/Jan/2027:14:03:22 +0000]"}`,
+    `uri=/TEXT time="[07/Jan/2027:14:03:22 +0000]" TEXT`,
+  )
+
+  forged = each("2020-05-05T05:05:05Z", "1900000000", "ts=1900000000")
+  expect read_in_utc(line.replace("TEXT", forged)) == Reading.of(at("14:03:22"))
+}
+
 test "a time inside a message isn't the line's own" {
   line = each(
     "",
