@@ -1,7 +1,7 @@
 # Notes
 
 ## Open questions
-None.
+1. What if a web server's format begins with a header that the visitor sends, such as X-Forwarded-For, with no quotes? Several forged words there can be exactly what syslog or Docker puts before a line, and nothing in the line tells them apart. I kept such a prefix's time, so rule 16 doesn't hold against that.
 
 ## Rules that must always hold
 1. No line from the incident is left off my reading list, unless the same bytes are listed from another file, or I excluded its file. (Sampling can miss disorder in a large file. See `--read-all` in README.md.)
@@ -19,6 +19,7 @@ None.
 13. The saved folder appears whole or not at all, and only I can read it and its files.
 14. An excluded file is never searched, put on a reading list or saved.
 15. Without `--exclude`, neither form of the report says anything of excluding.
+16. Text that a visitor or a file's name puts in a web server's line or an audit record never changes its time. (See the first open question.)
 
 ## Other rules
 Lines and times:
@@ -28,6 +29,8 @@ Lines and times:
 - A run of zeros with text after it ends a line, as a line feed does, however short the run is. The zeros belong to the entry above them, and the text begins a new line. Zeros at a file's very end finish no line.
 - A line's timestamp has at most three words before it, or is in a time field, or is a web server's or the audit log's. It has to be in the line's first 64 KiB, and color codes are ignored. A line that begins with a tab or two spaces has none.
 - In JSON or logfmt, the record's first time field outranks any other time. A nested one only counts if the record has none of its own.
+- A web server's line goes by its bracketed time, and an audit record by its own stamp, whatever follows those. Nor does a user's name count, or one word in place of a proxy. If a user's name looks like a bracketed time, the one just before the quoted request counts.
+- A timestamp that's ahead of the client's address or of `audit(` is taken for that of a program such as syslog, and outranks those. So does the time field of a JSON or logfmt record that quotes such a line.
 - A zone's name such as CET is ignored, so the time is local. A date in the first four words outranks a leading epoch, which may be an id. JSON after a prefix, as `docker compose logs` prints it, is only dated by a stamp in those words.
 - After a date and spaces, an hour may have one digit.
 - A timestamp with no year takes the latest year that puts it no more than two days after the file's last change.

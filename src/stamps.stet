@@ -2,6 +2,7 @@
 import time
 import zone
 import ./formats { Stamp, WallTime }
+import ./labels { Label }
 
 // A host, a level or a thread may come before the stamp. Any later, and it's part of the message.
 const max_words_before = 3
@@ -54,11 +55,42 @@ fn without_colors(line: [u8]) -> List<u8> {
 fn find_in_plain(line: [u8]) -> Stamp? {
   if line.starts_with("\t") or line.starts_with("  ") { return none }
   if line.starts_with("\{") { return in_json(line) else among_first_words(line) }
-  in_logfmt(line)
-    else among_first_words(line)
-    else leading_epoch(line)
-    else in_later_field(line)
-    else labeled(line)
+
+  // Most lines begin with their stamp, and needn't be searched for a label.
+  if formats.read_calendar(line) is some(stamp) and not labels.may_begin_with_client(line) {
+    return stamp
+  }
+
+  if labels.find(line) is some(label) { return in_labeled(line, label) }
+  in_logfmt(line) else among_first_words(line) else leading_epoch(line) else in_later_field(line)
+}
+
+// A label's stamp only gives way to that of a program that passed the line on, or that quotes it.
+fn in_labeled(line: [u8], label: Label) -> Stamp {
+  prefix = line[..label.start]
+  is_quoted = ends_in_quoted_value(line[..label.at])
+  in_logfmt(if is_quoted { line } else { prefix })
+    else among_first_words(prefix)
+    else epoch_before(label, line)
+    else (if is_quoted { in_later_field(line, skips_quoted: true) } else { none })
+    else label.stamp
+}
+
+// Like any date, a label's outranks a leading epoch if it's in the first words.
+fn epoch_before(label: Label, line: [u8]) -> Stamp? {
+  epoch = try leading_epoch(line[..label.start])
+  words_before = line[..=label.at].words().count() - 1
+  if words_before > max_words_before { epoch } else { none }
+}
+
+// Returns whether the text stops partway through a field such as `msg="two words"`.
+fn ends_in_quoted_value(text: [u8]) -> Bool {
+  var at = 0
+  while text[at..].find_bytes("=\"") is some(distance) {
+    at = end_of_string(text, at + distance + 1) else return true
+  }
+
+  false
 }
 
 fn among_first_words(line: [u8]) -> Stamp? {
@@ -112,11 +144,12 @@ fn in_logfmt(line: [u8]) -> Stamp? {
 }
 
 // Finds a field such as `time=2027-01-07T14:03:22Z` after other words.
-fn in_later_field(line: [u8]) -> Stamp? {
+fn in_later_field(line: [u8], skips_quoted: Bool = false) -> Stamp? {
   var rest = line
   while rest.cut('=') is (before, some(value)) {
     if time_in_field(before.cut_last(' ').1 else before, value) is some(stamp) { return stamp }
-    rest = value
+    quoted = if skips_quoted and value.starts_with("\"") { try end_of_string(value, 0) } else { 0 }
+    rest = value[quoted..]
   }
 
   none
@@ -126,7 +159,7 @@ fn in_later_field(line: [u8]) -> Stamp? {
 fn time_in_field(name: [u8], value: [u8]) -> Stamp? {
   if not time_fields.any(field => field.bytes == name) { return none }
   text = value[value.skip(0, quotes_and_spaces)..]
-  formats.read_calendar(text) else formats.read_epoch(text)
+  formats.read_calendar(text) else formats.read_epoch(text) else labels.read_bracketed(text)
 }
 
 // Returns the offset after the quote that closes the one at `start`.
@@ -139,13 +172,6 @@ fn end_of_string(text: [u8], start: Size) -> Size? {
   }
 
   none
-}
-
-// A web server's stamp may follow a list of proxies, and the audit log's is in parentheses.
-fn labeled(line: [u8]) -> Stamp? {
-  if line.cut_bytes("audit(") is (_, some(rest)) { return formats.read_epoch(rest) }
-  rest = try line.cut('[').1
-  if rest.get(2) is some('/') { formats.read_calendar(rest) } else { none }
 }
 
 // The moments that a stamp may name. They only differ in the hour that a zone's clocks repeat.
