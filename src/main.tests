@@ -507,3 +507,25 @@ test "a date in a file's name doesn't date an audit record" with scenarios {
   row = "14:01:00 - 14:01:00  read  logs/audit.log  bytes 0-164"
   expect_report([("audit.log", log)], "14:01", "14:02", "logs/audit.log\n  {row}")
 }
+
+test "a date in a later column doesn't outrank a leading epoch" with scenarios {
+  log = "1767708060.123\tCx1\t10.0.0.1\t5000\t10.0.0.2\t80\tGET\t/q?since=2026-01-01T00:00:00Z\n"
+  row = "14:01:00 - 14:01:00  read  logs/http.log  bytes 0-79"
+  expect_report([("http.log", log)], "14:01", "14:02", "logs/http.log\n  {row}")
+}
+
+test "other tabbed lines go by their dates" with scenarios {
+  files: List<(Str, Text)> = [
+    ("orders.log", "1700000000\t2026-01-06 14:01:00\tpaid\n"),
+    ("wide.log", "a\tb\tc\td\te\t2026-01-06 14:01:00\tx\n"),
+  ]
+
+  rows = """
+    logs/orders.log
+      14:01:00 - 14:01:00  read  logs/orders.log  bytes 0-36
+
+    logs/wide.log
+      14:01:00 - 14:01:00  read  logs/wide.log  bytes 0-32
+    """
+  expect_report(files, "14:01", "14:02", rows)
+}
