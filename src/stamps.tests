@@ -148,6 +148,27 @@ test "nor does a forged proxy, or a request that's written ahead of its time" {
   expect read_in_utc(line.replace("TEXT", forged)) == Reading.of(at("14:03:22"))
 }
 
+table Separator | text: Str {
+  space         | " "
+  tab           | "\t"
+  tabs          | "\t\t"
+  padded        | " \t"
+}
+
+test "a date outranks a leading epoch in just the first four words, however they're set apart" (
+  separators: [Separator],
+  last: Separator,
+) {
+  date = each("/q?since=2027-01-07T14:03:22Z", "2027-01-07 14:03:22", "[07/Jan/2027:14:03:22]")
+  rest = separators.map(separator => "{separator.text}x").join("") + "{last.text}{date}"
+  expected = if separators.size + 2 <= 4 { at("14:03:22") } else { at("15:00:00") }
+  expect read_in_utc(each("1799334000", "[1799334000.000]") + rest) == Reading.of(expected)
+
+  // With no epoch, only a space ends a word.
+  spaces = (separators + [last]).count(separator => separator.text.has(' '))
+  expect read_in_utc("x{rest}")?.earlier == if spaces < 4 { at("14:03:22") } else { none }
+}
+
 test "a time inside a message isn't the line's own" {
   line = each(
     "",
