@@ -31,7 +31,7 @@ Lines and times:
 - In JSON or logfmt, the record's first time field outranks any other time. A nested one only counts if the record has none of its own.
 - A web server's line goes by its bracketed time, and an audit record by its own stamp, whatever follows those. Nor does a user's name count, or one word in place of a proxy. If a user's name looks like a bracketed time, the one just before the quoted request counts.
 - A timestamp that's ahead of the client's address or of `audit(` is taken for that of a program such as syslog, and outranks those. So does the time field of a JSON or logfmt record that quotes such a line.
-- A zone's name such as CET is ignored, so the time is local. A date in the first four words outranks a leading epoch, which may be an id. JSON after a prefix, as `docker compose logs` prints it, is only dated by a stamp in those words.
+- A zone's name such as CET is ignored, so the time is local. A date in the first four words outranks a leading epoch, which may be an id. For that alone, a tab ends a word as a space does. JSON after a prefix, as `docker compose logs` prints it, is only dated by a stamp in those words.
 - After a date and spaces, an hour may have one digit.
 - A timestamp with no year takes the latest year that puts it no more than two days after the file's last change.
 - A local time in the hour that clocks repeat is listed if either reading is in the window. For gaps, it's the first reading until the file's times step back. So if a file begins in the second pass, its lines are still listed, but their minutes are also called a silence.

@@ -93,9 +93,12 @@ fn ends_in_quoted_value(text: [u8]) -> Bool {
   false
 }
 
+// A tab only ends a word after a leading epoch. Without one, the date may be in any column.
 fn among_first_words(line: [u8]) -> Stamp? {
+  splits_at_tabs = leading_epoch(line) is not none
   var words = 0, previous: u8 = ' '
-  for at, byte in line {
+  for at, written in line {
+    byte = if splits_at_tabs and written == '\t' { ' ' } else { written }
     if byte == ' ' and previous != ' ' { words += 1 }
     if words > max_words_before { break }
     starts_token = is_alphanumeric(byte) and not is_alphanumeric(previous)

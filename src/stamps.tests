@@ -164,9 +164,10 @@ test "a date outranks a leading epoch in just the first four words, however they
   expected = if separators.size + 2 <= 4 { at("14:03:22") } else { at("15:00:00") }
   expect read_in_utc(each("1799334000", "[1799334000.000]") + rest) == Reading.of(expected)
 
-  // With no epoch, only a space ends a word.
+  // With no epoch, only a space ends a word, and a web server's stamp may come after any number.
   spaces = (separators + [last]).count(separator => separator.text.has(' '))
-  expect read_in_utc("x{rest}")?.earlier == if spaces < 4 { at("14:03:22") } else { none }
+  is_read = spaces < 4 or date.starts_with("[")
+  expect read_in_utc("x{rest}")?.earlier == if is_read { at("14:03:22") } else { none }
 }
 
 test "a time inside a message isn't the line's own" {
