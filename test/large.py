@@ -89,6 +89,17 @@ assert outline(service) == [(hole, hole + 2 * LINE_BYTES)], service
 assert read < 4 << 20, read
 os.remove("sparse.log")
 
+# Zeros at the end don't hide the lines after a hole, up to the largest hole that's read.
+for hole, zeros in [(1_000_000, 10_000), (1_000_000, 1 << 30), (1 << 30, 10_000)]:
+    with open("sparse.log", "wb") as log:
+        log.seek(hole)
+        log.write(line(0) + line(60))
+        log.truncate(log.tell() + zeros)
+
+    [service], _ = survey("sparse.log", 0, 120)
+    assert outline(service) == [(hole, hole + 2 * LINE_BYTES)], (hole, zeros, service)
+    os.remove("sparse.log")
+
 # lastlog and faillog have a record for each user, at an offset that comes from the user's number.
 # Wherever those are, and even if they're blank, the hole isn't read through or taken for a log.
 for record in [b"\x10\x20\x30\x67pts/0".ljust(292, b"\0"), bytes(292), b"\x01".ljust(32, b"\0")]:
