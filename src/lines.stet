@@ -229,6 +229,16 @@ pub fn Lines.end_of_hole(edit self, stored_bytes: Int) -> Size? {
     }
   }
 
+  // Zeros at the end of a file hide no text, unless the hole that's found ends past 1 GiB.
+  claim every contents: List<u8> {
+    if succeeds and has_read(old self, contents) and contents.get(@size - 1) == 0 {
+      match result {
+        some(start) => start > 1 << 30 or start == after_zeros(contents, 0, @size)
+        none => after_zeros(contents, 0, @size) > 1 << 30
+      }
+    }
+  }
+
   var low = @skip_zeros(0, min(@size, max_read_bytes)), high = @size
   if low < max_read_bytes { return low }
   while low < high {

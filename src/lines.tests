@@ -135,3 +135,47 @@ test "however many holes a file has, its text begins after the first" (pieces: [
   var lines = Lines.new(file, file.size())
   expect lines.end_of_hole(block_bytes * pieces.sum(pair => pair.0.blocks)) == contents.find('a')
 }
+
+// The space that a disk would give to these bytes, if it stored no block of zeros.
+fn space_for(contents: [u8]) -> Int {
+  block_bytes * contents.chunks(block_bytes).filter(block => block.skip(0, zeros) < block.size).size
+}
+
+table Hole | bytes: Size {
+  absent   | 0
+  short    | 3000
+  block    | 4096
+  blocks   | 10_000
+  long     | 700_000
+}
+
+test "whatever holes follow a file's first text, or end the file, that text is found" (
+  offset: u16,
+  runs: [(Run, Hole); 3],
+) {
+  hole = max_read_bytes + Int(offset)
+  var contents = zero_bytes(hole)
+  for (text, zeros_after) in runs {
+    contents.extend("a".repeat(text.bytes))
+    contents.extend(zero_bytes(zeros_after.bytes))
+    file = file_of(contents)
+    var lines = Lines.new(file, file.size())
+    expect lines.end_of_hole(space_for(contents)) == hole
+  }
+}
+
+test "so it is when a later hole is just as large as that text" {
+  text = copy "b".repeat(100 * block_bytes).bytes
+  contents = concat([
+    zero_bytes(100 * block_bytes - 2),
+    "a\n",
+    zero_bytes(block_bytes),
+    text,
+    zero_bytes(block_bytes),
+    each("", "c\n"),
+  ])
+
+  file = file_of(contents)
+  var lines = Lines.new(file, file.size())
+  expect lines.end_of_hole(space_for(contents)) == contents.find('a')
+}
