@@ -20,6 +20,7 @@
 14. An excluded file is never searched, put on a reading list or saved.
 15. Without `--exclude`, neither form of the report says anything of excluding.
 16. Text that a visitor or a file's name puts in a web server's line or an audit record never changes its time. (See the first open question.)
+17. Zeros at a file's end never hide the lines before them. (The limits for holes that end past 1 GiB are under "Lines and times".)
 
 ## Other rules
 Lines and times:
@@ -36,7 +37,7 @@ Lines and times:
 - A timestamp with no year takes the latest year that puts it no more than two days after the file's last change.
 - A local time in the hour that clocks repeat is listed if either reading is in the window. For gaps, it's the first reading until the file's times step back. So if a file begins in the second pass, its lines are still listed, but their minutes are also called a silence.
 - A last line that hasn't ended is in no range and covers no minute. A note gives its bytes if it belongs to the window.
-- Zeros at the start of a file, which emptying it under its writer leaves, are in no range. The first line begins after them. Past 256 KiB, their end is found by halving, and they're only all read if the file's space on its disk doesn't match the text that was found. A hole of over 1 GiB is only read if the file takes more space than that text. If such a file also ends in a zero, as lastlog does, only its first GiB is read, and it's named as not searched if that's all zeros.
+- Zeros at the start of a file, which emptying it under its writer leaves, are in no range. The first line begins after them. Past 256 KiB, their end is found by halving. Up to 1 GiB, that's checked by reading them all, unless the text is shorter, has no zeros, and matches the file's space on its disk. A hole of over 1 GiB is only read if the file takes more space than the text that was found. If such a file also ends in a zero, as lastlog does, only its first GiB is read, and it's named as not searched if the hole goes on past that.
 - No call into C is made, to ask where holes end. So a hole that the disk's count of blocks doesn't explain is read, at up to 25 seconds for 20 GB. And in a file with three holes, lines before the second can be missed if that ends past 1 GiB.
 - A timestamp that steps back by any amount puts its file out of order, unless the user allows some jitter. Such a file is listed whole even if none of its lines is in the window, and then it says so, and comes after all but a `continued` row.
 - A minute is a gap even if the service ran and just logged nothing. It's marked as a silence when one file has lines on both sides of it, and no zeros between its last entry before the gap and its first after it. If jitter takes it back and forth over a very short gap, zeros at any of those steps count.

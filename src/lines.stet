@@ -229,11 +229,13 @@ pub fn Lines.end_of_hole(edit self, stored_bytes: Int) -> Size? {
     }
   }
 
-  // Zeros at the end of a file hide no text, unless the hole that's found ends past 1 GiB.
+  // Zeros at the end of a file hide no text in its first GiB, unless other text is found past
+  // that, or the disk says that it stores nothing.
   claim every contents: List<u8> {
     if succeeds and has_read(old self, contents) and contents.get(@size - 1) == 0 {
       match result {
-        some(start) => start > 1 << 30 or start == after_zeros(contents, 0, @size)
+        some(start) => start == after_zeros(contents, 0, @size)
+          or (start > 1 << 30 and (start < @size or stored_bytes <= 0))
         none => after_zeros(contents, 0, @size) > 1 << 30
       }
     }
@@ -246,17 +248,42 @@ pub fn Lines.end_of_hole(edit self, stored_bytes: Int) -> Size? {
     if @bytes_from(middle, 1)[0] == 0 { low = middle + 1 } else { high = middle }
   }
 
-  // The search may have jumped over text. If that's in an earlier block, the disk doesn't store
-  // just what follows. It also stores less if it compresses, so that only counts if it's quick to
-  // check.
+  // A log usually ends in text, and a table ends in the zeros that pad its last record.
+  ends_in_zero = @bytes_from(@size - 1, 1)[0] == 0
+
+  // The search may have jumped over text. If that's in an earlier block, the disk stores more than
+  // what follows, unless a later hole or compression makes up for it. Those are ruled out if that's
+  // quick, by reading the shorter of the text and the hole.
   block_start = low / block_bytes * block_bytes
   start = @skip_zeros(block_start - 1, low)
-  needed_bytes = @size.round_up(block_bytes) - block_start
-  fits = stored_bytes == needed_bytes or (stored_bytes < needed_bytes and start > quick_hole_bytes)
+  needed_bytes = if start < @size { @size.round_up(block_bytes) - block_start } else { 0 }
+  fits = if start > quick_hole_bytes {
+    stored_bytes <= needed_bytes
+  } else {
+    stored_bytes == needed_bytes
+      and not ends_in_zero
+      and @size - start < start
+      and not @has_zero_from(start)
+  }
+
   if start >= block_start and fits { return start }
 
-  // A log ends in text, and a table ends in the zeros that pad its last record.
-  limit = if @bytes_from(@size - 1, 1)[0] == 0 { min(@size, quick_hole_bytes) } else { @size }
+  limit = if ends_in_zero { min(@size, quick_hole_bytes + 1) } else { @size }
   first = @skip_zeros(0, limit)
   if first == limit and limit < @size { none } else { first }
+}
+
+fn Lines.has_zero_from(edit self, start: Size) -> Bool {
+  claim every contents: List<u8> {
+    if succeeds and has_read(old self, contents) { @is_of(contents) }
+  }
+
+  var at = start
+  while at < @size {
+    chunk = @bytes_from(at, 1)
+    if chunk.has(0) { return true }
+    at += chunk.size
+  }
+
+  false
 }
