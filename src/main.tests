@@ -529,3 +529,28 @@ test "other tabbed lines go by their dates" with scenarios {
     """
   expect_report(files, "14:01", "14:02", rows)
 }
+
+test "a file that begins in the repeated hour's second pass covers its minutes" with scenarios {
+  scenarios.run(main, autostart: false, settings: ["TZ=EST5EDT,M3.2.0,M11.1.0"], () => {
+    files: List<(Str, Str)> = [
+      ("x.log.1", "00:59 01:10 01:50 01:02"),
+      ("x.log", "01:05 01:06 01:55 02:01"),
+    ]
+
+    for (name, times) in files {
+      write_file("logs/{name}", times.words().map(time => "2026-11-01 {time}:00 x\n").join(""))
+    }
+
+    expect run_command("--from 2026-11-01T06:00Z --to 2026-11-01T06:10Z logs").stdout == """
+      From 2026-11-01 01:00:00 -05:00 to 2026-11-01 01:10:00 -05:00
+
+      logs/x.log
+        01:00:00 - 01:02:00  silence  nothing was logged for 2 minutes
+        01:02:00 - 01:02:00  read     logs/x.log.1  bytes 66-88  [NEXT IN LINE FOR DELETION]
+        01:03:00 - 01:05:00  silence  nothing was logged for 2 minutes
+        01:05:00 - 01:06:00  read     logs/x.log  bytes 0-44
+        01:07:00 - 01:10:00  silence  nothing was logged for 3 minutes
+
+      """
+  })
+}
