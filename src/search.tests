@@ -125,6 +125,43 @@ test "through the repeated hour, a line is listed by either time and counted by 
   expect findings.minutes == minutes
 }
 
+type RepeatedMinute = Int where 0 <= it < 120
+
+// Minutes count from the first time that the clocks show 02:00.
+test "a file that begins in the repeated hour covers both readings, unless it steps back there" (
+  first: RepeatedMinute,
+  steps: [Step],
+  edges: (Minute, Minute),
+) {
+  start = moment("2026-10-25T00:00:00Z")
+  written = List.filled_by(steps.size + 1, n => first + steps[..n].sum(step => step.minutes))
+  shown = written.filter(minute => minute < 120).map(minute => minute % 60)
+  both = if shown.is_sorted() { shown + shown.map(minute => minute + 60) } else { [] }
+
+  (from, to) = (min(edges.0, edges.1), max(edges.0, edges.1) + 1)
+  text = written.map(minute => berlin().format("%F %T tick\n", start + 1m * minute)).join("")
+  window = Window { from: start + 1m * from, to: start + 1m * to }
+  expected = (written + both).filter(minute => from <= minute < to)
+  expect search_text(text, Query { window, sampling: each(Sampling {}, sparse) }, berlin())?.minutes
+    == Set.of(expected.map(minute => minute_of(start) + minute))
+}
+
+test "jitter is no step back there, and nor is a step in another hour" {
+  (later_lines, jitter, is_covered) = each(
+    ("2026-10-25 02:30:00\n", 5s, true),
+    ("2026-10-25 02:30:00\n", 4s, false),
+    ("2026-10-25 03:10:00\n2026-10-25 02:40:00\n", 0s, false),
+    ("2026-10-25 03:10:00\n2026-10-25 03:05:00\n", 0s, true),
+    ("2026-10-25 01:31:00Z\n2026-10-25 02:32:00\n", 0s, true),
+    ("2027-10-31 02:50:00\n2027-10-31 02:10:00\n", 0s, true),
+  )
+
+  from = moment("2026-10-25T01:30:00Z")
+  query = Query { window: Window { from, to: from + 1m }, jitter }
+  findings = search_text("2026-10-25 02:30:05\n{later_lines}", query, berlin())
+  expect findings?.minutes.has(minute_of(from)) == is_covered
+}
+
 test "in the repeated hour, a small step back is still disorder" {
   text = "2026-10-25 02:30:05 tick\n2026-10-25 02:30:00 tick\n"
   expect search_text(text, Query { window: seconds(0, 9) }, berlin())?.step_back == 5s
