@@ -129,7 +129,7 @@ test "a window over the repeated hour takes in both, and shows each time's zone"
 
       app.log
         2026-10-25 02:30:00 +02:00 - 2026-10-25 02:30:00 +02:00  read  app.log  bytes 0-25
-        2026-10-25 02:31:00 +02:00 - 2026-10-25 02:31:00 +01:00  GAP   nothing survives for 60 minutes
+        2026-10-25 02:31:00 +02:00 - 2026-10-25 02:30:00 +01:00  GAP   nothing survives for 59 minutes
 
       """
   })

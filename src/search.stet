@@ -524,7 +524,7 @@ fn Search.findings(edit self, is_sampled: Bool) -> Findings? {
     period: try @tally.period,
     range,
     period_in_window: @tally.found?.period,
-    minutes: @tally.minutes,
+    minutes: @tally.covered_minutes(),
     tears: @tally.tears,
     step_back: if @tally.is_out_of_order() { @tally.largest_step_back } else { none },
     unfinished_line,

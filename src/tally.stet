@@ -48,7 +48,12 @@ pub type Tally {
   pub readonly last_entry: Moment? = none,
   pub readonly has_zeros: Bool = false,  // since the last entry began
   is_in_repeated_hour: Bool = false,
+  pub readonly opening_hour: OpeningHour? = none,
 }
+
+// The repeated hour that a file begins in, for as long as its times haven't stepped back there. It
+// may be in either pass, so its lines also cover the `minutes` of their later readings.
+pub data OpeningHour { latest: Reading, minutes: Set<Int> = Set() }
 
 pub fn Tally.new(window: Window, jitter: Jitter) -> Tally { Tally { window, jitter } }
 
@@ -96,6 +101,7 @@ pub fn Tally.add(edit self, at: Size, reading: Reading) {
       }
   }
 
+  if reading.is_ambiguous() { @add_to_opening_hour(reading) }
   moment = @likelier(reading)
   if @period is some(period) {
     @largest_step_back = max(@largest_step_back, period.last - moment)
@@ -117,6 +123,25 @@ pub fn Tally.add(edit self, at: Size, reading: Reading) {
 
   if @has_zeros and @last_entry is some(above) { @add_tear(Period.of(above).including(moment)) }
   (@last_entry, @has_zeros) = (moment, false)
+}
+
+fn Tally.add_to_opening_hour(edit self, reading: Reading) {
+  if @period is none { @opening_hour = OpeningHour { latest: reading } }
+  edit hour = @opening_hour else return
+  is_same_hour = reading.earlier < hour.latest.later and hour.latest.earlier < reading.later
+  if not is_same_hour { return }
+  if max(hour.latest.later, @period?.last else reading.later) - reading.later > @jitter {
+    @opening_hour = none
+    return
+  }
+
+  if reading.later > hour.latest.later { hour.latest = reading }
+  if @window.has(reading.later) { hour.minutes.add(minute_of(reading.later)) }
+}
+
+// The minutes that the file covers, if no more lines follow.
+pub fn Tally.covered_minutes(self) -> Set<Int> {
+  if @opening_hour is some(hour) { @minutes.union(hour.minutes) } else { copy @minutes }
 }
 
 // Notes that the last line ended in zeros.

@@ -38,6 +38,8 @@ spec fn has_true_times(tally: Tally, log: LogText, at: Int) -> Bool {
   (tally.period is not some(period)
       or (log.has_time(period.first, log.start, at) and log.has_time(period.last, log.start, at)))
     and (every minute in tally.minutes { log.has_minute(tally.window, minute, at) })
+    and (tally.opening_hour is not some(hour)
+      or every minute in hour.minutes { log.has_minute(tally.window, minute, at) })
     and not (tally.is_out_of_order() and log.is_orderly(tally.jitter))
 }
 
