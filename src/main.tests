@@ -554,3 +554,20 @@ test "a file that begins in the repeated hour's second pass covers its minutes" 
       """
   })
 }
+
+test "a file whose only line is unfinished is a log, if that's in the window" with scenarios {
+  files: List<(Str, Text)> = [
+    ("app.log", dated(["14:02:00 FATAL out of mem"])),
+    ("early.log", dated(["13:00:00 start"])),
+  ]
+
+  rows = """
+    logs/app.log
+      14:00:00 - 14:05:00  GAP  nothing survives for 5 minutes
+      note: logs/app.log ends with an unfinished line, at bytes 0-36
+
+    Skipped
+      logs/early.log wasn't searched: no whole line has a timestamp
+    """
+  expect_report(files, "14:00", "14:05", rows)
+}
