@@ -3,6 +3,7 @@
 // file.
 import io
 import system { FakeDisk }
+import time
 import unix { FakeProcess }
 import ./destination { Destination }
 import ./exclusions { Pattern }
@@ -179,6 +180,13 @@ fn World.is_silent(self, file: File, from: Int, to: Int) -> Bool {
   }
 }
 
+// The file's only line is unfinished, and was written in the window.
+fn World.has_only_begun(self, file: File) -> Bool {
+  file.lines.is_empty()
+    and time.parse(file.unfinished.cut(' ').0) is some(written)
+    and moment_at(@from) <= written < moment_at(@to)
+}
+
 // The kind of gap that a second of the window is in, if any.
 fn World.gap_at(self, second: Int) -> GapKind? {
   minute = second.floor_div(60)
@@ -196,6 +204,7 @@ fn World.gap_at(self, second: Int) -> GapKind? {
 
   has_unsearched = @files.any(file => {
     seconds_in(file.lines).is_empty()
+      and not @has_only_begun(file)
       and (file.text() + file.unfinished).bytes.any(byte => byte != 0)
   })
 

@@ -124,6 +124,22 @@ test "what isn't a log belongs to no service" {
     == [report.Note { file: "logs/README", remark: :not_searched(:no_timestamps) }]
 }
 
+test "a file with no whole stamped line is a log exactly if its only line is in the window" (
+  minute: Minute,
+) {
+  (above, is_only_line) = each(("", true), ("\0\0", true), ("# header\n", false), ("torn\0", false))
+  line = ticks(60 * minute, 60 * minute + 1).trim() + each("", "\0\0", "x".repeat(70_000))
+  found = survey_of([("app.log", above + line)])
+  if is_only_line and 0 <= minute < 10 {
+    bytes = search.Range { start: above.size, end: above.size + line.size }
+    expect found.services.map(outline) == ["lost 0-10"] and found.skipped.is_empty()
+    expect found.services[0].notes.map(note => note.remark) == [:unfinished_line(bytes)]
+  } else {
+    expect found.services.is_empty()
+    expect found.skipped.map(note => note.remark) == [:not_searched(:no_timestamps)]
+  }
+}
+
 test "an overlap is read once" {
   found = survey_of([("app.log", ticks(180, 600, 60)), ("app.log.1", ticks(0, 300, 60))])
   expect outline(found.services[0]) == "app.log.1 0-5, app.log 2-7"
