@@ -37,7 +37,7 @@ Lines and times:
 - A timestamp with no year takes the latest year that puts it no more than two days after the file's last change.
 - A local time in the hour that clocks repeat is listed if either reading is in the window. For gaps, it's the first reading until the file's times step back.
 - But if a file's first timestamp is such a time, and its times never step back in that hour by more than the jitter, its local times there cover their minutes by both readings. Its place on the list, and whether it makes a gap a silence, still go by the first.
-- A last line that hasn't ended is in no range and covers no minute. A note gives its bytes if it belongs to the window.
+- A last line that hasn't ended is in no range and covers no minute. A note gives its bytes if it belongs to the window. If it's a file's only line, and has a timestamp in the window, the file counts as a log with no range. Any other file with no whole timestamped line is named as not searched.
 - Zeros at the start of a file, which emptying it under its writer leaves, are in no range. The first line begins after them. Past 256 KiB, their end is found by halving. Up to 1 GiB, that's checked by reading them all, unless the text is shorter, has no zeros, and matches the file's space on its disk. A hole of over 1 GiB is only read if the file takes more space than the text that was found. If such a file also ends in a zero, as lastlog does, only its first GiB is read, and it's named as not searched if the hole goes on past that.
 - No call into C is made, to ask where holes end. So a hole that the disk's count of blocks doesn't explain is read, at up to 25 seconds for 20 GB. And in a file with three holes, lines before the second can be missed if that ends past 1 GiB.
 - A timestamp that steps back by any amount puts its file out of order, unless the user allows some jitter. Such a file is listed whole even if none of its lines is in the window, and then it says so, and comes after all but a `continued` row.

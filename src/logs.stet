@@ -9,6 +9,7 @@ import ./lines { Lines, ends_line, line_endings, may_begin_text }
 import ./log_text { LogText }
 import ./search { Findings, Query, Range }
 import ./stamps { Calendar }
+import ./window { Window }
 
 pub data Log {
   entry: Entry,
@@ -55,7 +56,11 @@ pub spec fn Log.is_top_aligned(self, contents: [u8]) -> Bool {
   }
 }
 
-pub type Contents = log(Findings) | empty | unsearched(Obstacle)
+pub type Contents =
+  | log(Findings)
+  | unfinished_line(Range)  // It's the file's only line, and its stamp is in the window.
+  | empty
+  | unsearched(Obstacle)
 
 pub type Obstacle =
   | excluded
@@ -151,7 +156,9 @@ fn contents_of(file: io.File, file_size: Size, local: Zone, query: Query) -> Con
   if obstacle_at(edit lines, start) is some(obstacle) { return :unsearched(obstacle) }
 
   calendar = Calendar.new(local, details.modified.moment())
-  findings = search.search(lines, start, calendar, query) else return :unsearched(:no_timestamps)
+  findings = search.search(lines, start, calendar, query)
+    else return without_entries(Lines.new(file, file_size), start, calendar, query.window)
+
   prove every contents: List<u8> {
     if io.holds(file.name, contents) {
       findings.is_right_about(
@@ -162,6 +169,22 @@ fn contents_of(file: io.File, file_size: Size, local: Zone, query: Query) -> Con
   }
 
   :log(findings)
+}
+
+// Returns what a text is, if none of its whole lines has a stamp.
+fn without_entries(
+  take lines: Lines,
+  start: Size,
+  take calendar: Calendar,
+  window: Window,
+) -> Contents {
+  if calendar.read(lines.head(start, lines.size)) is some(reading)
+      and (window.has(reading.earlier) or window.has(reading.later))
+      and lines.end_of_line(start) is none {
+    :unfinished_line(Range { start, end: lines.size })
+  } else {
+    :unsearched(:no_timestamps)
+  }
 }
 
 // Searches some of a log's lines again.
