@@ -61,3 +61,71 @@ test "a named file is listed and saved under its new name" with scenarios {
     expect read_file("kept/001-app.log") == ticks(0, 300, 60)
   })
 }
+
+// After each, the same files and their successors have these `names`.
+table Move      | names: Str                                   | options: Str {
+  rotation      | "logs/app.log logs/app.log.1 logs/app.log.2" | ""
+  half_rotation | "logs/app.log logs/app.log.2"                | ""
+  other_name    | "logs/app.log logs/evidence"                 | ""
+  excluded      | "logs/app.log logs/app.log.1 logs/app.log.2" | "--exclude '*.2'"
+}
+
+fn Move.make(self) {
+  match self {
+    :rotation | :excluded => rotate()
+    :half_rotation => rename("logs/app.log.1", "logs/app.log.2")
+    :other_name => rename("logs/app.log.1", "logs/evidence")
+  }
+}
+
+// The first two operations look at the two paths.
+const first_operation = 3
+const last_operation = 170
+
+test "whenever a named file is renamed, it's as if I'd named it by its old name or its new one"
+    with scenarios {
+  set_time_limit(120s)
+  with_logs(() => {
+    (move, save) = (each(Move.all), each("", "--save kept"))
+    operation = each(first_operation..=last_operation)
+    options = "{move.options} {save}"
+    before = take_saved(run_command("{five_minutes} {options} {both_files}"))
+    outcome = run_despite(operation, "{options} {both_files}", () => move.make()) else return
+    expect operation < last_operation  // So no operation was left out.
+    during = take_saved(outcome)
+    after = take_saved(run_command("{five_minutes} {options} {move.names}"))
+    expect during == before or during == after
+  })
+}
+
+fn take_saved(outcome: CommandResult) -> (CommandResult, Text?) {
+  saved = read_file("kept/001-app.log")
+  io.remove_tree("kept")
+  (outcome, saved)
+}
+
+test "whenever a named file leaves its folder, its lines are saved or I'm warned" with scenarios {
+  set_time_limit(120s)
+  with_logs(() => {
+    io.make_folders("logs/old")
+    (is_deleted, is_replaced) = (each(false, true), each(false, true))
+    operation = each(first_operation..=last_operation)
+    outcome = run_despite(operation, "--save kept {both_files}", () => {
+      rename("logs/app.log.1", "logs/old/app.log.2")
+      if is_deleted { io.remove("logs/old/app.log.2", durable: false) }
+      if is_replaced { rotate_live_log() }
+    }) else return
+
+    if read_file("kept/001-app.log") == ticks(0, 300, 60) { return }
+    expect outcome.exit_code == 1 and outcome.stdout.contains("out of date\n  logs/app.log.1\n\n")
+    expect outcome.stdout.contains("nothing for 2 minutes, unless")
+    expect read_file("kept/001-app.log") == ticks(120, 300, 60)
+  })
+}
+
+test "I'm warned of a file that rotated away between the first looks at two paths" with scenarios {
+  with_logs(() => {
+    outcome = run_despite(first_operation - 1, both_files, () => rotate()) else panic("too few")
+    expect outcome.exit_code == 1 and outcome.stdout.ends_with("out of date\n  logs/app.log.1\n")
+  })
+}
