@@ -21,6 +21,7 @@
 15. Without `--exclude`, neither form of the report says anything of excluding.
 16. Text that a visitor or a file's name puts in a web server's line or an audit record never changes its time. (See the first open question.)
 17. Zeros at a file's end never hide the lines before them. (The limits for holes that end past 1 GiB are under "Lines and times".)
+18. A file that I named is never dropped without a warning because it was renamed during the run, unless its new name is excluded. (The run learns which file I meant when it first looks at the path.)
 
 ## Other rules
 Lines and times:
@@ -65,6 +66,12 @@ Files and services:
 - The file that's next in line for deletion is the last of its rotation, going by the names. No rotator's settings are read, so it's flagged even if its rotator would keep a few more.
 - The highest number and the earliest date are next in line for deletion. The lowest number is flagged too if its lines are older than the highest's. Files that share that place are all flagged. A name with an ending such as .bak only counts if the whole rotation has such endings. A dated file that's alone in its service isn't flagged.
 - If files come, go, move or shrink during the survey, or a read fails while two are compared, it starts again, for at most ten rounds. After that the report names them in a warning. Lines that are appended meanwhile may be left out.
+
+Files that I name one by one:
+- One that's renamed within its folder is surveyed under its new name, and so is any file that takes a name that I gave. No other file of that folder is, not even a copy. If it has several new names, the one that's most like the old is used.
+- If it's deleted, or can't be found in that folder, the warning gives the name that I gave, and its service's gaps aren't called lost. That holds even if it has moved to another folder that I named. For a symbolic link, the folder is the link's.
+- Its latest name decides whether it's excluded. So it's surveyed if it's renamed from an excluded name to another, and there's no warning if it goes while it's excluded.
+- A new file with a deleted one's inode is told apart by when it was made. If the disk doesn't say, or its name is excluded, it's taken for the old one unless it's smaller and has another name.
 
 Excluding:
 - A symbolic link to an excluded file is only followed if I name it. Otherwise it's listed under "Skipped", so `current -> access.log` doesn't bring the excluded log back.

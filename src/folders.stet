@@ -37,12 +37,14 @@ pub fn Entry.open(self) -> io.File {
 
 pub data Unlisted { name: Text, reason: FsError, is_excluded: Bool = false }
 
-// `folders` has the real name of each folder that was found.
+// `folders` has the real name of each folder that was found. `gone` has each path that the user
+// named whose file has since left its folder.
 pub data Listing {
   patterns: List<Pattern>,
   entries: Map<FileId, Entry> = Map(),
   unlisted: List<Unlisted> = [],
   folders: Map<FileId, Text> = Map(),
+  gone: Set<Text> = Set(),
 }
 
 // Each root is a file or a folder. A link inside a folder isn't followed, but it counts as a name
@@ -50,7 +52,7 @@ pub data Listing {
 pub fn list(roots: [Path], patterns: [Pattern] = []) -> Listing {
   var listing = Listing { patterns }
   for root in roots {
-    _ = listing.add_root(root) catch e { listing.add_failure(root.display(), e) }
+    _ = listing.add_root(root, root.display()) catch e { listing.add_failure(root.display(), e) }
   }
 
   // A link that's also a root has been followed.
@@ -61,6 +63,17 @@ pub fn list(roots: [Path], patterns: [Pattern] = []) -> Listing {
 
   listing.merge_links()
   listing
+}
+
+// Adds a file that was a root under its old name, which is then no failure if it's missing.
+pub fn Listing.add_renamed(edit self, old_name: Str, path: Path, name: Str) {
+  @unlisted.retain(each => each.name != old_name or each.reason is not :missing)
+  _ = @add_root(path, name) catch e { @add_failure(name, e) }
+}
+
+// What may have had a service's lines, and couldn't be listed.
+pub fn Listing.unseen(self) -> List<Unlisted> {
+  @unlisted + @gone.map(name => Unlisted { name, reason: :missing })
 }
 
 pub fn Listing.catalog(self) -> Catalog {
@@ -105,7 +118,7 @@ fn Listing.named(self) -> Set<(Text, FileId?)> {
     for name in entry.names { pairs.add((name, id)) }
   }
 
-  for each in @unlisted {
+  for each in @unseen() {
     if not each.is_excluded { pairs.add((each.name, none)) }
   }
 
@@ -130,12 +143,12 @@ fn Listing.partly_excluded(self) -> Set<Text> {
   with_excluded.intersection(with_others)
 }
 
-fn Listing.add_root(edit self, root: Path) {
+fn Listing.add_root(edit self, root: Path, name: Str) {
   stat = io.stat(root) else fail io.error(root, :missing)
 
   // A deleted file that's named through /proc has no real path.
-  real_name = io.real_path(root) catch io.Error { reason: :missing, .. } { copy root.display() }
-  @add(root, root.display(), real_name, stat)
+  real_name = io.real_path(root) catch io.Error { reason: :missing, .. } { copy name }
+  @add(root, name, real_name, stat)
 }
 
 // Each name is looked up by itself, so that one that fails doesn't hide the others.

@@ -7,6 +7,7 @@ import ./destination { Destination }
 import ./exclusions { Pattern }
 import ./json_report
 import ./report { Report }
+import ./roots { Roots }
 import ./saving
 import ./search { Query, Sampling }
 import ./survey
@@ -14,11 +15,11 @@ import ./tally { Jitter }
 import ./text
 import ./window { Edge, Window }
 
-type Roots = List<cli.File> where it.size > 0
+type Paths = List<cli.File> where it.size > 0
 
 // Lists the files and byte ranges that cover a time window, and the minutes with no lines.
 data Options {
-  roots: Roots,         // folders of logs, or single files
+  roots: Paths,         // folders of logs, or single files
   from: Text,           // the window's start: "2027-01-07 14:00", 14:00 for today, or 45m for ago
   to: Text = "0s",      // the first moment after the window, written in the same way
   jitter: Jitter = 0s,  // let a timestamp be this far behind an earlier one, and still be in order
@@ -87,10 +88,8 @@ fn run(options: Options) -> u8 {
   local = zone.local(system.time_zone())
   query = query_of(options, local, now)
   save = destination_of(options)
-  roots = options.roots.map(root => root.path())
-  for root in roots {
-    if not io.exists(root) { fail io.error(root, :missing) }
-  }
+  var roots = Roots.new(options.roots.map(root => root.setting()))
+  roots.find_all()
 
   found = survey_and_save(
     roots, options.exclude, local, query, now, save,
@@ -104,7 +103,7 @@ fn run(options: Options) -> u8 {
 }
 
 fn survey_and_save(
-  roots: [Path],
+  roots: Roots,
   exclude: [Pattern],
   local: Zone,
   query: Query,
@@ -112,7 +111,7 @@ fn survey_and_save(
   save: Destination?,
 ) -> Report {
   if save is some(folder) {
-    refusal = folder.refusal(roots) catch e {
+    refusal = folder.refusal(roots.paths()) catch e {
       fail saving.Failed {
         report: survey.run(roots, local, query, now, exclude: exclude),
         reason: "{folder.name}: {e.reason}",

@@ -70,7 +70,7 @@ pub fn tidy(path: Str) -> Text {
 }
 
 // The folder keeps its slash.
-fn split_path(path: Str) -> (Str, Str) {
+pub fn split_path(path: Str) -> (Str, Str) {
   at = path.find_last('/').map(slash => slash + 1) else 0
   (path[..at], path[at..])
 }

@@ -9,6 +9,7 @@ import ./destination { Destination }
 import ./exclusions { Pattern }
 import ./helpers { at, line_at }
 import ./report { Coverage, GapKind, Read }
+import ./roots { Roots }
 import ./search { Sampling }
 import ./survey
 import ./window { Window }
@@ -379,7 +380,7 @@ test "however a stream is written, split and copied, the report agrees with a pl
 
   window = Window { from: moment_at(world.from), to: moment_at(world.to) }
   query = Query { window, jitter: 1s * world.jitter, sampling }
-  [coverage] = survey.run(["logs"], Zone.new_utc(), query, at("18:00:00")).services else {
+  [coverage] = survey.run(Roots(["logs"]), Zone.new_utc(), query, at("18:00:00")).services else {
     panic("not one service")
   }
 
@@ -389,7 +390,7 @@ test "however a stream is written, split and copied, the report agrees with a pl
   expect_right_times(world, coverage, slack: if may_skip { world.jitter } else { 0 })
 
   folder = Destination { path: "kept", name: "kept", limit: 1 << 30 }
-  saved = survey.run(["logs"], Zone.new_utc(), query, at("18:00:00"), folder).services[0]
+  saved = survey.run(Roots(["logs"]), Zone.new_utc(), query, at("18:00:00"), folder).services[0]
   expect_right_ranges(world, saved)
   expect_right_copy(world, saved)
 
@@ -404,7 +405,7 @@ test "however a stream is written, split and copied, the report agrees with a pl
   }
 
   patterns: List<Pattern> = excluded.map(file => copy file.name)
-  narrowed = survey.run(["logs"], Zone.new_utc(), query, at("18:00:00"), folder, patterns)
+  narrowed = survey.run(Roots(["logs"]), Zone.new_utc(), query, at("18:00:00"), folder, patterns)
   expect (narrowed.excluded else []) == excluded.map(file => "logs/{file.name}")
   expect_right_ranges(rest, narrowed.services[0])
   expect_no_repeats(rest, narrowed.services[0])

@@ -1,4 +1,5 @@
 // These tests name files one by one to the real main, and rotate them while it runs.
+import file_details
 import io
 import sim
 import server/scenarios { CommandResult, read_file, run_command, write_file }
@@ -80,7 +81,7 @@ fn Move.make(self) {
 
 // The first two operations look at the two paths.
 const first_operation = 3
-const last_operation = 170
+const last_operation = 220
 
 test "whenever a named file is renamed, it's as if I'd named it by its old name or its new one"
     with scenarios {
@@ -127,5 +128,14 @@ test "I'm warned of a file that rotated away between the first looks at two path
   with_logs(() => {
     outcome = run_despite(first_operation - 1, both_files, () => rotate()) else panic("too few")
     expect outcome.exit_code == 1 and outcome.stdout.ends_with("out of date\n  logs/app.log.1\n")
+  })
+}
+
+test "a named link that leads nowhere is skipped, and is no bad request" with scenarios {
+  with_logs(() => {
+    file_details.make_symlink("nowhere", "logs/current")
+    outcome = run_command("{five_minutes} {both_files} logs/current")
+    expect outcome.exit_code == 1
+    expect outcome.stdout.ends_with("logs/current wasn't searched: no such file or folder\n")
   })
 }

@@ -8,6 +8,7 @@ import ./folders { Entry, FileId, Listing }
 import ./lines { Lines }
 import ./logs { Change, Log }
 import ./report { Read }
+import ./roots { Roots }
 import ./search { Range }
 
 // The survey has to start again, because of what happened to this file.
@@ -16,7 +17,7 @@ pub data Interrupted { id: FileId, change: Change }
 // A change to a log interrupts any round but the last, which saves what it can.
 pub type Sources {
   logs: read Map<FileId, Log>,
-  roots: [Path],
+  roots: Roots,
   exclude: [Pattern],
   local: Zone,
   is_last_round: Bool,
@@ -27,7 +28,7 @@ pub type Sources {
 
 pub fn Sources.new(
   logs: Map<FileId, Log>,
-  roots: [Path],
+  take roots: Roots,
   exclude: [Pattern],
   local: Zone,
   is_last_round: Bool,
@@ -74,7 +75,7 @@ fn Sources.read<E>(edit self, each: Read, add: fn([u8]) fails E) -> (u64?, Chang
 // In the last round, a file that was renamed is looked for under its new name.
 fn Sources.open(edit self, entry: Entry) -> io.File? {
   for is_listed_again in [false, true] {
-    if is_listed_again { @relisted = folders.list(@roots, @exclude) }
+    if is_listed_again { @relisted = @roots.list(@exclude) }
     latest = if @relisted is some(listing) { try listing.entries.get(entry.id) } else { entry }
     _ = {
       return latest.open()

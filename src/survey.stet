@@ -12,6 +12,7 @@ import ./folders { Entry, FileId, Listing }
 import ./logs { Change, Log }
 import ./overlaps
 import ./report { Report }
+import ./roots { Roots }
 import ./saving
 import ./search { Query }
 import ./services { Service }
@@ -22,23 +23,24 @@ const max_rounds = 10
 const pause_between_rounds = 50ms
 
 pub fn run(
-  roots: [Path],
+  take roots: Roots,
   local: Zone,
   query: Query,
   now: Moment,
   save: Destination? = none,
   exclude: [Pattern] = [],
 ) -> Report {
-  var survey = Survey { local, query }, rounds = 0
+  var survey = Survey { roots, local, query }, rounds = 0
   loop {
-    round = survey.round(roots, exclude)
+    round = survey.round(exclude)
     rounds += 1
     if round.unsettled.is_empty() or rounds == max_rounds {
       built = report.build(round.services, round.listing.unlisted, query.window, now)
-      found = Report { ..built, unsettled: round.unsettled, excluded: round.listing.excluded() }
+      unsettled = Set.of(round.unsettled).union(round.listing.gone).keys().sorted()
+      found = Report { ..built, unsettled, excluded: round.listing.excluded() }
       folder = save else return found
       is_last_round = rounds == max_rounds
-      from = Sources.new(survey.examined, roots, exclude, local, is_last_round)
+      from = Sources.new(survey.examined, survey.roots, exclude, local, is_last_round)
       _ = {
         return saving.save(found, from, folder, local)
       } catch Interrupted(by) {
@@ -51,6 +53,7 @@ pub fn run(
 }
 
 type Survey {
+  roots: Roots,
   local: Zone,
   query: Query,
   examined: Map<FileId, Log> = Map(),  // in the latest round
@@ -60,8 +63,8 @@ type Survey {
 // `unsettled` names the files that came, went, moved, shrank or couldn't be compared in the round.
 data Round { listing: Listing, services: List<Service>, unsettled: List<Text> }
 
-fn Survey.round(edit self, roots: [Path], exclude: [Pattern] = []) -> Round {
-  listing = folders.list(roots, exclude)
+fn Survey.round(edit self, exclude: [Pattern] = []) -> Round {
+  listing = @roots.list(exclude)
 
   // All of these are taken before any file is examined. So if a log is emptied after its unfinished
   // copy was examined, the log's fingerprint from before shows it.
@@ -73,14 +76,14 @@ fn Survey.round(edit self, roots: [Path], exclude: [Pattern] = []) -> Round {
   found = listing.entries.map((id, entry) => @examine(entry, at_start.get(id)))
   var unsettled = Set<Text>()
   catalog = listing.catalog()
-  var grouped = services.group(found, listing.unlisted, catalog, edit unsettled)
+  var grouped = services.group(found, listing.unseen(), catalog, edit unsettled)
   for edit service in grouped {
     continuations.list(edit service.logs, @query.window)
     overlaps.remove(edit service.logs, @local, @query, edit unsettled)
     deletion.mark(edit service.logs, catalog)
   }
 
-  at_end = folders.list(roots, exclude)
+  at_end = @roots.list(exclude)
   unsettled.add_all(folders.differences(listing, at_end))
   for log in found {
     entry = at_end.entries.get(log.entry.id) else continue

@@ -1,6 +1,6 @@
 import file_details
 import io
-import system { FakeDisk }
+import system { FakeDisk, Setting }
 import ./helpers { at, ticks }
 import ./json_report
 import ./text as rendering
@@ -16,7 +16,7 @@ fn ten_minutes() -> Query {
 fn survey_of(files: [(Str, Text)], exclude: [Pattern] = []) -> Report {
   io.make_folders("logs")
   for (name, text) in files { Fs.write_file("logs/{name}", text) }
-  run(["logs"], Zone.new_utc(), ten_minutes(), at("18:00:00"), exclude: exclude)
+  run(Roots(["logs"]), Zone.new_utc(), ten_minutes(), at("18:00:00"), exclude: exclude)
 }
 
 // Gives each range as its lines' numbers, and each gap as its minutes past 14:00.
@@ -307,7 +307,7 @@ test "a copied folder fills in what has been deleted since" {
 }
 
 // The fake disk's working folder is /here.
-table Spelling | folder: Path {
+table Spelling | folder: Setting {
   plain        | "logs"
   dotted       | "./logs"
   doubled      | "logs//."
@@ -322,9 +322,10 @@ test "however each path is spelled, the reading list is the same" {
   Fs.write_file("logs/old/app.log.2", ticks(0, 120, 60))
   file_details.make_symlink("logs", "shortcut")
   (a, b, c) = (each(Spelling.all).folder, each(Spelling.all).folder, each(Spelling.all).folder)
-  roots: List<Path> = ["{a}/app.log", "{b}/app.log.1", "{c}/old"]
-  (live, rotated, old_folder) = (roots[0].display(), roots[1].display(), roots[2].display())
-  found = run(roots, Zone.new_utc(), ten_minutes(), at("18:00:00"))
+  roots: List<Setting> = ["{a}/app.log", "{b}/app.log.1", "{c}/old"]
+  paths = Roots(roots).paths()
+  (live, rotated, old_folder) = (paths[0].display(), paths[1].display(), paths[2].display())
+  found = run(Roots(roots), Zone.new_utc(), ten_minutes(), at("18:00:00"))
   expect found.services.map(coverage => outline(coverage).replace("logs/", ""))
     == ["{old_folder}/app.log.2 0-2, lost 2-3, {rotated} 0-2, {live} 0-5".replace("logs/", "")]
 }
@@ -333,8 +334,8 @@ test "an archive that's a link is followed, however it's named" {
   Fs.write_file("logs/app.log", ticks(300, 600, 60))
   Fs.write_file("disk/app.log.1", ticks(0, 240, 60))
   file_details.make_symlink("../disk", "logs/old")
-  roots: List<Path> = [each("logs", "./logs/"), each("logs/old", "./logs//old/")]
-  found = run(roots, Zone.new_utc(), ten_minutes(), at("18:00:00"))
+  roots: List<Setting> = [each("logs", "./logs/"), each("logs/old", "./logs//old/")]
+  found = run(Roots(roots), Zone.new_utc(), ten_minutes(), at("18:00:00"))
   expect found.skipped.is_empty()
   expect found.services.map(outline) is [only] and only.contains("app.log.1 0-4, lost 4-5")
 }
@@ -379,7 +380,7 @@ test "a read that fails while copies are compared is told of, or tried again" {
   healthy = survey_of([("app.log", live), ("app.log.1", ticks(0, 300, 60)), ("kept.txt", live)])
   call = each(0..=200)
   Fs.failing_calls = [call]
-  found = run(["logs"], Zone.new_utc(), ten_minutes(), at("18:00:00"))
+  found = run(Roots(["logs"]), Zone.new_utc(), ten_minutes(), at("18:00:00"))
   expect found == healthy or found.is_incomplete()
   if call == 200 { expect not Fs.failing_calls.is_empty() }  // So no call was left out.
 }
@@ -397,7 +398,7 @@ test "whatever the files share, no failed call leaves a wrong report that passes
   var call = 0
   while Fs.failing_calls.is_empty() {
     Fs.failing_calls = [call]
-    found = run(["logs"], Zone.new_utc(), ten_minutes(), at("18:00:00"))
+    found = run(Roots(["logs"]), Zone.new_utc(), ten_minutes(), at("18:00:00"))
     expect found == healthy or found.is_incomplete()
     call += 1
   }
@@ -416,8 +417,8 @@ test "a log that never holds still is warned of" {
 
 test "a later round doesn't read a file that hasn't changed" {
   Fs.write_file("logs/big", each(ticks(0, 600), "no timestamps\n"))
-  var survey = Survey { local: Zone.new_utc(), query: ten_minutes() }
-  _ = survey.round(["logs"])
+  var survey = Survey { roots: Roots(["logs"]), local: Zone.new_utc(), query: ten_minutes() }
+  _ = survey.round()
   io.rename("logs/big", "logs/big.1")
   listing = folders.list(["logs"])
   reads = Disk.read_at_yielding.calls.size
@@ -435,22 +436,22 @@ fn overwrite(offset: Size, text: Str) { io.open_to_write("logs/app.log").write_a
 
 test "a later round does read a file that was rewritten, though its size and ends are the same" {
   Fs.write_file("logs/app.log", ticks(0, 600))
-  var survey = Survey { local: Zone.new_utc(), query: ten_minutes() }
-  expect survey.round(["logs"]).services[0].logs[0].findings()?.step_back is none
+  var survey = Survey { roots: Roots(["logs"]), local: Zone.new_utc(), query: ten_minutes() }
+  expect survey.round().services[0].logs[0].findings()?.step_back is none
 
   _ = tasks.sleep(1s)
   overwrite(26 * 300, ticks(0, 1))
-  expect survey.round(["logs"]).services[0].logs[0].findings()?.step_back == 299s
+  expect survey.round().services[0].logs[0].findings()?.step_back == 299s
 }
 
 test "a later round tries again if a file couldn't be read, and remembers that one shrank" {
   Fs.write_file("logs/app.log", ticks(0, 9))
-  var survey = Survey { local: Zone.new_utc(), query: ten_minutes() }
+  var survey = Survey { roots: Roots(["logs"]), local: Zone.new_utc(), query: ten_minutes() }
   entry = only_entry()
   survey.examined[entry.id] = Log { entry, contents: :unsearched(:failed(:changed)) }
   expect survey.examine(entry, none).contents is :log(_)
 
-  _ = survey.round(["logs"])
+  _ = survey.round()
   survey.shrunk.add(entry.id)
   expect survey.examine(entry, fingerprint_of(entry)).has_shrunk
 }
@@ -574,7 +575,7 @@ test "in a sampled file, a gap is a silence exactly if no zeros lie across it" (
 
   Fs.write_file("logs/app.log", text)
   sampling = search.Sampling { min_samples: 2, sample_bytes: 60, read_whole_up_to: 0 }
-  found = run(["logs"], Zone.new_utc(), Query { ..ten_minutes(), sampling }, at("18:00:00"))
+  found = run(Roots(["logs"]), Zone.new_utc(), Query { ..ten_minutes(), sampling }, at("18:00:00"))
   for item in found.services[0].reading_list {
     :gap(gap) = item else continue
     first = (gap.window.from - at("14:00:00")) / 1m
@@ -612,7 +613,7 @@ test "wherever rotations cut a stream, each entry in the window is listed once w
   window = Window { from: at("13:57:00"), to: at("14:01:00") + 1m * last_minute }
   var read_out = ""
   for item in run(
-    ["logs"],
+    Roots(["logs"]),
     Zone.new_utc(),
     Query { window },
     at("18:00:00"),
@@ -697,8 +698,8 @@ test "the name without the number is found however its folder is spelled" {
   Fs.write_file("logs/web1.log", ticks(300, 600, 60))
   Fs.write_file("logs/old/web1.1.log", ticks(0, 300, 60))
   file_details.make_symlink("logs", "shortcut")
-  roots: List<Path> = ["{each(Spelling.all).folder}/old", "{each(Spelling.all).folder}/web1.log"]
-  [coverage] = run(roots, Zone.new_utc(), ten_minutes(), at("18:00:00")).services else {
+  roots: List<Setting> = ["{each(Spelling.all).folder}/old", "{each(Spelling.all).folder}/web1.log"]
+  [coverage] = run(Roots(roots), Zone.new_utc(), ten_minutes(), at("18:00:00")).services else {
     panic("not one service")
   }
 
@@ -732,7 +733,7 @@ test "in whatever order a file is, I get all its lines in the window or am told 
   Fs.write_file("logs/app.log", text)
   read_whole_up_to = if is_large { text.size - 1 } else { text.size }
   sampling = search.Sampling { min_samples: 1, sample_bytes: 1, read_whole_up_to }
-  found = run(["logs"], Zone.new_utc(), Query { ..ten_minutes(), sampling }, at("18:00:00"))
+  found = run(Roots(["logs"]), Zone.new_utc(), Query { ..ten_minutes(), sampling }, at("18:00:00"))
   reads = found.services[0].reading_list.filter_map(item => {
     if item is :read(each) { each } else { none }
   })
