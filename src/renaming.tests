@@ -139,3 +139,11 @@ test "a named link that leads nowhere is skipped, and is no bad request" with sc
     expect outcome.stdout.ends_with("logs/current wasn't searched: no such file or folder\n")
   })
 }
+
+test "a renamed file isn't listed by the name of a hard link that I didn't name" with scenarios {
+  with_logs(() => {
+    file_details.make_hard_link("logs/app.log.1", "logs/{each("a", "z")}.txt")
+    expect run_despite(first_operation, both_files, () => rotate())
+      == run_command("{five_minutes} {both_files} logs/app.log.2")
+  })
+}

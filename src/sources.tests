@@ -143,8 +143,8 @@ test "a range that's rewritten is searched again, though its file's ends are the
 }
 
 // Calls `meddle` with the count so far, each time that a temporary folder appears.
-fn save_while(options: Str = "", meddle: fn(Int)) -> CommandResult {
-  process = start_command("{ten_minutes} {options} --save kept logs")
+fn save_while(arguments: Str = "logs", meddle: fn(Int)) -> CommandResult {
+  process = start_command("{ten_minutes} --save kept {arguments}")
   var count = 0, was_there = false
   while process.exit_code() is none {
     is_there = io.exists(".partial-tree-of-kept")
@@ -217,7 +217,8 @@ test "a service whose only range can't be read then has no file" with scenarios 
 
 test "a file that was renamed then is still saved, and is warned of" with scenarios {
   with_logs(() => {
-    outcome = save_while(count => if count < 10 { refill(count) } else { cause(:rename) })
+    named = each("logs", "logs/app.log logs/app.log.1")
+    outcome = save_while(named, count => if count < 10 { refill(count) } else { cause(:rename) })
     expect outcome.exit_code == 1 and not outcome.stdout.contains("NOT SAVED")
     expect outcome.stdout.contains("out of date\n  logs/app.log\n  logs/app.log.1\n")
     expect read_file("kept/001-app.log") == ticks(0, 240, 30) + live_log(249)
@@ -227,7 +228,7 @@ test "a file that was renamed then is still saved, and is warned of" with scenar
 // The older log may be open by the time that the folder appears, so it's the live one that moves.
 test "but not if it has an excluded name before its copy begins" with scenarios {
   with_logs(() => {
-    outcome = save_while("--exclude '*.bak'", count => {
+    outcome = save_while("--exclude '*.bak' logs", count => {
       if count < 10 { return refill(count) }
       io.rename("logs/app.log", "logs/app.log.bak", durable: false)
     })

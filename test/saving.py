@@ -4,6 +4,7 @@ import filecmp
 import os
 import resource
 import shutil
+import signal
 import subprocess
 import time
 
@@ -57,6 +58,54 @@ assert [os.stat(file).st_mode & 0o777 for file in os.scandir("kept")] == [0o600]
 peak_kib = resource.getrusage(resource.RUSAGE_CHILDREN).ru_maxrss
 assert peak_kib < 64 << 10, peak_kib
 shutil.rmtree("kept")
+
+
+def write(name, text):
+    with open(f"logs/{name}", "w") as log:
+        log.write(text)
+
+
+def save_named_despite(rotate):
+    """Names each file, and rotates web.log while the large log is being copied."""
+    write("web.log.1", f"{stamp(0)} old\n")
+    write("web.log", f"{stamp(60)} new\n")
+    names = [f"logs/{name}" for name in sorted(os.listdir("logs"))]
+    with subprocess.Popen(command("--save", "kept")[:-1] + names, stdout=subprocess.PIPE) as saver:
+        while os.listdir() == ["logs"] and saver.poll() is None:
+            time.sleep(0.001)
+
+        saver.send_signal(signal.SIGSTOP)
+        rotate()
+        was_late = any("002-web.log" in files for _, _, files in os.walk("."))
+        saver.send_signal(signal.SIGCONT)
+        report = saver.communicate(timeout=120)[0]
+
+    with open("kept/002-web.log") as file:
+        words = file.read().split()[1::2]
+
+    shutil.rmtree("kept")
+    for name in set(os.listdir("logs")) - {"app.log"}:
+        os.remove(f"logs/{name}")
+
+    return save_named_despite(rotate) if was_late else (saver.returncode, words, report)
+
+
+def rename():
+    os.rename("logs/web.log.1", "logs/web.log.2")
+    os.rename("logs/web.log", "logs/web.log.1")
+    write("web.log", "")
+
+
+def delete():
+    """On most disks, the new file gets the deleted one's inode."""
+    os.remove("logs/web.log.1")
+    write("web.log.2", f"{stamp(0)} x\n")
+
+
+code, words, report = save_named_despite(rename)
+assert (code, words) == (0, ["old", "new"]) and b"logs/web.log.2" in report, report
+code, words, report = save_named_despite(delete)
+assert (code, words) == (1, ["new"]) and b"out of date\n  logs/web.log.1\n" in report, report
 
 # A crash's zeros make this range one byte more than the usual limit.
 with open("logs/app.log", "wb") as log:
