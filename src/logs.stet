@@ -178,6 +178,8 @@ fn without_entries(
   take calendar: Calendar,
   window: Window,
 ) -> Contents {
+  claim if succeeds { result is :unfinished_line(_) | :unsearched(:no_timestamps) }
+
   if calendar.read(lines.head(start, lines.size)) is some(reading)
       and (window.has(reading.earlier) or window.has(reading.later))
       and lines.end_of_line(start) is none {
