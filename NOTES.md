@@ -2,8 +2,11 @@
 
 ## Open questions
 1. What if a web server's format begins with a header that the visitor sends, such as X-Forwarded-For, with no quotes? Several forged words there can be exactly what syslog or Docker puts before a line, and nothing in the line tells them apart. I kept such a prefix's time, so rule 16 doesn't hold against that.
+2. Is a named file surveyed if it's renamed from an excluded name to one that isn't excluded? I took it that it is, as it would be if its folder were named.
 
 ## Rules that must always hold
+These hold within "Other limits" in README.md.
+
 1. No line from the incident is left off my reading list, unless the same bytes are listed from another file, or I excluded its file. (Sampling can miss disorder in a large file. See `--read-all` in README.md.)
 2. Every range starts and ends on a line boundary.
 3. A minute is called a gap exactly when the service has no line for it, going by the timestamps and never by a file's name. If a file couldn't be read, I'm told, unless I excluded it. Minutes that an excluded file of the service may have are never called lost.
@@ -29,7 +32,7 @@ Lines and times:
 - If a service has an entry in the window, and none of its files has entries on both sides of the window's end, the lines above the next first timestamp are listed too, even if they're a header. Their row comes last, says `continued`, and covers no minute. If several files begin at that time, each one's lines are listed, but copies only once. A file that's out of order begins at the timestamp nearest its top, and keeps its usual row for the whole file.
 - So the rest of a split trace is still left off if its file has no timestamp, which a note says, or if jitter, disorder or a wrong clock puts any file on both sides of the window's end.
 - A run of zeros with text after it ends a line, as a line feed does, however short the run is. The zeros belong to the entry above them, and the text begins a new line. Zeros at a file's very end finish no line.
-- A line's timestamp has at most three words before it, or is in a time field, or is a web server's or the audit log's. It has to be in the line's first 64 KiB, and color codes are ignored. A line that begins with a tab or two spaces has none.
+- A line's timestamp has at most three words before it, or is in a time field, or is a web server's or the audit log's. It has to be in the line's first 64 KiB, and color codes such as `\e[0m` are ignored, though `\e(B` isn't. A line that begins with a tab or two spaces has none.
 - In JSON or logfmt, the record's first time field outranks any other time. A nested one only counts if the record has none of its own.
 - A web server's line goes by its bracketed time, and an audit record by its own stamp, whatever follows those. Nor does a user's name count, or one word in place of a proxy. If a user's name looks like a bracketed time, the one just before the quoted request counts.
 - A timestamp that's ahead of the client's address or of `audit(` is taken for that of a program such as syslog, and outranks those. So does the time field of a JSON or logfmt record that quotes such a line.
@@ -49,22 +52,22 @@ Lines and times:
 - Gaps are the clock's minutes, cut to the window. A minute that hasn't ended is never a gap.
 
 Files and services:
-- A service is the files of one folder whose names differ only by a rotation's number, date or ending.
-- Compressed logs aren't searched. They're named, so that a gap beside one isn't taken as final.
+- A service is the files of one folder whose names differ only by a rotation's number, date or ending. README.md has the forms that aren't recognized.
+- Compressed logs aren't searched. They're named, so that a gap beside one isn't taken as final. That needs a usual ending such as .gz, and not .tar.gz or .gzip.
 - Folders are searched to any depth. A subfolder named old, archive, archives, archived or rotated holds its parent's services.
 - A number between a dot and a name's ending is a rotation's exactly if the survey also finds that name without the number, in a folder that holds the same services. Any kind of file or link counts as found. For app.1.log.gz that name is app.log or app.log.gz. Otherwise the number is part of the service's name.
-- worker.2.log.1 always goes with worker.2.log. In a name with a date, as in app.8080.2027-01-07.log, another inner number is always part of the service's name. An id that looks like a date, as in tenant-1000000001.log, is taken for one.
+- worker.2.log.1 always goes with worker.2.log. In a name with a date, as in app.8080.2027-01-07.log, an inner number before the date is always part of the service's name, and one straight after it is part of the date. An id that looks like a date, as in tenant-1000000001.log, is taken for one.
 - A folder is one folder by whichever paths it's named. But if those aren't all full paths or all from one place, each gets its own deletion flags.
 - A file isn't text if its first 4 KiB have a zero and no timestamp. But if they have no other odd control character, a timestamp in the 4 KiB after those zeros makes it a log, so long as they end within 1 GiB.
 - A link inside a folder is only followed if it's also named on the command line. If it isn't, and it may be a service's file or its folder of old ones, that service's gaps aren't called lost.
 - A file joins another name's service if it's a link to one of its files. So does a copy of a file's beginning, if one of the two is alone under its name, or both have the same service name in different folders. A file that was moved to an unrelated name, and shares nothing, is a service of its own.
 - A log is a copy if it has the same bytes as the start of another, from two lines on. So if two hosts log the same lines at the same times, and then one dies, its gap is hidden. Only the note about a copy shows it.
-- An overlap begins at a timestamp, and counts as a copy if it runs to the end of one of the files. One line, or one line repeated, only counts if it begins both files, since a service may write it on both sides of a rotation. Nor is it an overlap if one file just begins with the trace lines that another ends with.
+- An overlap begins at a timestamp, and counts as a copy if it runs to the end of one of the files. One line, or one line repeated, only counts if it begins both files, since a service may write it on both sides of a rotation. An overlap's first 4 KiB decide that. Nor is it an overlap if one file just begins with the trace lines that another ends with.
 - A file that's out of order is left off the list if all of it is listed from another file. Otherwise the lines that it shares are cut from the other file's range. Two files that are out of order and overlap in part are both listed in full, since "listed whole" outranks "no line twice".
 - A header stays listed even if all the lines below it are listed from another file, unless that file has it in the same place.
 - A range is one piece. So lines that lie between a file's header and its own later lines are repeated if the other file that has them is out of order. So are the lines above a file's first timestamp, if either file has a header or is out of order.
 - The file that's next in line for deletion is the last of its rotation, going by the names. No rotator's settings are read, so it's flagged even if its rotator would keep a few more.
-- The highest number and the earliest date are next in line for deletion. The lowest number is flagged too if its lines are older than the highest's. Files that share that place are all flagged. A name with an ending such as .bak only counts if the whole rotation has such endings. A dated file that's alone in its service isn't flagged.
+- The highest number and the earliest date are next in line for deletion. The lowest number is flagged too if its lines are older than the highest's. Files that share that place are all flagged. A name with an ending such as .bak only counts if it also has a number or a date, and the whole rotation has such endings. A dated file that's alone in its service isn't flagged.
 - If files come, go, move or shrink during the survey, or a read fails while two are compared, it starts again, for at most ten rounds. After that the report names them in a warning. Lines that are appended meanwhile may be left out.
 
 Files that I name one by one:
@@ -86,7 +89,7 @@ Excluding:
 Saving:
 - Copying begins when a round has settled, or after the tenth. A change to a file whose range has been copied, or that has no range, doesn't start the survey again.
 - A file counts as emptied if its first or last 512 bytes or its first timestamp are no longer those that were searched, or if its range differs between two readings. It then gets the note that it shrank.
-- After the tenth round, a file that has been renamed is saved if it's still in the surveyed folders, unless it has an excluded name when its copy begins. Its row has the old name, and the warning names it.
+- After the tenth round, a file that has been renamed is saved if it's still in the surveyed folders, or in its own if I named it, unless it has an excluded name when its copy begins. Its row has the old name, and the warning names it.
 - After the tenth round, if a range fails partway through its copy, the folder is begun again without it, and the other ranges have to be copied again. The warning also names a file that changed though its range was saved.
 - The limit is compared with all the ranges of the round that would be saved, and the two reports don't count. K, M and G are capitals. A number too large to count is no limit.
 - A file's number has more than three digits from 1000 on. A byte of a name that isn't UTF-8 counts as one character. A size is always followed by "bytes", even if it's 1.

@@ -1,4 +1,5 @@
 # Reviews
+The first review's bugs 1 and 4 and its last gap have since been mended, and so have the second's bugs 1 to 3. The owner has accepted the other findings as limits.
 
 ## 2027-01-07, at eb4b1cc
 I ran the built program on about 30 kinds of timestamp, rotators' ways of naming files, ties, links, pipes, odd names and patterns, 20 places to save, a killed save, a survey of a saved folder, and up to 200,000 files. In 1,336 random rotations with overlaps, some with files excluded, the saved bytes matched a model of my own. So did 1,476 saves from a live rotator that renamed, or copied and emptied. I ran as root, so I didn't try files that can't be read.
