@@ -30,7 +30,8 @@ fn of_request(line: [u8]) -> Label? {
   start = start_of_clients(line[..min(first.at, quote else line.size)])
 
   // A user's name comes before the stamp and may look like one, but it can't have a bare quote.
-  if quote is some(end)
+  if start < first.at
+      and quote is some(end)
       and line[..end].ends_with("]")
       and line[..end].find_last('[') is some(at)
       and at > first.at

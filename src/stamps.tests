@@ -108,6 +108,7 @@ const lines_with_text: List<Text> = [
   `[shop] 10.0.0.1 - "" [07/Jan/2027:14:03:22 +0000] "GET /" "TEXT"`,
   `10.0.0.1, 10.0.0.2 - - [07/Jan/2027:14:03:22 +0000] 200 "TEXT"`,
   `shop 443 tls 10.0.0.1 [07/Jan/2027:14:03:22 +0000] TEXT`,
+  `[07/Jan/2027:14:03:22 +0000] 10.0.0.1 TEXT"GET /"`,
   `type=PATH msg=audit(1799330602.000:24): name="TEXT" inode=1`,
   `node=web1 type=USER_CMD msg=audit(1799330602.000:24): pid=1 msg='cwd=TEXT'`,
   `[ 12.345678] audit: type=1400 audit(1799330602.000:24): name="TEXT"`,
