@@ -1,9 +1,5 @@
 # Notes
 
-## Open questions
-1. What if a web server's format begins with a header that the visitor sends, such as X-Forwarded-For, with no quotes? Several forged words there can be exactly what syslog or Docker puts before a line, and nothing in the line tells them apart. I kept such a prefix's time, so rule 16 doesn't hold against that.
-2. Is a named file surveyed if it's renamed from an excluded name to one that isn't excluded? I took it that it is, as it would be if its folder were named.
-
 ## Rules that must always hold
 These hold within "Other limits" in README.md.
 
@@ -22,7 +18,7 @@ These hold within "Other limits" in README.md.
 13. The saved folder appears whole or not at all, and only I can read it and its files.
 14. An excluded file is never searched, put on a reading list or saved.
 15. Without `--exclude`, neither form of the report says anything of excluding.
-16. Text that a visitor or a file's name puts in a web server's line or an audit record never changes its time. (See the first open question.)
+16. Text that a visitor or a file's name puts in a web server's line or an audit record never changes its time.
 17. Zeros at a file's end never hide the lines before them. (The limits for holes that end past 1 GiB are under "Lines and times".)
 18. A file that I named is never dropped without a warning because it was renamed during the run, unless its new name is excluded. (The run learns which file I meant when it first looks at the path.)
 
