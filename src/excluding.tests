@@ -1,10 +1,9 @@
 // These tests run the real main with --exclude, on a simulated machine.
 import file_details
 import io
-import sim
 import server/scenarios { CommandResult, main_host, read_file, run_command, write_file }
 import ./helpers { dated }
-import ./main
+import ./machine_helpers { run_despite, with_files, without_shrank_note }
 
 const two_minutes = "--from '2026-01-06 14:00' --to '2026-01-06 14:02'"
 const heading = "From 2026-01-06 14:00:00 +00:00 to 2026-01-06 14:02:00 +00:00"
@@ -12,13 +11,6 @@ const api = "logs/api.log\n  14:00:00 - 14:01:00  read  logs/api.log  bytes 0-44
 
 // A log of 44 bytes that covers the two minutes.
 fn both_minutes(word: Str) -> Text { dated(["14:00:00 {word}\n", "14:01:00 {word}\n"]) }
-
-fn with_files(files: [(Str, Text)], scene: fn()) {
-  scenarios.run(main.main, autostart: false, settings: ["TZ=UTC"], () => {
-    for (name, text) in files { write_file(name, text) }
-    scene()
-  })
-}
 
 fn with_nginx(scene: fn()) {
   files: List<(Str, Text)> = [
@@ -31,7 +23,7 @@ fn with_nginx(scene: fn()) {
 }
 
 // Expects a report of the two minutes, with these paragraphs below its heading.
-fn expect_report(arguments: Str, paragraphs: [Text]) {
+fn expect_paragraphs(arguments: Str, paragraphs: [Text]) {
   expect run_command("{two_minutes} {arguments}")
     == CommandResult { stdout: "{heading}\n\n{paragraphs.join("\n\n")}\n" }
 }
@@ -41,14 +33,14 @@ fn covered(name: Str) -> Text { api.replace("logs/api.log", name) }
 
 test "a service whose files are all excluded is left out" with scenarios {
   with_nginx(() => {
-    expect_report("--exclude 'access.log*' logs", [api, "Excluded 2 files"])
-    expect_report("--exclude '*' logs", ["No logs were found.", "Excluded 3 files"])
+    expect_paragraphs("--exclude 'access.log*' logs", [api, "Excluded 2 files"])
+    expect_paragraphs("--exclude '*' logs", ["No logs were found.", "Excluded 3 files"])
   })
 }
 
 test "excluded files aren't saved, and don't count toward the limit" with scenarios {
   with_nginx(() => {
-    expect_report("--exclude 'access.log*' --save incident --save-limit 44 logs", [
+    expect_paragraphs("--exclude 'access.log*' --save incident --save-limit 44 logs", [
       "{api}\n  saved: 001-api.log  44 bytes",
       "Excluded 2 files",
       "Saved 44 bytes in incident",
@@ -84,7 +76,7 @@ test "a name that matches twice counts once, and isn't listed as skipped" with s
 
   with_files(
     files,
-    () => expect_report("--exclude 'web?.log' --exclude '*b1.log' --exclude wtmp logs", [
+    () => expect_paragraphs("--exclude 'web?.log' --exclude '*b1.log' --exclude wtmp logs", [
       covered("logs/Web2.log"),
       covered("logs/web.log"),
       covered("logs/web12.log"),
@@ -95,7 +87,7 @@ test "a name that matches twice counts once, and isn't listed as skipped" with s
 
 test "a pattern doesn't match a folder or part of a name, and has no sets" with scenarios {
   with_files([("logs/api.log", both_minutes("a")), ("logs/db/main.log", both_minutes("b"))], () => {
-    expect_report(
+    expect_paragraphs(
       "--exclude db --exclude api --exclude '[a]pi.log' {each("", "--exclude logs")} logs",
       [api, covered("logs/db/main.log"), "Excluded 0 files"],
     )
@@ -104,7 +96,10 @@ test "a pattern doesn't match a folder or part of a name, and has no sets" with 
 
 test "a file is excluded even if I name it" with scenarios {
   with_files([("api.log", both_minutes("a")), ("debug.log", both_minutes("b"))], () => {
-    expect_report("--exclude '*debug*' api.log debug.log", [covered("api.log"), "Excluded 1 file"])
+    expect_paragraphs("--exclude '*debug*' api.log debug.log", [
+      covered("api.log"),
+      "Excluded 1 file",
+    ])
   })
 }
 
@@ -113,7 +108,7 @@ test "an excluded file that can't be read doesn't change the exit code" with sce
     file_details.chmod("logs/nginx/access.log", 0)
     expect run_command("{two_minutes} logs").exit_code == 1
     roots = each("logs", "logs logs/nginx/access.log")
-    expect_report("--exclude 'access.log*' {roots}", [api, "Excluded 2 files"])
+    expect_paragraphs("--exclude 'access.log*' {roots}", [api, "Excluded 2 files"])
   })
 }
 
@@ -132,7 +127,7 @@ test "in a folder that I may list but not enter, only files are excluded" with s
   with_nginx(() => {
     file_details.chmod("logs/nginx", 0o400)
     expect run_command("{two_minutes} logs").exit_code == 1
-    expect_report("--exclude 'access*' logs", [api, "Excluded 2 files"])
+    expect_paragraphs("--exclude 'access*' logs", [api, "Excluded 2 files"])
 
     write_file("logs/nginx/access-logs/web.log", both_minutes("c"))
     skipped = "Skipped\n  logs/nginx/access-logs wasn't searched: access is denied"
@@ -164,7 +159,7 @@ test "a pattern that's empty or has a slash is refused" with scenarios {
 test "a name counts once, by whichever paths it's reached" with scenarios {
   with_nginx(() => {
     again = each("logs/nginx", "./logs/nginx/", "logs//nginx/access.log")
-    expect_report("--exclude 'access.log*' logs {again}", [api, "Excluded 2 files"])
+    expect_paragraphs("--exclude 'access.log*' logs {again}", [api, "Excluded 2 files"])
   })
 }
 
@@ -172,8 +167,8 @@ test "a hard link under another name is surveyed, whichever is listed first" wit
   with_files([("logs/big.log", both_minutes("a"))], () => {
     link = each("a.log", "z.log")
     file_details.make_hard_link("logs/big.log", "logs/{link}")
-    expect_report("--exclude big.log logs", [covered("logs/{link}"), "Excluded 1 file"])
-    expect_report("--exclude '*.log' logs", ["No logs were found.", "Excluded 2 files"])
+    expect_paragraphs("--exclude big.log logs", [covered("logs/{link}"), "Excluded 1 file"])
+    expect_paragraphs("--exclude '*.log' logs", ["No logs were found.", "Excluded 2 files"])
   })
 }
 
@@ -181,13 +176,16 @@ test "a symbolic link to an excluded file is only followed if I name it" with sc
   with_files([("logs/big.log", both_minutes("a"))], () => {
     file_details.make_symlink("big.log", "logs/now.log")
     skipped = "  logs/now.log wasn't searched: it's a link, which is only followed if you name it"
-    expect_report("--exclude big.log logs", [
+    expect_paragraphs("--exclude big.log logs", [
       "No logs were found.\n\nSkipped\n{skipped}",
       "Excluded 1 file",
     ])
 
-    expect_report("--exclude big.log logs/now.log", [covered("logs/now.log"), "Excluded 0 files"])
-    expect_report("--exclude big.log {each("logs logs/now.log", "logs/now.log logs")}", [
+    expect_paragraphs("--exclude big.log logs/now.log", [
+      covered("logs/now.log"),
+      "Excluded 0 files",
+    ])
+    expect_paragraphs("--exclude big.log {each("logs logs/now.log", "logs/now.log logs")}", [
       covered("logs/now.log"),
       "Excluded 1 file",
     ])
@@ -199,64 +197,54 @@ test "excluding a link doesn't exclude the file or the folder that it leads to" 
     file_details.make_symlink("api.log", "logs/current")
     file_details.make_symlink("../disk", "logs/db")
     patterns = "--exclude current --exclude db"
-    expect_report("{patterns} logs {each("", "logs/current")}", [api, "Excluded 2 files"])
-    expect_report("{patterns} logs logs/db", [api, covered("logs/db/db.log"), "Excluded 1 file"])
+    expect_paragraphs("{patterns} logs {each("", "logs/current")}", [api, "Excluded 2 files"])
+    expect_paragraphs("{patterns} logs logs/db", [
+      api,
+      covered("logs/db/db.log"),
+      "Excluded 1 file",
+    ])
   })
 }
 
-// Calls `meanwhile` at one of the survey's file operations. Also returns how many there were.
-fn survey_despite(
-  operation: Int,
-  arguments: Str,
-  meanwhile: concurrent fn(),
-) -> (CommandResult, Int) {
-  start = sim.file_operations()
-  (outcome, happened) = sim.pause_at_file_operation(
-    operation,
-    1m,
-    () => run_command("{two_minutes} {arguments}"),
-    _ => meanwhile(),
-  )
-
-  if operation == last_operation { expect happened is none }  // So no operation was left out.
-  (outcome, sim.file_operations() - start)
-}
-
+// Each of these surveys has fewer file operations.
 const last_operation = 50
 
 test "excluded files that come, go or rotate don't start the survey again" with scenarios {
   with_nginx(() => {
     write_file("logs/api.log.2", "")
-    arguments = "--exclude 'access*' --exclude 'api.log.*' logs"
-    (_, usual) = survey_despite(last_operation, arguments, () => {})
-    (outcome, operations) = survey_despite(each(1..=last_operation), arguments, () => {
+    arguments = "{two_minutes} --exclude 'access*' --exclude 'api.log.*' logs"
+    usual = run_despite(last_operation, arguments, () => {})
+    expect not usual.was_disturbed  // So no operation is left out.
+    operation = each(1..=last_operation)
+    during = run_despite(operation, arguments, () => {
       io.rename("logs/nginx/access.log", "logs/nginx/access.log.1", durable: false)
       write_file("logs/api.log.1", "")
     })
 
-    expect outcome.exit_code == 0 and outcome.stdout.contains(api)
-    expect operations <= usual + 2  // The new name is looked up in each listing.
+    if operation == last_operation { expect not during.was_disturbed }
+    expect during.outcome.exit_code == 0 and during.outcome.stdout.contains(api)
+    expect during.operations <= usual.operations + 2  // The new name is looked up in each listing.
   })
 }
 
 test "whenever a log's lines move to an excluded name, they aren't called lost" with scenarios {
-  with_files([("logs/api.log", both_minutes("a"))], () => {
+  with_files([("logs/app.log", both_minutes("a"))], () => {
     is_renamed = each(true, false)
-    arguments = "--exclude '*.1' logs"
-    before = run_command("{two_minutes} {arguments}")
-    (during, _) = survey_despite(each(1..=last_operation), arguments, () => {
+    arguments = "{two_minutes} --exclude '*.1' logs"
+    before = run_command(arguments)
+    operation = each(1..=last_operation)
+    during = run_despite(operation, arguments, () => {
       if is_renamed {
-        io.rename("logs/api.log", "logs/api.log.1", durable: false)
+        io.rename("logs/app.log", "logs/app.log.1", durable: false)
       } else {
-        write_file("logs/api.log.1", both_minutes("a"))
+        write_file("logs/app.log.1", both_minutes("a"))
       }
 
-      io.open_to_write("logs/api.log", durable: false).resize(0)
+      io.open_to_write("logs/app.log", durable: false).resize(0)
     })
 
-    shrank = "  note: logs/api.log shrank during the search, and was examined again\n"
-    plain = CommandResult { ..during, stdout: during.stdout.replace(shrank, "") }
-    expect during == before or plain == run_command("{two_minutes} {arguments}")
-    expect not during.stdout.contains("nothing survives")
+    if operation == last_operation { expect not during.was_disturbed }  // So none was left out.
+    expect during.outcome == before or without_shrank_note(during.outcome) == run_command(arguments)
+    expect not during.outcome.stdout.contains("nothing survives")
   })
 }

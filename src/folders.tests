@@ -2,7 +2,8 @@ import system { FakeDisk }
 
 with Fs, Disk, FileInfo, FileControl = FakeDisk.new()
 
-fn names_in(listing: Listing) -> List<Text> {
+// Gives each entry as its names, such as "a = b".
+fn entries_in(listing: Listing) -> List<Text> {
   listing.entries.map((_, entry) => entry.names.join(" = "))
 }
 
@@ -12,22 +13,22 @@ test "a file with several names is one entry" {
   file_details.make_hard_link("logs/db.log", "logs/kept")
   file_details.make_symlink("db.log", "logs/current")
   file_details.make_symlink("gone", "logs/dangling")
-  expect names_in(list(["logs/", "logs/db.log"])).sorted()
+  expect entries_in(list(["logs/", "logs/db.log"])).sorted()
     == ["logs/api/app.log", "logs/dangling", "logs/db.log = logs/kept = logs/current"]
 }
 
 test "a link by a full path is a name of its target too" {
   Fs.files["/var/log/app.log"] = []
   file_details.make_symlink("/var/log/app.log", "/var/log/current")
-  expect names_in(list(["/var/log"])) == ["/var/log/app.log = /var/log/current"]
+  expect entries_in(list(["/var/log"])) == ["/var/log/app.log = /var/log/current"]
 }
 
 test "a link is followed if it's named" {
   Fs.files["disk/app.log"] = []
   io.make_folders("logs")
   file_details.make_symlink("../disk", "logs/api")
-  expect names_in(list(["logs"])) == ["logs/api"]
-  expect names_in(list(["logs", "logs/api"])) == ["logs/api/app.log"]
+  expect entries_in(list(["logs"])) == ["logs/api"]
+  expect entries_in(list(["logs", "logs/api"])) == ["logs/api/app.log"]
 }
 
 test "what can't be listed is reported, and the rest is listed" {
@@ -35,7 +36,7 @@ test "what can't be listed is reported, and the rest is listed" {
   Fs.files["logs/private/auth.log"] = []
   file_details.chmod("logs/private", 0)
   listing = list(["logs", "gone"])
-  expect names_in(listing) == ["logs/app.log"]
+  expect entries_in(listing) == ["logs/app.log"]
   expect listing.unlisted == [
     Unlisted { name: "logs/private", reason: :denied },
     Unlisted { name: "gone", reason: :missing },

@@ -3,19 +3,21 @@ import io
 import sim
 import server/scenarios { CommandResult, main_host, run_command, start_command, write_file }
 import ./helpers { berlin_rules, dated, ticks }
+import ./machine_helpers {
+  expect_report, rewrite, run_despite, shrank_note, ten_minutes, with_files, without_shrank_note,
+}
 
-const ten_minutes = "--from 2027-01-07T14:00 --to 2027-01-07T14:10"
+fn with_gap_and_silence(scene: fn()) {
+  files: List<(Str, Text)> = [
+    ("logs/app.log", ticks(300, 420, 30) + ticks(540, 660, 30)),
+    ("logs/app.log.1", ticks(-60, 120, 30)),
+  ]
 
-fn with_logs(scene: fn()) {
-  scenarios.run(main, autostart: false, settings: ["TZ=UTC"], () => {
-    write_file("logs/app.log", ticks(300, 420, 30) + ticks(540, 660, 30))
-    write_file("logs/app.log.1", ticks(-60, 120, 30))
-    scene()
-  })
+  with_files(files, scene)
 }
 
 test "a report has each service's ranges and gaps in order" with scenarios {
-  with_logs(() => {
+  with_gap_and_silence(() => {
     write_file("logs/db log", ticks(599, 601) + ticks(590, 591) + "cut sho")
     write_file("logs/db log.1.bz2", "BZh9")
     write_file("logs/wtmp\n", "\u{7}\0")
@@ -44,7 +46,7 @@ test "a report has each service's ranges and gaps in order" with scenarios {
 }
 
 test "the report as JSON" with scenarios {
-  with_logs(() => {
+  with_gap_and_silence(() => {
     write_file("logs/README", "hello\n")
     inode = io.open("logs/app.log.1").stat().inode
     expected = [
@@ -65,7 +67,7 @@ test "the report as JSON" with scenarios {
 
 // The live log is out of order, and begins with a copy of the end of the older one.
 fn with_copy_and_disorder(scene: fn()) {
-  with_logs(() => {
+  with_gap_and_silence(() => {
     write_file("logs/app.log", ticks(60, 180, 30) + ticks(0, 1))
     write_file("logs/app.log.2", ticks(-90, -89) + ticks(-99, -98))
     scene()
@@ -108,22 +110,21 @@ test "the JSON has disorder, notes and errors too" with scenarios {
 
 test "a folder's files are one service, though the paths spell the folder differently"
     with scenarios {
-  with_logs(() => {
+  with_gap_and_silence(() => {
     output = run_command("{ten_minutes} logs/app.log ./logs/app.log.1").stdout
     expect output.count("GAP") == 1 and output.contains("nothing survives for 3 minutes")
   })
 }
 
 test "a window of several days shows dates" with scenarios {
-  with_logs(() => {
+  with_gap_and_silence(() => {
     output = run_command("--from 2027-01-06 --to 2027-01-08 logs").stdout
     expect output.contains("2027-01-07 13:59:00 +00:00 - 2027-01-07 14:01:30 +00:00  read")
   })
 }
 
 test "a window over the repeated hour takes in both, and shows each time's zone" with scenarios {
-  scenarios.run(main, autostart: false, settings: ["TZ={berlin_rules}"], () => {
-    write_file("app.log", "2026-10-25 02:30:00 tick\n")
+  with_files([("app.log", "2026-10-25 02:30:00 tick\n")], berlin_rules, () => {
     expect run_command("--from 2026-10-25T02:30 --to 2026-10-25T02:31 app.log").stdout == """
       From 2026-10-25 02:30:00 +02:00 to 2026-10-25 02:31:00 +01:00
 
@@ -136,7 +137,7 @@ test "a window over the repeated hour takes in both, and shows each time's zone"
 }
 
 test "jitter narrows a file that's a little out of order" with scenarios {
-  with_logs(() => {
+  with_gap_and_silence(() => {
     write_file("web.log", ticks(-9, -8) + ticks(1, 2) + ticks(0, 1))
     expect run_command("{ten_minutes} web.log").stdout.contains("bytes 0-78  [whole file")
     expect run_command("{ten_minutes} --jitter 1s web.log").stdout.contains("bytes 26-78\n")
@@ -144,7 +145,7 @@ test "jitter narrows a file that's a little out of order" with scenarios {
 }
 
 test "reading every line finds what the samples miss" with scenarios {
-  with_logs(() => {
+  with_gap_and_silence(() => {
     early = ticks(-60, -59)
     write_file("big.log", early.repeat(30_400) + ticks(5, 6) + early.repeat(29_600))
     expect not run_command("{ten_minutes} big.log").stdout.contains("whole file")
@@ -153,7 +154,7 @@ test "reading every line finds what the samples miss" with scenarios {
 }
 
 test "a file that can't be read is named, and the exit code is 1" with scenarios {
-  with_logs(() => {
+  with_gap_and_silence(() => {
     main_host().edit_disk(disk => disk.denied = ["logs/app.log.1"])
     outcome = run_command("{ten_minutes} logs")
     expect outcome.exit_code == 1
@@ -166,7 +167,7 @@ fn refusal(message: Str) -> CommandResult {
 }
 
 test "a bad request is refused with 2" with scenarios {
-  with_logs(() => {
+  with_gap_and_silence(() => {
     expect run_command("{ten_minutes} gone") == refusal("gone: no such file or folder")
     expect run_command("--from 1h --to 2h logs")
       == refusal("--from has to be before --to, or before now")
@@ -180,7 +181,7 @@ test "a bad request is refused with 2" with scenarios {
 }
 
 test "a reader that goes away ends the tool with 141" with scenarios {
-  with_logs(() => {
+  with_gap_and_silence(() => {
     process = start_command("{ten_minutes} logs")
     process.close_output()
     expect process.wait_for_exit(1m) == 141
@@ -188,18 +189,13 @@ test "a reader that goes away ends the tool with 141" with scenarios {
 }
 
 fn with_copy_under_way(scene: fn()) {
-  scenarios.run(main, autostart: false, settings: ["TZ=UTC"], () => {
-    write_file("logs/app.log", ticks(240, 480, 10))
-    write_file("logs/app.log.1", ticks(-60, 240, 10))
-    write_file("logs/app-2027-01-07.log", ticks(240, 300, 10))
-    scene()
-  })
-}
+  files: List<(Str, Text)> = [
+    ("logs/app.log", ticks(240, 480, 10)),
+    ("logs/app.log.1", ticks(-60, 240, 10)),
+    ("logs/app-2027-01-07.log", ticks(240, 300, 10)),
+  ]
 
-fn rewrite_in_place(path: Path, at: Size, text: Str) {
-  file = io.open_to_write(path)
-  file.resize(0)
-  file.write_at(at, text)
+  with_files(files, scene)
 }
 
 type Rotation = rename | copy_and_empty | copy_and_regrow | copy_and_leave_hole | delete
@@ -216,14 +212,12 @@ fn rotate(rotation: Rotation) {
       io.rename("logs/app.log", "logs/app.log.1")
       io.save("logs/app.log", ticks(480, 500, 10))
     }
-    :copy_and_empty => rewrite_in_place("logs/app.log", 0, "")
-    :copy_and_regrow => rewrite_in_place("logs/app.log", 0, ticks(480, 600))
-    :copy_and_leave_hole => rewrite_in_place("logs/app.log", size, ticks(480, 500, 10))
+    :copy_and_empty => rewrite("logs/app.log", 0, "")
+    :copy_and_regrow => rewrite("logs/app.log", 0, ticks(480, 600))
+    :copy_and_leave_hole => rewrite("logs/app.log", size, ticks(480, 500, 10))
     :delete => io.remove("logs/app.log.1")
   }
 }
-
-const shrank = "  note: logs/app.log shrank during the search, and was examined again\n"
 
 test "whenever the logs rotate, the report is true of them before or after, and is no mixture"
     with scenarios {
@@ -233,45 +227,23 @@ test "whenever the logs rotate, the report is true of them before or after, and 
     operation = each(1..=100)
     before = run_command("{ten_minutes} logs")
     total = sim.file_operations()
-    (during, rotated) = sim.pause_at_file_operation(
-      operation,
-      1m,
-      () => run_command("{ten_minutes} logs"),
-      _ => rotate(rotation),
-    )
-
-    if operation == 100 { expect rotated is none }  // So no operation was left out.
+    during = run_despite(operation, "{ten_minutes} logs", () => rotate(rotation))
+    if operation == 100 { expect not during.was_disturbed }  // So no operation was left out.
     after = run_command("{ten_minutes} logs")
-    plain = CommandResult { ..during, stdout: during.stdout.replace(shrank, "") }
 
     // The round ends with two fingerprints of each of the three files, at four operations each. A
     // change to a file that has passed its last check comes after the survey.
     is_in_last_checks = operation > total - 3 * 2 * 4
-    expect plain == after or (is_in_last_checks and during == before)
+    expect without_shrank_note(during.outcome) == after
+      or (is_in_last_checks and during.outcome == before)
   })
 }
 
 test "a file that shrinks during the search is examined again" with scenarios {
   with_copy_under_way(() => {
-    (outcome, _) = sim.pause_at_file_operation(
-      45,
-      1m,
-      () => run_command("{ten_minutes} logs"),
-      _ => rotate(:copy_and_regrow),
-    )
-
-    expect outcome.stdout.contains(shrank)
+    outcome = run_despite(45, "{ten_minutes} logs", () => rotate(:copy_and_regrow)).outcome
+    expect outcome.stdout.contains(shrank_note)
     expect outcome.stdout.contains("14:08:00 - 14:09:59  read  logs/app.log  bytes 0-3120\n")
-  })
-}
-
-// Surveys these files between two minutes of 2026-01-06, and expects these rows below the heading.
-fn expect_report(files: [(Str, Text)], from: Str, to: Str, rows: Str) {
-  scenarios.run(main, autostart: false, settings: ["TZ=UTC"], () => {
-    for (name, text) in files { write_file("logs/{name}", text) }
-    heading = "From 2026-01-06 {from}:00 +00:00 to 2026-01-06 {to}:00 +00:00"
-    expect run_command("--from 2026-01-06T{from} --to 2026-01-06T{to} logs")
-      == CommandResult { stdout: "{heading}\n\n{rows}\n" }
   })
 }
 
@@ -350,7 +322,7 @@ test "in JSON, a whole file with no line in the window leaves out its times" wit
 }
 
 test "in JSON, a continued row has null for its times" with scenarios {
-  with_logs(() => {
+  with_gap_and_silence(() => {
     write_file("logs/app.log", "\tat c.D\n" + ticks(300, 301))
     expect run_command("--json --from 2027-01-07T14:00 --to 2027-01-07T14:02 logs").stdout
       .contains(`"start":0,"end":8,"first":null,"last":null,"is_out_of_order":false,`)
@@ -398,7 +370,7 @@ test "a name that ends in a digit may be rotated by an inner number too" with sc
 const sampled = "big.log was sampled, so a stray line may be missed without --read-all"
 
 test "a sampled file says so last, even if it has no range" with scenarios {
-  with_logs(() => {
+  with_gap_and_silence(() => {
     early = ticks(-60, -59)
     write_file(
       "big.log",
@@ -421,7 +393,7 @@ test "a sampled file says so last, even if it has no range" with scenarios {
 }
 
 test "MariaDB's error from before 10:00 is listed and saved" with scenarios {
-  scenarios.run(main, autostart: false, settings: ["TZ=UTC"], () => {
+  with_files([], () => {
     error = "2026-01-06  9:05:10 0 [ERROR] Out of disk space\n"
     write_file(
       "logs/db.log",
@@ -531,7 +503,7 @@ test "other tabbed lines go by their dates" with scenarios {
 }
 
 test "a file that begins in the repeated hour's second pass covers its minutes" with scenarios {
-  scenarios.run(main, autostart: false, settings: ["TZ=EST5EDT,M3.2.0,M11.1.0"], () => {
+  with_files([], "EST5EDT,M3.2.0,M11.1.0", () => {
     files: List<(Str, Str)> = [
       ("x.log.1", "00:59 01:10 01:50 01:02"),
       ("x.log", "01:05 01:06 01:55 02:01"),

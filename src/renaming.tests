@@ -1,22 +1,22 @@
 // These tests name files one by one to the real main, and rotate them while it runs.
 import file_details
 import io
-import sim
 import server/scenarios { CommandResult, read_file, run_command, write_file }
 import ./helpers { ticks }
-import ./main
+import ./machine_helpers { run_despite, with_files }
 
 const five_minutes = "--from 2027-01-07T14:00 --to 2027-01-07T14:05"
 const both_files = "logs/app.log logs/app.log.1"
 
 // One file is never named.
-fn with_logs(scene: fn()) {
-  scenarios.run(main.main, autostart: false, settings: ["TZ=UTC"], () => {
-    write_file("logs/app.log", ticks(120, 300, 60))
-    write_file("logs/app.log.1", ticks(0, 120, 60))
-    write_file("logs/app.log.9", ticks(1, 2))
-    scene()
-  })
+fn with_three_files(scene: fn()) {
+  files: List<(Str, Text)> = [
+    ("logs/app.log", ticks(120, 300, 60)),
+    ("logs/app.log.1", ticks(0, 120, 60)),
+    ("logs/app.log.9", ticks(1, 2)),
+  ]
+
+  with_files(files, scene)
 }
 
 // Nothing is synced, since the survey would go on meanwhile.
@@ -32,20 +32,8 @@ fn rotate() {
   rotate_live_log()
 }
 
-// Calls `meanwhile` before one of the run's file operations. Returns none if it had too few.
-fn run_despite(operation: Int, arguments: Str, meanwhile: concurrent fn()) -> CommandResult? {
-  (outcome, happened) = sim.pause_at_file_operation(
-    operation,
-    1m,
-    () => run_command("{five_minutes} {arguments}"),
-    _ => meanwhile(),
-  )
-
-  happened.map(_ => outcome)
-}
-
 test "a named file is listed and saved under its new name" with scenarios {
-  with_logs(() => {
+  with_three_files(() => {
     expected = """
       From 2027-01-07 14:00:00 +00:00 to 2027-01-07 14:05:00 +00:00
 
@@ -57,8 +45,8 @@ test "a named file is listed and saved under its new name" with scenarios {
       Saved 130 bytes in kept
 
       """
-    expect run_despite(50, "--save kept {both_files}", () => rotate())
-      == CommandResult { stdout: expected }
+    during = run_despite(50, "{five_minutes} --save kept {both_files}", () => rotate())
+    expect during.was_disturbed and during.outcome == CommandResult { stdout: expected }
     expect read_file("kept/001-app.log") == ticks(0, 300, 60)
   })
 }
@@ -86,14 +74,15 @@ const last_operation = 220
 test "whenever a named file is renamed, it's as if I'd named it by its old name or its new one"
     with scenarios {
   set_time_limit(120s)
-  with_logs(() => {
+  with_three_files(() => {
     (move, save) = (each(Move.all), each("", "--save kept"))
     operation = each(first_operation..=last_operation)
     options = "{move.options} {save}"
     before = take_saved(run_command("{five_minutes} {options} {both_files}"))
-    outcome = run_despite(operation, "{options} {both_files}", () => move.make()) else return
+    run = run_despite(operation, "{five_minutes} {options} {both_files}", () => move.make())
+    if not run.was_disturbed { return }
     expect operation < last_operation  // So no operation was left out.
-    during = take_saved(outcome)
+    during = take_saved(run.outcome)
     after = take_saved(run_command("{five_minutes} {options} {move.names}"))
     expect during == before or during == after
   })
@@ -107,17 +96,18 @@ fn take_saved(outcome: CommandResult) -> (CommandResult, Text?) {
 
 test "whenever a named file leaves its folder, its lines are saved or I'm warned" with scenarios {
   set_time_limit(120s)
-  with_logs(() => {
+  with_three_files(() => {
     io.make_folders("logs/old")
     (is_deleted, is_replaced) = (each(false, true), each(false, true))
     operation = each(first_operation..=last_operation)
-    outcome = run_despite(operation, "--save kept {both_files}", () => {
+    during = run_despite(operation, "{five_minutes} --save kept {both_files}", () => {
       rename("logs/app.log.1", "logs/old/app.log.2")
       if is_deleted { io.remove("logs/old/app.log.2", durable: false) }
       if is_replaced { rotate_live_log() }
-    }) else return
+    })
 
-    if read_file("kept/001-app.log") == ticks(0, 300, 60) { return }
+    if not during.was_disturbed or read_file("kept/001-app.log") == ticks(0, 300, 60) { return }
+    outcome = during.outcome
     expect outcome.exit_code == 1 and outcome.stdout.contains("out of date\n  logs/app.log.1\n\n")
     expect outcome.stdout.contains("nothing for 2 minutes, unless")
     expect read_file("kept/001-app.log") == ticks(120, 300, 60)
@@ -125,14 +115,15 @@ test "whenever a named file leaves its folder, its lines are saved or I'm warned
 }
 
 test "I'm warned of a file that rotated away between the first looks at two paths" with scenarios {
-  with_logs(() => {
-    outcome = run_despite(first_operation - 1, both_files, () => rotate()) else panic("too few")
-    expect outcome.exit_code == 1 and outcome.stdout.ends_with("out of date\n  logs/app.log.1\n")
+  with_three_files(() => {
+    during = run_despite(first_operation - 1, "{five_minutes} {both_files}", () => rotate())
+    expect during.was_disturbed and during.outcome.exit_code == 1
+    expect during.outcome.stdout.ends_with("out of date\n  logs/app.log.1\n")
   })
 }
 
 test "a named link that leads nowhere is skipped, and is no bad request" with scenarios {
-  with_logs(() => {
+  with_three_files(() => {
     file_details.make_symlink("nowhere", "logs/current")
     outcome = run_command("{five_minutes} {both_files} logs/current")
     expect outcome.exit_code == 1
@@ -141,9 +132,10 @@ test "a named link that leads nowhere is skipped, and is no bad request" with sc
 }
 
 test "a renamed file isn't listed by the name of a hard link that I didn't name" with scenarios {
-  with_logs(() => {
+  with_three_files(() => {
     file_details.make_hard_link("logs/app.log.1", "logs/{each("a", "z")}.txt")
-    expect run_despite(first_operation, both_files, () => rotate())
-      == run_command("{five_minutes} {both_files} logs/app.log.2")
+    during = run_despite(first_operation, "{five_minutes} {both_files}", () => rotate())
+    expect during.was_disturbed
+    expect during.outcome == run_command("{five_minutes} {both_files} logs/app.log.2")
   })
 }

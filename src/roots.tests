@@ -2,7 +2,7 @@ import system { FakeDisk }
 
 with Fs, Disk, FileInfo, FileControl = FakeDisk.new()
 
-fn names_in(listing: Listing) -> List<Text> {
+fn sorted_names(listing: Listing) -> List<Text> {
   listing.entries.values().flat_map(entry => copy entry.names).sorted()
 }
 
@@ -15,7 +15,7 @@ test "each file that has had a name is followed, however often it's rotated" {
     io.rename("app.log", "app.log.1")
     io.save("app.log", "")
     listing = roots.list([])
-    expect names_in(listing)[1..] == List.filled_by(count, n => "app.log.{n + 1}")
+    expect sorted_names(listing)[1..] == List.filled_by(count, n => "app.log.{n + 1}")
     expect listing.unseen().is_empty()
   }
 }
@@ -39,6 +39,6 @@ test "a folder is only listed if one of its files has moved, and then just once"
   expect Fs.list never called
 
   for name in ["a", "b"] { io.rename("logs/{name}", "logs/{name}.1") }
-  expect names_in(roots.list([])) == ["logs/a.1", "logs/b.1"]
+  expect sorted_names(roots.list([])) == ["logs/a.1", "logs/b.1"]
   expect Fs.list.calls.size == 1
 }

@@ -6,20 +6,21 @@ import server/scenarios {
   CommandResult, main_host, read_file, run_command, start_command, write_file,
 }
 import ./helpers { dated }
-import ./main
+import ./machine_helpers { with_files }
 
 const four_minutes = "--from 2026-01-06T14:00 --to 2026-01-06T14:04"
 
 // The live log of the first service begins with a copy of the older one's end.
-fn with_logs(scene: fn()) {
-  scenarios.run(main.main, autostart: false, settings: ["TZ=UTC"], () => {
-    shared = dated(["14:01:00 c\n", "14:02:00 d\n"])
-    write_file("logs/api.log.1", dated(["13:59:00 a\n", "14:00:00 b\n"]) + shared)
-    write_file("logs/api.log", shared + dated(["14:03:00 ERROR boom\n\tat a.B\n", "14:04:00 e\n"]))
-    write_file("logs/cron.log", dated(["13:00:00 x\n"]))
-    write_file("logs/db/db.log", dated(["14:00:30 p\n", "14:01:30 q\n"]))
-    scene()
-  })
+fn with_three_services(scene: fn()) {
+  shared = dated(["14:01:00 c\n", "14:02:00 d\n"])
+  files: List<(Str, Text)> = [
+    ("logs/api.log.1", dated(["13:59:00 a\n", "14:00:00 b\n"]) + shared),
+    ("logs/api.log", shared + dated(["14:03:00 ERROR boom\n\tat a.B\n", "14:04:00 e\n"])),
+    ("logs/cron.log", dated(["13:00:00 x\n"])),
+    ("logs/db/db.log", dated(["14:00:30 p\n", "14:01:30 q\n"])),
+  ]
+
+  with_files(files, scene)
 }
 
 fn everything_on_disk() -> (Map<Text, List<u8>>, List<Text>) {
@@ -30,7 +31,7 @@ fn everything_on_disk() -> (Map<Text, List<u8>>, List<Text>) {
 }
 
 test "each service's ranges are saved in one file, beside both reports" with scenarios {
-  with_logs(() => {
+  with_three_services(() => {
     expected = """
       From 2026-01-06 14:00:00 +00:00 to 2026-01-06 14:04:00 +00:00
 
@@ -64,7 +65,7 @@ test "each service's ranges are saved in one file, beside both reports" with sce
 }
 
 test "a saved file can be surveyed in its turn" with scenarios {
-  with_logs(() => {
+  with_three_services(() => {
     _ = run_command("{four_minutes} --save incident logs")
     expected = """
       From 2026-01-06 13:59:00 +00:00 to 2026-01-06 14:05:00 +00:00
@@ -81,7 +82,7 @@ test "a saved file can be surveyed in its turn" with scenarios {
 }
 
 test "the reports are saved even if there's no range" with scenarios {
-  with_logs(() => {
+  with_three_services(() => {
     write_file("quiet/app.log", dated(["13:59:00 a\n", "14:02:00 b\n"]))
     write_file("quiet/readme.txt", "hello\n")
     expected = """
@@ -104,7 +105,7 @@ test "the reports are saved even if there's no range" with scenarios {
 }
 
 test "only I can read the folder and its files" with scenarios {
-  with_logs(() => {
+  with_three_services(() => {
     main_host().edit_disk(disk => disk.default_umask = 0)
     expect run_command("{four_minutes} --save ./incident/ logs").stdout
       .ends_with("in ./incident/\n")
@@ -116,7 +117,7 @@ test "only I can read the folder and its files" with scenarios {
 }
 
 test "a file that couldn't be searched is reported, and the rest is saved" with scenarios {
-  with_logs(() => {
+  with_three_services(() => {
     main_host().edit_disk(disk => disk.denied = ["logs/api.log.1"])
     outcome = run_command("{four_minutes} --save incident logs")
     expect outcome.exit_code == 1
@@ -126,7 +127,7 @@ test "a file that couldn't be searched is reported, and the rest is saved" with 
 }
 
 test "without --save, nothing is written" with scenarios {
-  with_logs(() => {
+  with_three_services(() => {
     changes = main_host().edit_disk(disk => disk.changes_tried)
     expect run_command("{four_minutes} logs").exit_code == 0
     expect main_host().edit_disk(disk => disk.changes_tried) == changes
@@ -134,7 +135,7 @@ test "without --save, nothing is written" with scenarios {
 }
 
 test "if the disk fills up, I get the plain report, and nothing is left" with scenarios {
-  with_logs(() => {
+  with_three_services(() => {
     (before, plain) = (everything_on_disk(), run_command("{four_minutes} logs"))
     room = each(0, 50, 120, 200, 1000)
     main_host().edit_disk(disk => disk.free_bytes = room)
@@ -147,7 +148,7 @@ test "if the disk fills up, I get the plain report, and nothing is left" with sc
 }
 
 test "a failure to print the report doesn't undo the save" with scenarios {
-  with_logs(() => {
+  with_three_services(() => {
     process = start_command("{four_minutes} --save incident logs")
     process.close_output()
     expect process.wait_for_exit(1m) == 141
@@ -164,7 +165,7 @@ fn expect_refusal(arguments: Str, words: Str) {
 }
 
 test "a name that's taken is refused, whatever has it" with scenarios {
-  with_logs(() => {
+  with_three_services(() => {
     _ = run_command("{four_minutes} --save incident logs")
     io.make_folders("empty")
     write_file("file", "")
@@ -175,7 +176,7 @@ test "a name that's taken is refused, whatever has it" with scenarios {
 }
 
 test "a folder with no parent is refused" with scenarios {
-  with_logs(() => {
+  with_three_services(() => {
     write_file("file", "")
     file_details.make_symlink("nowhere", "broken")
     expect_refusal("--save {each("gone", "gone/..", "file", "broken")}/kept logs", "is missing")
@@ -183,7 +184,7 @@ test "a folder with no parent is refused" with scenarios {
 }
 
 test "a folder inside the survey is refused, by whatever path or link" with scenarios {
-  with_logs(() => {
+  with_three_services(() => {
     file_details.make_symlink("logs", "to-logs")
     file_details.make_symlink("logs/db", "to-db")
     parent = each("logs", "logs/db", "logs/db/..", "/here/logs", "to-logs", "to-db", "to-db/..")
@@ -193,7 +194,7 @@ test "a folder inside the survey is refused, by whatever path or link" with scen
 }
 
 test "so is one below a folder that can't be listed" with scenarios {
-  with_logs(() => {
+  with_three_services(() => {
     io.make_folders("logs/drop/box")
     file_details.chmod("logs/drop", 0o300)
     expect_refusal("--save logs/drop/box/kept logs", "inside")
@@ -201,7 +202,7 @@ test "so is one below a folder that can't be listed" with scenarios {
 }
 
 test "a folder may be beside what's surveyed, or behind a link that isn't followed" with scenarios {
-  with_logs(() => {
+  with_three_services(() => {
     io.make_folders("logs-kept")
     file_details.make_symlink("../logs-kept", "logs/out")
     arguments = each("logs/kept logs/db logs/api.log", "logs-kept/kept logs", "logs/out/kept logs")
@@ -210,7 +211,7 @@ test "a folder may be beside what's surveyed, or behind a link that isn't follow
 }
 
 test "if the folder can't be checked or made, I get the plain report" with scenarios {
-  with_logs(() => {
+  with_three_services(() => {
     io.make_folders("locked")
     file_details.chmod("locked", each(0o000, 0o500))
     expect run_command("{four_minutes} --save locked/kept logs") == CommandResult {
@@ -222,7 +223,7 @@ test "if the folder can't be checked or made, I get the plain report" with scena
 }
 
 test "a limit that's malformed, or has no --save, is refused" with scenarios {
-  with_logs(() => {
+  with_three_services(() => {
     expect_refusal("--save kept --save-limit={each("", "1.5M", "-1", "1KB")} logs", "--save-limit")
     expect_refusal("--save-limit 1G logs", "--save-limit")
   })
@@ -230,7 +231,7 @@ test "a limit that's malformed, or has no --save, is refused" with scenarios {
 
 test "zeros, continued rows and whole files are saved, if all of them fit the limit"
     with scenarios {
-  scenarios.run(main.main, autostart: false, settings: ["TZ=UTC"], () => {
+  with_files([], () => {
     torn =
       dated(["14:08:00 a\n", "14:08:30 wri{"\0".repeat(8)}", "14:09:00 ERROR boom\n\tat a.B\n"])
     rest = "\tat c.D\nCaused by: disk full\n"
@@ -281,7 +282,7 @@ test "zeros, continued rows and whole files are saved, if all of them fit the li
 
 test "whichever call fails, the folder is whole, or I'm told and nothing is left" with scenarios {
   set_time_limit(120s)
-  with_logs(() => {
+  with_three_services(() => {
     call = each(0..=300)
     before = everything_on_disk()
     main_host().edit_disk(disk => disk.failing_calls = [call])
@@ -307,7 +308,7 @@ test "whichever call fails, the folder is whole, or I'm told and nothing is left
 test "a kill or a power cut leaves the folder whole or missing, and doesn't hinder the next run"
     with scenarios {
   set_time_limit(120s)
-  with_logs(() => {
+  with_three_services(() => {
     // A log that can't be read is rightly left out of the folder, so the test above has the errors.
     scenarios.check_all_or_nothing(
       "{four_minutes} --save incident logs",
@@ -318,7 +319,7 @@ test "a kill or a power cut leaves the folder whole or missing, and doesn't hind
 }
 
 test "whenever something else takes the name, that's left as it is" with scenarios {
-  with_logs(() => {
+  with_three_services(() => {
     operation = each(1..=300)
     (outcome, was_free) = sim.pause_at_file_operation(
       operation,
@@ -344,7 +345,7 @@ test "whenever something else takes the name, that's left as it is" with scenari
 }
 
 test "of two saves to one folder at the same time, just one succeeds" with scenarios {
-  with_logs(() => {
+  with_three_services(() => {
     simulate(except: sim.FaultKind.all, () => {
       runs = ["logs/db", "logs"].map(root => start_command("{four_minutes} --save incident {root}"))
       winners = runs.filter(run => run.wait_for_exit(1h) == 0)
@@ -354,7 +355,7 @@ test "of two saves to one folder at the same time, just one succeeds" with scena
 }
 
 test "my own files are kept, even in a folder that's named like the temporary one" with scenarios {
-  with_logs(() => {
+  with_three_services(() => {
     io.make_private_folders(".partial-tree-of-incident")
     write_file(".partial-tree-of-incident/mine", "notes")
     (files, _) = everything_on_disk()
@@ -365,7 +366,7 @@ test "my own files are kept, even in a folder that's named like the temporary on
 
 test "what a killed save left can be rescued, but not by a save that would clear it away"
     with scenarios {
-  with_logs(() => {
+  with_three_services(() => {
     write_file(".partial-tree-of-incident/tree/001-db.log", dated(["14:00:30 p\n"]))
     expect_refusal("--save incident{each("", "/")} .partial-tree-of-incident", "killed save")
     expect run_command("{four_minutes} --save rescued .partial-tree-of-incident").exit_code == 0

@@ -5,28 +5,15 @@ import server/scenarios {
   CommandResult, main_host, read_file, run_command, start_command, write_file,
 }
 import ./helpers { ticks }
-import ./main
-
-const ten_minutes = "--from 2027-01-07T14:00 --to 2027-01-07T14:10"
+import ./machine_helpers { rewrite, run_despite, shrank_note, ten_minutes, with_files }
 
 // Its ends are longer than a fingerprint's, and have no stamp.
 fn live_log(start: Int) -> Text {
   "# banner\n".repeat(60) + ticks(start, start + 120, 30) + "\tat main\n".repeat(60)
 }
 
-fn with_logs(scene: fn()) {
-  scenarios.run(main.main, autostart: false, settings: ["TZ=UTC"], () => {
-    write_file("logs/app.log", live_log(240))
-    write_file("logs/app.log.1", ticks(-60, 240, 30))
-    scene()
-  })
-}
-
-// The file keeps its inode.
-fn rewrite(path: Path, at: Size, text: Str) {
-  file = io.open_to_write(path, create: false)
-  file.resize(0)
-  file.write_at(at, text)
+fn with_one_service(scene: fn()) {
+  with_files([("logs/app.log", live_log(240)), ("logs/app.log.1", ticks(-60, 240, 30))], scene)
 }
 
 const unfinished = "2027-01-07T15:00:00Z cut sho"
@@ -51,16 +38,16 @@ fn cause(event: Event) {
   }
 }
 
-const shrank = "  note: logs/app.log shrank during the search, and was examined again\n"
-
 // The report and the bytes that a run has saved, but for what may differ between runs.
 fn saved_by(run: CommandResult, folder: Str) -> (Text, Text?) {
   expect run.exit_code == 0 and run.stderr == ""
   expect read_file("{folder}/report.txt") == run.stdout
-  (run.stdout.replace(shrank, "").trim_suffix("{folder}\n"), read_file("{folder}/001-app.log"))
+  (run.stdout.replace(shrank_note, "").trim_suffix("{folder}\n"), read_file("{folder}/001-app.log"))
 }
 
-fn save_in(folder: Str) -> CommandResult { run_command("{ten_minutes} --save {folder} logs") }
+fn save_arguments(folder: Str) -> Text { "{ten_minutes} --save {folder} logs" }
+
+fn save_in(folder: Str) -> CommandResult { run_command(save_arguments(folder)) }
 
 fn is_all_copied() -> Bool {
   size = ticks(0, 240, 30).size + live_log(240).size
@@ -72,7 +59,7 @@ fn is_all_copied() -> Bool {
 test "whenever the logs rotate, what's saved is true of them before or after, and is no mixture"
     with scenarios {
   set_time_limit(120s)
-  with_logs(() => {
+  with_one_service(() => {
     event = each(Event.all)
     operation = each(1..=220)
     names = io.list_names(".")
@@ -86,10 +73,9 @@ test "whenever the logs rotate, what's saved is true of them before or after, an
       _ => is_all_copied(),
     )
     before = saved_by(calm, "before")
-    (during, happened) =
-      sim.pause_at_file_operation(operation, 1m, () => save_in("during"), _ => cause(event))
-    if operation == 220 { expect happened is none }  // So no operation was left out.
-    saved = saved_by(during, "during")
+    during = run_despite(operation, save_arguments("during"), () => cause(event))
+    if operation == 220 { expect not during.was_disturbed }  // So no operation was left out.
+    saved = saved_by(during.outcome, "during")
     expect saved == saved_by(save_in("after"), "after") or (was_copied != false and saved == before)
     expect io.list_names(".") == (names + ["after", "before", "during"]).sorted()
   })
@@ -112,32 +98,31 @@ fn first_operation_of_copy() -> Int {
   }
 }
 
-// Returns the outcome, and the number of file operations that it took.
-fn save_despite(operation: Int, meanwhile: concurrent fn()) -> (CommandResult, Int) {
-  start = sim.file_operations()
-  (outcome, _) = sim.pause_at_file_operation(operation, 1m, () => save_in("kept"), _ => meanwhile())
-  (outcome, sim.file_operations() - start)
-}
-
 test "a log that only grows or is touched doesn't start the survey again" with scenarios {
-  with_logs(() => {
+  with_one_service(() => {
     operation = first_operation_of_copy()
-    (_, usual) = save_despite(operation, () => {})
+    usual = run_despite(operation, save_arguments("kept"), () => {}).operations
     io.remove_tree("kept")
     (at, text) = each((live_log(240).size, ticks(400, 410)), (0, "#"))
-    (outcome, operations) =
-      save_despite(operation, () => io.open_to_write("logs/app.log").write_at(at, text))
-    expect operations == usual
-    expect saved_by(outcome, "kept").1 == ticks(0, 240, 30) + live_log(240)
+    during = run_despite(operation, save_arguments("kept"), () => {
+      io.open_to_write("logs/app.log").write_at(at, text)
+    })
+
+    expect during.operations == usual
+    expect saved_by(during.outcome, "kept").1 == ticks(0, 240, 30) + live_log(240)
   })
 }
 
 test "a range that's rewritten is searched again, though its file's ends are the same"
     with scenarios {
-  with_logs(() => {
+  with_one_service(() => {
     edited = live_log(240).replace("14:05:30", "14:07:30")
-    (outcome, _) = save_despite(first_operation_of_copy(), () => rewrite("logs/app.log", 0, edited))
-    expect outcome.stdout.contains(shrank) and outcome.stdout.contains("14:04:00 - 14:07:30  read")
+    outcome = run_despite(first_operation_of_copy(), save_arguments("kept"), () => {
+      rewrite("logs/app.log", 0, edited)
+    }).outcome
+
+    expect outcome.stdout.contains(shrank_note)
+      and outcome.stdout.contains("14:04:00 - 14:07:30  read")
     expect saved_by(outcome, "kept").1 == ticks(0, 240, 30) + edited
   })
 }
@@ -165,7 +150,7 @@ fn refill(count: Int) { rewrite("logs/app.log", 0, live_log(240 + count)) }
 
 test "after the tenth round, a range that can't be copied is left out, and the rest is saved"
     with scenarios {
-  with_logs(() => {
+  with_one_service(() => {
     write_file("logs/db.log", ticks(0, 600, 60))
     event = each(Event.delete, :shrink, :refill, :leave_hole, :restart)
     outcome = save_while(count => {
@@ -179,7 +164,7 @@ test "after the tenth round, a range that can't be copied is left out, and the r
         14:00:00 - 14:03:30  read  logs/app.log.1  bytes 52-260  [NEXT IN LINE FOR DELETION]
         14:04:09 - 14:05:39  read  logs/app.log  bytes 0-1184  [NOT SAVED]
         14:06:00 - 14:10:00  GAP   nothing survives for 4 minutes
-      {shrank}  saved: 001-app.log  208 bytes
+      {shrank_note}  saved: 001-app.log  208 bytes
 
       logs/db.log
         14:00:00 - 14:09:00  read  logs/db.log  bytes 0-260
@@ -199,7 +184,7 @@ test "after the tenth round, a range that can't be copied is left out, and the r
 }
 
 test "a service whose only range can't be read then has no file" with scenarios {
-  with_logs(() => {
+  with_one_service(() => {
     write_file("logs/db.log", ticks(0, 600, 60))
     outcome = save_while(count => {
       if count < 10 {
@@ -216,7 +201,7 @@ test "a service whose only range can't be read then has no file" with scenarios 
 }
 
 test "a file that was renamed then is still saved, and is warned of" with scenarios {
-  with_logs(() => {
+  with_one_service(() => {
     named = each("logs", "logs/app.log logs/app.log.1")
     outcome = save_while(named, count => if count < 10 { refill(count) } else { cause(:rename) })
     expect outcome.exit_code == 1 and not outcome.stdout.contains("NOT SAVED")
@@ -227,7 +212,7 @@ test "a file that was renamed then is still saved, and is warned of" with scenar
 
 // The older log may be open by the time that the folder appears, so it's the live one that moves.
 test "but not if it has an excluded name before its copy begins" with scenarios {
-  with_logs(() => {
+  with_one_service(() => {
     outcome = save_while("--exclude '*.bak' logs", count => {
       if count < 10 { return refill(count) }
       io.rename("logs/app.log", "logs/app.log.bak", durable: false)
@@ -242,13 +227,13 @@ test "but not if it has an excluded name before its copy begins" with scenarios 
 }
 
 test "if writing then fails, the report says nothing of the copying" with scenarios {
-  with_logs(() => {
+  with_one_service(() => {
     outcome = save_while(count => {
       refill(count)
       if count == 10 { main_host().edit_disk(disk => disk.failing_syncs = 1) }
     })
 
-    expect outcome.exit_code == 3 and outcome.stdout.ends_with(shrank)
+    expect outcome.exit_code == 3 and outcome.stdout.ends_with(shrank_note)
     expect not outcome.stdout.contains("SAVED") and not io.exists("kept")
   })
 }

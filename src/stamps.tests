@@ -248,8 +248,7 @@ test "a stamp with no year is the latest such day before the file's last change"
 }
 
 test "a stamp with no zone is local, and has two readings in the repeated hour" {
-  berlin = zone.parse_posix("CET-1CEST,M3.5.0,M10.5.0/3") else panic("not a zone")
-  var calendar = Calendar.new(berlin, at("18:00:00"))
+  var calendar = Calendar.new(helpers.berlin(), at("18:00:00"))
   expect calendar.read("2027-01-07 15:03:22") == Reading.of(at("14:03:22"))
   expect calendar.read("2027-01-07 15:03:23") == Reading.of(at("14:03:23"))
   expect calendar.read("2026-10-25 02:30:05")

@@ -1,4 +1,4 @@
-import ./helpers { at, moment }
+import ./helpers { at, berlin, moment }
 
 fn between(from: Str, to: Str) -> Window { Window { from: at(from), to: at(to) } }
 
@@ -36,8 +36,7 @@ test "a second is in a gap exactly if its minute has no line" (a: Small, b: Smal
 }
 
 fn edge_in_berlin(text: Str, edge: Edge) -> Moment? {
-  berlin = zone.parse_posix("CET-1CEST,M3.5.0,M10.5.0/3") else panic("not a zone")
-  parse_edge(text, edge, berlin, at("18:00:00"))
+  parse_edge(text, edge, berlin(), at("18:00:00"))
 }
 
 test "an edge is a date and time, a time today, or how long ago" {
