@@ -3,37 +3,13 @@ import io
 import system { FakeDisk, Setting }
 import ./helpers { at, ticks }
 import ./json_report
+import ./survey_helpers {
+  LineNumber, Minute, listed_text, outline, outlines, survey_of, survey_paths, ten_minute_query,
+}
 import ./text as rendering
 import ./window { Window }
 
 with Fs, Disk, FileInfo, FileControl = FakeDisk.new()
-
-fn ten_minutes() -> Query {
-  Query { window: Window { from: at("14:00:00"), to: at("14:10:00") } }
-}
-
-// Surveys these files of the folder "logs", for the ten minutes from 14:00.
-fn survey_of(files: [(Str, Text)], exclude: [Pattern] = []) -> Report {
-  io.make_folders("logs")
-  for (name, text) in files { Fs.write_file("logs/{name}", text) }
-  run(Roots(["logs"]), Zone.new_utc(), ten_minutes(), at("18:00:00"), exclude: exclude)
-}
-
-// Gives each range as its lines' numbers, and each gap as its minutes past 14:00.
-fn outline(coverage: report.Coverage) -> Text {
-  start = at("14:00:00")
-  coverage.reading_list
-    .map(item => match item {
-      :read(each) =>
-        "{each.file.trim_prefix("logs/")} {each.bytes.start / 26}-{each.bytes.end / 26}"
-      :gap(gap) => "{gap.kind.name} {(gap.window.from - start) / 1m}-{(gap.window.to - start) / 1m}"
-    })
-    .join(", ")
-}
-
-fn outlines(files: [(Str, Text)], exclude: [Pattern] = []) -> List<Text> {
-  survey_of(files, exclude).services.map(outline)
-}
 
 test "the order comes from the timestamps, whatever the names say" {
   expect outlines([
@@ -197,8 +173,6 @@ test "files with headers of their own share their lines once, and keep their hea
     == [report.Note { file: "logs/app.log.1", remark: :repeats(repeat) }]
 }
 
-type LineNumber = Int where 0 <= it <= 20
-
 // Each file holds a stretch of one stream of lines, which has two lines to each stamp.
 test "however a stream is split and copied, each line in the window is read once" (
   stretches: [(LineNumber, LineNumber)],
@@ -215,13 +189,7 @@ test "however a stream is split and copied, each line in the window is read once
     for n in max(first, 4)..min(end, 32) { surviving.add(stream[n]) }
   }
 
-  var read_out = ""
-  for item in survey_of([]).services.flat_map(coverage => copy coverage.reading_list) {
-    :read(each) = item else continue
-    contents = io.read_text("logs/{each.file.trim_prefix("logs/")}")
-    read_out.add(contents[each.bytes.start..each.bytes.end])
-  }
-
+  read_out = survey_of([]).services.map(listed_text).join("")
   expect read_out == surviving.keys().sorted().join("")
 }
 
@@ -325,7 +293,7 @@ test "however each path is spelled, the reading list is the same" {
   roots: List<Setting> = ["{a}/app.log", "{b}/app.log.1", "{c}/old"]
   paths = Roots(roots).paths()
   (live, rotated, old_folder) = (paths[0].display(), paths[1].display(), paths[2].display())
-  found = run(Roots(roots), Zone.new_utc(), ten_minutes(), at("18:00:00"))
+  found = survey_paths(roots)
   expect found.services.map(coverage => outline(coverage).replace("logs/", ""))
     == ["{old_folder}/app.log.2 0-2, lost 2-3, {rotated} 0-2, {live} 0-5".replace("logs/", "")]
 }
@@ -335,7 +303,7 @@ test "an archive that's a link is followed, however it's named" {
   Fs.write_file("disk/app.log.1", ticks(0, 240, 60))
   file_details.make_symlink("../disk", "logs/old")
   roots: List<Setting> = [each("logs", "./logs/"), each("logs/old", "./logs//old/")]
-  found = run(Roots(roots), Zone.new_utc(), ten_minutes(), at("18:00:00"))
+  found = survey_paths(roots)
   expect found.skipped.is_empty()
   expect found.services.map(outline) is [only] and only.contains("app.log.1 0-4, lost 4-5")
 }
@@ -380,7 +348,7 @@ test "a read that fails while copies are compared is told of, or tried again" {
   healthy = survey_of([("app.log", live), ("app.log.1", ticks(0, 300, 60)), ("kept.txt", live)])
   call = each(0..=200)
   Fs.failing_calls = [call]
-  found = run(Roots(["logs"]), Zone.new_utc(), ten_minutes(), at("18:00:00"))
+  found = survey_paths(["logs"])
   expect found == healthy or found.is_incomplete()
   if call == 200 { expect not Fs.failing_calls.is_empty() }  // So no call was left out.
 }
@@ -398,7 +366,7 @@ test "whatever the files share, no failed call leaves a wrong report that passes
   var call = 0
   while Fs.failing_calls.is_empty() {
     Fs.failing_calls = [call]
-    found = run(Roots(["logs"]), Zone.new_utc(), ten_minutes(), at("18:00:00"))
+    found = survey_paths(["logs"])
     expect found == healthy or found.is_incomplete()
     call += 1
   }
@@ -417,7 +385,7 @@ test "a log that never holds still is warned of" {
 
 test "a later round doesn't read a file that hasn't changed" {
   Fs.write_file("logs/big", each(ticks(0, 600), "no timestamps\n"))
-  var survey = Survey { roots: Roots(["logs"]), local: Zone.new_utc(), query: ten_minutes() }
+  var survey = Survey { roots: Roots(["logs"]), local: Zone.new_utc(), query: ten_minute_query() }
   _ = survey.round()
   io.rename("logs/big", "logs/big.1")
   listing = folders.list(["logs"])
@@ -436,7 +404,7 @@ fn overwrite(offset: Size, text: Str) { io.open_to_write("logs/app.log").write_a
 
 test "a later round does read a file that was rewritten, though its size and ends are the same" {
   Fs.write_file("logs/app.log", ticks(0, 600))
-  var survey = Survey { roots: Roots(["logs"]), local: Zone.new_utc(), query: ten_minutes() }
+  var survey = Survey { roots: Roots(["logs"]), local: Zone.new_utc(), query: ten_minute_query() }
   expect survey.round().services[0].logs[0].findings()?.step_back is none
 
   _ = tasks.sleep(1s)
@@ -446,7 +414,7 @@ test "a later round does read a file that was rewritten, though its size and end
 
 test "a later round tries again if a file couldn't be read, and remembers that one shrank" {
   Fs.write_file("logs/app.log", ticks(0, 9))
-  var survey = Survey { roots: Roots(["logs"]), local: Zone.new_utc(), query: ten_minutes() }
+  var survey = Survey { roots: Roots(["logs"]), local: Zone.new_utc(), query: ten_minute_query() }
   entry = only_entry()
   survey.examined[entry.id] = Log { entry, contents: :unsearched(:failed(:changed)) }
   expect survey.examine(entry, none).contents is :log(_)
@@ -461,7 +429,7 @@ test "a file has shrunk if it lost what it had when it was examined, however it 
   entry = only_entry()
   at_start = fingerprint_of(entry)
   overwrite(0, each(ticks(0, 9), "no timestamps\n"))
-  log = logs.examine(entry, Zone.new_utc(), ten_minutes())
+  log = logs.examine(entry, Zone.new_utc(), ten_minute_query())
   expect change_to(log, entry, at_start) == :intact
 
   io.open_to_write("logs/app.log").resize(5)
@@ -471,11 +439,11 @@ test "a file has shrunk if it lost what it had when it was examined, however it 
 test "a file has moved if it was gone when it was examined, or is at its last check" {
   Fs.write_file("logs/app.log", ticks(0, 9))
   entry = only_entry()
-  examined = logs.examine(entry, Zone.new_utc(), ten_minutes())
+  examined = logs.examine(entry, Zone.new_utc(), ten_minute_query())
   io.rename("logs/app.log", "logs/app.log.1")
   expect change_to(examined, entry, none) == :moved
 
-  missed = logs.examine(entry, Zone.new_utc(), ten_minutes())
+  missed = logs.examine(entry, Zone.new_utc(), ten_minute_query())
   io.rename("logs/app.log.1", "logs/app.log")
   expect change_to(missed, entry, none) == :moved
 }
@@ -555,8 +523,6 @@ test "the files that are flagged are all of the rotator's oldest, and no one's c
     == Set.of(rotated.filter(file => file.1 == oldest).map(file => "logs/{file.0}"))
 }
 
-type Minute = Int where -3 <= it <= 12
-
 // Each minute that has lines has enough for the samples to skip most of them.
 test "in a sampled file, a gap is a silence exactly if no zeros lie across it" (
   drawn: [(Minute, Bool); 5],
@@ -575,7 +541,7 @@ test "in a sampled file, a gap is a silence exactly if no zeros lie across it" (
 
   Fs.write_file("logs/app.log", text)
   sampling = search.Sampling { min_samples: 2, sample_bytes: 60, read_whole_up_to: 0 }
-  found = run(Roots(["logs"]), Zone.new_utc(), Query { ..ten_minutes(), sampling }, at("18:00:00"))
+  found = survey_paths(["logs"], Query { ..ten_minute_query(), sampling })
   for item in found.services[0].reading_list {
     :gap(gap) = item else continue
     first = (gap.window.from - at("14:00:00")) / 1m
@@ -611,18 +577,7 @@ test "wherever rotations cut a stream, each entry in the window is listed once w
   }
 
   window = Window { from: at("13:57:00"), to: at("14:01:00") + 1m * last_minute }
-  var read_out = ""
-  for item in run(
-    Roots(["logs"]),
-    Zone.new_utc(),
-    Query { window },
-    at("18:00:00"),
-  ).services[0].reading_list {
-    :read(each) = item else continue
-    contents = io.read_text("logs/{each.file.trim_prefix("logs/")}")
-    read_out.add(contents[each.bytes.start..each.bytes.end])
-  }
-
+  read_out = listed_text(survey_paths(["logs"], Query { window }).services[0])
   expect read_out.ends_with(stream[6..3 * (last_minute + 6)].join(""))
 }
 
@@ -699,9 +654,7 @@ test "the name without the number is found however its folder is spelled" {
   Fs.write_file("logs/old/web1.1.log", ticks(0, 300, 60))
   file_details.make_symlink("logs", "shortcut")
   roots: List<Setting> = ["{each(Spelling.all).folder}/old", "{each(Spelling.all).folder}/web1.log"]
-  [coverage] = run(Roots(roots), Zone.new_utc(), ten_minutes(), at("18:00:00")).services else {
-    panic("not one service")
-  }
+  [coverage] = survey_paths(roots).services else { panic("not one service") }
 
   expect coverage.service.ends_with("/web1.log")
   expect coverage.reading_list is [:read(older), :read(_)] and older.is_next_to_go
@@ -733,11 +686,8 @@ test "in whatever order a file is, I get all its lines in the window or am told 
   Fs.write_file("logs/app.log", text)
   read_whole_up_to = if is_large { text.size - 1 } else { text.size }
   sampling = search.Sampling { min_samples: 1, sample_bytes: 1, read_whole_up_to }
-  found = run(Roots(["logs"]), Zone.new_utc(), Query { ..ten_minutes(), sampling }, at("18:00:00"))
-  reads = found.services[0].reading_list.filter_map(item => {
-    if item is :read(each) { each } else { none }
-  })
-
+  found = survey_paths(["logs"], Query { ..ten_minute_query(), sampling })
+  reads = found.services[0].reads()
   is_told = rendering.render(found, Zone.new_utc()).contains("note: logs/app.log was sampled")
   for index, minute in times {
     is_listed = reads.any(each => each.bytes.start <= 26 * index < each.bytes.end)
