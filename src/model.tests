@@ -5,12 +5,13 @@ import io
 import system { FakeDisk }
 import time
 import unix { FakeProcess }
+import zone { Zone }
 import ./destination { Destination }
 import ./exclusions { Pattern }
 import ./helpers { at, line_at }
 import ./report { Coverage, GapKind, Read }
 import ./roots { Roots }
-import ./search { Sampling }
+import ./search { Query, Sampling }
 import ./survey
 import ./window { Window }
 
