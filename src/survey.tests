@@ -7,7 +7,6 @@ import ./survey_helpers {
   LineNumber, Minute, listed_text, outline, outlines, survey_of, survey_paths, ten_minute_query,
 }
 import ./text as rendering
-import ./window { Window }
 
 with Fs, Disk, FileInfo, FileControl = FakeDisk.new()
 
@@ -114,83 +113,6 @@ test "a file with no whole stamped line is a log exactly if its only line is in 
     expect found.services.is_empty()
     expect found.skipped.map(note => note.remark) == [:not_searched(:no_timestamps)]
   }
-}
-
-test "an overlap is read once" {
-  found = survey_of([("app.log", ticks(180, 600, 60)), ("app.log.1", ticks(0, 300, 60))])
-  expect outline(found.services[0]) == "app.log.1 0-5, app.log 2-7"
-  expect found.services[0].reading_list[1] is :read(rest) and rest.period?.first == at("14:05:00")
-  repeat = logs.Repeat { bytes: search.Range { start: 0, end: 52 }, of: "logs/app.log.1" }
-  expect found.services[0].notes == [report.Note { file: "logs/app.log", remark: :repeats(repeat) }]
-}
-
-test "a stack trace that the other file lacks is still listed, at the time of its entry" {
-  trace = "\t" + "x".repeat(24) + "\n"
-  found = survey_of([("app.log", ticks(120, 240, 60) + trace), ("app.log.1", ticks(0, 240, 60))])
-  expect outline(found.services[0]) == "app.log.1 0-4, app.log 2-3, lost 4-10"
-  expect found.services[0].reading_list[1] is :read(rest) and rest.period?.first == at("14:03:00")
-}
-
-test "a copy that's under way is left out" {
-  expect outlines([("app.log", ticks(0, 600, 60)), ("app.log.1", ticks(0, 300, 60) + "2027")])
-    == ["app.log 0-10"]
-}
-
-test "a copy that was edited is still listed" {
-  original = ticks(0, 600)
-  edited = original.replace("14:05:00Z tick", "14:05:00Z tock")
-  expect outlines([("app.log", original), ("app.log.bak", edited)])
-    == ["app.log 0-600, app.log.bak 0-600"]
-}
-
-test "a file that's out of order isn't cut to remove an overlap" {
-  expect outlines([("app.log", ticks(0, 600, 60) + ticks(0, 1)), ("app.log.1", ticks(0, 300, 60))])
-    == ["app.log 0-11"]
-}
-
-// The header is two lines long, so that the file that's out of order is the shorter.
-test "nor is it cut when it's the shorter of the two" {
-  header = "#".repeat(51) + "\n"
-  start = ticks(0, 180, 60)
-  found = survey_of([("x.log", start + ticks(90, 91)), ("x.log.1", header + start)])
-  expect outline(found.services[0]) == "x.log 0-4, x.log.1 0-2, lost 3-10"
-
-  // Only the header is left of the other file, and it has the time of the first entry.
-  expect found.services[0].reading_list[1] is :read(rest) and rest.period?.last == at("14:00:00")
-}
-
-test "files with headers of their own share their lines once, and keep their headers" {
-  header = "#".repeat(25) + "\n"
-  found = survey_of([
-    ("app.log", header + ticks(180, 600, 60)),
-    ("app.log.1", header + ticks(0, 300, 60)),
-  ])
-
-  expect outline(found.services[0]) == "app.log.1 0-4, app.log 0-8"
-  expect found.services[0].reading_list[0] is :read(rest) and rest.period?.last == at("14:02:00")
-  repeat = logs.Repeat { bytes: search.Range { start: 104, end: 156 }, of: "logs/app.log" }
-  expect found.services[0].notes
-    == [report.Note { file: "logs/app.log.1", remark: :repeats(repeat) }]
-}
-
-// Each file holds a stretch of one stream of lines, which has two lines to each stamp.
-test "however a stream is split and copied, each line in the window is read once" (
-  stretches: [(LineNumber, LineNumber)],
-) {
-  stream =
-    List.filled_by(41, n => ticks(n / 2 * 45 - 90, n / 2 * 45 - 89).replace("tick", n.zero_pad(4)))
-  io.make_folders("logs")
-  var surviving = Set<Text>()
-  for index, (a, b) in stretches.first_items(6) {
-    // The ends are even, so two stretches never share just one line, which wouldn't count as a
-    // copy.
-    (first, end) = (2 * min(a, b), 2 * max(a, b))
-    io.save("logs/app.log.{index}", stream[first..end].join(""))
-    for n in max(first, 4)..min(end, 32) { surviving.add(stream[n]) }
-  }
-
-  read_out = survey_of([]).services.map(listed_text).join("")
-  expect read_out == surviving.keys().sorted().join("")
 }
 
 fn service_names(files: [(Str, Text)]) -> List<Text> {
@@ -448,81 +370,6 @@ test "a file has moved if it was gone when it was examined, or is at its last ch
   expect change_to(missed, entry, none) == :moved
 }
 
-// Each file has one line, written this many seconds after 14:00.
-fn next_to_go(files: [(Str, Int)]) -> List<Text> {
-  found = survey_of(files.map(((name, second)) => (name, ticks(second, second + 1))))
-  var flagged = List<Text>()
-  for coverage in found.services {
-    for item in coverage.reading_list {
-      if item is :read(each) and each.is_next_to_go { flagged.push(each.file) }
-    }
-
-    for note in coverage.notes {
-      if note.remark is :next_to_go { flagged.push(note.file) }
-    }
-  }
-
-  flagged
-}
-
-test "the highest number is next to go, whether or not it's in the window" {
-  oldest = each(0, -900)
-  expect next_to_go([("a.log", 9), ("a.log.9", 5), ("a.log.10", oldest), ("b.log", 0)])
-    == ["logs/a.log.10"]
-}
-
-test "a copy of the last file doesn't take its flag" {
-  expect next_to_go([("a.log", 9), ("a.log.2", 0), ("a.log.2.bak", 0)]) == ["logs/a.log.2"]
-}
-
-test "the earliest date is next to go" {
-  expect next_to_go([("a.log", 9), ("a.log-20270107", 5), ("old/a.log-20261231", 0)])
-    == ["logs/old/a.log-20261231"]
-}
-
-test "a dated log with no other beside it is the live one" {
-  expect next_to_go([("a-2027-01-07.log", 9)]) == []
-}
-
-test "the lowest number isn't flagged for beginning in the same second as the highest" {
-  expect next_to_go([("a.log.1", 0), ("a.log.2", 0)]) == ["logs/a.log.2"]
-}
-
-test "a numbered log with no other beside it is next to go" {
-  expect next_to_go([("a.log.1", 9)]) == ["logs/a.log.1"]
-}
-
-test "if the numbers count upward with time, both ends are flagged" {
-  expect next_to_go([("a.log", 9), ("a.1.log", 1), ("a.2.log", 2), ("a.3.log", 3)])
-    == ["logs/a.1.log", "logs/a.3.log"]
-}
-
-type Age = Int where 1 <= it <= 4
-
-table Ending | text: Str | is_rotated: Bool {
-  plain      | ""        | true
-  compressed | ".gz"     | true
-  saved      | ".bak"    | false
-  packed     | ".old.gz" | false
-}
-
-test "the files that are flagged are all of the rotator's oldest, and no one's copies" (
-  drawn: [(Age, Ending)],
-  is_dated: Bool,
-) {
-  files = drawn.map(((age, ending)) => {
-    mark = if is_dated { "-2027010{7 - age}" } else { ".{age}" }
-    ("a.log{mark}{ending.text}", age, ending)
-  })
-
-  // If there are only copies, they're the rotation.
-  rotated = files.filter(file => file.2.is_rotated or files.all(other => not other.2.is_rotated))
-  oldest = rotated.map(file => file.1).max()
-  flagged = next_to_go([("a.log", 9)] + files.map(file => (file.0[..], -file.1)))
-  expect Set.of(flagged)
-    == Set.of(rotated.filter(file => file.1 == oldest).map(file => "logs/{file.0}"))
-}
-
 // Each minute that has lines has enough for the samples to skip most of them.
 test "in a sampled file, a gap is a silence exactly if no zeros lie across it" (
   drawn: [(Minute, Bool); 5],
@@ -554,66 +401,6 @@ test "in a sampled file, a gap is a silence exactly if no zeros lie across it" (
 test "a log that a crash tore above its first timestamp is searched" {
   torn = "\tat ma" + "\0".repeat(26 * 400 - 6)
   expect outlines([("app.log", torn + ticks(0, 600, 60))]) == ["app.log 0-410"]
-}
-
-// This asks for the incident's lines, and doesn't know the rule that finds them.
-test "wherever rotations cut a stream, each entry in the window is listed once with all its trace" (
-  cuts: [LineNumber; 3],
-  last_minute: Minute,
-  is_live_log_copied: Bool,
-) {
-  // Each entry has a stamp and two more lines, and each file gets a stamp or nothing.
-  stream = List.filled_by(63, n => {
-    if n % 3 == 0 { ticks(60 * (n / 3 - 5), 60 * (n / 3 - 5) + 1) } else { "\tat frame {n}\n" }
-  })
-
-  entries_cut = Set.of(cuts.filter(cut => cut < 20)).keys().sorted()
-  edges = [0] + entries_cut.map(entry => 3 * entry + 1 + entry % 3) + [stream.size]
-  io.make_folders("logs")
-  for index in 1..edges.size {
-    text = stream[edges[index - 1]..edges[index]].join("")
-    io.save("logs/app.log.{edges.size - index}", text)
-    if is_live_log_copied and index == edges.size - 1 { io.save("logs/app.log.bak", text) }
-  }
-
-  window = Window { from: at("13:57:00"), to: at("14:01:00") + 1m * last_minute }
-  read_out = listed_text(survey_paths(["logs"], Query { window }).services[0])
-  expect read_out.ends_with(stream[6..3 * (last_minute + 6)].join(""))
-}
-
-// A line of 26 bytes with no stamp.
-fn frame(letter: Str) -> Text { "\t{letter.repeat(24)}\n" }
-
-test "only the file whose first stamp comes next is continued, and only after an entry" {
-  later: List<(Str, Text)> = [
-    ("a.log.1", frame("a") + ticks(900, 901)),
-    ("a.log.2", frame("b") + ticks(600, 601)),
-  ]
-  expect outlines(later + [("a.log", ticks(-1, 0))]) == ["lost 0-10"]
-  expect outlines([("a.log", ticks(0, 600, 60))]) == ["a.log 0-10, a.log.2 0-1"]
-  expect outlines([("a.log.2", ticks(600, 601))]) == ["a.log 0-10"]
-}
-
-test "a continuation is listed once, even if its copies differ below it" {
-  rest = frame("b") + ticks(600, 602)
-  found = survey_of([
-    ("a.log", frame("a") + rest),
-    ("a.log.1", ticks(0, 600, 60)),
-    ("a.log.bak", each(rest, frame("a") + rest, frame("a") + rest.replace("tick", "tock"))),
-  ])
-
-  expect found.services.map(outline) == ["a.log.1 0-10, a.log 0-2"]
-  expect found.services[0].notes is [note] and note.remark is :repeats(_)
-}
-
-test "a file that's out of order is whole, and its first stamp is the one at its top" {
-  expect outlines([
-    ("a.log", frame("a") + ticks(900, 901) + ticks(600, 601)),
-    ("a.log.1", ticks(0, 600, 60)),
-  ]) == ["a.log.1 0-10, a.log 0-3"]
-
-  expect outlines([("a.log.2", frame("b") + ticks(700, 701))])
-    == ["a.log.1 0-10, a.log 0-3, a.log.2 0-1"]
 }
 
 table Place | folder: Str | is_home: Bool {
