@@ -2,8 +2,8 @@
 import io
 import sim
 import server/scenarios { CommandResult, main_host, run_command, start_command, write_file }
-import ./helpers { berlin_rules, dated, ticks }
-import ./machine_helpers {
+import /src/helpers { berlin_rules, dated, ticks }
+import ./machine {
   expect_report, rewrite, run_despite, shrank_note, ten_minutes, with_files, without_shrank_note,
 }
 

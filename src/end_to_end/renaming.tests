@@ -2,8 +2,8 @@
 import file_details
 import io
 import server/scenarios { CommandResult, read_file, run_command, write_file }
-import ./helpers { ticks }
-import ./machine_helpers { run_despite, with_files }
+import /src/helpers { ticks }
+import ./machine { run_despite, with_files }
 
 const five_minutes = "--from 2027-01-07T14:00 --to 2027-01-07T14:05"
 const both_files = "logs/app.log logs/app.log.1"

@@ -5,8 +5,8 @@ import sim
 import server/scenarios {
   CommandResult, main_host, read_file, run_command, start_command, write_file,
 }
-import ./helpers { dated }
-import ./machine_helpers { with_files }
+import /src/helpers { dated }
+import ./machine { with_files }
 
 const four_minutes = "--from 2026-01-06T14:00 --to 2026-01-06T14:04"
 

@@ -2,7 +2,7 @@
 import io
 import sim
 import server/scenarios { CommandResult, run_command, write_file }
-import ./main
+import /src/main
 
 // The window that begins where `helpers.ticks` counts from.
 pub const ten_minutes = "--from 2027-01-07T14:00 --to 2027-01-07T14:10"

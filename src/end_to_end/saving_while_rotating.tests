@@ -1,11 +1,12 @@
 // Changes the logs under the real main, at each of the file operations of a save.
+import io
 import sim
 import tasks
 import server/scenarios {
   CommandResult, main_host, read_file, run_command, start_command, write_file,
 }
-import ./helpers { ticks }
-import ./machine_helpers { rewrite, run_despite, shrank_note, ten_minutes, with_files }
+import /src/helpers { ticks }
+import ./machine { rewrite, run_despite, shrank_note, ten_minutes, with_files }
 
 // Its ends are longer than a fingerprint's, and have no stamp.
 fn live_log(start: Int) -> Text {

@@ -2,8 +2,8 @@
 import file_details
 import io
 import server/scenarios { CommandResult, main_host, read_file, run_command, write_file }
-import ./helpers { dated }
-import ./machine_helpers { run_despite, with_files, without_shrank_note }
+import /src/helpers { dated }
+import ./machine { run_despite, with_files, without_shrank_note }
 
 const two_minutes = "--from '2026-01-06 14:00' --to '2026-01-06 14:02'"
 const heading = "From 2026-01-06 14:00:00 +00:00 to 2026-01-06 14:02:00 +00:00"
