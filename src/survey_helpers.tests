@@ -58,3 +58,6 @@ pub fn listed_text(coverage: Coverage) -> Text {
 
   text
 }
+
+// What may keep a survey from a file or a folder.
+pub type Barrier = denied | linked
