@@ -1,6 +1,7 @@
 import system { FakeDisk }
 import ./helpers { at, moment, ticks }
 import ./search { Range }
+import ./survey_helpers { Minute, outline, outlines, survey_of }
 import ./window { Window }
 
 with Fs, Disk, FileInfo, FileControl = FakeDisk.new()
@@ -75,4 +76,25 @@ test "a binary file isn't searched for text past its zeros" {
   opening = each("\u{10} 0gpts/0", "LPKSHHRH\0\0\u{1}")
   expect examine_bytes(opening + "\0".repeat(300_000) + ticks(0, 2)) == :unsearched(:binary)
   expect Disk.read_at_yielding.calls.size <= 5
+}
+
+test "a log that a crash tore above its first timestamp is searched" {
+  torn = "\tat ma" + "\0".repeat(26 * 400 - 6)
+  expect outlines([("app.log", torn + ticks(0, 600, 60))]) == ["app.log 0-410"]
+}
+
+test "a file with no whole stamped line is a log exactly if its only line is in the window" (
+  minute: Minute,
+) {
+  (above, is_only_line) = each(("", true), ("\0\0", true), ("# header\n", false), ("torn\0", false))
+  line = ticks(60 * minute, 60 * minute + 1).trim() + each("", "\0\0", "x".repeat(70_000))
+  found = survey_of([("app.log", above + line)])
+  if is_only_line and 0 <= minute < 10 {
+    bytes = Range { start: above.size, end: above.size + line.size }
+    expect found.services.map(outline) == ["lost 0-10"] and found.skipped.is_empty()
+    expect found.services[0].notes.map(note => note.remark) == [:unfinished_line(bytes)]
+  } else {
+    expect found.services.is_empty()
+    expect found.skipped.map(note => note.remark) == [:not_searched(:no_timestamps)]
+  }
 }

@@ -1,7 +1,7 @@
 // These tests run the real main with --exclude, on a simulated machine.
 import file_details
 import io
-import server/scenarios { CommandResult, main_host, read_file, run_command, write_file }
+import server/scenarios { CommandResult, read_file, run_command, write_file }
 import /src/helpers { dated }
 import ./machine { run_despite, with_files, without_shrank_note }
 
