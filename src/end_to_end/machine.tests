@@ -2,6 +2,7 @@
 import io
 import sim
 import server/scenarios { CommandResult, run_command, write_file }
+import /src/helpers { ticks }
 import /src/main
 
 // The window that begins where `helpers.ticks` counts from.
@@ -48,4 +49,14 @@ pub fn rewrite(path: Path, at: Size, text: Str) {
   file = io.open_to_write(path, create: false)
   file.resize(0)
   file.write_at(at, text)
+}
+
+// The one service has lost the minutes from 14:02 to 14:05, and was silent from 14:07 to 14:09.
+pub fn with_gap_and_silence(scene: fn()) {
+  files: List<(Str, Text)> = [
+    ("logs/app.log", ticks(300, 420, 30) + ticks(540, 660, 30)),
+    ("logs/app.log.1", ticks(-60, 120, 30)),
+  ]
+
+  with_files(files, scene)
 }

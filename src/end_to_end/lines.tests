@@ -1,0 +1,90 @@
+// Lines that a crash tore or left unfinished, and stack traces that a rotation split.
+import io
+import sim
+import server/scenarios
+import /src/helpers { dated }
+import ./machine { expect_report }
+
+fn torn_log() -> Text {
+  dated(["14:00:00 ok\n", "14:01:00 wri\0\0\0\0\0\0\0\0", "14:05:00 boot\n", "14:06:00 ok\n"])
+}
+
+test "a range may start or end where a crash's zeros do" with scenarios {
+  (from, to, row) = each(
+    ("14:05", "14:07", "14:05:00 - 14:06:00  read  logs/app.log  bytes 54-102"),
+    ("14:00", "14:02", "14:00:00 - 14:01:00  read  logs/app.log  bytes 0-54"),
+  )
+
+  expect_report([("app.log", torn_log())], from, to, "logs/app.log\n  {row}")
+}
+
+test "the minutes between a torn line and the restart are lost, from either side" with scenarios {
+  before = """
+    logs/app.log
+      14:00:00 - 14:01:00  read  logs/app.log  bytes 0-54
+      14:02:00 - 14:04:00  GAP   nothing survives for 2 minutes
+    """
+  after = """
+    logs/app.log
+      14:04:00 - 14:05:00  GAP   nothing survives for 1 minute
+      14:05:00 - 14:06:00  read  logs/app.log  bytes 54-102
+    """
+  (from, to, rows) = each(("14:00", "14:04", before), ("14:04", "14:07", after))
+  expect_report([("app.log", torn_log())], from, to, rows)
+}
+
+test "a file's other gaps are still silences" with scenarios {
+  log = dated([
+    "14:00:00 ok\n",
+    "14:02:00 ok\n\0\0\0\0\0\0\0\0",
+    "14:05:00 boot\n",
+    "14:07:00 ok\n",
+  ])
+  rows = """
+    logs/app.log
+      14:00:00 - 14:07:00  read     logs/app.log  bytes 0-102
+      14:01:00 - 14:02:00  silence  nothing was logged for 1 minute
+      14:03:00 - 14:05:00  GAP      nothing survives for 2 minutes
+      14:06:00 - 14:07:00  silence  nothing was logged for 1 minute
+    """
+  expect_report([("app.log", log)], "14:00", "14:08", rows)
+}
+
+test "a file whose only line is unfinished is a log, if that's in the window" with scenarios {
+  files: List<(Str, Text)> = [
+    ("app.log", dated(["14:02:00 FATAL out of mem"])),
+    ("early.log", dated(["13:00:00 start"])),
+  ]
+
+  rows = """
+    logs/app.log
+      14:00:00 - 14:05:00  GAP  nothing survives for 5 minutes
+      note: logs/app.log ends with an unfinished line, at bytes 0-36
+
+    Skipped
+      logs/early.log wasn't searched: no whole line has a timestamp
+    """
+  expect_report(files, "14:00", "14:05", rows)
+}
+
+fn split_trace() -> List<(Str, Text)> {
+  [
+    ("app.log.1", dated(["14:08:00 ok\n", "14:09:00 ERROR boom\n\tat a.B\n"])),
+    ("app.log", "\tat c.D\nCaused by: disk full\n" + dated(["14:11:00 ok\n"])),
+  ]
+}
+
+test "the rest of a stack trace is listed from the next file" with scenarios {
+  rows = """
+    logs/app.log
+      14:09:00 - 14:09:00  read  logs/app.log.1  bytes 23-62  [NEXT IN LINE FOR DELETION]
+      14:10:00 - 14:11:00  GAP   nothing survives for 1 minute
+      continued            read  logs/app.log  bytes 0-29
+    """
+  expect_report(split_trace(), "14:09", "14:11", rows)
+}
+
+test "but not if its error is after the window" with scenarios {
+  row = "14:08:00 - 14:08:00  read  logs/app.log.1  bytes 0-23  [NEXT IN LINE FOR DELETION]"
+  expect_report(split_trace(), "14:08", "14:09", "logs/app.log\n  {row}")
+}
