@@ -58,7 +58,7 @@ test "a continuation is listed once, even if its copies differ below it" {
   expect found.services[0].notes is [note] and note.remark is :repeats(_)
 }
 
-test "a file that's out of order is whole, and its first stamp is the one at its top" {
+test "a file that's out of order stays whole, and is continued by the stamp at its top" {
   expect outlines([
     ("a.log", frame("a") + ticks(900, 901) + ticks(600, 601)),
     ("a.log.1", ticks(0, 600, 60)),

@@ -32,7 +32,7 @@ test "a copy of a log that's out of order is found" {
   expect shift_between(ticks(5, 9) + ticks(0, 3), ticks(5, 9)) == 0
 }
 
-test "so is one that begins in the middle of the other" {
+test "a copy that begins in the middle of the other file is found, though one is out of order" {
   disordered = ticks(50, 60) + ticks(0, 10) + ticks(60, 70)
   expect shift_between(ticks(65, 80), disordered) == 26 * 25
   expect shift_between(ticks(2, 5), disordered) == 26 * 12

@@ -3,7 +3,7 @@ test "a limit is a whole number of bytes, or of a power of 1024" (count: u32) {
   expect parse_limit("{each("", "00")}{count}{letter}") == Int(count) * unit
 }
 
-test "anything else is malformed" {
+test "a limit with a sign, a fraction, a space or another unit is malformed" {
   expect parse_limit(each("", "K", "1k", "1KB", "1KK", "1T", "1.5G", "+1", "-1", " 1", "1 K", "1é"))
     is none
 }

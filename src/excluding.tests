@@ -17,7 +17,7 @@ test "minutes that an excluded file may have aren't called lost" {
   expect not found.is_incomplete()
 }
 
-test "nor are those that may be behind an excluded link" {
+test "minutes that may be behind an excluded link aren't called lost" {
   Fs.write_file("disk/app.log.1", ticks(0, 300, 60))
   io.make_folders("logs")
   file_details.make_symlink("../disk", "logs/old")
@@ -33,7 +33,7 @@ test "an excluded file is still the one that's next to go, and has no other note
   expect app.notes == [report.Note { file: "logs/app.log.2", remark: :next_to_go }]
 }
 
-test "it isn't listed as skipped along with the rest of its rotation" {
+test "an excluded file isn't listed as skipped along with the rest of its rotation" {
   found = survey_of([("README", "hello\n"), ("README.1", "hello\n")], ["*.1"])
   expect found.skipped.map(note => note.file) == ["logs/README"]
 }

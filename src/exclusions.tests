@@ -6,7 +6,7 @@ test "a pattern is compared with the whole of a file's own name" {
   expect not matches([each("logs", "l*g", "logs?app.log")], "logs/app.log")
 }
 
-test "any of the patterns will do" {
+test "a name is excluded if any one of the patterns matches it" {
   expect matches(["a", "b", "c"], each("a", "b", "c"))
   expect not matches([], "a")
 }
@@ -18,7 +18,7 @@ test "a star is any characters or none, and a question mark is exactly one" {
   expect not matches([each("??", "*??", "??*", "*??*", "?*?")], "€")
 }
 
-test "every other character stands for itself" {
+test "in a pattern, any character but a star or a question mark stands for itself" {
   name = each("[a]", "[", `{a,b}`, `a\`, `\a`, `\\`, "!a", "a.")
   expect matches([name], name) and not matches([name], "a")
   expect matches([`a\*`], `a\bc`) and not matches([`a\*`], "a*")

@@ -10,7 +10,7 @@ fn holds_after(before: Str, after: Str) -> Bool {
   fingerprint.holds(io.open("log"))
 }
 
-test "a file may grow" {
+test "a fingerprint still holds of a file that has only grown" {
   expect holds_after(each("", "2027-01-07T14", ticks(0, 50), ticks(0, 99)), ticks(0, 99))
 }
 
@@ -22,7 +22,7 @@ test "a file that was emptied is noticed, even once it has grown back" {
   expect not holds_after("\0".repeat(1000) + ticks(0, 1), "\0".repeat(1026) + ticks(1, 2))
 }
 
-test "so is one that ends as it did, in a line that it keeps repeating" {
+test "a file that was emptied is noticed, though it ends in the same repeated line as before" {
   repeated = "\tat main\n".repeat(100)
   expect not holds_after(ticks(0, 9) + repeated, ticks(10, 19) + repeated)
 }

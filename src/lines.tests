@@ -67,13 +67,13 @@ test "text between two holes isn't jumped over" {
   expect lines.end_of_hole(6 * 4096) == 300_000
 }
 
-test "nor is one line of it" {
+test "a single line between two holes isn't jumped over" {
   file = file_of(concat([zero_bytes(300_000), "a\n", zero_bytes(3_000_000), "b\n"]))
   var lines = Lines.new(file, file.size())
   expect lines.end_of_hole(2 * 4096) == 300_000
 }
 
-test "nor is it when a third hole makes up for its blocks" {
+test "text between two holes isn't jumped over when a third hole makes up for its blocks" {
   pieces = [
     zero_bytes(300_000),
     copy "a\n".bytes,
@@ -87,7 +87,7 @@ test "nor is it when a third hole makes up for its blocks" {
   expect lines.end_of_hole(101 * 4096) == 300_000
 }
 
-test "nor are the last words between a hole and the zeros that a crash left" {
+test "the last words between a hole and a crash's zeros aren't jumped over" {
   file = file_of(concat([zero_bytes(1 << 20), "last words\n", zero_bytes(500)]))
   var lines = Lines.new(file, file.size())
   expect lines.end_of_hole(4096) == 1 << 20
@@ -164,7 +164,7 @@ test "whatever holes follow a file's first text, or end the file, that text is f
   }
 }
 
-test "so it is when a later hole is just as large as that text" {
+test "a file's first text is found though a later hole is just as large as it" {
   text = copy "b".repeat(100 * block_bytes).bytes
   contents = concat([
     zero_bytes(100 * block_bytes - 2),

@@ -39,7 +39,7 @@ test "a file that's out of order isn't cut to remove an overlap" {
 }
 
 // The header is two lines long, so that the file that's out of order is the shorter.
-test "nor is it cut when it's the shorter of the two" {
+test "a file that's out of order isn't cut, even if it's the shorter of two that overlap" {
   header = "#".repeat(51) + "\n"
   start = ticks(0, 180, 60)
   found = survey_of([("x.log", start + ticks(90, 91)), ("x.log.1", header + start)])

@@ -72,12 +72,12 @@ test "in a sampled file, a gap is a silence exactly if no zeros lie across it" (
   }
 }
 
-test "a gap isn't called final beside a file that couldn't be searched" {
+test "a gap isn't called lost beside a file that couldn't be searched" {
   expect outlines([("app.log", ticks(300, 600, 60)), ("app.log.1.bz2", "BZh9")])
     == ["unknown 0-5, app.log 0-5"]
 }
 
-test "nor is it beside a file or an archive that couldn't be listed" {
+test "a gap isn't called lost beside a file or an archive that couldn't be listed" {
   Fs.write_file("logs/old/app.log.2", "")
   Fs.write_file("logs/app.log.1", "")
   Fs.denied = ["logs/app.log.1"]
@@ -87,7 +87,7 @@ test "nor is it beside a file or an archive that couldn't be listed" {
   expect outlines([("web/web.log", "")]) == ["unknown 0-10", "unknown 0-10", "lost 0-10"]
 }
 
-test "nor beside an archive that's a link, and wasn't followed" {
+test "a gap isn't called lost beside an archive that's a link, and wasn't followed" {
   Fs.write_file("disk/app.log.1", ticks(0, 300, 60))
   io.make_folders("logs")
   file_details.make_symlink("../disk", "logs/old")

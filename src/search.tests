@@ -146,7 +146,7 @@ test "a file that begins in the repeated hour covers both readings, unless it st
     == Set.of(expected.map(minute => minute_of(start) + minute))
 }
 
-test "jitter is no step back there, and nor is a step in another hour" {
+test "in a file's opening hour, jitter is no step back, and nor is a step in another hour" {
   (later_lines, jitter, is_covered) = each(
     ("2026-10-25 02:30:00\n", 5s, true),
     ("2026-10-25 02:30:00\n", 4s, false),

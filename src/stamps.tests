@@ -119,7 +119,9 @@ test "nothing that a visitor sends or a file is named changes its line's time" (
   expect read_in_utc(each(lines_with_text).replace("TEXT", text)) == Reading.of(at("14:03:22"))
 }
 
-test "nor does it change the time of a line that quotes that one" (pieces: [Forgery]) {
+test "a visitor's text doesn't change the time of a line that quotes or passes on the visitor's" (
+  pieces: [Forgery],
+) {
   inner = each(lines_with_text).replace("TEXT", pieces.map(piece => piece.text).join(""))
   quoted = "\"{inner.replace(`\`, `\\`).replace(`"`, `\"`)}\""
   line = each(
@@ -136,7 +138,7 @@ test "nor does it change the time of a line that quotes that one" (pieces: [Forg
   expect read_in_utc(line) == Reading.of(at("15:00:00"))
 }
 
-test "nor does a forged proxy, or a request that's written ahead of its time" {
+test "a forged proxy, or a request that comes before its stamp, doesn't change a line's time" {
   line = each(
     `TEXT - - [07/Jan/2027:14:03:22 +0000] "GET /"`,
     `TEXT, 10.0.0.1, 10.0.0.2 - ann [07/Jan/2027:14:03:22 +0000] "GET /"`,

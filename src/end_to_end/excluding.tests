@@ -55,7 +55,7 @@ test "excluded files aren't saved, and don't count toward the limit" with scenar
   })
 }
 
-test "the report of a failed save leaves them out too" with scenarios {
+test "the report of a failed save leaves out excluded files" with scenarios {
   with_nginx(() => {
     io.make_folders("locked")
     file_details.chmod("locked", 0)

@@ -33,7 +33,7 @@ test "the minutes between a torn line and the restart are lost, from either side
   expect_report([("app.log", torn_log())], from, to, rows)
 }
 
-test "a file's other gaps are still silences" with scenarios {
+test "in a torn file, a gap with no zeros across it is still a silence" with scenarios {
   log = dated([
     "14:00:00 ok\n",
     "14:02:00 ok\n\0\0\0\0\0\0\0\0",
@@ -84,7 +84,7 @@ test "the rest of a stack trace is listed from the next file" with scenarios {
   expect_report(split_trace(), "14:09", "14:11", rows)
 }
 
-test "but not if its error is after the window" with scenarios {
+test "the rest of a stack trace isn't listed if its error is after the window" with scenarios {
   row = "14:08:00 - 14:08:00  read  logs/app.log.1  bytes 0-23  [NEXT IN LINE FOR DELETION]"
   expect_report(split_trace(), "14:08", "14:09", "logs/app.log\n  {row}")
 }

@@ -106,7 +106,7 @@ test "a sampled file says so last, even if it has no range" with scenarios {
   })
 }
 
-test "the report as JSON" with scenarios {
+test "the JSON has each service's ranges and gaps, and what was skipped" with scenarios {
   with_gap_and_silence(() => {
     write_file("logs/README", "hello\n")
     inode = io.open("logs/app.log.1").stat().inode
@@ -126,7 +126,7 @@ test "the report as JSON" with scenarios {
   })
 }
 
-test "the JSON has disorder, notes and errors too" with scenarios {
+test "the JSON has disorder, notes and errors" with scenarios {
   with_copy_and_disorder(() => {
     main_host().edit_disk(disk => disk.denied = ["logs/app.log.2"])
     outcome = run_command("--json {ten_minutes} logs")

@@ -164,7 +164,7 @@ fn expect_refusal(arguments: Str, words: Str) {
   expect main_host().edit_disk(disk => disk.changes_tried) == changes
 }
 
-test "a name that's taken is refused, whatever has it" with scenarios {
+test "a save to a name that's taken is refused, whatever has it" with scenarios {
   with_three_services(() => {
     _ = run_command("{four_minutes} --save incident logs")
     io.make_folders("empty")
@@ -193,7 +193,7 @@ test "a folder inside the survey is refused, by whatever path or link" with scen
   })
 }
 
-test "so is one below a folder that can't be listed" with scenarios {
+test "a folder below a surveyed one that can't be listed is refused" with scenarios {
   with_three_services(() => {
     io.make_folders("logs/drop/box")
     file_details.chmod("logs/drop", 0o300)

@@ -184,7 +184,7 @@ test "after the tenth round, a range that can't be copied is left out, and the r
   })
 }
 
-test "a service whose only range can't be read then has no file" with scenarios {
+test "after the tenth round, a service whose only range can't be read has no file" with scenarios {
   with_one_service(() => {
     write_file("logs/db.log", ticks(0, 600, 60))
     outcome = save_while(count => {
@@ -201,7 +201,8 @@ test "a service whose only range can't be read then has no file" with scenarios 
   })
 }
 
-test "a file that was renamed then is still saved, and is warned of" with scenarios {
+test "after the tenth round, a file that was renamed is still saved, and is warned of"
+    with scenarios {
   with_one_service(() => {
     named = each("logs", "logs/app.log logs/app.log.1")
     outcome = save_while(named, count => if count < 10 { refill(count) } else { cause(:rename) })
@@ -212,7 +213,8 @@ test "a file that was renamed then is still saved, and is warned of" with scenar
 }
 
 // The older log may be open by the time that the folder appears, so it's the live one that moves.
-test "but not if it has an excluded name before its copy begins" with scenarios {
+test "after the tenth round, a file isn't saved if it has an excluded name before its copy begins"
+    with scenarios {
   with_one_service(() => {
     outcome = save_while("--exclude '*.bak' logs", count => {
       if count < 10 { return refill(count) }
@@ -227,7 +229,8 @@ test "but not if it has an excluded name before its copy begins" with scenarios 
   })
 }
 
-test "if writing then fails, the report says nothing of the copying" with scenarios {
+test "if writing fails after the tenth round, the report says nothing of the copying"
+    with scenarios {
   with_one_service(() => {
     outcome = save_while(count => {
       refill(count)

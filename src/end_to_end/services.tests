@@ -35,7 +35,7 @@ test "one worker doesn't hide another's death" with scenarios {
   expect_report(files, "14:00", "14:04", rows)
 }
 
-test "a name that ends in a digit may be rotated by an inner number too" with scenarios {
+test "a name that ends in a digit may be rotated by an inner number" with scenarios {
   files: List<(Str, Text)> = [
     ("old/web1.2.log", dated(["14:00:00 a\n"])),
     ("web1.1.log", dated(["14:01:00 b\n"])),

@@ -99,7 +99,8 @@ test "a date in a later column doesn't outrank a leading epoch" with scenarios {
   expect_report([("http.log", log)], "14:01", "14:02", "logs/http.log\n  {row}")
 }
 
-test "other tabbed lines go by their dates" with scenarios {
+test "a tabbed line goes by a date in its first columns, or in any if it has no epoch"
+    with scenarios {
   files: List<(Str, Text)> = [
     ("orders.log", "1700000000\t2026-01-06 14:01:00\tpaid\n"),
     ("wide.log", "a\tb\tc\td\te\t2026-01-06 14:01:00\tx\n"),
