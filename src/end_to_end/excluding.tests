@@ -3,7 +3,7 @@ import file_details
 import io
 import server/scenarios { CommandResult, read_file, run_command, write_file }
 import /src/helpers { dated }
-import ./machine { run_despite, with_files, without_shrank_note }
+import ./machine { expect_report, run_despite, with_files, without_shrank_note }
 
 const two_minutes = "--from '2026-01-06 14:00' --to '2026-01-06 14:02'"
 const heading = "From 2026-01-06 14:00:00 +00:00 to 2026-01-06 14:02:00 +00:00"
@@ -36,6 +36,31 @@ test "a service whose files are all excluded is left out" with scenarios {
     expect_paragraphs("--exclude 'access.log*' logs", [api, "Excluded 2 files"])
     expect_paragraphs("--exclude '*' logs", ["No logs were found.", "Excluded 3 files"])
   })
+}
+
+test "an excluded file leaves its service's gap in doubt, as a compressed one does" with scenarios {
+  files: List<(Str, Text)> = [
+    ("api.log", dated(["14:02:00 a\n"])),
+    ("api.log.1.bz2", "BZh9"),
+    ("db.log", dated(["14:02:30 b\n"])),
+    ("db.log.1", dated(["14:00:00 c\n", "14:01:00 d\n"])),
+  ]
+
+  rows = """
+    logs/api.log
+      14:00:00 - 14:02:00  GAP   nothing for 2 minutes, unless it's in a file that wasn't searched
+      14:02:00 - 14:02:00  read  logs/api.log  bytes 0-22
+      note: logs/api.log.1.bz2 is next in line for deletion
+      note: logs/api.log.1.bz2 wasn't searched: it's compressed
+
+    logs/db.log
+      14:00:00 - 14:02:00  GAP   nothing for 2 minutes, unless it's in a file that wasn't searched
+      14:02:30 - 14:02:30  read  logs/db.log  bytes 0-22
+      note: logs/db.log.1 is next in line for deletion
+
+    Excluded 1 file
+    """
+  expect_report(files, "14:00", "14:03", rows, "--exclude 'db.log.?' logs")
 }
 
 test "excluded files aren't saved, and don't count toward the limit" with scenarios {

@@ -67,6 +67,26 @@ test "a file whose only line is unfinished is a log, if that's in the window" wi
   expect_report(files, "14:00", "14:05", rows)
 }
 
+test "zeros at either end of a file, and an unfinished line, are in no range" with scenarios {
+  files: List<(Str, Text)> = [
+    ("a.log", "\0".repeat(10) + dated(["14:00:00 a\n", "14:01:00 b\n"]) + "\0".repeat(5)),
+    ("b.log", "\0".repeat(4) + dated(["14:01:00 cut"])),
+    ("b.log.1", dated(["14:00:30 c\n\tat ma"])),
+  ]
+
+  rows = """
+    logs/a.log
+      14:00:00 - 14:01:00  read  logs/a.log  bytes 10-54
+
+    logs/b.log
+      14:00:30 - 14:00:30  read  logs/b.log.1  bytes 0-22  [NEXT IN LINE FOR DELETION]
+      14:01:00 - 14:02:00  GAP   nothing survives for 1 minute
+      note: logs/b.log ends with an unfinished line, at bytes 4-27
+      note: logs/b.log.1 ends with an unfinished line, at bytes 22-28
+    """
+  expect_report(files, "14:00", "14:02", rows)
+}
+
 fn split_trace() -> List<(Str, Text)> {
   [
     ("app.log.1", dated(["14:08:00 ok\n", "14:09:00 ERROR boom\n\tat a.B\n"])),

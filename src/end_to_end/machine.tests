@@ -19,12 +19,12 @@ pub fn with_files(files: [(Str, Text)], zone: Str = "UTC", scene: fn()) {
 }
 
 // Surveys these files of the folder "logs" between two minutes of 2026-01-06, and expects these
-// rows below the heading.
-pub fn expect_report(files: [(Str, Text)], from: Str, to: Str, rows: Str) {
+// rows below the heading. `arguments` come after the window.
+pub fn expect_report(files: [(Str, Text)], from: Str, to: Str, rows: Str, arguments: Str = "logs") {
   with_files([], () => {
     for (name, text) in files { write_file("logs/{name}", text) }
     heading = "From 2026-01-06 {from}:00 +00:00 to 2026-01-06 {to}:00 +00:00"
-    expect run_command("--from 2026-01-06T{from} --to 2026-01-06T{to} logs")
+    expect run_command("--from 2026-01-06T{from} --to 2026-01-06T{to} {arguments}")
       == CommandResult { stdout: "{heading}\n\n{rows}\n" }
   })
 }

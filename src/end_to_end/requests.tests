@@ -2,8 +2,8 @@
 import io
 import sim
 import server/scenarios { CommandResult, main_host, run_command, start_command, write_file }
-import /src/helpers { ticks }
-import ./machine { ten_minutes, with_gap_and_silence }
+import /src/helpers { dated, ticks }
+import ./machine { expect_report, ten_minutes, with_gap_and_silence }
 
 test "jitter narrows a file that's a little out of order" with scenarios {
   with_gap_and_silence(() => {
@@ -11,6 +11,29 @@ test "jitter narrows a file that's a little out of order" with scenarios {
     expect run_command("{ten_minutes} web.log").stdout.contains("bytes 0-78  [whole file")
     expect run_command("{ten_minutes} --jitter 1s web.log").stdout.contains("bytes 26-78\n")
   })
+}
+
+test "jitter decides whether files that step back are listed whole" with scenarios {
+  files: List<(Str, Text)> = [
+    (
+      "web.log",
+      dated(["13:59:00 a\n", "14:00:02 b\n", "14:00:00 c\n", "14:01:00 d\n", "14:05:00 e\n"]),
+    ),
+    ("web.log.1", dated(["13:00:05 f\n", "13:00:00 g\n"])),
+  ]
+
+  whole = """
+    logs/web.log
+      14:00:00 - 14:01:00  read  logs/web.log  bytes 0-110  [whole file: out of order by 2s]
+      not in window        read  logs/web.log.1  bytes 0-44  [NEXT IN LINE FOR DELETION]  [whole file: out of order by 5s]
+    """
+  narrowed = """
+    logs/web.log
+      14:00:00 - 14:01:00  read  logs/web.log  bytes 22-88
+      note: logs/web.log.1 is next in line for deletion
+    """
+  (arguments, rows) = each(("logs", whole), ("--jitter 5s logs", narrowed))
+  expect_report(files, "14:00", "14:02", rows, arguments)
 }
 
 test "reading every line finds what the samples miss" with scenarios {
@@ -38,6 +61,8 @@ fn refusal(message: Str) -> CommandResult {
 test "a bad request is refused with 2" with scenarios {
   with_gap_and_silence(() => {
     expect run_command("{ten_minutes} gone") == refusal("gone: no such file or folder")
+    expect run_command("{ten_minutes} logs/app.log logs/gone.log")
+      == refusal("logs/gone.log: no such file or folder")
     expect run_command("--from 1h --to 2h logs")
       == refusal("--from has to be before --to, or before now")
     expect run_command("--from 1h --to 1h logs")

@@ -50,3 +50,35 @@ test "a name that ends in a digit may be rotated by an inner number" with scenar
     """
   expect_report(files, "14:00", "14:03", rows)
 }
+
+test "a service takes in its archive, and a copy under another name" with scenarios {
+  files: List<(Str, Text)> = [
+    ("app.log", dated(["14:01:00 b\n", "14:02:00 c\n", "14:03:00 d\n"])),
+    ("archive/app.log-20260106", dated(["13:59:00 z\n", "14:00:00 a\n"])),
+    ("evidence.txt", dated(["14:01:00 b\n", "14:02:00 c\n"])),
+  ]
+
+  rows = """
+    logs/app.log
+      14:00:00 - 14:00:00  read  logs/archive/app.log-20260106  bytes 22-44  [NEXT IN LINE FOR DELETION]
+      14:01:00 - 14:03:00  read  logs/app.log  bytes 0-66
+      note: logs/evidence.txt bytes 0-44 are left out, as a copy of logs/app.log
+    """
+  expect_report(files, "14:00", "14:04", rows)
+}
+
+test "a file that I didn't name doesn't fill the gap between those that I did" with scenarios {
+  files: List<(Str, Text)> = [
+    ("app.log", dated(["14:02:00 c\n"])),
+    ("app.log.1", dated(["14:01:00 b\n"])),
+    ("app.log.2", dated(["14:00:00 a\n"])),
+  ]
+
+  rows = """
+    logs/app.log
+      14:00:00 - 14:00:00  read  logs/app.log.2  bytes 0-22  [NEXT IN LINE FOR DELETION]
+      14:01:00 - 14:02:00  GAP   nothing survives for 1 minute
+      14:02:00 - 14:02:00  read  logs/app.log  bytes 0-22
+    """
+  expect_report(files, "14:00", "14:03", rows, "logs/app.log logs/app.log.2")
+}

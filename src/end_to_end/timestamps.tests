@@ -83,6 +83,46 @@ test "a visitor's text doesn't date a request, and a request doesn't date a reco
   expect_report(files, "14:00", "14:03", rows)
 }
 
+test "a line goes by its own time, in JSON, in logfmt, in color or behind a prefix" with scenarios {
+  json = [
+    `{"event":{"time":"2026-01-06T13:00:00Z"},"ts":1767708000500}`,
+    `{"time":"2026-01-06T15:01:00+01:00"}`,
+  ]
+  logfmt = [
+    `level=warn since=2026-01-06T13:00:00Z time=2026-01-06T14:00:10Z`,
+    `level=info msg="at time=2026-01-06T13:00:00Z" ts=1767708070`,
+  ]
+  red = [
+    "\u{1b}[31mERROR\u{1b}[0m 2026-01-06 02:00:30 PM x",
+    "[Tue Jan 06 14:01:30.000000 2026] [core:error] y",
+  ]
+  relay = [
+    `2026-01-06T14:00:20Z stdout F 10.0.0.1 - - [06/Jan/2026:13:00:00 +0000] "GET /"`,
+    `10.0.0.1 - 2026-01-06T13:00:00Z [06/Jan/2026:14:01:20 +0000] "GET /"`,
+  ]
+  files: List<(Str, Text)> = [
+    ("json.log", json.join("\n") + "\n"),
+    ("logfmt.log", logfmt.join("\n") + "\n"),
+    ("red.log", red.join("\n") + "\n"),
+    ("relay.log", relay.join("\n") + "\n"),
+  ]
+
+  rows = """
+    logs/json.log
+      14:00:00 - 14:01:00  read  logs/json.log  bytes 0-98
+
+    logs/logfmt.log
+      14:00:10 - 14:01:10  read  logs/logfmt.log  bytes 0-124
+
+    logs/red.log
+      14:00:30 - 14:01:30  read  logs/red.log  bytes 0-89
+
+    logs/relay.log
+      14:00:20 - 14:01:20  read  logs/relay.log  bytes 0-149
+    """
+  expect_report(files, "14:00", "14:02", rows)
+}
+
 test "a date in a file's name doesn't date an audit record" with scenarios {
   log = """
     type=SYSCALL msg=audit(1767708060.123:45): arch=c000003e syscall=2
