@@ -1,5 +1,6 @@
 import time
 import zone
+import ./dating { Calendar, Reading }
 
 pub fn moment(text: Str) -> Moment { time.parse(text) else panic("not RFC 3339") }
 
@@ -22,3 +23,9 @@ pub fn ticks(first: Int, end: Int, step: Int = 1) -> Text {
 
 // Each line begins with a time on 2026-01-06, such as "14:00:00 ok\n".
 pub fn dated(lines: [Str]) -> Text { lines.map(line => "2026-01-06 {line}").join("") }
+
+// The time of a line, in a file that last changed at `modified`.
+pub fn read_in_utc(line: Str, modified: Moment = at("18:00:00")) -> Reading? {
+  var calendar = Calendar.new(zone.Zone.new_utc(), modified)
+  calendar.read(line)
+}

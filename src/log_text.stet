@@ -1,6 +1,6 @@
 // The words that claims use for a log's lines and their times. None of this is built.
+import ./dating { Dating, Reading }
 import ./lines { ends_line, has_no_zero, line_end, zeros }
-import ./stamps { Dating, Reading }
 import ./tally { Period }
 import ./window { Window, minute_of }
 

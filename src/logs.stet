@@ -3,12 +3,13 @@ import file_details
 import io
 import system { FsError }
 import zone { Zone }
+import ./dating { Calendar }
 import ./fingerprints { Fingerprint }
 import ./folders { Entry }
 import ./lines { Lines, ends_line, line_endings, may_begin_text }
 import ./log_text { LogText }
 import ./search { Findings, Query, Range }
-import ./stamps { Calendar }
+import ./stamps
 import ./window { Window }
 
 pub data Log {

@@ -2,9 +2,9 @@
 part proofs/search
 
 import io
+import ./dating { Calendar, Reading }
 import ./lines { Lines }
 import ./log_text { LogText }
-import ./stamps { Calendar, Reading }
 import ./tally { Jitter, Period, Sample, Tally }
 import ./window { Window, minute_of }
 

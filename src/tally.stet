@@ -1,5 +1,5 @@
 // What a file's stamped lines say about the window, and which lines needn't be read to know it.
-import ./stamps { Reading }
+import ./dating { Reading }
 import ./window { Window, minute_of }
 
 // How far a stamp may be behind an earlier line's while the file still counts as in order.
