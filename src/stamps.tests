@@ -169,6 +169,24 @@ test "a date outranks a leading epoch in just the first four words, however they
   expect read_in_utc("x{rest}")?.earlier == if is_read { at("14:03:22") } else { none }
 }
 
+test "before a web server's stamp, a carriage return or a form feed ends a word too" {
+  line = "1799334000 a b c".replace(" ", each("\r", "\u{c}"))
+  expect read_in_utc("{line} [07/Jan/2027:14:03:22]") == Reading.of(at("15:00:00"))
+  expect read_in_utc("{line} 2027-01-07 14:03:22") == Reading.of(at("14:03:22"))
+}
+
+test "a date that begins a line outranks a web server's, though its end may pass for a client" {
+  expect read_in_utc(`2027-01-07 15:00:00 - - [07/Jan/2027:14:03:22 +0000] "GET /"`)
+    == Reading.of(at("15:00:00"))
+}
+
+test "quotes only hide a later time field in a record that quotes a web server's line" {
+  record = `web-1 | msg="TEXT time=2027-01-07T14:03:22Z" time=2027-01-07T15:00:00Z`
+  expect read_in_utc(record.replace("TEXT", "a b")) == Reading.of(at("14:03:22"))
+  expect read_in_utc(record.replace("TEXT", "10.0.0.1 - - [05/May/2020:05:05:05 +0000]"))
+    == Reading.of(at("15:00:00"))
+}
+
 test "a time inside a message isn't the line's own" {
   line = each(
     "",
