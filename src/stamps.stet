@@ -19,6 +19,10 @@ const time_fields: List<Text> = [
   "time_iso8601",
 ]
 
+const spaces = ascii_set(" ")
+const spaces_and_tabs = ascii_set(" \t")
+const whitespace = ascii_set_where(c => c.is_space())
+const alphanumerics = ascii_set_where(c => c is 'a'..='z' | 'A'..='Z' | '0'..='9')
 const quotes_and_spaces = ascii_set("\" ")
 const quotes_and_backslashes = ascii_set("\"\\")
 const quotes_and_brackets = ascii_set("\"[]\{}")
@@ -50,35 +54,69 @@ fn without_colors(line: [u8]) -> List<u8> {
   plain
 }
 
-fn find_in_plain(line: [u8]) -> Stamp? {
-  if line.starts_with("\t") or line.starts_with("  ") { return none }
-  if line.starts_with("\{") { return in_json(line) else among_first_words(line) }
+// This is the whole order of precedence. The first rule that finds a stamp decides.
+fn find_in_plain(text: [u8]) -> Stamp? {
+  if text.starts_with("\t") or text.starts_with("  ") { return none }
+  if text.starts_with("\{") { return in_json(text) else among_first_words(text) }
+  if leading_date(text) is some(stamp) { return stamp }
 
-  // Most lines begin with their stamp, and needn't be searched for a label.
-  if formats.read_calendar(line) is some(stamp) and not labels.may_begin_with_client(line) {
-    return stamp
+  line = Line.new(text)
+  line.logfmt_field()
+    else line.early_date()
+    else line.early_epoch()
+    else line.later_field()
+    else line.label?.stamp
+}
+
+// This is a rule of its own, though it also spares most lines the search for a label. In
+// "2027-01-07 14:03:22 - - [", the time of day would pass for a client, and `early_date` would then
+// miss it. A date that's just one word may really be in a client's place, where it can be forged.
+fn leading_date(text: [u8]) -> Stamp? {
+  stamp = try formats.read_calendar(text)
+  if labels.may_begin_with_client(text) { none } else { stamp }
+}
+
+// A line with a label is a web server's or an audit record, and has text that someone else chose.
+// So the label's stamp only gives way to that of a program that passed the line on, which is in the
+// `prefix`, or to that of a record that quotes it. With no label, the prefix is the whole text.
+type Line { text: [u8], label: Label?, prefix: [u8], quotes_label: Bool }
+
+inline fn Line.new(text: [u8]) -> Line {
+  label = labels.find(text)
+    else return Line { text, label: none, prefix: text, quotes_label: false }
+  quotes_label = ends_in_quoted_value(text[..label.at])
+  Line { text, label, prefix: text[..label.start], quotes_label }
+}
+
+fn Line.logfmt_field(self) -> Stamp? {
+  in_logfmt(if @quotes_label { @text } else { @prefix })
+}
+
+fn Line.early_date(self) -> Stamp? { among_first_words(@prefix) }
+
+// An epoch may be an id. So like any date in the first words, a label's there outranks it.
+fn Line.early_epoch(self) -> Stamp? {
+  epoch = try leading_epoch(@prefix)
+  label = @label else return epoch
+  var words_before = 0
+  for at in 0..label.at {
+    if ends_word(@text, at, whitespace) { words_before += 1 }
   }
 
-  if labels.find(line) is some(label) { return in_labeled(line, label) }
-  in_logfmt(line) else among_first_words(line) else leading_epoch(line) else in_later_field(line)
+  if words_before <= max_words_before { none } else { epoch }
 }
 
-// A label's stamp only gives way to that of a program that passed the line on, or that quotes it.
-fn in_labeled(line: [u8], label: Label) -> Stamp {
-  prefix = line[..label.start]
-  is_quoted = ends_in_quoted_value(line[..label.at])
-  in_logfmt(if is_quoted { line } else { prefix })
-    else among_first_words(prefix)
-    else epoch_before(label, line)
-    else (if is_quoted { in_later_field(line, skips_quoted: true) } else { none })
-    else label.stamp
-}
+// Finds a field such as `time=2027-01-07T14:03:22Z` after other words. Once a line has a label,
+// only the fields of a record that quotes it can be trusted, and not what's in their quotes.
+fn Line.later_field(self) -> Stamp? {
+  if @label is not none and not @quotes_label { return none }
+  var rest = @text
+  while rest.cut('=') is (before, some(value)) {
+    if time_in_field(before.cut_last(' ').1 else before, value) is some(stamp) { return stamp }
+    rest = if @quotes_label { try after_any_string(value) } else { value }
+  }
 
-// Like any date, a label's outranks a leading epoch if it's in the first words.
-fn epoch_before(label: Label, line: [u8]) -> Stamp? {
-  epoch = try leading_epoch(line[..label.start])
-  words_before = line[..=label.at].words().count() - 1
-  if words_before > max_words_before { epoch } else { none }
+  none
 }
 
 // Returns whether the text stops partway through a field such as `msg="two words"`.
@@ -93,21 +131,25 @@ fn ends_in_quoted_value(text: [u8]) -> Bool {
 
 // A tab only ends a word after a leading epoch. Without one, the date may be in any column.
 fn among_first_words(line: [u8]) -> Stamp? {
-  splits_at_tabs = leading_epoch(line) is not none
-  var words = 0, previous: u8 = ' '
-  for at, written in line {
-    byte = if splits_at_tabs and written == '\t' { ' ' } else { written }
-    if byte == ' ' and previous != ' ' { words += 1 }
-    if words > max_words_before { break }
-    starts_token = is_alphanumeric(byte) and not is_alphanumeric(previous)
-    if starts_token and formats.read_calendar(line[at..]) is some(stamp) { return stamp }
-    previous = byte
+  separators = if leading_epoch(line) is none { spaces } else { spaces_and_tabs }
+  var words_before = 0, at = 0
+  while at < line.size and words_before <= max_words_before {
+    if alphanumerics.has(line[at]) {
+      if formats.read_calendar(line[at..]) is some(stamp) { return stamp }
+      at = line.skip(at, alphanumerics)
+    } else {
+      if ends_word(line, at, separators) { words_before += 1 }
+      at += 1
+    }
   }
 
   none
 }
 
-fn is_alphanumeric(byte: u8) -> Bool { byte.is_letter() or byte.is_digit() }
+// A stamp is in the first words if no more than `max_words_before` end before it.
+fn ends_word(line: [u8], at: Size, separators: AsciiSet) -> Bool {
+  at > 0 and separators.has(line[at]) and not separators.has(line[at - 1])
+}
 
 fn leading_epoch(line: [u8]) -> Stamp? { formats.read_epoch(line.strip_prefix("[") else line) }
 
@@ -139,21 +181,9 @@ fn in_logfmt(line: [u8]) -> Stamp? {
     name = rest[..rest.skip(0, name_characters)]
     value = try rest[name.size..].strip_prefix("=")
     if time_in_field(name, value) is some(stamp) { return stamp }
-    quoted = if value.starts_with("\"") { try end_of_string(value, 0) } else { 0 }
-    rest = (try value[quoted..].cut(' ').1).trim_start()
+    after = try after_any_string(value)
+    rest = (try after.cut(' ').1).trim_start()
   }
-}
-
-// Finds a field such as `time=2027-01-07T14:03:22Z` after other words.
-fn in_later_field(line: [u8], skips_quoted: Bool = false) -> Stamp? {
-  var rest = line
-  while rest.cut('=') is (before, some(value)) {
-    if time_in_field(before.cut_last(' ').1 else before, value) is some(stamp) { return stamp }
-    quoted = if skips_quoted and value.starts_with("\"") { try end_of_string(value, 0) } else { 0 }
-    rest = value[quoted..]
-  }
-
-  none
 }
 
 // `value` runs to the end of the line.
@@ -161,6 +191,11 @@ fn time_in_field(name: [u8], value: [u8]) -> Stamp? {
   if not time_fields.any(field => field.bytes == name) { return none }
   text = value[value.skip(0, quotes_and_spaces)..]
   formats.read_calendar(text) else formats.read_epoch(text) else labels.read_bracketed(text)
+}
+
+// Passes over the quoted string that `value` may begin with. Returns none if it isn't closed.
+fn after_any_string(value: [u8]) -> [u8]? {
+  if value.starts_with("\"") { value[(try end_of_string(value, 0))..] } else { value }
 }
 
 // Returns the offset after the quote that closes the one at `start`.
