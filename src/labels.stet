@@ -29,18 +29,24 @@ fn of_request(line: [u8]) -> Label? {
   quote = line.find_bytes(" \"")
   start = start_of_clients(line[..min(first.at, quote else line.size)])
 
-  // A user's name comes before the stamp and may look like one, but it can't have a bare quote.
-  if start < first.at
-      and quote is some(end)
-      and line[..end].ends_with("]")
-      and line[..end].find_last('[') is some(at)
-      and at > first.at
-      and line[at - 1] == ' '
-      and read_bracketed(line[at..]) is some(stamp) {
-    return Label { stamp, at, start }
+  // After a client comes a user's name, which may look like a stamp but can't have a bare quote. So
+  // the real stamp is the one just before the quoted request.
+  may_be_user_name = start < first.at
+  last = if may_be_user_name and quote is some(end) {
+    bracketed_at_end(line[..end], after: first.at)
+  } else {
+    none
   }
 
-  Label { ..first, start }
+  Label { ..(last else first), start }
+}
+
+// Reads the stamp that `text` ends with, if that's a word of its own and begins after this offset.
+fn bracketed_at_end(text: [u8], after: Size) -> Label? {
+  if not text.ends_with("]") { return none }
+  at = try text.find_last('[')
+  if at <= after or text[at - 1] != ' ' { return none }
+  Label { stamp: try read_bracketed(text[at..]), at, start: at }
 }
 
 // The stamp is in the line's first brackets, or in any that follow the dash after its client.
