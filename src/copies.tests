@@ -11,7 +11,7 @@ fn whole_day() -> Query {
 
 fn log_of(path: Path, text: Str) -> Log {
   io.save(path, text)
-  entry = folders.list([path]).entries.values()[0]
+  entry = folders.list([path], []).entries.values()[0]
   logs.examine(entry, Zone.new_utc(), whole_day())
 }
 

@@ -45,7 +45,7 @@ pub fn Destination.refusal(self, roots: [Path]) -> Refusal? {
 
   details = file_details.metadata_of(parent)
   id = FileId { device: details.device, inode: details.inode }
-  listing = folders.list(roots)
+  listing = folders.list(roots, patterns: [])  // An excluded file mustn't be cleared away either.
   if listing.takes_in(id, real_name) { return :inside }
 
   last_part = system.decode_file_name((try @path.name()).bytes)

@@ -49,7 +49,7 @@ pub data Listing {
 
 // Each root is a file or a folder. A link inside a folder isn't followed, but it counts as a name
 // of its target if that's listed anyway, and isn't excluded.
-pub fn list(roots: [Path], patterns: [Pattern] = []) -> Listing {
+pub fn list(roots: [Path], patterns: [Pattern]) -> Listing {
   var listing = Listing { patterns }
   for root in roots {
     _ = listing.add_root(root, root.display()) catch e { listing.add_failure(root.display(), e) }

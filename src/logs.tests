@@ -8,7 +8,7 @@ with Fs, Disk, FileInfo, FileControl = FakeDisk.new()
 
 fn examine_path(path: Path) -> Contents {
   query = Query { window: Window { from: at("14:00:00"), to: at("14:01:00") } }
-  examine(folders.list([path]).entries.values()[0], Zone.new_utc(), query).contents
+  examine(folders.list([path], []).entries.values()[0], Zone.new_utc(), query).contents
 }
 
 // The name is a compressed file's, and makes no difference.

@@ -7,6 +7,7 @@ import ./destination { Destination }
 import ./exclusions { Pattern }
 import ./json_report
 import ./report { Report }
+import ./request { Request }
 import ./roots { Roots }
 import ./saving
 import ./search { Query, Sampling }
@@ -25,7 +26,7 @@ data Options {
   jitter: Jitter = 0s,  // let a timestamp be this far behind an earlier one, and still be in order
   read_all: Bool,       // read every line, to find any disorder that sampling would miss
   // leave out files with such a name, where * is any characters and ? is one
-  exclude: List<Pattern>,
+  patterns: List<Pattern>,
   json: Bool,         // print the report as JSON
   save: cli.File?,    // copy the ranges and the report into this new folder
   save_limit: Text?,  // the most that the saved ranges may add up to (default: 1G)
@@ -35,7 +36,7 @@ Options is cli.Cli {
   roots as "PATH"
   from as "--from TIME"
   to as "--to TIME"
-  exclude as "--exclude PATTERN"
+  patterns as "--exclude PATTERN"
   save as "--save DIR"
   save_limit as "--save-limit SIZE"
 }
@@ -74,6 +75,16 @@ fn destination_of(options: Options) -> Destination? {
   Destination { path: folder.path(), name: folder.text(), limit }
 }
 
+fn request_of(options: Options) -> Request {
+  now = Clock.now()
+  local = zone.local(system.time_zone())
+  query = query_of(options, local, now)
+  folder = destination_of(options)
+  var roots = Roots.new(options.roots.map(root => root.setting()))
+  roots.find_all()
+  Request { roots, patterns: options.patterns, local, query, now, destination: folder }
+}
+
 // Returns the exit code.
 fn run(options: Options) -> u8 {
   // Without --save, nothing is written.
@@ -84,36 +95,22 @@ fn run(options: Options) -> u8 {
   // Nor is it unless the folder has been checked, and wasn't refused.
   claim before Destination.create(_, _) { Destination.refusal returned none }
 
-  now = Clock.now()
-  local = zone.local(system.time_zone())
-  query = query_of(options, local, now)
-  save = destination_of(options)
-  var roots = Roots.new(options.roots.map(root => root.setting()))
-  roots.find_all()
-
-  found = survey_and_save(
-    roots, options.exclude, local, query, now, save,
-  ) catch saving.Failed(failed) {
+  request = request_of(options)
+  found = carry_out(request) catch saving.Failed(failed) {
     // The reason comes first, since a reader that goes away ends the program.
     code = io.report(3, "logcover: nothing was saved: {system.unquoted_line(failed.reason)}")
-    return max(code, print(failed.report, options.json, local))
+    return max(code, print(failed.report, options.json, request.local))
   }
 
-  print(found, options.json, local)
+  print(found, options.json, request.local)
 }
 
-fn survey_and_save(
-  roots: Roots,
-  exclude: [Pattern],
-  local: Zone,
-  query: Query,
-  now: Moment,
-  save: Destination?,
-) -> Report {
-  if save is some(folder) {
-    refusal = folder.refusal(roots.paths()) catch e {
+// Checks the folder to save in, if there is one, and then runs the survey.
+fn carry_out(request: Request) -> Report {
+  if request.destination is some(folder) {
+    refusal = folder.refusal(request.roots.paths()) catch e {
       fail saving.Failed {
-        report: survey.run(roots, local, query, now, exclude: exclude),
+        report: survey.run(Request { ..request, destination: none }),
         reason: "{folder.name}: {e.reason}",
       }
     }
@@ -121,7 +118,7 @@ fn survey_and_save(
     if refusal is some(why) { fail BadRequest { message: "{folder.name} {why.message}" } }
   }
 
-  survey.run(roots, local, query, now, save, exclude)
+  survey.run(request)
 }
 
 // Returns the exit code.

@@ -5,14 +5,14 @@ import io
 import system { FakeDisk }
 import time
 import unix { FakeProcess }
-import zone { Zone }
 import ./destination { Destination }
 import ./exclusions { Pattern }
 import ./helpers { at, line_at }
 import ./report { Coverage, GapKind, Read }
-import ./roots { Roots }
+import ./request { Request }
 import ./search { Query, Sampling }
 import ./survey
+import ./survey_helpers { request_for }
 import ./window { Window }
 
 with Fs, Disk, FileInfo, FileControl = FakeDisk.new(), Process = FakeProcess.new()
@@ -381,17 +381,15 @@ test "however a stream is written, split and copied, the report agrees with a pl
 
   window = Window { from: moment_at(world.from), to: moment_at(world.to) }
   query = Query { window, jitter: 1s * world.jitter, sampling }
-  [coverage] = survey.run(Roots(["logs"]), Zone.new_utc(), query, at("18:00:00")).services else {
-    panic("not one service")
-  }
-
+  request = request_for(["logs"], query)
+  [coverage] = survey.run(request).services else panic("not one service")
   expect_right_ranges(world, coverage)
   expect_no_repeats(world, coverage)
   expect_right_gaps(world, coverage)
   expect_right_times(world, coverage, slack: if may_skip { world.jitter } else { 0 })
 
   folder = Destination { path: "kept", name: "kept", limit: 1 << 30 }
-  saved = survey.run(Roots(["logs"]), Zone.new_utc(), query, at("18:00:00"), folder).services[0]
+  saved = survey.run(Request { ..request, destination: folder }).services[0]
   expect_right_ranges(world, saved)
   expect_right_copy(world, saved)
 
@@ -406,7 +404,7 @@ test "however a stream is written, split and copied, the report agrees with a pl
   }
 
   patterns: List<Pattern> = excluded.map(file => copy file.name)
-  narrowed = survey.run(Roots(["logs"]), Zone.new_utc(), query, at("18:00:00"), folder, patterns)
+  narrowed = survey.run(Request { ..request, patterns, destination: folder })
   expect (narrowed.excluded else []) == excluded.map(file => "logs/{file.name}")
   expect_right_ranges(rest, narrowed.services[0])
   expect_no_repeats(rest, narrowed.services[0])

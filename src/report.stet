@@ -7,7 +7,9 @@ import ./tally { Period }
 import ./window { Window, minute_of }
 
 // `skipped` has what belongs to no service, such as a binary file or a folder that can't be read.
-// `unsettled` names the files that were still changing or failing when the survey gave up.
+// `unsettled` has the names in the warning: files that were still changing or failing when the
+// survey gave up, named files that have left their folders, and files that changed as they were
+// being saved.
 // `excluded` has the names that matched a pattern, and is none if no pattern was given.
 // `saved_in` is the folder that has a copy of the ranges, as the user wrote it.
 pub data Report {

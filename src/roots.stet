@@ -44,8 +44,8 @@ pub fn Roots.find_all(edit self) {
 }
 
 // Lists what the paths name now, and each file that one of them has named before.
-pub fn Roots.list(edit self, exclude: [Pattern]) -> Listing {
-  var listing = folders.list(@paths(), exclude), neighbors = Neighbors {}
+pub fn Roots.list(edit self, patterns: [Pattern]) -> Listing {
+  var listing = folders.list(@paths(), patterns), neighbors = Neighbors {}
   for edit root in @all { root.follow(edit listing, edit neighbors) }
   listing
 }
@@ -84,12 +84,12 @@ fn Sighting.id(self) -> FileId { FileId { device: @details.device, inode: @detai
 
 // A deleted file's id soon passes to a new one, which was made after the old one's last change. If
 // there's no telling when it was made, a file with another name mustn't have become smaller.
-fn Sighting.is_still(self, before: Sighting, exclude: [Pattern]) -> Bool {
-  claim if exclusions.matches(exclude, @name) { io.open never called }
+fn Sighting.is_still(self, before: Sighting, patterns: [Pattern]) -> Bool {
+  claim if exclusions.matches(patterns, @name) { io.open never called }
 
   if @id() != before.id() { return false }
   if @details.changed == before.details.changed { return true }
-  if not exclusions.matches(exclude, @name) and creation_of(@path) is some(created) {
+  if not exclusions.matches(patterns, @name) and creation_of(@path) is some(created) {
     return created <= before.details.changed
   }
 
@@ -105,14 +105,14 @@ fn creation_of(path: Path) -> FileTime? {
 // The files in each folder that has been searched, which is only done once for a listing.
 type Neighbors { by_folder: Map<Text, Map<FileId, List<Sighting>>> = Map() }
 
-fn Neighbors.find(edit self, file: Sighting, folder: Path, exclude: [Pattern]) -> Sighting? {
+fn Neighbors.find(edit self, file: Sighting, folder: Path, patterns: [Pattern]) -> Sighting? {
   prefix = names.split_path(file.name).0
   edit files = @by_folder.get_or_insert_by(prefix, () => files_in(folder, prefix))
-  links = (try files.get(file.id())).filter(link => link.is_still(file, exclude))
+  links = (try files.get(file.id())).filter(link => link.is_still(file, patterns))
 
   // If it has several names, the new one is taken to be the most like the old.
   copy try links.max_by(link => {
-    (not exclusions.matches(exclude, link.name), link.name.bytes.common_prefix(file.name).size)
+    (not exclusions.matches(patterns, link.name), link.name.bytes.common_prefix(file.name).size)
   })
 }
 

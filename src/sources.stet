@@ -2,13 +2,11 @@
 // once for its checksum, soon after the search, and once to be copied.
 import io
 import xxh { Xxh64 }
-import zone { Zone }
-import ./exclusions { Pattern }
 import ./folders { Entry, FileId, Listing }
 import ./lines { Lines }
 import ./logs { Change, Log }
 import ./report { Read }
-import ./roots { Roots }
+import ./request { Request }
 import ./search { Range }
 
 // The survey has to start again, because of what happened to this file.
@@ -17,23 +15,15 @@ pub data Interrupted { id: FileId, change: Change }
 // A change to a log interrupts any round but the last, which saves what it can.
 pub type Sources {
   logs: read Map<FileId, Log>,
-  roots: Roots,
-  exclude: [Pattern],
-  local: Zone,
+  request: Request,
   is_last_round: Bool,
   checksums: Map<FileId, u64> = Map(),      // of the ranges that are still as the survey found them
   pub readonly changed: Set<Text> = Set(),  // the names of the files that didn't hold still
   relisted: Listing? = none,                // once a file has moved
 }
 
-pub fn Sources.new(
-  logs: Map<FileId, Log>,
-  take roots: Roots,
-  exclude: [Pattern],
-  local: Zone,
-  is_last_round: Bool,
-) -> Sources {
-  Sources { logs, roots, exclude, local, is_last_round }
+pub fn Sources.new(logs: Map<FileId, Log>, take request: Request, is_last_round: Bool) -> Sources {
+  Sources { logs, request, is_last_round }
 }
 
 pub fn Sources.intact(self) -> Set<FileId> { Set.of(@checksums.keys()) }
@@ -64,7 +54,7 @@ fn Sources.read<E>(edit self, each: Read, add: fn([u8]) fails E) -> (u64?, Chang
   file = @open(log.entry) else return (none, :moved)
   {
     checksum = read_range(file, each.bytes, add)
-    if not log.is_still_in(file, @local) { return (checksum, :shrank) }
+    if not log.is_still_in(file, @request.local) { return (checksum, :shrank) }
     _ = log.entry.open() catch _ { return (checksum, :moved) }
     (checksum, :intact)
   } catch io.Error(failure) {
@@ -75,12 +65,11 @@ fn Sources.read<E>(edit self, each: Read, add: fn([u8]) fails E) -> (u64?, Chang
 // In the last round, a file that was renamed is looked for under its new name.
 fn Sources.open(edit self, entry: Entry) -> io.File? {
   for is_listed_again in [false, true] {
-    if is_listed_again { @relisted = @roots.list(@exclude) }
+    if is_listed_again { @relisted = @request.list_files() }
     latest = if @relisted is some(listing) { try listing.entries.get(entry.id) } else { entry }
-    _ = {
-      return latest.open()
-    } catch failure {
-      if not @is_last_round or failure.reason is not :missing | :changed { return none }
+    return latest.open() catch failure {
+      if @is_last_round and failure.reason is :missing | :changed { continue }
+      return none
     }
   }
 

@@ -2,19 +2,16 @@
 // itself. The folders are surveyed in rounds, until one passes in which the files did nothing but
 // grow. A save is part of the round that it follows.
 import tasks
-import zone { Zone }
 import ./continuations
 import ./deletion
 import ./destination { Destination }
-import ./exclusions { Pattern }
 import ./fingerprints { Fingerprint }
 import ./folders { Entry, FileId, Listing }
 import ./logs { Change, Log }
 import ./overlaps
 import ./report { Report }
-import ./roots { Roots }
+import ./request { Request }
 import ./saving
-import ./search { Query }
 import ./services { Service }
 import ./sources { Interrupted, Sources }
 
@@ -22,49 +19,53 @@ import ./sources { Interrupted, Sources }
 const max_rounds = 10
 const pause_between_rounds = 50ms
 
-pub fn run(
-  take roots: Roots,
-  local: Zone,
-  query: Query,
-  now: Moment,
-  save: Destination? = none,
-  exclude: [Pattern] = [],
-) -> Report {
-  var survey = Survey { roots, local, query }, rounds = 0
-  loop {
-    round = survey.round(exclude)
-    rounds += 1
-    if round.unsettled.is_empty() or rounds == max_rounds {
-      built = report.build(round.services, round.listing.unlisted, query.window, now)
-      unsettled = Set.of(round.unsettled).union(round.listing.gone).keys().sorted()
-      found = Report { ..built, unsettled, excluded: round.listing.excluded() }
-      folder = save else return found
-      is_last_round = rounds == max_rounds
-      from = Sources.new(survey.examined, survey.roots, exclude, local, is_last_round)
-      _ = {
-        return saving.save(found, from, folder, local)
-      } catch Interrupted(by) {
-        if by.change is :shrank { survey.forget_shrunk(by.id) }
-      }
-    }
-
-    _ = tasks.sleep(pause_between_rounds)
-  }
+pub fn run(request: Request) -> Report {
+  var survey = Survey { request }
+  if request.destination is some(folder) { survey.settle_and_save(folder) } else { survey.settle() }
 }
 
 type Survey {
-  roots: Roots,
-  local: Zone,
-  query: Query,
+  request: Request,
+  rounds: Int = 0,                     // that have ended
   examined: Map<FileId, Log> = Map(),  // in the latest round
   shrunk: Set<FileId> = Set(),         // in any round
+}
+
+// Runs rounds until one settles or there are none left, and reports on the last.
+fn Survey.settle(edit self) -> Report {
+  loop {
+    if @rounds > 0 { _ = tasks.sleep(pause_between_rounds) }
+    round = @round()
+    @rounds += 1
+    if round.unsettled.is_empty() or @is_out_of_rounds() { return round.report(@request) }
+  }
+}
+
+fn Survey.is_out_of_rounds(self) -> Bool { @rounds == max_rounds }
+
+// A log that changes before it's copied sends the survey back to its rounds, if any are left.
+fn Survey.settle_and_save(edit self, folder: Destination) -> Report {
+  loop {
+    found = @settle()
+    from = Sources.new(@examined, @request, is_last_round: @is_out_of_rounds())
+    return saving.save(found, from, folder, @request.local) catch Interrupted(by) {
+      if by.change is :shrank { @forget_shrunk(by.id) }
+      continue
+    }
+  }
 }
 
 // `unsettled` names the files that came, went, moved, shrank or couldn't be compared in the round.
 data Round { listing: Listing, services: List<Service>, unsettled: List<Text> }
 
-fn Survey.round(edit self, exclude: [Pattern] = []) -> Round {
-  listing = @roots.list(exclude)
+fn Round.report(self, request: Request) -> Report {
+  built = report.build(@services, @listing.unlisted, request.query.window, request.now)
+  unsettled = Set.of(@unsettled).union(@listing.gone).keys().sorted()
+  Report { ..built, unsettled, excluded: @listing.excluded() }
+}
+
+fn Survey.round(edit self) -> Round {
+  listing = @request.list_files()
 
   // All of these are taken before any file is examined. So if a log is emptied after its unfinished
   // copy was examined, the log's fingerprint from before shows it.
@@ -78,12 +79,12 @@ fn Survey.round(edit self, exclude: [Pattern] = []) -> Round {
   catalog = listing.catalog()
   var grouped = services.group(found, listing.unseen(), catalog, edit unsettled)
   for edit service in grouped {
-    continuations.list(edit service.logs, @query.window)
-    overlaps.remove(edit service.logs, @local, @query, edit unsettled)
+    continuations.list(edit service.logs, @request.query.window)
+    overlaps.remove(edit service.logs, @request.local, @request.query, edit unsettled)
     deletion.mark(edit service.logs, catalog)
   }
 
-  at_end = @roots.list(exclude)
+  at_end = @request.list_files()
   unsettled.add_all(folders.differences(listing, at_end))
   for log in found {
     entry = at_end.entries.get(log.entry.id) else continue
@@ -117,7 +118,7 @@ fn Survey.examine(self, entry: Entry, fingerprint: Fingerprint?) -> Log {
     return Log { ..known, entry, has_shrunk }
   }
 
-  Log { ..logs.examine(entry, @local, @query), has_shrunk }
+  Log { ..logs.examine(entry, @request.local, @request.query), has_shrunk }
 }
 
 // `entry` is the log's at the end of the round.

@@ -1,9 +1,12 @@
 // Tests of the rounds. model.tests checks a whole survey, and end_to_end/ rotates logs under one.
 import io
 import system { FakeDisk }
+import zone { Zone }
 import ./helpers { at, ticks }
 import ./json_report
-import ./survey_helpers { LineNumber, outline, survey_of, survey_paths, ten_minute_query }
+import ./survey_helpers {
+  LineNumber, outline, request_for, survey_of, survey_paths, ten_minute_query,
+}
 import ./text as rendering
 
 with Fs, Disk, FileInfo, FileControl = FakeDisk.new()
@@ -50,10 +53,10 @@ test "a log that never holds still is warned of" {
 
 test "a later round doesn't read a file that hasn't changed" {
   Fs.write_file("logs/big", each(ticks(0, 600), "no timestamps\n"))
-  var survey = Survey { roots: Roots(["logs"]), local: Zone.new_utc(), query: ten_minute_query() }
+  var survey = Survey { request: request_for(["logs"]) }
   _ = survey.round()
   io.rename("logs/big", "logs/big.1")
-  listing = folders.list(["logs"])
+  listing = folders.list(["logs"], [])
   reads = Disk.read_at_yielding.calls.size
   for _, entry in listing.entries {
     expect survey.examine(entry, fingerprint_of(entry)).name() == "logs/big.1"
@@ -62,14 +65,14 @@ test "a later round doesn't read a file that hasn't changed" {
   expect Disk.read_at_yielding.calls.size == reads
 }
 
-fn only_entry() -> Entry { folders.list(["logs"]).entries.values()[0] }
+fn only_entry() -> Entry { folders.list(["logs"], []).entries.values()[0] }
 
 // The file keeps its inode.
 fn overwrite(offset: Size, text: Str) { io.open_to_write("logs/app.log").write_at(offset, text) }
 
 test "a later round does read a file that was rewritten, though its size and ends are the same" {
   Fs.write_file("logs/app.log", ticks(0, 600))
-  var survey = Survey { roots: Roots(["logs"]), local: Zone.new_utc(), query: ten_minute_query() }
+  var survey = Survey { request: request_for(["logs"]) }
   expect survey.round().services[0].logs[0].findings()?.step_back is none
 
   _ = tasks.sleep(1s)
@@ -79,7 +82,7 @@ test "a later round does read a file that was rewritten, though its size and end
 
 test "a later round tries again if a file couldn't be read, and remembers that one shrank" {
   Fs.write_file("logs/app.log", ticks(0, 9))
-  var survey = Survey { roots: Roots(["logs"]), local: Zone.new_utc(), query: ten_minute_query() }
+  var survey = Survey { request: request_for(["logs"]) }
   entry = only_entry()
   survey.examined[entry.id] = Log { entry, contents: :unsearched(:failed(:changed)) }
   expect survey.examine(entry, none).contents is :log(_)

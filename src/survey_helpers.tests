@@ -5,6 +5,7 @@ import zone { Zone }
 import ./exclusions { Pattern }
 import ./helpers { at }
 import ./report { Coverage, Report }
+import ./request { Request }
 import ./roots { Roots }
 import ./search { Query }
 import ./survey
@@ -21,15 +22,27 @@ pub fn ten_minute_query() -> Query {
   Query { window: Window { from: at("14:00:00"), to: at("14:10:00") } }
 }
 
+// A request to survey these paths in UTC, on the evening of the outage.
+pub fn request_for(paths: [Setting], query: Query = ten_minute_query()) -> Request {
+  Request {
+    roots: Roots(paths),
+    patterns: [],
+    local: Zone.new_utc(),
+    query,
+    now: at("18:00:00"),
+    destination: none,
+  }
+}
+
 pub fn survey_paths(paths: [Setting], query: Query = ten_minute_query()) -> Report {
-  survey.run(Roots(paths), Zone.new_utc(), query, at("18:00:00"))
+  survey.run(request_for(paths, query))
 }
 
 // Surveys these files of the folder "logs", for the ten minutes from 14:00.
-pub fn survey_of(files: [(Str, Text)], exclude: [Pattern] = []) -> Report {
+pub fn survey_of(files: [(Str, Text)], patterns: [Pattern] = []) -> Report {
   io.make_folders("logs")
   for (name, text) in files { Fs.write_file("logs/{name}", text) }
-  survey.run(Roots(["logs"]), Zone.new_utc(), ten_minute_query(), at("18:00:00"), exclude: exclude)
+  survey.run(Request { ..request_for(["logs"]), patterns })
 }
 
 // Gives each range as its lines' numbers, and each gap as its minutes past 14:00.
@@ -44,8 +57,8 @@ pub fn outline(coverage: Coverage) -> Text {
     .join(", ")
 }
 
-pub fn outlines(files: [(Str, Text)], exclude: [Pattern] = []) -> List<Text> {
-  survey_of(files, exclude).services.map(outline)
+pub fn outlines(files: [(Str, Text)], patterns: [Pattern] = []) -> List<Text> {
+  survey_of(files, patterns).services.map(outline)
 }
 
 // The bytes of a service's ranges, in the list's order. Its files are directly in "logs".
