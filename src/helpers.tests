@@ -1,3 +1,4 @@
+import io
 import time
 import zone
 import ./dating { Calendar, Reading }
@@ -29,3 +30,11 @@ pub fn read_in_utc(line: Str, modified: Moment = at("18:00:00")) -> Reading? {
   var calendar = Calendar.new(zone.Zone.new_utc(), modified)
   calendar.read(line)
 }
+
+// Saves the file "log", and opens it.
+pub fn file_of(contents: [u8]) -> io.File {
+  io.save("log", contents)
+  io.open("log")
+}
+
+pub fn zero_bytes(count: Size) -> List<u8> { List.filled(count, u8(0)) }

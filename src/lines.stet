@@ -8,12 +8,6 @@ const max_head_bytes = 1 << 16
 const min_read_bytes = 1 << 12
 const max_read_bytes = 1 << 18
 
-// Most file systems give out space in blocks of this size.
-const block_bytes = 4096
-
-// There's no call to ask where a hole ends, and reading this much of one takes about a second.
-const quick_hole_bytes = 1 << 30
-
 pub const zeros = ascii_set_where(c => c == 0)
 pub const line_endings = ascii_set_where(c => c is 0 | '\n')
 
@@ -74,12 +68,6 @@ pub spec fn after_zeros(contents: [u8], at: Int, end: Int) -> Int {
 
   if at >= end { return end }
   if contents.get(at) == 0 { after_zeros(contents, at + 1, end) } else { at }
-}
-
-// The text begins with the file, or after zeros. Only a hole's first 256 KiB are sure to be read.
-pub spec fn may_begin_text(contents: [u8], at: Int) -> Bool {
-  (at == 0 or contents.get(at - 1) == 0)
-    and every zero in 0..min(at, 256 * 1024) { contents.get(zero) == 0 }
 }
 
 // Returns `needed` bytes or more, from offset `at`.
@@ -146,7 +134,8 @@ pub fn Lines.head(edit self, start: Size, end: Size) -> edit [u8] fails io.Error
   @bytes_from(start, size)[..size]
 }
 
-fn Lines.skip_zeros(edit self, start: Size, end: Size) -> Size {
+// Returns the offset of the first byte from `start` on that isn't a zero, or else `end`.
+pub fn Lines.skip_zeros(edit self, start: Size, end: Size) -> Size {
   claim if succeeds { min(start, end) <= result <= end }
   claim every contents: List<u8> {
     if succeeds and has_read(old self, contents) {
@@ -163,12 +152,6 @@ fn Lines.skip_zeros(edit self, start: Size, end: Size) -> Size {
   }
 
   end
-}
-
-// Returns where the zeros at `start` end. It gives up on a run that would be slow to read, since
-// that may be the hole in a table such as lastlog.
-pub fn Lines.end_of_crash(edit self, start: Size) -> Size {
-  @skip_zeros(start, min(@size, start + quick_hole_bytes))
 }
 
 // `b` has the bytes of `a` from `start` to `end`, and has them `shift` further on.
@@ -215,75 +198,4 @@ pub fn are_same(edit a: Lines, a_at: Size, edit b: Lines, b_at: Size, size: Size
   }
 
   true
-}
-
-// Returns where the text begins. If a log is emptied under a writer that didn't open it to append,
-// the writer keeps its offset, and leaves a hole as large as all that it ever wrote.
-// `stored_bytes` is the space that the file takes on its disk. Returns none for a table such as
-// lastlog, which has a few records far apart, and would take minutes to read through.
-pub fn Lines.end_of_hole(edit self, stored_bytes: Int) -> Size? {
-  claim if succeeds and result is some(start) { start <= @size }
-  claim every contents: List<u8> {
-    if succeeds and has_read(old self, contents) {
-      @is_of(contents) and if result is some(start) { may_begin_text(contents, start) }
-    }
-  }
-
-  // Zeros at the end of a file hide no text in its first GiB, unless other text is found past
-  // that, or the disk says that it stores nothing.
-  claim every contents: List<u8> {
-    if succeeds and has_read(old self, contents) and contents.get(@size - 1) == 0 {
-      match result {
-        some(start) => start == after_zeros(contents, 0, @size)
-          or (start > 1 << 30 and (start < @size or stored_bytes <= 0))
-        none => after_zeros(contents, 0, @size) > 1 << 30
-      }
-    }
-  }
-
-  var low = @skip_zeros(0, min(@size, max_read_bytes)), high = @size
-  if low < max_read_bytes { return low }
-  while low < high {
-    middle = low + (high - low) / 2
-    if @bytes_from(middle, 1)[0] == 0 { low = middle + 1 } else { high = middle }
-  }
-
-  // A log usually ends in text, and a table ends in the zeros that pad its last record.
-  ends_in_zero = @bytes_from(@size - 1, 1)[0] == 0
-
-  // The search may have jumped over text. If that's in an earlier block, the disk stores more than
-  // what follows, unless a later hole or compression makes up for it. Those are ruled out if that's
-  // quick, by reading the shorter of the text and the hole.
-  block_start = low / block_bytes * block_bytes
-  start = @skip_zeros(block_start - 1, low)
-  needed_bytes = if start < @size { @size.round_up(block_bytes) - block_start } else { 0 }
-  fits = if start > quick_hole_bytes {
-    stored_bytes <= needed_bytes
-  } else {
-    stored_bytes == needed_bytes
-      and not ends_in_zero
-      and @size - start < start
-      and not @has_zero_from(start)
-  }
-
-  if start >= block_start and fits { return start }
-
-  limit = if ends_in_zero { min(@size, quick_hole_bytes + 1) } else { @size }
-  first = @skip_zeros(0, limit)
-  if first == limit and limit < @size { none } else { first }
-}
-
-fn Lines.has_zero_from(edit self, start: Size) -> Bool {
-  claim every contents: List<u8> {
-    if succeeds and has_read(old self, contents) { @is_of(contents) }
-  }
-
-  var at = start
-  while at < @size {
-    chunk = @bytes_from(at, 1)
-    if chunk.has(0) { return true }
-    at += chunk.size
-  }
-
-  false
 }

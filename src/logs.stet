@@ -6,7 +6,8 @@ import zone { Zone }
 import ./dating { Calendar }
 import ./fingerprints { Fingerprint }
 import ./folders { Entry }
-import ./lines { Lines, ends_line, line_endings, may_begin_text }
+import ./holes { may_begin_text }
+import ./lines { Lines, ends_line, line_endings }
 import ./log_text { LogText }
 import ./search { Findings, Query, Range }
 import ./stamps
@@ -151,7 +152,7 @@ fn contents_of(file: io.File, file_size: Size, local: Zone, query: Query) -> Con
 
   details = file_details.metadata_of(file)
   var lines = Lines.new(file, file_size)
-  start = lines.end_of_hole(512 * details.blocks) else return :unsearched(:sparse)
+  start = holes.end_of_hole(edit lines, 512 * details.blocks) else return :unsearched(:sparse)
   if start == lines.size { return :empty }
 
   if obstacle_at(edit lines, start) is some(obstacle) { return :unsearched(obstacle) }
@@ -224,7 +225,7 @@ fn obstacle_at(edit lines: Lines, start: Size) -> Obstacle? {
   if opening.find_in(binary_bytes) is not none { return :binary }
 
   // If a crash came before the first stamp, that may be any number of blocks further on.
-  restart = lines.end_of_crash(start + zero)
+  restart = holes.end_of_crash(edit lines, start + zero)
   if has_stamp(opening_at(edit lines, restart)) { none } else { :binary }
 }
 

@@ -90,7 +90,7 @@ fn stream_of(entries: [Entry], max_lateness: Lateness) -> List<Line> {
 
 data File { name: Text, hole_bytes: Size, has_header: Bool, lines: List<Line>, unfinished: Text }
 
-fn file_of(name: Str, stretch: Stretch, stream: [Line]) -> File {
+fn file_from(name: Str, stretch: Stretch, stream: [Line]) -> File {
   (a, b) = stretch.ends
   (first, end) = (min(a, b) * stream.size / 12, max(a, b) * stream.size / 12)
   var lines = copy stream[first..end]
@@ -361,7 +361,7 @@ test "however a stream is written, split and copied, the report agrees with a pl
   set_time_limit(120s)
   stream = stream_of(entries, max_lateness)
   world = World {
-    files: List.filled_by(4, n => file_of("app.log.{n}", stretches[n], stream)),
+    files: List.filled_by(4, n => file_from("app.log.{n}", stretches[n], stream)),
     from: min(edges.0, edges.1) - 30,
     to: max(edges.0, edges.1) + 30,
     jitter: if has_jitter { Lateness.jittery.seconds } else { 0 },
