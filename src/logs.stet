@@ -11,11 +11,11 @@ import ./lines { Lines, ends_line, line_endings }
 import ./log_text { LogText }
 import ./search { Findings, Query, Range }
 import ./stamps
-import ./window { Window }
 
 pub data Log {
   entry: Entry,
   contents: Contents,
+  unfinished_line: Range? = none,    // after the last whole one, if it belongs to the window
   fingerprint: Fingerprint? = none,  // of the bytes that were searched
   has_shrunk: Bool = false,          // since the survey began
   is_next_to_go: Bool = false,       // in line for deletion at the next rotation
@@ -60,7 +60,7 @@ pub spec fn Log.is_top_aligned(self, contents: [u8]) -> Bool {
 
 pub type Contents =
   | log(Findings)
-  | unfinished_line(Range)  // It's the file's only line, and its stamp is in the window.
+  | just_begun  // Its only line is unfinished, and has a stamp in the window.
   | empty
   | unsearched(Obstacle)
 
@@ -134,32 +134,38 @@ pub fn examine(entry: Entry, local: Zone, query: Query) -> Log {
 fn examine_file(entry: Entry, local: Zone, query: Query) -> Log {
   file = entry.open()
   fingerprint = fingerprints.of(file)
-  Log { entry, contents: contents_of(file, fingerprint.size, local, query), fingerprint }
+  (contents, unfinished_line) = contents_of(file, fingerprint.size, local, query)
+  Log { entry, contents, unfinished_line, fingerprint }
 }
 
-fn contents_of(file: io.File, file_size: Size, local: Zone, query: Query) -> Contents {
+// Also returns the file's unfinished line.
+fn contents_of(file: io.File, file_size: Size, local: Zone, query: Query) -> (Contents, Range?) {
   claim every contents: List<u8> {
-    if succeeds and io.holds(file.name, contents) and result is :log(findings) {
+    if succeeds and io.holds(file.name, contents) and result.0 is :log(findings) {
       is_right(findings, contents, file_size, local, query)
     }
   }
 
   claim every contents: List<u8> {
-    if succeeds and io.holds(file.name, contents) and result is :empty {
+    if succeeds and io.holds(file.name, contents) and result.0 is :empty {
       may_begin_text(contents, file_size)
     }
   }
 
   details = file_details.metadata_of(file)
   var lines = Lines.new(file, file_size)
-  start = holes.end_of_hole(edit lines, 512 * details.blocks) else return :unsearched(:sparse)
-  if start == lines.size { return :empty }
+  start =
+    holes.end_of_hole(edit lines, 512 * details.blocks) else return (:unsearched(:sparse), none)
+  if start == lines.size { return (:empty, none) }
 
-  if obstacle_at(edit lines, start) is some(obstacle) { return :unsearched(obstacle) }
+  if obstacle_at(edit lines, start) is some(obstacle) { return (:unsearched(obstacle), none) }
 
   calendar = Calendar.new(local, details.modified.moment())
-  findings = search.search(lines, start, calendar, query)
-    else return without_entries(Lines.new(file, file_size), start, calendar, query.window)
+  outcome = search.search(lines, start, calendar, query)
+  findings = outcome.findings else {
+    if outcome.unfinished_line is none { return (:unsearched(:no_timestamps), none) }
+    return (:just_begun, outcome.unfinished_line)
+  }
 
   prove every contents: List<u8> {
     if io.holds(file.name, contents) {
@@ -170,25 +176,7 @@ fn contents_of(file: io.File, file_size: Size, local: Zone, query: Query) -> Con
     }
   }
 
-  :log(findings)
-}
-
-// Returns what a text is, if none of its whole lines has a stamp.
-fn without_entries(
-  take lines: Lines,
-  start: Size,
-  take calendar: Calendar,
-  window: Window,
-) -> Contents {
-  claim if succeeds { result is :unfinished_line(_) | :unsearched(:no_timestamps) }
-
-  if calendar.read(lines.head(start, lines.size)) is some(reading)
-      and (window.has(reading.earlier) or window.has(reading.later))
-      and lines.end_of_line(start) is none {
-    :unfinished_line(Range { start, end: lines.size })
-  } else {
-    :unsearched(:no_timestamps)
-  }
+  (:log(findings), outcome.unfinished_line)
 }
 
 // Searches some of a log's lines again.
@@ -199,7 +187,7 @@ pub fn Log.search_part(self, part: Range, local: Zone, query: Query) -> Findings
 
   // It takes the next byte to tell that zeros end the last line.
   size = if part.end < stat.size { part.end + 1 } else { part.end }
-  search.search(Lines.new(file, size), part.start, calendar, query)
+  search.search(Lines.new(file, size), part.start, calendar, query).findings
 }
 
 // What has become of a file since it was examined. One that's gone or can't be read has `moved`.

@@ -191,14 +191,16 @@ spec fn lists(log: Log, contents: [u8], line: [u8]) -> Bool {
 
 // The log is what it was, but for a range that may be smaller. So its gaps are the same.
 spec fn is_narrowed(log: Log, was: Log) -> Bool {
-  identical(log.entry, was.entry) and match (log.contents, was.contents) {
-    (:log(now), :log(before)) => identical(now.minutes, before.minutes)
-      and (now.tears, now.is_sampled) == (before.tears, before.is_sampled)
-      and (now.text, now.period, now.step_back) == (before.text, before.period, before.step_back)
-      and (now.range is not some(range)
-        or (before.range is some(all) and all.start <= range.start and range.end <= all.end))
-    else => identical(log.contents, was.contents)
-  }
+  identical(log.entry, was.entry)
+    and log.unfinished_line == was.unfinished_line
+    and match (log.contents, was.contents) {
+      (:log(now), :log(before)) => identical(now.minutes, before.minutes)
+        and (now.tears, now.is_sampled) == (before.tears, before.is_sampled)
+        and (now.text, now.period, now.step_back) == (before.text, before.period, before.step_back)
+        and (now.range is not some(range)
+          or (before.range is some(all) and all.start <= range.start and range.end <= all.end))
+      else => identical(log.contents, was.contents)
+    }
 }
 
 spec fn are_narrowed(logs: [Log], were: [Log]) -> Bool {

@@ -229,8 +229,7 @@ fn notes_on(log: Log) -> List<Note> {
   if log.has_shrunk { remarks.push(:examined_again) }
   if log.is_next_to_go and log.findings()?.range is none { remarks.push(:next_to_go) }
   for repeat in log.repeats { remarks.push(:repeats(repeat)) }
-  if log.findings()?.unfinished_line is some(line) { remarks.push(:unfinished_line(line)) }
-  if log.contents is :unfinished_line(line) { remarks.push(:unfinished_line(line)) }
+  if log.unfinished_line is some(line) { remarks.push(:unfinished_line(line)) }
   if log.contents is :unsearched(obstacle) and obstacle is not :excluded {
     remarks.push(:not_searched(obstacle))
   }

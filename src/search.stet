@@ -23,6 +23,10 @@ pub data Sampling {
   read_whole_up_to: Size = 1 << 20,
 }
 
+// There are no `findings` if no whole line has a stamp. `unfinished_line` is the bytes after the
+// last whole line, if they belong to the window.
+pub data Outcome { findings: Findings?, unfinished_line: Range? }
+
 pub type Findings {
   pub readonly text: Range,           // all of the whole lines
   pub readonly first_stamp_at: Size,  // the offset of the first line that has a stamp
@@ -37,8 +41,6 @@ pub type Findings {
   pub readonly tears: List<Period>,
   // If the file is out of order, the furthest that a stamp is behind an earlier one.
   pub readonly step_back: Duration?,
-  // The bytes after the last whole line, if they belong to the window.
-  pub readonly unfinished_line: Range?,
   pub readonly is_sampled: Bool,  // and not then read in full
 }
   // A file that's out of order is never listed in part.
@@ -153,17 +155,19 @@ pub spec fn is_searched(log: LogText, text: Lines, start: Size, calendar: Calend
     and identical(log.dating, calendar.dating)
 }
 
-// Searches the text that begins at `start`. Returns none if no whole line has a stamp.
-pub fn search(take lines: Lines, start: Size, calendar: Calendar, query: Query) -> Findings? {
+// Searches the text that begins at `start`.
+pub fn search(take lines: Lines, start: Size, calendar: Calendar, query: Query) -> Outcome {
   claim every log: LogText {
-    if succeeds and is_searched(log, old lines, start, calendar) and result is some(findings) {
+    if succeeds
+        and is_searched(log, old lines, start, calendar)
+        and result.findings is some(findings) {
       findings.is_right_about(log, query)
     }
   }
 
   // A file is only said to have no stamps if it has none.
   claim every log: LogText {
-    if succeeds and is_searched(log, old lines, start, calendar) and result is none {
+    if succeeds and is_searched(log, old lines, start, calendar) and result.findings is none {
       log.has_no_stamp(log.start, log.size)
     }
   }
@@ -172,14 +176,14 @@ pub fn search(take lines: Lines, start: Size, calendar: Calendar, query: Query) 
   var state = Search { lines, calendar, query, start, at: start, tally: query.new_tally() }
   if size - start > query.sampling.read_whole_up_to {
     state.read_samples()
-    if not state.tally.is_out_of_order() { return state.findings(is_sampled: true) }
+    if not state.tally.is_out_of_order() { return state.outcome(is_sampled: true) }
 
     // Nothing is known of what was skipped in a file that's out of order.
     (state.at, state.tally, state.first_stamp) = (start, query.new_tally(), none)
   }
 
   _ = state.read_until(size)
-  state.findings(is_sampled: false)
+  state.outcome(is_sampled: false)
 }
 
 fn Query.new_tally(self) -> Tally { Tally.new(@window, @jitter) }
@@ -472,9 +476,18 @@ fn Search.read_stamp(edit self, start: Size, end: Size) -> Reading? {
   @calendar.read(@lines.head(start, end))
 }
 
-fn Search.findings(edit self, is_sampled: Bool) -> Findings? {
+fn Search.outcome(edit self, is_sampled: Bool) -> Outcome {
+  findings = @findings(is_sampled)
+
+  // A file with no entries is no log, unless it has only begun to write its first line.
+  may_be_log = findings is not none or @at == @start
+  unfinished_line = if may_be_log { @unfinished_line(findings?.range) } else { none }
+  Outcome { findings, unfinished_line }
+}
+
+fn Search.findings(self, is_sampled: Bool) -> Findings? {
   claim every log: LogText {
-    if succeeds and is_sound(old self, log) and log.end_of_line(@at) is none {
+    if is_sound(self, log) and log.end_of_line(@at) is none {
       match result {
         some(findings) => findings.has_whole_lines(log) and findings.has_true_times(log, @query)
         none => log.has_no_stamp(log.start, log.size)
@@ -482,28 +495,26 @@ fn Search.findings(edit self, is_sampled: Bool) -> Findings? {
     }
   }
 
-  claim if succeeds and result is some(findings) {
+  claim if result is some(findings) {
     (findings.step_back is not none) == @tally.is_out_of_order()
       and findings.period == @tally.period
       and findings.is_sampled == is_sampled
   }
 
   claim every log: LogText {
-    if succeeds
-        and is_sound(old self, log)
+    if is_sound(self, log)
         and log.end_of_line(@at) is none
-        and is_complete(old self, log)
+        and is_complete(self, log)
         and result is some(findings) {
       findings.has_all_of(log, @query.window)
     }
   }
 
   claim every log: LogText {
-    if succeeds
-        and is_sound(old self, log)
+    if is_sound(self, log)
         and log.end_of_line(@at) is none
         and log.is_orderly(@query.jitter)
-        and tracks_all(old self, log)
+        and tracks_all(self, log)
         and result is some(findings) {
       findings.has_each_tear(log, @query.window)
     }
@@ -515,19 +526,16 @@ fn Search.findings(edit self, is_sampled: Bool) -> Findings? {
 
   text = Range { start: @start, end: @at }
   (first_stamp_at, first_stamp) = try @first_stamp
-  range = range_to_read(@tally, text, first_stamp_at)
-  unfinished_line = @unfinished_line(range)
   Findings {
     text,
     first_stamp_at,
     first_stamp,
     period: try @tally.period,
-    range,
+    range: range_to_read(@tally, text, first_stamp_at),
     period_in_window: @tally.found?.period,
     minutes: @tally.covered_minutes(),
     tears: @tally.tears,
     step_back: if @tally.is_out_of_order() { @tally.largest_step_back } else { none },
-    unfinished_line,
     is_sampled,
   }
 }
@@ -544,6 +552,7 @@ fn range_to_read(tally: Tally, text: Range, first_stamp_at: Size) -> Range? {
   }
 }
 
+// A line with no stamp belongs to the window if the entry above it is listed.
 fn Search.unfinished_line(edit self, range: Range?) -> Range? {
   line = Range { start: @at, end: @lines.size }
   if @lines.head(line.start, line.end).is_empty() { return none }

@@ -1,7 +1,6 @@
-import io
 import system { FakeDisk }
 import zone
-import ./helpers { at, berlin, line_at, moment, ticks }
+import ./helpers { at, berlin, file_of, line_at, moment, ticks }
 import ./window { minute_of }
 
 with Fs, Disk, FileInfo, FileControl = FakeDisk.new()
@@ -13,10 +12,13 @@ fn seconds(from: Int, to: Int) -> Window {
   Window { from: at("14:00:00") + 1s * from, to: at("14:00:00") + 1s * to }
 }
 
-fn search_text(text: Str, query: Query, local: zone.Zone = zone.Zone.new_utc()) -> Findings? {
-  io.save("log", text)
-  file = io.open("log")
+fn outcome_of(text: Str, query: Query, local: zone.Zone = zone.Zone.new_utc()) -> Outcome {
+  file = file_of(text)
   search(Lines.new(file, text.size), 0, Calendar.new(local, at("18:00:00")), query)
+}
+
+fn search_text(text: Str, query: Query, local: zone.Zone = zone.Zone.new_utc()) -> Findings? {
+  outcome_of(text, query, local).findings
 }
 
 type Second = Int where -30 <= it <= 600
@@ -171,9 +173,9 @@ test "in the repeated hour, a line's time is the one that's in the window" {
   text = "2026-10-25 02:50:00 tick\n2026-10-25 02:10:00 tick\n2026-10-25 02:11:00 unfinished"
   (first, second) = (moment("2026-10-25T00:10:00Z"), moment("2026-10-25T01:10:00Z"))
   from = each(first, second)
-  findings = search_text(text, Query { window: Window { from, to: from + 5m } }, berlin())
-  expect findings?.period_in_window == Period { first: from, last: from }
-  expect findings?.unfinished_line == Range { start: 50, end: text.size }
+  outcome = outcome_of(text, Query { window: Window { from, to: from + 5m } }, berlin())
+  expect outcome.findings?.period_in_window == Period { first: from, last: from }
+  expect outcome.unfinished_line == Range { start: 50, end: text.size }
 }
 
 // The middle of the file is at its one late line.
@@ -209,7 +211,7 @@ test "a header goes with the first entry" {
 }
 
 fn unfinished_after_one_line(rest: Str, window: Window) -> Range? {
-  search_text(line_at(0) + rest, Query { window })?.unfinished_line
+  outcome_of(line_at(0) + rest, Query { window }).unfinished_line
 }
 
 test "an unfinished line is pointed out if it belongs to the window" {
