@@ -316,7 +316,7 @@ fn Search.skip_to(edit self, sample: Sample) {
           @tally.found is not none
             and @tally.window.has(sample.latest)
             and log.minute_at(@tally.window, at) is some(minute)
-            and (@tally.minutes.has(minute) or minute == minute_of(sample.latest))
+            and (@tally.counted_minutes.has(minute) or minute == minute_of(sample.latest))
         }
       }
     }

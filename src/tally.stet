@@ -1,5 +1,6 @@
 // What a file's stamped lines say about the window, and which lines needn't be read to know it.
 import ./dating { Reading }
+import ./repeated_hour { RepeatedHour }
 import ./window { Window, minute_of }
 
 // How far a stamp may be behind an earlier line's while the file still counts as in order.
@@ -41,19 +42,16 @@ pub type Tally {
   pub readonly jitter: Jitter,
   pub readonly period: Period? = none,
   pub readonly found: Match? = none,
-  pub readonly minutes: Set<Int> = Set(),  // those with a line in the window
+  // The window's minutes that have a line, by its likelier reading. No later line takes one away.
+  // `covered_minutes` has the rest.
+  pub readonly counted_minutes: Set<Int> = Set(),
   pub readonly largest_step_back: Duration = 0s,
   // The times of each two neighboring entries that have zeros between them, and may have a gap.
   pub readonly tears: List<Period> = [],
   pub readonly last_entry: Moment? = none,
   pub readonly has_zeros: Bool = false,  // since the last entry began
-  is_in_repeated_hour: Bool = false,
-  pub readonly opening_hour: OpeningHour? = none,
+  pub readonly repeated_hour: RepeatedHour = RepeatedHour.new(),
 }
-
-// The repeated hour that a file begins in, for as long as its times haven't stepped back there. It
-// may be in either pass, so its lines also cover the `minutes` of their later readings.
-pub data OpeningHour { latest: Reading, minutes: Set<Int> = Set() }
 
 pub fn Tally.new(window: Window, jitter: Jitter) -> Tally { Tally { window, jitter } }
 
@@ -71,8 +69,8 @@ pub fn Tally.add(edit self, at: Size, reading: Reading) {
   // No minute is forgotten, and none is counted without a line.
   claim if not reading.is_ambiguous() {
     every minute: Int {
-      @minutes.has(minute)
-        == ((old @minutes).has(minute)
+      @counted_minutes.has(minute)
+        == ((old @counted_minutes).has(minute)
           or (@window.has(reading.earlier) and minute == minute_of(reading.earlier)))
     }
   }
@@ -101,17 +99,15 @@ pub fn Tally.add(edit self, at: Size, reading: Reading) {
       }
   }
 
-  if reading.is_ambiguous() { @add_to_opening_hour(reading) }
-  moment = @likelier(reading)
+  moment = @repeated_hour.place(reading, @period?.last, @window, @jitter)
   if @period is some(period) {
     @largest_step_back = max(@largest_step_back, period.last - moment)
   }
 
   @period = @period?.including(moment) else Period.of(moment)
-  @is_in_repeated_hour = reading.is_ambiguous()
 
   if @window.has(moment) {
-    @minutes.add(minute_of(moment))
+    @counted_minutes.add(minute_of(moment))
     @include(at, moment)
   } else if @window.has(reading.earlier) {
     @include(at, reading.earlier)
@@ -125,23 +121,9 @@ pub fn Tally.add(edit self, at: Size, reading: Reading) {
   (@last_entry, @has_zeros) = (moment, false)
 }
 
-fn Tally.add_to_opening_hour(edit self, reading: Reading) {
-  if @period is none { @opening_hour = OpeningHour { latest: reading } }
-  edit hour = @opening_hour else return
-  is_same_hour = reading.earlier < hour.latest.later and hour.latest.earlier < reading.later
-  if not is_same_hour { return }
-  if max(hour.latest.later, @period?.last else reading.later) - reading.later > @jitter {
-    @opening_hour = none
-    return
-  }
-
-  if reading.later > hour.latest.later { hour.latest = reading }
-  if @window.has(reading.later) { hour.minutes.add(minute_of(reading.later)) }
-}
-
-// The minutes that the file covers, if no more lines follow.
+// All the minutes of the window that the file covers, if no more lines follow.
 pub fn Tally.covered_minutes(self) -> Set<Int> {
-  if @opening_hour is some(hour) { @minutes.union(hour.minutes) } else { copy @minutes }
+  @counted_minutes.union(@repeated_hour.extra_minutes)
 }
 
 // Notes that the last line ended in zeros.
@@ -153,19 +135,13 @@ fn Tally.add_tear(edit self, tear: Period) {
 
   (earliest, latest) = (max(tear.first, @window.from), min(tear.last, @window.to - 1us))
   if earliest > latest or @is_out_of_order() { return }
-  if any minute in minute_of(earliest)..minute_of(latest) + 1 { not @minutes.has(minute) } {
+  if any minute in minute_of(earliest)..minute_of(latest) + 1 { not @counted_minutes.has(minute) } {
     @tears.push(tear)
   }
 }
 
 pub spec fn Tally.accounts_for(self, tear: Period) -> Bool {
-  @is_out_of_order() or @tears.has(tear) or tear.has_no_gap(@window, @minutes)
-}
-
-// The clocks have gone back if the earlier reading would be well behind the lines before it.
-fn Tally.likelier(self, reading: Reading) -> Moment {
-  period = @period else return reading.earlier
-  if period.last - reading.earlier > max(@jitter, 1m) { reading.later } else { reading.earlier }
+  @is_out_of_order() or @tears.has(tear) or tear.has_no_gap(@window, @counted_minutes)
 }
 
 fn Tally.include(edit self, at: Size, moment: Moment) {
@@ -185,13 +161,14 @@ pub fn Tally.can_skip_to(self, sample: Sample) -> Bool {
       if period.last - @jitter <= skipped <= sample.latest + @jitter and @window.has(skipped) {
         @found is not none
           and @window.has(sample.latest)
-          and (@minutes.has(minute_of(skipped)) or minute_of(skipped) == minute_of(sample.latest))
+          and (@counted_minutes.has(minute_of(skipped))
+            or minute_of(skipped) == minute_of(sample.latest))
       }
     }
   }
 
   period = @period else return false
-  if @is_in_repeated_hour or sample.is_ambiguous { return false }
+  if @repeated_hour.has_last_line or sample.is_ambiguous { return false }
   earliest = max(period.last - @jitter, @window.from)
   latest = min(sample.latest + @jitter, @window.to - 1us)
   if earliest > latest { return true }
@@ -199,10 +176,10 @@ pub fn Tally.can_skip_to(self, sample: Sample) -> Bool {
 
   for minute in minute_of(earliest)..minute_of(latest) + 1 {
     invariant every done in minute_of(earliest)..minute {
-      done == minute_of(sample.latest) or @minutes.has(done)
+      done == minute_of(sample.latest) or @counted_minutes.has(done)
     }
 
-    if minute != minute_of(sample.latest) and not @minutes.has(minute) { return false }
+    if minute != minute_of(sample.latest) and not @counted_minutes.has(minute) { return false }
   }
 
   true

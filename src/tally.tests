@@ -15,7 +15,7 @@ test "the match runs from the window's first line to the entry after its last" {
   tally = tally_of(["13:59:59", "14:00:00", "14:09:59", "14:10:00", "14:11:00"])
   period = Period { first: at("14:00:00"), last: at("14:09:59") }
   expect tally.found == Match { start: 10, end: 30, period }
-  expect tally.minutes.keys() == [minute_of(period.first), minute_of(period.last)]
+  expect tally.counted_minutes.keys() == [minute_of(period.first), minute_of(period.last)]
   expect not tally.is_out_of_order()
 }
 

@@ -37,9 +37,10 @@ spec fn has_true_match(tally: Tally, log: LogText, at: Int) -> Bool {
 spec fn has_true_times(tally: Tally, log: LogText, at: Int) -> Bool {
   (tally.period is not some(period)
       or (log.has_time(period.first, log.start, at) and log.has_time(period.last, log.start, at)))
-    and (every minute in tally.minutes { log.has_minute(tally.window, minute, at) })
-    and (tally.opening_hour is not some(hour)
-      or every minute in hour.minutes { log.has_minute(tally.window, minute, at) })
+    and (every minute in tally.counted_minutes { log.has_minute(tally.window, minute, at) })
+    and (every minute in tally.repeated_hour.extra_minutes {
+      log.has_minute(tally.window, minute, at)
+    })
     and not (tally.is_out_of_order() and log.is_orderly(tally.jitter))
 }
 
@@ -61,14 +62,14 @@ spec fn accounts_for(tally: Tally, log: LogText, from: Int, to: Int) -> Bool {
   every at in from..to {
     (log.time_at(at) is none or tally.period is not none)
       and (not log.is_in(tally.window, at) or covers(tally, at))
-      and (log.minute_at(tally.window, at) is not some(minute) or tally.minutes.has(minute))
+      and (log.minute_at(tally.window, at) is not some(minute) or tally.counted_minutes.has(minute))
   }
 }
 
 // Nothing that the tally had for the lines before `at` has been lost.
 spec fn extends(tally: Tally, before: Tally, at: Int) -> Bool {
   (before.period is none or tally.period is not none)
-    and (every minute in before.minutes { tally.minutes.has(minute) })
+    and (every minute in before.counted_minutes { tally.counted_minutes.has(minute) })
     and (every tear in before.tears { tally.tears.has(tear) })
     and (before.found is not some(was)
       or (tally.found is some(found)
