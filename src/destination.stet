@@ -43,8 +43,7 @@ pub fn Destination.refusal(self, roots: [Path]) -> Refusal? {
     :failed(reason) => fail io.error(@path, reason)
   }
 
-  details = file_details.metadata_of(parent)
-  id = FileId { device: details.device, inode: details.inode }
+  id = FileId.of_details(file_details.metadata_of(parent))
   listing = folders.list(roots, patterns: [])  // An excluded file mustn't be cleared away either.
   if listing.takes_in(id, real_name) { return :inside }
 

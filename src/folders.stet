@@ -2,7 +2,7 @@
 import file_details
 import io
 import system { Disk, FileKind, FsError }
-import unix { FileInfo }
+import unix { FileInfo, Metadata }
 import ./exclusions { Pattern }
 import ./names { Catalog, tidy }
 
@@ -10,6 +10,10 @@ import ./names { Catalog, tidy }
 pub data FileId { device: Int, inode: Int }
 
 pub fn FileId.of(stat: io.Stat) -> FileId { FileId { device: stat.device, inode: stat.inode } }
+
+pub fn FileId.of_details(details: Metadata) -> FileId {
+  FileId { device: details.device, inode: details.inode }
+}
 
 // The first name is that of `path`. `real_name` is the same from /, with no links on the way.
 // `excluded` has the names that match a pattern. One only comes first if no other can be opened.
@@ -87,60 +91,10 @@ pub fn Listing.catalog(self) -> Catalog {
   catalog
 }
 
-// Returns the names that match a pattern, in order, or none if there are no patterns. A name that
-// was reached by several paths comes once.
-pub fn Listing.excluded(self) -> List<Text>? {
-  if @patterns.is_empty() { return none }
-  names = @entries.values().flat_map(entry => copy entry.excluded)
-    + @unlisted.filter(each => each.is_excluded).map(each => copy each.name)
-  var firsts = Map<Text, Text>()
-  for name in names { _ = firsts.get_or_insert(tidy(name), name) }
-  firsts.values().sorted()
-}
-
 // Returns whether a folder is one of those that were found, or is below one. Its id shows that if
 // it's mounted in two places, and its name does if a folder on the way to it couldn't be listed.
 pub fn Listing.takes_in(self, id: FileId, real_name: Str) -> Bool {
   @folders.has(id) or @folders.any((_, above) => real_name.starts_with("{above.trim_suffix("/")}/"))
-}
-
-// Returns the names that don't stand for the same thing in both listings. Excluded files may come
-// and go, so long as each service that has other files has some in both listings, or in neither.
-pub fn differences(a: Listing, b: Listing) -> Set<Text> {
-  (in_a, in_b) = (a.named(), b.named())
-  Set.of(in_a.difference(in_b).union(in_b.difference(in_a)).map(pair => pair.0))
-}
-
-fn Listing.named(self) -> Set<(Text, FileId?)> {
-  var pairs = Set<(Text, FileId?)>()
-  for id, entry in @entries {
-    if entry.is_excluded() { continue }
-    for name in entry.names { pairs.add((name, id)) }
-  }
-
-  for each in @unseen() {
-    if not each.is_excluded { pairs.add((each.name, none)) }
-  }
-
-  for service in @partly_excluded() { pairs.add((service, none)) }
-  pairs
-}
-
-// Returns the services that have both excluded files and others.
-fn Listing.partly_excluded(self) -> Set<Text> {
-  if @patterns.is_empty() { return Set() }
-  catalog = @catalog()
-  var with_excluded = Set<Text>(), with_others = Set<Text>()
-  for _, entry in @entries {
-    edit services = if entry.is_excluded() { with_excluded } else { with_others }
-    for name in entry.names { services.add(catalog.parse(name).service) }
-  }
-
-  for each in @unlisted {
-    if each.is_excluded { with_excluded.add(catalog.parse(each.name).service) }
-  }
-
-  with_excluded.intersection(with_others)
 }
 
 fn Listing.add_root(edit self, root: Path, name: Str) {
@@ -226,5 +180,5 @@ fn Listing.merge_links(edit self) {
 fn target_name(link: Entry) -> Text? {
   target = system.decode_file_name(file_details.link_target(link.path) catch _ { return none })
   if target.starts_with("/") { return target }
-  "{link.names[0].cut_last('/').0}/{target.trim_prefix("./")}"
+  "{names.split_path(link.names[0]).0}{target.trim_prefix("./")}"
 }

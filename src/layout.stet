@@ -1,5 +1,6 @@
 // Decides which file of the saved folder each range goes in, and where.
 import ./folders { FileId }
+import ./names
 import ./report { Coverage, Item, Read, Report, SavedFile }
 
 const max_name_chars = 100
@@ -49,7 +50,7 @@ fn with_offsets(items: [Item], intact: Set<FileId>) -> (List<Item>, Int) {
 
 fn file_name(number: Int, service: Str) -> Text {
   var name = "{number.zero_pad(3)}-"
-  for char in (service.cut_last('/').1 else service).char_list().first_items(max_name_chars) {
+  for char in names.last_part(service).char_list().first_items(max_name_chars) {
     name.push_char(if char is 'a'..='z' | 'A'..='Z' | '0'..='9' | '.' | '-' { char } else { '_' })
   }
 

@@ -69,6 +69,8 @@ pub fn tidy(path: Str) -> Text {
   "{if path.starts_with("/") { "/" } else { "" }}{parts.join("/")}"
 }
 
+pub fn last_part(path: Str) -> Str { split_path(path).1 }
+
 // The folder keeps its slash.
 pub fn split_path(path: Str) -> (Str, Str) {
   at = path.find_last('/').map(slash => slash + 1) else 0

@@ -80,7 +80,7 @@ fn Root.look(self) -> Sighting? {
   }
 }
 
-fn Sighting.id(self) -> FileId { FileId { device: @details.device, inode: @details.inode } }
+fn Sighting.id(self) -> FileId { FileId.of_details(@details) }
 
 // A deleted file's id soon passes to a new one, which was made after the old one's last change. If
 // there's no telling when it was made, a file with another name mustn't have become smaller.

@@ -5,6 +5,8 @@ import tasks
 import ./continuations
 import ./deletion
 import ./destination { Destination }
+import ./differences
+import ./excluding
 import ./fingerprints { Fingerprint }
 import ./folders { Entry, FileId, Listing }
 import ./logs { Change, Log }
@@ -61,7 +63,7 @@ data Round { listing: Listing, services: List<Service>, unsettled: List<Text> }
 fn Round.report(self, request: Request) -> Report {
   built = report.build(@services, @listing.unlisted, request.query.window, request.now)
   unsettled = Set.of(@unsettled).union(@listing.gone).keys().sorted()
-  Report { ..built, unsettled, excluded: @listing.excluded() }
+  Report { ..built, unsettled, excluded: excluding.excluded_names(@listing) }
 }
 
 fn Survey.round(edit self) -> Round {
@@ -85,7 +87,7 @@ fn Survey.round(edit self) -> Round {
   }
 
   at_end = @request.list_files()
-  unsettled.add_all(folders.differences(listing, at_end))
+  unsettled.add_all(differences.between(listing, at_end))
   for log in found {
     entry = at_end.entries.get(log.entry.id) else continue
     change = change_to(log, entry, at_start.get(entry.id))
