@@ -44,7 +44,7 @@ fn Series.rotated(self) -> List<Member> {
 fn series_in(logs: [Log], catalog: Catalog) -> List<Series> {
   var all = Map<(Text, Bool), Series>()
   for index, log in logs {
-    for path in log.entry.names {
+    for path in log.entry.names() {
       name = catalog.parse(path)
       (rank, is_numbered) = match name.generation {
         :unmarked => continue

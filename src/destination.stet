@@ -5,7 +5,8 @@ import file_trees { TreeWriter }
 import io
 import system
 import unix { FileInfo }
-import ./folders { FileId }
+import ./entries { FileId }
+import ./folders
 
 // `name` is the path as the user wrote it, and `limit` is the most that the ranges may add up to.
 pub data Destination { path: Path, name: Text, limit: Int }

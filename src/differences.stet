@@ -1,6 +1,7 @@
 // Compares the listings from the start and the end of a round.
+import ./entries { FileId }
 import ./excluding
-import ./folders { FileId, Listing }
+import ./folders { Listing }
 
 // Returns the names that don't stand for the same thing in both listings. Excluded files may come
 // and go, so long as each service that has other files has some in both listings, or in neither.
@@ -13,8 +14,8 @@ pub fn between(a: Listing, b: Listing) -> Set<Text> {
 fn meanings(listing: Listing) -> Set<(Text, FileId?)> {
   var pairs = Set<(Text, FileId?)>()
   for id, entry in listing.entries {
-    if entry.is_excluded() { continue }
-    for name in entry.names { pairs.add((name, id)) }
+    if entry.is_excluded { continue }
+    for name in entry.names() { pairs.add((name, id)) }
   }
 
   for each in listing.unseen() {

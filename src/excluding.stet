@@ -6,7 +6,7 @@ import ./names { tidy }
 // was reached by several paths comes once.
 pub fn excluded_names(listing: Listing) -> List<Text>? {
   if listing.patterns.is_empty() { return none }
-  names = listing.entries.values().flat_map(entry => copy entry.excluded)
+  names = listing.entries.values().flat_map(entry => entry.excluded_names())
     + listing.unlisted.filter(each => each.is_excluded).map(each => copy each.name)
   var firsts = Map<Text, Text>()
   for name in names { _ = firsts.get_or_insert(tidy(name), name) }
@@ -19,8 +19,8 @@ pub fn partly_excluded_services(listing: Listing) -> Set<Text> {
   catalog = listing.catalog()
   var with_excluded = Set<Text>(), with_others = Set<Text>()
   for _, entry in listing.entries {
-    edit services = if entry.is_excluded() { with_excluded } else { with_others }
-    for name in entry.names { services.add(catalog.parse(name).service) }
+    edit services = if entry.is_excluded { with_excluded } else { with_others }
+    for name in entry.names() { services.add(catalog.parse(name).service) }
   }
 
   for each in listing.unlisted {

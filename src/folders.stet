@@ -1,43 +1,11 @@
 // Lists what's in the folders, with one entry for each file however many names it has.
 import file_details
 import io
-import system { Disk, FileKind, FsError }
-import unix { FileInfo, Metadata }
+import system { Disk, FsError }
+import unix { FileInfo }
+import ./entries { Entry, FileId }
 import ./exclusions { Pattern }
 import ./names { Catalog, tidy }
-
-// This stays the same when a file is renamed.
-pub data FileId { device: Int, inode: Int }
-
-pub fn FileId.of(stat: io.Stat) -> FileId { FileId { device: stat.device, inode: stat.inode } }
-
-pub fn FileId.of_details(details: Metadata) -> FileId {
-  FileId { device: details.device, inode: details.inode }
-}
-
-// The first name is that of `path`. `real_name` is the same from /, with no links on the way.
-// `excluded` has the names that match a pattern. One only comes first if no other can be opened.
-pub data Entry {
-  id: FileId,
-  kind: FileKind,
-  path: Path,
-  names: List<Text>,
-  real_name: Text,
-  excluded: List<Text> = [],
-}
-
-pub fn Entry.is_excluded(self) -> Bool { @excluded.has(@names[0]) }
-
-// Every read of a log begins here. Fails with `changed` if the name has passed to another file
-// since it was listed.
-pub fn Entry.open(self) -> io.File {
-  claim if @is_excluded() { fails and io.open never called }
-
-  if @is_excluded() { fail io.error(@path, :denied) }
-  file = io.open(@path)
-  if FileId.of(file.stat()) != @id { fail file.error(:changed) }
-  file
-}
 
 pub data Unlisted { name: Text, reason: FsError, is_excluded: Bool = false }
 
@@ -62,7 +30,7 @@ pub fn list(roots: [Path], patterns: [Pattern]) -> Listing {
   // A link that's also a root has been followed.
   followed = Set.of(roots.map(root => tidy(root.display())))
   listing.entries.retain((_, entry) => {
-    entry.kind is not :link or not entry.names.any(name => followed.has(tidy(name)))
+    entry.kind is not :link or not entry.names().any(name => followed.has(tidy(name)))
   })
 
   listing.merge_links()
@@ -83,8 +51,8 @@ pub fn Listing.unseen(self) -> List<Unlisted> {
 pub fn Listing.catalog(self) -> Catalog {
   var catalog = Catalog.new()
   for _, entry in @entries {
-    for name in entry.names { catalog.add(name) }
-    catalog.add_real_path(entry.names[0], entry.real_name)
+    for name in entry.names() { catalog.add(name) }
+    catalog.add_real_path(entry.name, entry.real_name)
   }
 
   for each in @unlisted { catalog.add(each.name) }
@@ -147,31 +115,24 @@ fn Listing.add(edit self, path: Path, name: Str, real_name: Str, stat: io.Stat) 
     return @add_folder(path, name, real_name)
   }
 
-  new = Entry { id, kind: stat.kind, path, names: [], real_name }
-  edit entry = @entries.get_or_insert(id, new)
-  if exclusions.matches(@patterns, name) {
-    entry.excluded.push_unique(name)
-  } else if not entry.names.is_empty() and entry.is_excluded() {
-    entry = Entry { ..new, names: [copy name] + entry.names, excluded: entry.excluded }
-  }
-
-  entry.names.push_unique(name)
+  is_excluded = exclusions.matches(@patterns, name)
+  found = Entry { id, kind: stat.kind, path, name, real_name, is_excluded }
+  if edit @entries.get(id) is some(entry) { entry.merge(found) } else { @entries[id] = found }
 }
 
 // Any other link stays an entry of its own, and is reported as one.
 fn Listing.merge_links(edit self) {
   var ids = Map<Text, FileId>()
   for id, entry in @entries {
-    if entry.kind is :file and not entry.is_excluded() {
-      for name in entry.names { ids[name] = id }
+    if entry.kind is :file and not entry.is_excluded {
+      for name in entry.names() { ids[name] = id }
     }
   }
 
   for link in @entries.values().filter(entry => entry.kind is :link) {
     id = ids.get(target_name(link) else continue) else continue
     edit target = @entries.get(id) else panic("a file is never removed")
-    for name in link.names { target.names.push_unique(name) }
-    target.excluded.extend(link.excluded)
+    target.merge(link)
     _ = @entries.swap_remove(link.id)
   }
 }
@@ -180,5 +141,5 @@ fn Listing.merge_links(edit self) {
 fn target_name(link: Entry) -> Text? {
   target = system.decode_file_name(file_details.link_target(link.path) catch _ { return none })
   if target.starts_with("/") { return target }
-  "{names.split_path(link.names[0]).0}{target.trim_prefix("./")}"
+  "{names.split_path(link.name).0}{target.trim_prefix("./")}"
 }

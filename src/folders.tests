@@ -4,7 +4,7 @@ with Fs, Disk, FileInfo, FileControl = FakeDisk.new()
 
 // Gives each entry as its names, such as "a = b".
 fn entries_in(listing: Listing) -> List<Text> {
-  listing.entries.map((_, entry) => entry.names.join(" = "))
+  listing.entries.map((_, entry) => entry.names().join(" = "))
 }
 
 test "a file with several names is one entry" {
@@ -15,6 +15,15 @@ test "a file with several names is one entry" {
   file_details.make_symlink("gone", "logs/dangling")
   expect entries_in(list(["logs/", "logs/db.log"], [])).sorted()
     == ["logs/api/app.log", "logs/dangling", "logs/db.log = logs/kept = logs/current"]
+}
+
+test "a file goes by its first name that isn't excluded, and keeps the others in order" {
+  Fs.files["logs/a"] = []
+  for name in ["b", "c", "d"] { file_details.make_hard_link("logs/a", "logs/{name}") }
+  [entry] = list(["logs", "logs/b"], ["a", "b"]).entries.values() else panic("not one entry")
+  expect entry.names() == ["logs/c", "logs/a", "logs/b", "logs/d"]
+  expect entry.path.display() == "logs/c" and not entry.is_excluded
+  expect entry.excluded_names() == ["logs/a", "logs/b"]
 }
 
 test "a link by a full path is a name of its target too" {

@@ -1,5 +1,5 @@
 // Decides which file of the saved folder each range goes in, and where.
-import ./folders { FileId }
+import ./entries { FileId }
 import ./names
 import ./report { Coverage, Item, Read, Report, SavedFile }
 

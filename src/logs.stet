@@ -4,8 +4,8 @@ import io
 import system { FsError }
 import zone { Zone }
 import ./dating { Calendar }
+import ./entries { Entry }
 import ./fingerprints { Fingerprint }
-import ./folders { Entry }
 import ./holes { may_begin_text }
 import ./lines { Lines, ends_line, line_endings }
 import ./log_text { LogText }
@@ -25,7 +25,7 @@ pub data Log {
 // Bytes that were taken off a log's range, because the file named `of` has them too.
 pub data Repeat { bytes: Range, of: Text }
 
-pub fn Log.name(self) -> Str { @entry.names[0] }
+pub fn Log.name(self) -> Str { @entry.name }
 
 pub fn Log.findings(self) -> read Findings? {
   if @contents is :log(findings) { findings } else { none }
@@ -120,10 +120,10 @@ pub fn examine(entry: Entry, local: Zone, query: Query) -> Log {
   }
 
   // An excluded file isn't searched, and no other is taken for one.
-  claim (result.contents is :unsearched(:excluded)) == entry.is_excluded()
-  claim if entry.is_excluded() { search.search never called and io.open never called }
+  claim (result.contents is :unsearched(:excluded)) == entry.is_excluded
+  claim if entry.is_excluded { search.search never called and io.open never called }
 
-  if entry.is_excluded() { return Log { entry, contents: :unsearched(:excluded) } }
+  if entry.is_excluded { return Log { entry, contents: :unsearched(:excluded) } }
   if entry.kind is :link { return Log { entry, contents: :unsearched(:link) } }
   if entry.kind is not :file { return Log { entry, contents: :unsearched(:special) } }
   examine_file(entry, local, query) catch e {

@@ -1,5 +1,6 @@
 // Puts what was found in each service's files into a reading list.
-import ./folders { FileId, Unlisted }
+import ./entries { FileId }
+import ./folders { Unlisted }
 import ./logs { Log, Obstacle, Repeat }
 import ./search { Range }
 import ./services { Service }
@@ -222,10 +223,10 @@ fn read_of(log: Log) -> Read? {
 fn notes_on(log: Log) -> List<Note> {
   claim not has_failed(log) or names_failure(result)
   claim tells_of_samples(result, log)
-  claim every note in result { log.entry.names.first() == note.file }
+  claim every note in result { log.entry.name == note.file }
 
-  other_names = log.entry.names[1..].filter(name => not log.entry.excluded.has(name))
-  var remarks = other_names.map(name => Remark.also_named(name))
+  aliases = log.entry.aliases.filter(alias => not alias.is_excluded)
+  var remarks = aliases.map(alias => Remark.also_named(alias.name))
   if log.has_shrunk { remarks.push(:examined_again) }
   if log.is_next_to_go and log.findings()?.range is none { remarks.push(:next_to_go) }
   for repeat in log.repeats { remarks.push(:repeats(repeat)) }
@@ -254,7 +255,7 @@ spec fn Report.reports_on(self, service: Service, now: Moment) -> Bool {
 
 spec fn has_included_file(service: Service, name: Text) -> Bool {
   any log in service.logs {
-    log.contents is not :unsearched(:excluded) and log.entry.names.first() == name
+    log.contents is not :unsearched(:excluded) and log.entry.name == name
   }
 }
 
@@ -290,7 +291,7 @@ spec fn lists_gaps(items: [Item], service: Service, window: Window, now: Moment)
 }
 
 spec fn sends_to(each: Read, log: Log) -> Bool {
-  log.entry.names.first() == each.file and each.id == log.entry.id and log.range() == each.bytes
+  log.entry.name == each.file and each.id == log.entry.id and log.range() == each.bytes
 }
 
 spec fn has_minute(log: Log, minute: Int) -> Bool {
@@ -331,9 +332,7 @@ spec fn names_failure(notes: [Note]) -> Bool {
 
 spec fn tells_of_samples(notes: [Note], log: Log) -> Bool {
   if log.contents is :log(findings) and findings.is_sampled {
-    any note in notes {
-      note.remark is :sampled and log.entry.names.first() == note.file
-    }
+    any note in notes { note.remark is :sampled and log.entry.name == note.file }
   }
 }
 

@@ -4,8 +4,9 @@ import file_details
 import io
 import system { FileTime, Setting }
 import unix { FileInfo, Metadata }
+import ./entries { FileId }
 import ./exclusions { Pattern }
-import ./folders { FileId, Listing }
+import ./folders { Listing }
 import ./names
 
 pub type Roots { all: List<Root> }

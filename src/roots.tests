@@ -3,7 +3,7 @@ import system { FakeDisk }
 with Fs, Disk, FileInfo, FileControl = FakeDisk.new()
 
 fn sorted_names(listing: Listing) -> List<Text> {
-  listing.entries.values().flat_map(entry => copy entry.names).sorted()
+  listing.entries.values().flat_map(entry => entry.names().map(name => copy name)).sorted()
 }
 
 test "each file that has had a name is followed, however often it's rotated" {
@@ -25,7 +25,7 @@ test "a file's latest name decides whether it's excluded" {
   var roots = Roots(["app.log"])
   roots.find_all()
   io.rename("app.log", "app.log.1")
-  expect roots.list(["app.log"]).entries.values() is [entry] and not entry.is_excluded()
+  expect roots.list(["app.log"]).entries.values() is [entry] and not entry.is_excluded
 
   io.remove("app.log.1")
   expect roots.list(["app.log"]).gone.keys() == ["app.log"]

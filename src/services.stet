@@ -18,14 +18,14 @@ pub fn group(
 ) -> List<Service> {
   var families = Families { catalog }
   for log in logs {
-    for name in log.entry.names { families.sizes.increment(catalog.parse(name).service) }
+    for name in log.entry.names() { families.sizes.increment(catalog.parse(name).service) }
   }
 
   // One folder may have been reached by several paths.
   var by_real_name = Map<Text, Text>()
   for log in logs {
     first = by_real_name.get_or_insert(catalog.parse(log.entry.real_name).service, log.name())
-    for name in log.entry.names { families.join(first, name) }
+    for name in log.entry.names() { families.join(first, name) }
   }
 
   families.join_copies(logs, edit unsettled)
@@ -36,7 +36,7 @@ pub fn group(
     name = families.service_of(log.name())
     edit service = services.get_or_insert(name, Service { name, logs: [] })
     service.logs.push(log)
-    if log.entry.names.any(path => hidden.may_have_sibling_of(catalog.parse(path))) {
+    if log.entry.names().any(path => hidden.may_have_sibling_of(catalog.parse(path))) {
       service.may_have_more = true
     }
   }
@@ -49,8 +49,11 @@ pub fn group(
 type Hidden { services: Set<Text>, homes: Set<Text> }
 
 fn Hidden.new(logs: [Log], unlisted: [Unlisted], catalog: Catalog) -> Hidden {
-  links = logs.filter(log => log.entry.kind is :link).flat_map(log => copy log.entry.names)
-  paths = unlisted.map(each => copy each.name) + links
+  var paths = unlisted.map(each => each.name[..])
+  for log in logs {
+    if log.entry.kind is :link { paths.append(log.entry.names()) }
+  }
+
   Hidden {
     services: Set.of(paths.map(path => catalog.parse(path).service)),
     homes: Set.of(paths.map(path => names.home_of(path))),

@@ -2,7 +2,8 @@
 // once for its checksum, soon after the search, and once to be copied.
 import io
 import xxh { Xxh64 }
-import ./folders { Entry, FileId, Listing }
+import ./entries { Entry, FileId }
+import ./folders { Listing }
 import ./lines { Lines }
 import ./logs { Change, Log }
 import ./report { Read }

@@ -6,9 +6,10 @@ import ./continuations
 import ./deletion
 import ./destination { Destination }
 import ./differences
+import ./entries { Entry, FileId }
 import ./excluding
 import ./fingerprints { Fingerprint }
-import ./folders { Entry, FileId, Listing }
+import ./folders { Listing }
 import ./logs { Change, Log }
 import ./overlaps
 import ./report { Report }
