@@ -1,9 +1,9 @@
 import system { FakeDisk }
+import ./folders
 import ./helpers { at, moment, ticks }
 import ./search { Range }
 import ./survey_helpers { Minute, outline, outlines, survey_of }
 import ./window { Window }
-import ./folders
 
 with Fs, Disk, FileInfo, FileControl = FakeDisk.new()
 

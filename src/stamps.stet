@@ -22,7 +22,6 @@ const time_fields: List<Text> = [
 const spaces = ascii_set(" ")
 const spaces_and_tabs = ascii_set(" \t")
 const whitespace = ascii_set_where(c => c.is_space())
-const alphanumerics = ascii_set_where(c => c is 'a'..='z' | 'A'..='Z' | '0'..='9')
 const quotes_and_spaces = ascii_set("\" ")
 const quotes_and_backslashes = ascii_set("\"\\")
 const quotes_and_brackets = ascii_set("\"[]\{}")
@@ -134,9 +133,9 @@ fn among_first_words(line: [u8]) -> Stamp? {
   separators = if leading_epoch(line) is none { spaces } else { spaces_and_tabs }
   var words_before = 0, at = 0
   while at < line.size and words_before <= max_words_before {
-    if alphanumerics.has(line[at]) {
+    if is_alphanumeric(line[at]) {
       if formats.read_calendar(line[at..]) is some(stamp) { return stamp }
-      at = line.skip(at, alphanumerics)
+      while at < line.size and is_alphanumeric(line[at]) { at += 1 }
     } else {
       if ends_word(line, at, separators) { words_before += 1 }
       at += 1
@@ -145,6 +144,8 @@ fn among_first_words(line: [u8]) -> Stamp? {
 
   none
 }
+
+fn is_alphanumeric(byte: u8) -> Bool { byte.is_letter() or byte.is_digit() }
 
 // A stamp is in the first words if no more than `max_words_before` end before it.
 fn ends_word(line: [u8], at: Size, separators: AsciiSet) -> Bool {
