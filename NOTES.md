@@ -1,7 +1,7 @@
 # Notes
 
 ## Rules that must always hold
-These hold within "Other limits" in README.md.
+These hold within "Limits" in README.md.
 
 1. No line from the incident is left off my reading list, unless the same bytes are listed from another file, or I excluded its file. (Sampling can miss disorder in a large file. See `--read-all` in README.md.)
 2. Every range starts and ends on a line boundary.
